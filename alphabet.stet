@@ -1,0 +1,32 @@
+// The narrow alphabet, as tables for looking up a code point or a whole block of ASCII.
+
+import ./blocks { ByteSet }
+
+pub type Fit = outside | single | double
+
+pub type Alphabet {
+  // Indexed by code point, up to the highest one in the alphabet.
+  fits: List<Fit>,
+  pub readonly ascii_outside: ByteSet,
+  pub readonly ascii_double: ByteSet,
+}
+
+// A symbol that's in both lists costs double.
+pub fn Alphabet.new(single_cost: Str, double_cost: Str) -> Alphabet {
+  var fits = List.filled(128, Fit.outside)
+  for c in single_cost.chars { set_fit(edit fits, c, :single) }
+  for c in double_cost.chars { set_fit(edit fits, c, :double) }
+
+  ascii_outside = ByteSet.where_true(byte => fits[byte] is :outside)
+  ascii_double = ByteSet.where_true(byte => fits[byte] is :double)
+  Alphabet { fits, ascii_outside, ascii_double }
+}
+
+fn set_fit(edit fits: List<Fit>, c: Char, fit: Fit) {
+  fits.grow_to(Int(c) + 1, :outside)
+  fits[Int(c)] = fit
+}
+
+pub inline fn Alphabet.fit(self, code_point: Size) -> Fit {
+  if code_point < @fits.size { @fits[code_point] } else { :outside }
+}

@@ -1,0 +1,45 @@
+// Generates settings and messages that are likely to find a mistake.
+
+import sim
+import smsplan { Capacity, Settings }
+import ../demo/carrier
+
+// Code points of every size, including those that join their neighbors: a macron, an acute, a
+// joiner, a skin tone, half a flag, Hangul letters, an Arabic prefix and an Indic conjunct.
+const unusual =
+  "āŌʻ‘’`\u{0}\u{7f}é£Δ€[~\r\n\u{304}\u{301}\u{200d}😀🏽🇹\u{1100}\u{1161}\u{600}क\u{94d}©"
+
+fn any_of(code_points: Str) -> Text { "{sim.one_of(code_points.char_list())}" }
+
+fn some_of(code_points: Str) -> Text {
+  Text.from_chars(code_points.char_list().filter(_ => Sim.below(2) == 0))
+}
+
+fn any_capacity() -> Capacity {
+  multipart = 1 + Sim.below(sim.one_of([8, 70, 200]))
+  Capacity { single: multipart + Sim.below(8), multipart }
+}
+
+pub fn any_settings() -> Settings {
+  if Sim.below(3) == 0 { return carrier.gsm() }
+
+  Settings {
+    alphabet: "aeT " + if Sim.below(2) == 0 { copy unusual } else { some_of(unusual) },
+    double_cost: some_of(unusual + "T"),
+    narrow: any_capacity(),
+    wide: any_capacity(),
+  }
+}
+
+// Each message has its own few unusual code points, so that they meet and repeat, and so that many
+// messages stay narrow.
+pub fn any_message() -> Text {
+  palette = List.filled_by(1 + Sim.below(4), _ => any_of(unusual))
+  rarity = sim.one_of([1, 2, 8, 100])
+  var text = ""
+  for _ in 0..Sim.below(sim.one_of([10, 80, 400])) {
+    text.add(if Sim.below(rarity) == 0 { sim.one_of(palette) } else { any_of("aeT ") })
+  }
+
+  text
+}

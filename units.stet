@@ -1,0 +1,52 @@
+// Counts a text in the units that capacities are given in. In either encoding a code point takes
+// one unit or two, so a block's units are the bits of two masks.
+
+import masks
+import ./alphabet { Alphabet }
+import ./blocks { Block, block_size }
+import ./utf8
+
+pub type Encoding = narrow | wide
+
+pub data Length { encoding: Encoding, units: Size }
+
+// Chooses the encoding, and counts the text's units in it.
+pub simd fn measure(text: Str, alphabet: Alphabet) -> Length {
+  var code_points: Size = 0, narrow_doubles: Size = 0, wide_doubles: Size = 0, is_narrow = true
+  for at in 0..text.size by block_size {
+    block = Block.load(text.bytes, at)
+    code_points += block.starts().count_ones()
+    wide_doubles += block.four_byte_starts().count_ones()
+    if is_narrow {
+      found = double_cost_starts(block, text, alphabet)
+      is_narrow = found is not none
+      if found is some(doubles) { narrow_doubles += doubles.count_ones() }
+    }
+  }
+
+  if is_narrow {
+    Length { encoding: :narrow, units: code_points + narrow_doubles }
+  } else {
+    Length { encoding: :wide, units: code_points + wide_doubles }
+  }
+}
+
+// Returns the first bytes of the block's double-cost symbols, or none if the block has a code point
+// that's outside the alphabet.
+inline fn double_cost_starts(block: Block, text: Str, alphabet: Alphabet) -> u64? {
+  if block.in_set(alphabet.ascii_outside) != 0 { return none }
+
+  var doubles = block.in_set(alphabet.ascii_double), left = block.non_ascii_starts()
+  while left != 0 {
+    lane = masks.first_set_bit(left)
+    match alphabet.fit(utf8.code_point_at(text, block.start + lane)) {
+      :outside => return none
+      :single => {}
+      :double => doubles |= u64(1) << lane
+    }
+
+    left = masks.clear_first_set_bit(left)
+  }
+
+  doubles
+}
