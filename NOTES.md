@@ -17,3 +17,4 @@
 ## Other rules
 - An empty message takes one narrow segment.
 - There's no limit on a message's segments, though a network may have one.
+- A message is refused if it has to be split, and one of its characters is too long for a segment.

@@ -4,6 +4,7 @@
 pub module
 
 import ./alphabet { Alphabet }
+import ./characters
 import ./settings
 import ./units
 
@@ -19,6 +20,22 @@ BadCapacity is Shown {
       + "but multipart is {@capacity.multipart} and single is {@capacity.single}"
   }
 }
+
+// The character at this byte offset doesn't fit in a segment, as with a letter under dozens of
+// marks.
+pub data CharacterTooLong { offset: Size, capacity: Int }
+
+CharacterTooLong is Shown {
+  fn text(self) -> Text {
+    "the character at byte {@offset} doesn't fit in a segment of {@capacity} units"
+  }
+}
+
+// What a message takes to send.
+pub data Cost { encoding: Encoding, units: Size, segments: Size }
+
+// A message, ready to send. The segments borrow its text.
+pub data Plan { encoding: Encoding, segments: List<Str> }
 
 // One carrier's settings, ready for use. Make it once, and use it for every message.
 pub type Planner { alphabet: Alphabet, narrow: Capacity, wide: Capacity }
@@ -44,3 +61,46 @@ pub fn Planner.new(given: Settings) -> Planner fails BadCapacity {
 
 // Returns :narrow if every character of `text` is in the narrow alphabet.
 pub fn Planner.encoding(self, text: Str) -> Encoding { units.measure(text, @alphabet).encoding }
+
+// Splits `text`, just as it's written, into as few segments as will hold it.
+pub fn Planner.plan(self, text: Str) -> Plan fails CharacterTooLong {
+  from text
+
+  var segments = List<Str>()
+  found = @each_segment(text, (start, end) => segments.push(text[start..end]))
+  Plan { encoding: found.encoding, segments }
+}
+
+// Counts the segments that `plan` would return, without allocating.
+pub fn Planner.cost(self, text: Str) -> Cost fails CharacterTooLong {
+  @each_segment(text, (_, _) => {})
+}
+
+// Calls `visit` with the offsets at which each segment starts and ends.
+fn Planner.each_segment(self, text: Str, visit: fn(Size, Size)) -> Cost fails CharacterTooLong {
+  length = units.measure(text, @alphabet)
+  capacity = match length.encoding {
+    :narrow => @narrow
+    :wide => @wide
+  }
+
+  if length.units <= capacity.single {
+    visit(0, text.size)
+    return Cost { encoding: length.encoding, units: length.units, segments: 1 }
+  }
+
+  var start: Size = 0, segments: Size = 0
+  while start < text.size {
+    limit = units.furthest_end(text, start, capacity.multipart, length.encoding, @alphabet)
+    end = characters.start_at(text, start, limit)
+    if end <= start {
+      fail CharacterTooLong { offset: start, capacity: capacity.multipart }
+    }
+
+    visit(start, end)
+    segments += 1
+    start = end
+  }
+
+  Cost { encoding: length.encoding, units: length.units, segments }
+}

@@ -50,3 +50,40 @@ inline fn double_cost_starts(block: Block, text: Str, alphabet: Alphabet) -> u64
 
   doubles
 }
+
+// Returns where the longest run of whole code points from `start` that fits in `capacity` units
+// ends. The encoding has to be the one that `measure` chose.
+pub simd fn furthest_end(
+  text: Str,
+  start: Size,
+  capacity: Size,
+  encoding: Encoding,
+  alphabet: Alphabet,
+) -> Size {
+  var room = capacity
+  for at in start..text.size by block_size {
+    block = Block.load(text.bytes, at)
+    starts = block.starts()
+    doubles = match encoding {
+      :narrow => double_cost_starts(block, text, alphabet) else panic("the text isn't narrow")
+      :wide => block.four_byte_starts()
+    }
+
+    needed = starts.count_ones() + doubles.count_ones()
+    if needed > room { return block.start + first_lane_over(starts, doubles, room) }
+    room -= needed
+  }
+
+  text.size
+}
+
+// Returns the lane of the first code point that doesn't fit in `room` units, by a binary search.
+inline fn first_lane_over(starts: u64, doubles: u64, room: Size) -> Size {
+  var lane = 0
+  for bit in reverse 0..6 {
+    below = blocks.lanes_below(lane + (1 << bit))
+    lane += Int((starts & below).count_ones() + (doubles & below).count_ones() <= room) << bit
+  }
+
+  lane
+}

@@ -1,7 +1,8 @@
 // The plain version that the package is compared with. It works on one character at a time,
 // straight from the settings, and calls none of the package's code.
 
-import smsplan { Encoding, Settings }
+import smsplan { Capacity, Encoding, Settings }
+import unicode
 
 fn is_listed(list: Str, c: Char) -> Bool { list.contains("{c}") }
 
@@ -11,4 +12,40 @@ pub fn fits_narrow(settings: Settings, text: Str) -> Bool {
 
 pub fn encoding(settings: Settings, text: Str) -> Encoding {
   if fits_narrow(settings, text) { :narrow } else { :wide }
+}
+
+pub fn units(settings: Settings, chosen: Encoding, text: Str) -> Int {
+  match chosen {
+    :narrow => text.char_list().sum(c => if is_listed(settings.double_cost, c) { 2 } else { 1 })
+    :wide => text.to_utf16().size
+  }
+}
+
+pub fn capacity(settings: Settings, chosen: Encoding) -> Capacity {
+  match chosen {
+    :narrow => settings.narrow
+    :wide => settings.wide
+  }
+}
+
+// Returns none if a character fits in no segment.
+pub fn segments(settings: Settings, text: Str) -> List<Text>? {
+  chosen = encoding(settings, text)
+  room = capacity(settings, chosen)
+  if units(settings, chosen, text) <= room.single { return [text] }
+
+  var full = List<Text>(), current = "", used = 0
+  for character in unicode.graphemes(text) {
+    needed = units(settings, chosen, character)
+    if needed > room.multipart { return none }
+    if used + needed > room.multipart {
+      full.push(replace(edit current, ""))
+      used = 0
+    }
+
+    current.add(character)
+    used += needed
+  }
+
+  full + [current]
 }
