@@ -30,3 +30,11 @@ fn set_fit(edit fits: List<Fit>, c: Char, fit: Fit) {
 pub inline fn Alphabet.fit(self, code_point: Size) -> Fit {
   if code_point < @fits.size { @fits[code_point] } else { :outside }
 }
+
+pub inline fn Alphabet.has_all(self, text: Str) -> Bool {
+  for c in text.chars {
+    if @fit(Int(c)) is :outside { return false }
+  }
+
+  true
+}

@@ -2,6 +2,7 @@
 // cluster, so a vowel and its combining macron are one.
 
 import unicode
+import ./blocks { Block, ByteSet, block_size }
 import ./utf8
 
 // Returns the start of the character that holds the code point at `at`, or `at` itself at the end
@@ -12,6 +13,32 @@ pub inline fn start_at(text: Str, earliest: Size, at: Size) -> Size {
 
   if at == earliest or at == text.size or is_plain_edge(text, at) { return at }
   earliest + unicode.grapheme_start(text[earliest..], at - earliest)
+}
+
+// Calls `visit` with the start and the end of each character that isn't all ASCII, or that has a
+// byte of `ascii`. The rest of the text is passed over a block at a time.
+pub simd fn each_unusual(text: Str, ascii: ByteSet, visit: fn(Size, Size)) {
+  var visited: Size = 0
+  for at in 0..text.size by block_size {
+    block = Block.load(text.bytes, at)
+    block.each_offset(block.non_ascii_starts() | block.in_set(ascii), offset => {
+      // One character may have several of the block's bits.
+      if offset < visited { return }
+
+      start = start_at(text, visited, offset)
+      visited = end_of(text, start)
+      visit(start, visited)
+    })
+  }
+}
+
+// Returns the end of the character that starts at `start`.
+inline fn end_of(text: Str, start: Size) -> Size {
+  next = start + utf8.size_at(text, start)
+  if next == text.size or is_plain_edge(text, next) { return next }
+
+  character = unicode.graphemes(text[start..]).first() else panic("there's text left")
+  start + character.size
 }
 
 // Returns true if a character surely ends at `at`, going by the code point on each side. That

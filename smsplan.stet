@@ -37,6 +37,9 @@ pub data Cost { encoding: Encoding, units: Size, segments: Size }
 // A message, ready to send. The segments borrow its text.
 pub data Plan { encoding: Encoding, segments: List<Str> }
 
+// A character that forces its message into the wide encoding, and the byte offset where it starts.
+pub data WideCharacter { offset: Size, character: Str }
+
 // One carrier's settings, ready for use. Make it once, and use it for every message.
 pub type Planner { alphabet: Alphabet, narrow: Capacity, wide: Capacity }
   where is_usable(narrow) and is_usable(wide)
@@ -61,6 +64,20 @@ pub fn Planner.new(given: Settings) -> Planner fails BadCapacity {
 
 // Returns :narrow if every character of `text` is in the narrow alphabet.
 pub fn Planner.encoding(self, text: Str) -> Encoding { units.measure(text, @alphabet).encoding }
+
+// Lists each place where `text` has a character that doesn't fit the narrow alphabet. A letter with
+// a combining mark is listed whole.
+pub fn Planner.wide_characters(self, text: Str) -> List<WideCharacter> {
+  from text
+
+  var found = List<WideCharacter>()
+  characters.each_unusual(text, @alphabet.ascii_outside, (start, end) => {
+    character = text[start..end]
+    if not @alphabet.has_all(character) { found.push(WideCharacter { offset: start, character }) }
+  })
+
+  found
+}
 
 // Splits `text`, just as it's written, into as few segments as will hold it.
 pub fn Planner.plan(self, text: Str) -> Plan fails CharacterTooLong {

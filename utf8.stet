@@ -12,3 +12,9 @@ pub inline fn code_point_at(text: Str, at: Size) -> Size {
 
   ((lead & 0x07) << 18) | (second << 12) | (third << 6) | Int(text[at + 3] & 0x3f)
 }
+
+// Returns how many bytes the code point that starts at `at` has.
+pub inline fn size_at(text: Str, at: Size) -> Size {
+  lead = text[at]
+  1 + Int(lead >= 0xc0) + Int(lead >= 0xe0) + Int(lead >= 0xf0)
+}

@@ -49,3 +49,14 @@ pub fn segments(settings: Settings, text: Str) -> List<Text>? {
 
   full + [current]
 }
+
+// Returns the offset and the text of each character that doesn't fit the narrow alphabet.
+pub fn wide_characters(settings: Settings, text: Str) -> List<(Int, Text)> {
+  var found = List<(Int, Text)>(), offset = 0
+  for character in unicode.graphemes(text) {
+    if not fits_narrow(settings, character) { found.push((offset, character)) }
+    offset += character.size
+  }
+
+  found
+}
