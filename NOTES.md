@@ -18,3 +18,5 @@
 - An empty message takes one narrow segment.
 - There's no limit on a message's segments, though a network may have one.
 - A message is refused if it has to be split, and one of its characters is too long for a segment.
+- A replacement isn't replaced in its turn. It may be empty, and needn't be narrow.
+- Approving a second, different replacement for a character is refused.

@@ -6,15 +6,19 @@ pub const block_size = 64
 
 // A set of ASCII bytes, laid out for a vector shuffle. A byte's low four bits choose a column, and
 // its high four choose a bit of that column.
-pub type ByteSet { columns: [u8; 16] = [0; 16] }
+pub type ByteSet { columns: [u8; 16] }
 
 // The bytes above ASCII have no bit, so they're in no set.
 const column_bits: [u8; 16] = [1, 2, 4, 8, 16, 32, 64, 128, 0, 0, 0, 0, 0, 0, 0, 0]
 
+pub fn ByteSet.new() -> ByteSet { ByteSet { columns: [0; 16] } }
+
+pub fn ByteSet.add(edit self, byte: Ascii) { @columns[byte & 15] |= column_bits[byte >> 4] }
+
 pub fn ByteSet.where_true(is_member: fn(Ascii) -> Bool) -> ByteSet {
-  var set = ByteSet {}
+  var set = ByteSet.new()
   for byte in 0..128 {
-    if is_member(u8(byte)) { set.columns[byte & 15] |= column_bits[byte >> 4] }
+    if is_member(u8(byte)) { set.add(u8(byte)) }
   }
 
   set

@@ -6,11 +6,13 @@ pub module
 import ./alphabet { Alphabet }
 import ./characters
 import ./settings
+import ./substitutions { Substitutions }
 import ./units
 
 pub type Settings = settings.Settings
 pub type Capacity = settings.Capacity
 pub type Encoding = units.Encoding
+pub type BadSubstitution = substitutions.BadSubstitution
 
 pub data BadCapacity { encoding: Encoding, capacity: Capacity }
 
@@ -40,8 +42,11 @@ pub data Plan { encoding: Encoding, segments: List<Str> }
 // A character that forces its message into the wide encoding, and the byte offset where it starts.
 pub data WideCharacter { offset: Size, character: Str }
 
+// The text to send, what it takes, and how many segments fewer that is than the original.
+pub data Wording { text: Text, cost: Cost, saved: Size }
+
 // One carrier's settings, ready for use. Make it once, and use it for every message.
-pub type Planner { alphabet: Alphabet, narrow: Capacity, wide: Capacity }
+pub type Planner { alphabet: Alphabet, narrow: Capacity, wide: Capacity, approved: Substitutions }
   where is_usable(narrow) and is_usable(wide)
 
 // A header can only take room away, so a larger `multipart` means that the two were swapped.
@@ -59,7 +64,13 @@ pub fn Planner.new(given: Settings) -> Planner fails BadCapacity {
   if not is_usable(given.wide) { fail BadCapacity { encoding: :wide, capacity: given.wide } }
 
   alphabet = Alphabet.new(given.alphabet, given.double_cost)
-  Planner { alphabet, narrow: given.narrow, wide: given.wide }
+  Planner { alphabet, narrow: given.narrow, wide: given.wide, approved: Substitutions.new() }
+}
+
+// Lets `cheapest` replace one character, exactly as it's spelled here, with any text. So approving
+// "ā" doesn't cover "Ā", an "a" with a combining macron, or an "ā" that has a further mark.
+pub fn Planner.approve(edit self, character: Str, replacement: Str) fails BadSubstitution {
+  @approved.approve(character, replacement)
 }
 
 // Returns :narrow if every character of `text` is in the narrow alphabet.
@@ -91,6 +102,28 @@ pub fn Planner.plan(self, text: Str) -> Plan fails CharacterTooLong {
 // Counts the segments that `plan` would return, without allocating.
 pub fn Planner.cost(self, text: Str) -> Cost fails CharacterTooLong {
   @each_segment(text, (_, _) => {})
+}
+
+// Returns `text` with all of the approved substitutions made, if that saves a segment, and
+// otherwise just as it's written.
+pub fn Planner.cheapest(self, text: Str) -> Wording fails CharacterTooLong {
+  as_written = @cost(text)
+  var rewritten = ""
+  match @rewrite(text, as_written, edit rewritten) {
+    some(cost) => Wording { text: rewritten, cost, saved: as_written.segments - cost.segments }
+    none => Wording { text, cost: as_written, saved: 0 }
+  }
+}
+
+// If the approved substitutions save a segment, leaves the new text in `out` and returns its cost.
+fn Planner.rewrite(self, text: Str, as_written: Cost, edit out: Text) -> Cost? {
+  if as_written.segments == 1 or @approved.is_empty() { return none }
+
+  @approved.apply(text, edit out)
+
+  // A replacement that fits in no segment saves nothing, and the original can still be sent.
+  cost = @cost(out) catch CharacterTooLong(_) { return none }
+  if cost.segments < as_written.segments { cost } else { none }
 }
 
 // Calls `visit` with the offsets at which each segment starts and ends.

@@ -60,3 +60,17 @@ pub fn wide_characters(settings: Settings, text: Str) -> List<(Int, Text)> {
 
   found
 }
+
+pub fn substituted(approved: Map<Text, Text>, text: Str) -> Text {
+  var out = ""
+  for character in unicode.graphemes(text) { out.add(approved.get(character) else character) }
+  out
+}
+
+// Returns the text to send, or none if the original can't be split.
+pub fn cheapest(settings: Settings, approved: Map<Text, Text>, text: Str) -> Text? {
+  before = try segments(settings, text)
+  rewritten = substituted(approved, text)
+  is_cheaper = segments(settings, rewritten) is some(after) and after.size < before.size
+  if is_cheaper { rewritten } else { copy text }
+}

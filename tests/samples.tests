@@ -1,7 +1,8 @@
 // Generates settings and messages that are likely to find a mistake.
 
 import sim
-import smsplan { Capacity, Settings }
+import smsplan { Capacity, Planner, Settings }
+import unicode
 import ../demo/carrier
 
 // Code points of every size, including those that join their neighbors: a macron, an acute, a
@@ -42,4 +43,23 @@ pub fn any_message() -> Text {
   }
 
   text
+}
+
+// Approves a replacement for some or all of the characters in `text`.
+pub fn any_approvals(text: Str) -> Map<Text, Text> {
+  rarity = sim.one_of([1, 2])
+  var approved = Map<Text, Text>()
+  for character in Set.of(unicode.graphemes(text).map(each => copy each)) {
+    if Sim.below(rarity) == 0 and character != "a" {
+      approved[character] = sim.one_of(["", "a", "e", "aa", any_of(unusual)])
+    }
+  }
+
+  approved
+}
+
+pub fn planner_with(settings: Settings, approved: Map<Text, Text>) -> Planner {
+  var planner = Planner.new(settings)
+  for character, replacement in approved { planner.approve(character, replacement) }
+  planner
 }
