@@ -3,7 +3,10 @@
 
 pub module
 
+part load
+
 import ./alphabet { Alphabet }
+import ./character_map { CharacterMap }
 import ./characters
 import ./settings
 import ./substitutions { Substitutions }
@@ -82,12 +85,18 @@ pub fn Planner.wide_characters(self, text: Str) -> List<WideCharacter> {
   from text
 
   var found = List<WideCharacter>()
-  characters.each_unusual(text, @alphabet.ascii_outside, (start, end) => {
-    character = text[start..end]
-    if not @alphabet.has_all(character) { found.push(WideCharacter { offset: start, character }) }
+  @each_wide_character(text, (start, end) => {
+    found.push(WideCharacter { offset: start, character: text[start..end] })
   })
 
   found
+}
+
+// Calls `visit` with the offsets at which each wide character starts and ends.
+fn Planner.each_wide_character(self, text: Str, visit: fn(Size, Size)) {
+  characters.each_unusual(text, @alphabet.ascii_outside, (start, end) => {
+    if not @alphabet.has_all(text[start..end]) { visit(start, end) }
+  })
 }
 
 // Splits `text`, just as it's written, into as few segments as will hold it.

@@ -1,0 +1,81 @@
+import sim
+import smsplan { CharacterTooLong, Culprit, Load, Planner, Settings, Totals }
+import ../demo/carrier
+import ./plain
+import ./samples
+
+test "a load shows its totals, its savings and its culprits" {
+  var planner = Planner.new(carrier.gsm())
+  planner.approve("ʻ", "'")
+
+  var load = Load.new(planner)
+  filler = ".".repeat(140)
+  for text in ["Malo{filler}", "ʻOku ʻi ai{filler}", "Mālō ʻaupito{filler}", "ʻIo", "ō"] {
+    load.add(text)
+  }
+
+  expect load.as_written == Totals { narrow_messages: 1, wide_messages: 4, segments: 9 }
+  expect load.with_substitutions == Totals { narrow_messages: 2, wide_messages: 3, segments: 7 }
+  expect load.as_written.messages() == 5 and load.rewritten_messages == 1 and load.saved() == 2
+  expect load.culprits() == [
+    Culprit { character: "ʻ", messages: 3, occurrences: 4 },
+    Culprit { character: "ō", messages: 2, occurrences: 2 },
+    Culprit { character: "ā", messages: 1, occurrences: 1 },
+  ]
+}
+
+test "a message that's refused isn't counted" {
+  var load = Load.new(Planner.new(carrier.gsm()))
+  expect load.add("a" + "\u{304}".repeat(80)) fails CharacterTooLong { .. }
+  expect load.as_written == Totals {} and load.with_substitutions == Totals {}
+  expect load.saved() == 0 and load.culprits().is_empty()
+}
+
+fn plain_totals(settings: Settings, texts: [Text]) -> Totals {
+  Totals {
+    narrow_messages: texts.count(text => plain.fits_narrow(settings, text)),
+    wide_messages: texts.count(text => not plain.fits_narrow(settings, text)),
+    segments: texts.sum(
+      text => (plain.segments(settings, text) else panic("it was accepted")).size
+    ),
+  }
+}
+
+fn plain_culprits(settings: Settings, texts: [Text]) -> List<Culprit> {
+  lists = texts.map(text => plain.wide_characters(settings, text).map(found => found.1))
+  everything = lists.flat_map(list => list)
+  Set.of(everything)
+    .keys()
+    .sorted()
+    .map(character => Culprit {
+      character,
+      messages: lists.count(list => list.has(character)),
+      occurrences: everything.count(other => other == character),
+    })
+    .sorted_by(culprit => -culprit.messages)
+}
+
+test "a load agrees with planning each message plainly" (_run: u64) {
+  settings = samples.any_settings()
+  texts = List.filled_by(Sim.below(6), _ => samples.any_message())
+  approved = samples.any_approvals(texts.join("\u{0}"))
+
+  var load = Load.new(samples.planner_with(settings, approved))
+  var written = List<Text>(), sent = List<Text>(), changed = 0
+  for text in texts {
+    cheapest = plain.cheapest(settings, approved, text) else {
+      expect load.add(text) fails _
+      continue
+    }
+
+    load.add(text)
+    changed += Int(cheapest != text)
+    written.push(text)
+    sent.push(cheapest)
+  }
+
+  expect load.as_written == plain_totals(settings, written)
+  expect load.with_substitutions == plain_totals(settings, sent)
+  expect load.rewritten_messages == changed
+  expect load.culprits() == plain_culprits(settings, written)
+}
