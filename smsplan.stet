@@ -126,9 +126,7 @@ pub fn Planner.cheapest(self, text: Str) -> Wording fails CharacterTooLong {
 
 // If the approved substitutions save a segment, leaves the new text in `out` and returns its cost.
 fn Planner.rewrite(self, text: Str, as_written: Cost, edit out: Text) -> Cost? {
-  if as_written.segments == 1 or @approved.is_empty() { return none }
-
-  @approved.apply(text, edit out)
+  if as_written.segments == 1 or not @approved.apply(text, edit out) { return none }
 
   // A replacement that fits in no segment saves nothing, and the original can still be sent.
   cost = @cost(out) catch CharacterTooLong(_) { return none }

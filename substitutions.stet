@@ -40,8 +40,11 @@ pub fn Substitutions.approve(edit self, character: Str, replacement: Str) fails 
   if character.bytes.is_ascii() { @ascii.add(character[0]) }
 }
 
-// Sets `out` to `text` with every approved substitution made.
-pub fn Substitutions.apply(self, text: Str, edit out: Text) {
+// Sets `out` to `text` with every approved substitution made. If there's none to make, it returns
+// false and copies nothing.
+pub fn Substitutions.apply(self, text: Str, edit out: Text) -> Bool {
+  if @is_empty() { return false }
+
   out.clear()
   var copied: Size = 0
   characters.each_unusual(text, @ascii, (start, end) => {
@@ -51,5 +54,7 @@ pub fn Substitutions.apply(self, text: Str, edit out: Text) {
     copied = end
   })
 
+  if copied == 0 { return false }
   out.add(text[copied..])
+  true
 }

@@ -79,6 +79,14 @@ pub simd fn furthest_end(
 
 // Returns the lane of the first code point that doesn't fit in `room` units, by a binary search.
 inline fn first_lane_over(starts: u64, doubles: u64, room: Size) -> Size {
+  // In a run of single-cost ASCII, each lane is a unit, and there's nothing to search for. The run
+  // takes in the lane after the cut, or its last lane could be the first of several bytes.
+  first = masks.first_set_bit(starts)
+  if first + room + 1 < block_size {
+    run = blocks.lanes_below(room + 1) << first
+    if (starts & ~doubles & run) == run { return first + room }
+  }
+
   var lane = 0
   for bit in reverse 0..6 {
     below = blocks.lanes_below(lane + (1 << bit))
