@@ -33,12 +33,26 @@ pub type Load {
   sightings: CharacterMap<Sightings>,
   scratch: Text = "",
 }
+  // Both totals are of the same messages, and each message that's changed saves a segment.
+  claim @with_substitutions.narrow_messages + @with_substitutions.wide_messages
+    == @as_written.narrow_messages + @as_written.wide_messages
+  claim @with_substitutions.segments + @rewritten_messages <= @as_written.segments
 
 // The load keeps its own copy of the planner, so approve substitutions first.
 pub fn Load.new(take planner: Planner) -> Load { Load { planner, sightings: CharacterMap.new() } }
 
 // A message that's refused isn't counted at all.
 pub fn Load.add(edit self, text: Str) fails CharacterTooLong {
+  claim if fails { identical(self, old self) }
+  claim if succeeds {
+    @as_written.segments == old @as_written.segments + @planner.cost(text).segments
+  }
+
+  claim if succeeds {
+    @with_substitutions.segments
+      == old @with_substitutions.segments + @planner.cheapest(text).cost.segments
+  }
+
   as_written = @planner.cost(text)
   rewritten = @planner.rewrite(text, as_written, edit @scratch)
 

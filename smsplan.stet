@@ -103,6 +103,14 @@ fn Planner.each_wide_character(self, text: Str, visit: fn(Size, Size)) {
 pub fn Planner.plan(self, text: Str) -> Plan fails CharacterTooLong {
   from text
 
+  claim if succeeds {
+    result.segments.flat_map(segment => segment.bytes) == text.bytes
+  }
+
+  claim if succeeds and not text.is_empty() {
+    every segment in result.segments { not segment.is_empty() }
+  }
+
   var segments = List<Str>()
   found = @each_segment(text, (start, end) => segments.push(text[start..end]))
   Plan { encoding: found.encoding, segments }
@@ -116,6 +124,11 @@ pub fn Planner.cost(self, text: Str) -> Cost fails CharacterTooLong {
 // Returns `text` with all of the approved substitutions made, if that saves a segment, and
 // otherwise just as it's written.
 pub fn Planner.cheapest(self, text: Str) -> Wording fails CharacterTooLong {
+  claim if succeeds and result.saved == 0 { result.text == text }
+  claim if succeeds and @approved.is_empty() { result.text == text }
+  claim if succeeds { result.cost == @cost(result.text) }
+  claim if succeeds { result.saved == @cost(text).segments - result.cost.segments }
+
   as_written = @cost(text)
   var rewritten = ""
   match @rewrite(text, as_written, edit rewritten) {
