@@ -59,6 +59,7 @@ pub fn Planner.new(given: Settings) -> Planner fails BadCapacity {
   claim succeeds
     == (1 <= given.narrow.multipart <= given.narrow.single
       and 1 <= given.wide.multipart <= given.wide.single)
+  claim if succeeds { result.approved.is_empty() }
 
   if not is_usable(given.narrow) {
     fail BadCapacity { encoding: :narrow, capacity: given.narrow }
