@@ -8,3 +8,14 @@ test "characters that begin alike are different keys" {
 
   for i, key in keys { expect map.get(key) == i }
 }
+
+test "characters are found when there are more of them than slots" {
+  keys = List.filled_by(2000, i => "{Char.of(u32(i * 7)) else panic("it's below the surrogates")}")
+  var map = CharacterMap<Int>.new()
+  for i, key in keys {
+    expect map.get(key) is none
+    map.add(key, i)
+  }
+
+  for i, key in keys { expect map.get(key) == i }
+}

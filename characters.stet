@@ -53,8 +53,23 @@ inline fn is_plain_edge(text: Str, at: Size) -> Bool {
   stands_alone(text, previous) and stands_alone(text, at)
 }
 
-// Two of these never join, apart from CR LF. They're the code points before the first combining
-// mark (U+0300, whose first byte is 0xcc), and the dashes and curly quotes.
+// Whether the code point at `at` is one that `is_solitary`.
 inline fn stands_alone(text: Str, at: Size) -> Bool {
-  text[at] < 0xcc or 0x2010 <= utf8.code_point_at(text, at) <= 0x2027
+  text[at] < first_mark_byte or is_solitary(utf8.code_point_at(text, at))
+}
+
+// The first byte of the combining marks from U+0300 to U+033F, which include the macron.
+pub const first_mark_byte: u8 = 0xcc
+
+// Two of these never join, apart from CR LF.
+pub inline fn is_solitary(code_point: Size) -> Bool {
+  match code_point {
+    0..=0x2ff => true  // Everything before the first combining mark.
+    0x370..=0x482 => true  // Greek and Cyrillic.
+    0x2010..=0x2027 => true  // Dashes and curly quotes.
+    0x20a0..=0x20bf => true  // Currencies.
+    0x2100..=0x2bff => true  // Symbols.
+    0x1_f300..=0x1_f3fa | 0x1_f400..=0x1_faff => true  // Emoji, without the skin tones.
+    else => false
+  }
 }
