@@ -4,28 +4,38 @@ import masks
 
 pub const block_size = 64
 
-// A set of ASCII bytes, laid out for a vector shuffle. A byte's low four bits choose a column, and
-// its high four choose a bit of that column.
-pub type ByteSet { columns: [u8; 16] }
+// One vector.
+pub type Row = [u8; block_size]
 
-// The bytes above ASCII have no bit, so they're in no set.
-const column_bits: [u8; 16] = [1, 2, 4, 8, 16, 32, 64, 128, 0, 0, 0, 0, 0, 0, 0, 0]
+// A set of ASCII bytes, laid out for a vector shuffle. A byte's low six bits choose an offset, and
+// adding that to the byte sets its top bit just if it's a member. Two bytes share each offset, and
+// 0, 64, 128 and 192 choose neither, the higher, both and the lower.
+pub type ByteSet { offsets: Row }
 
-pub fn ByteSet.new() -> ByteSet { ByteSet { columns: [0; 16] } }
+pub fn ByteSet.has(self, byte: Ascii) -> Bool { u8(byte) +% @offsets[byte & 63] >= 0x80 }
 
-pub fn ByteSet.add(edit self, byte: Ascii) { @columns[byte & 15] |= column_bits[byte >> 4] }
+pub fn ByteSet.add(edit self, byte: Ascii) {
+  self = ByteSet.where_true(other => other == byte or @has(other))
+}
+
+pub fn ByteSet.new() -> ByteSet { ByteSet { offsets: [0; block_size] } }
 
 pub fn ByteSet.where_true(is_member: fn(Ascii) -> Bool) -> ByteSet {
   var set = ByteSet.new()
-  for byte in 0..128 {
-    if is_member(u8(byte)) { set.add(u8(byte)) }
+  for low in 0..64 {
+    set.offsets[low] = match (is_member(u8(low)), is_member(u8(low + 64))) {
+      (false, false) => 0
+      (false, true) => 64
+      (true, true) => 128
+      (true, false) => 192
+    }
   }
 
   set
 }
 
 // Lane 0 holds the text's byte at `start`. No mask has a bit for a lane that isn't `live`.
-pub type Block { pub readonly start: Size, lanes: [u8; block_size], live: u64 }
+pub data Block { start: Size, lanes: Row, live: u64 }
 
 // Loads the 64 bytes from `at` on, or as many as are left. Messages are short, so the last block
 // matters as much as the others. It overlaps the one before it, which saves copying it.
@@ -45,21 +55,55 @@ pub inline fn Block.load(bytes: [u8], at: Size) -> Block {
   Block { start, lanes, live: ~lanes_below(at - start) }
 }
 
+// Loads the 64 bytes from `start` on, with zeros after the end. At most `most` lanes are live.
+pub inline fn Block.load_padded(bytes: [u8], start: Size, most: masks.Lane64) -> Block {
+  require start < bytes.size
+
+  var lanes = [u8(0); block_size], live = lanes_below(most)
+  if bytes.size - start >= block_size {
+    for k in 0..block_size { lanes[k] = bytes[start + k] }
+  } else {
+    var padded = [u8(0); block_size]
+    padded[..bytes.size - start].copy_from(bytes[start..])
+    for k in 0..block_size { lanes[k] = padded[k] }
+    live &= lanes_below(bytes.size - start)
+  }
+
+  Block { start, lanes, live }
+}
+
 pub inline fn lanes_below(lane: masks.Lane64) -> u64 { (u64(1) << lane) - 1 }
 
 pub inline fn Block.in_set(self, set: ByteSet) -> u64 {
-  columns = set.columns
   var found = [u8(0); block_size]
   for k in 0..block_size {
-    found[k] = columns[Int(@lanes[k] & 15)] & column_bits[Int(@lanes[k] >> 4)]
+    found[k] = (@lanes[k] +% set.offsets[Int(@lanes[k] & 63)]) & ~@lanes[k]
   }
 
-  masks.bitmask_x64(k => found[k] != 0) & @live
+  top_bits(found) & @live
 }
+
+// Each byte that's in the set, or that isn't ASCII.
+pub inline fn Block.unusual(self, set: ByteSet) -> u64 {
+  var found = [u8(0); block_size]
+  for k in 0..block_size {
+    found[k] = (@lanes[k] +% set.offsets[Int(@lanes[k] & 63)]) | @lanes[k]
+  }
+
+  top_bits(found) & @live
+}
+
+pub inline fn Block.non_ascii(self) -> u64 { top_bits(@lanes) & @live }
+
+inline fn top_bits(row: Row) -> u64 { masks.bitmask_x64(k => row[k] >= 0x80) }
 
 // The first byte of every code point.
 pub inline fn Block.starts(self) -> u64 {
   masks.bitmask_x64(k => (@lanes[k] & 0xc0) != 0x80) & @live
+}
+
+pub inline fn Block.other_than(self, byte: u8) -> u64 {
+  masks.bitmask_x64(k => @lanes[k] != byte) & @live
 }
 
 // The first byte of each code point that isn't ASCII.
@@ -74,9 +118,13 @@ pub inline fn Block.four_byte_starts(self) -> u64 {
 
 // Calls `visit` with the offset in the text of each byte that `mask` has a bit for.
 pub inline fn Block.each_offset(self, mask: u64, visit: fn(Size)) {
+  each_bit(mask, lane => visit(@start + lane))
+}
+
+pub inline fn each_bit(mask: u64, visit: fn(masks.Lane64)) {
   var left = mask
   while left != 0 {
-    visit(@start + masks.first_set_bit(left))
+    visit(masks.first_set_bit(left))
     left = masks.clear_first_set_bit(left)
   }
 }

@@ -12,6 +12,8 @@ test "every byte is classified as it would be alone, in every lane" {
     all = List.filled_by(block_size, k => at + k)
     expect offsets(block, block.in_set(set))
       == all.filter(i => bytes[i] < 128 and bytes[i] % 3 == 0)
+    expect offsets(block, block.unusual(set))
+      == all.filter(i => bytes[i] >= 128 or bytes[i] % 3 == 0)
     expect offsets(block, block.starts()) == all.filter(i => not (0x80 <= bytes[i] <= 0xbf))
     expect offsets(block, block.non_ascii_starts()) == all.filter(i => bytes[i] >= 0xc0)
     expect offsets(block, block.four_byte_starts()) == all.filter(i => bytes[i] >= 0xf0)
@@ -29,4 +31,11 @@ test "a block has no byte from before its offset, or from past the end" {
       expect offsets(block, block.in_set(everything)) == expected
     }
   }
+}
+
+test "a set can have either, both or neither of two bytes that share an offset" {
+  members = each("", "!", "a", "!a")
+  var set = ByteSet.new()
+  for byte in members.bytes { set.add(byte) }
+  for byte in 0..128 { expect set.has(u8(byte)) == members.has(u8(byte)) }
 }

@@ -73,3 +73,6 @@ pub inline fn is_solitary(code_point: Size) -> Bool {
     else => false
   }
 }
+
+// Whether this byte is ASCII that a combining mark joins. A mark doesn't join a control.
+pub inline fn takes_marks(byte: u8) -> Bool { ' ' <= byte <= '~' }

@@ -8,8 +8,10 @@ part load
 import ./alphabet { Alphabet }
 import ./character_map { CharacterMap }
 import ./characters
+import ./rates { Rate }
 import ./settings
 import ./substitutions { Substitutions }
+import ./survey { Draft, Extent, Scan }
 import ./units
 
 pub type Settings = settings.Settings
@@ -49,8 +51,13 @@ pub data WideCharacter { offset: Size, character: Str }
 pub data Wording { text: Text, cost: Cost, saved: Size }
 
 // One carrier's settings, ready for use. Make it once, and use it for every message.
-pub type Planner { alphabet: Alphabet, narrow: Capacity, wide: Capacity, approved: Substitutions }
-  where is_usable(narrow) and is_usable(wide)
+pub type Planner {
+  alphabet: Alphabet,
+  narrow: Capacity,
+  wide: Capacity,
+  rates: [Rate; 2],
+  approved: Substitutions,
+} where is_usable(narrow) and is_usable(wide)
 
 // A header can only take room away, so a larger `multipart` means that the two were swapped.
 fn is_usable(capacity: Capacity) -> Bool { 1 <= capacity.multipart <= capacity.single }
@@ -68,13 +75,19 @@ pub fn Planner.new(given: Settings) -> Planner fails BadCapacity {
   if not is_usable(given.wide) { fail BadCapacity { encoding: :wide, capacity: given.wide } }
 
   alphabet = Alphabet.new(given.alphabet, given.double_cost)
-  Planner { alphabet, narrow: given.narrow, wide: given.wide, approved: Substitutions.new() }
+  Planner {
+    alphabet,
+    narrow: given.narrow,
+    wide: given.wide,
+    rates: [Rate.of(given.narrow), Rate.of(given.wide)],
+    approved: Substitutions.new(alphabet),
+  }
 }
 
 // Lets `cheapest` replace one character, exactly as it's spelled here, with any text. So approving
 // "ā" doesn't cover "Ā", an "a" with a combining macron, or an "ā" that has a further mark.
 pub fn Planner.approve(edit self, character: Str, replacement: Str) fails BadSubstitution {
-  @approved.approve(character, replacement)
+  @approved.approve(character, replacement, @alphabet)
 }
 
 // Returns :narrow if every character of `text` is in the narrow alphabet.
@@ -127,8 +140,9 @@ pub fn Planner.cost(self, text: Str) -> Cost fails CharacterTooLong {
 pub fn Planner.cheapest(self, text: Str) -> Wording fails CharacterTooLong {
   claim if succeeds and result.saved == 0 { result.text == text }
   claim if succeeds and @approved.is_empty() { result.text == text }
-  claim if succeeds { result.cost == @cost(result.text) }
-  claim if succeeds { result.saved == @cost(text).segments - result.cost.segments }
+
+  if @approved.is_empty() { return Wording { text, cost: @cost(text), saved: 0 } }
+  if @quick_cheapest(text) is some(wording) { return wording }
 
   as_written = @cost(text)
   var rewritten = ""
@@ -136,6 +150,31 @@ pub fn Planner.cheapest(self, text: Str) -> Wording fails CharacterTooLong {
     some(cost) => Wording { text: rewritten, cost, saved: as_written.segments - cost.segments }
     none => Wording { text, cost: as_written, saved: 0 }
   }
+}
+
+// Returns none if a survey can't settle it.
+simd fn Planner.quick_cheapest(self, text: Str) -> Wording? {
+  if text.size > survey.max_size { return none }
+  if units.is_plain(text, @approved.notable) {
+    cost = try @quick_cost(Extent { encoding: :narrow, units: text.size, overhang: 0 })
+    return Wording { text, cost, saved: 0 }
+  }
+
+  var scan = Scan.new(), draft = Draft.new()
+  scan.draft(text, @approved, edit draft)
+  found = try scan.survey(text, @alphabet, @approved)
+  as_written = try @quick_cost(found.as_written)
+  swapped = try @quick_cost(found.swapped)
+  if swapped.segments < as_written.segments {
+    Wording { text: draft.text(), cost: swapped, saved: as_written.segments - swapped.segments }
+  } else {
+    Wording { text, cost: as_written, saved: 0 }
+  }
+}
+
+inline fn Planner.quick_cost(self, extent: Extent) -> Cost? {
+  segments = try @rates[Int(extent.encoding is :wide)].segments(extent)
+  Cost { encoding: extent.encoding, units: extent.units, segments }
 }
 
 // If the approved substitutions save a segment, leaves the new text in `out` and returns its cost.

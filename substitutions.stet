@@ -1,9 +1,11 @@
-// The substitutions that have been approved. Nothing else in the package writes new text.
+// The substitutions that have been approved. All of the new text that the package writes is theirs.
 
 import unicode
 import ./blocks { ByteSet }
 import ./character_map { CharacterMap }
 import ./characters
+import ./alphabet { Alphabet }
+import ./swaps { Swap, Swaps, slot_count }
 
 pub type BadSubstitution = not_one_character(Text) | has_another_replacement(Text)
 
@@ -20,16 +22,27 @@ BadSubstitution is Shown {
 pub type Substitutions {
   replacements: CharacterMap<Text>,
   // The first byte of each approved character that's all ASCII. The search stops at all the others.
-  ascii: ByteSet,
+  pub readonly ascii: ByteSet,
+  // Those bytes, and any other ASCII that isn't always a character of one narrow unit.
+  pub readonly notable: ByteSet,
+  // The first substitutions that can be swaps, and the table of those that found a slot.
+  candidates: List<Swap> = [],
+  pub readonly swaps: Swaps = Swaps.new([]),
 }
 
-pub fn Substitutions.new() -> Substitutions {
-  Substitutions { replacements: CharacterMap.new(), ascii: ByteSet.new() }
+pub fn Substitutions.new(alphabet: Alphabet) -> Substitutions {
+  notable = ByteSet.where_true(byte => byte == '\r' or alphabet.fit(byte) is not :single)
+  Substitutions { replacements: CharacterMap.new(), ascii: ByteSet.new(), notable }
 }
 
 pub fn Substitutions.is_empty(self) -> Bool { @replacements.values.is_empty() }
 
-pub fn Substitutions.approve(edit self, character: Str, replacement: Str) fails BadSubstitution {
+pub inline fn Substitutions.has(self, character: Str) -> Bool {
+  @replacements.get(character) is not none
+}
+
+pub fn Substitutions.approve(edit self, character: Str, replacement: Str, alphabet: Alphabet)
+    fails BadSubstitution {
   if unicode.grapheme_count(character) != 1 { fail :not_one_character(character) }
   if @replacements.get(character) is some(earlier) {
     if earlier != replacement { fail :has_another_replacement(character) }
@@ -37,7 +50,30 @@ pub fn Substitutions.approve(edit self, character: Str, replacement: Str) fails 
   }
 
   @replacements.add(character, replacement)
-  if character.bytes.is_ascii() { @ascii.add(character[0]) }
+  if character.bytes.is_ascii() {
+    @ascii.add(character[0])
+    @notable.add(character[0])
+  } else if @candidates.size < slot_count and can_swap(character, replacement, alphabet) {
+    @candidates.push(Swap { character, replacement })
+    @swaps = Swaps.new(@candidates)
+  }
+}
+
+// A survey counts on a swap's character being wide and not joining its neighbors, and on each byte
+// of the replacement being a character of one narrow unit.
+fn can_swap(character: Str, replacement: Str, alphabet: Alphabet) -> Bool {
+  is_simple = match character.char_list() {
+    [only] => character.size <= 3 and characters.is_solitary(Int(only))
+    [_, _] => characters.takes_marks(character[0]) and character[1] == characters.first_mark_byte
+    else => false
+  }
+
+  is_simple
+    and not alphabet.has_all(character)
+    and replacement.size <= character.size
+    and replacement.bytes.all(
+      byte => byte < 0x80 and byte != '\r' and alphabet.fit(byte) is :single
+    )
 }
 
 // Sets `out` to `text` with every approved substitution made. If there's none to make, it returns

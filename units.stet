@@ -3,12 +3,21 @@
 
 import masks
 import ./alphabet { Alphabet }
-import ./blocks { Block, block_size }
+import ./blocks { Block, ByteSet, block_size }
 import ./utf8
 
 pub type Encoding = narrow | wide
 
 pub data Length { encoding: Encoding, units: Size }
+
+// Whether `text` is all ASCII, and has no byte of `notable`.
+pub inline fn is_plain(text: Str, notable: ByteSet) -> Bool {
+  for at in 0..text.size by block_size {
+    if Block.load(text.bytes, at).unusual(notable) != 0 { return false }
+  }
+
+  true
+}
 
 // Chooses the encoding, and counts the text's units in it.
 pub simd fn measure(text: Str, alphabet: Alphabet) -> Length {

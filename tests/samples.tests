@@ -58,6 +58,54 @@ pub fn any_approvals(text: Str) -> Map<Text, Text> {
   approved
 }
 
+// The characters of everyday notices, which the package has a quick way to deal with.
+const everyday: List<Text> = [
+  "ā",
+  "ō",
+  "Ū",
+  "ʻ",
+  "’",
+  "…",
+  "a\u{304}",
+  "T\u{301}",
+  "é",
+  "Δ",
+  "€",
+  "[",
+  "😀",
+  "\r\n",
+  "\r",
+  "\n",
+]
+
+// Like `any_message`, but seldom with anything that joins its neighbor unexpectedly.
+pub fn any_notice() -> Text {
+  palette = List.filled_by(1 + Sim.below(6), _ => {
+    if Sim.below(20) == 0 { any_of(unusual) } else { sim.one_of(everyday) }
+  })
+
+  rarity = sim.one_of([1, 3, 10, 100])
+  var text = ""
+  for _ in 0..Sim.below(sim.one_of([80, 200, 800])) {
+    text.add(if Sim.below(rarity) == 0 { sim.one_of(palette) } else { any_of("aeT ") })
+  }
+
+  text
+}
+
+// Approves a short replacement for most of the everyday characters that aren't ASCII.
+pub fn any_notice_approvals() -> Map<Text, Text> {
+  var approved = Map<Text, Text>()
+  for character in everyday {
+    is_usual = character.size <= 3 and not "éΔ€[\r\n".contains(character)
+    if Sim.below(20) < (if is_usual { 17 } else { 1 }) {
+      approved[character] = sim.one_of(["", "a", "e", "T", "aa", "ae", "e ", "\n", "aea"])
+    }
+  }
+
+  approved
+}
+
 pub fn planner_with(settings: Settings, approved: Map<Text, Text>) -> Planner {
   var planner = Planner.new(settings)
   for character, replacement in approved { planner.approve(character, replacement) }

@@ -1,4 +1,5 @@
-import smsplan { BadSubstitution, Cost, Planner, Wording }
+import smsplan { BadSubstitution, Cost, Planner, Settings, Wording }
+import ../bench/wordings
 import ../demo/carrier
 import ./plain
 import ./samples
@@ -65,16 +66,51 @@ test "a refused approval says why" {
   expect "{BadSubstitution.has_another_replacement("ā")}" == `"ā" already has another replacement`
 }
 
-test "the cheapest wording is the plain version's" (_run: u64) {
-  settings = samples.any_settings()
-  text = samples.any_message()
-  approved = samples.any_approvals(text)
+fn expect_plain_wording(settings: Settings, approved: Map<Text, Text>, texts: [Text]) {
   planner = samples.planner_with(settings, approved)
-  expected = plain.cheapest(settings, approved, text) else {
-    expect planner.cheapest(text) fails _
-    return
-  }
+  for text in texts {
+    expected = plain.cheapest(settings, approved, text) else {
+      expect planner.cheapest(text) fails _
+      continue
+    }
 
-  saved = (try plain.segments(settings, text)).size - (try plain.segments(settings, expected)).size
-  expect planner.cheapest(text) == Wording { text: expected, cost: planner.cost(expected), saved }
+    saved = plain_count(settings, text) - plain_count(settings, expected)
+    wording = planner.cheapest(text)
+    expect wording == Wording { text: expected, cost: planner.cost(expected), saved }
+    expect wording.saved == planner.cost(text).segments - wording.cost.segments
+  }
+}
+
+fn plain_count(settings: Settings, text: Str) -> Size {
+  (plain.segments(settings, text) else panic("it was accepted")).size
+}
+
+test "the cheapest wording is the plain version's" (_run: u64) {
+  text = samples.any_message()
+  expect_plain_wording(samples.any_settings(), samples.any_approvals(text), [text])
+}
+
+test "so is that of an everyday notice" (_run: u64) {
+  text = samples.any_notice()
+  expect_plain_wording(samples.any_settings(), samples.any_notice_approvals(), [text])
+}
+
+test "so are those of the benchmark's notices" {
+  expect_plain_wording(carrier.gsm(), Map.of_pairs(wordings.approvals()), wordings.notices(200, 2))
+}
+
+test "a character is replaced or kept wherever it is, in a message of any size" {
+  approved = Map<Text, Text>.of_pairs([("ā", "aa"), ("ʻ", ""), ("’", "'"), ("o\u{304}", "oo")])
+  piece = each("ā", "ʻ’", "o\u{304}o\u{304}", "u\u{304}ʻ", "😀ʻ", "€ā", "ʻ\u{301}", "’\u{301}")
+  texts = [0, 55, 117, 735].flat_map(least => {
+    List.filled_by(12, more => ".".repeat(least + more) + piece + ".".repeat(80 * (more % 2)))
+  })
+
+  expect_plain_wording(carrier.gsm(), approved, texts + texts.map(text => text + "."))
+}
+
+test "hundreds of substitutions can be approved" {
+  letters = List.filled_by(300, i => "{Char.of(u32(0x100 + i)) else panic("it's a Latin letter")}")
+  approved = Map.of(letters, letter => (letter, "{letter[1] % 10}"))
+  expect_plain_wording(carrier.gsm(), approved, letters.map(letter => letter + filler))
 }

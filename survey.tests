@@ -1,0 +1,26 @@
+fn surveyed(text: Str) -> Survey? {
+  alphabet = Alphabet.new("Malo \r\né", "[€")
+  var approved = Substitutions.new(alphabet), scan = Scan.new(), draft = Draft.new()
+  for (character, replacement) in [("ā", "aa"), ("o\u{304}", "o"), ("ʻ", ""), ("ē", "aaa")] {
+    approved.approve(character, replacement, alphabet)
+  }
+
+  scan.draft(text, approved, edit draft)
+  scan.survey(text, alphabet, approved)
+}
+
+test "a survey measures a message with and without its swaps" {
+  expect surveyed("ʻMālo\u{304} é€[") == Survey {
+    as_written: Extent { encoding: :wide, units: 10, overhang: 1 },
+    swapped: Extent { encoding: :narrow, units: 11, overhang: 1 },
+  }
+}
+
+test "a survey deals with the characters that notices usually have" {
+  expect surveyed("Mālo {each("ū", "a\u{304}", "’", "😀", "\r\n")}") is not none
+}
+
+test "a survey gives up on what may join, and on a substitution that isn't a swap" {
+  expect surveyed(each("ā\u{301}", "\n\u{304}", "\u{304}", "\u{600}ā", "👍🏽", "🇹🇴", "ē", "`"))
+    is none
+}
