@@ -6,21 +6,13 @@ pub data Totals { narrow_messages: Size = 0, wide_messages: Size = 0, segments: 
 
 pub fn Totals.messages(self) -> Int { @narrow_messages + @wide_messages }
 
-fn Totals.add(edit self, cost: Cost) {
-  match cost.encoding {
-    :narrow => @narrow_messages += 1
-    :wide => @wide_messages += 1
-  }
-
-  @segments += cost.segments
+inline fn Totals.add(edit self, is_wide: Bool, segments: Size) {
+  @narrow_messages += Int(not is_wide)
+  @wide_messages += Int(is_wide)
+  @segments += segments
 }
 
-// A character that forces the wide encoding, how many messages have it as they're written, and how
-// often it appears in them.
-pub data Culprit { character: Text, messages: Size, occurrences: Size }
-
-// `last_message` is the number of the latest message that was counted, so that none counts twice.
-type Sightings { culprit: Culprit, last_message: Int }
+pub type Culprit = culprits.Culprit
 
 // Add each personalized message in turn. None is kept, so a load can be of any size.
 pub type Load {
@@ -30,7 +22,7 @@ pub type Load {
   pub readonly with_substitutions: Totals = Totals {},
   // How many messages that changes.
   pub readonly rewritten_messages: Size = 0,
-  sightings: CharacterMap<Sightings>,
+  tally: Tally,
   scratch: Text = "",
 }
   // Both totals are of the same messages, and each message that's changed saves a segment.
@@ -39,48 +31,61 @@ pub type Load {
   claim @with_substitutions.segments + @rewritten_messages <= @as_written.segments
 
 // The load keeps its own copy of the planner, so approve substitutions first.
-pub fn Load.new(take planner: Planner) -> Load { Load { planner, sightings: CharacterMap.new() } }
+pub fn Load.new(take planner: Planner) -> Load { Load { planner, tally: Tally.new() } }
 
 // A message that's refused isn't counted at all.
 pub fn Load.add(edit self, text: Str) fails CharacterTooLong {
   claim if fails { identical(self, old self) }
-  claim if succeeds {
-    @as_written.segments == old @as_written.segments + @planner.cost(text).segments
-  }
 
-  claim if succeeds {
-    @with_substitutions.segments
-      == old @with_substitutions.segments + @planner.cheapest(text).cost.segments
-  }
+  if @quick_add(text) { return }
 
   as_written = @planner.cost(text)
-  rewritten = @planner.rewrite(text, as_written, edit @scratch)
-
-  @as_written.add(as_written)
-  @with_substitutions.add(rewritten else as_written)
-  if rewritten is not none { @rewritten_messages += 1 }
+  @add_costs(as_written, @planner.rewrite(text, as_written, edit @scratch) else as_written)
   if as_written.encoding is :wide {
-    count_culprits(edit @sightings, @planner, text, @as_written.wide_messages)
+    @tally.start_message()
+    @planner.each_wide_character(text, (start, end) => @tally.add(text[start..end]))
   }
 }
 
-fn count_culprits(
-  edit sightings: CharacterMap<Sightings>,
-  planner: Planner,
-  text: Str,
-  message: Int,
-) {
-  planner.each_wide_character(text, (start, end) => {
-    character = text[start..end]
-    if edit sightings.get(character) is some(seen) {
-      seen.culprit.occurrences += 1
-      seen.culprit.messages += Int(seen.last_message != message)
-      seen.last_message = message
-    } else {
-      culprit = Culprit { character, messages: 1, occurrences: 1 }
-      sightings.add(character, Sightings { culprit, last_message: message })
-    }
-  })
+// Returns false, and changes nothing, if a survey can't settle it.
+simd fn Load.quick_add(edit self, text: Str) -> Bool {
+  if text.size > survey.max_size { return false }
+
+  // This is usually the first look at a message, so have its next lines fetched with the first.
+  for line in 1..4 { text.bytes.prefetch(line * 64) }
+  if units.is_plain(text, @planner.approved.notable) {
+    cost = @planner.quick_cost(Extent { encoding: :narrow, units: text.size, overhang: 0 })
+      else return false
+    @add_costs(cost, cost)
+    return true
+  }
+
+  var scan = Scan.new()
+  counts = scan.count(text, @planner.approved, @tally.favorite) else return false
+  found = scan.survey(text, @planner.alphabet, @planner.approved) else return false
+  as_written = @planner.quick_cost(found.as_written) else return false
+  swapped = @planner.quick_cost(found.swapped) else return false
+  @add_costs(as_written, swapped)
+  @tally.add_swaps(counts, @planner.approved.swaps)
+  if found.swapped.encoding is :wide { @blame_others(text, scan) }
+  true
+}
+
+fn Load.blame_others(edit self, text: Str, scan: Scan) {
+  @tally.start_message()
+  scan.each_wide_other(text, @planner.alphabet, character => @tally.add(character))
+}
+
+// It's hard to predict which wording is sent, so this doesn't branch on it.
+inline fn Load.add_costs(edit self, as_written: Cost, substituted: Cost) {
+  saves = substituted.segments < as_written.segments
+  is_wide = as_written.encoding is :wide
+  @as_written.add(is_wide, as_written.segments)
+  @with_substitutions.add(
+    (saves & (substituted.encoding is :wide)) | ((not saves) & is_wide),
+    min(as_written.segments, substituted.segments),
+  )
+  @rewritten_messages += Int(saves)
 }
 
 // How many segments the approved substitutions save.
@@ -88,8 +93,4 @@ pub fn Load.saved(self) -> Int { @as_written.segments - @with_substitutions.segm
 
 // Lists the characters that forced the wide encoding, with those in the most messages first. Ties
 // are in code point order.
-pub fn Load.culprits(self) -> List<Culprit> {
-  var culprits = @sightings.values.map(seen => seen.culprit)
-  culprits.sort_by(culprit => (-culprit.messages, culprit.character[..]))
-  culprits
-}
+pub fn Load.culprits(self) -> List<Culprit> { @tally.culprits(@planner.approved.swaps) }

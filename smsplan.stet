@@ -6,8 +6,8 @@ pub module
 part load
 
 import ./alphabet { Alphabet }
-import ./character_map { CharacterMap }
 import ./characters
+import ./culprits { Tally }
 import ./rates { Rate }
 import ./settings
 import ./substitutions { Substitutions }

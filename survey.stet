@@ -9,7 +9,8 @@ import ./blocks { Block, Row, block_size }
 import ./characters { first_mark_byte }
 import ./packing
 import ./substitutions { Substitutions }
-import ./swaps { Window, stride }
+import ./slot_counter { SlotCounter }
+import ./swaps { Slot, Window, stride }
 import ./units { Encoding }
 import ./utf8
 
@@ -106,6 +107,23 @@ pub inline fn Draft.text(self) -> Text {
   bytes.into_text() else panic("a swap replaces a whole character with ASCII")
 }
 
+// Returns how often each slot's swap appears, or none if a byte may be too small to say.
+pub inline fn Scan.count(edit self, text: Str, approved: Substitutions, favorite: Slot) -> Row? {
+  require text.size <= max_size
+
+  var counter = SlotCounter.new(favorite), removed = [u8(0); block_size]
+  @run(text, approved, (_, window, _) => {
+    counter.add(window)
+    more = approved.swaps.removed(window)
+    for k in 0..block_size { removed[k] +%= more[k] }
+  })
+
+  var all_removed = 0
+  for k in 0..block_size { all_removed += Int(removed[k]) }
+  @swapped_size = text.size - all_removed
+  if @continuations <= 255 { counter.finish() } else { none }
+}
+
 // Returns none if the message has to be taken a character at a time.
 pub inline fn Scan.survey(self, text: Str, alphabet: Alphabet, approved: Substitutions) -> Survey? {
   others = if @has_others { try @measure_others(text, alphabet, approved) } else { Others {} }
@@ -140,6 +158,15 @@ fn Scan.measure_others(self, text: Str, alphabet: Alphabet, approved: Substituti
   var others = Others {}, is_simple = true
   @each_other(text, at => { is_simple &= others.add(text, at, alphabet, approved) })
   if is_simple { others } else { none }
+}
+
+// Calls `visit` with each wide character that isn't a swap. The survey has to have succeeded.
+pub inline fn Scan.each_wide_other(self, text: Str, alphabet: Alphabet, visit: fn(Str)) {
+  @each_other(text, at => {
+    if alphabet.fit(utf8.code_point_at(text, at)) is :outside {
+      visit(text[at - Int(text[at] == first_mark_byte)..at + utf8.size_at(text, at)])
+    }
+  })
 }
 
 // Calls `visit` with the offset of each code point among the others.

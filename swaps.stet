@@ -9,6 +9,8 @@ pub const gap: u8 = 0xc0
 
 pub const slot_count = 64
 
+pub type Slot = Int where 0 <= it < slot_count
+
 pub data Swap { character: Text, replacement: Text }
   where 2 <= character.size <= 3 and replacement.size <= character.size
 
@@ -21,6 +23,10 @@ pub type Swaps {
   second_bytes: Row = [0; slot_count],
   // What to xor into each byte of the character to get its replacement, followed by gaps.
   flips: [Row; 3] = [[0; slot_count]; 3],
+  // How many gaps that is.
+  gaps: Row = [0; slot_count],
+  // The character in each slot that's in use.
+  pub readonly placed: List<(Slot, Text)> = [],
 }
 
 // A swap that finds no free slot is left out, so the caller has to be ready to meet its character.
@@ -42,13 +48,15 @@ pub fn Swaps.new(wanted: [Swap]) -> Swaps {
   swaps
 }
 
-fn Swap.slot(self, shift: Size) -> Size { (@character[@character.size - 1] + shift) % slot_count }
+fn Swap.slot(self, shift: Size) -> Slot { (@character[@character.size - 1] + shift) % slot_count }
 
-fn Swaps.is_free(self, slot: Size) -> Bool { @first_bytes[slot] == gap }
+fn Swaps.is_free(self, slot: Slot) -> Bool { @first_bytes[slot] == gap }
 
-fn Swaps.put(edit self, slot: Size, swap: Swap) {
+fn Swaps.put(edit self, slot: Slot, swap: Swap) {
   @first_bytes[slot] = swap.character[0]
   @second_bytes[slot] = swap.character[1]
+  @gaps[slot] = u8(swap.character.size - swap.replacement.size)
+  @placed.push((slot, swap.character))
   for i, byte in swap.character.bytes {
     @flips[i][slot] = byte ^ (swap.replacement.get(i) else gap)
   }
@@ -65,7 +73,7 @@ pub type Window {
   pub readonly heads: u64,
   pub readonly tails: u64,
   // In the lane of each head, these hold its slot and 0.
-  slots: Row,
+  pub readonly slots: Row,
   mismatches: Row,
 }
 
@@ -124,3 +132,6 @@ pub inline fn Swaps.swapped(self, window: Window) -> Row {
 
   lanes
 }
+
+// Returns how many bytes each of the window's swaps removes, in the lane of its head.
+pub inline fn Swaps.removed(self, window: Window) -> Row { window.look_up(@gaps) }

@@ -1,5 +1,6 @@
 import sim
 import smsplan { CharacterTooLong, Culprit, Load, Planner, Settings, Totals }
+import ../bench/wordings
 import ../demo/carrier
 import ./plain
 import ./samples
@@ -55,20 +56,20 @@ fn plain_culprits(settings: Settings, texts: [Text]) -> List<Culprit> {
     .sorted_by(culprit => -culprit.messages)
 }
 
-test "a load agrees with planning each message plainly" (_run: u64) {
-  settings = samples.any_settings()
-  texts = List.filled_by(Sim.below(6), _ => samples.any_message())
-  approved = samples.any_approvals(texts.join("\u{0}"))
-
-  var load = Load.new(samples.planner_with(settings, approved))
-  var written = List<Text>(), sent = List<Text>(), changed = 0
+fn expect_plain_load(settings: Settings, approved: Map<Text, Text>, texts: [Text]) {
+  planner = samples.planner_with(settings, approved)
+  var load = Load.new(planner), written = List<Text>(), sent = List<Text>(), changed = 0
   for text in texts {
     cheapest = plain.cheapest(settings, approved, text) else {
       expect load.add(text) fails _
       continue
     }
 
+    (as_written, substituted) = (load.as_written.segments, load.with_substitutions.segments)
     load.add(text)
+    expect load.as_written.segments == as_written + planner.cost(text).segments
+    expect load.with_substitutions.segments == substituted + planner.cheapest(text).cost.segments
+
     changed += Int(cheapest != text)
     written.push(text)
     sent.push(cheapest)
@@ -78,4 +79,30 @@ test "a load agrees with planning each message plainly" (_run: u64) {
   expect load.with_substitutions == plain_totals(settings, sent)
   expect load.rewritten_messages == changed
   expect load.culprits() == plain_culprits(settings, written)
+}
+
+test "a load agrees with planning each message plainly" (_run: u64) {
+  texts = List.filled_by(Sim.below(6), _ => samples.any_message())
+  expect_plain_load(samples.any_settings(), samples.any_approvals(texts.join("\u{0}")), texts)
+}
+
+test "so does a load of everyday notices" (_run: u64) {
+  texts = List.filled_by(Sim.below(6), _ => samples.any_notice())
+  expect_plain_load(samples.any_settings(), samples.any_notice_approvals(), texts)
+}
+
+test "so does a load of the benchmark's notices" {
+  expect_plain_load(carrier.gsm(), Map.of_pairs(wordings.approvals()), wordings.notices(300, 3))
+}
+
+test "culprits are counted however often they appear, and can be listed at any time" {
+  (common, repeats) = (each("ā", "ʻ"), each(1, 254, 255, 256, 370))
+  var load = Load.new(samples.planner_with(carrier.gsm(), Map.of_pairs(wordings.approvals())))
+  for messages in 1..=520 {
+    load.add(common.repeat(repeats))
+    if messages % 128 <= 1 {
+      expect load.culprits()
+        == [Culprit { character: common, messages, occurrences: messages * repeats }]
+    }
+  }
 }
