@@ -9,6 +9,9 @@ pub type Alphabet {
   fits: List<Fit>,
   pub readonly ascii_outside: ByteSet,
   pub readonly ascii_double: ByteSet,
+  // The ASCII that isn't always a character of one unit. That's those two sets, and the CR of CR
+  // LF.
+  pub readonly notable: ByteSet,
 }
 
 // A symbol that's in both lists costs double.
@@ -19,7 +22,8 @@ pub fn Alphabet.new(single_cost: Str, double_cost: Str) -> Alphabet {
 
   ascii_outside = ByteSet.where_true(byte => fits[byte] is :outside)
   ascii_double = ByteSet.where_true(byte => fits[byte] is :double)
-  Alphabet { fits, ascii_outside, ascii_double }
+  notable = ByteSet.where_true(byte => byte == '\r' or fits[byte] is not :single)
+  Alphabet { fits, ascii_outside, ascii_double, notable }
 }
 
 fn set_fit(edit fits: List<Fit>, c: Char, fit: Fit) {

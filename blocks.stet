@@ -37,39 +37,40 @@ pub fn ByteSet.where_true(is_member: fn(Ascii) -> Bool) -> ByteSet {
 // Lane 0 holds the text's byte at `start`. No mask has a bit for a lane that isn't `live`.
 pub data Block { start: Size, lanes: Row, live: u64 }
 
+pub inline fn Block.load_whole(bytes: [u8], start: Size) -> Block {
+  require start + block_size <= bytes.size
+
+  var lanes = [u8(0); block_size]
+  for k in 0..block_size { lanes[k] = bytes[start + k] }
+  Block { start, lanes, live: u64.max_value() }
+}
+
+// Loads the 64 bytes from `start` on, with zeros after the end.
+pub inline fn Block.load_padded(bytes: [u8], start: Size) -> Block {
+  require start <= bytes.size
+
+  size = bytes.size - start
+  if size >= block_size { return Block.load_whole(bytes, start) }
+
+  var padded = [u8(0); block_size], lanes = [u8(0); block_size]
+  padded[..size].copy_from(bytes[start..])
+  for k in 0..block_size { lanes[k] = padded[k] }
+  Block { start, lanes, live: lanes_below(size) }
+}
+
 // Loads the 64 bytes from `at` on, or as many as are left. Messages are short, so the last block
 // matters as much as the others. It overlaps the one before it, which saves copying it.
 pub inline fn Block.load(bytes: [u8], at: Size) -> Block {
   require at < bytes.size
 
-  var lanes = [u8(0); block_size]
-  if bytes.size < block_size {
-    var padded = [u8(0); block_size]
-    padded[..bytes.size].copy_from(bytes)
-    for k in 0..block_size { lanes[k] = padded[k] }
-    return Block { start: 0, lanes, live: lanes_below(bytes.size) & ~lanes_below(at) }
-  }
+  if bytes.size < block_size { return Block.load_padded(bytes, 0).only(~lanes_below(at)) }
 
   start = min(at, bytes.size - block_size)
-  for k in 0..block_size { lanes[k] = bytes[start + k] }
-  Block { start, lanes, live: ~lanes_below(at - start) }
+  Block.load_whole(bytes, start).only(~lanes_below(at - start))
 }
 
-// Loads the 64 bytes from `start` on, with zeros after the end. At most `most` lanes are live.
-pub inline fn Block.load_padded(bytes: [u8], start: Size, most: masks.Lane64) -> Block {
-  require start < bytes.size
-
-  var lanes = [u8(0); block_size], live = lanes_below(most)
-  if bytes.size - start >= block_size {
-    for k in 0..block_size { lanes[k] = bytes[start + k] }
-  } else {
-    var padded = [u8(0); block_size]
-    padded[..bytes.size - start].copy_from(bytes[start..])
-    for k in 0..block_size { lanes[k] = padded[k] }
-    live &= lanes_below(bytes.size - start)
-  }
-
-  Block { start, lanes, live }
+pub inline fn Block.only(self, live: u64) -> Block {
+  Block { start: @start, lanes: @lanes, live: @live & live }
 }
 
 pub inline fn lanes_below(lane: masks.Lane64) -> u64 { (u64(1) << lane) - 1 }

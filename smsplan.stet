@@ -12,7 +12,7 @@ import ./rates { Rate }
 import ./settings
 import ./substitutions { Substitutions }
 import ./survey { Draft, Extent, Scan }
-import ./units
+import ./units { Length }
 
 pub type Settings = settings.Settings
 pub type Capacity = settings.Capacity
@@ -91,7 +91,9 @@ pub fn Planner.approve(edit self, character: Str, replacement: Str) fails BadSub
 }
 
 // Returns :narrow if every character of `text` is in the narrow alphabet.
-pub fn Planner.encoding(self, text: Str) -> Encoding { units.measure(text, @alphabet).encoding }
+pub simd fn Planner.encoding(self, text: Str) -> Encoding {
+  units.measure(text, @alphabet).encoding
+}
 
 // Lists each place where `text` has a character that doesn't fit the narrow alphabet. A letter with
 // a combining mark is listed whole.
@@ -187,8 +189,15 @@ fn Planner.rewrite(self, text: Str, as_written: Cost, edit out: Text) -> Cost? {
 }
 
 // Calls `visit` with the offsets at which each segment starts and ends.
-fn Planner.each_segment(self, text: Str, visit: fn(Size, Size)) -> Cost fails CharacterTooLong {
-  length = units.measure(text, @alphabet)
+simd fn Planner.each_segment(self, text: Str, visit: fn(Size, Size)) -> Cost
+    fails CharacterTooLong {
+  is_plain = units.is_plain(text, @alphabet.notable)
+  length = if is_plain {
+    Length { encoding: :narrow, units: text.size }
+  } else {
+    units.measure(text, @alphabet)
+  }
+
   capacity = match length.encoding {
     :narrow => @narrow
     :wide => @wide
@@ -201,8 +210,13 @@ fn Planner.each_segment(self, text: Str, visit: fn(Size, Size)) -> Cost fails Ch
 
   var start: Size = 0, segments: Size = 0
   while start < text.size {
-    limit = units.furthest_end(text, start, capacity.multipart, length.encoding, @alphabet)
-    end = characters.start_at(text, start, limit)
+    end = if is_plain {
+      start + min(capacity.multipart, text.size - start)
+    } else {
+      limit = units.furthest_end(text, start, capacity.multipart, length.encoding, @alphabet)
+      characters.start_at(text, start, limit)
+    }
+
     if end <= start {
       fail CharacterTooLong { offset: start, capacity: capacity.multipart }
     }

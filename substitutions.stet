@@ -23,7 +23,7 @@ pub type Substitutions {
   replacements: CharacterMap<Text>,
   // The first byte of each approved character that's all ASCII. The search stops at all the others.
   pub readonly ascii: ByteSet,
-  // Those bytes, and any other ASCII that isn't always a character of one narrow unit.
+  // Those bytes, and the alphabet's notable ones.
   pub readonly notable: ByteSet,
   // The first substitutions that can be swaps, and the table of those that found a slot.
   candidates: List<Swap> = [],
@@ -31,8 +31,11 @@ pub type Substitutions {
 }
 
 pub fn Substitutions.new(alphabet: Alphabet) -> Substitutions {
-  notable = ByteSet.where_true(byte => byte == '\r' or alphabet.fit(byte) is not :single)
-  Substitutions { replacements: CharacterMap.new(), ascii: ByteSet.new(), notable }
+  Substitutions {
+    replacements: CharacterMap.new(),
+    ascii: ByteSet.new(),
+    notable: alphabet.notable,
+  }
 }
 
 pub fn Substitutions.is_empty(self) -> Bool { @replacements.values.is_empty() }
@@ -71,9 +74,7 @@ fn can_swap(character: Str, replacement: Str, alphabet: Alphabet) -> Bool {
   is_simple
     and not alphabet.has_all(character)
     and replacement.size <= character.size
-    and replacement.bytes.all(
-      byte => byte < 0x80 and byte != '\r' and alphabet.fit(byte) is :single
-    )
+    and replacement.bytes.all(byte => byte < 0x80 and not alphabet.notable.has(byte))
 }
 
 // Sets `out` to `text` with every approved substitution made. If there's none to make, it returns

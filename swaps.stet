@@ -80,7 +80,7 @@ pub type Window {
 pub inline fn Swaps.window(self, bytes: [u8], start: Size) -> Window {
   require start < bytes.size
 
-  block = Block.load_padded(bytes, start, stride)
+  block = Block.load_padded(bytes, start).only(blocks.lanes_below(stride))
   first = block.lanes
 
   // The last two lanes get their own byte again, and no swap has the same byte twice.

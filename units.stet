@@ -12,15 +12,20 @@ pub data Length { encoding: Encoding, units: Size }
 
 // Whether `text` is all ASCII, and has no byte of `notable`.
 pub inline fn is_plain(text: Str, notable: ByteSet) -> Bool {
-  for at in 0..text.size by block_size {
-    if Block.load(text.bytes, at).unusual(notable) != 0 { return false }
+  if text.size < block_size {
+    return Block.load_padded(text.bytes, 0).unusual(notable) == 0
   }
 
-  true
+  last = text.size - block_size
+  for at in 0..last by block_size {
+    if Block.load_whole(text.bytes, at).unusual(notable) != 0 { return false }
+  }
+
+  Block.load_whole(text.bytes, last).unusual(notable) == 0
 }
 
 // Chooses the encoding, and counts the text's units in it.
-pub simd fn measure(text: Str, alphabet: Alphabet) -> Length {
+pub inline fn measure(text: Str, alphabet: Alphabet) -> Length {
   var code_points: Size = 0, narrow_doubles: Size = 0, wide_doubles: Size = 0, is_narrow = true
   for at in 0..text.size by block_size {
     block = Block.load(text.bytes, at)
@@ -62,7 +67,7 @@ inline fn double_cost_starts(block: Block, text: Str, alphabet: Alphabet) -> u64
 
 // Returns where the longest run of whole code points from `start` that fits in `capacity` units
 // ends. The encoding has to be the one that `measure` chose.
-pub simd fn furthest_end(
+pub inline fn furthest_end(
   text: Str,
   start: Size,
   capacity: Size,
@@ -86,20 +91,19 @@ pub simd fn furthest_end(
   text.size
 }
 
-// Returns the lane of the first code point that doesn't fit in `room` units, by a binary search.
+// Returns the lane of the first code point that doesn't fit in `room` units. Where that is can't be
+// predicted, so this narrows it down to a quarter three times, with no branches.
 inline fn first_lane_over(starts: u64, doubles: u64, room: Size) -> Size {
-  // In a run of single-cost ASCII, each lane is a unit, and there's nothing to search for. The run
-  // takes in the lane after the cut, or its last lane could be the first of several bytes.
-  first = masks.first_set_bit(starts)
-  if first + room + 1 < block_size {
-    run = blocks.lanes_below(room + 1) << first
-    if (starts & ~doubles & run) == run { return first + room }
-  }
-
   var lane = 0
-  for bit in reverse 0..6 {
-    below = blocks.lanes_below(lane + (1 << bit))
-    lane += Int((starts & below).count_ones() + (doubles & below).count_ones() <= room) << bit
+  for round in reverse 0..3 {
+    quarter = 1 << (2 * round)
+    var fitting = 0
+    for quarters in 1..4 {
+      below = blocks.lanes_below(lane + quarters * quarter)
+      fitting += Int((starts & below).count_ones() + (doubles & below).count_ones() <= room)
+    }
+
+    lane += fitting * quarter
   }
 
   lane

@@ -70,6 +70,17 @@ test "a cut can fall in any lane" {
   }
 }
 
+test "one symbol that isn't plain ASCII is noticed wherever it is" {
+  planner = Planner.new(carrier.gsm())
+  for before in 0..=130 {
+    for after in [0, 1, 63, 64] {
+      expect planner.cost(a(before) + "[" + a(after)).units == before + after + 2
+    }
+  }
+}
+
+test "a narrow CR LF isn't split either" { expect lengths(a(152) + "\r\n" + a(10)) == [152, 11] }
+
 test "a plan and its cost are those of the plain version" (_run: u64) {
   settings = samples.any_settings()
   planner = Planner.new(settings)
