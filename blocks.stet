@@ -94,7 +94,21 @@ pub inline fn Block.unusual(self, set: ByteSet) -> u64 {
   top_bits(found) & @live
 }
 
-pub inline fn Block.non_ascii(self) -> u64 { top_bits(@lanes) & @live }
+// Of those, the bytes that start a code point. Past ASCII, they're the ones whose second bit is
+// set.
+pub inline fn Block.unusual_starts(self, set: ByteSet) -> u64 {
+  var found = [u8(0); block_size]
+  for k in 0..block_size {
+    byte = @lanes[k]
+    found[k] = (byte & (byte +% byte)) | (~byte & (byte +% set.offsets[Int(byte & 63)]))
+  }
+
+  top_bits(found) & @live
+}
+
+pub inline fn Block.equal_to(self, byte: u8) -> u64 {
+  masks.bitmask_x64(k => @lanes[k] == byte) & @live
+}
 
 inline fn top_bits(row: Row) -> u64 { masks.bitmask_x64(k => row[k] >= 0x80) }
 

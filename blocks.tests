@@ -14,6 +14,8 @@ test "every byte is classified as it would be alone, in every lane" {
       == all.filter(i => bytes[i] < 128 and bytes[i] % 3 == 0)
     expect offsets(block, block.unusual(set))
       == all.filter(i => bytes[i] >= 128 or bytes[i] % 3 == 0)
+    expect offsets(block, block.unusual_starts(set))
+      == all.filter(i => bytes[i] >= 0xc0 or (bytes[i] < 128 and bytes[i] % 3 == 0))
     expect offsets(block, block.starts()) == all.filter(i => not (0x80 <= bytes[i] <= 0xbf))
     expect offsets(block, block.non_ascii_starts()) == all.filter(i => bytes[i] >= 0xc0)
     expect offsets(block, block.four_byte_starts()) == all.filter(i => bytes[i] >= 0xf0)

@@ -43,8 +43,8 @@ pub inline fn Tally.add(edit self, character: Str) {
 
 // Adds all of one message's swaps, given how often it has each slot's.
 pub inline fn Tally.add_swaps(edit self, counts: Row, swaps: Swaps) {
-  for k in 0..slot_count { @batch_occurrences[k] +%= u16(counts[k]) }
-  for k in 0..slot_count { @batch_messages[k] +%= min(u16(counts[k]), 1) }
+  for k in 0..slot_count { @batch_occurrences[k] += u16(counts[k]) }
+  for k in 0..slot_count { @batch_messages[k] += min(u16(counts[k]), 1) }
   @batched += 1
   if @batched == batch_size { @end_batch(swaps) }
 }

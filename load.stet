@@ -54,26 +54,41 @@ simd fn Load.quick_add(edit self, text: Str) -> Bool {
   // This is usually the first look at a message, so have its next lines fetched with the first.
   for line in 1..4 { text.bytes.prefetch(line * 64) }
   if units.is_plain(text, @planner.approved.notable) {
-    cost = @planner.quick_cost(Extent { encoding: :narrow, units: text.size, overhang: 0 })
-      else return false
+    cost = @planner.quick_cost(Extent.of_plain(text.size)) else return false
     @add_costs(cost, cost)
     return true
   }
 
   var scan = Scan.new()
   counts = scan.count(text, @planner.approved, @tally.favorite) else return false
+  is_added = if scan.has_others {
+    @add_with_others(text, scan)
+  } else {
+    @add_survey(scan.simple_survey())
+  }
+
+  if is_added { @tally.add_swaps(counts, @planner.approved.swaps) }
+  is_added
+}
+
+// This is a function of its own, so that it takes no registers from the vector loop.
+simd fn Load.add_with_others(edit self, text: Str, scan: Scan) -> Bool {
   found = scan.survey(text, @planner.alphabet, @planner.approved) else return false
-  as_written = @planner.quick_cost(found.as_written) else return false
-  swapped = @planner.quick_cost(found.swapped) else return false
-  @add_costs(as_written, swapped)
-  @tally.add_swaps(counts, @planner.approved.swaps)
-  if found.swapped.encoding is :wide { @blame_others(text, scan) }
+  if not @add_survey(found) { return false }
+
+  if found.swapped.encoding is :wide {
+    @tally.start_message()
+    scan.each_wide_other(text, @planner.alphabet, character => @tally.add(character))
+  }
+
   true
 }
 
-fn Load.blame_others(edit self, text: Str, scan: Scan) {
-  @tally.start_message()
-  scan.each_wide_other(text, @planner.alphabet, character => @tally.add(character))
+inline fn Load.add_survey(edit self, found: Survey) -> Bool {
+  as_written = @planner.quick_cost(found.as_written) else return false
+  swapped = @planner.quick_cost(found.swapped) else return false
+  @add_costs(as_written, swapped)
+  true
 }
 
 // It's hard to predict which wording is sent, so this doesn't branch on it.

@@ -11,7 +11,7 @@ import ./culprits { Tally }
 import ./rates { Rate }
 import ./settings
 import ./substitutions { Substitutions }
-import ./survey { Draft, Extent, Scan }
+import ./survey { Draft, Extent, Scan, Survey }
 import ./units { Length }
 
 pub type Settings = settings.Settings
@@ -158,13 +158,22 @@ pub fn Planner.cheapest(self, text: Str) -> Wording fails CharacterTooLong {
 simd fn Planner.quick_cheapest(self, text: Str) -> Wording? {
   if text.size > survey.max_size { return none }
   if units.is_plain(text, @approved.notable) {
-    cost = try @quick_cost(Extent { encoding: :narrow, units: text.size, overhang: 0 })
+    cost = try @quick_cost(Extent.of_plain(text.size))
     return Wording { text, cost, saved: 0 }
   }
 
   var scan = Scan.new(), draft = Draft.new()
   scan.draft(text, @approved, edit draft)
-  found = try scan.survey(text, @alphabet, @approved)
+  if scan.has_others { return @wording_with_others(text, scan, draft) }
+  @choose(text, scan.simple_survey(), draft)
+}
+
+// This is a function of its own, so that it takes no registers from the vector loop.
+simd fn Planner.wording_with_others(self, text: Str, scan: Scan, draft: Draft) -> Wording? {
+  @choose(text, try scan.survey(text, @alphabet, @approved), draft)
+}
+
+inline fn Planner.choose(self, text: Str, found: Survey, draft: Draft) -> Wording? {
   as_written = try @quick_cost(found.as_written)
   swapped = try @quick_cost(found.swapped)
   if swapped.segments < as_written.segments {
@@ -191,6 +200,7 @@ fn Planner.rewrite(self, text: Str, as_written: Cost, edit out: Text) -> Cost? {
 // Calls `visit` with the offsets at which each segment starts and ends.
 simd fn Planner.each_segment(self, text: Str, visit: fn(Size, Size)) -> Cost
     fails CharacterTooLong {
+  // Each byte of a plain text is a character of one unit.
   is_plain = units.is_plain(text, @alphabet.notable)
   length = if is_plain {
     Length { encoding: :narrow, units: text.size }

@@ -40,6 +40,10 @@ pub fn Substitutions.new(alphabet: Alphabet) -> Substitutions {
 
 pub fn Substitutions.is_empty(self) -> Bool { @replacements.values.is_empty() }
 
+pub inline fn Substitutions.are_all_swaps(self) -> Bool {
+  @swaps.placed.size == @replacements.values.size
+}
+
 pub inline fn Substitutions.has(self, character: Str) -> Bool {
   @replacements.get(character) is not none
 }

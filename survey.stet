@@ -8,8 +8,8 @@ import ./alphabet { Alphabet }
 import ./blocks { Block, Row, block_size }
 import ./characters { first_mark_byte }
 import ./packing
-import ./substitutions { Substitutions }
 import ./slot_counter { SlotCounter }
+import ./substitutions { Substitutions }
 import ./swaps { Slot, Window, stride }
 import ./units { Encoding }
 import ./utf8
@@ -20,74 +20,92 @@ const max_windows = 12
 // clear.
 pub const max_size = max_windows * stride
 
+// A count of a surveyed message's bytes or code points.
+pub type Count = Int where 0 <= it <= max_size
+
 // No character has more than `overhang` units after its first.
-pub data Extent { encoding: Encoding, units: Int, overhang: Int }
+pub data Extent { encoding: Encoding, units: Units, overhang: Overhang }
+
+// No byte takes more than two units.
+pub type Units = Int where 0 <= it <= 2 * max_size
+pub type Overhang = Int where 0 <= it <= 3
+
+pub inline fn Extent.of_plain(size: Count) -> Extent {
+  Extent { encoding: :narrow, units: size, overhang: 0 }
+}
 
 pub data Survey { as_written: Extent, swapped: Extent }
 
 // What the vector pass finds.
 pub type Scan {
-  // How many of the swaps' bytes don't start a code point.
-  continuations: Int = 0,
-  // Whether a swap is a letter with a mark.
+  code_points: Count = 0,
   has_mark: Bool = false,
   // The size in bytes once the swaps are made.
-  swapped_size: Int = 0,
-  has_others: Bool = false,
-  // For each window, the bytes that are neither plain ASCII nor part of a swap.
+  swapped_size: Count = 0,
+  pub readonly has_others: Bool = false,
+  // For each window, the first byte of each code point that's neither plain ASCII nor in a swap.
   others: [u64; max_windows] = [0; max_windows],
 }
 
 pub inline fn Scan.new() -> Scan { Scan {} }
 
-// Calls `visit` with each window's number, the window, and the lanes that belong to it.
-inline fn Scan.run(edit self, text: Str, approved: Substitutions, visit: fn(Size, Window, u64)) {
+// Calls `visit` with each window's number, and the window.
+inline fn Scan.run(edit self, text: Str, approved: Substitutions, visit: fn(Size, Window)) {
   require text.size <= max_size
 
-  var continuations = 0, any_marked: u64 = 0, any_others: u64 = 0
+  var code_points = 0, marks: u64 = 0, any_others: u64 = 0, previous_heads: u64 = 0
+  var i: Size = 0, start: Size = 0
+  while start < text.size {
+    invariant start == i * stride and 0 <= code_points <= block_size * i
 
-  // The lanes that belong to a swap from the previous window.
-  var carried: u64 = 0
-  var i: Size = 0
-  while i * stride < text.size {
-    window = approved.swaps.window(text.bytes, i * stride)
-    marked = window.heads & ~window.block.non_ascii()
-    any_marked |= marked
-    continuations += (window.tails & ~(marked <<% 1)).count_ones()
+    window = approved.swaps.window(text.bytes, start)
+    code_points += window.block.starts().count_ones()
+    marks |= window.block.equal_to(first_mark_byte)
 
-    others = window.block.unusual(approved.notable) & ~(window.heads | window.tails | carried)
+    // The only code point in a swap after its first is a mark, which comes straight after its head.
+    swapped = window.heads | (window.heads <<% 1) | (previous_heads >> (stride - 1))
+    others = window.block.unusual_starts(approved.notable) & ~swapped
     @others[i] = others
     any_others |= others
 
-    visit(i, window, (window.block.live | window.tails) & ~carried)
-    carried = window.tails >> stride
+    visit(i, window)
+    previous_heads = window.heads
     i += 1
+    start += stride
   }
 
-  @continuations = continuations
-  @has_mark = any_marked != 0
+  @code_points = code_points
+  @has_mark = marks != 0
   @has_others = any_others != 0
 }
 
+const draft_lanes = (max_windows - 1) * block_size + packing.reach
+
 // A message with its swaps made. Closing up the gaps can wait until it's known to be wanted.
 pub type Draft {
-  rows: [Row; max_windows] = [[0; block_size]; max_windows],
-  kept: [u64; max_windows] = [0; max_windows],
+  lanes: [u8; draft_lanes] = [0; draft_lanes],
+  // A bit for each lane.
+  kept: [u8; max_windows * 8] = [0; max_windows * 8],
   windows: Size = 0,
-  size: Size = 0,
+  size: Count = 0,
 }
 
 pub inline fn Draft.new() -> Draft { Draft {} }
 
+// Scans `text`, and makes its swaps in `draft`.
 pub inline fn Scan.draft(edit self, text: Str, approved: Substitutions, edit draft: Draft) {
   require text.size <= max_size
 
-  var size = 0, windows: Size = 0
-  @run(text, approved, (i, window, owned) => {
+  var size = 0, windows: Size = 0, carried: u64 = 0
+  @run(text, approved, (i, window) => {
+    // A swap's last bytes belong to the window that has its head.
+    owned = (window.block.live | window.tails) & ~carried
+    carried = window.tails >> stride
+
     block = Block { ..window.block, lanes: approved.swaps.swapped(window), live: owned }
     kept = block.other_than(swaps.gap)
-    for k in 0..block_size { draft.rows[i][k] = block.lanes[k] }
-    draft.kept[i] = kept
+    for k in 0..block_size { draft.lanes[i * block_size + k] = block.lanes[k] }
+    draft.kept.store_le64(i * 8, kept)
     size += kept.count_ones()
     windows = i + 1
   })
@@ -99,38 +117,57 @@ pub inline fn Scan.draft(edit self, text: Str, approved: Substitutions, edit dra
 
 pub inline fn Draft.text(self) -> Text {
   var bytes = List.filled(@size + packing.reach, u8(0)), size: Size = 0
-  for i, kept in @kept[..@windows] {
-    size += packing.pack(@rows[i], kept, edit bytes[size..size + packing.reach])
+  for i in 0..@windows {
+    lanes = @lanes[i * block_size..i * block_size + packing.reach]
+    size += packing.pack(lanes, @kept[i * 8..i * 8 + 8], edit bytes[size..size + packing.reach])
   }
 
   bytes.truncate(@size)
   bytes.into_text() else panic("a swap replaces a whole character with ASCII")
 }
 
-// Returns how often each slot's swap appears, or none if a byte may be too small to say.
+// Scans `text`, and returns how often each slot's swap appears, or none if that may be over 255.
 pub inline fn Scan.count(edit self, text: Str, approved: Substitutions, favorite: Slot) -> Row? {
   require text.size <= max_size
 
   var counter = SlotCounter.new(favorite), removed = [u8(0); block_size]
-  @run(text, approved, (_, window, _) => {
+  @run(text, approved, (_, window) => {
     counter.add(window)
     more = approved.swaps.removed(window)
-    for k in 0..block_size { removed[k] +%= more[k] }
+    for k in 0..block_size { removed[k] += more[k] }
   })
 
   var all_removed = 0
   for k in 0..block_size { all_removed += Int(removed[k]) }
   @swapped_size = text.size - all_removed
-  if @continuations <= 255 { counter.finish() } else { none }
+
+  // Every swap has a continuation byte.
+  if text.size - @code_points <= 255 { counter.finish() } else { none }
+}
+
+// The survey of a message that has swaps, and otherwise only plain ASCII.
+pub inline fn Scan.simple_survey(self) -> Survey {
+  Survey {
+    as_written: Extent { encoding: :wide, units: @code_points, overhang: Int(@has_mark) },
+    swapped: Extent.of_plain(@swapped_size),
+  }
 }
 
 // Returns none if the message has to be taken a character at a time.
 pub inline fn Scan.survey(self, text: Str, alphabet: Alphabet, approved: Substitutions) -> Survey? {
-  others = if @has_others { try @measure_others(text, alphabet, approved) } else { Others {} }
+  var others = Others {}, is_simple = true
+  @each_other(at => {
+    is_simple = is_simple and others.add(text, at, alphabet, approved)
+  })
+
+  if not is_simple { return none }
 
   // Every swap's character is wide, and has a continuation byte.
-  as_written = others.extent(text.size - @continuations, @continuations > 0, @has_mark)
-  Survey { as_written, swapped: others.extent(@swapped_size, false, false) }
+  has_swaps = text.size - @code_points > others.continuations
+  Survey {
+    as_written: others.extent(@code_points, has_swaps, @has_mark),
+    swapped: others.extent(@swapped_size - others.continuations, false, false),
+  }
 }
 
 // What the others add up to.
@@ -143,26 +180,19 @@ type Others {
   wide_doubles: Int = 0,
 }
 
-// Measures a text that has these others. In `size`, each of their bytes counts, and each other code
-// point. The two Bools say what the rest of the text has.
-inline fn Others.extent(self, size: Int, is_wide: Bool, has_mark: Bool) -> Extent {
+// Measures a text that has these others. The two Bools say what the rest of it has.
+inline fn Others.extent(self, code_points: Int, is_wide: Bool, has_mark: Bool) -> Extent {
   encoding: Encoding = if @is_wide | is_wide { :wide } else { :narrow }
   doubles = if encoding is :wide { @wide_doubles } else { @narrow_doubles }
 
   // The longest character is CR LF, if each of the two costs double.
   overhang = Int((doubles > 0) | @has_mark | has_mark) + 2 * Int(@has_return)
-  Extent { encoding, units: size - @continuations + doubles, overhang }
-}
-
-fn Scan.measure_others(self, text: Str, alphabet: Alphabet, approved: Substitutions) -> Others? {
-  var others = Others {}, is_simple = true
-  @each_other(text, at => { is_simple &= others.add(text, at, alphabet, approved) })
-  if is_simple { others } else { none }
+  Extent { encoding, units: code_points + doubles, overhang }
 }
 
 // Calls `visit` with each wide character that isn't a swap. The survey has to have succeeded.
 pub inline fn Scan.each_wide_other(self, text: Str, alphabet: Alphabet, visit: fn(Str)) {
-  @each_other(text, at => {
+  @each_other(at => {
     if alphabet.fit(utf8.code_point_at(text, at)) is :outside {
       visit(text[at - Int(text[at] == first_mark_byte)..at + utf8.size_at(text, at)])
     }
@@ -170,14 +200,10 @@ pub inline fn Scan.each_wide_other(self, text: Str, alphabet: Alphabet, visit: f
 }
 
 // Calls `visit` with the offset of each code point among the others.
-inline fn Scan.each_other(self, text: Str, visit: fn(Size)) {
+inline fn Scan.each_other(self, visit: fn(Size)) {
   var windows: u64 = 0
   for i in 0..max_windows { windows |= u64(@others[i] != 0) << i }
-  blocks.each_bit(windows, i => {
-    blocks.each_bit(@others[i], lane => {
-      if text.is_boundary(i * stride + lane) { visit(i * stride + lane) }
-    })
-  })
+  blocks.each_bit(windows, i => blocks.each_bit(@others[i], lane => visit(i * stride + lane)))
 }
 
 // Counts the code point at `at`, or returns false if a survey can't deal with it.
@@ -207,5 +233,5 @@ inline fn Others.add(
   @continuations += size - 1
   @narrow_doubles += Int(fit is :double)
   @wide_doubles += Int(size == 4)
-  not approved.has(text[start..at + size])
+  approved.are_all_swaps() or not approved.has(text[start..at + size])
 }

@@ -4,6 +4,7 @@
 import masks
 import ./alphabet { Alphabet }
 import ./blocks { Block, ByteSet, block_size }
+import ./packing
 import ./utf8
 
 pub type Encoding = narrow | wide
@@ -94,6 +95,8 @@ pub inline fn furthest_end(
 // Returns the lane of the first code point that doesn't fit in `room` units. Where that is can't be
 // predicted, so this narrows it down to a quarter three times, with no branches.
 inline fn first_lane_over(starts: u64, doubles: u64, room: Size) -> Size {
+  if doubles == 0 { return packing.nth_lane(starts, room) }
+
   var lane = 0
   for round in reverse 0..3 {
     quarter = 1 << (2 * round)
