@@ -20,6 +20,18 @@ fn main() {
     "1,000,000 with combining marks",
     List.filled_by(1_000_000, i => unicode.nfd(notices.tongan(i))),
   )
+
+  // These have no substitutions that can be made in place, so they take the slower ways.
+  tongan = List.filled_by(1_000_000, i => notices.tongan(i))
+  time_load(Planner.new(carrier.gsm()), "1,000,000 with nothing approved", tongan)
+  for piece in ["[é]", "Привет ", "क\u{94d}षि ", "👍🏽 "] {
+    time_load(
+      planner,
+      "1,000,000 of {piece}",
+      List.filled(1_000_000, piece.repeat(180 / piece.size)),
+    )
+  }
+
   for piece in ["a", "€", "ā", "a\u{304}", "🇹🇴", "क\u{94d}षि"] {
     time_load(planner, "100 MB of {piece}", [piece.repeat(100_000_000 / piece.size)])
   }
