@@ -66,8 +66,8 @@ pub fn Substitutions.approve(edit self, character: Str, replacement: Str, alphab
   }
 }
 
-// A survey counts on a swap's character being wide and not joining its neighbors, and on each byte
-// of the replacement being a character of one narrow unit.
+// A survey counts on a swap's character being wide and not joining its neighbors, and on each code
+// point of the replacement being a character of one narrow unit.
 fn can_swap(character: Str, replacement: Str, alphabet: Alphabet) -> Bool {
   is_simple = match character.char_list() {
     [only] => character.size <= 3 and characters.is_solitary(Int(only))
@@ -78,7 +78,8 @@ fn can_swap(character: Str, replacement: Str, alphabet: Alphabet) -> Bool {
   is_simple
     and not alphabet.has_all(character)
     and replacement.size <= character.size
-    and replacement.bytes.all(byte => byte < 0x80 and not alphabet.notable.has(byte))
+    and replacement.char_list()
+      .all(c => c != '\r' and characters.is_solitary(Int(c)) and alphabet.fit(Int(c)) is :single)
 }
 
 // Sets `out` to `text` with every approved substitution made. If there's none to make, it returns

@@ -40,7 +40,7 @@ pub data Survey { as_written: Extent, swapped: Extent }
 pub type Scan {
   code_points: Count = 0,
   has_mark: Bool = false,
-  // The size in bytes once the swaps are made.
+  // The size once the swaps are made, with each code point of a replacement counted as one byte.
   swapped_size: Count = 0,
   pub readonly has_others: Bool = false,
   // For each window, the first byte of each code point that's neither plain ASCII nor in a swap.
@@ -54,13 +54,15 @@ inline fn Scan.run(edit self, text: Str, approved: Substitutions, visit: fn(Size
   require text.size <= max_size
 
   var code_points = 0, marks: u64 = 0, any_others: u64 = 0, previous_heads: u64 = 0
-  var i: Size = 0, start: Size = 0
+  var surpluses = [u8(0); block_size], i: Size = 0, start: Size = 0
   while start < text.size {
     invariant start == i * stride and 0 <= code_points <= block_size * i
 
     window = approved.swaps.window(text.bytes, start)
     code_points += window.block.starts().count_ones()
     marks |= window.block.equal_to(first_mark_byte)
+    more = approved.swaps.surpluses_in(window)
+    for k in 0..block_size { surpluses[k] +%= more[k] }  // These add up to 36 at most.
 
     // The only code point in a swap after its first is a mark, which comes straight after its head.
     swapped = window.heads | (window.heads <<% 1) | (previous_heads >> (stride - 1))
@@ -74,6 +76,9 @@ inline fn Scan.run(edit self, text: Str, approved: Substitutions, visit: fn(Size
     start += stride
   }
 
+  var surplus = 0
+  for k in 0..block_size { surplus += Int(surpluses[k]) }
+  @swapped_size = text.size - surplus
   @code_points = code_points
   @has_mark = marks != 0
   @has_others = any_others != 0
@@ -112,7 +117,6 @@ pub inline fn Scan.draft(edit self, text: Str, approved: Substitutions, edit dra
 
   draft.windows = windows
   draft.size = size
-  @swapped_size = size
 }
 
 pub inline fn Draft.text(self) -> Text {
@@ -123,23 +127,15 @@ pub inline fn Draft.text(self) -> Text {
   }
 
   bytes.truncate(@size)
-  bytes.into_text() else panic("a swap replaces a whole character with ASCII")
+  bytes.into_text() else panic("a swap replaces a whole character with text")
 }
 
 // Scans `text`, and returns how often each slot's swap appears, or none if that may be over 255.
 pub inline fn Scan.count(edit self, text: Str, approved: Substitutions, favorite: Slot) -> Row? {
   require text.size <= max_size
 
-  var counter = SlotCounter.new(favorite), removed = [u8(0); block_size]
-  @run(text, approved, (_, window) => {
-    counter.add(window)
-    more = approved.swaps.removed(window)
-    for k in 0..block_size { removed[k] += more[k] }
-  })
-
-  var all_removed = 0
-  for k in 0..block_size { all_removed += Int(removed[k]) }
-  @swapped_size = text.size - all_removed
+  var counter = SlotCounter.new(favorite)
+  @run(text, approved, (_, window) => counter.add(window))
 
   // Every swap has a continuation byte.
   if text.size - @code_points <= 255 { counter.finish() } else { none }

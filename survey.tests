@@ -1,9 +1,8 @@
 fn surveyed(text: Str) -> Survey? {
   alphabet = Alphabet.new("Malo \r\né", "[€")
   var approved = Substitutions.new(alphabet), scan = Scan.new(), draft = Draft.new()
-  for (character, replacement) in [("ā", "aa"), ("o\u{304}", "o"), ("ʻ", ""), ("ē", "aaa")] {
-    approved.approve(character, replacement, alphabet)
-  }
+  approvals = [("ā", "aa"), ("o\u{304}", "o"), ("ʻ", ""), ("ē", "é"), ("ī", "aaa")]
+  for (character, replacement) in approvals { approved.approve(character, replacement, alphabet) }
 
   scan.draft(text, approved, edit draft)
   scan.survey(text, alphabet, approved)
@@ -16,11 +15,15 @@ test "a survey measures a message with and without its swaps" {
   }
 }
 
+test "a swap can write a narrow letter that isn't ASCII" {
+  expect surveyed("Mēlē")?.swapped == Extent { encoding: :narrow, units: 4, overhang: 0 }
+}
+
 test "a survey deals with the characters that notices usually have" {
   expect surveyed("Mālo {each("ū", "a\u{304}", "’", "😀", "\r\n")}") is not none
 }
 
 test "a survey gives up on what may join, and on a substitution that isn't a swap" {
-  expect surveyed(each("ā\u{301}", "\n\u{304}", "\u{304}", "\u{600}ā", "👍🏽", "🇹🇴", "ē", "`"))
+  expect surveyed(each("ā\u{301}", "\n\u{304}", "\u{304}", "\u{600}ā", "👍🏽", "🇹🇴", "ī", "`"))
     is none
 }

@@ -1,5 +1,5 @@
 // Finds and replaces characters in 64 bytes at once. A *swap* is a substitution that can be made in
-// place: it replaces a character of two or three bytes with no more than that many bytes of ASCII.
+// place: it replaces a character of two or three bytes with no more than that many bytes.
 
 import masks
 import ./blocks { Block, Row, block_size }
@@ -23,8 +23,8 @@ pub type Swaps {
   second_bytes: Row = [0; slot_count],
   // What to xor into each byte of the character to get its replacement, followed by gaps.
   flips: [Row; 3] = [[0; slot_count]; 3],
-  // How many gaps that is.
-  gaps: Row = [0; slot_count],
+  // How many more bytes the character has than its replacement has code points.
+  surpluses: Row = [0; slot_count],
   // The character in each slot that's in use.
   pub readonly placed: List<(Slot, Text)> = [],
 }
@@ -55,7 +55,7 @@ fn Swaps.is_free(self, slot: Slot) -> Bool { @first_bytes[slot] == gap }
 fn Swaps.put(edit self, slot: Slot, swap: Swap) {
   @first_bytes[slot] = swap.character[0]
   @second_bytes[slot] = swap.character[1]
-  @gaps[slot] = u8(swap.character.size - swap.replacement.size)
+  @surpluses[slot] = u8(swap.character.size - swap.replacement.char_count())
   @placed.push((slot, swap.character))
   for i, byte in swap.character.bytes {
     @flips[i][slot] = byte ^ (swap.replacement.get(i) else gap)
@@ -133,5 +133,5 @@ pub inline fn Swaps.swapped(self, window: Window) -> Row {
   lanes
 }
 
-// Returns how many bytes each of the window's swaps removes, in the lane of its head.
-pub inline fn Swaps.removed(self, window: Window) -> Row { window.look_up(@gaps) }
+// Returns the surplus of each of the window's swaps, in the lane of its head.
+pub inline fn Swaps.surpluses_in(self, window: Window) -> Row { window.look_up(@surpluses) }

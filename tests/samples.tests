@@ -99,7 +99,8 @@ pub fn any_notice_approvals() -> Map<Text, Text> {
   for character in everyday {
     is_usual = character.size <= 3 and not "éΔ€[\r\n".contains(character)
     if Sim.below(20) < (if is_usual { 17 } else { 1 }) {
-      approved[character] = sim.one_of(["", "a", "e", "T", "aa", "ae", "e ", "\n", "aea"])
+      approved[character] =
+        sim.one_of(["", "a", "e", "T", "aa", "ae", "e ", "\n", "aea", "é", "Δa", "€"])
     }
   }
 
