@@ -5,8 +5,8 @@ import ./blocks { ByteSet }
 pub type Fit = outside | single | double
 
 pub type Alphabet {
-  // Indexed by code point, up to the highest one in the alphabet.
-  fits: List<Fit>,
+  // Two bits for each code point, up to the highest one in the alphabet. They hold its units, or 0.
+  costs: List<u8>,
   pub readonly ascii_outside: ByteSet,
   pub readonly ascii_double: ByteSet,
   // The ASCII that isn't always a character of one unit. That's those two sets, and the CR of CR
@@ -16,24 +16,34 @@ pub type Alphabet {
 
 // A symbol that's in both lists costs double.
 pub fn Alphabet.new(single_cost: Str, double_cost: Str) -> Alphabet {
-  var fits = List.filled(128, Fit.outside)
-  for c in single_cost.chars { set_fit(edit fits, c, :single) }
-  for c in double_cost.chars { set_fit(edit fits, c, :double) }
+  var costs = List<u8>()
+  for c in single_cost.chars { set_cost(edit costs, Int(c), 1) }
+  for c in double_cost.chars { set_cost(edit costs, Int(c), 2) }
+  costs.shrink_to_fit()
 
-  ascii_outside = ByteSet.where_true(byte => fits[byte] is :outside)
-  ascii_double = ByteSet.where_true(byte => fits[byte] is :double)
-  notable = ByteSet.where_true(byte => byte == '\r' or fits[byte] is not :single)
-  Alphabet { fits, ascii_outside, ascii_double, notable }
+  ascii_outside = ByteSet.where_true(byte => fit_in(costs, byte) is :outside)
+  ascii_double = ByteSet.where_true(byte => fit_in(costs, byte) is :double)
+  notable = ByteSet.where_true(byte => byte == '\r' or fit_in(costs, byte) is not :single)
+  Alphabet { costs, ascii_outside, ascii_double, notable }
 }
 
-fn set_fit(edit fits: List<Fit>, c: Char, fit: Fit) {
-  fits.grow_to(Int(c) + 1, :outside)
-  fits[Int(c)] = fit
+fn set_cost(edit costs: List<u8>, code_point: Size, units: u8) {
+  costs.grow_to(code_point / 4 + 1, 0)
+  shift = code_point % 4 * 2
+  costs[code_point / 4] = (costs[code_point / 4] & ~(u8(3) << shift)) | (units << shift)
 }
 
-pub inline fn Alphabet.fit(self, code_point: Size) -> Fit {
-  if code_point < @fits.size { @fits[code_point] } else { :outside }
+inline fn fit_in(costs: [u8], code_point: Size) -> Fit {
+  if code_point / 4 >= costs.size { return :outside }
+
+  match (costs[code_point / 4] >> (code_point % 4 * 2)) & 3 {
+    0 => :outside
+    1 => :single
+    else => :double
+  }
 }
+
+pub inline fn Alphabet.fit(self, code_point: Size) -> Fit { fit_in(@costs, code_point) }
 
 pub inline fn Alphabet.has_all(self, text: Str) -> Bool {
   for c in text.chars {
