@@ -21,9 +21,10 @@ pub fn ByteSet.add(edit self, byte: Ascii) {
 pub fn ByteSet.new() -> ByteSet { ByteSet { offsets: [0; block_size] } }
 
 pub fn ByteSet.where_true(is_member: fn(Ascii) -> Bool) -> ByteSet {
+  members = List.filled_by(128, byte => is_member(u8(byte)))
   var set = ByteSet.new()
   for low in 0..64 {
-    set.offsets[low] = match (is_member(u8(low)), is_member(u8(low + 64))) {
+    set.offsets[low] = match (members[low], members[low + 64]) {
       (false, false) => 0
       (false, true) => 64
       (true, true) => 128

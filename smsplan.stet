@@ -91,9 +91,7 @@ pub fn Planner.approve(edit self, character: Str, replacement: Str) fails BadSub
 }
 
 // Returns :narrow if every character of `text` is in the narrow alphabet.
-pub simd fn Planner.encoding(self, text: Str) -> Encoding {
-  units.measure(text, @alphabet).encoding
-}
+pub fn Planner.encoding(self, text: Str) -> Encoding { units.measure(text, @alphabet).encoding }
 
 // Lists each place where `text` has a character that doesn't fit the narrow alphabet. A letter with
 // a combining mark is listed whole.

@@ -26,7 +26,7 @@ pub inline fn is_plain(text: Str, notable: ByteSet) -> Bool {
 }
 
 // Chooses the encoding, and counts the text's units in it.
-pub inline fn measure(text: Str, alphabet: Alphabet) -> Length {
+pub simd fn measure(text: Str, alphabet: Alphabet) -> Length {
   var code_points: Size = 0, narrow_doubles: Size = 0, wide_doubles: Size = 0, is_narrow = true
   for at in 0..text.size by block_size {
     block = Block.load(text.bytes, at)
@@ -68,7 +68,7 @@ inline fn double_cost_starts(block: Block, text: Str, alphabet: Alphabet) -> u64
 
 // Returns where the longest run of whole code points from `start` that fits in `capacity` units
 // ends. The encoding has to be the one that `measure` chose.
-pub inline fn furthest_end(
+pub simd fn furthest_end(
   text: Str,
   start: Size,
   capacity: Size,
