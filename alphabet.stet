@@ -36,12 +36,11 @@ fn set_cost(edit costs: List<u8>, code_point: Size, units: u8) {
 inline fn fit_in(costs: [u8], code_point: Size) -> Fit {
   if code_point / 4 >= costs.size { return :outside }
 
-  match (costs[code_point / 4] >> (code_point % 4 * 2)) & 3 {
-    0 => :outside
-    1 => :single
-    else => :double
-  }
+  units = (costs[code_point / 4] >> (code_point % 4 * 2)) & 3
+  fits_by_units[units]
 }
+
+const fits_by_units: [Fit; 3] = [:outside, :single, :double]
 
 pub inline fn Alphabet.fit(self, code_point: Size) -> Fit { fit_in(@costs, code_point) }
 
