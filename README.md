@@ -48,22 +48,30 @@ A character is what a person sees, so a vowel and its combining macron stay toge
 demo/main.stet totals 10,000 notices, with the GSM 03.38 alphabet from demo/carrier.stet. Build and run it with `stet build demo/main.stet -o tmp/demo && tmp/demo`.
 
 ## Speed
-Vector lookups classify 64 bytes at a time, and cut points come from counting the bits of their masks. On one core with AVX-512, a notice of about 140 bytes is planned in about 25 ns if it's narrow and 80 ns if it's wide. A load of a million Tongan notices, with savings and culprits, takes about 0.6 s, or 0.9 s with AVX2. Combining marks take a little over twice as long. bench/main.stet measures these.
+Vector lookups classify 64 bytes at a time, and make the usual substitutions in the same pass. On one core with AVX-512, adding a personalized notice to a load, finding its cheapest wording and splitting it take about 220 ns in all, or 550 ns with AVX2. A planner and a load hold a few kilobytes each, and adding a usual notice allocates nothing. bench/sends.stet times that on sends of 100,000 notices, and bench/main.stet times single calls, unusual notices and very long messages.
+
+Some messages get the same answers in a slower way, which takes about a microsecond for a notice:
+- Those of more than 744 bytes.
+- Those with a character that's neither a lone Latin, Greek or Cyrillic letter, symbol or emoji, nor an ASCII letter with one mark. A flag is one example.
+- Those with ASCII that's outside the alphabet.
+- Those with an approved character that can't be replaced in place. To be replaced in place, it has to be wide and have two or three bytes, and its replacement has to be single-cost and no longer in bytes. There's room for up to 64 of them.
 
 ## What's proved
 For every call that returns:
 - A plan's segments rejoin to the exact message, and none is empty unless the message is.
-- `cheapest` leaves a message as it is if nothing was approved, or if it reports no saving. Its cost and saving are what `cost` gives for the two texts.
-- Adding a message to a load adds its segments as `cost` counts them to one total, and as `cheapest` counts them to the other. A refused message changes nothing.
+- `cheapest` leaves a message as it is if nothing was approved, or if it reports no saving.
+- A message that a load refuses changes nothing in it.
 - Both totals count the same number of messages, and a load saves at least one segment for each message that it counts as rewritten.
 - Capacities are accepted exactly when 1 ≤ multipart ≤ single.
 
 ## What's only tested
-The vector code isn't proved. These are tested against a plain version that goes a character at a time (tests/plain.stet), on generated alphabets, capacities and messages:
+The vector code isn't proved. These are tested against a plain version that goes a character at a time (tests/plain.stet), on generated alphabets, capacities and messages, and on the benchmark's notices:
 - The narrow encoding is chosen exactly when every character fits it.
 - Segments stay within capacity, never split a character, and are as few as they can be.
 - `cost` counts the segments that `plan` returns, and a message is only refused for a character that's too long.
 - When a message is changed, only approved characters are.
+- The cost and saving that `cheapest` reports are what `cost` gives for the two texts.
+- Adding a message to a load adds its segments as `cost` counts them to one total, and as `cheapest` counts them to the other.
 - The wide characters and a load's culprits are complete and right.
 
 Both versions take the edges of characters from Stet's `unicode` package. That no cut falls inside a code point is also checked at run time, by `plan`. It isn't proved that no call panics.
