@@ -48,7 +48,7 @@ A character is what a person sees, so a vowel and its combining macron stay toge
 demo/main.stet totals 10,000 notices, with the GSM 03.38 alphabet from demo/carrier.stet. Build and run it with `stet build demo/main.stet -o tmp/demo && tmp/demo`.
 
 ## Speed
-Vector lookups classify 64 bytes at a time, and make the usual substitutions in the same pass. On one core with AVX-512, adding a personalized notice to a load, finding its cheapest wording and splitting it take about 220 ns in all, or 550 ns with AVX2. A planner and a load hold a few kilobytes each, and adding a usual notice allocates nothing. bench/sends.stet times that on sends of 100,000 notices, and bench/main.stet times single calls, unusual notices and very long messages.
+Vector lookups classify 64 bytes at a time, and make the usual substitutions in the same pass. On one core with AVX-512, adding a personalized notice to a load, finding its cheapest wording and splitting it take about 230 ns in all, or 580 ns with AVX2. A planner and a load hold roughly 10 KB each, and adding a usual notice only allocates for a new culprit. bench/sends.stet times that on sends of 100,000 notices, and bench/main.stet times single calls, unusual notices and very long messages.
 
 Some messages get the same answers in a slower way, which takes about a microsecond for a notice:
 - Those of more than 744 bytes.

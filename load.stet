@@ -59,10 +59,10 @@ simd fn Load.quick_add(edit self, text: Str) -> Bool {
     return true
   }
 
-  var scan = Scan.new()
-  counts = scan.count(text, @planner.approved, @tally.favorite) else return false
+  var scan = Scan.new(text)
+  counts = scan.count(@planner.approved, @tally.favorite) else return false
   is_added = if scan.has_others {
-    @add_with_others(text, scan)
+    @add_with_others(scan)
   } else {
     @add_survey(scan.simple_survey())
   }
@@ -72,13 +72,13 @@ simd fn Load.quick_add(edit self, text: Str) -> Bool {
 }
 
 // This is a function of its own, so that it takes no registers from the vector loop.
-simd fn Load.add_with_others(edit self, text: Str, scan: Scan) -> Bool {
-  found = scan.survey(text, @planner.alphabet, @planner.approved) else return false
+simd fn Load.add_with_others(edit self, scan: Scan) -> Bool {
+  found = scan.survey(@planner.alphabet, @planner.approved) else return false
   if not @add_survey(found) { return false }
 
   if found.swapped.encoding is :wide {
     @tally.start_message()
-    scan.each_wide_other(text, @planner.alphabet, character => @tally.add(character))
+    scan.each_wide_other(@planner.alphabet, character => @tally.add(character))
   }
 
   true

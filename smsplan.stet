@@ -160,15 +160,15 @@ simd fn Planner.quick_cheapest(self, text: Str) -> Wording? {
     return Wording { text, cost, saved: 0 }
   }
 
-  var scan = Scan.new(), draft = Draft.new()
-  scan.draft(text, @approved, edit draft)
+  var scan = Scan.new(text), draft = Draft.new()
+  scan.draft(@approved, edit draft)
   if scan.has_others { return @wording_with_others(text, scan, draft) }
   @choose(text, scan.simple_survey(), draft)
 }
 
 // This is a function of its own, so that it takes no registers from the vector loop.
 simd fn Planner.wording_with_others(self, text: Str, scan: Scan, draft: Draft) -> Wording? {
-  @choose(text, try scan.survey(text, @alphabet, @approved), draft)
+  @choose(text, try scan.survey(@alphabet, @approved), draft)
 }
 
 inline fn Planner.choose(self, text: Str, found: Survey, draft: Draft) -> Wording? {

@@ -36,8 +36,9 @@ pub inline fn Extent.of_plain(size: Count) -> Extent {
 
 pub data Survey { as_written: Extent, swapped: Extent }
 
-// What the vector pass finds.
+// What the vector pass finds in a text.
 pub type Scan {
+  text: Str,
   code_points: Count = 0,
   has_mark: Bool = false,
   // The size once the swaps are made, with each code point of a replacement counted as one byte.
@@ -45,20 +46,22 @@ pub type Scan {
   pub readonly has_others: Bool = false,
   // For each window, the first byte of each code point that's neither plain ASCII nor in a swap.
   others: [u64; max_windows] = [0; max_windows],
-}
+} where text.size <= max_size
 
-pub inline fn Scan.new() -> Scan { Scan {} }
-
-// Calls `visit` with each window's number, and the window.
-inline fn Scan.run(edit self, text: Str, approved: Substitutions, visit: fn(Size, Window)) {
+pub inline fn Scan.new(text: Str) -> Scan {
   require text.size <= max_size
 
+  Scan { text }
+}
+
+// Calls `visit` with each window's number, and the window.
+inline fn Scan.run(edit self, approved: Substitutions, visit: fn(Size, Window)) {
   var code_points = 0, marks: u64 = 0, any_others: u64 = 0, previous_heads: u64 = 0
   var surpluses = [u8(0); block_size], i: Size = 0, start: Size = 0
-  while start < text.size {
+  while start < @text.size {
     invariant start == i * stride and 0 <= code_points <= block_size * i
 
-    window = approved.swaps.window(text.bytes, start)
+    window = approved.swaps.window(@text.bytes, start)
     code_points += window.block.starts().count_ones()
     marks |= window.block.equal_to(first_mark_byte)
     more = approved.swaps.surpluses_in(window)
@@ -78,7 +81,7 @@ inline fn Scan.run(edit self, text: Str, approved: Substitutions, visit: fn(Size
 
   var surplus = 0
   for k in 0..block_size { surplus += Int(surpluses[k]) }
-  @swapped_size = text.size - surplus
+  @swapped_size = @text.size - surplus
   @code_points = code_points
   @has_mark = marks != 0
   @has_others = any_others != 0
@@ -97,12 +100,10 @@ pub type Draft {
 
 pub inline fn Draft.new() -> Draft { Draft {} }
 
-// Scans `text`, and makes its swaps in `draft`.
-pub inline fn Scan.draft(edit self, text: Str, approved: Substitutions, edit draft: Draft) {
-  require text.size <= max_size
-
+// Scans the text, and makes its swaps in `draft`.
+pub inline fn Scan.draft(edit self, approved: Substitutions, edit draft: Draft) {
   var size = 0, windows: Size = 0, carried: u64 = 0
-  @run(text, approved, (i, window) => {
+  @run(approved, (i, window) => {
     // A swap's last bytes belong to the window that has its head.
     owned = (window.block.live | window.tails) & ~carried
     carried = window.tails >> stride
@@ -130,15 +131,13 @@ pub inline fn Draft.text(self) -> Text {
   bytes.into_text() else panic("a swap replaces a whole character with text")
 }
 
-// Scans `text`, and returns how often each slot's swap appears, or none if that may be over 255.
-pub inline fn Scan.count(edit self, text: Str, approved: Substitutions, favorite: Slot) -> Row? {
-  require text.size <= max_size
-
+// Scans the text, and returns how often each slot's swap appears, or none if that may be over 255.
+pub inline fn Scan.count(edit self, approved: Substitutions, favorite: Slot) -> Row? {
   var counter = SlotCounter.new(favorite)
-  @run(text, approved, (_, window) => counter.add(window))
+  @run(approved, (_, window) => counter.add(window))
 
   // Every swap has a continuation byte.
-  if text.size - @code_points <= 255 { counter.finish() } else { none }
+  if @text.size - @code_points <= 255 { counter.finish() } else { none }
 }
 
 // The survey of a message that has swaps, and otherwise only plain ASCII.
@@ -150,16 +149,16 @@ pub inline fn Scan.simple_survey(self) -> Survey {
 }
 
 // Returns none if the message has to be taken a character at a time.
-pub inline fn Scan.survey(self, text: Str, alphabet: Alphabet, approved: Substitutions) -> Survey? {
+pub inline fn Scan.survey(self, alphabet: Alphabet, approved: Substitutions) -> Survey? {
   var others = Others {}, is_simple = true
   @each_other(at => {
-    is_simple = is_simple and others.add(text, at, alphabet, approved)
+    is_simple = is_simple and others.add(@text, at, alphabet, approved)
   })
 
   if not is_simple { return none }
 
   // Every swap's character is wide, and has a continuation byte.
-  has_swaps = text.size - @code_points > others.continuations
+  has_swaps = @text.size - @code_points > others.continuations
   Survey {
     as_written: others.extent(@code_points, has_swaps, @has_mark),
     swapped: others.extent(@swapped_size - others.continuations, false, false),
@@ -187,10 +186,10 @@ inline fn Others.extent(self, code_points: Int, is_wide: Bool, has_mark: Bool) -
 }
 
 // Calls `visit` with each wide character that isn't a swap. The survey has to have succeeded.
-pub inline fn Scan.each_wide_other(self, text: Str, alphabet: Alphabet, visit: fn(Str)) {
+pub inline fn Scan.each_wide_other(self, alphabet: Alphabet, visit: fn(Str)) {
   @each_other(at => {
-    if alphabet.fit(utf8.code_point_at(text, at)) is :outside {
-      visit(text[at - Int(text[at] == first_mark_byte)..at + utf8.size_at(text, at)])
+    if alphabet.fit(utf8.code_point_at(@text, at)) is :outside {
+      visit(@text[at - Int(@text[at] == first_mark_byte)..at + utf8.size_at(@text, at)])
     }
   })
 }

@@ -1,11 +1,11 @@
 fn surveyed(text: Str) -> Survey? {
   alphabet = Alphabet.new("Malo \r\né", "[€")
-  var approved = Substitutions.new(alphabet), scan = Scan.new(), draft = Draft.new()
+  var approved = Substitutions.new(alphabet), scan = Scan.new(text), draft = Draft.new()
   approvals = [("ā", "aa"), ("o\u{304}", "o"), ("ʻ", ""), ("ē", "é"), ("ī", "aaa")]
   for (character, replacement) in approvals { approved.approve(character, replacement, alphabet) }
 
-  scan.draft(text, approved, edit draft)
-  scan.survey(text, alphabet, approved)
+  scan.draft(approved, edit draft)
+  scan.survey(alphabet, approved)
 }
 
 test "a survey measures a message with and without its swaps" {
