@@ -1,5 +1,5 @@
 import sim
-import smsplan { CharacterTooLong, Culprit, Load, Planner, Settings, Totals }
+import smsplan { Capacity, CharacterTooLong, Culprit, Load, Planner, Settings, Totals }
 import ../bench/wordings
 import ../demo/carrier
 import ./plain
@@ -105,4 +105,26 @@ test "culprits are counted however often they appear, and can be listed at any t
         == [Culprit { character: common, messages, occurrences: messages * repeats }]
     }
   }
+}
+
+test "of two approved characters that want the same slot, only the one that appears is blamed" {
+  var load = Load.new(samples.planner_with(carrier.gsm(), Map.of_pairs([("→", ">"), ("−", "-")])))
+  character = each("→", "−")
+  load.add(character + ".".repeat(80))
+  expect load.culprits() == [Culprit { character, messages: 1, occurrences: 1 }]
+  expect load.saved() == 1
+}
+
+test "a CR LF of four units moves whole to the next segment" {
+  five = Capacity { single: 5, multipart: 5 }
+  settings = Settings { alphabet: "a", double_cost: "\r\n", narrow: five, wide: five }
+  var load = Load.new(Planner.new(settings))
+  load.add("aa\r\naa")
+  expect load.as_written.segments == 3 and load.with_substitutions.segments == 3
+}
+
+test "a load of every short message agrees with the plain version, in tiny segments" {
+  approved = Map<Text, Text>.of_pairs([("ā", each("", "\r", "\n"))])
+  settings = samples.tiny_settings(each(2..=5), each("", "\r", "\r\n"))
+  expect_plain_load(settings, approved, samples.every_message(["aa", "ā", "\r", "\n"], 4))
 }

@@ -32,6 +32,26 @@ pub fn any_settings() -> Settings {
   }
 }
 
+// Segments so small that nearly every cut matters. A wide one has a unit less than a narrow one.
+pub fn tiny_settings(units: Int, double_cost: Str) -> Settings {
+  Settings {
+    alphabet: "a\r\n",
+    double_cost,
+    narrow: Capacity { single: units, multipart: units },
+    wide: Capacity { single: units - 1, multipart: units - 1 },
+  }
+}
+
+// Every way to put `count` pieces in a row.
+pub fn every_message(pieces: [Text], count: Size) -> List<Text> {
+  var texts: List<Text> = [""]
+  for _ in 0..count {
+    texts = texts.flat_map(text => pieces.map(piece => text + piece))
+  }
+
+  texts
+}
+
 // Each message has its own few unusual code points, so that they meet and repeat, and so that many
 // messages stay narrow.
 pub fn any_message() -> Text {
@@ -58,7 +78,8 @@ pub fn any_approvals(text: Str) -> Map<Text, Text> {
   approved
 }
 
-// The characters of everyday notices, which the package has a quick way to deal with.
+// The characters of everyday notices, which the package has a quick way to deal with. The arrow and
+// the minus sign differ only in their middle byte, so they want the same slot.
 const everyday: List<Text> = [
   "ā",
   "ō",
@@ -66,6 +87,8 @@ const everyday: List<Text> = [
   "ʻ",
   "’",
   "…",
+  "→",
+  "−",
   "a\u{304}",
   "T\u{301}",
   "é",
@@ -100,7 +123,7 @@ pub fn any_notice_approvals() -> Map<Text, Text> {
     is_usual = character.size <= 3 and not "éΔ€[\r\n".contains(character)
     if Sim.below(20) < (if is_usual { 17 } else { 1 }) {
       approved[character] =
-        sim.one_of(["", "a", "e", "T", "aa", "ae", "e ", "\n", "aea", "é", "Δa", "€"])
+        sim.one_of(["", "a", "e", "T", "aa", "ae", "e ", "\n", "\r", "aea", "é", "Δa", "€"])
     }
   }
 

@@ -1,4 +1,4 @@
-import smsplan { BadSubstitution, Cost, Planner, Settings, Wording }
+import smsplan { BadSubstitution, Capacity, Cost, Planner, Settings, Wording }
 import ../bench/wordings
 import ../demo/carrier
 import ./plain
@@ -113,4 +113,31 @@ test "hundreds of substitutions can be approved" {
   letters = List.filled_by(300, i => "{Char.of(u32(0x100 + i)) else panic("it's a Latin letter")}")
   approved = Map.of(letters, letter => (letter, "{letter[1] % 10}"))
   expect_plain_wording(carrier.gsm(), approved, letters.map(letter => letter + filler))
+}
+
+test "approved characters that want the same slot are all replaced" {
+  planner = approving([("→", ">"), ("−", "-"), ("‒", "--")])
+  (text, expected) = each(("→", ">"), ("−", "-"), ("‒", "--"), ("‒−→", "--->"))
+  wording = planner.cheapest(text + filler)
+  expect wording.text == expected + filler and wording.saved == 1
+}
+
+test "a replacement that makes a CR LF is counted as part of that character" {
+  settings = Settings {
+    ..carrier.gsm(),
+    narrow: Capacity { single: 3, multipart: 3 },
+    wide: Capacity { single: 2, multipart: 2 },
+  }
+
+  planner = samples.planner_with(settings, Map.of_pairs([("ā", "\r")]))
+  cost = Cost { encoding: :narrow, units: 18, segments: 7 }
+  expect planner.cheapest("aaā\naa".repeat(3))
+    == Wording { text: "aa\r\naa".repeat(3), cost, saved: 2 }
+}
+
+test "every short message, repeated, has the plain version's wording in tiny segments" {
+  approved = Map<Text, Text>.of_pairs([("ā", each("", "\r", "\n"))])
+  settings = samples.tiny_settings(each(3..=5), each("", "\r\n"))
+  texts = samples.every_message(["aa", "ā", "\r", "\n"], 4).map(text => text.repeat(3))
+  expect_plain_wording(settings, approved, texts)
 }
