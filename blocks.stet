@@ -1,6 +1,7 @@
 // Classifies 64 bytes of UTF-8 at a time. Each answer is a mask, with a bit for each byte.
 
 import masks
+import ./utf8 { byte_at }
 
 pub const block_size = 64
 
@@ -15,15 +16,27 @@ pub type ByteSet { offsets: Row }
 pub fn ByteSet.has(self, byte: Ascii) -> Bool { u8(byte) +% @offsets[byte & 63] >= 0x80 }
 
 pub fn ByteSet.add(edit self, byte: Ascii) {
+  claim every other: Ascii { @has(other) == (other == byte or (old self).has(other)) }
+
   self = ByteSet.where_true(other => other == byte or @has(other))
 }
 
-pub fn ByteSet.new() -> ByteSet { ByteSet { offsets: [0; block_size] } }
+pub fn ByteSet.new() -> ByteSet {
+  claim every byte: Ascii { not result.has(byte) }
+
+  ByteSet { offsets: [0; block_size] }
+}
 
 pub fn ByteSet.where_true(is_member: fn(Ascii) -> Bool) -> ByteSet {
+  claim every byte: Ascii { result.has(byte) == is_member(byte) }
+
   members = List.filled_by(128, byte => is_member(u8(byte)))
   var set = ByteSet.new()
   for low in 0..64 {
+    invariant every byte: Ascii {
+      if byte % 64 < low { set.has(byte) == members[byte] }
+    }
+
     set.offsets[low] = match (members[low], members[low + 64]) {
       (false, false) => 0
       (false, true) => 64
@@ -38,8 +51,16 @@ pub fn ByteSet.where_true(is_member: fn(Ascii) -> Bool) -> ByteSet {
 // Lane 0 holds the text's byte at `start`. No mask has a bit for a lane that isn't `live`.
 pub data Block { start: Size, lanes: Row, live: u64 }
 
+// The block holds these bytes, and just those from `first` up to `end` are live.
+pub spec fn Block.shows(self, bytes: [u8], first: Int, end: Int) -> Bool {
+  @start <= first <= end <= min(@start + block_size, bytes.size)
+    and (every k in 0..block_size { @lanes[k] == byte_at(bytes, @start + k) })
+    and every k in 0..block_size { has_bit(@live, k) == (first <= @start + k < end) }
+}
+
 pub inline fn Block.load_whole(bytes: [u8], start: Size) -> Block {
   require start + block_size <= bytes.size
+  claim result.start == start and result.shows(bytes, start, start + block_size)
 
   var lanes = [u8(0); block_size]
   for k in 0..block_size { lanes[k] = bytes[start + k] }
@@ -49,6 +70,7 @@ pub inline fn Block.load_whole(bytes: [u8], start: Size) -> Block {
 // Loads the 64 bytes from `start` on, with zeros after the end.
 pub inline fn Block.load_padded(bytes: [u8], start: Size) -> Block {
   require start <= bytes.size
+  claim result.start == start and result.shows(bytes, start, min(start + block_size, bytes.size))
 
   size = bytes.size - start
   if size >= block_size { return Block.load_whole(bytes, start) }
@@ -63,6 +85,7 @@ pub inline fn Block.load_padded(bytes: [u8], start: Size) -> Block {
 // matters as much as the others. It overlaps the one before it, which saves copying it.
 pub inline fn Block.load(bytes: [u8], at: Size) -> Block {
   require at < bytes.size
+  claim result.shows(bytes, at, min(at + block_size, bytes.size))
 
   if bytes.size < block_size { return Block.load_padded(bytes, 0).only(~lanes_below(at)) }
 
@@ -74,9 +97,17 @@ pub inline fn Block.only(self, live: u64) -> Block {
   Block { start: @start, lanes: @lanes, live: @live & live }
 }
 
-pub inline fn lanes_below(lane: masks.Lane64) -> u64 { (u64(1) << lane) - 1 }
+pub inline fn lanes_below(lane: masks.Lane64) -> u64 {
+  claim every k in 0..block_size { has_bit(result, k) == (k < lane) }
+
+  (u64(1) << lane) - 1
+}
 
 pub inline fn Block.in_set(self, set: ByteSet) -> u64 {
+  claim every k in 0..block_size {
+    has_bit(result, k) == (has_bit(@live, k) and @lanes[k] < 0x80 and set.has(@lanes[k]))
+  }
+
   var found = [u8(0); block_size]
   for k in 0..block_size {
     found[k] = (@lanes[k] +% set.offsets[Int(@lanes[k] & 63)]) & ~@lanes[k]
@@ -87,6 +118,10 @@ pub inline fn Block.in_set(self, set: ByteSet) -> u64 {
 
 // Each byte that's in the set, or that isn't ASCII.
 pub inline fn Block.unusual(self, set: ByteSet) -> u64 {
+  claim every k in 0..block_size {
+    has_bit(result, k) == (has_bit(@live, k) and (@lanes[k] >= 0x80 or set.has(@lanes[k])))
+  }
+
   var found = [u8(0); block_size]
   for k in 0..block_size {
     found[k] = (@lanes[k] +% set.offsets[Int(@lanes[k] & 63)]) | @lanes[k]
@@ -115,6 +150,10 @@ inline fn top_bits(row: Row) -> u64 { masks.bitmask_x64(k => row[k] >= 0x80) }
 
 // The first byte of every code point.
 pub inline fn Block.starts(self) -> u64 {
+  claim every k in 0..block_size {
+    has_bit(result, k) == (has_bit(@live, k) and not (0x80 <= @lanes[k] < 0xc0))
+  }
+
   masks.bitmask_x64(k => (@lanes[k] & 0xc0) != 0x80) & @live
 }
 
@@ -124,11 +163,19 @@ pub inline fn Block.other_than(self, byte: u8) -> u64 {
 
 // The first byte of each code point that isn't ASCII.
 pub inline fn Block.non_ascii_starts(self) -> u64 {
+  claim every k in 0..block_size {
+    has_bit(result, k) == (has_bit(@live, k) and @lanes[k] >= 0xc0)
+  }
+
   masks.bitmask_x64(k => @lanes[k] >= 0xc0) & @live
 }
 
 // The first byte of each code point above U+FFFF.
 pub inline fn Block.four_byte_starts(self) -> u64 {
+  claim every k in 0..block_size {
+    has_bit(result, k) == (has_bit(@live, k) and @lanes[k] >= 0xf0)
+  }
+
   masks.bitmask_x64(k => @lanes[k] >= 0xf0) & @live
 }
 

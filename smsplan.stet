@@ -9,6 +9,7 @@ import ./alphabet { Alphabet }
 import ./characters
 import ./culprits { Tally }
 import ./rates { Rate }
+import ./rules
 import ./settings
 import ./substitutions { Substitutions }
 import ./survey { Draft, Extent, Scan, Survey }
@@ -52,12 +53,14 @@ pub data Wording { text: Text, cost: Cost, saved: Size }
 
 // One carrier's settings, ready for use. Make it once, and use it for every message.
 pub type Planner {
+  pub readonly given: ProofOnly<Settings>,
   alphabet: Alphabet,
   narrow: Capacity,
   wide: Capacity,
   rates: [Rate; 2],
   approved: Substitutions,
 } where is_usable(narrow) and is_usable(wide)
+  claim @alphabet.is_made_of(@given.alphabet, @given.double_cost)
 
 // A header can only take room away, so a larger `multipart` means that the two were swapped.
 fn is_usable(capacity: Capacity) -> Bool { 1 <= capacity.multipart <= capacity.single }
@@ -67,6 +70,7 @@ pub fn Planner.new(given: Settings) -> Planner fails BadCapacity {
     == (1 <= given.narrow.multipart <= given.narrow.single
       and 1 <= given.wide.multipart <= given.wide.single)
   claim if succeeds { result.approved.is_empty() }
+  claim if succeeds { result.given == given }
 
   if not is_usable(given.narrow) {
     fail BadCapacity { encoding: :narrow, capacity: given.narrow }
@@ -76,6 +80,7 @@ pub fn Planner.new(given: Settings) -> Planner fails BadCapacity {
 
   alphabet = Alphabet.new(given.alphabet, given.double_cost)
   Planner {
+    given: proof_only(given),
     alphabet,
     narrow: given.narrow,
     wide: given.wide,
@@ -87,11 +92,18 @@ pub fn Planner.new(given: Settings) -> Planner fails BadCapacity {
 // Lets `cheapest` replace one character, exactly as it's spelled here, with any text. So approving
 // "ā" doesn't cover "Ā", an "a" with a combining macron, or an "ā" that has a further mark.
 pub fn Planner.approve(edit self, character: Str, replacement: Str) fails BadSubstitution {
+  claim @given == old @given
+
   @approved.approve(character, replacement, @alphabet)
 }
 
 // Returns :narrow if every character of `text` is in the narrow alphabet.
-pub fn Planner.encoding(self, text: Str) -> Encoding { units.measure(text, @alphabet).encoding }
+pub fn Planner.encoding(self, text: Str) -> Encoding {
+  claim result == rules.encoding(@given, text)
+
+  proof rules.same_encoding(@given, @alphabet, text)
+  units.measure(text, @alphabet).encoding
+}
 
 // Lists each place where `text` has a character that doesn't fit the narrow alphabet. A letter with
 // a combining mark is listed whole.
@@ -154,6 +166,8 @@ pub fn Planner.cheapest(self, text: Str) -> Wording fails CharacterTooLong {
 
 // Returns none if a survey can't settle it.
 simd fn Planner.quick_cheapest(self, text: Str) -> Wording? {
+  claim if result is some(wording) and wording.saved == 0 { wording.text == text }
+
   if text.size > survey.max_size { return none }
   if units.is_plain(text, @approved.notable) {
     cost = try @quick_cost(Extent.of_plain(text.size))
@@ -168,6 +182,8 @@ simd fn Planner.quick_cheapest(self, text: Str) -> Wording? {
 
 // This is a function of its own, so that it takes no registers from the vector loop.
 simd fn Planner.wording_with_others(self, text: Str, scan: Scan, draft: Draft) -> Wording? {
+  claim if result is some(wording) and wording.saved == 0 { wording.text == text }
+
   @choose(text, try scan.survey(@alphabet, @approved), draft)
 }
 

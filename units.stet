@@ -1,6 +1,8 @@
 // Counts a text in the units that capacities are given in. In either encoding a code point takes
 // one unit or two, so a block's units are the bits of two masks.
 
+part proofs/units
+
 import masks
 import ./alphabet { Alphabet }
 import ./blocks { Block, ByteSet, block_size }
@@ -11,14 +13,37 @@ pub type Encoding = narrow | wide
 
 pub data Length { encoding: Encoding, units: Size }
 
+// A code point that's outside the alphabet starts at `at`.
+pub spec fn is_wide_at(text: [u8], at: Int, alphabet: Alphabet) -> Bool {
+  utf8.starts_at(text, at) and alphabet.units(utf8.point_at(text, at)) == 0
+}
+
+pub spec fn encoding_of(text: [u8], alphabet: Alphabet) -> Encoding {
+  if every i in 0..text.size { not is_wide_at(text, i, alphabet) } { :narrow } else { :wide }
+}
+
+// A code point of two units starts at `at`.
+pub spec fn is_double_at(text: [u8], at: Int, encoding: Encoding, alphabet: Alphabet) -> Bool {
+  utf8.starts_at(text, at) and match encoding {
+    :narrow => alphabet.units(utf8.point_at(text, at)) == 2
+    :wide => text[at] >= 0xf0
+  }
+}
+
 // Whether `text` is all ASCII, and has no byte of `notable`.
 pub inline fn is_plain(text: Str, notable: ByteSet) -> Bool {
+  claim if result {
+    every i in 0..text.size { text[i] < 0x80 and not notable.has(text[i]) }
+  }
+
   if text.size < block_size {
     return Block.load_padded(text.bytes, 0).unusual(notable) == 0
   }
 
   last = text.size - block_size
   for at in 0..last by block_size {
+    invariant every i in 0..min(at, text.size) { text[i] < 0x80 and not notable.has(text[i]) }
+
     if Block.load_whole(text.bytes, at).unusual(notable) != 0 { return false }
   }
 
@@ -27,8 +52,12 @@ pub inline fn is_plain(text: Str, notable: ByteSet) -> Bool {
 
 // Chooses the encoding, and counts the text's units in it.
 pub simd fn measure(text: Str, alphabet: Alphabet) -> Length {
+  claim result.encoding == encoding_of(text, alphabet)
+
   var code_points: Size = 0, narrow_doubles: Size = 0, wide_doubles: Size = 0, is_narrow = true
   for at in 0..text.size by block_size {
+    invariant is_narrow == every i in 0..at { not is_wide_at(text, i, alphabet) }
+
     block = Block.load(text.bytes, at)
     code_points += block.starts().count_ones()
     wide_doubles += block.four_byte_starts().count_ones()
@@ -49,10 +78,38 @@ pub simd fn measure(text: Str, alphabet: Alphabet) -> Length {
 // Returns the first bytes of the block's double-cost symbols, or none if the block has a code point
 // that's outside the alphabet.
 inline fn double_cost_starts(block: Block, text: Str, alphabet: Alphabet) -> u64? {
+  proved require every k in 0..block_size {
+    if has_bit(block.live, k) {
+      block.start + k < text.size and block.lanes[k] == text[block.start + k]
+    }
+  }
+
+  claim (result is not none) == every i in block.start..block.start + block_size {
+    not (has_bit(block.live, i - block.start) and is_wide_at(text, i, alphabet))
+  }
+
+  claim if result is some(found) {
+    every k in 0..block_size {
+      has_bit(found, k)
+        == (has_bit(block.live, k) and is_double_at(text, block.start + k, :narrow, alphabet))
+    }
+  }
+
   if block.in_set(alphabet.ascii_outside) != 0 { return none }
 
   var doubles = block.in_set(alphabet.ascii_double), left = block.non_ascii_starts()
   while left != 0 {
+    invariant every k in 0..block_size {
+      if has_bit(left, k) {
+        has_bit(block.live, k) and block.lanes[k] >= 0xc0 and not has_bit(doubles, k)
+      } else if has_bit(block.live, k) {
+        not is_wide_at(text, block.start + k, alphabet)
+          and has_bit(doubles, k) == is_double_at(text, block.start + k, :narrow, alphabet)
+      } else {
+        not has_bit(doubles, k)
+      }
+    }
+
     lane = masks.first_set_bit(left)
     match alphabet.fit(utf8.code_point_at(text, block.start + lane)) {
       :outside => return none

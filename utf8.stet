@@ -1,6 +1,30 @@
+part proofs/utf8
+
+// The byte at any offset, as if the text had zeros around it.
+pub spec fn byte_at(text: [u8], at: Int) -> u8 {
+  if 0 <= at < text.size { text[at] } else { 0 }
+}
+
+pub spec fn starts_at(text: [u8], at: Int) -> Bool {
+  0 <= at < text.size and not is_continuation_byte(text, at)
+}
+
+// The code point that starts at any offset, or 0 if none does.
+pub spec fn point_at(text: [u8], at: Int) -> Int {
+  opaque
+
+  claim 0 <= result < 0x11_0000
+  claim if 0 <= at < text.size and text[at] < 0x80 { result == text[at] }
+
+  if 0 <= at < text.size and utf8_whole(text, at) { utf8_point(text, at) } else { 0 }
+}
+
 // Decodes the code point that starts at `at`. A Str is known to be valid, so this skips the checks
 // that `decode_char` makes.
 pub inline fn code_point_at(text: Str, at: Size) -> Size {
+  claim if starts_at(text, at) { result == point_at(text, at) }
+
+  proof if starts_at(text, at) { is_whole(text, at) }
   lead = Int(text[at])
   if lead < 0x80 { return lead }
 
@@ -15,6 +39,8 @@ pub inline fn code_point_at(text: Str, at: Size) -> Size {
 
 // Returns how many bytes the code point that starts at `at` has.
 pub inline fn size_at(text: Str, at: Size) -> Size {
+  claim if starts_at(text, at) { result == utf8_width(text[at]) }
+
   lead = text[at]
   1 + Int(lead >= 0xc0) + Int(lead >= 0xe0) + Int(lead >= 0xf0)
 }
