@@ -12,6 +12,10 @@ pub inline fn start_at(text: Str, earliest: Size, at: Size) -> Size {
   require earliest <= at <= text.size
 
   if at == earliest or at == text.size or is_plain_edge(text, at) { return at }
+  if is_plain_join(text, at) and (at - 1 == earliest or is_plain_edge(text, at - 1)) {
+    return at - 1
+  }
+
   earliest + unicode.grapheme_start(text[earliest..], at - earliest)
 }
 
@@ -25,20 +29,40 @@ pub simd fn each_unusual(text: Str, ascii: ByteSet, visit: fn(Size, Size)) {
       // One character may have several of the block's bits.
       if offset < visited { return }
 
-      start = start_at(text, visited, offset)
-      visited = end_of(text, start)
-      visit(start, visited)
+      (start, end) = character_at(text, visited, offset)
+      visited = end
+      visit(start, end)
     })
   }
 }
 
+// Returns the start and the end of the character that holds the code point at `at`. A character has
+// to start at `earliest`, with only ASCII from there to `at`. So only the byte before `at` can
+// join.
+inline fn character_at(text: Str, earliest: Size, at: Size) -> (Size, Size) {
+  if earliest < at {
+    end = end_of(text, at - 1)
+    if end > at { return (at - 1, end) }
+  }
+
+  (at, end_of(text, at))
+}
+
 // Returns the end of the character that starts at `start`.
 inline fn end_of(text: Str, start: Size) -> Size {
-  next = start + utf8.size_at(text, start)
+  var next = start + utf8.size_at(text, start)
+  if next < text.size and is_plain_join(text, next) { next += utf8.size_at(text, next) }
   if next == text.size or is_plain_edge(text, next) { return next }
 
-  character = unicode.graphemes(text[start..]).first() else panic("there's text left")
-  start + character.size
+  start + unicode.first_graphemes(text[start..], 1).size
+}
+
+// Returns true if the code point at `at` is surely in the same character as the byte before it.
+inline fn is_plain_join(text: Str, at: Size) -> Bool {
+  require 0 < at < text.size
+
+  (text[at] == '\n' and text[at - 1] == '\r')
+    or (text[at] == first_mark_byte and takes_marks(text[at - 1]))
 }
 
 // Returns true if a character surely ends at `at`, going by the code point on each side. That
@@ -46,11 +70,12 @@ inline fn end_of(text: Str, start: Size) -> Size {
 inline fn is_plain_edge(text: Str, at: Size) -> Bool {
   require 0 < at < text.size
 
+  if text[at - 1] == '\n' { return true }
   if text[at - 1] == '\r' and text[at] == '\n' { return false }
 
   var previous = at - 1
   while not text.is_boundary(previous) { previous -= 1 }
-  stands_alone(text, previous) and stands_alone(text, at)
+  (text[previous] == first_mark_byte or stands_alone(text, previous)) and stands_alone(text, at)
 }
 
 // Whether the code point at `at` is one that `is_solitary`.

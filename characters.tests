@@ -17,3 +17,26 @@ test "Tongan letters and curly quotes don't need Unicode's tables" {
   expect is_plain_edge("aʻ", 1) and is_plain_edge("ʻā", 2) and is_plain_edge("’a", 3)
   expect is_plain_edge("€5", 3) and is_plain_edge(" 😀", 1)
 }
+
+test "so is an edge after a line feed or a mark" {
+  before = each("\n", "a\u{304}", "©\u{200d}\u{300}", "क\u{94d}\u{33f}")
+  for code in 0..0x2_0000 {
+    if code >= 0x2100 and not is_solitary(code) { continue }
+
+    c = try Char.of(u32(code))
+    text = "{before}{c}"
+    expect is_plain_edge(text, before.size) == (before == "\n" or is_solitary(code))
+    if is_plain_edge(text, before.size) { expect unicode.graphemes(text).last() == "{c}" }
+  }
+}
+
+test "ASCII is joined to ASCII or to a mark just when Unicode's tables join them" {
+  for left in 0..0x80 {
+    for right in 0..0x340 {
+      if 0x80 <= right < 0x300 { continue }
+
+      text = "{Char(u8(left))}{try Char.of(u32(right))}a"
+      expect unicode.grapheme_count(text) == (if is_plain_join(text, 1) { 2 } else { 3 })
+    }
+  }
+}
