@@ -1,5 +1,7 @@
 // Classifies 64 bytes of UTF-8 at a time. Each answer is a mask, with a bit for each byte.
 
+part proofs/blocks
+
 import masks
 import ./utf8 { byte_at }
 
@@ -101,6 +103,14 @@ pub inline fn lanes_below(lane: masks.Lane64) -> u64 {
   claim every k in 0..block_size { has_bit(result, k) == (k < lane) }
 
   (u64(1) << lane) - 1
+}
+
+// How many of a mask's bits are set below `lane`.
+pub spec fn ones_below(mask: u64, lane: Int) -> Int {
+  decreases lane
+  claim 0 <= result <= max(lane, 0)
+
+  if lane <= 0 { 0 } else { ones_below(mask, lane - 1) + Int(has_bit(mask, lane - 1)) }
 }
 
 pub inline fn Block.in_set(self, set: ByteSet) -> u64 {

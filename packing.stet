@@ -1,6 +1,9 @@
 // Closes up the lanes of a row that are to be kept, eight at a time.
 
+part proofs/packing
+
 import masks
+import ./blocks { ones_below }
 
 // The smallest vector has 16 bytes, so `pack` reads and writes 8 more than a block's 64.
 pub const reach = 72
@@ -42,14 +45,48 @@ pub inline fn pack(lanes: [u8], kept: [u8], edit out: [u8]) -> Size {
 
 // Returns the lane that `pack` would move to place `n`. More than `n` have to be kept.
 pub inline fn nth_lane(kept: u64, n: masks.Lane64) -> Size {
-  // Each byte of `totals` counts the lanes that are kept in its group and in those before it.
-  ones: u64 = 0x0101_0101_0101_0101
+  proved require n < kept.count_ones()
+  claim has_bit(kept, result) and ones_below(kept, result) == n
+
+  totals = running_totals(kept)
+  proof totals_count_ones(kept)
+  skipped = 8 * bytes_at_most(totals, n)
+  prove skipped < 64 and ones_below(kept, skipped) <= n < ones_below(kept, skipped + 8)
+  prove u8.wrap((totals <<% 8) >> skipped)
+      == if skipped == 0 { 0 } else { byte_of(totals, skipped / 8 - 1) } by {
+    cases skipped / 8
+  }
+
+  place = n - Int(u8.wrap((totals <<% 8) >> skipped))
+  prove place == n - ones_below(kept, skipped)
+  proof order_finds_lane(kept, skipped / 8, place)
+  skipped + orders[Int(u8.wrap(kept >> skipped)) * 8 + place]
+}
+
+const ones: u64 = 0x0101_0101_0101_0101
+
+spec fn byte_of(word: u64, group: Int) -> u8 {
+  if 0 <= group < 8 { u8.wrap(word >> (8 * group)) } else { 0 }
+}
+
+// Each byte counts the lanes that are kept in its group and in those before it.
+inline fn running_totals(kept: u64) -> u64 { group_sizes(kept) *% ones }
+
+// Each byte counts the lanes that are kept in its group.
+inline fn group_sizes(kept: u64) -> u64 {
+  claim every group in 0..8 { byte_of(result, group) == byte_of(kept, group).count_ones() } by bits
+
   pairs = kept - ((kept >> 1) & (ones * 0x55))
   fours = (pairs & (ones * 0x33)) + ((pairs >> 2) & (ones * 0x33))
-  totals = ((fours + (fours >> 4)) & (ones * 0x0f)) *% ones
+  (fours + (fours >> 4)) & (ones * 0x0f)
+}
+
+// Returns how many of the running totals are at most `n`.
+inline fn bytes_at_most(totals: u64, n: masks.Lane64) -> Size {
+  proved require every group in 0..8 { byte_of(totals, group - 1) <= byte_of(totals, group) <= 64 }
+  claim result <= 8
+    and every group in 0..8 { (byte_of(totals, group) <= n) == (group < result) } by bits
 
   // A byte keeps its top bit if its total is at most n.
-  skipped = 8 * ((ones * u64(n + 0x80) - totals) & (ones * 0x80)).count_ones()
-  place = n - Int(u8.wrap((totals <<% 8) >> skipped))
-  skipped + orders[Int(u8.wrap(kept >> skipped)) * 8 + place]
+  ((ones * u64(n + 0x80) - totals) & (ones * 0x80)).count_ones()
 }

@@ -5,7 +5,7 @@ part proofs/units
 
 import masks
 import ./alphabet { Alphabet }
-import ./blocks { Block, ByteSet, block_size }
+import ./blocks { Block, ByteSet, block_size, ones_below }
 import ./packing
 import ./utf8
 
@@ -28,6 +28,23 @@ pub spec fn is_double_at(text: [u8], at: Int, encoding: Encoding, alphabet: Alph
     :narrow => alphabet.units(utf8.point_at(text, at)) == 2
     :wide => text[at] >= 0xf0
   }
+}
+
+pub spec fn units_at(text: [u8], at: Int, encoding: Encoding, alphabet: Alphabet) -> Int {
+  Int(utf8.starts_at(text, at)) + Int(is_double_at(text, at, encoding, alphabet))
+}
+
+// The units of the code points that start before `end`.
+pub spec fn units_before(text: [u8], end: Int, encoding: Encoding, alphabet: Alphabet) -> Int {
+  decreases end
+  claim 0 <= result <= 2 * max(end, 0)
+
+  if end <= 0 { return 0 }
+  units_before(text, end - 1, encoding, alphabet) + units_at(text, end - 1, encoding, alphabet)
+}
+
+pub spec fn total(text: [u8], alphabet: Alphabet) -> Int {
+  units_before(text, text.size, encoding_of(text, alphabet), alphabet)
 }
 
 // Whether `text` is all ASCII, and has no byte of `notable`.
@@ -53,18 +70,36 @@ pub inline fn is_plain(text: Str, notable: ByteSet) -> Bool {
 // Chooses the encoding, and counts the text's units in it.
 pub simd fn measure(text: Str, alphabet: Alphabet) -> Length {
   claim result.encoding == encoding_of(text, alphabet)
+  claim result.units == total(text, alphabet)
 
   var code_points: Size = 0, narrow_doubles: Size = 0, wide_doubles: Size = 0, is_narrow = true
   for at in 0..text.size by block_size {
     invariant is_narrow == every i in 0..at { not is_wide_at(text, i, alphabet) }
+    invariant 0 <= code_points <= at and 0 <= wide_doubles <= at and 0 <= narrow_doubles <= at
+    invariant code_points + wide_doubles == units_before(text, min(at, text.size), :wide, alphabet)
+    invariant if is_narrow {
+      code_points + narrow_doubles == units_before(text, min(at, text.size), :narrow, alphabet)
+    }
 
     block = Block.load(text.bytes, at)
     code_points += block.starts().count_ones()
     wide_doubles += block.four_byte_starts().count_ones()
+    proof block_is_counted(
+      block,
+      block.starts(),
+      block.four_byte_starts(),
+      text,
+      at,
+      :wide,
+      alphabet,
+    )
     if is_narrow {
       found = double_cost_starts(block, text, alphabet)
       is_narrow = found is not none
-      if found is some(doubles) { narrow_doubles += doubles.count_ones() }
+      if found is some(doubles) {
+        narrow_doubles += doubles.count_ones()
+        proof block_is_counted(block, block.starts(), doubles, text, at, :narrow, alphabet)
+      }
     }
   }
 
@@ -132,8 +167,16 @@ pub simd fn furthest_end(
   encoding: Encoding,
   alphabet: Alphabet,
 ) -> Size {
+  proved require start <= text.size and encoding == encoding_of(text, alphabet)
+  spec limit = units_before(text, start, encoding, alphabet) + capacity
+  claim start <= result <= text.size and text.is_boundary(result)
+  claim units_before(text, result, encoding, alphabet) <= limit
+  claim result == text.size or units_before(text, result + 1, encoding, alphabet) > limit
+
   var room = capacity
   for at in start..text.size by block_size {
+    invariant room == limit - units_before(text, min(at, text.size), encoding, alphabet)
+
     block = Block.load(text.bytes, at)
     starts = block.starts()
     doubles = match encoding {
@@ -142,7 +185,14 @@ pub simd fn furthest_end(
     }
 
     needed = starts.count_ones() + doubles.count_ones()
-    if needed > room { return block.start + first_lane_over(starts, doubles, room) }
+    proof block_is_counted(block, starts, doubles, text, at, encoding, alphabet)
+    if needed > room {
+      lane = first_lane_over(starts, doubles, room)
+      proof lanes_are_counted(block, starts, doubles, text, at, encoding, alphabet, lane)
+      proof lanes_are_counted(block, starts, doubles, text, at, encoding, alphabet, lane + 1)
+      return block.start + lane
+    }
+
     room -= needed
   }
 
@@ -152,19 +202,60 @@ pub simd fn furthest_end(
 // Returns the lane of the first code point that doesn't fit in `room` units. Where that is can't be
 // predicted, so this narrows it down to a quarter three times, with no branches.
 inline fn first_lane_over(starts: u64, doubles: u64, room: Size) -> Size {
+  proved require starts.count_ones() + doubles.count_ones() > room
+  claim result < block_size
+  claim ones_below(starts, result) + ones_below(doubles, result) <= room
+  claim ones_below(starts, result + 1) + ones_below(doubles, result + 1) > room
+
+  proof blocks.ones_are_counted(starts)
+  proof blocks.ones_are_counted(doubles)
+  prove every k in 0..65 { ones_below(0, k) == 0 }
   if doubles == 0 { return packing.nth_lane(starts, room) }
 
-  var lane = 0
-  for round in reverse 0..3 {
-    quarter = 1 << (2 * round)
-    var fitting = 0
-    for quarters in 1..4 {
-      below = blocks.lanes_below(lane + quarters * quarter)
-      fitting += Int((starts & below).count_ones() + (doubles & below).count_ones() <= room)
+  of_sixteen = first_quarter_over(starts, doubles, room, 0, 16)
+  of_four = first_quarter_over(starts, doubles, room, of_sixteen, 4)
+  first_quarter_over(starts, doubles, room, of_four, 1)
+}
+
+// The room runs out in one of the `count` lanes from `lane` on.
+spec fn runs_out(starts: u64, doubles: u64, room: Int, lane: Int, count: Int) -> Bool {
+  lane + count <= block_size
+    and ones_below(starts, lane) + ones_below(doubles, lane) <= room
+    and ones_below(starts, lane + count) + ones_below(doubles, lane + count) > room
+}
+
+// Of the four runs of `quarter` lanes from `lane` on, returns the start of the first not to fit.
+inline fn first_quarter_over(
+  starts: u64,
+  doubles: u64,
+  room: Size,
+  lane: Size,
+  quarter: Size,
+) -> Size {
+  proved require quarter >= 1 and runs_out(starts, doubles, room, lane, 4 * quarter)
+  claim runs_out(starts, doubles, room, result, quarter)
+
+  var fitting = 0
+  for quarters in 1..4 {
+    invariant 0 <= fitting < quarters
+    invariant runs_out(
+      starts,
+      doubles,
+      room,
+      lane + fitting * quarter,
+      if fitting == quarters - 1 { (4 - fitting) * quarter } else { quarter },
+    )
+
+    below = blocks.lanes_below(lane + quarters * quarter)
+    proof {
+      blocks.low_ones_are_counted(starts, lane + quarters * quarter)
+      blocks.low_ones_are_counted(doubles, lane + quarters * quarter)
+      blocks.ones_grow(starts, lane + fitting * quarter + quarter, lane + quarters * quarter)
+      blocks.ones_grow(doubles, lane + fitting * quarter + quarter, lane + quarters * quarter)
     }
 
-    lane += fitting * quarter
+    fitting += Int((starts & below).count_ones() + (doubles & below).count_ones() <= room)
   }
 
-  lane
+  lane + fitting * quarter
 }
