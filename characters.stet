@@ -3,20 +3,68 @@
 
 import unicode
 import ./blocks { Block, ByteSet, block_size }
-import ./utf8
+import ./utf8 { byte_at, point_at, starts_at }
+
+// A character surely ends at `at`. The tests hold this and the next to Unicode's tables.
+pub spec fn is_sure_edge(text: [u8], at: Int) -> Bool {
+  previous = utf8.start_before(text, at)
+  byte_at(text, at - 1) == '\n'
+    or (not is_sure_join(text, at)
+      and (byte_at(text, previous) == first_mark_byte or is_solitary(point_at(text, previous)))
+      and is_solitary(point_at(text, at)))
+}
+
+// The code point at `at` is the LF of a CR LF, or a mark on printable ASCII.
+pub spec fn is_sure_join(text: [u8], at: Int) -> Bool {
+  (byte_at(text, at) == '\n' and byte_at(text, at - 1) == '\r')
+    or (byte_at(text, at) == first_mark_byte and takes_marks(byte_at(text, at - 1)))
+}
+
+// Given that a character starts at `earliest`, one starts at `at` too, or the text ends there.
+pub spec fn is_edge(text: [u8], earliest: Int, at: Int) -> Bool {
+  text.is_boundary(at)
+    and (at == text.size
+      or is_sure_edge(text, at)
+      or any inside in at..text.size { unicode_start(text, earliest, inside) == at })
+}
+
+// Where the character that holds the code point at `at` starts.
+pub spec fn character_start(text: [u8], earliest: Int, at: Int) -> Int {
+  if at == earliest or at == text.size or is_sure_edge(text, at) { return at }
+  if is_sure_join(text, at) and (at - 1 == earliest or is_sure_edge(text, at - 1)) { return at - 1 }
+  unicode_start(text, earliest, at)
+}
+
+// What Stet's unicode package gives for that, reading nothing before `earliest`.
+spec fn unicode_start(text: [u8], earliest: Int, at: Int) -> Int {
+  opaque
+
+  if not (0 <= earliest <= at <= text.size <= Size.max_items() and is_utf8(text[earliest..])) {
+    return earliest
+  }
+
+  earliest + unicode.grapheme_start(text[earliest..], at - earliest)
+}
 
 // Returns the start of the character that holds the code point at `at`, or `at` itself at the end
 // of the text. A character has to start at `earliest`, and nothing before that is read, which keeps
 // a long run of flags from being scanned again for each cut.
 pub inline fn start_at(text: Str, earliest: Size, at: Size) -> Size {
   require earliest <= at <= text.size
+  proved require text.is_boundary(earliest) and text.is_boundary(at)
+  claim result == character_start(text, earliest, at)
+  claim earliest <= result <= at and (result == earliest or is_edge(text, earliest, result))
+  claim never panics
+  claim terminates
 
   if at == earliest or at == text.size or is_plain_edge(text, at) { return at }
   if is_plain_join(text, at) and (at - 1 == earliest or is_plain_edge(text, at - 1)) {
     return at - 1
   }
 
-  earliest + unicode.grapheme_start(text[earliest..], at - earliest)
+  start = earliest + unicode.grapheme_start(text[earliest..], at - earliest)
+  prove start == unicode_start(text, earliest, at)
+  start
 }
 
 // Calls `visit` with the start and the end of each character that isn't all ASCII, or that has a
@@ -60,6 +108,7 @@ inline fn end_of(text: Str, start: Size) -> Size {
 // Returns true if the code point at `at` is surely in the same character as the byte before it.
 inline fn is_plain_join(text: Str, at: Size) -> Bool {
   require 0 < at < text.size
+  claim result == is_sure_join(text, at)
 
   (text[at] == '\n' and text[at - 1] == '\r')
     or (text[at] == first_mark_byte and takes_marks(text[at - 1]))
@@ -69,12 +118,19 @@ inline fn is_plain_join(text: Str, at: Size) -> Bool {
 // settles nearly every edge in Tongan or English without Unicode's tables.
 inline fn is_plain_edge(text: Str, at: Size) -> Bool {
   require 0 < at < text.size
+  claim if starts_at(text, at) { result == is_sure_edge(text, at) }
 
   if text[at - 1] == '\n' { return true }
   if text[at - 1] == '\r' and text[at] == '\n' { return false }
 
   var previous = at - 1
-  while not text.is_boundary(previous) { previous -= 1 }
+  while not text.is_boundary(previous) {
+    invariant 0 <= previous < at
+      and utf8.start_before(text, previous + 1) == utf8.start_before(text, at)
+
+    previous -= 1
+  }
+
   (text[previous] == first_mark_byte or stands_alone(text, previous)) and stands_alone(text, at)
 }
 

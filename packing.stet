@@ -47,6 +47,8 @@ pub inline fn pack(lanes: [u8], kept: [u8], edit out: [u8]) -> Size {
 pub inline fn nth_lane(kept: u64, n: masks.Lane64) -> Size {
   proved require n < kept.count_ones()
   claim has_bit(kept, result) and ones_below(kept, result) == n
+  claim never panics
+  claim terminates
 
   totals = running_totals(kept)
   proof totals_count_ones(kept)

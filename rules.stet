@@ -5,8 +5,9 @@ part proofs/rules
 
 import unicode
 import ./alphabet { Alphabet }
-import ./settings { Settings }
+import ./settings { Capacity, Settings }
 import ./units { Encoding }
+import ./utf8
 
 // The plain check.
 pub spec fn encoding(given: Settings, text: [u8]) -> Encoding {
@@ -15,4 +16,27 @@ pub spec fn encoding(given: Settings, text: [u8]) -> Encoding {
   }
 
   if fits { :narrow } else { :wide }
+}
+
+pub spec fn length(given: Settings, chosen: Encoding, text: [u8]) -> Int {
+  utf8_chars(text).sum(c => if is_double(given, chosen, c) { 2 } else { 1 })
+}
+
+spec fn is_double(given: Settings, chosen: Encoding, code_point: Int) -> Bool {
+  match chosen {
+    :narrow => utf8_chars(given.double_cost).has(code_point)
+    :wide => code_point > 0xffff
+  }
+}
+
+pub spec fn capacity(given: Settings, chosen: Encoding) -> Capacity {
+  match chosen {
+    :narrow => given.narrow
+    :wide => given.wide
+  }
+}
+
+// The units that each of a message's segments may have, if it has this many.
+pub spec fn room(given: Settings, chosen: Encoding, segments: Int) -> Int {
+  if segments == 1 { capacity(given, chosen).single } else { capacity(given, chosen).multipart }
 }

@@ -8,12 +8,14 @@ part load
 import ./alphabet { Alphabet }
 import ./characters
 import ./culprits { Tally }
+import ./cuts
 import ./rates { Rate }
 import ./rules
 import ./settings
 import ./substitutions { Substitutions }
 import ./survey { Draft, Extent, Scan, Survey }
 import ./units { Length }
+import ./utf8
 
 pub type Settings = settings.Settings
 pub type Capacity = settings.Capacity
@@ -61,6 +63,7 @@ pub type Planner {
   approved: Substitutions,
 } where is_usable(narrow) and is_usable(wide)
   claim @alphabet.is_made_of(@given.alphabet, @given.double_cost)
+  claim @narrow == @given.narrow and @wide == @given.wide
 
 // A header can only take room away, so a larger `multipart` means that the two were swapped.
 fn is_usable(capacity: Capacity) -> Bool { 1 <= capacity.multipart <= capacity.single }
@@ -100,6 +103,8 @@ pub fn Planner.approve(edit self, character: Str, replacement: Str) fails BadSub
 // Returns :narrow if every character of `text` is in the narrow alphabet.
 pub fn Planner.encoding(self, text: Str) -> Encoding {
   claim result == rules.encoding(@given, text)
+  claim never panics
+  claim terminates
 
   proof rules.same_encoding(@given, @alphabet, text)
   units.measure(text, @alphabet).encoding
@@ -137,13 +142,70 @@ pub fn Planner.plan(self, text: Str) -> Plan fails CharacterTooLong {
     every segment in result.segments { not segment.is_empty() }
   }
 
+  claim if succeeds { result.encoding == rules.encoding(@given, text) }
+  claim if succeeds {
+    every segment in result.segments {
+      rules.length(@given, result.encoding, segment)
+        <= rules.room(@given, result.encoding, result.segments.size)
+    }
+  }
+
+  claim if succeeds { are_cut_at_edges(text, result.segments) }
+  claim if succeeds { @cost(text).segments == result.segments.size }
+  claim never panics
+  claim terminates
+
+  spec chosen = units.encoding_of(text, @alphabet)
+  spec capacity = rules.capacity(@given, chosen)
+  spec room = if units.total(text, @alphabet) <= capacity.single {
+    capacity.single
+  } else {
+    capacity.multipart
+  }
+
+  proof rules.same_encoding(@given, @alphabet, text)
+
   var segments = List<Str>()
-  found = @each_segment(text, (start, end) => segments.push(text[start..end]))
+  found = @each_segment(text, (start, end) => {
+    invariant every segment in segments { rules.length(@given, chosen, segment) <= room }
+    invariant are_cut_at_edges(text, segments)
+
+    proof rules.same_length(@given, @alphabet, chosen, text, start, end)
+    segments.push(text[start..end])
+  })
+
   Plan { encoding: found.encoding, segments }
+}
+
+// Each segment ends where a character of the text does.
+pub spec fn are_cut_at_edges(text: Str, segments: [Str]) -> Bool {
+  last = segments.last() else return true
+  earlier = segments[..segments.size - 1]
+  start = earlier.sum(segment => segment.size)
+  are_cut_at_edges(text, earlier) and characters.is_edge(text, start, start + last.size)
+}
+
+spec fn Planner.segment_count(self, text: [u8]) -> Int? {
+  cuts.segment_count(text, rules.capacity(@given, units.encoding_of(text, @alphabet)), @alphabet)
+}
+
+spec fn Planner.is_cost_of(self, text: [u8], cost: Cost) -> Bool {
+  cost.encoding == units.encoding_of(text, @alphabet)
+    and cost.units == units.total(text, @alphabet)
+    and @segment_count(text) is some(count)
+    and cost.segments == count
 }
 
 // Counts the segments that `plan` would return, without allocating.
 pub fn Planner.cost(self, text: Str) -> Cost fails CharacterTooLong {
+  claim if succeeds { result.encoding == rules.encoding(@given, text) }
+  claim if succeeds { result.units == rules.length(@given, result.encoding, text) }
+  claim if succeeds { @is_cost_of(text, result) } else { @segment_count(text) is none }
+  claim never panics
+  claim terminates
+
+  proof rules.same_encoding(@given, @alphabet, text)
+  proof rules.same_length(@given, @alphabet, rules.encoding(@given, text), text, 0, text.size)
   @each_segment(text, (_, _) => {})
 }
 
@@ -214,8 +276,11 @@ fn Planner.rewrite(self, text: Str, as_written: Cost, edit out: Text) -> Cost? {
 // Calls `visit` with the offsets at which each segment starts and ends.
 simd fn Planner.each_segment(self, text: Str, visit: fn(Size, Size)) -> Cost
     fails CharacterTooLong {
+  claim if succeeds { @is_cost_of(text, result) } else { @segment_count(text) is none }
+
   // Each byte of a plain text is a character of one unit.
   is_plain = units.is_plain(text, @alphabet.notable)
+  proof if is_plain { units.plain_units(text, @alphabet) }
   length = if is_plain {
     Length { encoding: :narrow, units: text.size }
   } else {
@@ -234,13 +299,14 @@ simd fn Planner.each_segment(self, text: Str, visit: fn(Size, Size)) -> Cost
 
   var start: Size = 0, segments: Size = 0
   while start < text.size {
-    end = if is_plain {
-      start + min(capacity.multipart, text.size - start)
-    } else {
-      limit = units.furthest_end(text, start, capacity.multipart, length.encoding, @alphabet)
-      characters.start_at(text, start, limit)
+    invariant text.is_boundary(start) and segments <= start and (segments == 0) == (start == 0)
+    invariant segments != 1 or start < text.size
+    invariant match cuts.segments_from(text, start, capacity.multipart, @alphabet) {
+      some(left) => @segment_count(text) == some(segments + left)
+      none => @segment_count(text) is none
     }
 
+    end = @segment_end(text, start, capacity.multipart, length.encoding, is_plain)
     if end <= start {
       fail CharacterTooLong { offset: start, capacity: capacity.multipart }
     }
@@ -251,4 +317,38 @@ simd fn Planner.each_segment(self, text: Str, visit: fn(Size, Size)) -> Cost
   }
 
   Cost { encoding: length.encoding, units: length.units, segments }
+}
+
+// Returns `start` if not even one character fits in `room` units.
+inline fn Planner.segment_end(
+  self,
+  text: Str,
+  start: Size,
+  room: Int,
+  encoding: Encoding,
+  is_plain: Bool,
+) -> Size {
+  proved require utf8.starts_at(text, start) and 1 <= room < units.total(text, @alphabet)
+  proved require encoding == units.encoding_of(text, @alphabet)
+  proved require if is_plain { units.is_all_plain(text, @alphabet.notable) }
+  claim result == cuts.segment_end(text, start, room, @alphabet)
+  claim start <= result <= text.size
+    and (result == start or characters.is_edge(text, start, result))
+  claim units.units_before(text, result, encoding, @alphabet)
+    <= units.units_before(text, start, encoding, @alphabet) + room
+  claim never panics
+  claim terminates
+
+  if is_plain {
+    end = start + min(room, text.size - start)
+    proof units.plain_units(text, @alphabet)
+    proof units.reach_is_unique(text, start, room, encoding, @alphabet, end)
+    return end
+  }
+
+  limit = units.furthest_end(text, start, room, encoding, @alphabet)
+  end = characters.start_at(text, start, limit)
+  proof units.reach_is_unique(text, start, room, encoding, @alphabet, limit)
+  proof units.units_grow(text, end, limit, encoding, @alphabet)
+  end
 }

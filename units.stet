@@ -47,11 +47,48 @@ pub spec fn total(text: [u8], alphabet: Alphabet) -> Int {
   units_before(text, text.size, encoding_of(text, alphabet), alphabet)
 }
 
+// The offset of the first code point from `start` on that doesn't fit in `room` units.
+pub spec fn reach(
+  text: [u8],
+  start: Int,
+  room: Int,
+  encoding: Encoding,
+  alphabet: Alphabet,
+) -> Int {
+  decreases text.size - start
+  claim if 0 <= start <= text.size and room >= 0 {
+    is_reach(text, start, room, encoding, alphabet, result)
+  }
+
+  needed = units_at(text, start, encoding, alphabet)
+  if start >= text.size or needed > room { return start }
+  reach(text, start + 1, room - needed, encoding, alphabet)
+}
+
+pub spec fn is_reach(
+  text: [u8],
+  start: Int,
+  room: Int,
+  encoding: Encoding,
+  alphabet: Alphabet,
+  end: Int,
+) -> Bool {
+  limit = units_before(text, start, encoding, alphabet) + room
+  start <= end <= text.size
+    and text.is_boundary(end)
+    and units_before(text, end, encoding, alphabet) <= limit
+    and (end == text.size or units_before(text, end + 1, encoding, alphabet) > limit)
+}
+
+pub spec fn is_all_plain(text: [u8], notable: ByteSet) -> Bool {
+  every i in 0..text.size { text[i] < 0x80 and not notable.has(text[i]) }
+}
+
 // Whether `text` is all ASCII, and has no byte of `notable`.
 pub inline fn is_plain(text: Str, notable: ByteSet) -> Bool {
-  claim if result {
-    every i in 0..text.size { text[i] < 0x80 and not notable.has(text[i]) }
-  }
+  claim result == is_all_plain(text, notable)
+  claim never panics
+  claim terminates
 
   if text.size < block_size {
     return Block.load_padded(text.bytes, 0).unusual(notable) == 0
@@ -71,6 +108,8 @@ pub inline fn is_plain(text: Str, notable: ByteSet) -> Bool {
 pub simd fn measure(text: Str, alphabet: Alphabet) -> Length {
   claim result.encoding == encoding_of(text, alphabet)
   claim result.units == total(text, alphabet)
+  claim never panics
+  claim terminates
 
   var code_points: Size = 0, narrow_doubles: Size = 0, wide_doubles: Size = 0, is_narrow = true
   for at in 0..text.size by block_size {
@@ -130,6 +169,9 @@ inline fn double_cost_starts(block: Block, text: Str, alphabet: Alphabet) -> u64
     }
   }
 
+  claim never panics
+  claim terminates
+
   if block.in_set(alphabet.ascii_outside) != 0 { return none }
 
   var doubles = block.in_set(alphabet.ascii_double), left = block.non_ascii_starts()
@@ -146,6 +188,8 @@ inline fn double_cost_starts(block: Block, text: Str, alphabet: Alphabet) -> u64
     }
 
     lane = masks.first_set_bit(left)
+    prove has_bit(left, lane)
+    proof utf8.is_whole(text, block.start + lane)
     match alphabet.fit(utf8.code_point_at(text, block.start + lane)) {
       :outside => return none
       :single => {}
@@ -168,11 +212,11 @@ pub simd fn furthest_end(
   alphabet: Alphabet,
 ) -> Size {
   proved require start <= text.size and encoding == encoding_of(text, alphabet)
-  spec limit = units_before(text, start, encoding, alphabet) + capacity
-  claim start <= result <= text.size and text.is_boundary(result)
-  claim units_before(text, result, encoding, alphabet) <= limit
-  claim result == text.size or units_before(text, result + 1, encoding, alphabet) > limit
+  claim is_reach(text, start, capacity, encoding, alphabet, result)
+  claim never panics
+  claim terminates
 
+  spec limit = units_before(text, start, encoding, alphabet) + capacity
   var room = capacity
   for at in start..text.size by block_size {
     invariant room == limit - units_before(text, min(at, text.size), encoding, alphabet)
@@ -206,6 +250,8 @@ inline fn first_lane_over(starts: u64, doubles: u64, room: Size) -> Size {
   claim result < block_size
   claim ones_below(starts, result) + ones_below(doubles, result) <= room
   claim ones_below(starts, result + 1) + ones_below(doubles, result + 1) > room
+  claim never panics
+  claim terminates
 
   proof blocks.ones_are_counted(starts)
   proof blocks.ones_are_counted(doubles)

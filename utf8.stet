@@ -9,6 +9,16 @@ pub spec fn starts_at(text: [u8], at: Int) -> Bool {
   0 <= at < text.size and not is_continuation_byte(text, at)
 }
 
+// Where the last code point that starts before `at` does.
+pub spec fn start_before(text: [u8], at: Int) -> Int {
+  decreases at
+  claim if at > 0 {
+    0 <= result < at and (result == 0 or starts_at(text, result))
+  }
+
+  if at <= 1 or starts_at(text, at - 1) { at - 1 } else { start_before(text, at - 1) }
+}
+
 // The code point that starts at any offset, or 0 if none does.
 pub spec fn point_at(text: [u8], at: Int) -> Int {
   opaque
@@ -22,9 +32,10 @@ pub spec fn point_at(text: [u8], at: Int) -> Int {
 // Decodes the code point that starts at `at`. A Str is known to be valid, so this skips the checks
 // that `decode_char` makes.
 pub inline fn code_point_at(text: Str, at: Size) -> Size {
-  claim if starts_at(text, at) { result == point_at(text, at) }
+  require at < text.size and text.is_boundary(at)
+  claim result == point_at(text, at)
 
-  proof if starts_at(text, at) { is_whole(text, at) }
+  proof is_whole(text, at)
   lead = Int(text[at])
   if lead < 0x80 { return lead }
 

@@ -10,3 +10,28 @@ pub proof fn same_encoding(given: Settings, alphabet: Alphabet, text: [u8]) {
   units.fits_as_decoded(text, 0, alphabet)
   prove text[0..] == text
 }
+
+pub proof fn same_length(
+  given: Settings,
+  alphabet: Alphabet,
+  chosen: Encoding,
+  text: [u8],
+  start: Int,
+  end: Int,
+) {
+  require is_utf8(text), alphabet.is_made_of(given.alphabet, given.double_cost)
+  require start <= end, text.is_boundary(start), text.is_boundary(end)
+  decreases end - start
+  claim length(given, chosen, text[start..end])
+    == units.units_before(text, end, chosen, alphabet)
+      - units.units_before(text, start, chosen, alphabet)
+
+  if start < end {
+    utf8.is_whole(text, start)
+    utf8.decodes_next(text, start, end)
+    units.counts_next(text, start, chosen, alphabet)
+    prove units.is_double_at(text, start, chosen, alphabet)
+      == is_double(given, chosen, utf8.point_at(text, start))
+    same_length(given, alphabet, chosen, text, start + utf8_width(text[start]), end)
+  }
+}

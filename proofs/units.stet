@@ -74,3 +74,47 @@ proof fn block_is_counted(
   blocks.ones_are_counted(starts)
   blocks.ones_are_counted(doubles)
 }
+
+pub proof fn units_grow(text: [u8], low: Int, high: Int, encoding: Encoding, alphabet: Alphabet) {
+  decreases max(high - low, 0)
+  claim if low <= high {
+    units_before(text, low, encoding, alphabet) <= units_before(text, high, encoding, alphabet)
+  }
+
+  if low < high { units_grow(text, low, high - 1, encoding, alphabet) }
+}
+
+pub proof fn reach_is_unique(
+  text: [u8],
+  start: Int,
+  room: Int,
+  encoding: Encoding,
+  alphabet: Alphabet,
+  end: Int,
+) {
+  require start >= 0, room >= 0, is_reach(text, start, room, encoding, alphabet, end)
+  claim end == reach(text, start, room, encoding, alphabet)
+
+  other = reach(text, start, room, encoding, alphabet)
+  units_grow(text, end + 1, other, encoding, alphabet)
+  units_grow(text, other + 1, end, encoding, alphabet)
+}
+
+// Each byte of a plain text is one narrow unit.
+pub proof fn plain_units(text: [u8], alphabet: Alphabet) {
+  require is_all_plain(text, alphabet.notable)
+  claim encoding_of(text, alphabet) is :narrow
+  claim every end in 0..text.size + 1 { units_before(text, end, :narrow, alphabet) == end }
+}
+
+// A code point's units are all counted at its first byte.
+pub proof fn counts_next(text: [u8], at: Int, encoding: Encoding, alphabet: Alphabet) {
+  require is_utf8(text), utf8.starts_at(text, at)
+  claim units_before(text, at + utf8_width(text[at]), encoding, alphabet)
+    == units_before(text, at, encoding, alphabet) + units_at(text, at, encoding, alphabet)
+
+  utf8.is_whole(text, at)
+  prove every end in at + 1..at + utf8_width(text[at]) + 1 {
+    units_before(text, end, encoding, alphabet) == units_before(text, at + 1, encoding, alphabet)
+  }
+}
