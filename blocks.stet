@@ -189,11 +189,6 @@ pub inline fn Block.four_byte_starts(self) -> u64 {
   masks.bitmask_x64(k => @lanes[k] >= 0xf0) & @live
 }
 
-// Calls `visit` with the offset in the text of each byte that `mask` has a bit for.
-pub inline fn Block.each_offset(self, mask: u64, visit: fn(Size)) {
-  each_bit(mask, lane => visit(@start + lane))
-}
-
 pub inline fn each_bit(mask: u64, visit: fn(masks.Lane64)) {
   var left = mask
   while left != 0 {

@@ -1,6 +1,6 @@
 fn offsets(block: Block, mask: u64) -> List<Int> {
   var found = List<Int>()
-  block.each_offset(mask, at => found.push(at))
+  each_bit(mask, lane => found.push(block.start + lane))
   found
 }
 

@@ -1,6 +1,9 @@
 // Finds the edges of characters. A character here is what a person sees, a Unicode grapheme
 // cluster, so a vowel and its combining macron are one.
 
+part proofs/characters
+
+import masks
 import unicode
 import ./blocks { Block, ByteSet, block_size }
 import ./utf8 { byte_at, point_at, starts_at }
@@ -46,6 +49,35 @@ spec fn unicode_start(text: [u8], earliest: Int, at: Int) -> Int {
   earliest + unicode.grapheme_start(text[earliest..], at - earliest)
 }
 
+// Where the character that starts at `start` ends.
+pub spec fn character_end(text: Str, start: Int) -> Int {
+  opaque
+
+  claim if starts_at(text, start) { start < result <= text.size and text.is_boundary(result) } by {
+    utf8.is_whole(text, start)
+    if starts_at(text, start + utf8_width(text[start])) {
+      utf8.is_whole(text, start + utf8_width(text[start]))
+    }
+  }
+
+  if not starts_at(text, start) { return start }
+
+  second = start + utf8_width(text[start])
+  next = if is_sure_join(text, second) { second + utf8_width(text[second]) } else { second }
+  if next == text.size or is_sure_edge(text, next) { return next }
+
+  // This is never true of a text that a program can hold.
+  if text.size > Size.max_items() or not is_utf8(text[start..]) { return next }
+  start + unicode.first_grapheme_size(text[start..])
+}
+
+// From `first` up to `end`, there are only whole characters of ASCII that isn't in the set.
+pub spec fn is_usual_run(text: Str, ascii: ByteSet, first: Int, end: Int) -> Bool {
+  0 <= first <= end <= text.size
+    and (every i in first..end { text[i] < 0x80 and not ascii.has(text[i]) })
+    and (first == end or end == text.size or character_end(text, end - 1) == end)
+}
+
 // Returns the start of the character that holds the code point at `at`, or `at` itself at the end
 // of the text. A character has to start at `earliest`, and nothing before that is read, which keeps
 // a long run of flags from being scanned again for each cut.
@@ -72,24 +104,58 @@ pub inline fn start_at(text: Str, earliest: Size, at: Size) -> Size {
 pub simd fn each_unusual(text: Str, ascii: ByteSet, visit: fn(Size, Size)) {
   var visited: Size = 0
   for at in 0..text.size by block_size {
-    block = Block.load(text.bytes, at)
-    block.each_offset(block.non_ascii_starts() | block.in_set(ascii), offset => {
-      // One character may have several of the block's bits.
-      if offset < visited { return }
+    invariant text.is_boundary(visited)
+    invariant every i in visited..at { not is_unusual_at(text, ascii, i) }
 
-      (start, end) = character_at(text, visited, offset)
-      visited = end
-      visit(start, end)
-    })
+    block = Block.load(text.bytes, at)
+    var left = block.non_ascii_starts() | block.in_set(ascii)
+    while left != 0 {
+      invariant text.is_boundary(visited)
+      invariant every k in 0..block_size {
+        if has_bit(left, k) { starts_at(text, block.start + k) }
+      }
+
+      invariant every i in visited..at + block_size {
+        if is_unusual_at(text, ascii, i) { has_bit(left, i - block.start) }
+      }
+
+      offset = block.start + masks.first_set_bit(left)
+      prove has_bit(left, offset - block.start)
+      prove every i in visited..offset { not is_unusual_at(text, ascii, i) }
+      left = masks.clear_first_set_bit(left)
+
+      // One character may have several of the block's bits.
+      if offset >= visited {
+        proof usual_is_ascii(text, ascii, visited, offset)
+        (start, end) = character_at(text, visited, offset)
+        prove is_usual_run(text, ascii, visited, start)
+        visit(start, end)
+        visited = end
+      }
+    }
   }
+
+  proof usual_is_ascii(text, ascii, visited, text.size)
+  prove is_usual_run(text, ascii, visited, text.size)
 }
 
 // Returns the start and the end of the character that holds the code point at `at`. A character has
 // to start at `earliest`, with only ASCII from there to `at`. So only the byte before `at` can
 // join.
 inline fn character_at(text: Str, earliest: Size, at: Size) -> (Size, Size) {
+  proved require earliest <= at
+    and starts_at(text, at)
+    and every i in earliest..at { text[i] < 0x80 }
+  claim earliest <= result.0 <= at < result.1 and starts_at(text, result.0)
+  claim result.1 == character_end(text, result.0)
+  claim result.0 == earliest or character_end(text, result.0 - 1) == result.0
+  claim never panics
+  claim terminates
+
   if earliest < at {
     end = end_of(text, at - 1)
+    proof ascii_ends(text, at - 1)
+    proof if earliest < at - 1 { ascii_ends(text, at - 2) }
     if end > at { return (at - 1, end) }
   }
 
@@ -98,7 +164,15 @@ inline fn character_at(text: Str, earliest: Size, at: Size) -> (Size, Size) {
 
 // Returns the end of the character that starts at `start`.
 inline fn end_of(text: Str, start: Size) -> Size {
+  proved require starts_at(text, start)
+  claim result == character_end(text, start)
+  claim never panics
+  claim terminates
+
+  proof utf8.is_whole(text, start)
+  proof utf8_chars_cut(text, start)
   var next = start + utf8.size_at(text, start)
+  proof if next < text.size { utf8.is_whole(text, next) }
   if next < text.size and is_plain_join(text, next) { next += utf8.size_at(text, next) }
   if next == text.size or is_plain_edge(text, next) { return next }
 

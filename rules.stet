@@ -5,6 +5,7 @@ part proofs/rules
 
 import unicode
 import ./alphabet { Alphabet }
+import ./characters { character_end }
 import ./settings { Capacity, Settings }
 import ./units { Encoding }
 import ./utf8
@@ -39,4 +40,23 @@ pub spec fn capacity(given: Settings, chosen: Encoding) -> Capacity {
 // The units that each of a message's segments may have, if it has this many.
 pub spec fn room(given: Settings, chosen: Encoding, segments: Int) -> Int {
   if segments == 1 { capacity(given, chosen).single } else { capacity(given, chosen).multipart }
+}
+
+// Each approved character's replacement.
+pub type Approvals = SpecMap<Text, Text>
+
+// The text from `start` on, with each approved character replaced and every other one kept.
+pub spec fn substituted(approvals: Approvals, text: Str, start: Int) -> [u8] {
+  decreases text.size - start
+
+  if not utf8.starts_at(text, start) { return [] }
+
+  end = character_end(text, start)
+  written = if approvals.get(text[start..end]) is some(replacement) {
+    replacement.bytes
+  } else {
+    text.bytes[start..end]
+  }
+
+  written + substituted(approvals, text, end)
 }

@@ -65,6 +65,9 @@ pub type Planner {
   claim @alphabet.is_made_of(@given.alphabet, @given.double_cost)
   claim @narrow == @given.narrow and @wide == @given.wide
 
+// Each approved character's replacement.
+pub spec fn Planner.approvals(self) -> rules.Approvals { @approved.approvals }
+
 // A header can only take room away, so a larger `multipart` means that the two were swapped.
 fn is_usable(capacity: Capacity) -> Bool { 1 <= capacity.multipart <= capacity.single }
 
@@ -72,7 +75,7 @@ pub fn Planner.new(given: Settings) -> Planner fails BadCapacity {
   claim succeeds
     == (1 <= given.narrow.multipart <= given.narrow.single
       and 1 <= given.wide.multipart <= given.wide.single)
-  claim if succeeds { result.approved.is_empty() }
+  claim if succeeds { result.approvals().is_empty() }
   claim if succeeds { result.given == given }
 
   if not is_usable(given.narrow) {
@@ -96,6 +99,10 @@ pub fn Planner.new(given: Settings) -> Planner fails BadCapacity {
 // "ā" doesn't cover "Ā", an "a" with a combining macron, or an "ā" that has a further mark.
 pub fn Planner.approve(edit self, character: Str, replacement: Str) fails BadSubstitution {
   claim @given == old @given
+  claim if fails { identical(self, old self) } else { @approvals().get(character) == replacement }
+  claim every other: Text {
+    other == character or @approvals().get(other) == (old self).approvals().get(other)
+  }
 
   @approved.approve(character, replacement, @alphabet)
 }

@@ -1,10 +1,13 @@
 // The substitutions that have been approved. All of the new text that the package writes is theirs.
 
+part proofs/substitutions
+
 import unicode
 import ./blocks { ByteSet }
 import ./character_map { CharacterMap }
 import ./characters
 import ./alphabet { Alphabet }
+import ./rules { Approvals, substituted }
 import ./swaps { Swap, Swaps, slot_count }
 
 pub type BadSubstitution = not_one_character(Text) | has_another_replacement(Text)
@@ -20,6 +23,7 @@ BadSubstitution is Shown {
 }
 
 pub type Substitutions {
+  pub readonly approvals: ProofOnly<Approvals>,
   replacements: CharacterMap<Text>,
   // The first byte of each approved character that's all ASCII. The search stops at all the others.
   pub readonly ascii: ByteSet,
@@ -29,9 +33,25 @@ pub type Substitutions {
   candidates: List<Swap> = [],
   pub readonly swaps: Swaps = Swaps.new([]),
 }
+  claim every character: Text {
+    @replacements.value_of(character) == @approvals.get(character)
+  }
+  claim @replacements.values.size == @approvals.size()
+  claim stops_at_all(@ascii, @approvals)
+
+spec fn stops_at_all(ascii: ByteSet, approvals: Approvals) -> Bool {
+  every character: Text {
+    if approvals.has(character) and (every byte in character.bytes { byte < 0x80 }) {
+      character.size > 0 and ascii.has(character[0])
+    }
+  }
+}
 
 pub fn Substitutions.new(alphabet: Alphabet) -> Substitutions {
+  claim result.approvals.is_empty()
+
   Substitutions {
+    approvals: proof_only(SpecMap<Text, Text>()),
     replacements: CharacterMap.new(),
     ascii: ByteSet.new(),
     notable: alphabet.notable,
@@ -45,11 +65,19 @@ pub inline fn Substitutions.are_all_swaps(self) -> Bool {
 }
 
 pub inline fn Substitutions.has(self, character: Str) -> Bool {
+  claim result == @approvals.has(character)
+  claim never panics
+
   @replacements.get(character) is not none
 }
 
 pub fn Substitutions.approve(edit self, character: Str, replacement: Str, alphabet: Alphabet)
     fails BadSubstitution {
+  claim if fails { identical(self, old self) } else { @approvals.get(character) == replacement }
+  claim every other: Text {
+    other == character or @approvals.get(other) == (old @approvals).get(other)
+  }
+
   if unicode.grapheme_count(character) != 1 { fail :not_one_character(character) }
   if @replacements.get(character) is some(earlier) {
     if earlier != replacement { fail :has_another_replacement(character) }
@@ -57,6 +85,7 @@ pub fn Substitutions.approve(edit self, character: Str, replacement: Str, alphab
   }
 
   @replacements.add(character, replacement)
+  @approvals = proof_only(@approvals.with_entry(character, replacement))
   if character.bytes.is_ascii() {
     @ascii.add(character[0])
     @notable.add(character[0])
@@ -85,17 +114,36 @@ fn can_swap(character: Str, replacement: Str, alphabet: Alphabet) -> Bool {
 // Sets `out` to `text` with every approved substitution made. If there's none to make, it returns
 // false and copies nothing.
 pub fn Substitutions.apply(self, text: Str, edit out: Text) -> Bool {
-  if @is_empty() { return false }
+  claim substituted(@approvals, text, 0) == if result { out.bytes } else { text.bytes }
+  claim never panics
+  claim terminates
+
+  if @is_empty() {
+    proof nothing_is_substituted(@approvals, text, 0)
+    return false
+  }
 
   out.clear()
   var copied: Size = 0
+  spec var visited = 0
   characters.each_unusual(text, @ascii, (start, end) => {
-    replacement = @replacements.get(text[start..end]) else return
+    invariant is_partly_applied(@approvals, text, out, copied, visited)
+
+    proof usual_run_is_kept(@approvals, @ascii, text, out, copied, visited, start)
+    proof character_is_applied(@approvals, text, out, copied, start)
+    spec visited = end
+    replacement = @replacements.get(text[start..end]) else {
+      prove @replacements.value_of(text[start..end]) is none
+      return
+    }
+
+    prove @replacements.value_of(text[start..end]) == replacement
     out.add(text[copied..start])
     out.add(replacement)
     copied = end
   })
 
+  proof usual_run_is_kept(@approvals, @ascii, text, out, copied, visited, text.size)
   if copied == 0 { return false }
   out.add(text[copied..])
   true

@@ -1,0 +1,34 @@
+part of characters
+
+spec fn is_unusual_at(text: [u8], ascii: ByteSet, at: Int) -> Bool {
+  starts_at(text, at) and (text[at] >= 0x80 or ascii.has(text[at]))
+}
+
+proof fn usual_is_ascii(text: Str, ascii: ByteSet, first: Int, end: Int) {
+  require text.is_boundary(first), end <= text.size
+  require every i in first..end { not is_unusual_at(text, ascii, i) }
+  decreases text.size - first
+  claim every i in first..end { text[i] < 0x80 and not ascii.has(text[i]) }
+
+  if first < end {
+    utf8.is_whole(text, first)
+    prove not is_unusual_at(text, ascii, first)
+    usual_is_ascii(text, ascii, first + 1, end)
+  }
+}
+
+proof fn ascii_ends(text: Str, at: Int) {
+  require 0 <= at < text.size, text[at] < 0x80
+  claim if text[at] == '\n' or byte_at(text, at + 1) < 0x80 {
+    character_end(text, at) == at + 1 + Int(text[at] == '\r' and byte_at(text, at + 1) == '\n')
+  }
+
+  unfold character_end(text, at)
+}
+
+pub proof fn usual_run_goes_on(text: Str, ascii: ByteSet, first: Int, end: Int) {
+  require is_usual_run(text, ascii, first, end), first < end
+  claim is_usual_run(text, ascii, character_end(text, first), end)
+
+  ascii_ends(text, first)
+}

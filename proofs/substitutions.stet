@@ -1,0 +1,71 @@
+part of substitutions
+
+// The characters before `visited` are dealt with, and those from `copied` on have yet to be copied.
+spec fn is_partly_applied(
+  approvals: Approvals,
+  text: Str,
+  out: [u8],
+  copied: Int,
+  visited: Int,
+) -> Bool {
+  0 <= copied <= visited <= text.size
+    and text.is_boundary(copied)
+    and (copied > 0 or out.size == 0)
+    and substituted(approvals, text, 0)
+      == out + text[copied..visited] + substituted(approvals, text, visited)
+}
+
+proof fn character_is_applied(approvals: Approvals, text: Str, out: [u8], copied: Int, start: Int) {
+  require is_partly_applied(approvals, text, out, copied, start),
+    start < text.size,
+    text.is_boundary(start)
+
+  spec end = characters.character_end(text, start)
+  claim match approvals.get(text[start..end]) {
+    some(replacement) =>
+      is_partly_applied(approvals, text, out + text[copied..start] + replacement, end, end)
+    none => is_partly_applied(approvals, text, out, copied, end)
+  }
+
+  prove text[copied..end] == text[copied..start] + text[start..end]
+}
+
+proof fn usual_run_is_kept(
+  approvals: Approvals,
+  ascii: ByteSet,
+  text: Str,
+  out: [u8],
+  copied: Int,
+  first: Int,
+  end: Int,
+) {
+  require stops_at_all(ascii, approvals), characters.is_usual_run(text, ascii, first, end)
+  require is_partly_applied(approvals, text, out, copied, first)
+  decreases end - first
+  claim is_partly_applied(approvals, text, out, copied, end)
+
+  if first < end {
+    next = characters.character_end(text, first)
+    characters.usual_run_goes_on(text, ascii, first, end)
+    utf8_part(text, first, next)
+    usual_is_not_approved(approvals, ascii, text[first..next])
+    character_is_applied(approvals, text, out, copied, first)
+    usual_run_is_kept(approvals, ascii, text, out, copied, next, end)
+  }
+}
+
+proof fn usual_is_not_approved(approvals: Approvals, ascii: ByteSet, character: Text) {
+  require stops_at_all(ascii, approvals), character.size > 0
+  require every byte in character.bytes { byte < 0x80 and not ascii.has(byte) }
+  claim not approvals.has(character)
+}
+
+pub proof fn nothing_is_substituted(approvals: Approvals, text: Str, start: Int) {
+  require approvals.is_empty(), text.is_boundary(start)
+  decreases text.size - start
+  claim substituted(approvals, text, start) == text[start..]
+
+  if start < text.size {
+    nothing_is_substituted(approvals, text, characters.character_end(text, start))
+  }
+}
