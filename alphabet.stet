@@ -119,6 +119,10 @@ pub inline fn Alphabet.fit(self, code_point: Size) -> Fit {
 }
 
 pub inline fn Alphabet.has_all(self, text: Str) -> Bool {
+  claim result == every c in utf8_chars(text) { @units(c) > 0 }
+  claim never panics
+  claim terminates
+
   for c in text.chars {
     if @fit(Int(c)) is :outside { return false }
   }

@@ -43,7 +43,9 @@ pub fn Load.add(edit self, text: Str) fails CharacterTooLong {
   @add_costs(as_written, @planner.rewrite(text, as_written, edit @scratch) else as_written)
   if as_written.encoding is :wide {
     @tally.start_message()
-    @planner.each_wide_character(text, (start, end) => @tally.add(text[start..end]))
+    characters.each_unusual(text, @planner.alphabet.ascii_outside, (start, end) => {
+      if not @planner.alphabet.has_all(text[start..end]) { @tally.add(text[start..end]) }
+    })
   }
 }
 

@@ -42,6 +42,17 @@ pub spec fn room(given: Settings, chosen: Encoding, segments: Int) -> Int {
   if segments == 1 { capacity(given, chosen).single } else { capacity(given, chosen).multipart }
 }
 
+// Where each character from `start` on that fails the plain check starts.
+pub spec fn wide_offsets(given: Settings, text: Str, start: Int) -> [Int] {
+  decreases text.size - start
+
+  if not utf8.starts_at(text, start) { return [] }
+
+  end = character_end(text, start)
+  later = wide_offsets(given, text, end)
+  if encoding(given, text[start..end]) is :wide { [start] + later } else { later }
+}
+
 // Each approved character's replacement.
 pub type Approvals = SpecMap<Text, Text>
 

@@ -50,6 +50,11 @@ pub data Plan { encoding: Encoding, segments: List<Str> }
 // A character that forces its message into the wide encoding, and the byte offset where it starts.
 pub data WideCharacter { offset: Size, character: Str }
 
+spec fn WideCharacter.is_whole_in(self, text: Str) -> Bool {
+  utf8.starts_at(text, @offset)
+    and @character == text[@offset..characters.character_end(text, @offset)]
+}
+
 // The text to send, what it takes, and how many segments fewer that is than the original.
 pub data Wording { text: Text, cost: Cost, saved: Size }
 
@@ -122,19 +127,27 @@ pub fn Planner.encoding(self, text: Str) -> Encoding {
 pub fn Planner.wide_characters(self, text: Str) -> List<WideCharacter> {
   from text
 
+  claim result.map(wide => Int(wide.offset)) == rules.wide_offsets(@given, text, 0)
+  claim every wide in result { wide.is_whole_in(text) }
+  claim never panics
+  claim terminates
+
   var found = List<WideCharacter>()
-  @each_wide_character(text, (start, end) => {
-    found.push(WideCharacter { offset: start, character: text[start..end] })
-  })
-
-  found
-}
-
-// Calls `visit` with the offsets at which each wide character starts and ends.
-fn Planner.each_wide_character(self, text: Str, visit: fn(Size, Size)) {
+  spec var visited = 0
   characters.each_unusual(text, @alphabet.ascii_outside, (start, end) => {
-    if not @alphabet.has_all(text[start..end]) { visit(start, end) }
+    invariant found.map(wide => Int(wide.offset)) + rules.wide_offsets(@given, text, visited)
+      == rules.wide_offsets(@given, text, 0)
+    invariant every wide in found { wide.is_whole_in(text) }
+
+    character = text[start..end]
+    proof rules.usual_run_is_narrow(@given, @alphabet, text, visited, start)
+    proof rules.same_fit(@given, @alphabet, character)
+    if not @alphabet.has_all(character) { found.push(WideCharacter { offset: start, character }) }
+    spec visited = end
   })
+
+  proof rules.usual_run_is_narrow(@given, @alphabet, text, visited, text.size)
+  found
 }
 
 // Splits `text`, just as it's written, into as few segments as will hold it.

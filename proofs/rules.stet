@@ -35,3 +35,31 @@ pub proof fn same_length(
     same_length(given, alphabet, chosen, text, start + utf8_width(text[start]), end)
   }
 }
+
+pub proof fn same_fit(given: Settings, alphabet: Alphabet, text: [u8]) {
+  require is_utf8(text), alphabet.is_made_of(given.alphabet, given.double_cost)
+  claim (encoding(given, text) is :narrow) == every c in utf8_chars(text) { alphabet.units(c) > 0 }
+
+  unicode.utf8_decodes_to_scalars(text)
+}
+
+pub proof fn usual_run_is_narrow(
+  given: Settings,
+  alphabet: Alphabet,
+  text: Str,
+  first: Int,
+  end: Int,
+) {
+  require alphabet.is_made_of(given.alphabet, given.double_cost)
+  require characters.is_usual_run(text, alphabet.ascii_outside, first, end)
+  decreases end - first
+  claim wide_offsets(given, text, first) == wide_offsets(given, text, end)
+
+  if first < end {
+    next = character_end(text, first)
+    characters.usual_run_goes_on(text, alphabet.ascii_outside, first, end)
+    utf8_part(text, first, next)
+    same_encoding(given, alphabet, text[first..next])
+    usual_run_is_narrow(given, alphabet, text, next, end)
+  }
+}
