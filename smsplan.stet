@@ -68,6 +68,7 @@ pub type Planner {
   approved: Substitutions,
 } where is_usable(narrow) and is_usable(wide)
   claim @alphabet.is_made_of(@given.alphabet, @given.double_cost)
+  claim @approved.suit(@alphabet)
   claim @narrow == @given.narrow and @wide == @given.wide
 
 // Each approved character's replacement.

@@ -9,6 +9,8 @@ import ./characters
 import ./alphabet { Alphabet }
 import ./rules { Approvals, substituted }
 import ./swaps { Swap, Swaps, slot_count }
+import ./units
+import ./utf8
 
 pub type BadSubstitution = not_one_character(Text) | has_another_replacement(Text)
 
@@ -38,6 +40,39 @@ pub type Substitutions {
   }
   claim @replacements.values.size == @approvals.size()
   claim stops_at_all(@ascii, @approvals)
+  claim every byte: Ascii {
+    if @ascii.has(byte) { @notable.has(byte) }
+  }
+  claim @swaps.is_table_of(@candidates) and @candidates.size <= @approvals.size()
+  claim every swap in @candidates {
+    swap.is_simple() and @approvals.get(swap.character) == swap.replacement
+  }
+  claim if @candidates.size == @approvals.size() {
+    every character: Text {
+      if @approvals.has(character) {
+        any swap in @candidates { swap.character == character }
+      }
+    }
+  }
+
+// These were made with this alphabet.
+pub spec fn Substitutions.suit(self, alphabet: Alphabet) -> Bool {
+  (every byte: Ascii {
+    if alphabet.notable.has(byte) { @notable.has(byte) }
+  }) and every swap in @candidates { is_swappable(swap.character, swap.replacement, alphabet) }
+}
+
+// A survey counts on a swap's character being wide and not joining its neighbors, and on each code
+// point of the replacement being a character of one narrow unit.
+pub spec fn is_swappable(character: [u8], replacement: [u8], alphabet: Alphabet) -> Bool {
+  opaque
+
+  characters.is_solitary(utf8.point_at(character, 0))
+    and units.encoding_of(character, alphabet) is :wide
+    and every c in utf8_chars(replacement) {
+      0 <= c < 0x11_0000 and c != '\r' and characters.is_solitary(c) and alphabet.units(c) == 1
+    }
+}
 
 spec fn stops_at_all(ascii: ByteSet, approvals: Approvals) -> Bool {
   every character: Text {
@@ -48,7 +83,7 @@ spec fn stops_at_all(ascii: ByteSet, approvals: Approvals) -> Bool {
 }
 
 pub fn Substitutions.new(alphabet: Alphabet) -> Substitutions {
-  claim result.approvals.is_empty()
+  claim result.approvals.is_empty() and result.suit(alphabet)
 
   Substitutions {
     approvals: proof_only(SpecMap<Text, Text>()),
@@ -60,7 +95,14 @@ pub fn Substitutions.new(alphabet: Alphabet) -> Substitutions {
 
 pub fn Substitutions.is_empty(self) -> Bool { @replacements.values.is_empty() }
 
+// Every approved character is in the table of swaps.
+pub spec fn Substitutions.has_only_swaps(self) -> Bool {
+  @candidates.size == @approvals.size() and every swap in @candidates { @swaps.has(swap) }
+}
+
 pub inline fn Substitutions.are_all_swaps(self) -> Bool {
+  claim if result { @has_only_swaps() }
+
   @swaps.placed.size == @replacements.values.size
 }
 
@@ -73,10 +115,14 @@ pub inline fn Substitutions.has(self, character: Str) -> Bool {
 
 pub fn Substitutions.approve(edit self, character: Str, replacement: Str, alphabet: Alphabet)
     fails BadSubstitution {
+  proved require @suit(alphabet)
+  claim @suit(alphabet)
   claim if fails { identical(self, old self) } else { @approvals.get(character) == replacement }
   claim every other: Text {
     other == character or @approvals.get(other) == (old @approvals).get(other)
   }
+
+  claim never panics
 
   if unicode.grapheme_count(character) != 1 { fail :not_one_character(character) }
   if @replacements.get(character) is some(earlier) {
@@ -95,16 +141,23 @@ pub fn Substitutions.approve(edit self, character: Str, replacement: Str, alphab
   }
 }
 
-// A survey counts on a swap's character being wide and not joining its neighbors, and on each code
-// point of the replacement being a character of one narrow unit.
 fn can_swap(character: Str, replacement: Str, alphabet: Alphabet) -> Bool {
-  is_simple = match character.char_list() {
-    [only] => character.size <= 3 and characters.is_solitary(Int(only))
-    [_, _] => characters.takes_marks(character[0]) and character[1] == characters.first_mark_byte
-    else => false
+  claim if result {
+    2 <= character.size <= 3
+      and replacement.size <= character.size
+      and Swap { character, replacement }.is_simple()
+      and is_swappable(character, replacement, alphabet)
   }
 
-  is_simple
+  claim never panics
+
+  if not 2 <= character.size <= 3 { return false }
+
+  proof units.fits_as_decoded(character, 0, alphabet)
+  prove character[0..] == character
+  is_marked = characters.takes_marks(character[0]) and character[1] == characters.first_mark_byte
+  (is_marked or utf8.size_at(character, 0) == character.size)
+    and characters.is_solitary(utf8.code_point_at(character, 0))
     and not alphabet.has_all(character)
     and replacement.size <= character.size
     and replacement.char_list()

@@ -1,0 +1,96 @@
+part of swaps
+
+proof fn has_simple_bytes(swap: Swap) {
+  require swap.is_simple()
+
+  spec bytes = swap.character.bytes
+  claim is_continuation_byte(bytes, bytes.size - 1)
+  claim if bytes[0] < 0x80 {
+    bytes.size == 3 and bytes[0] >= ' ' and bytes[1] == first_mark_byte
+  } else {
+    0xc2 <= bytes[0] < 0xf0
+      and is_continuation_byte(bytes, 1)
+      and (bytes.size == 2) == (bytes[0] < 0xe0)
+  }
+
+  utf8.is_whole(bytes, 0)
+  if bytes[0] < 0x80 { utf8.is_whole(bytes, 1) }
+}
+
+// Only two bytes are compared, but that's enough: the whole character is there.
+pub proof fn found_swap_is_there(swaps: Swaps, text: Str, at: Int) {
+  claim if swaps.swap_at(text, at) is some(swap) {
+    swap.is_simple()
+      and swaps.has(swap)
+      and appears_at(text, swap.character, at)
+      and utf8.starts_at(text, at)
+      and text.is_boundary(at + swap.character.size)
+  }
+
+  unfold swaps.swap_at(text, at)
+  if swaps.swap_at(text, at) is some(swap) {
+    prove swaps.held[swaps.slot_at(text, at)] == swap
+    has_simple_bytes(swap)
+    utf8.is_whole(text, at)
+    if text[at] < 0x80 { utf8.is_whole(text, at + 1) }
+    last = swap.character.size - 1
+    prove is_continuation_byte(text, at + last)
+    slot_is_a_sum(swaps, text, at)
+    prove text[at + last] == swap.character[last]
+  }
+}
+
+pub proof fn swap_is_found(swaps: Swaps, text: Str, at: Int, swap: Swap) {
+  require swaps.has(swap), appears_at(text, swap.character, at)
+  claim swaps.swap_at(text, at) == swap
+
+  has_simple_bytes(swap)
+  slot_is_a_sum(swaps, text, at)
+  last = swap.character.size - 1
+  prove text[at] == swap.character[0]
+    and text[at + 1] == swap.character[1]
+    and text[at + last] == swap.character[last]
+  prove swaps.slot_at(text, at) == swap.slot(swaps.shifts[swap.lead()])
+  unfold swaps.swap_at(text, at)
+}
+
+proof fn slot_is_a_sum(swaps: Swaps, text: Str, at: Int) {
+  spec first = byte_at(text, at)
+  spec last = byte_at(text, if 0x80 <= first < 0xe0 { at + 1 } else { at + 2 })
+  claim swaps.slot_at(text, at) == (Int(last) + swaps.shifts[first % slot_count]) % slot_count
+}
+
+// The bytes that a swap's character can have, as they appear in the text.
+pub proof fn found_swap_has_bytes(swaps: Swaps, text: Str, at: Int) {
+  spec size = swaps.size_at(text, at)
+  claim if size > 0 {
+    0 <= at
+      and 2 <= size <= 3
+      and is_continuation_byte(text, at + size - 1)
+      and text.is_boundary(at + size)
+      and if text[at] < 0x80 {
+        size == 3 and characters.takes_marks(text[at]) and text[at + 1] == first_mark_byte
+      } else {
+        text[at] >= 0xc2 and utf8_width(text[at]) == size and is_continuation_byte(text, at + 1)
+      }
+  }
+
+  found_swap_is_there(swaps, text, at)
+  if swaps.swap_at(text, at) is some(swap) {
+    has_simple_bytes(swap)
+    prove text[at] == swap.character[0]
+      and text[at + 1] == swap.character[1]
+      and text[at + size - 1] == swap.character[size - 1]
+  }
+}
+
+pub proof fn swaps_are_apart(swaps: Swaps, text: Str, at: Int) {
+  claim if swaps.size_at(text, at) > 0 {
+    swaps.size_at(text, at - 1) == 0 and swaps.size_at(text, at - 2) < 3
+  }
+
+  found_swap_is_there(swaps, text, at)
+  found_swap_has_bytes(swaps, text, at)
+  found_swap_has_bytes(swaps, text, at - 1)
+  found_swap_has_bytes(swaps, text, at - 2)
+}
