@@ -143,6 +143,11 @@ pub inline fn Block.unusual(self, set: ByteSet) -> u64 {
 // Of those, the bytes that start a code point. Past ASCII, they're the ones whose second bit is
 // set.
 pub inline fn Block.unusual_starts(self, set: ByteSet) -> u64 {
+  claim every k in 0..block_size {
+    has_bit(result, k)
+      == (has_bit(@live, k) and (@lanes[k] >= 0xc0 or (@lanes[k] < 0x80 and set.has(@lanes[k]))))
+  }
+
   var found = [u8(0); block_size]
   for k in 0..block_size {
     byte = @lanes[k]
@@ -153,6 +158,10 @@ pub inline fn Block.unusual_starts(self, set: ByteSet) -> u64 {
 }
 
 pub inline fn Block.equal_to(self, byte: u8) -> u64 {
+  claim every k in 0..block_size {
+    has_bit(result, k) == (has_bit(@live, k) and @lanes[k] == byte)
+  }
+
   masks.bitmask_x64(k => @lanes[k] == byte) & @live
 }
 
@@ -168,6 +177,10 @@ pub inline fn Block.starts(self) -> u64 {
 }
 
 pub inline fn Block.other_than(self, byte: u8) -> u64 {
+  claim every k in 0..block_size {
+    has_bit(result, k) == (has_bit(@live, k) and @lanes[k] != byte)
+  }
+
   masks.bitmask_x64(k => @lanes[k] != byte) & @live
 }
 

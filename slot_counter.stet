@@ -20,15 +20,17 @@ fn make_sliding_one() -> [u8; 256 + slot_count] {
 const heads_at_once = 4
 
 // Any slot can be the `favorite`. It's counted all at once, and the rest one by one.
-pub type SlotCounter { favorite: Slot, favorite_count: Int = 0, counts: Row = [0; slot_count] }
+pub type SlotCounter { favorite: Slot, favorite_count: u8 = 0, counts: Row = [0; slot_count] }
 
 pub inline fn SlotCounter.new(favorite: Slot) -> SlotCounter { SlotCounter { favorite } }
 
 pub inline fn SlotCounter.add(edit self, window: Window) {
+  claim never panics
+
   var row = [u8(0); block_size]
   for k in 0..block_size { row[k] = slot_count - (window.slots[k] & 63) }
   favorites = window.heads & masks.bitmask_x64(k => row[k] == u8(slot_count - @favorite))
-  @favorite_count += favorites.count_ones()
+  @favorite_count +%= u8.wrap(favorites.count_ones())
 
   // A byte is slow to read back from a store of 64. The last one is for when no head is left.
   var offsets = [u8(0); block_size + 1]
@@ -52,7 +54,7 @@ pub inline fn SlotCounter.add(edit self, window: Window) {
 pub inline fn SlotCounter.finish(self) -> Row {
   var counts = [u8(0); slot_count]
   for k in 0..slot_count {
-    counts[k] = if u8(k) == u8(@favorite) { u8.wrap(@favorite_count) } else { @counts[k] }
+    counts[k] = if u8(k) == u8(@favorite) { @favorite_count } else { @counts[k] }
   }
 
   counts

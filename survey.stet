@@ -4,6 +4,8 @@
 // are. Those are then taken one at a time. A survey gives up on a message with anything that could
 // join its neighbor in an unforeseen way, or with an approved character that isn't a swap.
 
+part proofs/scan
+
 import ./alphabet { Alphabet }
 import ./blocks { Block, Row, block_size }
 import ./characters { first_mark_byte }
@@ -12,7 +14,7 @@ import ./slot_counter { SlotCounter }
 import ./substitutions { Substitutions }
 import ./swaps { Slot, Window, stride }
 import ./units { Encoding }
-import ./utf8
+import ./utf8 { byte_at, starts_at }
 
 const max_windows = 12
 
@@ -50,26 +52,47 @@ pub type Scan {
 
 pub inline fn Scan.new(text: Str) -> Scan {
   require text.size <= max_size
+  claim result.text == text and result.is_new()
 
   Scan { text }
 }
 
 // Calls `visit` with each window's number, and the window.
 inline fn Scan.run(edit self, approved: Substitutions, visit: fn(Size, Window)) {
+  proved require @is_new()
+  claim @text == old @text and @is_done(approved)
+
   var code_points = 0, marks: u64 = 0, any_others: u64 = 0, previous_heads: u64 = 0
   var surpluses = [u8(0); block_size], i: Size = 0, start: Size = 0
+  proof empty_row_adds_up(surpluses, block_size)
+  proof swaps.found_swap_has_bytes(approved.swaps, @text, -1)
   while start < @text.size {
-    invariant start == i * stride and 0 <= code_points <= block_size * i
+    invariant start == i * stride and 0 <= code_points <= block_size * i and i <= max_windows
+    invariant code_points == amount_before(:code_points, approved, @text, start)
+    invariant every k in 0..block_size { surpluses[k] <= 3 * i }
+    invariant row_total(surpluses, block_size) == amount_before(:surplus, approved, @text, start)
+    invariant marks != 0 or has_no_mark(@text, start)
+    invariant has_bit(previous_heads, stride - 1) == (approved.swaps.size_at(@text, start - 1) > 0)
+    invariant previous_heads >> stride == 0
+    invariant every w in 0..max_windows {
+      if w < i { are_others_of(@others[w], approved, @text, w * stride) } else { @others[w] == 0 }
+    }
 
-    window = approved.swaps.window(@text.bytes, start)
+    invariant any_others != 0 or every w in 0..max_windows { @others[w] == 0 }
+
+    window = approved.swaps.window(@text, start)
     code_points += window.block.starts().count_ones()
+    proof code_points_add_up(window, approved, @text, start)
     marks |= window.block.equal_to(first_mark_byte)
-    more = approved.swaps.surpluses_in(window)
-    for k in 0..block_size { surpluses[k] +%= more[k] }  // These add up to 36 at most.
+    proof marks_are_noticed(window, approved, @text, start)
 
-    // The only code point in a swap after its first is a mark, which comes straight after its head.
-    swapped = window.heads | (window.heads <<% 1) | (previous_heads >> (stride - 1))
-    others = window.block.unusual_starts(approved.notable) & ~swapped
+    more = approved.swaps.surpluses_in(window)
+    proof swaps.surpluses_are_found(approved.swaps, window, @text, start)
+    proof surpluses_add_up(more, approved, @text, start, block_size)
+    add_lanes(edit surpluses, more)
+
+    others = others_in(window, previous_heads, approved)
+    proof others_are_found(window, previous_heads, approved, @text, start)
     @others[i] = others
     any_others |= others
 
@@ -79,12 +102,56 @@ inline fn Scan.run(edit self, approved: Substitutions, visit: fn(Size, Window)) 
     start += stride
   }
 
-  var surplus = 0
-  for k in 0..block_size { surplus += Int(surpluses[k]) }
-  @swapped_size = @text.size - surplus
+  proof amounts_fit(approved, @text, start)
+  prove every w in 0..max_windows { are_others_of(@others[w], approved, @text, w * stride) } by {
+    if w >= i { none_are_past_the_end(approved, @text, w * stride) }
+  }
+
+  @swapped_size = @text.size - sum_lanes(surpluses)
   @code_points = code_points
   @has_mark = marks != 0
   @has_others = any_others != 0
+}
+
+inline fn others_in(window: Window, previous_heads: u64, approved: Substitutions) -> u64 {
+  window.block.unusual_starts(approved.notable) & ~swapped_starts(window.heads, previous_heads)
+}
+
+// The only code point in a swap after its first is a mark, which comes straight after its head.
+inline fn swapped_starts(heads: u64, previous_heads: u64) -> u64 {
+  claim if previous_heads >> stride == 0 {
+    every k in 0..block_size {
+      has_bit(result, k)
+        == (has_bit(heads, k)
+          or has_bit(heads, k - 1)
+          or (k == 0 and has_bit(previous_heads, stride - 1)))
+    }
+  }
+
+  heads | (heads <<% 1) | (previous_heads >> (stride - 1))
+}
+
+inline fn add_lanes(edit row: Row, more: Row) {
+  proved require every k in 0..block_size { Int(row[k]) + more[k] <= 255 }
+  claim every k in 0..block_size { row[k] == Int((old row)[k]) + more[k] }
+  claim row_total(row, block_size) == row_total(old row, block_size) + row_total(more, block_size)
+
+  for k in 0..block_size { row[k] +%= more[k] }
+  proof rows_add_up(row, old row, more, block_size)
+}
+
+inline fn sum_lanes(row: Row) -> Int {
+  claim result == row_total(row, block_size)
+
+  var total = 0
+  for k in 0..block_size {
+    invariant 0 <= total <= 255 * k
+    invariant total == row_total(row, k)
+
+    total += Int(row[k])
+  }
+
+  total
 }
 
 const draft_lanes = (max_windows - 1) * block_size + packing.reach
@@ -102,6 +169,9 @@ pub inline fn Draft.new() -> Draft { Draft {} }
 
 // Scans the text, and makes its swaps in `draft`.
 pub inline fn Scan.draft(edit self, approved: Substitutions, edit draft: Draft) {
+  proved require @is_new()
+  claim @text == old @text and @is_done(approved)
+
   var size = 0, windows: Size = 0, carried: u64 = 0
   @run(approved, (i, window) => {
     // A swap's last bytes belong to the window that has its head.
@@ -133,6 +203,10 @@ pub inline fn Draft.text(self) -> Text {
 
 // Scans the text, and returns how often each slot's swap appears, or none if that may be over 255.
 pub inline fn Scan.count(edit self, approved: Substitutions, favorite: Slot) -> Row? {
+  proved require @is_new()
+  claim @text == old @text and @is_done(approved)
+  claim never panics
+
   var counter = SlotCounter.new(favorite)
   @run(approved, (_, window) => counter.add(window))
 

@@ -255,11 +255,39 @@ pub type Window {
   mismatches: Row,
 }
 
-pub inline fn Swaps.window(self, bytes: [u8], start: Size) -> Window {
-  require start < bytes.size
+// The size of the swap whose head is in this lane of the window at `start`, or 0.
+pub spec fn Swaps.size_in(self, text: Str, start: Int, lane: Int) -> Int {
+  if 0 <= lane < stride { @size_at(text, start + lane) } else { 0 }
+}
 
-  block = Block.load_padded(bytes, start).only(blocks.lanes_below(stride))
+pub spec fn Swaps.flip_in(self, text: Str, start: Int, lane: Int, i: Int) -> u8 {
+  if 0 <= lane < stride { @flip_at(text, start + lane, i) } else { 0 }
+}
+
+// This is the text's window at `start`.
+pub spec fn Window.is_at(self, swaps: Swaps, text: Str, start: Int) -> Bool {
+  @block.start == start
+    and @block.shows(text, start, min(start + stride, text.size))
+    and (every k in 0..block_size { has_bit(@heads, k) == (swaps.size_in(text, start, k) > 0) })
+    and (every k in 0..block_size {
+      has_bit(@tails, k)
+        == (swaps.size_in(text, start, k - 1) > 0 or swaps.size_in(text, start, k - 2) == 3)
+    })
+    and every k in 0..block_size {
+      (@mismatches[k] == 0) == (swaps.size_in(text, start, k) > 0)
+        and (k >= stride or @slots[k] & 63 == swaps.slot_at(text, start + k))
+    }
+}
+
+pub inline fn Swaps.window(self, text: Str, start: Size) -> Window {
+  require start < text.size
+  claim result.is_at(self, text, start)
+  claim never panics
+  claim terminates
+
+  block = Block.load_padded(text.bytes, start).only(blocks.lanes_below(stride))
   first = block.lanes
+  prove block.shows(text, start, min(start + stride, text.size))
 
   // The last two lanes get their own byte again, and no swap has the same byte twice.
   var second = [u8(0); block_size], third = [u8(0); block_size]
@@ -280,9 +308,32 @@ pub inline fn Swaps.window(self, bytes: [u8], start: Size) -> Window {
     mismatches[k] = (first[k] ^ @first_bytes[slot]) | (second[k] ^ @second_bytes[slot])
   }
 
+  prove every k in 0..stride { slots[k] & 63 == @slot_at(text, start + k) }
+  prove every k in 0..block_size { (mismatches[k] == 0) == (@size_in(text, start, k) > 0) } by {
+    if k < stride {
+      lane_matches(self, text, start + k)
+    } else {
+      twin_never_matches(self, first[k], slots[k] & 63)
+    }
+  }
+
+  prove every k in 0..block_size {
+    (@size_in(text, start, k) == 3) == (mismatches[k] == 0 and not starts_short_swap(first[k]))
+  } by {
+    found_swap_has_bytes(self, text, start + k)
+  }
+
   heads = masks.bitmask_x64(k => mismatches[k] == 0)
   long_heads = heads & masks.bitmask_x64(k => not starts_short_swap(first[k]))
-  Window { block, heads, tails: (heads <<% 1) | (long_heads <<% 2), slots, mismatches }
+  Window { block, heads, tails: tails_of(heads, long_heads), slots, mismatches }
+}
+
+inline fn tails_of(heads: u64, long_heads: u64) -> u64 {
+  claim every k in 0..block_size {
+    has_bit(result, k) == (has_bit(heads, k - 1) or has_bit(long_heads, k - 2))
+  }
+
+  (heads <<% 1) | (long_heads <<% 2)
 }
 
 // A swap of three bytes starts with 0xe0 or more, or with an ASCII letter that has a mark.
@@ -290,6 +341,10 @@ inline fn starts_short_swap(byte: u8) -> Bool { i8.wrap(byte) < i8.wrap(0xe0) }
 
 // Returns a column's entry for each swap, in the lane of its head, and 0 in the other lanes.
 inline fn Window.look_up(self, column: Row) -> Row {
+  claim every k in 0..block_size {
+    result[k] == if @mismatches[k] != 0 { 0 } else { column[@slots[k] & 63] }
+  }
+
   var row = [u8(0); block_size]
   for k in 0..block_size {
     row[k] = if @mismatches[k] != 0 { 0 } else { column[Int(@slots[k] & 63)] }
@@ -300,15 +355,44 @@ inline fn Window.look_up(self, column: Row) -> Row {
 
 // Returns the window's lanes with its swaps made, and their gaps still in place.
 pub inline fn Swaps.swapped(self, window: Window) -> Row {
+  claim every k in 0..block_size { result[k] == @swapped_lane(window, k) }
+  claim never panics
+
   var lanes = window.block.lanes
   for i in 0..3 {
+    invariant every k in 0..block_size {
+      lanes[k]
+        == window.block.lanes[k]
+          ^ (if i > 0 { @moved_flip(window, k, 0) } else { 0 })
+          ^ (if i > 1 { @moved_flip(window, k, 1) } else { 0 })
+          ^ (if i > 2 { @moved_flip(window, k, 2) } else { 0 })
+    }
+
     flips = window.look_up(@flips[i])
     var moved = [u8(0); block_size]
     for k in 0..block_size { moved[k] = flips[(k + block_size - i) % block_size] }
+    prove every k in 0..block_size { moved[k] == @moved_flip(window, k, i) }
     for k in 0..block_size { lanes[k] ^= moved[k] }
   }
 
   lanes
+}
+
+pub spec fn Swaps.swapped_lane(self, window: Window, k: masks.Lane64) -> u8 {
+  window.block.lanes[k]
+    ^ @moved_flip(window, k, 0)
+    ^ @moved_flip(window, k, 1)
+    ^ @moved_flip(window, k, 2)
+}
+
+// What lane `k` gets from a swap whose head is `i` lanes before it.
+spec fn Swaps.moved_flip(self, window: Window, k: masks.Lane64, i: Int) -> u8 {
+  opaque
+
+  require 0 <= i < 3
+
+  head = if k >= i { k - i } else { k - i + block_size }
+  if window.mismatches[head] != 0 { 0 } else { @flips[i][window.slots[head] & 63] }
 }
 
 // Returns the surplus of each of the window's swaps, in the lane of its head.

@@ -1,5 +1,5 @@
 fn swapped_text(swaps: Swaps, text: Str) -> Text {
-  lanes = swaps.swapped(swaps.window(text.bytes, 0))
+  lanes = swaps.swapped(swaps.window(text, 0))
   lanes[..text.size].filter(byte => byte != gap).utf8_lossy()
 }
 

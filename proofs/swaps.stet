@@ -94,3 +94,68 @@ pub proof fn swaps_are_apart(swaps: Swaps, text: Str, at: Int) {
   found_swap_has_bytes(swaps, text, at - 1)
   found_swap_has_bytes(swaps, text, at - 2)
 }
+
+proof fn lane_matches(swaps: Swaps, text: Str, at: Int) {
+  spec slot = swaps.slot_at(text, at)
+  claim ((byte_at(text, at) ^ swaps.first_bytes[slot])
+        | (byte_at(text, at + 1) ^ swaps.second_bytes[slot])
+      == 0)
+    == (swaps.size_at(text, at) > 0)
+
+  utf8.has_no_overlong_lead(text, at)
+  unfold swaps.swap_at(text, at)
+}
+
+proof fn twin_never_matches(swaps: Swaps, byte: u8, slot: Slot) {
+  claim (byte ^ swaps.first_bytes[slot]) | (byte ^ swaps.second_bytes[slot]) != 0
+
+  if swaps.held[slot] is some(swap) { has_simple_bytes(swap) }
+  prove swaps.first_bytes[slot] != swaps.second_bytes[slot]
+}
+
+proof fn columns_have_swap(swaps: Swaps, text: Str, at: Int) {
+  spec slot = swaps.slot_at(text, at)
+  claim if swaps.size_at(text, at) > 0 {
+    swaps.surpluses[slot] == swaps.surplus_at(text, at)
+      and every i in 0..3 { swaps.flips[i][slot] == swaps.flip_at(text, at, i) }
+  }
+
+  unfold swaps.swap_at(text, at)
+}
+
+proof fn flip_is_moved(
+  swaps: Swaps,
+  window: Window,
+  text: Str,
+  start: Int,
+  k: masks.Lane64,
+  i: Int,
+) {
+  require window.is_at(swaps, text, start), 0 <= i < 3
+  claim swaps.moved_flip(window, k, i) == swaps.flip_in(text, start, k - i, i)
+
+  columns_have_swap(swaps, text, start + k - i)
+  unfold swaps.moved_flip(window, k, i)
+}
+
+pub proof fn lane_is_swapped(swaps: Swaps, window: Window, text: Str, start: Int, k: masks.Lane64) {
+  require window.is_at(swaps, text, start)
+  claim swaps.swapped_lane(window, k)
+    == byte_at(text, start + k)
+      ^ swaps.flip_in(text, start, k, 0)
+      ^ swaps.flip_in(text, start, k - 1, 1)
+      ^ swaps.flip_in(text, start, k - 2, 2)
+
+  flip_is_moved(swaps, window, text, start, k, 0)
+  flip_is_moved(swaps, window, text, start, k, 1)
+  flip_is_moved(swaps, window, text, start, k, 2)
+}
+
+pub proof fn surpluses_are_found(swaps: Swaps, window: Window, text: Str, start: Int) {
+  require window.is_at(swaps, text, start)
+  claim every k in 0..block_size {
+    swaps.surpluses_in(window)[k] == if k < stride { swaps.surplus_at(text, start + k) } else { 0 }
+  } by {
+    columns_have_swap(swaps, text, start + k)
+  }
+}

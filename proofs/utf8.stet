@@ -21,3 +21,10 @@ pub proof fn decodes_next(text: [u8], at: Int, end: Int) {
   prove next <= end
   prove text[at..end][next - at..] == text[next..end]
 }
+
+pub proof fn has_no_overlong_lead(text: [u8], at: Int) {
+  require is_utf8(text)
+  claim byte_at(text, at) != 0xc0
+
+  if starts_at(text, at) { is_whole(text, at) }
+}
