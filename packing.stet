@@ -26,21 +26,59 @@ fn list_orders() -> [u8; 257 * 8] {
   all
 }
 
+// Of the `count` lanes from `first` on, those that `kept` has a bit for.
+pub spec fn kept_lanes(lanes: [u8], first: Int, kept: u64, count: Int) -> [u8] {
+  decreases count
+  claim result.size == ones_below(kept, count)
+
+  if count <= 0 { return [] }
+
+  earlier = kept_lanes(lanes, first, kept, count - 1)
+  if has_bit(kept, count - 1) { earlier + [lanes.get(first + count - 1) else 0] } else { earlier }
+}
+
+pub spec fn mask_at(bytes: [u8], at: Int) -> u64 {
+  opaque
+
+  require 0 <= at and at + 8 <= bytes.size <= Size.max_items()
+  claim every group in 0..8 { byte_of(result, group) == bytes[at + group] }
+
+  bytes.le64(at) else 0
+}
+
 // Writes the lanes that `kept` has a bit for at the start of `out`, and returns how many there are.
 pub inline fn pack(lanes: [u8], kept: [u8], edit out: [u8]) -> Size {
   require lanes.size == reach, kept.size == 8, out.size == reach
+  spec mask = mask_at(kept, 0)
+  claim result <= 64 and out[..result] == kept_lanes(lanes, 0, mask, 64)
+  claim never panics
 
   var size: Size = 0
   for group in 0..8 {
+    invariant size <= 8 * group
+    invariant out[..size] == kept_lanes(lanes, 0, mask, 8 * group)
+
     bits = kept[group]
-    var source = [u8(0); 16], packed = [u8(0); 16]
-    for k in 0..16 { source[k] = lanes[group * 8 + k] }
-    for k in 0..16 { packed[k] = source[Int(orders[Int(bits) * 8 + k] & 15)] }
-    for k in 0..16 { out[size + k] = packed[k] }
+    pack_group(lanes, group, bits, edit out, size)
+    proof group_is_packed(lanes, mask, group, out)
     size += bits.count_ones()
   }
 
   size
+}
+
+// Writes 16 bytes at `at`, which start with the group's lanes that are kept.
+inline fn pack_group(lanes: [u8], group: Size, bits: u8, edit out: [u8], at: Size) {
+  require lanes.size == reach, group < 8, at + 16 <= out.size
+  claim out[..at] == (old out)[..at]
+  claim every k in 0..8 {
+    out[at + k] == lanes[group * 8 + (orders[Int(bits) * 8 + k] & 15)]
+  }
+
+  var source = [u8(0); 16], packed = [u8(0); 16]
+  for k in 0..16 { source[k] = lanes[group * 8 + k] }
+  for k in 0..16 { packed[k] = source[Int(orders[Int(bits) * 8 + k] & 15)] }
+  for k in 0..16 { out[at + k] = packed[k] }
 }
 
 // Returns the lane that `pack` would move to place `n`. More than `n` have to be kept.
@@ -67,7 +105,7 @@ pub inline fn nth_lane(kept: u64, n: masks.Lane64) -> Size {
 
 const ones: u64 = 0x0101_0101_0101_0101
 
-spec fn byte_of(word: u64, group: Int) -> u8 {
+pub spec fn byte_of(word: u64, group: Int) -> u8 {
   if 0 <= group < 8 { u8.wrap(word >> (8 * group)) } else { 0 }
 }
 

@@ -265,12 +265,15 @@ simd fn Planner.quick_cheapest(self, text: Str) -> Wording? {
 
 // This is a function of its own, so that it takes no registers from the vector loop.
 simd fn Planner.wording_with_others(self, text: Str, scan: Scan, draft: Draft) -> Wording? {
+  proved require draft.holds(survey.drafted(@approved, text, text.size))
   claim if result is some(wording) and wording.saved == 0 { wording.text == text }
 
   @choose(text, try scan.survey(@alphabet, @approved), draft)
 }
 
 inline fn Planner.choose(self, text: Str, found: Survey, draft: Draft) -> Wording? {
+  proved require draft.holds(survey.drafted(@approved, text, text.size))
+
   as_written = try @quick_cost(found.as_written)
   swapped = try @quick_cost(found.swapped)
   if swapped.segments < as_written.segments {

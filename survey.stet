@@ -4,7 +4,7 @@
 // are. Those are then taken one at a time. A survey gives up on a message with anything that could
 // join its neighbor in an unforeseen way, or with an approved character that isn't a swap.
 
-part proofs/scan
+part proofs/draft, proofs/scan
 
 import ./alphabet { Alphabet }
 import ./blocks { Block, Row, block_size }
@@ -156,11 +156,14 @@ inline fn sum_lanes(row: Row) -> Int {
 
 const draft_lanes = (max_windows - 1) * block_size + packing.reach
 
+type DraftLanes = [u8; draft_lanes]
+type DraftBits = [u8; max_windows * 8]
+
 // A message with its swaps made. Closing up the gaps can wait until it's known to be wanted.
 pub type Draft {
-  lanes: [u8; draft_lanes] = [0; draft_lanes],
+  lanes: DraftLanes = [0; draft_lanes],
   // A bit for each lane.
-  kept: [u8; max_windows * 8] = [0; max_windows * 8],
+  kept: DraftBits = [0; max_windows * 8],
   windows: Size = 0,
   size: Count = 0,
 }
@@ -171,28 +174,70 @@ pub inline fn Draft.new() -> Draft { Draft {} }
 pub inline fn Scan.draft(edit self, approved: Substitutions, edit draft: Draft) {
   proved require @is_new()
   claim @text == old @text and @is_done(approved)
+  claim draft.holds(drafted(approved, @text, @text.size))
+  claim never panics
+  claim terminates
 
+  spec text = @text
+  proof nothing_is_carried_in(approved, text)
   var size = 0, windows: Size = 0, carried: u64 = 0
   @run(approved, (i, window) => {
-    // A swap's last bytes belong to the window that has its head.
-    owned = (window.block.live | window.tails) & ~carried
-    carried = window.tails >> stride
+    invariant windows <= max_windows and 0 <= size <= windows * block_size
+    invariant is_carry(carried, approved, text, windows * stride)
+    invariant draft.bytes_before(windows)
+      == drafted(approved, text, owned_from(approved, text, windows * stride))
+    invariant size == draft.bytes_before(windows).size
 
-    block = Block { ..window.block, lanes: approved.swaps.swapped(window), live: owned }
+    block = Block {
+      ..window.block,
+      lanes: approved.swaps.swapped(window),
+      live: owned_lanes(window, carried),
+    }
+
     kept = block.other_than(swaps.gap)
-    for k in 0..block_size { draft.lanes[i * block_size + k] = block.lanes[k] }
-    draft.kept.store_le64(i * 8, kept)
+    proof window_is_drafted(window, carried, block.lanes, kept, approved, text, windows * stride)
+    carried = window.tails >> stride
+    draft.put(i, block.lanes, kept)
     size += kept.count_ones()
     windows = i + 1
   })
 
+  proof draft_ends(approved, text, owned_from(approved, text, windows * stride))
   draft.windows = windows
   draft.size = size
 }
 
+// A swap's last bytes belong to the window that has its head.
+inline fn owned_lanes(window: Window, carried: u64) -> u64 {
+  (window.block.live | window.tails) & ~carried
+}
+
+inline fn Draft.put(edit self, window: Size, lanes: Row, kept: u64) {
+  require window < max_windows
+  claim @bytes_before(window + 1)
+    == (old self).bytes_before(window) + packing.kept_lanes(lanes, 0, kept, block_size)
+
+  for k in 0..block_size { @lanes[window * block_size + k] = lanes[k] }
+  @kept.store_le64(window * 8, kept)
+  proof {
+    earlier_windows_stay(@lanes, @kept, old @lanes, old @kept, window)
+    packing.same_bytes_are_equal(packing.mask_at(@kept, window * 8), kept)
+    packing.same_lanes_are_kept(@lanes, window * block_size, lanes, 0, kept, block_size)
+  }
+}
+
 pub inline fn Draft.text(self) -> Text {
+  spec whole = @bytes()
+  proved require @holds(whole)
+  claim result == whole
+
   var bytes = List.filled(@size + packing.reach, u8(0)), size: Size = 0
   for i in 0..@windows {
+    invariant size <= @size and bytes.size == @size + packing.reach
+    invariant bytes[..size] == @bytes_before(i)
+
+    proof window_is_packed(@lanes, @kept, i)
+    proof windows_add_bytes(@lanes, @kept, i + 1, @windows)
     lanes = @lanes[i * block_size..i * block_size + packing.reach]
     size += packing.pack(lanes, @kept[i * 8..i * 8 + 8], edit bytes[size..size + packing.reach])
   }

@@ -110,3 +110,57 @@ proof fn order_finds_lane(kept: u64, group: Int, place: Int) {
   group_is_counted(kept, group, lane)
   group_has_bit(kept, group, lane)
 }
+
+proof fn kept_lane_has_place(lanes: [u8], kept: u64, count: Int, lane: Int) {
+  require 0 <= lane < count <= lanes.size, has_bit(kept, lane)
+  decreases count
+  claim kept_lanes(lanes, 0, kept, count).get(ones_below(kept, lane)) == lanes[lane]
+
+  if lane < count - 1 { kept_lane_has_place(lanes, kept, count - 1, lane) }
+}
+
+proof fn kept_lanes_grow(lanes: [u8], kept: u64, fewer: Int, count: Int) {
+  require 0 <= fewer <= count
+  decreases count
+  claim kept_lanes(lanes, 0, kept, fewer).is_prefix_of(kept_lanes(lanes, 0, kept, count))
+
+  if fewer < count { kept_lanes_grow(lanes, kept, fewer, count - 1) }
+}
+
+proof fn group_is_packed(lanes: [u8], kept: u64, group: Int, out: [u8]) {
+  spec bits = byte_of(kept, group)
+  spec size = ones_below(kept, 8 * group)
+
+  require lanes.size == reach, out.size == reach, 0 <= group < 8
+  require out[..size] == kept_lanes(lanes, 0, kept, 8 * group)
+  require every k in 0..8 {
+    out[size + k] == lanes[group * 8 + (orders[Int(bits) * 8 + k] & 15)]
+  }
+
+  claim bits.count_ones() <= 8
+    and out[..size + bits.count_ones()] == kept_lanes(lanes, 0, kept, 8 * group + 8)
+
+  group_is_counted(kept, group, 8)
+  byte_is_counted(bits)
+  kept_lanes_grow(lanes, kept, 8 * group, 8 * group + 8)
+  prove every i in size..size + bits.count_ones() {
+    out[i] == kept_lanes(lanes, 0, kept, 8 * group + 8)[i]
+  } by {
+    order_is_right(bits, i - size)
+    order_finds_lane(kept, group, i - size)
+    kept_lane_has_place(lanes, kept, 8 * group + 8, 8 * group + orders[Int(bits) * 8 + i - size])
+  }
+}
+
+pub proof fn same_lanes_are_kept(a: [u8], in_a: Int, b: [u8], in_b: Int, kept: u64, count: Int) {
+  require every k in 0..count { a.get(in_a + k) == b.get(in_b + k) }
+  decreases count
+  claim kept_lanes(a, in_a, kept, count) == kept_lanes(b, in_b, kept, count)
+
+  if count > 0 { same_lanes_are_kept(a, in_a, b, in_b, kept, count - 1) }
+}
+
+pub proof fn same_bytes_are_equal(a: u64, b: u64) {
+  require every group in 0..8 { byte_of(a, group) == byte_of(b, group) }
+  claim a == b by bits
+}
