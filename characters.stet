@@ -23,6 +23,25 @@ pub spec fn is_sure_join(text: [u8], at: Int) -> Bool {
     or (byte_at(text, at) == first_mark_byte and takes_marks(byte_at(text, at - 1)))
 }
 
+// Each code point stands alone or is a mark on printable ASCII, so Unicode's tables aren't needed.
+pub spec fn is_simple(text: [u8]) -> Bool {
+  every at in 0..text.size { is_simple_at(text, at) }
+}
+
+pub spec fn is_simple_at(text: [u8], at: Int) -> Bool {
+  not starts_at(text, at)
+    or if text[at] == first_mark_byte {
+      takes_marks(byte_at(text, at - 1))
+    } else {
+      is_solitary(point_at(text, at))
+    }
+}
+
+// In a simple text, these are the edges of its characters.
+pub spec fn is_simple_edge(text: [u8], at: Int) -> Bool {
+  text.is_boundary(at) and not is_sure_join(text, at)
+}
+
 // Given that a character starts at `earliest`, one starts at `at` too, or the text ends there.
 pub spec fn is_edge(text: [u8], earliest: Int, at: Int) -> Bool {
   text.is_boundary(at)

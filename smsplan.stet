@@ -70,6 +70,7 @@ pub type Planner {
   claim @alphabet.is_made_of(@given.alphabet, @given.double_cost)
   claim @approved.suit(@alphabet)
   claim @narrow == @given.narrow and @wide == @given.wide
+  claim @rates[0].capacity == @narrow and @rates[1].capacity == @wide
 
 // Each approved character's replacement.
 pub spec fn Planner.approvals(self) -> rules.Approvals { @approved.approvals }
@@ -284,7 +285,27 @@ inline fn Planner.choose(self, text: Str, found: Survey, draft: Draft) -> Wordin
 }
 
 inline fn Planner.quick_cost(self, extent: Extent) -> Cost? {
+  claim if result is some(cost) {
+    every text: Text {
+      if extent.is_of(text, @alphabet) { @is_cost_of(text, cost) }
+    }
+  }
+
+  claim never panics
+
   segments = try @rates[Int(extent.encoding is :wide)].segments(extent)
+  prove every text: Text {
+    if extent.is_of(text, @alphabet) { @segment_count(text) == some(Int(segments)) }
+  } by {
+    cuts.sure_count_is_right(
+      text,
+      segments,
+      extent.overhang,
+      rules.capacity(@given, extent.encoding),
+      @alphabet,
+    )
+  }
+
   Cost { encoding: extent.encoding, units: extent.units, segments }
 }
 

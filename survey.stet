@@ -9,6 +9,7 @@ part proofs/draft, proofs/scan
 import ./alphabet { Alphabet }
 import ./blocks { Block, Row, block_size }
 import ./characters { first_mark_byte }
+import ./cuts
 import ./packing
 import ./slot_counter { SlotCounter }
 import ./substitutions { Substitutions }
@@ -27,6 +28,13 @@ pub type Count = Int where 0 <= it <= max_size
 
 // No character has more than `overhang` units after its first.
 pub data Extent { encoding: Encoding, units: Units, overhang: Overhang }
+
+pub spec fn Extent.is_of(self, text: [u8], alphabet: Alphabet) -> Bool {
+  is_utf8(text)
+    and @encoding == units.encoding_of(text, alphabet)
+    and @units == units.total(text, alphabet)
+    and cuts.is_tame(text, @encoding, @overhang, alphabet)
+}
 
 // No byte takes more than two units.
 pub type Units = Int where 0 <= it <= 2 * max_size

@@ -32,3 +32,26 @@ pub proof fn usual_run_goes_on(text: Str, ascii: ByteSet, first: Int, end: Int) 
 
   ascii_ends(text, first)
 }
+
+pub proof fn simple_edge_is_sure(text: [u8], at: Int) {
+  require is_utf8(text), is_simple(text)
+  claim if 0 < at < text.size and is_simple_edge(text, at) { is_sure_edge(text, at) }
+
+  if 0 < at < text.size {
+    utf8_rest(text)
+    prove is_simple_at(text, at) and is_simple_at(text, utf8.start_before(text, at))
+  }
+}
+
+pub proof fn simple_character_starts(text: [u8], earliest: Int, at: Int) {
+  require is_utf8(text),
+    is_simple(text),
+    is_simple_edge(text, earliest),
+    earliest <= at,
+    text.is_boundary(at)
+  claim character_start(text, earliest, at) == at - Int(is_sure_join(text, at))
+  claim is_simple_edge(text, at - Int(is_sure_join(text, at)))
+
+  simple_edge_is_sure(text, at)
+  simple_edge_is_sure(text, at - 1)
+}

@@ -1,0 +1,78 @@
+// Why a tame text's segments can be counted from its length.
+
+part of cuts
+
+spec fn units_from(text: [u8], start: Int, alphabet: Alphabet) -> Int {
+  units.total(text, alphabet)
+    - units.units_before(text, start, units.encoding_of(text, alphabet), alphabet)
+}
+
+proof fn cut_wastes_little(text: [u8], start: Int, room: Int, overhang: Int, alphabet: Alphabet) {
+  spec encoding = units.encoding_of(text, alphabet)
+
+  require is_utf8(text), is_tame(text, encoding, overhang, alphabet), 0 <= overhang < room
+  require start < text.size, characters.is_simple_edge(text, start)
+
+  spec end = segment_end(text, start, room, alphabet)
+  spec used = units_from(text, start, alphabet) - units_from(text, end, alphabet)
+  claim start < end <= text.size and characters.is_simple_edge(text, end) and used <= room
+  claim end == text.size or (used >= room - overhang and units_from(text, start, alphabet) > room)
+
+  limit = units.reach(text, start, room, encoding, alphabet)
+  prove characters.is_simple(text)
+  characters.simple_character_starts(text, start, limit)
+  units.units_grow(text, end, limit, encoding, alphabet)
+  if limit < text.size {
+    units.units_grow(text, limit + 1, text.size, encoding, alphabet)
+    prove is_tame_at(text, limit, encoding, overhang, alphabet)
+      and is_tame_at(text, end, encoding, overhang, alphabet)
+    prove units.units_before(text, limit + 1, encoding, alphabet)
+        - units.units_before(text, end, encoding, alphabet)
+      <= overhang + 1
+  }
+}
+
+spec fn is_possible_count(count: Int, length: Int, overhang: Int, room: Int) -> Bool {
+  count >= 1
+    and length <= count * room
+    and (count == 1 or (count - 2) * (room - overhang) + room < length)
+}
+
+proof fn count_is_bounded(text: [u8], start: Int, room: Int, overhang: Int, alphabet: Alphabet) {
+  require is_utf8(text),
+    is_tame(text, units.encoding_of(text, alphabet), overhang, alphabet),
+    0 <= overhang < room
+  require start < text.size, characters.is_simple_edge(text, start)
+  decreases text.size - start
+  claim segments_from(text, start, room, alphabet) is some(count)
+    and is_possible_count(count, units_from(text, start, alphabet), overhang, room)
+
+  cut_wastes_little(text, start, room, overhang, alphabet)
+  end = segment_end(text, start, room, alphabet)
+  if end < text.size { count_is_bounded(text, end, room, overhang, alphabet) }
+}
+
+pub proof fn sure_count_is_right(
+  text: [u8],
+  count: Int,
+  overhang: Int,
+  capacity: Capacity,
+  alphabet: Alphabet,
+) {
+  require is_utf8(text),
+    is_tame(text, units.encoding_of(text, alphabet), overhang, alphabet),
+    overhang >= 0
+  require capacity.single >= 1,
+    is_sure_count(count, units.total(text, alphabet), overhang, capacity)
+  claim segment_count(text, capacity, alphabet) == some(count)
+
+  room = capacity.multipart
+  if units.total(text, alphabet) > capacity.single {
+    utf8_rest(text)
+    count_is_bounded(text, 0, room, overhang, alphabet)
+    if segments_from(text, 0, room, alphabet) is some(actual) {
+      scaling_keeps_order(actual, count, room)
+      scaling_keeps_order(count, actual, room - overhang)
+    }
+  }
+}
