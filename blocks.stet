@@ -201,11 +201,3 @@ pub inline fn Block.four_byte_starts(self) -> u64 {
 
   masks.bitmask_x64(k => @lanes[k] >= 0xf0) & @live
 }
-
-pub inline fn each_bit(mask: u64, visit: fn(masks.Lane64)) {
-  var left = mask
-  while left != 0 {
-    visit(masks.first_set_bit(left))
-    left = masks.clear_first_set_bit(left)
-  }
-}

@@ -1,7 +1,6 @@
 fn offsets(block: Block, mask: u64) -> List<Int> {
-  var found = List<Int>()
-  each_bit(mask, lane => found.push(block.start + lane))
-  found
+  lanes = List.filled_by(block_size, lane => lane)
+  lanes.filter(lane => ((mask >> lane) & 1) == 1).map(lane => block.start + lane)
 }
 
 test "every byte is classified as it would be alone, in every lane" {

@@ -75,6 +75,8 @@ simd fn Load.quick_add(edit self, text: Str) -> Bool {
 
 // This is a function of its own, so that it takes no registers from the vector loop.
 simd fn Load.add_with_others(edit self, scan: Scan) -> Bool {
+  proved require scan.is_done(@planner.approved)
+
   found = scan.survey(@planner.alphabet, @planner.approved) else return false
   if not @add_survey(found) { return false }
 

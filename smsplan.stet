@@ -68,7 +68,7 @@ pub type Planner {
   approved: Substitutions,
 } where is_usable(narrow) and is_usable(wide)
   claim @alphabet.is_made_of(@given.alphabet, @given.double_cost)
-  claim @approved.suit(@alphabet)
+  claim identical(@approved.alphabet, @alphabet)
   claim @narrow == @given.narrow and @wide == @given.wide
   claim @rates[0].capacity == @narrow and @rates[1].capacity == @wide
 
@@ -266,6 +266,7 @@ simd fn Planner.quick_cheapest(self, text: Str) -> Wording? {
 
 // This is a function of its own, so that it takes no registers from the vector loop.
 simd fn Planner.wording_with_others(self, text: Str, scan: Scan, draft: Draft) -> Wording? {
+  proved require scan.text == text and scan.is_done(@approved)
   proved require draft.holds(survey.drafted(@approved, text, text.size))
   claim if result is some(wording) and wording.saved == 0 { wording.text == text }
 

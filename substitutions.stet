@@ -26,6 +26,7 @@ BadSubstitution is Shown {
 
 pub type Substitutions {
   pub readonly approvals: ProofOnly<Approvals>,
+  pub readonly alphabet: ProofOnly<Alphabet>,
   replacements: CharacterMap<Text>,
   // The first byte of each approved character that's all ASCII. The search stops at all the others.
   pub readonly ascii: ByteSet,
@@ -54,13 +55,10 @@ pub type Substitutions {
       }
     }
   }
-
-// These were made with this alphabet.
-pub spec fn Substitutions.suit(self, alphabet: Alphabet) -> Bool {
-  (every byte: Ascii {
-    if alphabet.notable.has(byte) { @notable.has(byte) }
-  }) and every swap in @candidates { is_swappable(swap.character, swap.replacement, alphabet) }
-}
+  claim every byte: Ascii {
+    if @alphabet.notable.has(byte) { @notable.has(byte) }
+  }
+  claim every swap in @candidates { is_swappable(swap.character, swap.replacement, @alphabet) }
 
 // A survey counts on a swap's character being wide and not joining its neighbors, and on each code
 // point of the replacement being a character of one narrow unit.
@@ -83,10 +81,11 @@ spec fn stops_at_all(ascii: ByteSet, approvals: Approvals) -> Bool {
 }
 
 pub fn Substitutions.new(alphabet: Alphabet) -> Substitutions {
-  claim result.approvals.is_empty() and result.suit(alphabet)
+  claim result.approvals.is_empty() and identical(result.alphabet, alphabet)
 
   Substitutions {
     approvals: proof_only(SpecMap<Text, Text>()),
+    alphabet: proof_only(alphabet),
     replacements: CharacterMap.new(),
     ascii: ByteSet.new(),
     notable: alphabet.notable,
@@ -115,8 +114,8 @@ pub inline fn Substitutions.has(self, character: Str) -> Bool {
 
 pub fn Substitutions.approve(edit self, character: Str, replacement: Str, alphabet: Alphabet)
     fails BadSubstitution {
-  proved require @suit(alphabet)
-  claim @suit(alphabet)
+  proved require identical(@alphabet, alphabet)
+  claim identical(@alphabet, alphabet)
   claim if fails { identical(self, old self) } else { @approvals.get(character) == replacement }
   claim every other: Text {
     other == character or @approvals.get(other) == (old @approvals).get(other)

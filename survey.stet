@@ -4,8 +4,9 @@
 // are. Those are then taken one at a time. A survey gives up on a message with anything that could
 // join its neighbor in an unforeseen way, or with an approved character that isn't a swap.
 
-part proofs/draft, proofs/scan
+part proofs/draft, proofs/others, proofs/scan
 
+import masks
 import ./alphabet { Alphabet }
 import ./blocks { Block, Row, block_size }
 import ./characters { first_mark_byte }
@@ -48,7 +49,7 @@ pub data Survey { as_written: Extent, swapped: Extent }
 
 // What the vector pass finds in a text.
 pub type Scan {
-  text: Str,
+  pub readonly text: Str,
   code_points: Count = 0,
   has_mark: Bool = false,
   // The size once the swaps are made, with each code point of a replacement counted as one byte.
@@ -57,6 +58,9 @@ pub type Scan {
   // For each window, the first byte of each code point that's neither plain ASCII nor in a swap.
   others: [u64; max_windows] = [0; max_windows],
 } where text.size <= max_size
+  claim every w in 0..max_windows {
+    not has_bit(@others[w], stride) and not has_bit(@others[w], stride + 1)
+  }
 
 pub inline fn Scan.new(text: Str) -> Scan {
   require text.size <= max_size
@@ -81,6 +85,10 @@ inline fn Scan.run(edit self, approved: Substitutions, visit: fn(Size, Window)) 
     invariant row_total(surpluses, block_size) == amount_before(:surplus, approved, @text, start)
     invariant marks != 0 or has_no_mark(@text, start)
     invariant has_bit(previous_heads, stride - 1) == (approved.swaps.size_at(@text, start - 1) > 0)
+    invariant every w in 0..max_windows {
+      not has_bit(@others[w], stride) and not has_bit(@others[w], stride + 1)
+    }
+
     invariant previous_heads >> stride == 0
     invariant every w in 0..max_windows {
       if w < i { are_others_of(@others[w], approved, @text, w * stride) } else { @others[w] == 0 }
@@ -277,12 +285,9 @@ pub inline fn Scan.simple_survey(self) -> Survey {
 
 // Returns none if the message has to be taken a character at a time.
 pub inline fn Scan.survey(self, alphabet: Alphabet, approved: Substitutions) -> Survey? {
-  var others = Others {}, is_simple = true
-  @each_other(at => {
-    is_simple = is_simple and others.add(@text, at, alphabet, approved)
-  })
+  proved require @is_done(approved) and identical(approved.alphabet, alphabet)
 
-  if not is_simple { return none }
+  others = try @total_others(alphabet, approved)
 
   // Every swap's character is wide, and has a continuation byte.
   has_swaps = @text.size - @code_points > others.continuations
@@ -290,6 +295,31 @@ pub inline fn Scan.survey(self, alphabet: Alphabet, approved: Substitutions) -> 
     as_written: others.extent(@code_points, has_swaps, @has_mark),
     swapped: others.extent(@swapped_size - others.continuations, false, false),
   }
+}
+
+inline fn Scan.total_others(self, alphabet: Alphabet, approved: Substitutions) -> Others? {
+  proved require @is_done(approved) and identical(approved.alphabet, alphabet)
+  claim if result is some(all) { all.are_those_before(approved, @text, @text.size) }
+  claim never panics
+  claim terminates
+
+  var others = Others {}, is_simple = true
+  spec var counted = 0
+  @each_other(at => {
+    invariant if is_simple { others.are_those_before(approved, @text, counted) }
+
+    proof noted_is_other(self, approved, at)
+    proof if is_simple { none_are_skipped(self, others, approved, counted, at) }
+    proof other_is_no_swap(approved, @text, at)
+    is_simple = is_simple and others.add(@text, at, alphabet, approved)
+    spec counted = at + 1
+  })
+
+  if not is_simple { return none }
+
+  proof if counted > 0 { noted_is_other(self, approved, counted - 1) }
+  proof none_are_skipped(self, others, approved, counted, @text.size)
+  others
 }
 
 // What the others add up to.
@@ -323,9 +353,60 @@ pub inline fn Scan.each_wide_other(self, alphabet: Alphabet, visit: fn(Str)) {
 
 // Calls `visit` with the offset of each code point among the others.
 inline fn Scan.each_other(self, visit: fn(Size)) {
+  var windows = @windows_with_others()
+  spec var next_window = 0
+  spec var visited = 0
+  while windows != 0 {
+    invariant 0 <= next_window <= max_windows and 0 <= visited <= next_window * stride
+    invariant every w in 0..64 {
+      has_bit(windows, w) == (next_window <= w < max_windows and @others[w] != 0)
+    }
+
+    invariant @has_gap(visited, next_window * stride)
+
+    i = masks.first_set_bit(windows)
+    prove has_bit(windows, i)
+    proof empty_windows_are_skipped(self, visited, next_window, i)
+
+    var lanes = @others[i]
+    spec var next_lane = 0
+    while lanes != 0 {
+      invariant 0 <= next_lane <= stride and 0 <= visited <= i * stride + next_lane
+      invariant every k in 0..64 {
+        has_bit(lanes, k) == (k >= next_lane and has_bit(@others[i], k))
+      }
+
+      invariant @has_gap(visited, i * stride + next_lane)
+
+      lane = masks.first_set_bit(lanes)
+      prove has_bit(lanes, lane) and lane < stride
+      proof empty_lanes_are_skipped(self, visited, i, next_lane, lane)
+      prove @is_noted(i * stride + lane)
+      visit(i * stride + lane)
+      lanes = masks.clear_first_set_bit(lanes)
+      spec visited = i * stride + lane + 1
+      spec next_lane = lane + 1
+    }
+
+    proof empty_lanes_are_skipped(self, visited, i, next_lane, stride)
+    windows = masks.clear_first_set_bit(windows)
+    spec next_window = i + 1
+  }
+
+  proof empty_windows_are_skipped(self, visited, next_window, max_windows)
+}
+
+inline fn Scan.windows_with_others(self) -> u64 {
+  claim every w in 0..64 { has_bit(result, w) == (w < max_windows and @others[w] != 0) }
+
   var windows: u64 = 0
-  for i in 0..max_windows { windows |= u64(@others[i] != 0) << i }
-  blocks.each_bit(windows, i => blocks.each_bit(@others[i], lane => visit(i * stride + lane)))
+  for i in 0..max_windows {
+    invariant every w in 0..64 { has_bit(windows, w) == (w < i and @others[w] != 0) }
+
+    windows |= u64(@others[i] != 0) << i
+  }
+
+  windows
 }
 
 // Counts the code point at `at`, or returns false if a survey can't deal with it.

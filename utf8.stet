@@ -50,6 +50,7 @@ pub inline fn code_point_at(text: Str, at: Size) -> Size {
 
 // Returns how many bytes the code point that starts at `at` has.
 pub inline fn size_at(text: Str, at: Size) -> Size {
+  require at < text.size
   claim if starts_at(text, at) { result == utf8_width(text[at]) }
 
   lead = text[at]

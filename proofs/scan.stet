@@ -22,17 +22,41 @@ spec fn has_no_mark(text: Str, end: Int) -> Bool {
   every at in 0..end { byte_at(text, at) != first_mark_byte }
 }
 
-spec type Amount = code_points | surplus
+// What a survey adds up. Those from `continuations` on are only counted among the others.
+type Amount =
+  | code_points
+  | heads
+  | surplus
+  | continuations
+  | narrow_doubles
+  | wide_doubles
+  | wide
+  | marks
+  | carriage_returns
+
+spec fn amount_at(amount: Amount, approved: Substitutions, text: Str, at: Int) -> Int {
+  claim 0 <= result <= 3
+
+  (other, alphabet) = (is_other(approved, text, at), approved.alphabet)
+  match amount {
+    :code_points => Int(starts_at(text, at))
+    :heads => Int(approved.swaps.size_at(text, at) > 0)
+    :surplus => approved.swaps.surplus_at(text, at)
+    :continuations => if other { utf8_width(text[at]) - 1 } else { 0 }
+    :narrow_doubles => Int(other and units.is_double_at(text, at, :narrow, alphabet))
+    :wide_doubles => Int(other and units.is_double_at(text, at, :wide, alphabet))
+    :wide => Int(other and units.is_wide_at(text, at, alphabet))
+    :marks => Int(other and text[at] == first_mark_byte)
+    :carriage_returns => Int(other and text[at] == '\r')
+  }
+}
 
 spec fn amount_before(amount: Amount, approved: Substitutions, text: Str, end: Int) -> Int {
   decreases end
-  claim result >= 0
+  claim 0 <= result <= 3 * max(end, 0)
 
   if end <= 0 { return 0 }
-  amount_before(amount, approved, text, end - 1) + match amount {
-    :code_points => Int(starts_at(text, end - 1))
-    :surplus => approved.swaps.surplus_at(text, end - 1)
-  }
+  amount_before(amount, approved, text, end - 1) + amount_at(amount, approved, text, end - 1)
 }
 
 pub spec fn Scan.is_new(self) -> Bool {

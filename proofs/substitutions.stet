@@ -69,3 +69,25 @@ pub proof fn nothing_is_substituted(approvals: Approvals, text: Str, start: Int)
     nothing_is_substituted(approvals, text, characters.character_end(text, start))
   }
 }
+
+pub proof fn approved_swap_is_found(approved: Substitutions, text: Str, start: Int, end: Int) {
+  require start <= end, text.is_boundary(start), text.is_boundary(end)
+  claim if approved.has_only_swaps() and approved.approvals.has(text[start..end]) {
+    approved.swaps.size_at(text, start) > 0
+  }
+
+  utf8_part(text, start, end)
+  approved_character_is_found(approved, text, start, text[start..end])
+}
+
+proof fn approved_character_is_found(approved: Substitutions, text: Str, at: Int, character: Text) {
+  require appears_at(text, character, at)
+  claim if approved.has_only_swaps() and approved.approvals.has(character) {
+    approved.swaps.size_at(text, at) > 0
+  }
+
+  if approved.has_only_swaps()
+      and approved.candidates.first_where(each => each.character == character) is some(swap) {
+    swaps.swap_is_found(approved.swaps, text, at, swap)
+  }
+}
