@@ -66,7 +66,7 @@ simd fn Load.quick_add(edit self, text: Str) -> Bool {
   is_added = if scan.has_others {
     @add_with_others(scan)
   } else {
-    @add_survey(scan.simple_survey())
+    @add_survey(scan.simple_survey(@planner.approved))
   }
 
   if is_added { @tally.add_swaps(counts, @planner.approved.swaps) }

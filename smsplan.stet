@@ -75,6 +75,11 @@ pub type Planner {
 // Each approved character's replacement.
 pub spec fn Planner.approvals(self) -> rules.Approvals { @approved.approvals }
 
+// The text with each approved character replaced, and every other one kept.
+pub spec fn Planner.substituted(self, text: Str) -> [u8] {
+  rules.substituted(@approvals(), text, 0)
+}
+
 // A header can only take room away, so a larger `multipart` means that the two were swapped.
 fn is_usable(capacity: Capacity) -> Bool { 1 <= capacity.multipart <= capacity.single }
 
@@ -235,7 +240,8 @@ pub fn Planner.cost(self, text: Str) -> Cost fails CharacterTooLong {
 // otherwise just as it's written.
 pub fn Planner.cheapest(self, text: Str) -> Wording fails CharacterTooLong {
   claim if succeeds and result.saved == 0 { result.text == text }
-  claim if succeeds and @approved.is_empty() { result.text == text }
+  claim if succeeds and result.saved > 0 { result.text == @substituted(text) }
+  claim if succeeds and @approvals().is_empty() { result.text == text }
 
   if @approved.is_empty() { return Wording { text, cost: @cost(text), saved: 0 } }
   if @quick_cheapest(text) is some(wording) { return wording }
@@ -251,6 +257,7 @@ pub fn Planner.cheapest(self, text: Str) -> Wording fails CharacterTooLong {
 // Returns none if a survey can't settle it.
 simd fn Planner.quick_cheapest(self, text: Str) -> Wording? {
   claim if result is some(wording) and wording.saved == 0 { wording.text == text }
+  claim if result is some(wording) and wording.saved > 0 { wording.text == @substituted(text) }
 
   if text.size > survey.max_size { return none }
   if units.is_plain(text, @approved.notable) {
@@ -261,7 +268,7 @@ simd fn Planner.quick_cheapest(self, text: Str) -> Wording? {
   var scan = Scan.new(text), draft = Draft.new()
   scan.draft(@approved, edit draft)
   if scan.has_others { return @wording_with_others(text, scan, draft) }
-  @choose(text, scan.simple_survey(), draft)
+  @choose(text, scan.simple_survey(@approved), draft)
 }
 
 // This is a function of its own, so that it takes no registers from the vector loop.
@@ -269,13 +276,18 @@ simd fn Planner.wording_with_others(self, text: Str, scan: Scan, draft: Draft) -
   proved require scan.text == text and scan.is_done(@approved)
   proved require draft.holds(survey.drafted(@approved, text, text.size))
   claim if result is some(wording) and wording.saved == 0 { wording.text == text }
+  claim if result is some(wording) and wording.saved > 0 { wording.text == @substituted(text) }
 
   @choose(text, try scan.survey(@alphabet, @approved), draft)
 }
 
 inline fn Planner.choose(self, text: Str, found: Survey, draft: Draft) -> Wording? {
   proved require draft.holds(survey.drafted(@approved, text, text.size))
+  proved require survey.is_surveyable(@approved, text)
+  claim if result is some(wording) and wording.saved == 0 { wording.text == text }
+  claim if result is some(wording) and wording.saved > 0 { wording.text == @substituted(text) }
 
+  proof survey.draft_is_substituted(@approved, text, 0)
   as_written = try @quick_cost(found.as_written)
   swapped = try @quick_cost(found.swapped)
   if swapped.segments < as_written.segments {

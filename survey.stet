@@ -4,7 +4,7 @@
 // are. Those are then taken one at a time. A survey gives up on a message with anything that could
 // join its neighbor in an unforeseen way, or with an approved character that isn't a swap.
 
-part proofs/draft, proofs/others, proofs/scan
+part proofs/draft, proofs/others, proofs/scan, proofs/surveyed
 
 import masks
 import ./alphabet { Alphabet }
@@ -12,6 +12,7 @@ import ./blocks { Block, Row, block_size }
 import ./characters { first_mark_byte }
 import ./cuts
 import ./packing
+import ./rules { substituted }
 import ./slot_counter { SlotCounter }
 import ./substitutions { Substitutions }
 import ./swaps { Slot, Window, stride }
@@ -276,7 +277,11 @@ pub inline fn Scan.count(edit self, approved: Substitutions, favorite: Slot) -> 
 }
 
 // The survey of a message that has swaps, and otherwise only plain ASCII.
-pub inline fn Scan.simple_survey(self) -> Survey {
+pub inline fn Scan.simple_survey(self, approved: Substitutions) -> Survey {
+  proved require @is_done(approved) and not @has_others
+  claim is_surveyable(approved, @text)
+
+  proof no_others_add_up(self, approved)
   Survey {
     as_written: Extent { encoding: :wide, units: @code_points, overhang: Int(@has_mark) },
     swapped: Extent.of_plain(@swapped_size),
@@ -286,6 +291,7 @@ pub inline fn Scan.simple_survey(self) -> Survey {
 // Returns none if the message has to be taken a character at a time.
 pub inline fn Scan.survey(self, alphabet: Alphabet, approved: Substitutions) -> Survey? {
   proved require @is_done(approved) and identical(approved.alphabet, alphabet)
+  claim if result is not none { is_surveyable(approved, @text) }
 
   others = try @total_others(alphabet, approved)
 

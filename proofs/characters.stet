@@ -4,7 +4,7 @@ spec fn is_unusual_at(text: [u8], ascii: ByteSet, at: Int) -> Bool {
   starts_at(text, at) and (text[at] >= 0x80 or ascii.has(text[at]))
 }
 
-proof fn usual_is_ascii(text: Str, ascii: ByteSet, first: Int, end: Int) {
+pub proof fn usual_is_ascii(text: Str, ascii: ByteSet, first: Int, end: Int) {
   require text.is_boundary(first), end <= text.size
   require every i in first..end { not is_unusual_at(text, ascii, i) }
   decreases text.size - first
@@ -54,4 +54,18 @@ pub proof fn simple_character_starts(text: [u8], earliest: Int, at: Int) {
 
   simple_edge_is_sure(text, at)
   simple_edge_is_sure(text, at - 1)
+}
+
+pub proof fn simple_character_ends(text: Str, start: Int) {
+  require is_simple(text), is_simple_edge(text, start), start < text.size
+
+  spec last = start + Int(is_sure_join(text, start + 1))
+  spec end = last + utf8_width(text[last])
+  claim character_end(text, start) == end and is_simple_edge(text, end)
+  claim every i in last + 1..end { is_continuation_byte(text, i) }
+
+  utf8.is_whole(text, start)
+  utf8.is_whole(text, last)
+  simple_edge_is_sure(text, end)
+  unfold character_end(text, start)
 }

@@ -56,7 +56,7 @@ proof fn usual_run_is_kept(
 
 proof fn usual_is_not_approved(approvals: Approvals, ascii: ByteSet, character: Text) {
   require stops_at_all(ascii, approvals), character.size > 0
-  require every byte in character.bytes { byte < 0x80 and not ascii.has(byte) }
+  require (every byte in character.bytes { byte < 0x80 }), not ascii.has(character[0])
   claim not approvals.has(character)
 }
 
@@ -90,4 +90,35 @@ proof fn approved_character_is_found(approved: Substitutions, text: Str, at: Int
       and approved.candidates.first_where(each => each.character == character) is some(swap) {
     swaps.swap_is_found(approved.swaps, text, at, swap)
   }
+}
+
+pub proof fn found_swap_is_approved(approved: Substitutions, text: Str, at: Int) {
+  claim if approved.swaps.swap_at(text, at) is some(swap) {
+    appears_at(text, swap.character, at)
+      and is_swappable(swap.character, swap.replacement, approved.alphabet)
+      and approved.approvals.get(text[at..at + swap.character.size]) == swap.replacement
+  }
+
+  swaps.found_swap_is_there(approved.swaps, text, at)
+  if approved.swaps.swap_at(text, at) is some(swap) {
+    prove approved.candidates.has(swap)
+    prove text[at..at + swap.character.size] == swap.character
+  }
+}
+
+pub proof fn other_ascii_is_kept(approved: Substitutions, text: Str, start: Int, end: Int) {
+  require 0 <= start < end <= text.size, every i in start..end { text[i] < 0x80 }
+  claim approved.ascii.has(text[start]) or not approved.approvals.has(text[start..end])
+
+  utf8_ascii(text[start..end])
+  if not approved.ascii.has(text[start]) {
+    usual_is_not_approved(approved.approvals, approved.ascii, text[start..end])
+  }
+}
+
+pub proof fn plain_text_is_kept(approved: Substitutions, text: Str) {
+  require units.is_all_plain(text, approved.notable)
+  claim substituted(approved.approvals, text, 0) == text.bytes
+
+  usual_run_is_kept(approved.approvals, approved.ascii, text, [], 0, 0, text.size)
 }

@@ -71,7 +71,10 @@ pub proof fn found_swap_has_bytes(swaps: Swaps, text: Str, at: Int) {
       and if text[at] < 0x80 {
         size == 3 and characters.takes_marks(text[at]) and text[at + 1] == first_mark_byte
       } else {
-        text[at] >= 0xc2 and utf8_width(text[at]) == size and is_continuation_byte(text, at + 1)
+        text[at] >= 0xc2
+          and text[at] != first_mark_byte
+          and utf8_width(text[at]) == size
+          and is_continuation_byte(text, at + 1)
       }
   }
 

@@ -28,3 +28,17 @@ pub proof fn has_no_overlong_lead(text: [u8], at: Int) {
 
   if starts_at(text, at) { is_whole(text, at) }
 }
+
+pub proof fn part_has_same_point(text: [u8], part: [u8], offset: Int, at: Int) {
+  require is_utf8(part), appears_at(text, part, offset), 0 <= at < part.size
+  claim text[offset + at] == part[at]
+  claim if starts_at(part, at) { point_at(text, offset + at) == point_at(part, at) }
+
+  if starts_at(part, at) {
+    is_whole(part, at)
+    prove every i in offset + at..offset + at + utf8_width(part[at]) { text[i] == part[i - offset] }
+    prove utf8_whole(text, offset + at)
+    unfold point_at(text, offset + at)
+    unfold point_at(part, at)
+  }
+}
