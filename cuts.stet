@@ -67,3 +67,18 @@ pub spec fn is_sure_count(count: Int, length: Int, overhang: Int, capacity: Capa
     and (count - 1) * capacity.multipart < length
     and length + (count - 1) * overhang <= count * capacity.multipart
 }
+
+// The text is tame and has this many units. If `has_wide` is true, it doesn't fit the alphabet.
+pub spec fn is_measured(
+  text: [u8],
+  encoding: units.Encoding,
+  overhang: Int,
+  alphabet: Alphabet,
+  length: Int,
+  has_wide: Bool,
+) -> Bool {
+  is_utf8(text)
+    and is_tame(text, encoding, overhang, alphabet)
+    and units.units_before(text, text.size, encoding, alphabet) == length
+    and (not has_wide or units.encoding_of(text, alphabet) is :wide)
+}

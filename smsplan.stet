@@ -283,11 +283,10 @@ simd fn Planner.wording_with_others(self, text: Str, scan: Scan, draft: Draft) -
 
 inline fn Planner.choose(self, text: Str, found: Survey, draft: Draft) -> Wording? {
   proved require draft.holds(survey.drafted(@approved, text, text.size))
-  proved require survey.is_surveyable(@approved, text)
+  proved require found.is_of(text, @approved)
   claim if result is some(wording) and wording.saved == 0 { wording.text == text }
   claim if result is some(wording) and wording.saved > 0 { wording.text == @substituted(text) }
 
-  proof survey.draft_is_substituted(@approved, text, 0)
   as_written = try @quick_cost(found.as_written)
   swapped = try @quick_cost(found.swapped)
   if swapped.segments < as_written.segments {

@@ -4,7 +4,7 @@
 // are. Those are then taken one at a time. A survey gives up on a message with anything that could
 // join its neighbor in an unforeseen way, or with an approved character that isn't a swap.
 
-part proofs/draft, proofs/others, proofs/scan, proofs/surveyed
+part proofs/draft, proofs/extents, proofs/others, proofs/scan, proofs/surveyed
 
 import masks
 import ./alphabet { Alphabet }
@@ -47,6 +47,14 @@ pub inline fn Extent.of_plain(size: Count) -> Extent {
 }
 
 pub data Survey { as_written: Extent, swapped: Extent }
+
+// The extents are those of the text and of its draft, which has just the approved changes.
+pub spec fn Survey.is_of(self, text: Str, approved: Substitutions) -> Bool {
+  swapped = substituted(approved.approvals, text, 0)
+  drafted(approved, text, text.size) == swapped
+    and @as_written.is_of(text, approved.alphabet)
+    and @swapped.is_of(swapped, approved.alphabet)
+}
 
 // What the vector pass finds in a text.
 pub type Scan {
@@ -279,9 +287,16 @@ pub inline fn Scan.count(edit self, approved: Substitutions, favorite: Slot) -> 
 // The survey of a message that has swaps, and otherwise only plain ASCII.
 pub inline fn Scan.simple_survey(self, approved: Substitutions) -> Survey {
   proved require @is_done(approved) and not @has_others
-  claim is_surveyable(approved, @text)
+  proved require not units.is_all_plain(@text, approved.notable)
+  claim result.is_of(@text, approved)
 
-  proof no_others_add_up(self, approved)
+  proof {
+    no_others_add_up(self, approved)
+    simple_text_has_swaps(self, approved)
+    written_is_measured(Others {}, approved, @text, @has_mark)
+    swapped_is_measured(Others {}, approved, @text)
+  }
+
   Survey {
     as_written: Extent { encoding: :wide, units: @code_points, overhang: Int(@has_mark) },
     swapped: Extent.of_plain(@swapped_size),
@@ -291,9 +306,13 @@ pub inline fn Scan.simple_survey(self, approved: Substitutions) -> Survey {
 // Returns none if the message has to be taken a character at a time.
 pub inline fn Scan.survey(self, alphabet: Alphabet, approved: Substitutions) -> Survey? {
   proved require @is_done(approved) and identical(approved.alphabet, alphabet)
-  claim if result is not none { is_surveyable(approved, @text) }
+  claim if result is some(found) { found.is_of(@text, approved) }
+  claim never panics
+  claim terminates
 
   others = try @total_others(alphabet, approved)
+  proof written_is_measured(others, approved, @text, @has_mark)
+  proof swapped_is_measured(others, approved, @text)
 
   // Every swap's character is wide, and has a continuation byte.
   has_swaps = @text.size - @code_points > others.continuations

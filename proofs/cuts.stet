@@ -76,3 +76,58 @@ pub proof fn sure_count_is_right(
     }
   }
 }
+
+pub proof fn part_is_as_tame(
+  text: [u8],
+  part: [u8],
+  offset: Int,
+  at: Int,
+  encoding: units.Encoding,
+  overhang: Int,
+  alphabet: Alphabet,
+) {
+  require is_utf8(part),
+    appears_at(text, part, offset),
+    0 <= at < part.size,
+    part[0] != characters.first_mark_byte
+  claim is_tame_at(part, at, encoding, overhang, alphabet)
+    == is_tame_at(text, offset + at, encoding, overhang, alphabet)
+
+  utf8.part_has_same_point(text, part, offset, at)
+  if at > 0 { utf8.part_has_same_point(text, part, offset, at - 1) }
+}
+
+pub proof fn measures_add_up(
+  a: [u8],
+  b: [u8],
+  encoding: units.Encoding,
+  overhang: Int,
+  alphabet: Alphabet,
+) {
+  require is_utf8(a),
+    is_utf8(b),
+    is_tame(a, encoding, overhang, alphabet),
+    is_tame(b, encoding, overhang, alphabet)
+
+  spec length = units.units_before(a, a.size, encoding, alphabet)
+    + units.units_before(b, b.size, encoding, alphabet)
+  spec has_wide = units.encoding_of(a, alphabet) is :wide or units.encoding_of(b, alphabet) is :wide
+  claim is_measured(a + b, encoding, overhang, alphabet, length, has_wide)
+
+  both = a + b
+  utf8_join(a, b)
+  prove appears_at(both, a, 0) and appears_at(both, b, a.size)
+  units.part_has_same_units(both, a, 0, a.size, encoding, alphabet)
+  units.part_has_same_units(both, b, a.size, b.size, encoding, alphabet)
+  units.wide_part_makes_wide(both, a, 0, alphabet)
+  units.wide_part_makes_wide(both, b, a.size, alphabet)
+  prove every at in 0..both.size { is_tame_at(both, at, encoding, overhang, alphabet) } by {
+    if at < a.size {
+      prove is_tame_at(a, 0, encoding, overhang, alphabet)
+      part_is_as_tame(both, a, 0, at, encoding, overhang, alphabet)
+    } else {
+      prove is_tame_at(b, 0, encoding, overhang, alphabet)
+      part_is_as_tame(both, b, a.size, at - a.size, encoding, overhang, alphabet)
+    }
+  }
+}

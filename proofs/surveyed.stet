@@ -2,7 +2,7 @@
 
 part of survey
 
-pub spec fn is_surveyable(approved: Substitutions, text: Str) -> Bool {
+spec fn is_surveyable(approved: Substitutions, text: Str) -> Bool {
   every at in 0..text.size { is_accepted(approved, text, at) }
 }
 
@@ -130,7 +130,7 @@ proof fn character_is_substituted(approved: Substitutions, text: Str, start: Int
   if approved.swaps.size_at(text, start) == 0 { only_swaps_are_approved(approved, text, start) }
 }
 
-pub proof fn draft_is_substituted(approved: Substitutions, text: Str, start: Int) {
+proof fn draft_is_substituted(approved: Substitutions, text: Str, start: Int) {
   require is_surveyable(approved, text), characters.is_simple_edge(text, start)
   decreases text.size - start
 

@@ -118,3 +118,34 @@ pub proof fn counts_next(text: [u8], at: Int, encoding: Encoding, alphabet: Alph
     units_before(text, end, encoding, alphabet) == units_before(text, at + 1, encoding, alphabet)
   }
 }
+
+pub proof fn part_has_same_units(
+  text: [u8],
+  part: [u8],
+  offset: Int,
+  count: Int,
+  encoding: Encoding,
+  alphabet: Alphabet,
+) {
+  require is_utf8(part), appears_at(text, part, offset), 0 <= count <= part.size
+  decreases count
+  claim units_before(text, offset + count, encoding, alphabet)
+    == units_before(text, offset, encoding, alphabet)
+      + units_before(part, count, encoding, alphabet)
+
+  if count > 0 {
+    part_has_same_units(text, part, offset, count - 1, encoding, alphabet)
+    utf8.part_has_same_point(text, part, offset, count - 1)
+  }
+}
+
+pub proof fn wide_part_makes_wide(text: [u8], part: [u8], offset: Int, alphabet: Alphabet) {
+  require is_utf8(part), appears_at(text, part, offset)
+  claim if encoding_of(part, alphabet) is :wide { encoding_of(text, alphabet) is :wide }
+
+  prove every i in 0..part.size {
+    is_wide_at(part, i, alphabet) == is_wide_at(text, offset + i, alphabet)
+  } by {
+    utf8.part_has_same_point(text, part, offset, i)
+  }
+}

@@ -42,3 +42,11 @@ pub proof fn part_has_same_point(text: [u8], part: [u8], offset: Int, at: Int) {
     unfold point_at(part, at)
   }
 }
+
+pub proof fn point_is_decoded(text: [u8], at: Int) {
+  require is_utf8(text), starts_at(text, at)
+  claim utf8_chars(text).has(point_at(text, at))
+
+  utf8_chars_cut(text, at)
+  decodes_next(text, at, text.size)
+}
