@@ -3,7 +3,7 @@
 
 pub module
 
-part load
+part load, proofs/planner
 
 import ./alphabet { Alphabet }
 import ./characters
@@ -212,17 +212,6 @@ pub spec fn are_cut_at_edges(text: Str, segments: [Str]) -> Bool {
   are_cut_at_edges(text, earlier) and characters.is_edge(text, start, start + last.size)
 }
 
-spec fn Planner.segment_count(self, text: [u8]) -> Int? {
-  cuts.segment_count(text, rules.capacity(@given, units.encoding_of(text, @alphabet)), @alphabet)
-}
-
-spec fn Planner.is_cost_of(self, text: [u8], cost: Cost) -> Bool {
-  cost.encoding == units.encoding_of(text, @alphabet)
-    and cost.units == units.total(text, @alphabet)
-    and @segment_count(text) is some(count)
-    and cost.segments == count
-}
-
 // Counts the segments that `plan` would return, without allocating.
 pub fn Planner.cost(self, text: Str) -> Cost fails CharacterTooLong {
   claim if succeeds { result.encoding == rules.encoding(@given, text) }
@@ -239,11 +228,31 @@ pub fn Planner.cost(self, text: Str) -> Cost fails CharacterTooLong {
 // Returns `text` with all of the approved substitutions made, if that saves a segment, and
 // otherwise just as it's written.
 pub fn Planner.cheapest(self, text: Str) -> Wording fails CharacterTooLong {
+  // Only approved characters change, and only if that saves a segment.
   claim if succeeds and result.saved == 0 { result.text == text }
   claim if succeeds and result.saved > 0 { result.text == @substituted(text) }
   claim if succeeds and @approvals().is_empty() { result.text == text }
 
-  if @approved.is_empty() { return Wording { text, cost: @cost(text), saved: 0 } }
+  // The cost and the saving are what `cost` gives, and it refuses the same messages.
+  claim if succeeds { @cost(result.text) never fails }
+  claim if succeeds and @cost(result.text) returns cost { result.cost == cost }
+  claim if @cost(text) returns cost {
+    succeeds and result.saved == cost.segments - result.cost.segments
+  }
+
+  claim if @cost(text) fails { fails }
+
+  // No saving is missed.
+  claim if succeeds { @is_cheapest(text, result) } else { @segment_count(text) is none }
+  claim never panics
+  claim terminates
+
+  if @approved.is_empty() {
+    proof substitutions.nothing_is_substituted(@approvals(), text, 0)
+    prove @substituted(text) == text.bytes
+    return Wording { text, cost: @cost(text), saved: 0 }
+  }
+
   if @quick_cheapest(text) is some(wording) { return wording }
 
   as_written = @cost(text)
@@ -256,12 +265,14 @@ pub fn Planner.cheapest(self, text: Str) -> Wording fails CharacterTooLong {
 
 // Returns none if a survey can't settle it.
 simd fn Planner.quick_cheapest(self, text: Str) -> Wording? {
-  claim if result is some(wording) and wording.saved == 0 { wording.text == text }
-  claim if result is some(wording) and wording.saved > 0 { wording.text == @substituted(text) }
+  claim if result is some(wording) { @is_cheapest(text, wording) }
+  claim never panics
+  claim terminates
 
   if text.size > survey.max_size { return none }
   if units.is_plain(text, @approved.notable) {
     cost = try @quick_cost(Extent.of_plain(text.size))
+    proof plain_cost_is_right(self, text, cost)
     return Wording { text, cost, saved: 0 }
   }
 
@@ -275,8 +286,9 @@ simd fn Planner.quick_cheapest(self, text: Str) -> Wording? {
 simd fn Planner.wording_with_others(self, text: Str, scan: Scan, draft: Draft) -> Wording? {
   proved require scan.text == text and scan.is_done(@approved)
   proved require draft.holds(survey.drafted(@approved, text, text.size))
-  claim if result is some(wording) and wording.saved == 0 { wording.text == text }
-  claim if result is some(wording) and wording.saved > 0 { wording.text == @substituted(text) }
+  claim if result is some(wording) { @is_cheapest(text, wording) }
+  claim never panics
+  claim terminates
 
   @choose(text, try scan.survey(@alphabet, @approved), draft)
 }
@@ -284,11 +296,14 @@ simd fn Planner.wording_with_others(self, text: Str, scan: Scan, draft: Draft) -
 inline fn Planner.choose(self, text: Str, found: Survey, draft: Draft) -> Wording? {
   proved require draft.holds(survey.drafted(@approved, text, text.size))
   proved require found.is_of(text, @approved)
-  claim if result is some(wording) and wording.saved == 0 { wording.text == text }
-  claim if result is some(wording) and wording.saved > 0 { wording.text == @substituted(text) }
+  claim if result is some(wording) { @is_cheapest(text, wording) }
+  claim never panics
+  claim terminates
 
   as_written = try @quick_cost(found.as_written)
   swapped = try @quick_cost(found.swapped)
+  proof sure_cost_is_right(self, text, found.as_written, as_written)
+  proof sure_cost_is_right(self, @substituted(text), found.swapped, swapped)
   if swapped.segments < as_written.segments {
     Wording { text: draft.text(), cost: swapped, saved: as_written.segments - swapped.segments }
   } else {
@@ -297,32 +312,24 @@ inline fn Planner.choose(self, text: Str, found: Survey, draft: Draft) -> Wordin
 }
 
 inline fn Planner.quick_cost(self, extent: Extent) -> Cost? {
-  claim if result is some(cost) {
-    every text: Text {
-      if extent.is_of(text, @alphabet) { @is_cost_of(text, cost) }
-    }
-  }
-
+  claim if result is some(cost) { @is_sure_cost(extent, cost) }
   claim never panics
 
   segments = try @rates[Int(extent.encoding is :wide)].segments(extent)
-  prove every text: Text {
-    if extent.is_of(text, @alphabet) { @segment_count(text) == some(Int(segments)) }
-  } by {
-    cuts.sure_count_is_right(
-      text,
-      segments,
-      extent.overhang,
-      rules.capacity(@given, extent.encoding),
-      @alphabet,
-    )
-  }
-
   Cost { encoding: extent.encoding, units: extent.units, segments }
 }
 
 // If the approved substitutions save a segment, leaves the new text in `out` and returns its cost.
 fn Planner.rewrite(self, text: Str, as_written: Cost, edit out: Text) -> Cost? {
+  proved require @is_cost_of(text, as_written)
+  claim (result is none) == (@saving(text) == 0)
+  claim if result is some(cost) {
+    out == @substituted(text) and @is_cost_of(@substituted(text), cost)
+  }
+
+  claim never panics
+  claim terminates
+
   if as_written.segments == 1 or not @approved.apply(text, edit out) { return none }
 
   // A replacement that fits in no segment saves nothing, and the original can still be sent.

@@ -253,8 +253,9 @@ inline fn Draft.put(edit self, window: Size, lanes: Row, kept: u64) {
 
 pub inline fn Draft.text(self) -> Text {
   spec whole = @bytes()
-  proved require @holds(whole)
+  proved require @holds(whole) and is_utf8(whole)
   claim result == whole
+  claim never panics
 
   var bytes = List.filled(@size + packing.reach, u8(0)), size: Size = 0
   for i in 0..@windows {
@@ -289,6 +290,7 @@ pub inline fn Scan.simple_survey(self, approved: Substitutions) -> Survey {
   proved require @is_done(approved) and not @has_others
   proved require not units.is_all_plain(@text, approved.notable)
   claim result.is_of(@text, approved)
+  claim never panics
 
   proof {
     no_others_add_up(self, approved)

@@ -1,0 +1,60 @@
+// The one model of a message's cost, which both the quick path and the slow one are proved to give.
+
+part of smsplan
+
+spec fn Planner.segment_count(self, text: [u8]) -> Int? {
+  opaque
+
+  claim if result is some(count) { count >= 1 }
+
+  cuts.segment_count(text, rules.capacity(@given, units.encoding_of(text, @alphabet)), @alphabet)
+}
+
+spec fn Planner.is_cost_of(self, text: [u8], cost: Cost) -> Bool {
+  cost.encoding == units.encoding_of(text, @alphabet)
+    and cost.units == units.total(text, @alphabet)
+    and @segment_count(text) is some(count)
+    and cost.segments == count
+}
+
+// How many segments are saved by making all of the approved substitutions, or else 0.
+spec fn Planner.saving(self, text: Str) -> Int {
+  as_written = @segment_count(text) else return 0
+  substituted = @segment_count(@substituted(text)) else return 0
+  max(as_written - substituted, 0)
+}
+
+spec fn Planner.text_to_send(self, text: Str) -> [u8] {
+  if @saving(text) > 0 { @substituted(text) } else { text.bytes }
+}
+
+spec fn Planner.is_cheapest(self, text: Str, wording: Wording) -> Bool {
+  wording.saved == @saving(text)
+    and wording.text == @text_to_send(text)
+    and @is_cost_of(@text_to_send(text), wording.cost)
+}
+
+spec fn Planner.is_sure_cost(self, extent: Extent, cost: Cost) -> Bool {
+  capacity = rules.capacity(@given, extent.encoding)
+  cost.encoding == extent.encoding
+    and cost.units == extent.units
+    and cuts.is_sure_count(cost.segments, extent.units, extent.overhang, capacity)
+}
+
+proof fn sure_cost_is_right(planner: Planner, text: [u8], extent: Extent, cost: Cost) {
+  require extent.is_of(text, planner.alphabet), planner.is_sure_cost(extent, cost)
+  claim planner.is_cost_of(text, cost)
+
+  capacity = rules.capacity(planner.given, extent.encoding)
+  cuts.sure_count_is_right(text, cost.segments, extent.overhang, capacity, planner.alphabet)
+}
+
+proof fn plain_cost_is_right(planner: Planner, text: Str, cost: Cost) {
+  require text.size <= survey.max_size, units.is_all_plain(text, planner.approved.notable)
+  require planner.is_sure_cost(Extent.of_plain(text.size), cost)
+  claim planner.is_cost_of(text, cost) and planner.saving(text) == 0
+
+  units.plain_units(text, planner.alphabet)
+  substitutions.plain_text_is_kept(planner.approved, text)
+  sure_cost_is_right(planner, text, Extent.of_plain(text.size), cost)
+}
