@@ -6,6 +6,13 @@ pub data Totals { narrow_messages: Size = 0, wide_messages: Size = 0, segments: 
 
 pub fn Totals.messages(self) -> Int { @narrow_messages + @wide_messages }
 
+// These totals are the `earlier` ones, with one more message.
+pub spec fn Totals.adds(self, earlier: Totals, encoding: Encoding, segments: Int) -> Bool {
+  @narrow_messages == earlier.narrow_messages + Int(encoding is :narrow)
+    and @wide_messages == earlier.wide_messages + Int(encoding is :wide)
+    and @segments == earlier.segments + segments
+}
+
 inline fn Totals.add(edit self, is_wide: Bool, segments: Size) {
   @narrow_messages += Int(not is_wide)
   @wide_messages += Int(is_wide)
@@ -31,11 +38,26 @@ pub type Load {
   claim @with_substitutions.segments + @rewritten_messages <= @as_written.segments
 
 // The load keeps its own copy of the planner, so approve substitutions first.
-pub fn Load.new(take planner: Planner) -> Load { Load { planner, tally: Tally.new() } }
+pub fn Load.new(take planner: Planner) -> Load {
+  claim identical(result.planner, planner) and result.rewritten_messages == 0
+  claim result.as_written == Totals {} and result.with_substitutions == Totals {}
+
+  Load { planner, tally: Tally.new() }
+}
 
 // A message that's refused isn't counted at all.
 pub fn Load.add(edit self, text: Str) fails CharacterTooLong {
   claim if fails { identical(self, old self) }
+  claim identical(@planner, old @planner)
+  claim if @planner.cost(text) fails { fails }
+  claim if @planner.cost(text) returns cost {
+    succeeds and @as_written.adds(old @as_written, cost.encoding, cost.segments)
+  }
+
+  claim if @planner.cheapest(text) returns wording {
+    @with_substitutions.adds(old @with_substitutions, wording.cost.encoding, wording.cost.segments)
+      and @rewritten_messages == old @rewritten_messages + Int(wording.saved > 0)
+  }
 
   if @quick_add(text) { return }
 
@@ -51,12 +73,15 @@ pub fn Load.add(edit self, text: Str) fails CharacterTooLong {
 
 // Returns false, and changes nothing, if a survey can't settle it.
 simd fn Load.quick_add(edit self, text: Str) -> Bool {
+  claim if result { @adds(old self, text) } else { identical(self, old self) }
+
   if text.size > survey.max_size { return false }
 
   // This is usually the first look at a message, so have its next lines fetched with the first.
   for line in 1..4 { text.bytes.prefetch(line * 64) }
   if units.is_plain(text, @planner.approved.notable) {
     cost = @planner.quick_cost(Extent.of_plain(text.size)) else return false
+    proof plain_cost_is_right(@planner, text, cost)
     @add_costs(cost, cost)
     return true
   }
@@ -66,7 +91,7 @@ simd fn Load.quick_add(edit self, text: Str) -> Bool {
   is_added = if scan.has_others {
     @add_with_others(scan)
   } else {
-    @add_survey(scan.simple_survey(@planner.approved))
+    @add_survey(text, scan.simple_survey(@planner.approved))
   }
 
   if is_added { @tally.add_swaps(counts, @planner.approved.swaps) }
@@ -76,9 +101,10 @@ simd fn Load.quick_add(edit self, text: Str) -> Bool {
 // This is a function of its own, so that it takes no registers from the vector loop.
 simd fn Load.add_with_others(edit self, scan: Scan) -> Bool {
   proved require scan.is_done(@planner.approved)
+  claim if result { @adds(old self, scan.text) } else { identical(self, old self) }
 
   found = scan.survey(@planner.alphabet, @planner.approved) else return false
-  if not @add_survey(found) { return false }
+  if not @add_survey(scan.text, found) { return false }
 
   if found.swapped.encoding is :wide {
     @tally.start_message()
@@ -88,9 +114,14 @@ simd fn Load.add_with_others(edit self, scan: Scan) -> Bool {
   true
 }
 
-inline fn Load.add_survey(edit self, found: Survey) -> Bool {
+inline fn Load.add_survey(edit self, text: Str, found: Survey) -> Bool {
+  proved require found.is_of(text, @planner.approved)
+  claim if result { @adds(old self, text) } else { identical(self, old self) }
+
   as_written = @planner.quick_cost(found.as_written) else return false
   swapped = @planner.quick_cost(found.swapped) else return false
+  proof sure_cost_is_right(@planner, text, found.as_written, as_written)
+  proof sure_cost_is_right(@planner, @planner.substituted(text), found.swapped, swapped)
   @add_costs(as_written, swapped)
   true
 }

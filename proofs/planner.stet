@@ -34,6 +34,21 @@ spec fn Planner.is_cheapest(self, text: Str, wording: Wording) -> Bool {
     and @is_cost_of(@text_to_send(text), wording.cost)
 }
 
+// This load's totals are the `earlier` one's, with the text added.
+spec fn Load.adds(self, earlier: Load, text: Str) -> Bool {
+  planner = earlier.planner
+  segments = planner.segment_count(text) else return false
+  sent_encoding = units.encoding_of(planner.text_to_send(text), planner.alphabet)
+  identical(@planner, planner)
+    and @as_written.adds(earlier.as_written, units.encoding_of(text, planner.alphabet), segments)
+    and @with_substitutions.adds(
+      earlier.with_substitutions,
+      sent_encoding,
+      segments - planner.saving(text),
+    )
+    and @rewritten_messages == earlier.rewritten_messages + Int(planner.saving(text) > 0)
+}
+
 spec fn Planner.is_sure_cost(self, extent: Extent, cost: Cost) -> Bool {
   capacity = rules.capacity(@given, extent.encoding)
   cost.encoding == extent.encoding
