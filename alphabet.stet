@@ -52,6 +52,7 @@ pub spec fn Alphabet.is_made_of(self, single_cost: [u8], double_cost: [u8]) -> B
 // A symbol that's in both lists costs double.
 pub fn Alphabet.new(single_cost: Str, double_cost: Str) -> Alphabet {
   claim result.is_made_of(single_cost, double_cost)
+  claim never panics
 
   var costs = List<u8>()
   set_costs(edit costs, single_cost, 1)

@@ -2,6 +2,7 @@
 
 import ./blocks { Row }
 import ./character_map { CharacterMap }
+import ./counts
 import ./swaps { Slot, Swaps, slot_count }
 
 // A character that forces the wide encoding, how many messages have it as they're written, and how
@@ -16,7 +17,7 @@ const batch_size = 256
 
 pub type Tally {
   sightings: CharacterMap<Sightings>,
-  message: Int = 0,
+  message: Size = 0,
   // The swaps of the latest few messages are counted in vectors, with a lane for each slot.
   batched: Size = 0,
   batch_messages: [u16; slot_count] = [0; slot_count],
@@ -24,16 +25,22 @@ pub type Tally {
   // The slot that was the most common in the last batch.
   pub readonly favorite: Slot = 0,
 }
+  claim @batched <= batch_size
+  claim every k in 0..slot_count {
+    @batch_messages[k] <= @batched and @batch_occurrences[k] <= 255 * @batched
+  }
 
 pub fn Tally.new() -> Tally { Tally { sightings: CharacterMap.new() } }
 
 // Call this before adding a message's characters one at a time.
-pub inline fn Tally.start_message(edit self) { @message += 1 }
+pub inline fn Tally.start_message(edit self) { @message = counts.plus(@message, 1) }
 
 pub inline fn Tally.add(edit self, character: Str) {
+  claim never panics except [counts.count_is_full]
+
   if edit @sightings.get(character) is some(seen) {
-    seen.culprit.occurrences += 1
-    seen.culprit.messages += Int(seen.last_message != @message)
+    seen.culprit.occurrences = counts.plus(seen.culprit.occurrences, 1)
+    seen.culprit.messages = counts.plus(seen.culprit.messages, Int(seen.last_message != @message))
     seen.last_message = @message
   } else {
     culprit = Culprit { character, messages: 1, occurrences: 1 }
@@ -42,20 +49,25 @@ pub inline fn Tally.add(edit self, character: Str) {
 }
 
 // Adds all of one message's swaps, given how often it has each slot's.
-pub inline fn Tally.add_swaps(edit self, counts: Row, swaps: Swaps) {
-  for k in 0..slot_count { @batch_occurrences[k] += u16(counts[k]) }
-  for k in 0..slot_count { @batch_messages[k] += min(u16(counts[k]), 1) }
-  @batched += 1
+pub inline fn Tally.add_swaps(edit self, seen: Row, swaps: Swaps) {
+  claim never panics except [counts.count_is_full]
+
   if @batched == batch_size { @end_batch(swaps) }
+  for k in 0..slot_count { @batch_occurrences[k] += u16(seen[k]) }
+  for k in 0..slot_count { @batch_messages[k] += min(u16(seen[k]), 1) }
+  @batched += 1
 }
 
 fn Tally.end_batch(edit self, swaps: Swaps) {
+  claim @batched == 0
+  claim never panics except [counts.count_is_full]
+
   for (slot, character) in swaps.placed {
     messages = Int(@batch_messages[slot])
     occurrences = Int(@batch_occurrences[slot])
     if edit @sightings.get(character) is some(seen) {
-      seen.culprit.messages += messages
-      seen.culprit.occurrences += occurrences
+      seen.culprit.messages = counts.plus(seen.culprit.messages, messages)
+      seen.culprit.occurrences = counts.plus(seen.culprit.occurrences, occurrences)
     } else if messages > 0 {
       @sightings.add(character, Sightings { culprit: Culprit { character, messages, occurrences } })
     }

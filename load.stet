@@ -4,7 +4,11 @@ part of smsplan
 
 pub data Totals { narrow_messages: Size = 0, wide_messages: Size = 0, segments: Size = 0 }
 
-pub fn Totals.messages(self) -> Int { @narrow_messages + @wide_messages }
+pub fn Totals.messages(self) -> Int {
+  claim never panics
+
+  @narrow_messages + @wide_messages
+}
 
 // These totals are the `earlier` ones, with one more message.
 pub spec fn Totals.adds(self, earlier: Totals, encoding: Encoding, segments: Int) -> Bool {
@@ -14,9 +18,9 @@ pub spec fn Totals.adds(self, earlier: Totals, encoding: Encoding, segments: Int
 }
 
 inline fn Totals.add(edit self, is_wide: Bool, segments: Size) {
-  @narrow_messages += Int(not is_wide)
-  @wide_messages += Int(is_wide)
-  @segments += segments
+  @narrow_messages = counts.plus(@narrow_messages, Int(not is_wide))
+  @wide_messages = counts.plus(@wide_messages, Int(is_wide))
+  @segments = counts.plus(@segments, segments)
 }
 
 pub type Culprit = culprits.Culprit
@@ -41,6 +45,7 @@ pub type Load {
 pub fn Load.new(take planner: Planner) -> Load {
   claim identical(result.planner, planner) and result.rewritten_messages == 0
   claim result.as_written == Totals {} and result.with_substitutions == Totals {}
+  claim never panics
 
   Load { planner, tally: Tally.new() }
 }
@@ -59,6 +64,8 @@ pub fn Load.add(edit self, text: Str) fails CharacterTooLong {
       and @rewritten_messages == old @rewritten_messages + Int(wording.saved > 0)
   }
 
+  claim never panics except [counts.count_is_full]
+
   if @quick_add(text) { return }
 
   as_written = @planner.cost(text)
@@ -74,6 +81,7 @@ pub fn Load.add(edit self, text: Str) fails CharacterTooLong {
 // Returns false, and changes nothing, if a survey can't settle it.
 simd fn Load.quick_add(edit self, text: Str) -> Bool {
   claim if result { @adds(old self, text) } else { identical(self, old self) }
+  claim never panics except [counts.count_is_full]
 
   if text.size > survey.max_size { return false }
 
@@ -87,14 +95,14 @@ simd fn Load.quick_add(edit self, text: Str) -> Bool {
   }
 
   var scan = Scan.new(text)
-  counts = scan.count(@planner.approved, @tally.favorite) else return false
+  seen = scan.count(@planner.approved, @tally.favorite) else return false
   is_added = if scan.has_others {
     @add_with_others(scan)
   } else {
     @add_survey(text, scan.simple_survey(@planner.approved))
   }
 
-  if is_added { @tally.add_swaps(counts, @planner.approved.swaps) }
+  if is_added { @tally.add_swaps(seen, @planner.approved.swaps) }
   is_added
 }
 
@@ -102,13 +110,14 @@ simd fn Load.quick_add(edit self, text: Str) -> Bool {
 simd fn Load.add_with_others(edit self, scan: Scan) -> Bool {
   proved require scan.is_done(@planner.approved)
   claim if result { @adds(old self, scan.text) } else { identical(self, old self) }
+  claim never panics except [counts.count_is_full]
 
   found = scan.survey(@planner.alphabet, @planner.approved) else return false
   if not @add_survey(scan.text, found) { return false }
 
   if found.swapped.encoding is :wide {
     @tally.start_message()
-    scan.each_wide_other(@planner.alphabet, character => @tally.add(character))
+    scan.each_wide_other(@planner.alphabet, @planner.approved, character => @tally.add(character))
   }
 
   true
@@ -117,6 +126,7 @@ simd fn Load.add_with_others(edit self, scan: Scan) -> Bool {
 inline fn Load.add_survey(edit self, text: Str, found: Survey) -> Bool {
   proved require found.is_of(text, @planner.approved)
   claim if result { @adds(old self, text) } else { identical(self, old self) }
+  claim never panics except [counts.count_is_full]
 
   as_written = @planner.quick_cost(found.as_written) else return false
   swapped = @planner.quick_cost(found.swapped) else return false
@@ -135,12 +145,20 @@ inline fn Load.add_costs(edit self, as_written: Cost, substituted: Cost) {
     (saves & (substituted.encoding is :wide)) | ((not saves) & is_wide),
     min(as_written.segments, substituted.segments),
   )
-  @rewritten_messages += Int(saves)
+  @rewritten_messages = counts.plus(@rewritten_messages, Int(saves))
 }
 
 // How many segments the approved substitutions save.
-pub fn Load.saved(self) -> Int { @as_written.segments - @with_substitutions.segments }
+pub fn Load.saved(self) -> Int {
+  claim never panics
+
+  @as_written.segments - @with_substitutions.segments
+}
 
 // Lists the characters that forced the wide encoding, with those in the most messages first. Ties
 // are in code point order.
-pub fn Load.culprits(self) -> List<Culprit> { @tally.culprits(@planner.approved.swaps) }
+pub fn Load.culprits(self) -> List<Culprit> {
+  claim never panics except [counts.count_is_full]
+
+  @tally.culprits(@planner.approved.swaps)
+}

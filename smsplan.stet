@@ -7,6 +7,7 @@ part load, proofs/planner
 
 import ./alphabet { Alphabet }
 import ./characters
+import ./counts
 import ./culprits { Tally }
 import ./cuts
 import ./rates { Rate }
@@ -26,6 +27,8 @@ pub data BadCapacity { encoding: Encoding, capacity: Capacity }
 
 BadCapacity is Shown {
   fn text(self) -> Text {
+    claim never panics
+
     "the {@encoding} capacities have to be 1 <= multipart <= single, "
       + "but multipart is {@capacity.multipart} and single is {@capacity.single}"
   }
@@ -37,6 +40,8 @@ pub data CharacterTooLong { offset: Size, capacity: Int }
 
 CharacterTooLong is Shown {
   fn text(self) -> Text {
+    claim never panics
+
     "the character at byte {@offset} doesn't fit in a segment of {@capacity} units"
   }
 }
@@ -89,6 +94,7 @@ pub fn Planner.new(given: Settings) -> Planner fails BadCapacity {
       and 1 <= given.wide.multipart <= given.wide.single)
   claim if succeeds { result.approvals().is_empty() }
   claim if succeeds { result.given == given }
+  claim never panics
 
   if not is_usable(given.narrow) {
     fail BadCapacity { encoding: :narrow, capacity: given.narrow }
@@ -115,6 +121,8 @@ pub fn Planner.approve(edit self, character: Str, replacement: Str) fails BadSub
   claim every other: Text {
     other == character or @approvals().get(other) == (old self).approvals().get(other)
   }
+
+  claim never panics
 
   @approved.approve(character, replacement, @alphabet)
 }

@@ -16,6 +16,8 @@ pub type BadSubstitution = not_one_character(Text) | has_another_replacement(Tex
 
 BadSubstitution is Shown {
   fn text(self) -> Text {
+    claim never panics
+
     match self {
       :not_one_character(given) =>
         "a substitution replaces one character, and \"{given}\" isn't one"

@@ -370,8 +370,18 @@ inline fn Others.extent(self, code_points: Int, is_wide: Bool, has_mark: Bool) -
 }
 
 // Calls `visit` with each wide character that isn't a swap. The survey has to have succeeded.
-pub inline fn Scan.each_wide_other(self, alphabet: Alphabet, visit: fn(Str)) {
+pub inline fn Scan.each_wide_other(
+  self,
+  alphabet: Alphabet,
+  approved: Substitutions,
+  visit: fn(Str),
+) {
+  proved require @is_done(approved) and characters.is_simple(@text)
+
   @each_other(at => {
+    proof noted_is_other(self, approved, at)
+    proof utf8.is_whole(@text, at)
+    prove characters.is_simple_at(@text, at)
     if alphabet.fit(utf8.code_point_at(@text, at)) is :outside {
       visit(@text[at - Int(@text[at] == first_mark_byte)..at + utf8.size_at(@text, at)])
     }
