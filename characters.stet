@@ -229,6 +229,7 @@ inline fn is_plain_edge(text: Str, at: Size) -> Bool {
 
 // Whether the code point at `at` is one that `is_solitary`.
 inline fn stands_alone(text: Str, at: Size) -> Bool {
+  proof if starts_at(text, at) { utf8.is_decoded(text, at) }
   text[at] < first_mark_byte or is_solitary(utf8.code_point_at(text, at))
 }
 

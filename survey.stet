@@ -337,8 +337,11 @@ inline fn Scan.total_others(self, alphabet: Alphabet, approved: Substitutions) -
 
     proof noted_is_other(self, approved, at)
     proof if is_simple { none_are_skipped(self, others, approved, counted, at) }
+    proof utf8.is_decoded(@text, at)
     proof other_is_no_swap(approved, @text, at)
+    spec earlier = others
     is_simple = is_simple and others.add(@text, at, alphabet, approved)
+    proof if is_simple { other_is_added(earlier, others, approved, @text, at) }
     spec counted = at + 1
   })
 

@@ -189,7 +189,7 @@ inline fn double_cost_starts(block: Block, text: Str, alphabet: Alphabet) -> u64
 
     lane = masks.first_set_bit(left)
     prove has_bit(left, lane)
-    proof utf8.is_whole(text, block.start + lane)
+    proof utf8.is_decoded(text, block.start + lane)
     match alphabet.fit(utf8.code_point_at(text, block.start + lane)) {
       :outside => return none
       :single => {}

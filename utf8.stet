@@ -32,10 +32,6 @@ pub spec fn point_at(text: [u8], at: Int) -> Int {
 // Decodes the code point that starts at `at`. A Str is known to be valid, so this skips the checks
 // that `decode_char` makes.
 pub inline fn code_point_at(text: Str, at: Size) -> Size {
-  require at < text.size and text.is_boundary(at)
-  claim result == point_at(text, at)
-
-  proof is_whole(text, at)
   lead = Int(text[at])
   if lead < 0x80 { return lead }
 
@@ -50,9 +46,6 @@ pub inline fn code_point_at(text: Str, at: Size) -> Size {
 
 // Returns how many bytes the code point that starts at `at` has.
 pub inline fn size_at(text: Str, at: Size) -> Size {
-  require at < text.size
-  claim if starts_at(text, at) { result == utf8_width(text[at]) }
-
   lead = text[at]
   1 + Int(lead >= 0xc0) + Int(lead >= 0xe0) + Int(lead >= 0xf0)
 }

@@ -90,3 +90,25 @@ proof fn other_is_no_swap(approved: Substitutions, text: Str, at: Int) {
     substitutions.approved_swap_is_found(approved, text, start, end)
   }
 }
+
+proof fn other_is_added(
+  earlier: Others,
+  others: Others,
+  approved: Substitutions,
+  text: Str,
+  at: Int,
+) {
+  require is_other(approved, text, at), earlier.are_those_before(approved, text, at)
+
+  spec narrow_units = approved.alphabet.units(utf8.point_at(text, at))
+
+  require is_accepted(approved, text, at)
+  require others.continuations == earlier.continuations + utf8_width(text[at]) - 1
+  require others.narrow_doubles == earlier.narrow_doubles + Int(narrow_units == 2)
+  require others.wide_doubles == earlier.wide_doubles + Int(text[at] >= 0xf0)
+  require others.is_wide == (earlier.is_wide or narrow_units == 0)
+  require others.has_mark == (earlier.has_mark or text[at] == first_mark_byte)
+  require others.has_return == (earlier.has_return or text[at] == '\r')
+
+  claim others.are_those_before(approved, text, at + 1)
+}

@@ -50,3 +50,13 @@ pub proof fn point_is_decoded(text: [u8], at: Int) {
   utf8_chars_cut(text, at)
   decodes_next(text, at, text.size)
 }
+
+// This is a lemma so that `code_point_at` needs no `require`, which would be tested on each call.
+pub proof fn is_decoded(text: Str, at: Size) {
+  require starts_at(text, at)
+  claim utf8_whole(text, at) and code_point_at(text, at) returns _
+  claim code_point_at(text, at) == point_at(text, at)
+
+  is_whole(text, at)
+  unfold point_at(text, at)
+}
