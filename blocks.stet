@@ -30,9 +30,13 @@ pub fn ByteSet.new() -> ByteSet {
 }
 
 pub fn ByteSet.where_true(is_member: fn(Ascii) -> Bool) -> ByteSet {
-  claim every byte: Ascii { result.has(byte) == is_member(byte) }
+  ByteSet.of_members(List.filled_by(128, byte => is_member(u8(byte))))
+}
 
-  members = List.filled_by(128, byte => is_member(u8(byte)))
+fn ByteSet.of_members(members: [Bool]) -> ByteSet {
+  require members.size == 128
+  claim every byte: Ascii { result.has(byte) == members[byte] }
+
   var set = ByteSet.new()
   for low in 0..64 {
     invariant every byte: Ascii {

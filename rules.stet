@@ -37,6 +37,11 @@ pub spec fn capacity(given: Settings, chosen: Encoding) -> Capacity {
   }
 }
 
+pub spec fn fits_one_segment(given: Settings, text: [u8]) -> Bool {
+  chosen = encoding(given, text)
+  length(given, chosen, text) <= capacity(given, chosen).single
+}
+
 // The units that each of a message's segments may have, if it has this many.
 pub spec fn room(given: Settings, chosen: Encoding, segments: Int) -> Int {
   if segments == 1 { capacity(given, chosen).single } else { capacity(given, chosen).multipart }

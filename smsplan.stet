@@ -5,6 +5,7 @@ pub module
 
 part load, proofs/planner
 
+import unicode
 import ./alphabet { Alphabet }
 import ./characters
 import ./counts
@@ -117,6 +118,10 @@ pub fn Planner.new(given: Settings) -> Planner fails BadCapacity {
 // "ā" doesn't cover "Ā", an "a" with a combining macron, or an "ā" that has a further mark.
 pub fn Planner.approve(edit self, character: Str, replacement: Str) fails BadSubstitution {
   claim @given == old @given
+  claim succeeds
+    == (unicode.grapheme_count(character) == 1
+      and (not (old self).approvals().has(character)
+        or (old self).approvals().get(character) == replacement))
   claim if fails { identical(self, old self) } else { @approvals().get(character) == replacement }
   claim every other: Text {
     other == character or @approvals().get(other) == (old self).approvals().get(other)
@@ -187,6 +192,7 @@ pub fn Planner.plan(self, text: Str) -> Plan fails CharacterTooLong {
 
   claim if succeeds { are_cut_at_edges(text, result.segments) }
   claim if succeeds { @cost(text).segments == result.segments.size }
+  claim if fails { @cost(text) fails }
   claim never panics
   claim terminates
 
@@ -224,6 +230,7 @@ pub spec fn are_cut_at_edges(text: Str, segments: [Str]) -> Bool {
 pub fn Planner.cost(self, text: Str) -> Cost fails CharacterTooLong {
   claim if succeeds { result.encoding == rules.encoding(@given, text) }
   claim if succeeds { result.units == rules.length(@given, result.encoding, text) }
+  claim rules.fits_one_segment(@given, text) == (succeeds and result.segments == 1)
   claim if succeeds { @is_cost_of(text, result) } else { @segment_count(text) is none }
   claim never panics
   claim terminates
@@ -349,6 +356,9 @@ fn Planner.rewrite(self, text: Str, as_written: Cost, edit out: Text) -> Cost? {
 simd fn Planner.each_segment(self, text: Str, visit: fn(Size, Size)) -> Cost
     fails CharacterTooLong {
   claim if succeeds { @is_cost_of(text, result) } else { @segment_count(text) is none }
+  claim if succeeds and result.segments == 1 {
+    result.units <= rules.capacity(@given, result.encoding).single
+  }
 
   // Each byte of a plain text is a character of one unit.
   is_plain = units.is_plain(text, @alphabet.notable)

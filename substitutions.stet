@@ -118,6 +118,9 @@ pub fn Substitutions.approve(edit self, character: Str, replacement: Str, alphab
     fails BadSubstitution {
   proved require identical(@alphabet, alphabet)
   claim identical(@alphabet, alphabet)
+  claim succeeds
+    == (unicode.grapheme_count(character) == 1
+      and (not (old @approvals).has(character) or (old @approvals).get(character) == replacement))
   claim if fails { identical(self, old self) } else { @approvals.get(character) == replacement }
   claim every other: Text {
     other == character or @approvals.get(other) == (old @approvals).get(other)
