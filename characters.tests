@@ -40,3 +40,7 @@ test "ASCII is joined to ASCII or to a mark just when Unicode's tables join them
     }
   }
 }
+
+test "nothing past the code points that those try is taken to stand alone" {
+  for code in 0x2_0000..0x11_0000 { expect not is_solitary(code) }
+}

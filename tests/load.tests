@@ -91,6 +91,13 @@ test "so does a load of everyday notices" (_run: u64) {
   expect_plain_load(samples.any_settings(), samples.any_notice_approvals(), texts)
 }
 
+test "so does a load with more approvals than find a slot" (_run: u64) {
+  approved = samples.any_crowded_approvals()
+  characters = approved.keys()
+  texts = List.filled_by(8, _ => sim.one_of(characters) + sim.one_of(characters) + ".".repeat(70))
+  expect_plain_load(carrier.gsm(), approved, texts)
+}
+
 test "so does a load of the benchmark's notices" {
   expect_plain_load(carrier.gsm(), Map.of_pairs(wordings.approvals()), wordings.notices(300, 3))
 }

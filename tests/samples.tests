@@ -130,6 +130,20 @@ pub fn any_notice_approvals() -> Map<Text, Text> {
   approved
 }
 
+// Up to 90 letters, symbols and marked letters, so that many want the same slot and some find none.
+// Each has a digit or two to replace it.
+pub fn any_crowded_approvals() -> Map<Text, Text> {
+  var approved = Map<Text, Text>()
+  for i in 0..1 + Sim.below(90) {
+    (base, first, count) =
+      sim.one_of([("", 0x100, 0x200), ("", 0x2100, 0x200), ("a", 0x300, 0x40), ("!", 0x300, 0x40)])
+    last = Char.of(u32(first + Sim.below(count))) else panic("it's below the surrogates")
+    approved["{base}{last}"] = "{i}"
+  }
+
+  approved
+}
+
 pub fn planner_with(settings: Settings, approved: Map<Text, Text>) -> Planner {
   var planner = Planner.new(settings)
   for character, replacement in approved { planner.approve(character, replacement) }

@@ -95,6 +95,11 @@ test "so is that of an everyday notice" (_run: u64) {
   expect_plain_wording(samples.any_settings(), samples.any_notice_approvals(), [text])
 }
 
+test "so is that of a message with more approved characters than find a slot" (_run: u64) {
+  approved = samples.any_crowded_approvals()
+  expect_plain_wording(carrier.gsm(), approved, [approved.keys().join("") + filler])
+}
+
 test "so are those of the benchmark's notices" {
   expect_plain_wording(carrier.gsm(), Map.of_pairs(wordings.approvals()), wordings.notices(200, 2))
 }
