@@ -121,6 +121,7 @@ pub inline fn start_at(text: Str, earliest: Size, at: Size) -> Size {
 // Calls `visit` with the start and the end of each character that isn't all ASCII, or that has a
 // byte of `ascii`. The rest of the text is passed over a block at a time.
 pub simd fn each_unusual(text: Str, ascii: ByteSet, visit: fn(Size, Size)) {
+  proof utf8.starts_on_a_boundary(text)
   var visited: Size = 0
   for at in 0..text.size by block_size {
     invariant text.is_boundary(visited)

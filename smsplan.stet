@@ -374,6 +374,7 @@ simd fn Planner.each_segment(self, text: Str, visit: fn(Size, Size)) -> Cost
     :wide => @wide
   }
 
+  proof utf8.starts_on_a_boundary(text)
   if length.units <= capacity.single {
     visit(0, text.size)
     return Cost { encoding: length.encoding, units: length.units, segments: 1 }

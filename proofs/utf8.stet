@@ -1,5 +1,12 @@
 part of utf8
 
+pub proof fn starts_on_a_boundary(text: [u8]) {
+  require is_utf8(text)
+  claim text.is_boundary(0)
+
+  if text.size > 0 { utf8_rest(text) }
+}
+
 // A code point's other bytes are continuations, and the next one starts straight after them.
 pub proof fn is_whole(text: [u8], at: Int) {
   require is_utf8(text), starts_at(text, at)
@@ -54,8 +61,8 @@ pub proof fn point_is_decoded(text: [u8], at: Int) {
 // This is a lemma so that `code_point_at` needs no `require`, which would be tested on each call.
 pub proof fn is_decoded(text: Str, at: Size) {
   require starts_at(text, at)
-  claim utf8_whole(text, at) and code_point_at(text, at) returns _
-  claim code_point_at(text, at) == point_at(text, at)
+  claim utf8_whole(text, at)
+  claim code_point_at(text, at) returns _ and code_point_at(text, at) == point_at(text, at)
 
   is_whole(text, at)
   unfold point_at(text, at)
