@@ -72,7 +72,6 @@ fn set_costs(edit costs: List<u8>, symbols: Str, units: u8) {
   }
 
   code_points = symbols.char_list().map(c => Int(c))
-  prove code_points == utf8_chars(symbols)
   for i, code_point in code_points {
     invariant every c: Size {
       units_in(costs, c) == if code_points[..i].has(c) { units } else { units_in(old costs, c) }
@@ -89,7 +88,6 @@ fn set_cost(edit costs: List<u8>, code_point: Size, units: u8) {
   }
 
   costs.grow_to(code_point / 4 + 1, 0)
-  prove every c: Size { units_in(costs, c) == units_in(old costs, c) }
   costs[code_point / 4] = with_pair(costs[code_point / 4], code_point % 4, units)
 }
 

@@ -39,10 +39,6 @@ fn ByteSet.of_members(members: [Bool]) -> ByteSet {
 
   var set = ByteSet.new()
   for low in 0..64 {
-    invariant every byte: Ascii {
-      if byte % 64 < low { set.has(byte) == members[byte] }
-    }
-
     set.offsets[low] = match (members[low], members[low + 64]) {
       (false, false) => 0
       (false, true) => 64

@@ -85,9 +85,6 @@ spec fn number_of(bytes: [u8], count: Int) -> Int {
 
 proof fn keys_differ(a: [u8], b: [u8]) {
   claim if key_of(a) != 0 and key_of(a) == key_of(b) { a == b }
-
-  unfold key_of(a)
-  unfold key_of(b)
 }
 
 inline fn short_key(character: Str) -> u32? {

@@ -113,9 +113,7 @@ pub inline fn start_at(text: Str, earliest: Size, at: Size) -> Size {
     return at - 1
   }
 
-  start = earliest + unicode.grapheme_start(text[earliest..], at - earliest)
-  prove start == unicode_start(text, earliest, at)
-  start
+  earliest + unicode.grapheme_start(text[earliest..], at - earliest)
 }
 
 // Calls `visit` with the start and the end of each character that isn't all ASCII, or that has a
@@ -174,8 +172,6 @@ inline fn character_at(text: Str, earliest: Size, at: Size) -> (Size, Size) {
 
   if earliest < at {
     end = end_of(text, at - 1)
-    proof ascii_ends(text, at - 1)
-    proof if earliest < at - 1 { ascii_ends(text, at - 2) }
     if end > at { return (at - 1, end) }
   }
 

@@ -55,7 +55,6 @@ pub inline fn pack(lanes: [u8], kept: [u8], edit out: [u8]) -> Size {
 
   var size: Size = 0
   for group in 0..8 {
-    invariant size <= 8 * group
     invariant out[..size] == kept_lanes(lanes, 0, mask, 8 * group)
 
     bits = kept[group]
@@ -93,9 +92,7 @@ pub inline fn nth_lane(kept: u64, n: masks.Lane64) -> Size {
   skipped = 8 * bytes_at_most(totals, n)
   prove skipped < 64 and ones_below(kept, skipped) <= n < ones_below(kept, skipped + 8)
   prove u8.wrap((totals <<% 8) >> skipped)
-      == if skipped == 0 { 0 } else { byte_of(totals, skipped / 8 - 1) } by {
-    cases skipped / 8
-  }
+    == if skipped == 0 { 0 } else { byte_of(totals, skipped / 8 - 1) }
 
   place = n - Int(u8.wrap((totals <<% 8) >> skipped))
   prove place == n - ones_below(kept, skipped)

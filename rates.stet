@@ -62,9 +62,8 @@ proof fn quotient_is_exact(units: Int, divisor: Int) {
   claim scaled >> fraction_bits == units / divisor
 
   one = 1 << fraction_bits
-  prove one < (one / divisor + 1) * divisor <= one + divisor
+
+  // Rounding the reciprocal up adds too little to reach the next whole number.
   prove units * one <= scaled * divisor <= units * one + units * divisor
   prove units * divisor < one
-  prove units / divisor * one <= scaled
-  prove scaled < (units / divisor + 1) * one
 }

@@ -66,6 +66,7 @@ pub data Wording { text: Text, cost: Cost, saved: Size }
 
 // One carrier's settings, ready for use. Make it once, and use it for every message.
 pub type Planner {
+  // What it was made from. Only claims can read this, and it takes no memory.
   pub readonly given: ProofOnly<Settings>,
   alphabet: Alphabet,
   narrow: Capacity,
@@ -212,6 +213,10 @@ pub fn Planner.plan(self, text: Str) -> Plan fails CharacterTooLong {
     invariant are_cut_at_edges(text, segments)
 
     proof rules.same_length(@given, @alphabet, chosen, text, start, end)
+
+    // Each segment starts where those before it end.
+    prove start == segments.sum(segment => segment.size)
+    proof one_more_cut(text, segments, text[start..end])
     segments.push(text[start..end])
   })
 

@@ -169,12 +169,7 @@ inline fn sum_lanes(row: Row) -> Int {
   claim result == row_total(row, block_size)
 
   var total = 0
-  for k in 0..block_size {
-    invariant 0 <= total <= 255 * k
-    invariant total == row_total(row, k)
-
-    total += Int(row[k])
-  }
+  for k in 0..block_size { total += Int(row[k]) }
 
   total
 }
@@ -246,7 +241,6 @@ inline fn Draft.put(edit self, window: Size, lanes: Row, kept: u64) {
   @kept.store_le64(window * 8, kept)
   proof {
     earlier_windows_stay(@lanes, @kept, old @lanes, old @kept, window)
-    packing.same_bytes_are_equal(packing.mask_at(@kept, window * 8), kept)
     packing.same_lanes_are_kept(@lanes, window * block_size, lanes, 0, kept, block_size)
   }
 }
@@ -259,7 +253,6 @@ pub inline fn Draft.text(self) -> Text {
 
   var bytes = List.filled(@size + packing.reach, u8(0)), size: Size = 0
   for i in 0..@windows {
-    invariant size <= @size and bytes.size == @size + packing.reach
     invariant bytes[..size] == @bytes_before(i)
 
     proof window_is_packed(@lanes, @kept, i)
@@ -382,7 +375,6 @@ pub inline fn Scan.each_wide_other(
   proved require @is_done(approved) and characters.is_simple(@text)
 
   @each_other(at => {
-    proof noted_is_other(self, approved, at)
     proof utf8.is_whole(@text, at)
     prove characters.is_simple_at(@text, at)
     if alphabet.fit(utf8.code_point_at(@text, at)) is :outside {

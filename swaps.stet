@@ -77,6 +77,7 @@ pub fn Swaps.new(wanted: [Swap]) -> Swaps {
       if swaps.held[slot] is some(swap) { wanted.has(swap) }
     }
 
+    // The two only add up to fewer than were wanted once a swap has been left out.
     invariant swaps.placed.size + left.size <= wanted.size
     invariant if swaps.placed.size + left.size == wanted.size {
       every swap in wanted { left.has(swap) or swaps.has(swap) }

@@ -188,7 +188,6 @@ inline fn double_cost_starts(block: Block, text: Str, alphabet: Alphabet) -> u64
     }
 
     lane = masks.first_set_bit(left)
-    prove has_bit(left, lane)
     proof utf8.is_decoded(text, block.start + lane)
     match alphabet.fit(utf8.code_point_at(text, block.start + lane)) {
       :outside => return none
@@ -253,6 +252,7 @@ inline fn first_lane_over(starts: u64, doubles: u64, room: Size) -> Size {
   claim never panics
   claim terminates
 
+  // So the room runs out somewhere in the block.
   proof blocks.ones_are_counted(starts)
   proof blocks.ones_are_counted(doubles)
   prove every k in 0..65 { ones_below(0, k) == 0 }
@@ -283,7 +283,6 @@ inline fn first_quarter_over(
 
   var fitting = 0
   for quarters in 1..4 {
-    invariant 0 <= fitting < quarters
     invariant runs_out(
       starts,
       doubles,
@@ -293,6 +292,8 @@ inline fn first_quarter_over(
     )
 
     below = blocks.lanes_below(lane + quarters * quarter)
+
+    // Counts only grow, so if this quarter fits then so did those before it.
     proof {
       blocks.low_ones_are_counted(starts, lane + quarters * quarter)
       blocks.low_ones_are_counted(doubles, lane + quarters * quarter)

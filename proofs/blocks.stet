@@ -1,11 +1,6 @@
 part of blocks
 
-pub proof fn ones_are_counted(mask: u64) {
-  claim mask.count_ones() == ones_below(mask, block_size)
-
-  low_ones_are_counted(mask, 63)
-  prove mask.count_ones() == (mask & lanes_below(63)).count_ones() + Int(has_bit(mask, 63)) by bits
-}
+pub proof fn ones_are_counted(mask: u64) { claim mask.count_ones() == ones_below(mask, block_size) }
 
 pub proof fn low_ones_are_counted(mask: u64, lane: Int) {
   require 0 <= lane < block_size

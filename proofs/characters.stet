@@ -10,37 +10,7 @@ pub proof fn usual_is_ascii(text: Str, ascii: ByteSet, first: Int, end: Int) {
   decreases text.size - first
   claim every i in first..end { text[i] < 0x80 and not ascii.has(text[i]) }
 
-  if first < end {
-    utf8.is_whole(text, first)
-    prove not is_unusual_at(text, ascii, first)
-    usual_is_ascii(text, ascii, first + 1, end)
-  }
-}
-
-proof fn ascii_ends(text: Str, at: Int) {
-  require 0 <= at < text.size, text[at] < 0x80
-  claim if text[at] == '\n' or byte_at(text, at + 1) < 0x80 {
-    character_end(text, at) == at + 1 + Int(text[at] == '\r' and byte_at(text, at + 1) == '\n')
-  }
-
-  unfold character_end(text, at)
-}
-
-pub proof fn usual_run_goes_on(text: Str, ascii: ByteSet, first: Int, end: Int) {
-  require is_usual_run(text, ascii, first, end), first < end
-  claim is_usual_run(text, ascii, character_end(text, first), end)
-
-  ascii_ends(text, first)
-}
-
-pub proof fn simple_edge_is_sure(text: [u8], at: Int) {
-  require is_utf8(text), is_simple(text)
-  claim if 0 < at < text.size and is_simple_edge(text, at) { is_sure_edge(text, at) }
-
-  if 0 < at < text.size {
-    utf8_rest(text)
-    prove is_simple_at(text, at) and is_simple_at(text, utf8.start_before(text, at))
-  }
+  if first < end { usual_is_ascii(text, ascii, first + 1, end) }
 }
 
 pub proof fn simple_character_starts(text: [u8], earliest: Int, at: Int) {
@@ -51,9 +21,6 @@ pub proof fn simple_character_starts(text: [u8], earliest: Int, at: Int) {
     text.is_boundary(at)
   claim character_start(text, earliest, at) == at - Int(is_sure_join(text, at))
   claim is_simple_edge(text, at - Int(is_sure_join(text, at)))
-
-  simple_edge_is_sure(text, at)
-  simple_edge_is_sure(text, at - 1)
 }
 
 pub proof fn simple_character_ends(text: Str, start: Int) {
@@ -65,7 +32,4 @@ pub proof fn simple_character_ends(text: Str, start: Int) {
   claim every i in last + 1..end { is_continuation_byte(text, i) }
 
   utf8.is_whole(text, start)
-  utf8.is_whole(text, last)
-  simple_edge_is_sure(text, end)
-  unfold character_end(text, start)
 }

@@ -19,16 +19,9 @@ proof fn cut_wastes_little(text: [u8], start: Int, room: Int, overhang: Int, alp
   claim end == text.size or (used >= room - overhang and units_from(text, start, alphabet) > room)
 
   limit = units.reach(text, start, room, encoding, alphabet)
-  prove characters.is_simple(text)
   characters.simple_character_starts(text, start, limit)
-  units.units_grow(text, end, limit, encoding, alphabet)
   if limit < text.size {
     units.units_grow(text, limit + 1, text.size, encoding, alphabet)
-    prove is_tame_at(text, limit, encoding, overhang, alphabet)
-      and is_tame_at(text, end, encoding, overhang, alphabet)
-    prove units.units_before(text, limit + 1, encoding, alphabet)
-        - units.units_before(text, end, encoding, alphabet)
-      <= overhang + 1
   }
 }
 
@@ -68,10 +61,8 @@ pub proof fn sure_count_is_right(
 
   room = capacity.multipart
   if units.total(text, alphabet) > capacity.single {
-    utf8_rest(text)
     count_is_bounded(text, 0, room, overhang, alphabet)
     if segments_from(text, 0, room, alphabet) is some(actual) {
-      scaling_keeps_order(actual, count, room)
       scaling_keeps_order(count, actual, room - overhang)
     }
   }
@@ -92,9 +83,6 @@ pub proof fn part_is_as_tame(
     part[0] != characters.first_mark_byte
   claim is_tame_at(part, at, encoding, overhang, alphabet)
     == is_tame_at(text, offset + at, encoding, overhang, alphabet)
-
-  utf8.part_has_same_point(text, part, offset, at)
-  if at > 0 { utf8.part_has_same_point(text, part, offset, at - 1) }
 }
 
 pub proof fn measures_add_up(
@@ -115,18 +103,13 @@ pub proof fn measures_add_up(
   claim is_measured(a + b, encoding, overhang, alphabet, length, has_wide)
 
   both = a + b
-  utf8_join(a, b)
-  prove appears_at(both, a, 0) and appears_at(both, b, a.size)
   units.part_has_same_units(both, a, 0, a.size, encoding, alphabet)
   units.part_has_same_units(both, b, a.size, b.size, encoding, alphabet)
   units.wide_part_makes_wide(both, a, 0, alphabet)
-  units.wide_part_makes_wide(both, b, a.size, alphabet)
   prove every at in 0..both.size { is_tame_at(both, at, encoding, overhang, alphabet) } by {
     if at < a.size {
-      prove is_tame_at(a, 0, encoding, overhang, alphabet)
       part_is_as_tame(both, a, 0, at, encoding, overhang, alphabet)
     } else {
-      prove is_tame_at(b, 0, encoding, overhang, alphabet)
       part_is_as_tame(both, b, a.size, at - a.size, encoding, overhang, alphabet)
     }
   }

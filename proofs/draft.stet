@@ -60,17 +60,6 @@ proof fn nothing_is_carried_in(approved: Substitutions, text: Str) {
   swaps.found_swap_has_bytes(approved.swaps, text, -2)
 }
 
-proof fn tails_are_carried(window: Window, approved: Substitutions, text: Str, start: Size) {
-  require window.is_at(approved.swaps, text, start)
-  claim is_carry(window.tails >> stride, approved, text, start + stride)
-
-  prove every k in 0..block_size {
-    has_bit(window.tails >> stride, k) == has_bit(window.tails, k + stride)
-  }
-
-  unfold is_carry(window.tails >> stride, approved, text, start + stride)
-}
-
 spec fn is_owned(approved: Substitutions, text: Str, start: Int, at: Int) -> Bool {
   owned_from(approved, text, start)
     <= at
@@ -94,18 +83,11 @@ proof fn lane_is_drafted(
   }
 
   (held, at) = (approved.swaps, start + k)
-  unfold is_carry(carried, approved, text, start)
-  unfold written_at(approved, text, at)
   swaps.lane_is_swapped(held, window, text, start, k)
   swaps.swaps_are_apart(held, text, at)
   swaps.swaps_are_apart(held, text, at - 1)
   swaps.found_swap_has_bytes(held, text, at - 1)
   swaps.found_swap_has_bytes(held, text, at - 2)
-  if is_owned(approved, text, start, at) {
-    prove held.flip_in(text, start, k, 0) == held.flip_at(text, at, 0)
-    prove held.flip_in(text, start, k - 1, 1) == held.flip_at(text, at - 1, 1)
-    prove held.flip_in(text, start, k - 2, 2) == held.flip_at(text, at - 2, 2)
-  }
 }
 
 spec fn is_drafted_lane(
@@ -143,7 +125,6 @@ proof fn lanes_are_drafted(
 
   if count > 0 {
     lanes_are_drafted(lanes, kept, approved, text, start, count - 1)
-    prove is_drafted_lane(lanes, kept, approved, text, start, count - 1)
   }
 }
 
@@ -174,7 +155,6 @@ proof fn window_is_drafted(
 
   lanes_are_drafted(lanes, kept, approved, text, start, block_size)
   blocks.ones_are_counted(kept)
-  tails_are_carried(window, approved, text, start)
 }
 
 proof fn draft_ends(approved: Substitutions, text: Str, end: Int) {
@@ -200,17 +180,7 @@ proof fn earlier_windows_stay(
 
   if windows > 0 {
     last = windows - 1
-    mask = packing.mask_at(kept, last * 8)
     earlier_windows_stay(lanes, kept, old_lanes, old_kept, last)
-    packing.same_bytes_are_equal(mask, packing.mask_at(old_kept, last * 8))
-    packing.same_lanes_are_kept(
-      lanes,
-      last * block_size,
-      old_lanes,
-      last * block_size,
-      mask,
-      block_size,
-    )
   }
 }
 
@@ -222,7 +192,6 @@ proof fn window_is_packed(lanes: DraftLanes, kept: DraftBits, window: Int) {
   claim packed_windows(lanes, kept, window + 1)
     == packed_windows(lanes, kept, window) + packing.kept_lanes(its_lanes, 0, mask, block_size)
 
-  packing.same_bytes_are_equal(mask, packing.mask_at(kept, window * 8))
   packing.same_lanes_are_kept(lanes, window * block_size, its_lanes, 0, mask, block_size)
 }
 

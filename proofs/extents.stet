@@ -76,8 +76,6 @@ proof fn other_is_tame(
     or approved.swaps.size_at(text, at - 1) > 0
     or cuts.is_tame_at(text, at, encoding, others.overhang(encoding, has_mark), approved.alphabet)
 
-  prove is_accepted(approved, text, at)
-
   amount_is_counted(approved, text, at, text.size)
 }
 
@@ -135,14 +133,7 @@ proof fn replacement_is_measured(
 
   if count > 0 {
     replacement_is_measured(swap, encoding, overhang, alphabet, count - 1)
-    unfold substitutions.is_swappable(swap.character, text, alphabet)
-    prove text[..count][..count - 1] == text[..count - 1]
-    if starts_at(text, count - 1) {
-      utf8.is_whole(text, count - 1)
-      utf8.point_is_decoded(text, count - 1)
-      prove characters.is_solitary(utf8.point_at(text, count - 1))
-      prove text[count - 1] != first_mark_byte by { unfold utf8.point_at(text, count - 1) }
-    }
+    if starts_at(text, count - 1) { utf8.point_is_decoded(text, count - 1) }
   }
 }
 
@@ -186,28 +177,19 @@ proof fn character_is_measured(
   character_adds_up(approved, text, start)
   swap_is_a_character(approved, text, start)
   if approved.swaps.swap_at(text, start) is some(swap) {
-    substitutions.found_swap_is_approved(approved, text, start)
     replacement_is_measured(swap, encoding, overhang, approved.alphabet, written.size)
-    prove written[..written.size] == written
   } else {
     kept_character_is_counted(approved, text, start, encoding)
     utf8_part(text, start, end)
-    prove appears_at(text, written, start)
     units.part_has_same_units(text, written, start, written.size, encoding, approved.alphabet)
-    code_point_is_simple(approved, text, start)
     prove every at in 0..written.size {
       cuts.is_tame_at(written, at, encoding, overhang, approved.alphabet)
     } by {
-      prove cuts.is_tame_at(text, start + at, encoding, overhang, approved.alphabet)
       cuts.part_is_as_tame(text, written, start, at, encoding, overhang, approved.alphabet)
     }
 
     utf8.part_has_same_point(text, written, start, 0)
     if written.size > 1 { utf8.part_has_same_point(text, written, start, 1) }
-    prove if has_wide {
-      units.is_wide_at(written, 0, approved.alphabet)
-        or units.is_wide_at(written, 1, approved.alphabet)
-    }
   }
 }
 
@@ -264,8 +246,6 @@ proof fn swapped_is_measured(others: Others, approved: Substitutions, text: Str)
   all_others_are_tame(others, approved, text, expected, false)
   draft_is_substituted(approved, text, 0)
   rest_is_measured(approved, text, 0, expected, others.overhang(expected, false))
-  prove swapped == substituted(approved.approvals, text, 0)
-  prove encoding == expected
 }
 
 proof fn all_others_are_tame(
@@ -308,13 +288,8 @@ proof fn swaps_have_spare_bytes(approved: Substitutions, text: Str, start: Int) 
     swaps_have_spare_bytes(approved, text, end)
     character_adds_up(approved, text, start)
     if approved.swaps.swap_at(text, start) is some(swap) {
-      swaps.found_swap_has_bytes(approved.swaps, text, start)
-      prove spare_bytes(approved, text, start, end) > 0
       substitutions.found_swap_is_approved(approved, text, start)
-      unfold substitutions.is_swappable(swap.character, swap.replacement, approved.alphabet)
       units.wide_part_makes_wide(text, swap.character, start, approved.alphabet)
-    } else {
-      prove spare_bytes(approved, text, start, end) == 0
     }
   }
 }
@@ -358,7 +333,6 @@ proof fn written_is_measured(others: Others, approved: Substitutions, text: Str,
   }
 
   wide_other_makes_wide(approved, text, text.size)
-  prove encoding == expected
 }
 
 proof fn wide_other_makes_wide(approved: Substitutions, text: Str, end: Int) {

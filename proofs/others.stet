@@ -37,11 +37,6 @@ proof fn noted_is_other(scan: Scan, approved: Substitutions, at: Int) {
   require scan.is_done(approved)
   claim scan.is_noted(at) == is_other(approved, scan.text, at)
   claim scan.has_others or not scan.is_noted(at)
-
-  if 0 <= at < max_size {
-    prove are_others_of(scan.others[at / stride], approved, scan.text, at / stride * stride)
-    unfold are_others_of(scan.others[at / stride], approved, scan.text, at / stride * stride)
-  }
 }
 
 proof fn empty_lanes_are_skipped(scan: Scan, first: Int, window: Int, low: Int, high: Int) {

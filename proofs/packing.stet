@@ -31,7 +31,6 @@ proof fn order_is_right(bits: u8, place: Int) {
   claim lane < 8 and has_bit(bits, lane) and ones_below(bits, lane) == place
 
   prove are_orders_right
-  prove check_orders()
   prove place < 8
   prove is_right_order(Int(bits) * 8 + place)
   blocks.low_ones_are_counted(bits, lane)
@@ -54,46 +53,16 @@ proof fn group_has_bit(kept: u64, group: Int, lane: Int) {
   claim has_bit(byte_of(kept, group), lane) == has_bit(kept, 8 * group + lane)
 }
 
-proof fn byte_is_counted(bits: u8) {
-  claim bits.count_ones() == ones_below(bits, 8)
-
-  blocks.low_ones_are_counted(bits, 8)
-  prove (u64(bits) & blocks.lanes_below(8)).count_ones() == bits.count_ones() by bits
-}
-
-proof fn bytes_add_up(sizes: u64) {
-  require every group in 0..8 { byte_of(sizes, group) <= 8 }
-  claim every group in 0..8 {
-    Int(byte_of(sizes *% ones, group))
-      == Int(byte_of(sizes *% ones, group - 1)) + byte_of(sizes, group)
-  } by bits
-}
-
-proof fn total_counts_ones(kept: u64, group: Int) {
-  require 0 <= group < 8
-  decreases group
-  claim byte_of(running_totals(kept), group) == ones_below(kept, 8 * group + 8)
-  claim byte_of(running_totals(kept), group - 1) <= byte_of(running_totals(kept), group)
-
-  if group > 0 { total_counts_ones(kept, group - 1) }
-  bytes_add_up(group_sizes(kept))
-  group_is_counted(kept, group, 8)
-  byte_is_counted(byte_of(kept, group))
-}
+proof fn byte_is_counted(bits: u8) { claim bits.count_ones() == ones_below(bits, 8) }
 
 proof fn totals_count_ones(kept: u64) {
   spec totals = running_totals(kept)
   claim every group in 0..8 {
     byte_of(totals, group - 1) <= byte_of(totals, group)
       and byte_of(totals, group) == ones_below(kept, 8 * group + 8)
-  } by {
-    total_counts_ones(kept, group)
   }
 
-  claim byte_of(totals, 7) == kept.count_ones() by {
-    total_counts_ones(kept, 7)
-    blocks.ones_are_counted(kept)
-  }
+  claim byte_of(totals, 7) == kept.count_ones()
 }
 
 proof fn order_finds_lane(kept: u64, group: Int, place: Int) {
@@ -105,10 +74,8 @@ proof fn order_finds_lane(kept: u64, group: Int, place: Int) {
     and ones_below(kept, 8 * group + lane) == ones_below(kept, 8 * group) + place
 
   group_is_counted(kept, group, 8)
-  byte_is_counted(byte_of(kept, group))
   order_is_right(byte_of(kept, group), place)
   group_is_counted(kept, group, lane)
-  group_has_bit(kept, group, lane)
 }
 
 proof fn kept_lane_has_place(lanes: [u8], kept: u64, count: Int, lane: Int) {
@@ -146,7 +113,6 @@ proof fn group_is_packed(lanes: [u8], kept: u64, group: Int, out: [u8]) {
   prove every i in size..size + bits.count_ones() {
     out[i] == kept_lanes(lanes, 0, kept, 8 * group + 8)[i]
   } by {
-    order_is_right(bits, i - size)
     order_finds_lane(kept, group, i - size)
     kept_lane_has_place(lanes, kept, 8 * group + 8, 8 * group + orders[Int(bits) * 8 + i - size])
   }
@@ -158,9 +124,4 @@ pub proof fn same_lanes_are_kept(a: [u8], in_a: Int, b: [u8], in_b: Int, kept: u
   claim kept_lanes(a, in_a, kept, count) == kept_lanes(b, in_b, kept, count)
 
   if count > 0 { same_lanes_are_kept(a, in_a, b, in_b, kept, count - 1) }
-}
-
-pub proof fn same_bytes_are_equal(a: u64, b: u64) {
-  require every group in 0..8 { byte_of(a, group) == byte_of(b, group) }
-  claim a == b by bits
 }

@@ -73,3 +73,13 @@ proof fn plain_cost_is_right(planner: Planner, text: Str, cost: Cost) {
   substitutions.plain_text_is_kept(planner.approved, text)
   sure_cost_is_right(planner, text, Extent.of_plain(text.size), cost)
 }
+
+proof fn one_more_cut(text: Str, segments: [Str], next: Str) {
+  spec start = segments.sum(segment => segment.size)
+
+  require are_cut_at_edges(text, segments), characters.is_edge(text, start, start + next.size)
+
+  claim are_cut_at_edges(text, segments + [next])
+
+  prove (segments + [next])[..segments.size] == segments
+}

@@ -8,7 +8,6 @@ pub proof fn same_encoding(given: Settings, alphabet: Alphabet, text: [u8]) {
 
   unicode.utf8_decodes_to_scalars(text)
   units.fits_as_decoded(text, 0, alphabet)
-  prove text[0..] == text
 }
 
 pub proof fn same_length(
@@ -28,10 +27,7 @@ pub proof fn same_length(
 
   if start < end {
     utf8.is_whole(text, start)
-    utf8.decodes_next(text, start, end)
     units.counts_next(text, start, chosen, alphabet)
-    prove units.is_double_at(text, start, chosen, alphabet)
-      == is_double(given, chosen, utf8.point_at(text, start))
     same_length(given, alphabet, chosen, text, start + utf8_width(text[start]), end)
   }
 }
@@ -39,8 +35,6 @@ pub proof fn same_length(
 pub proof fn same_fit(given: Settings, alphabet: Alphabet, text: [u8]) {
   require is_utf8(text), alphabet.is_made_of(given.alphabet, given.double_cost)
   claim (encoding(given, text) is :narrow) == every c in utf8_chars(text) { alphabet.units(c) > 0 }
-
-  unicode.utf8_decodes_to_scalars(text)
 }
 
 pub proof fn usual_run_is_narrow(
@@ -57,8 +51,6 @@ pub proof fn usual_run_is_narrow(
 
   if first < end {
     next = character_end(text, first)
-    characters.usual_run_goes_on(text, alphabet.ascii_outside, first, end)
-    utf8_part(text, first, next)
     same_encoding(given, alphabet, text[first..next])
     usual_run_is_narrow(given, alphabet, text, next, end)
   }

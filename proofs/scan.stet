@@ -23,9 +23,8 @@ spec fn has_no_mark(text: Str, end: Int) -> Bool {
 }
 
 // What a survey adds up. Those from `continuations` on are only counted among the others.
-type Amount =
+spec type Amount =
   | code_points
-  | heads
   | surplus
   | continuations
   | narrow_doubles
@@ -40,7 +39,6 @@ spec fn amount_at(amount: Amount, approved: Substitutions, text: Str, at: Int) -
   (other, alphabet) = (is_other(approved, text, at), approved.alphabet)
   match amount {
     :code_points => Int(starts_at(text, at))
-    :heads => Int(approved.swaps.size_at(text, at) > 0)
     :surplus => approved.swaps.surplus_at(text, at)
     :continuations => if other { utf8_width(text[at]) - 1 } else { 0 }
     :narrow_doubles => Int(other and units.is_double_at(text, at, :narrow, alphabet))
@@ -150,8 +148,6 @@ proof fn others_are_found(
   claim window.heads >> stride == 0
 
   prove not has_bit(window.heads, 62) and not has_bit(window.heads, 63)
-
-  unfold are_others_of(others_in(window, previous_heads, approved), approved, text, start)
 }
 
 proof fn none_are_past_the_end(approved: Substitutions, text: Str, start: Int) {

@@ -26,8 +26,6 @@ proof fn character_is_applied(approvals: Approvals, text: Str, out: [u8], copied
       is_partly_applied(approvals, text, out + text[copied..start] + replacement, end, end)
     none => is_partly_applied(approvals, text, out, copied, end)
   }
-
-  prove text[copied..end] == text[copied..start] + text[start..end]
 }
 
 proof fn usual_run_is_kept(
@@ -46,18 +44,8 @@ proof fn usual_run_is_kept(
 
   if first < end {
     next = characters.character_end(text, first)
-    characters.usual_run_goes_on(text, ascii, first, end)
-    utf8_part(text, first, next)
-    usual_is_not_approved(approvals, ascii, text[first..next])
-    character_is_applied(approvals, text, out, copied, first)
     usual_run_is_kept(approvals, ascii, text, out, copied, next, end)
   }
-}
-
-proof fn usual_is_not_approved(approvals: Approvals, ascii: ByteSet, character: Text) {
-  require stops_at_all(ascii, approvals), character.size > 0
-  require (every byte in character.bytes { byte < 0x80 }), not ascii.has(character[0])
-  claim not approvals.has(character)
 }
 
 pub proof fn nothing_is_substituted(approvals: Approvals, text: Str, start: Int) {
@@ -76,7 +64,6 @@ pub proof fn approved_swap_is_found(approved: Substitutions, text: Str, start: I
     approved.swaps.size_at(text, start) > 0
   }
 
-  utf8_part(text, start, end)
   approved_character_is_found(approved, text, start, text[start..end])
 }
 
@@ -103,16 +90,6 @@ pub proof fn found_swap_is_approved(approved: Substitutions, text: Str, at: Int)
   if approved.swaps.swap_at(text, at) is some(swap) {
     prove approved.candidates.has(swap)
     prove text[at..at + swap.character.size] == swap.character
-  }
-}
-
-pub proof fn other_ascii_is_kept(approved: Substitutions, text: Str, start: Int, end: Int) {
-  require 0 <= start < end <= text.size, every i in start..end { text[i] < 0x80 }
-  claim approved.ascii.has(text[start]) or not approved.approvals.has(text[start..end])
-
-  utf8_ascii(text[start..end])
-  if not approved.ascii.has(text[start]) {
-    usual_is_not_approved(approved.approvals, approved.ascii, text[start..end])
   }
 }
 

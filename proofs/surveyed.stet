@@ -18,9 +18,7 @@ proof fn code_point_is_simple(approved: Substitutions, text: Str, at: Int) {
   swaps.found_swap_has_bytes(approved.swaps, text, at - 1)
   if approved.swaps.swap_at(text, at) is some(swap) {
     swaps.found_swap_is_there(approved.swaps, text, at)
-    substitutions.found_swap_is_approved(approved, text, at)
     unfold substitutions.is_swappable(swap.character, swap.replacement, approved.alphabet)
-    utf8.part_has_same_point(text, swap.character, at, 0)
   }
 }
 
@@ -63,9 +61,6 @@ proof fn only_swaps_are_approved(approved: Substitutions, text: Str, start: Int)
   characters.simple_character_ends(text, start)
   swap_is_a_character(approved, text, start)
   prove is_accepted(approved, text, start) and is_accepted(approved, text, start + 1)
-  if text[end - 1] < 0x80 {
-    substitutions.other_ascii_is_kept(approved, text, start, end)
-  }
 }
 
 // What the character that starts at `start` becomes.
@@ -85,12 +80,10 @@ proof fn byte_is_drafted(approved: Substitutions, text: Str, start: Int, i: Int)
   claim if i < written.size { byte == written[i] and byte != swaps.gap } else { byte == swaps.gap }
 
   swap_is_a_character(approved, text, start)
-  unfold written_at(approved, text, start + i)
   prove approved.swaps.flip_at(text, start + i, 0) == 0 or i == 0
   prove approved.swaps.flip_at(text, start + i - 1, 1) == 0 or i == 1
   prove approved.swaps.flip_at(text, start + i - 2, 2) == 0 or i == 2
   prove byte == text[start + i] ^ approved.swaps.flip_at(text, start, i)
-  utf8.has_no_overlong_lead(text, start + i)
   if approved.swaps.swap_at(text, start) is some(swap) {
     swaps.found_swap_is_there(approved.swaps, text, start)
     prove text[start + i] == swap.character[i]
@@ -126,7 +119,6 @@ proof fn character_is_substituted(approved: Substitutions, text: Str, start: Int
   swap_is_a_character(approved, text, start)
   character_is_drafted(approved, text, start, end - start)
   substitutions.found_swap_is_approved(approved, text, start)
-  utf8_part(text, start, end)
   if approved.swaps.size_at(text, start) == 0 { only_swaps_are_approved(approved, text, start) }
 }
 

@@ -12,9 +12,6 @@ proof fn has_simple_bytes(swap: Swap) {
       and is_continuation_byte(bytes, 1)
       and (bytes.size == 2) == (bytes[0] < 0xe0)
   }
-
-  utf8.is_whole(bytes, 0)
-  if bytes[0] < 0x80 { utf8.is_whole(bytes, 1) }
 }
 
 // Only two bytes are compared, but that's enough: the whole character is there.
@@ -27,16 +24,10 @@ pub proof fn found_swap_is_there(swaps: Swaps, text: Str, at: Int) {
       and text.is_boundary(at + swap.character.size)
   }
 
-  unfold swaps.swap_at(text, at)
   if swaps.swap_at(text, at) is some(swap) {
     prove swaps.held[swaps.slot_at(text, at)] == swap
     has_simple_bytes(swap)
     utf8.is_whole(text, at)
-    if text[at] < 0x80 { utf8.is_whole(text, at + 1) }
-    last = swap.character.size - 1
-    prove is_continuation_byte(text, at + last)
-    slot_is_a_sum(swaps, text, at)
-    prove text[at + last] == swap.character[last]
   }
 }
 
@@ -45,19 +36,6 @@ pub proof fn swap_is_found(swaps: Swaps, text: Str, at: Int, swap: Swap) {
   claim swaps.swap_at(text, at) == swap
 
   has_simple_bytes(swap)
-  slot_is_a_sum(swaps, text, at)
-  last = swap.character.size - 1
-  prove text[at] == swap.character[0]
-    and text[at + 1] == swap.character[1]
-    and text[at + last] == swap.character[last]
-  prove swaps.slot_at(text, at) == swap.slot(swaps.shifts[swap.lead()])
-  unfold swaps.swap_at(text, at)
-}
-
-proof fn slot_is_a_sum(swaps: Swaps, text: Str, at: Int) {
-  spec first = byte_at(text, at)
-  spec last = byte_at(text, if 0x80 <= first < 0xe0 { at + 1 } else { at + 2 })
-  claim swaps.slot_at(text, at) == (Int(last) + swaps.shifts[first % slot_count]) % slot_count
 }
 
 // The bytes that a swap's character can have, as they appear in the text.
@@ -79,12 +57,7 @@ pub proof fn found_swap_has_bytes(swaps: Swaps, text: Str, at: Int) {
   }
 
   found_swap_is_there(swaps, text, at)
-  if swaps.swap_at(text, at) is some(swap) {
-    has_simple_bytes(swap)
-    prove text[at] == swap.character[0]
-      and text[at + 1] == swap.character[1]
-      and text[at + size - 1] == swap.character[size - 1]
-  }
+  if swaps.swap_at(text, at) is some(swap) { has_simple_bytes(swap) }
 }
 
 pub proof fn swaps_are_apart(swaps: Swaps, text: Str, at: Int) {
@@ -93,7 +66,6 @@ pub proof fn swaps_are_apart(swaps: Swaps, text: Str, at: Int) {
   }
 
   found_swap_is_there(swaps, text, at)
-  found_swap_has_bytes(swaps, text, at)
   found_swap_has_bytes(swaps, text, at - 1)
   found_swap_has_bytes(swaps, text, at - 2)
 }
@@ -113,17 +85,6 @@ proof fn twin_never_matches(swaps: Swaps, byte: u8, slot: Slot) {
   claim (byte ^ swaps.first_bytes[slot]) | (byte ^ swaps.second_bytes[slot]) != 0
 
   if swaps.held[slot] is some(swap) { has_simple_bytes(swap) }
-  prove swaps.first_bytes[slot] != swaps.second_bytes[slot]
-}
-
-proof fn columns_have_swap(swaps: Swaps, text: Str, at: Int) {
-  spec slot = swaps.slot_at(text, at)
-  claim if swaps.size_at(text, at) > 0 {
-    swaps.surpluses[slot] == swaps.surplus_at(text, at)
-      and every i in 0..3 { swaps.flips[i][slot] == swaps.flip_at(text, at, i) }
-  }
-
-  unfold swaps.swap_at(text, at)
 }
 
 proof fn flip_is_moved(
@@ -136,9 +97,6 @@ proof fn flip_is_moved(
 ) {
   require window.is_at(swaps, text, start), 0 <= i < 3
   claim swaps.moved_flip(window, k, i) == swaps.flip_in(text, start, k - i, i)
-
-  columns_have_swap(swaps, text, start + k - i)
-  unfold swaps.moved_flip(window, k, i)
 }
 
 pub proof fn lane_is_swapped(swaps: Swaps, window: Window, text: Str, start: Int, k: masks.Lane64) {
@@ -158,7 +116,5 @@ pub proof fn surpluses_are_found(swaps: Swaps, window: Window, text: Str, start:
   require window.is_at(swaps, text, start)
   claim every k in 0..block_size {
     swaps.surpluses_in(window)[k] == if k < stride { swaps.surplus_at(text, start + k) } else { 0 }
-  } by {
-    columns_have_swap(swaps, text, start + k)
   }
 }

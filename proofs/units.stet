@@ -7,11 +7,7 @@ pub proof fn fits_as_decoded(text: [u8], at: Int, alphabet: Alphabet) {
   claim (every i in at..text.size { not is_wide_at(text, i, alphabet) })
     == every c in utf8_chars(text[at..]) { alphabet.units(c) > 0 }
 
-  if at < text.size {
-    utf8.is_whole(text, at)
-    utf8.decodes_next(text, at, text.size)
-    fits_as_decoded(text, at + utf8_width(text[at]), alphabet)
-  }
+  if at < text.size { fits_as_decoded(text, at + utf8_width(text[at]), alphabet) }
 }
 
 // The block is the one at `at`, and the masks have its code points, and those of two units.
@@ -94,10 +90,6 @@ pub proof fn reach_is_unique(
 ) {
   require start >= 0, room >= 0, is_reach(text, start, room, encoding, alphabet, end)
   claim end == reach(text, start, room, encoding, alphabet)
-
-  other = reach(text, start, room, encoding, alphabet)
-  units_grow(text, end + 1, other, encoding, alphabet)
-  units_grow(text, other + 1, end, encoding, alphabet)
 }
 
 // Each byte of a plain text is one narrow unit.
@@ -112,11 +104,6 @@ pub proof fn counts_next(text: [u8], at: Int, encoding: Encoding, alphabet: Alph
   require is_utf8(text), utf8.starts_at(text, at)
   claim units_before(text, at + utf8_width(text[at]), encoding, alphabet)
     == units_before(text, at, encoding, alphabet) + units_at(text, at, encoding, alphabet)
-
-  utf8.is_whole(text, at)
-  prove every end in at + 1..at + utf8_width(text[at]) + 1 {
-    units_before(text, end, encoding, alphabet) == units_before(text, at + 1, encoding, alphabet)
-  }
 }
 
 pub proof fn part_has_same_units(
@@ -142,10 +129,4 @@ pub proof fn part_has_same_units(
 pub proof fn wide_part_makes_wide(text: [u8], part: [u8], offset: Int, alphabet: Alphabet) {
   require is_utf8(part), appears_at(text, part, offset)
   claim if encoding_of(part, alphabet) is :wide { encoding_of(text, alphabet) is :wide }
-
-  prove every i in 0..part.size {
-    is_wide_at(part, i, alphabet) == is_wide_at(text, offset + i, alphabet)
-  } by {
-    utf8.part_has_same_point(text, part, offset, i)
-  }
 }

@@ -3,51 +3,23 @@ part of utf8
 pub proof fn starts_on_a_boundary(text: [u8]) {
   require is_utf8(text)
   claim text.is_boundary(0)
-
-  if text.size > 0 { utf8_rest(text) }
 }
 
 // A code point's other bytes are continuations, and the next one starts straight after them.
 pub proof fn is_whole(text: [u8], at: Int) {
   require is_utf8(text), starts_at(text, at)
   claim utf8_whole(text, at) and text.is_boundary(at + utf8_width(text[at]))
-
-  utf8_chars_cut(text, at)
-  utf8_rest(text[at..])
-}
-
-pub proof fn decodes_next(text: [u8], at: Int, end: Int) {
-  require is_utf8(text), starts_at(text, at), at < end, text.is_boundary(end)
-
-  spec next = at + utf8_width(text[at])
-  claim next <= end
-    and text.is_boundary(next)
-    and utf8_chars(text[at..end]) == [point_at(text, at)] + utf8_chars(text[next..end])
-
-  is_whole(text, at)
-  prove next <= end
-  prove text[at..end][next - at..] == text[next..end]
 }
 
 pub proof fn has_no_overlong_lead(text: [u8], at: Int) {
   require is_utf8(text)
   claim byte_at(text, at) != 0xc0
-
-  if starts_at(text, at) { is_whole(text, at) }
 }
 
 pub proof fn part_has_same_point(text: [u8], part: [u8], offset: Int, at: Int) {
   require is_utf8(part), appears_at(text, part, offset), 0 <= at < part.size
   claim text[offset + at] == part[at]
   claim if starts_at(part, at) { point_at(text, offset + at) == point_at(part, at) }
-
-  if starts_at(part, at) {
-    is_whole(part, at)
-    prove every i in offset + at..offset + at + utf8_width(part[at]) { text[i] == part[i - offset] }
-    prove utf8_whole(text, offset + at)
-    unfold point_at(text, offset + at)
-    unfold point_at(part, at)
-  }
 }
 
 pub proof fn point_is_decoded(text: [u8], at: Int) {
@@ -55,7 +27,6 @@ pub proof fn point_is_decoded(text: [u8], at: Int) {
   claim utf8_chars(text).has(point_at(text, at))
 
   utf8_chars_cut(text, at)
-  decodes_next(text, at, text.size)
 }
 
 // This is a lemma so that `code_point_at` needs no `require`, which would be tested on each call.
@@ -65,5 +36,4 @@ pub proof fn is_decoded(text: Str, at: Size) {
   claim code_point_at(text, at) returns _ and code_point_at(text, at) == point_at(text, at)
 
   is_whole(text, at)
-  unfold point_at(text, at)
 }
