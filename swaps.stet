@@ -60,6 +60,9 @@ pub type Swaps {
     }
   }
 
+  // A slot's counts are blamed on the character that's really in it.
+  claim every entry in @placed { @held[entry.0] is some(swap) and swap.character == entry.1 }
+
 pub spec fn Swaps.has(self, swap: Swap) -> Bool { @held[swap.slot(@shifts[swap.lead()])] == swap }
 
 // A swap that finds no free slot is left out, so the caller has to be ready to meet its character.
