@@ -187,7 +187,13 @@ fn Swap.lead(self) -> Slot { @character[0] % slot_count }
 
 fn Swap.slot(self, shift: Size) -> Slot { (@character[@character.size - 1] + shift) % slot_count }
 
-fn Swaps.is_free(self, slot: Slot) -> Bool { @first_bytes[slot] == gap }
+fn Swaps.is_free(self, slot: Slot) -> Bool {
+  claim result == (@held[slot] is none)
+
+  // No character starts with a gap.
+  proof if @held[slot] is some(swap) { has_simple_bytes(swap) }
+  @first_bytes[slot] == gap
+}
 
 fn Swaps.put(edit self, slot: Slot, swap: Swap) {
   proved require @held[slot] is none

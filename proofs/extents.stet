@@ -244,6 +244,7 @@ proof fn swapped_is_measured(others: Others, approved: Substitutions, text: Str)
 
   expected = if others.is_wide { Encoding.wide } else { Encoding.narrow }
   all_others_are_tame(others, approved, text, expected, false)
+  utf8.starts_on_a_boundary(text)  // So the first character starts at 0.
   draft_is_substituted(approved, text, 0)
   rest_is_measured(approved, text, 0, expected, others.overhang(expected, false))
 }
@@ -321,6 +322,7 @@ proof fn written_is_measured(others: Others, approved: Substitutions, text: Str,
   claim cuts.is_tame(text, encoding, others.overhang(encoding, has_mark), approved.alphabet)
 
   expected = if is_wide { Encoding.wide } else { Encoding.narrow }
+  utf8.starts_on_a_boundary(text)  // So the first character starts at 0.
   swaps_have_spare_bytes(approved, text, 0)
   doubles_are_others(approved, text, text.size, expected)
   prove every at in 0..text.size {
@@ -354,6 +356,7 @@ proof fn simple_text_has_swaps(scan: Scan, approved: Substitutions) {
   claim spare_bytes(approved, text, 0, text.size) > 0
 
   no_others_add_up(scan, approved)
+  utf8.starts_on_a_boundary(text)  // So the first character starts at 0.
   swaps_have_spare_bytes(approved, text, 0)
   if has_no_swaps(approved, text, 0) {
     swaps.found_swap_has_bytes(approved.swaps, text, -1)

@@ -78,6 +78,15 @@ proof fn lane_matches(swaps: Swaps, text: Str, at: Int) {
     == (swaps.size_at(text, at) > 0)
 
   utf8.has_no_overlong_lead(text, at)
+
+  // The vector code's test compares both bytes, and a free slot's first byte is never in a text.
+  both_match(
+    byte_at(text, at),
+    swaps.first_bytes[slot],
+    byte_at(text, at + 1),
+    swaps.second_bytes[slot],
+  )
+  unfold swaps.swap_at(text, at)
   unfold swaps.swap_at(text, at)
 }
 
@@ -117,4 +126,8 @@ pub proof fn surpluses_are_found(swaps: Swaps, window: Window, text: Str, start:
   claim every k in 0..block_size {
     swaps.surpluses_in(window)[k] == if k < stride { swaps.surplus_at(text, start + k) } else { 0 }
   }
+}
+
+proof fn both_match(a: u8, b: u8, c: u8, d: u8) {
+  claim ((a ^ b) | (c ^ d) == 0) == (a == b and c == d)
 }

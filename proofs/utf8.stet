@@ -31,7 +31,7 @@ pub proof fn point_is_decoded(text: [u8], at: Int) {
 
 // This is a lemma so that `code_point_at` needs no `require`, which would be tested on each call.
 pub proof fn is_decoded(text: Str, at: Size) {
-  require starts_at(text, at)
+  require starts_at(text, at), text.size <= Size.max_items()
   claim utf8_whole(text, at)
   claim code_point_at(text, at) returns _ and code_point_at(text, at) == point_at(text, at)
 
