@@ -33,14 +33,14 @@ pub type Tally {
 pub fn Tally.new() -> Tally { Tally { sightings: CharacterMap.new() } }
 
 // Call this before adding a message's characters one at a time.
-pub inline fn Tally.start_message(edit self) { @message = counts.plus(@message, 1) }
+pub inline fn Tally.start_message(edit self) { counts.add(edit @message, 1) }
 
 pub inline fn Tally.add(edit self, character: Str) {
-  claim never panics except [counts.count_is_full]
+  claim never panics except [counts.add]
 
   if edit @sightings.get(character) is some(seen) {
-    seen.culprit.occurrences = counts.plus(seen.culprit.occurrences, 1)
-    seen.culprit.messages = counts.plus(seen.culprit.messages, Int(seen.last_message != @message))
+    counts.add(edit seen.culprit.occurrences, 1)
+    counts.add(edit seen.culprit.messages, Int(seen.last_message != @message))
     seen.last_message = @message
   } else {
     culprit = Culprit { character, messages: 1, occurrences: 1 }
@@ -50,7 +50,7 @@ pub inline fn Tally.add(edit self, character: Str) {
 
 // Adds all of one message's swaps, given how often it has each slot's.
 pub inline fn Tally.add_swaps(edit self, seen: Row, swaps: Swaps) {
-  claim never panics except [counts.count_is_full]
+  claim never panics except [counts.add]
 
   if @batched == batch_size { @end_batch(swaps) }
   for k in 0..slot_count { @batch_occurrences[k] += u16(seen[k]) }
@@ -60,14 +60,14 @@ pub inline fn Tally.add_swaps(edit self, seen: Row, swaps: Swaps) {
 
 fn Tally.end_batch(edit self, swaps: Swaps) {
   claim @batched == 0
-  claim never panics except [counts.count_is_full]
+  claim never panics except [counts.add]
 
   for (slot, character) in swaps.placed {
     messages = Int(@batch_messages[slot])
     occurrences = Int(@batch_occurrences[slot])
     if edit @sightings.get(character) is some(seen) {
-      seen.culprit.messages = counts.plus(seen.culprit.messages, messages)
-      seen.culprit.occurrences = counts.plus(seen.culprit.occurrences, occurrences)
+      counts.add(edit seen.culprit.messages, messages)
+      counts.add(edit seen.culprit.occurrences, occurrences)
     } else if messages > 0 {
       @sightings.add(character, Sightings { culprit: Culprit { character, messages, occurrences } })
     }

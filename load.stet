@@ -18,9 +18,9 @@ pub spec fn Totals.adds(self, earlier: Totals, encoding: Encoding, segments: Int
 }
 
 inline fn Totals.add(edit self, is_wide: Bool, segments: Size) {
-  @narrow_messages = counts.plus(@narrow_messages, Int(not is_wide))
-  @wide_messages = counts.plus(@wide_messages, Int(is_wide))
-  @segments = counts.plus(@segments, segments)
+  counts.add(edit @narrow_messages, Int(not is_wide))
+  counts.add(edit @wide_messages, Int(is_wide))
+  counts.add(edit @segments, segments)
 }
 
 pub type Culprit = culprits.Culprit
@@ -64,7 +64,7 @@ pub fn Load.add(edit self, text: Str) fails CharacterTooLong {
       and @rewritten_messages == old @rewritten_messages + Int(wording.saved > 0)
   }
 
-  claim never panics except [counts.count_is_full]
+  claim never panics except [counts.add]
 
   if @quick_add(text) { return }
 
@@ -81,7 +81,7 @@ pub fn Load.add(edit self, text: Str) fails CharacterTooLong {
 // Returns false, and changes nothing, if a survey can't settle it.
 simd fn Load.quick_add(edit self, text: Str) -> Bool {
   claim if result { @adds(old self, text) } else { identical(self, old self) }
-  claim never panics except [counts.count_is_full]
+  claim never panics except [counts.add]
 
   if text.size > survey.max_size { return false }
 
@@ -110,7 +110,7 @@ simd fn Load.quick_add(edit self, text: Str) -> Bool {
 simd fn Load.add_with_others(edit self, scan: Scan) -> Bool {
   proved require scan.is_done(@planner.approved)
   claim if result { @adds(old self, scan.text) } else { identical(self, old self) }
-  claim never panics except [counts.count_is_full]
+  claim never panics except [counts.add]
 
   found = scan.survey(@planner.alphabet, @planner.approved) else return false
   if not @add_survey(scan.text, found) { return false }
@@ -126,7 +126,7 @@ simd fn Load.add_with_others(edit self, scan: Scan) -> Bool {
 inline fn Load.add_survey(edit self, text: Str, found: Survey) -> Bool {
   proved require found.is_of(text, @planner.approved)
   claim if result { @adds(old self, text) } else { identical(self, old self) }
-  claim never panics except [counts.count_is_full]
+  claim never panics except [counts.add]
 
   as_written = @planner.quick_cost(found.as_written) else return false
   swapped = @planner.quick_cost(found.swapped) else return false
@@ -145,7 +145,7 @@ inline fn Load.add_costs(edit self, as_written: Cost, substituted: Cost) {
     (saves & (substituted.encoding is :wide)) | ((not saves) & is_wide),
     min(as_written.segments, substituted.segments),
   )
-  @rewritten_messages = counts.plus(@rewritten_messages, Int(saves))
+  counts.add(edit @rewritten_messages, Int(saves))
 }
 
 // How many segments the approved substitutions save.
@@ -158,7 +158,7 @@ pub fn Load.saved(self) -> Int {
 // Lists the characters that forced the wide encoding, with those in the most messages first. Ties
 // are in code point order.
 pub fn Load.culprits(self) -> List<Culprit> {
-  claim never panics except [counts.count_is_full]
+  claim never panics except [counts.add]
 
   @tally.culprits(@planner.approved.swaps)
 }
