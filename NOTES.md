@@ -3,7 +3,7 @@
 ## Open questions for the owner
 1. **Is a letter with a separate mark one character?** It's taken to be. "ā" can be typed as one code point, or as "a" and a combining macron, and neither is ever split. The same goes for a flag, a joined emoji and CR LF: a character is a Unicode grapheme cluster. A gateway that cuts between any two code points may therefore count fewer segments.
 2. **Should an approved substitution be made when it saves nothing?** It isn't, since a lost mark can change a Tongan word. A message gets all of its approved substitutions if together they save a segment, and otherwise none.
-3. **Does the "plain check" have to run on every message?** It's taken to be a reference that the vector code is held to, in the tests. Running it on every message would undo what the vector code gains.
+3. **Does the "plain check" have to run on every message?** It's taken to be a reference that the vector code has to agree with on every message, without being run. Running it would undo what the vector code gains.
 
 ## Rules that must always hold
 1. No letter or mark is changed unless its substitution was approved.

@@ -48,7 +48,7 @@ A character is what a person sees, so a vowel and its combining macron stay toge
 demo/main.stet totals 10,000 notices, with the GSM 03.38 alphabet from demo/carrier.stet. Build and run it with `stet build demo/main.stet -o tmp/demo && tmp/demo`.
 
 ## Speed
-Vector lookups classify 64 bytes at a time, and make the usual substitutions in the same pass. On one core with AVX-512, adding a personalized notice to a load, finding its cheapest wording and splitting it take about 230 ns in all, or 580 ns with AVX2. A planner and a load hold roughly 10 KB each, and adding a usual notice only allocates for a new culprit. bench/sends.stet times that on sends of 100,000 notices, and bench/main.stet times single calls, unusual notices and very long messages.
+Vector lookups classify 64 bytes at a time, and make the usual substitutions in the same pass. On one core with AVX-512, adding a personalized notice to a load, finding its cheapest wording and splitting it take about 230 ns in all, or 580 ns with AVX2. A planner holds roughly 10 KB and a load 15 KB, and adding a usual notice only allocates for a new culprit. bench/sends.stet times that on sends of 100,000 notices, and bench/main.stet times single calls, unusual notices and very long messages.
 
 Some messages get the same answers in a slower way, which takes about a microsecond for a notice:
 - Those of more than 744 bytes.
@@ -57,21 +57,39 @@ Some messages get the same answers in a slower way, which takes about a microsec
 - Those with an approved character that can't be replaced in place. To be replaced in place, it has to be wide and have two or three bytes, and its replacement has to be single-cost and no longer in bytes. There's room for up to 64 of them.
 
 ## What's proved
-For every call that returns:
-- A plan's segments rejoin to the exact message, and none is empty unless the message is.
-- `cheapest` leaves a message as it is if nothing was approved, or if it reports no saving.
-- A message that a load refuses changes nothing in it.
-- Both totals count the same number of messages, and a load saves at least one segment for each message that it counts as rewritten.
+These hold for any settings, approvals and message, on the vector code and the quick paths as well as the slow one. The claims are in smsplan.stet and load.stet, and the plain definitions that they use are in rules.stet.
+
+Encoding and splitting:
 - Capacities are accepted exactly when 1 ≤ multipart ≤ single.
+- The narrow encoding is chosen exactly when every code point is listed in `alphabet` or `double_cost`.
+- `wide_characters` lists each character that has any other code point, whole and in order, and nothing else.
+- A plan's segments rejoin to the exact message, and none is empty unless the message is.
+- No segment is over its capacity, and a message takes one segment exactly when it fits the single capacity.
+- Every cut is at the edge of a character, as far as "Where the proofs stop" says.
+- `cost` counts the message's units, and the segments that `plan` returns.
+
+Substitutions:
+- An approval is accepted exactly when it names one character and contradicts no earlier one. It changes no other approval.
+- `cheapest` returns the message with each approved character replaced and every other one kept, if that saves a segment. Otherwise it returns the message as it is.
+- The cost and the saving that it reports are what `cost` gives for the two texts.
+
+Loads:
+- The totals start at 0. Adding a message adds its encoding and segments, as `cost` counts them to one total and as `cheapest` counts them to the other.
+- Both totals count the same number of messages, and a message counts as rewritten exactly when `cheapest` saves a segment.
+- `plan`, `cost`, `cheapest` and a load all refuse the same messages, and one that a load refuses changes nothing in it.
+
+No call panics, unless one of a load's running counts passes 2^56. That doesn't cover running out of memory.
+
+`stet prove` in a program that imports the package goes over some of these proofs again, which takes about a minute the first time.
+
+### Where the proofs stop
+They take Stet's `unicode` package at its word on where a character starts and ends. They also take a few shortcuts in characters.stet as given, such as that two Latin letters never join, and that CR LF is one character. So what's proved of a cut is that it's between two code points, where either a shortcut or that package puts an edge. The characters that are replaced or listed are found in the same two ways.
 
 ## What's only tested
-The vector code isn't proved. These are tested against a plain version that goes a character at a time (tests/plain.stet), on generated alphabets, capacities and messages, and on the benchmark's notices:
-- The narrow encoding is chosen exactly when every character fits it.
-- Segments stay within capacity, never split a character, and are as few as they can be.
-- `cost` counts the segments that `plan` returns, and a message is only refused for a character that's too long.
-- When a message is changed, only approved characters are.
-- The cost and saving that `cheapest` reports are what `cost` gives for the two texts.
-- Adding a message to a load adds its segments as `cost` counts them to one total, and as `cheapest` counts them to the other.
-- The wide characters and a load's culprits are complete and right.
+The shortcuts are tested against the `unicode` package, for each code point that they cover beside a few chosen neighbors. The rest are tested against a plain version that goes a character at a time (tests/plain.stet), on generated alphabets, capacities, approvals and messages, and on the benchmark's notices:
+- The edges that are found backward from a cut are those that reading forward gives, so each segment shows the same characters alone as it does in the message.
+- A split message's segments are as few as they can be.
+- A message that has to be split is only refused for a character that's too long.
+- A load's culprits are complete, rightly counted and in order, and `saved()` is the difference between its totals.
 
-Both versions take the edges of characters from Stet's `unicode` package. That no cut falls inside a code point is also checked at run time, by `plan`. It isn't proved that no call panics.
+Those tests cover the proved rules too, and test/at_scale.stet compares the two versions in a built program, on the real vector instructions.
