@@ -1,4 +1,4 @@
-import smsplan { BadSubstitution, Capacity, Cost, Planner, Settings, Wording }
+import smsplan { BadSubstitution, Capacity, Cost, Load, Planner, Settings, Wording }
 import ../bench/wordings
 import ../demo/carrier
 import ./plain
@@ -40,6 +40,23 @@ test "a letter with a combining mark can be approved" {
 
 test "a replacement isn't replaced in its turn" {
   expect approving([("ʻ", "'"), ("'", "")]).cheapest("ʻa'{filler}").text == "'a{filler}"
+}
+
+test "a substitution isn't made if it would change a character beside it" {
+  (character, replacement, start) = each(
+    ("\u{200b}", "", "Ma\u{200b}\u{304}lo"),  // The stray macron would make the a long.
+    ("¯", "\u{304}", "Ma¯lo"),
+    ("ʻ", "", "🇦ʻ🇹🇴"),  // Tonga's flag would become Austria's.
+  )
+
+  // The message is one unit too long for a segment, so dropping its "!" is enough to save one.
+  planner = approving([(character, replacement), ("!", "")])
+  text = start + ".".repeat(70 - start.to_utf16().size) + "!"
+  expect planner.cheapest(text) == Wording { text, cost: planner.cost(text), saved: 0 }
+
+  var load = Load.new(planner)
+  load.add(text)
+  expect load.with_substitutions == load.as_written and load.rewritten_messages == 0
 }
 
 test "replacing a double-cost symbol can save a narrow segment" {
