@@ -67,10 +67,24 @@ pub fn substituted(approved: Map<Text, Text>, text: Str) -> Text {
   out
 }
 
+// A text's characters, with a CR LF taken as two.
+fn characters_in(text: Str) -> List<Text> {
+  unicode.graphemes(text).list().flat_map(character => {
+    parts: List<Text> = if character == "\r\n" { ["\r", "\n"] } else { [character] }
+    parts
+  })
+}
+
+// Whether the substituted text reads as the same characters as its pieces do by themselves.
+fn stays_apart(approved: Map<Text, Text>, text: Str) -> Bool {
+  pieces = unicode.graphemes(text).map(character => substituted(approved, character))
+  characters_in(pieces.join("")) == pieces.flat_map(piece => characters_in(piece))
+}
+
 // Returns the text to send, or none if the original can't be split.
 pub fn cheapest(settings: Settings, approved: Map<Text, Text>, text: Str) -> Text? {
   before = try segments(settings, text)
   rewritten = substituted(approved, text)
   is_cheaper = segments(settings, rewritten) is some(after) and after.size < before.size
-  if is_cheaper { rewritten } else { copy text }
+  if is_cheaper and stays_apart(approved, text) { rewritten } else { copy text }
 }

@@ -1,4 +1,5 @@
 import smsplan { BadSubstitution, Capacity, Cost, Load, Planner, Settings, Wording }
+import unicode
 import ../bench/wordings
 import ../demo/carrier
 import ./plain
@@ -162,4 +163,53 @@ test "every short message, repeated, has the plain version's wording in tiny seg
   settings = samples.tiny_settings(each(3..=5), each("", "\r\n"))
   texts = samples.every_message(["aa", "ā", "\r", "\n"], 4).map(text => text.repeat(3))
   expect_plain_wording(settings, approved, texts)
+}
+
+// A CR and an LF may meet, so line ends are left out.
+fn characters_shown(text: Str) -> List<Text> {
+  unicode.graphemes(text).map(each => copy each).filter(each => not "\r\n".contains(each))
+}
+
+fn expect_unapproved_characters_shown(approved: Map<Text, Text>, text: Str, sent: Str) {
+  unapproved = characters_shown(text).filter(each => not approved.has(each))
+  var found = 0
+  for character in characters_shown(sent) {
+    if unapproved.get(found) == character { found += 1 }
+  }
+
+  expect unapproved[found..].is_empty()
+}
+
+test "a phone still shows each character that wasn't approved, in order" (_run: u64) {
+  text = samples.any_message()
+  approved = samples.any_approvals(text)
+  wording = samples.planner_with(samples.any_settings(), approved).cheapest(text) catch _ { return }
+  expect_unapproved_characters_shown(approved, text, wording.text)
+}
+
+test "a replacement between any two kinds of character is made just when it joins neither" {
+  replacement = each("", "a", "\n", "\u{304}", "\u{600}", "🇹", "😀", "\u{1161}")
+  approved = Map<Text, Text>.of_pairs([("\u{200b}", replacement), (".", "")])
+  sides: List<Text> = [
+    "",
+    "a",
+    "\r",
+    "\n",
+    "\u{200b}",
+    "\u{304}",
+    "\u{600}",
+    "🇹",
+    "🇹🇴",
+    "😀\u{200d}",
+    "\u{1100}",
+    "क\u{94d}",
+  ]
+  texts = sides.flat_map(left => sides.map(right => "{left}\u{200b}{right}{filler}"))
+
+  planner = samples.planner_with(carrier.gsm(), approved)
+  for text in texts {
+    expect_unapproved_characters_shown(approved, text, planner.cheapest(text).text)
+  }
+
+  expect_plain_wording(carrier.gsm(), approved, texts)
 }
