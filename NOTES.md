@@ -19,4 +19,5 @@
 - There's no limit on a message's segments, though a network may have one.
 - A message is refused if it has to be split, and one of its characters is too long for a segment.
 - A replacement isn't replaced in its turn. It may be empty, and needn't be narrow.
+- A message gets none of its substitutions if one would join two characters, as dropping a zero-width space from between an "a" and a macron would. A CR and an LF may meet, since neither is a letter or a mark.
 - Approving a second, different replacement for a character is refused.

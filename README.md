@@ -40,7 +40,7 @@ Sione's notice gets apostrophes and drops to one segment. Sālote's ā keeps her
 | `planner.plan(text)` | The encoding and the segments of the text as it's written |
 | `planner.cost(text)` | The encoding, and the number of units and segments |
 | `planner.wide_characters(text)` | Each character that forces the wide encoding, with its byte offset |
-| `planner.cheapest(text)` | The text with the approved substitutions if they save a segment, or else unchanged, with its cost and saving |
+| `planner.cheapest(text)` | The text with the approved substitutions if they save a segment and change no other character, or else unchanged, with its cost and saving |
 | `Load.new(planner)`, `load.add(text)` | Running totals: `as_written`, `with_substitutions`, `rewritten_messages`, `saved()` and `culprits()` |
 
 A character is what a person sees, so a vowel and its combining macron stay together. A call that has to split a message fails with `CharacterTooLong` if one character wouldn't fit in a segment. Narrow capacities count one unit for each symbol, or two for a double-cost one, and wide capacities count UTF-16 code units. Packing the segments' bytes and headers is left to your gateway.
@@ -70,7 +70,7 @@ Encoding and splitting:
 
 Substitutions:
 - An approval is accepted exactly when it names one character and contradicts no earlier one. It changes no other approval.
-- `cheapest` returns the message with each approved character replaced and every other one kept, if that saves a segment. Otherwise it returns the message as it is.
+- `cheapest` returns the message with each approved character replaced and every other one kept, if that saves a segment and each replacement starts and ends at the edge of a character, or inside a CR LF. Otherwise it returns the message as it is.
 - The cost and the saving that it reports are what `cost` gives for the two texts.
 
 Loads:
@@ -83,11 +83,12 @@ No call panics, unless one of a load's running counts passes 2^56. That doesn't 
 `stet prove` in a program that imports the package goes over some of these proofs again, which takes about a minute the first time.
 
 ### Where the proofs stop
-They take Stet's `unicode` package at its word on where a character starts and ends. They also take a few shortcuts in characters.stet as given, such as that two Latin letters never join, and that CR LF is one character. So what's proved of a cut is that it's between two code points, where either a shortcut or that package puts an edge. The characters that are replaced or listed are found in the same two ways.
+They take Stet's `unicode` package at its word on where a character starts and ends. They also take a few shortcuts in characters.stet as given, such as that two Latin letters never join, and that CR LF is one character. So what's proved of a cut is that it's between two code points, where either a shortcut or that package puts an edge. The characters that are replaced or listed, and the edges of each replacement, are found in the same two ways.
 
 ## What's only tested
 The shortcuts are tested against the `unicode` package, for each code point that they cover beside a few chosen neighbors. The rest are tested against a plain version that goes a character at a time (tests/plain.stet), on generated alphabets, capacities, approvals and messages, and on the benchmark's notices:
 - The edges that are found backward from a cut are those that reading forward gives, so each segment shows the same characters alone as it does in the message.
+- A rewritten message still shows each character that wasn't approved, apart from a CR and an LF that meet.
 - A split message's segments are as few as they can be.
 - A message that has to be split is only refused for a character that's too long.
 - A load's culprits are complete, rightly counted and in order, and `saved()` is the difference between its totals.

@@ -57,7 +57,12 @@ pub spec fn character_start(text: [u8], earliest: Int, at: Int) -> Int {
   unicode_start(text, earliest, at)
 }
 
-// What Stet's unicode package gives for that, reading nothing before `earliest`.
+// No character spans `at`, unless it's a CR LF. One has to start at `earliest`.
+pub spec fn is_parted(text: [u8], earliest: Int, at: Int) -> Bool {
+  byte_at(text, at) == '\n' or character_start(text, earliest, at) == at
+}
+
+// What Stet's unicode package gives for a character's start, reading nothing before `earliest`.
 spec fn unicode_start(text: [u8], earliest: Int, at: Int) -> Int {
   opaque
 
@@ -114,6 +119,15 @@ pub inline fn start_at(text: Str, earliest: Size, at: Size) -> Size {
   }
 
   earliest + unicode.grapheme_start(text[earliest..], at - earliest)
+}
+
+pub inline fn parts_at(text: Str, earliest: Size, at: Size) -> Bool {
+  require earliest <= at, text.is_boundary(earliest), text.is_boundary(at)
+  claim result == is_parted(text, earliest, at)
+  claim never panics
+  claim terminates
+
+  start_at(text, earliest, at) == at or text[at] == '\n'
 }
 
 // Calls `visit` with the start and the end of each character that isn't all ASCII, or that has a

@@ -76,3 +76,21 @@ pub spec fn substituted(approvals: Approvals, text: Str, start: Int) -> [u8] {
 
   written + substituted(approvals, text, end)
 }
+
+// No replacement from `start` on joins what's beside it. In the new text, the character at `start`
+// is written at `at`, and the last replacement before it ends at `edge`.
+pub spec fn stays_apart(approvals: Approvals, text: Str, start: Int, edge: Int, at: Int) -> Bool {
+  decreases text.size - start
+
+  if not utf8.starts_at(text, start) { return true }
+
+  end = character_end(text, start)
+  replacement = approvals.get(text[start..end])
+    else return stays_apart(approvals, text, end, edge, at + end - start)
+
+  rewritten = substituted(approvals, text, 0)
+  after = at + replacement.size
+  characters.is_parted(rewritten, edge, at)
+    and characters.is_parted(rewritten, at, after)
+    and stays_apart(approvals, text, end, after, after)
+}

@@ -87,6 +87,11 @@ pub spec fn Planner.substituted(self, text: Str) -> [u8] {
   rules.substituted(@approvals(), text, 0)
 }
 
+// No substitution joins two characters of that text into one, apart from a CR and an LF.
+pub spec fn Planner.stays_apart(self, text: Str) -> Bool {
+  rules.stays_apart(@approvals(), text, 0, 0, 0)
+}
+
 // A header can only take room away, so a larger `multipart` means that the two were swapped.
 fn is_usable(capacity: Capacity) -> Bool { 1 <= capacity.multipart <= capacity.single }
 
@@ -245,12 +250,15 @@ pub fn Planner.cost(self, text: Str) -> Cost fails CharacterTooLong {
   @each_segment(text, (_, _) => {})
 }
 
-// Returns `text` with all of the approved substitutions made, if that saves a segment, and
-// otherwise just as it's written.
+// Returns `text` with all of the approved substitutions made, if that saves a segment and changes
+// no other character, and otherwise just as it's written.
 pub fn Planner.cheapest(self, text: Str) -> Wording fails CharacterTooLong {
   // Only approved characters change, and only if that saves a segment.
   claim if succeeds and result.saved == 0 { result.text == text }
-  claim if succeeds and result.saved > 0 { result.text == @substituted(text) }
+  claim if succeeds and result.saved > 0 {
+    result.text == @substituted(text) and @stays_apart(text)
+  }
+
   claim if succeeds and @approvals().is_empty() { result.text == text }
 
   // The cost and the saving are what `cost` gives, and it refuses the same messages.
@@ -354,7 +362,7 @@ fn Planner.rewrite(self, text: Str, as_written: Cost, edit out: Text) -> Cost? {
 
   // A replacement that fits in no segment saves nothing, and the original can still be sent.
   cost = @cost(out) catch CharacterTooLong(_) { return none }
-  if cost.segments < as_written.segments { cost } else { none }
+  if cost.segments < as_written.segments and @approved.stay_apart(text, out) { cost } else { none }
 }
 
 // Calls `visit` with the offsets at which each segment starts and ends.

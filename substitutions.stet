@@ -205,3 +205,49 @@ pub fn Substitutions.apply(self, text: Str, edit out: Text) -> Bool {
   out.add(text[copied..])
   true
 }
+
+// Given what `apply` made of `text`, returns false if a replacement has joined a character beside
+// it, or has let two join by being empty. That would change a character that wasn't approved.
+pub fn Substitutions.stay_apart(self, text: Str, rewritten: Str) -> Bool {
+  proved require rewritten == substituted(@approvals, text, 0)
+  claim result == rules.stays_apart(@approvals, text, 0, 0, 0)
+  claim never panics
+  claim terminates
+
+  // The latest replacement ends at `edge`, and what it replaced ends at `passed`.
+  var is_apart = true, edge: Size = 0, passed: Size = 0
+  spec var visited = 0
+  proof utf8.starts_on_a_boundary(text)
+  proof utf8.starts_on_a_boundary(rewritten)
+  characters.each_unusual(text, @ascii, (start, end) => {
+    invariant rewritten.is_boundary(edge)
+    invariant is_partly_applied(@approvals, text, rewritten.bytes[..edge], passed, visited)
+    invariant rules.stays_apart(@approvals, text, 0, 0, 0)
+      == (is_apart and rules.stays_apart(@approvals, text, visited, edge, edge + visited - passed))
+
+    spec before = rewritten.bytes[..edge]
+    proof usual_run_is_kept(@approvals, @ascii, text, before, passed, visited, start)
+    proof usual_run_joins_nothing(@approvals, @ascii, text, edge, passed, visited, start)
+    proof character_is_applied(@approvals, text, before, passed, start)
+    proof piece_starts_on_a_boundary(@approvals, text, before, passed, start)
+    spec visited = end
+    replacement = @replacements.get(text[start..end]) else {
+      prove @replacements.value_of(text[start..end]) is none
+      return
+    }
+
+    prove @replacements.value_of(text[start..end]) == replacement
+    spec written = before + text[passed..start] + replacement
+    proof piece_starts_on_a_boundary(@approvals, text, written, end, end)
+    prove rewritten.bytes[..written.size] == written
+    at = edge + start - passed
+    is_apart = is_apart
+      and characters.parts_at(rewritten, edge, at)
+      and characters.parts_at(rewritten, at, at + replacement.size)
+    edge = at + replacement.size
+    passed = end
+  })
+
+  proof usual_run_joins_nothing(@approvals, @ascii, text, edge, passed, visited, text.size)
+  is_apart
+}

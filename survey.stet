@@ -52,6 +52,7 @@ pub data Survey { as_written: Extent, swapped: Extent }
 pub spec fn Survey.is_of(self, text: Str, approved: Substitutions) -> Bool {
   swapped = substituted(approved.approvals, text, 0)
   drafted(approved, text, text.size) == swapped
+    and rules.stays_apart(approved.approvals, text, 0, 0, 0)
     and @as_written.is_of(text, approved.alphabet)
     and @swapped.is_of(swapped, approved.alphabet)
 }

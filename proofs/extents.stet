@@ -237,6 +237,7 @@ proof fn swapped_is_measured(others: Others, approved: Substitutions, text: Str)
   spec swapped = drafted(approved, text, text.size)
   spec encoding = units.encoding_of(swapped, approved.alphabet)
   claim is_utf8(swapped) and swapped == substituted(approved.approvals, text, 0)
+  claim rules.stays_apart(approved.approvals, text, 0, 0, 0)
   claim (encoding is :wide) == others.is_wide
   claim units.total(swapped, approved.alphabet)
     == swapped_units(approved, text, 0, text.size, encoding)
@@ -247,6 +248,8 @@ proof fn swapped_is_measured(others: Others, approved: Substitutions, text: Str)
   utf8.starts_on_a_boundary(text)  // So the first character starts at 0.
   draft_is_substituted(approved, text, 0)
   rest_is_measured(approved, text, 0, expected, others.overhang(expected, false))
+  prove characters.is_simple(swapped)
+  swaps_stay_apart(approved, text, 0, 0)
 }
 
 proof fn all_others_are_tame(

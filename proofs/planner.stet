@@ -19,6 +19,8 @@ spec fn Planner.is_cost_of(self, text: [u8], cost: Cost) -> Bool {
 
 // How many segments are saved by making all of the approved substitutions, or else 0.
 spec fn Planner.saving(self, text: Str) -> Int {
+  if not @stays_apart(text) { return 0 }
+
   as_written = @segment_count(text) else return 0
   substituted = @segment_count(@substituted(text)) else return 0
   max(as_written - substituted, 0)

@@ -48,6 +48,54 @@ proof fn usual_run_is_kept(
   }
 }
 
+proof fn usual_run_joins_nothing(
+  approvals: Approvals,
+  ascii: ByteSet,
+  text: Str,
+  edge: Int,
+  passed: Int,
+  first: Int,
+  end: Int,
+) {
+  require stops_at_all(ascii, approvals), characters.is_usual_run(text, ascii, first, end)
+  decreases end - first
+  claim rules.stays_apart(approvals, text, first, edge, edge + first - passed)
+    == rules.stays_apart(approvals, text, end, edge, edge + end - passed)
+
+  if first < end {
+    next = characters.character_end(text, first)
+    usual_run_joins_nothing(approvals, ascii, text, edge, passed, next, end)
+  }
+}
+
+proof fn substituted_is_utf8(approvals: Approvals, text: Str, start: Int) {
+  decreases text.size - start
+  claim is_utf8(substituted(approvals, text, start))
+
+  if utf8.starts_at(text, start) {
+    end = characters.character_end(text, start)
+    substituted_is_utf8(approvals, text, end)
+    utf8_join(text[start..end], substituted(approvals, text, end))
+    if approvals.get(text[start..end]) is some(replacement) {
+      utf8_join(replacement, substituted(approvals, text, end))
+    }
+  }
+}
+
+proof fn piece_starts_on_a_boundary(
+  approvals: Approvals,
+  text: Str,
+  out: [u8],
+  copied: Int,
+  start: Int,
+) {
+  require is_partly_applied(approvals, text, out, copied, start)
+  claim substituted(approvals, text, 0).is_boundary(out.size + start - copied)
+
+  substituted_is_utf8(approvals, text, start)
+  utf8.starts_on_a_boundary(substituted(approvals, text, start))
+}
+
 pub proof fn nothing_is_substituted(approvals: Approvals, text: Str, start: Int) {
   require approvals.is_empty(), text.is_boundary(start)
   decreases text.size - start

@@ -138,6 +138,67 @@ proof fn draft_is_substituted(approved: Substitutions, text: Str, start: Int) {
   }
 }
 
+// Only a mark could join what's before it, and no character or replacement starts with one.
+proof fn no_piece_starts_with_a_mark(approved: Substitutions, text: Str, start: Int) {
+  require is_surveyable(approved, text), characters.is_simple_edge(text, start)
+  decreases text.size - start
+  claim byte_at(substituted(approved.approvals, text, start), 0) != first_mark_byte
+
+  if start < text.size {
+    character_is_substituted(approved, text, start)
+    no_piece_starts_with_a_mark(approved, text, characters.character_end(text, start))
+    code_point_is_simple(approved, text, start)
+    substitutions.found_swap_is_approved(approved, text, start)
+    if approved.swaps.swap_at(text, start) is some(swap) and not swap.replacement.is_empty() {
+      unfold substitutions.is_swappable(swap.character, swap.replacement, approved.alphabet)
+      utf8.point_is_decoded(swap.replacement, 0)
+      utf8.is_whole(swap.replacement, 0)
+      prove characters.is_solitary(utf8.point_at(swap.replacement, 0))
+      unfold utf8.point_at(swap.replacement, 0)
+      prove swap.replacement[0] != first_mark_byte
+    }
+  }
+}
+
+proof fn draft_is_parted(approved: Substitutions, text: Str, start: Int, edge: Int) {
+  spec whole = substituted(approved.approvals, text, 0)
+  spec at = drafted(approved, text, start).size
+
+  require is_surveyable(approved, text), characters.is_simple_edge(text, start)
+  require characters.is_simple(whole), 0 <= edge <= at
+
+  claim characters.is_parted(whole, edge, at)
+
+  utf8.starts_on_a_boundary(text)
+  draft_is_substituted(approved, text, 0)
+  draft_is_substituted(approved, text, start)
+  no_piece_starts_with_a_mark(approved, text, start)
+  utf8.starts_on_a_boundary(substituted(approved.approvals, text, start))
+  characters.simple_text_is_parted(whole, edge, at)
+}
+
+proof fn swaps_stay_apart(approved: Substitutions, text: Str, start: Int, edge: Int) {
+  spec at = drafted(approved, text, start).size
+
+  require is_surveyable(approved, text), characters.is_simple_edge(text, start)
+  require characters.is_simple(substituted(approved.approvals, text, 0)), 0 <= edge <= at
+  decreases text.size - start
+
+  claim rules.stays_apart(approved.approvals, text, start, edge, at)
+
+  if start < text.size {
+    end = characters.character_end(text, start)
+    character_is_substituted(approved, text, start)
+    if approved.approvals.has(text[start..end]) {
+      draft_is_parted(approved, text, start, edge)
+      draft_is_parted(approved, text, end, at)
+      swaps_stay_apart(approved, text, end, drafted(approved, text, end).size)
+    } else {
+      swaps_stay_apart(approved, text, end, edge)
+    }
+  }
+}
+
 proof fn no_others_add_up(scan: Scan, approved: Substitutions) {
   require scan.is_done(approved), not scan.has_others
   claim Others {}.are_those_before(approved, scan.text, scan.text.size)
