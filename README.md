@@ -76,6 +76,7 @@ Substitutions:
 Loads:
 - The totals start at 0. Adding a message adds its encoding and segments, as `cost` counts them to one total and as `cheapest` counts them to the other.
 - Both totals count the same number of messages, and a message counts as rewritten exactly when `cheapest` saves a segment.
+- `saved()` is the difference between the two totals' segments.
 - `plan`, `cost`, `cheapest` and a load all refuse the same messages, and one that a load refuses changes nothing in it.
 
 No call panics, unless one of a load's running counts passes 2^56. That doesn't cover running out of memory.
@@ -91,6 +92,6 @@ The shortcuts are tested against the `unicode` package, for each code point that
 - A rewritten message still shows each character that wasn't approved, apart from a CR and an LF that meet.
 - A split message's segments are as few as they can be.
 - A message that has to be split is only refused for a character that's too long.
-- A load's culprits are complete, rightly counted and in order, and `saved()` is the difference between its totals.
+- A load's culprits are complete, rightly counted and in order, and `messages()` is the sum of a total's two counts.
 
 Those tests cover the proved rules too, and test/at_scale.stet compares the two versions in a built program, on the real vector instructions.

@@ -150,6 +150,8 @@ inline fn Load.add_costs(edit self, as_written: Cost, substituted: Cost) {
 
 // How many segments the approved substitutions save.
 pub fn Load.saved(self) -> Int {
+  claim @with_substitutions.segments + result == @as_written.segments
+  claim result >= @rewritten_messages
   claim never panics
 
   @as_written.segments - @with_substitutions.segments

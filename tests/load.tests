@@ -77,7 +77,8 @@ fn expect_plain_load(settings: Settings, approved: Map<Text, Text>, texts: [Text
 
   expect load.as_written == plain_totals(settings, written)
   expect load.with_substitutions == plain_totals(settings, sent)
-  expect load.rewritten_messages == changed
+  expect load.as_written.messages() == written.size and load.rewritten_messages == changed
+  expect load.saved() == written.sum(text => planner.cheapest(text).saved)
   expect load.culprits() == plain_culprits(settings, written)
 }
 
