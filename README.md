@@ -91,7 +91,7 @@ The shortcuts are tested against the `unicode` package, for each code point that
 - The edges that are found backward from a cut are those that reading forward gives, so each segment shows the same characters alone as it does in the message.
 - A rewritten message still shows each character that wasn't approved, apart from a CR and an LF that meet.
 - A split message's segments are as few as they can be.
-- A message that has to be split is only refused for a character that's too long.
+- A message that has to be split is only refused for a character that's too long, and the refusal gives the first one's offset.
 - A load's culprits are complete, rightly counted and in order, and `messages()` is the sum of a total's two counts.
 
 Those tests cover the proved rules too, and test/at_scale.stet compares the two versions in a built program, on the real vector instructions.

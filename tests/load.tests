@@ -115,6 +115,11 @@ test "culprits are counted however often they appear, and can be listed at any t
   }
 }
 
+test "a culprit is counted once in each message, as a long load goes from quick ones to a slow one" {
+  quick = List<Text>.filled(each(255..=258), "ā")
+  expect_plain_load(carrier.gsm(), Map.of_pairs([("ā", "a")]), quick + ["ā🇹🇴ā", "ā"])
+}
+
 test "of two approved characters that want the same slot, only the one that appears is blamed" {
   var load = Load.new(samples.planner_with(carrier.gsm(), Map.of_pairs([("→", ">"), ("−", "-")])))
   character = each("→", "−")

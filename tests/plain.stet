@@ -1,7 +1,7 @@
 // The plain version that the package is compared with. It works on one character at a time,
 // straight from the settings, and calls none of the package's code.
 
-import smsplan { Capacity, Encoding, Settings }
+import smsplan { Capacity, CharacterTooLong, Encoding, Settings }
 import unicode
 
 fn is_listed(list: Str, c: Char) -> Bool { list.contains("{c}") }
@@ -48,6 +48,22 @@ pub fn segments(settings: Settings, text: Str) -> List<Text>? {
   }
 
   full + [current]
+}
+
+// Returns the refusal for the first character that fits in no segment of a split message.
+pub fn refusal(settings: Settings, text: Str) -> CharacterTooLong? {
+  chosen = encoding(settings, text)
+  room = capacity(settings, chosen).multipart
+  var offset = 0
+  for character in unicode.graphemes(text) {
+    if units(settings, chosen, character) > room {
+      return CharacterTooLong { offset, capacity: room }
+    }
+
+    offset += character.size
+  }
+
+  none
 }
 
 // Returns the offset and the text of each character that doesn't fit the narrow alphabet.

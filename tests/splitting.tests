@@ -1,4 +1,4 @@
-import smsplan { Capacity, CharacterTooLong, Cost, Planner, Settings }
+import smsplan { Capacity, CharacterTooLong, Cost, Load, Planner, Settings }
 import unicode
 import ../demo/carrier
 import ./plain
@@ -52,6 +52,21 @@ test "a character that no segment can hold is refused" {
   expect planner.cost(text) fails CharacterTooLong { offset: 5, capacity: 67 }
   refusal = CharacterTooLong { offset: 5, capacity: 67 }
   expect "{refusal}" == "the character at byte 5 doesn't fit in a segment of 67 units"
+}
+
+test "a refusal gives the first long character's byte offset, and its encoding's capacity" (
+  _run: u64,
+) {
+  settings = samples.any_settings()
+  text = samples.any_message() + "a" + "\u{304}".repeat(210)
+  refusal = try plain.refusal(settings, text)
+  planner = samples.planner_with(settings, samples.any_approvals(text))
+  var load = Load.new(planner), refusals = List<CharacterTooLong>()
+  _ = planner.plan(text) catch e { refusals.push(e) }
+  _ = planner.cost(text) catch e { refusals.push(e) }
+  _ = planner.cheapest(text) catch e { refusals.push(e) }
+  load.add(text) catch e { refusals.push(e) }
+  expect refusals == List.filled(4, refusal)
 }
 
 test "the largest capacities can be used" {
