@@ -40,10 +40,10 @@ Sione's notice gets apostrophes and drops to one segment. Sālote's ā keeps her
 | `planner.plan(text)` | The encoding and the segments of the text as it's written |
 | `planner.cost(text)` | The encoding, and the number of units and segments |
 | `planner.wide_characters(text)` | Each character that forces the wide encoding, with its byte offset |
-| `planner.cheapest(text)` | The text with the approved substitutions if they save a segment and change no other character, or else unchanged, with its cost and saving |
-| `Load.new(planner)`, `load.add(text)` | Running totals: `as_written`, `with_substitutions`, `rewritten_messages`, `saved()` and `culprits()` |
+| `planner.cheapest(text)` | The text with all of the approved substitutions if together they save a segment and change no other character, or else unchanged, with its cost and saving |
+| `Load.new(planner)`, `load.add(text)` | Running totals: `as_written`, `with_substitutions`, `rewritten_messages`, `saved()` and `culprits()`. A load has its own copy of the planner, so approve substitutions first. |
 
-A character is what a person sees, so a vowel and its combining macron stay together. A call that has to split a message fails with `CharacterTooLong` if one character wouldn't fit in a segment. Narrow capacities count one unit for each symbol, or two for a double-cost one, and wide capacities count UTF-16 code units. Packing the segments' bytes and headers is left to your gateway.
+A character is what a person sees, so a vowel and its combining macron stay together. A call that has to split a message fails with `CharacterTooLong` if one character wouldn't fit in a segment. Each code point in `alphabet` or `double_cost` is a symbol, so list an accented letter as one code point. Narrow capacities count one unit for each symbol, or two for a double-cost one, and wide capacities count UTF-16 code units. Packing the segments' bytes and headers is left to your gateway.
 
 demo/main.stet totals 10,000 notices, with the GSM 03.38 alphabet from demo/carrier.stet. Build and run it with `stet build demo/main.stet -o tmp/demo && tmp/demo`.
 
@@ -57,7 +57,7 @@ Some messages get the same answers in a slower way, which takes about a microsec
 - Those with an approved character that can't be replaced in place. To be replaced in place, it has to be wide and have two or three bytes, and its replacement has to be single-cost and no longer in bytes. There's room for up to 64 of them.
 
 ## What's proved
-These hold for any settings, approvals and message, on the vector code and the quick paths as well as the slow one. The claims are in smsplan.stet and load.stet, and the plain definitions that they use are in rules.stet.
+These hold for any settings, approvals and message, on the vector code and the quick paths as well as the slow one. The claims are in smsplan.stet and load.stet, and the plain definitions that they use are in rules.stet, cuts.stet and proofs/planner.stet.
 
 Encoding and splitting:
 - Capacities are accepted exactly when 1 ≤ multipart ≤ single.
@@ -70,7 +70,7 @@ Encoding and splitting:
 
 Substitutions:
 - An approval is accepted exactly when it names one character and contradicts no earlier one. It changes no other approval.
-- `cheapest` returns the message with each approved character replaced and every other one kept, if that saves a segment and each replacement starts and ends at the edge of a character, or inside a CR LF. Otherwise it returns the message as it is.
+- `cheapest` returns the message with each approved character replaced and every other one kept, if that saves a segment and each replacement starts and ends at the edge of a character, or inside a CR LF. Otherwise it returns the message as it is. Making only some of the substitutions might save more.
 - The cost and the saving that it reports are what `cost` gives for the two texts.
 
 Loads:

@@ -270,7 +270,7 @@ pub fn Planner.cheapest(self, text: Str) -> Wording fails CharacterTooLong {
 
   claim if @cost(text) fails { fails }
 
-  // No saving is missed.
+  // If making them all saves a segment and joins nothing, they're made. Making fewer isn't tried.
   claim if succeeds { @is_cheapest(text, result) } else { @segment_count(text) is none }
   claim never panics
   claim terminates

@@ -29,6 +29,12 @@ test "each code point up to the euro sign and past it is narrow only if it's lis
   }
 }
 
+test "a letter that's listed with a separate mark is two symbols" {
+  planner = Planner.new(Settings { ..carrier.gsm(), double_cost: "a\u{304}" })
+  expect planner.cost("a").units == 2
+  expect planner.encoding("o\u{304}") == :narrow
+}
+
 test "the encoding is the one that a plain check gives" (_run: u64) {
   settings = samples.any_settings()
   text = samples.any_message()

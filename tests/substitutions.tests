@@ -25,6 +25,14 @@ test "a message keeps its marks if nothing would be saved" {
   expect planner.cheapest(text) == Wording { text, cost: planner.cost(text), saved: 0 }
 }
 
+test "a message gets all of its substitutions, even if fewer would do as well or better" {
+  expect approving([("ʻ", "'"), ("é", "e")]).cheapest("ʻé{filler}").text == "'e{filler}"
+
+  text = "ʻ€" + "a".repeat(157)
+  expect approving([("ʻ", "'")]).cheapest(text).cost.segments == 1
+  expect approving([("ʻ", "'"), ("€", "EUR")]).cheapest(text).cost.segments == 2
+}
+
 test "planning a message never substitutes" {
   expect approving([("ā", "a")]).plan("Mālo{filler}").segments.join("") == "Mālo{filler}"
 }
