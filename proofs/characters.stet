@@ -38,8 +38,4 @@ pub proof fn simple_text_is_parted(text: [u8], earliest: Int, at: Int) {
   require is_utf8(text), is_simple(text), 0 <= earliest <= at, text.is_boundary(at)
   require byte_at(text, at) != first_mark_byte
   claim is_parted(text, earliest, at)
-
-  if 0 < at < text.size {
-    prove is_simple_at(text, at) and is_simple_at(text, utf8.start_before(text, at))
-  }
 }

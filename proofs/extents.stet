@@ -248,7 +248,6 @@ proof fn swapped_is_measured(others: Others, approved: Substitutions, text: Str)
   utf8.starts_on_a_boundary(text)  // So the first character starts at 0.
   draft_is_substituted(approved, text, 0)
   rest_is_measured(approved, text, 0, expected, others.overhang(expected, false))
-  prove characters.is_simple(swapped)
   swaps_stay_apart(approved, text, 0, 0)
 }
 

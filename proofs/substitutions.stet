@@ -75,6 +75,8 @@ proof fn substituted_is_utf8(approvals: Approvals, text: Str, start: Int) {
   if utf8.starts_at(text, start) {
     end = characters.character_end(text, start)
     substituted_is_utf8(approvals, text, end)
+
+    // The first piece is the character or its replacement.
     utf8_join(text[start..end], substituted(approvals, text, end))
     if approvals.get(text[start..end]) is some(replacement) {
       utf8_join(replacement, substituted(approvals, text, end))
@@ -93,7 +95,6 @@ proof fn piece_starts_on_a_boundary(
   claim substituted(approvals, text, 0).is_boundary(out.size + start - copied)
 
   substituted_is_utf8(approvals, text, start)
-  utf8.starts_on_a_boundary(substituted(approvals, text, start))
 }
 
 pub proof fn nothing_is_substituted(approvals: Approvals, text: Str, start: Int) {

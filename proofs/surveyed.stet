@@ -150,12 +150,7 @@ proof fn no_piece_starts_with_a_mark(approved: Substitutions, text: Str, start: 
     code_point_is_simple(approved, text, start)
     substitutions.found_swap_is_approved(approved, text, start)
     if approved.swaps.swap_at(text, start) is some(swap) and not swap.replacement.is_empty() {
-      unfold substitutions.is_swappable(swap.character, swap.replacement, approved.alphabet)
       utf8.point_is_decoded(swap.replacement, 0)
-      utf8.is_whole(swap.replacement, 0)
-      prove characters.is_solitary(utf8.point_at(swap.replacement, 0))
-      unfold utf8.point_at(swap.replacement, 0)
-      prove swap.replacement[0] != first_mark_byte
     }
   }
 }
@@ -171,9 +166,7 @@ proof fn draft_is_parted(approved: Substitutions, text: Str, start: Int, edge: I
 
   utf8.starts_on_a_boundary(text)
   draft_is_substituted(approved, text, 0)
-  draft_is_substituted(approved, text, start)
   no_piece_starts_with_a_mark(approved, text, start)
-  utf8.starts_on_a_boundary(substituted(approved.approvals, text, start))
   characters.simple_text_is_parted(whole, edge, at)
 }
 
@@ -190,6 +183,7 @@ proof fn swaps_stay_apart(approved: Substitutions, text: Str, start: Int, edge: 
     end = characters.character_end(text, start)
     character_is_substituted(approved, text, start)
     if approved.approvals.has(text[start..end]) {
+      // Neither end of the replacement joins its neighbor.
       draft_is_parted(approved, text, start, edge)
       draft_is_parted(approved, text, end, at)
       swaps_stay_apart(approved, text, end, drafted(approved, text, end).size)
