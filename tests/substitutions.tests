@@ -25,12 +25,14 @@ test "a message keeps its marks if nothing would be saved" {
   expect planner.cheapest(text) == Wording { text, cost: planner.cost(text), saved: 0 }
 }
 
-test "a message gets all of its substitutions, even if fewer would do as well or better" {
-  expect approving([("ʻ", "'"), ("é", "e")]).cheapest("ʻé{filler}").text == "'e{filler}"
-
+test "a longer replacement for a narrow symbol doesn't lose a saving" {
   text = "ʻ€" + "a".repeat(157)
   expect approving([("ʻ", "'")]).cheapest(text).cost.segments == 1
-  expect approving([("ʻ", "'"), ("€", "EUR")]).cheapest(text).cost.segments == 2
+  expect approving([("ʻ", "'"), ("€", "EUR")]).cheapest(text).cost.segments == 1
+}
+
+test "a narrow letter is kept if its replacement costs the same" {
+  expect approving([("ʻ", "'"), ("é", "e")]).cheapest("ʻRené{filler}").text == "'René{filler}"
 }
 
 test "planning a message never substitutes" {
