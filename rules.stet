@@ -61,6 +61,42 @@ pub spec fn wide_offsets(given: Settings, text: Str, start: Int) -> [Int] {
 // Each approved character's replacement.
 pub type Approvals = SpecMap<Text, Text>
 
+// The ways to reword a message, in the order that settles a tie. README.md calls them A, B and C.
+pub type Rewording = made_narrow | made_narrow_and_short | made_short
+
+// Whether a rewording makes this substitution, if it's approved.
+pub spec fn makes(
+  given: Settings,
+  rewording: Rewording,
+  character: [u8],
+  replacement: [u8],
+) -> Bool {
+  opaque
+
+  is_wide = encoding(given, character) is :wide
+  match rewording {
+    :made_narrow => is_wide
+    :made_narrow_and_short => is_wide
+      or (encoding(given, replacement) is :narrow
+        and length(given, :narrow, replacement) < length(given, :narrow, character))
+    :made_short => length(given, :wide, replacement) < length(given, :wide, character)
+  }
+}
+
+// The approvals that a rewording uses.
+pub spec fn used_by(given: Settings, rewording: Rewording, approvals: Approvals) -> Approvals {
+  opaque
+
+  claim every character: Text {
+    result.get(character) == match approvals.get(character) {
+      some(replacement) if makes(given, rewording, character, replacement) => some(replacement)
+      else => none
+    }
+  }
+
+  approvals.filter((character, replacement) => makes(given, rewording, character, replacement))
+}
+
 // The text from `start` on, with each approved character replaced and every other one kept.
 pub spec fn substituted(approvals: Approvals, text: Str, start: Int) -> [u8] {
   decreases text.size - start

@@ -12,7 +12,7 @@ import ./counts
 import ./culprits { Tally }
 import ./cuts
 import ./rates { Rate }
-import ./rules
+import ./rules { Rewording }
 import ./settings
 import ./substitutions { Substitutions }
 import ./survey { Draft, Extent, Scan, Survey }
@@ -256,7 +256,7 @@ pub fn Planner.cheapest(self, text: Str) -> Wording fails CharacterTooLong {
   // Only approved characters change, and only if that saves a segment.
   claim if succeeds and result.saved == 0 { result.text == text }
   claim if succeeds and result.saved > 0 {
-    result.text == @substituted(text) and @stays_apart(text)
+    result.text == @reworded(@choice(text), text) and @counts(@choice(text), text)
   }
 
   claim if succeeds and @approvals().is_empty() { result.text == text }

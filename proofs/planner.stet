@@ -17,17 +17,56 @@ spec fn Planner.is_cost_of(self, text: [u8], cost: Cost) -> Bool {
     and cost.segments == count
 }
 
-// How many segments are saved by making all of the approved substitutions, or else 0.
-spec fn Planner.saving(self, text: Str) -> Int {
-  if not @stays_apart(text) { return 0 }
-
-  as_written = @segment_count(text) else return 0
-  substituted = @segment_count(@substituted(text)) else return 0
-  max(as_written - substituted, 0)
+// The approvals that a rewording uses.
+spec fn Planner.used_by(self, rewording: Rewording) -> rules.Approvals {
+  rules.used_by(@given, rewording, @approvals())
 }
 
+// The text with just those substitutions made.
+spec fn Planner.reworded(self, rewording: Rewording, text: Str) -> [u8] {
+  rules.substituted(@used_by(rewording), text, 0)
+}
+
+// The rewording is one that this text may have, and it joins no two characters.
+spec fn Planner.counts(self, rewording: Rewording, text: Str) -> Bool {
+  rules.stays_apart(@used_by(rewording), text, 0, 0, 0) and match rewording {
+    :made_narrow | :made_narrow_and_short =>
+      units.encoding_of(@reworded(rewording, text), @alphabet) is :narrow
+    :made_short => units.encoding_of(text, @alphabet) is :wide
+  }
+}
+
+// How many segments a rewording saves, or else 0.
+spec fn Planner.saving_by(self, rewording: Rewording, text: Str) -> Int {
+  opaque
+
+  claim result >= 0
+
+  if not @counts(rewording, text) { return 0 }
+
+  as_written = @segment_count(text) else return 0
+  reworded = @segment_count(@reworded(rewording, text)) else return 0
+  max(as_written - reworded, 0)
+}
+
+// The first of the rewordings that save the most.
+spec fn Planner.choice(self, text: Str) -> Rewording {
+  a = @saving_by(:made_narrow, text)
+  b = @saving_by(:made_narrow_and_short, text)
+  c = @saving_by(:made_short, text)
+  if a >= b and a >= c {
+    :made_narrow
+  } else if b >= c {
+    :made_narrow_and_short
+  } else {
+    :made_short
+  }
+}
+
+spec fn Planner.saving(self, text: Str) -> Int { @saving_by(@choice(text), text) }
+
 spec fn Planner.text_to_send(self, text: Str) -> [u8] {
-  if @saving(text) > 0 { @substituted(text) } else { text.bytes }
+  if @saving(text) > 0 { @reworded(@choice(text), text) } else { text.bytes }
 }
 
 spec fn Planner.is_cheapest(self, text: Str, wording: Wording) -> Bool {

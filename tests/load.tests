@@ -92,6 +92,11 @@ test "so does a load of everyday notices" (_run: u64) {
   expect_plain_load(samples.any_settings(), samples.any_notice_approvals(), texts)
 }
 
+test "so does a load of messages whose wordings come close" (_run: u64) {
+  contest = samples.any_contest()
+  expect_plain_load(contest.settings, contest.approved, contest.texts)
+}
+
 test "so does a load with more approvals than find a slot" (_run: u64) {
   approved = samples.any_crowded_approvals()
   characters = approved.keys()

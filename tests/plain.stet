@@ -97,10 +97,52 @@ fn stays_apart(approved: Map<Text, Text>, text: Str) -> Bool {
   characters_in(pieces.join("")) == pieces.flat_map(piece => characters_in(piece))
 }
 
+fn is_shorter(settings: Settings, chosen: Encoding, character: Str, replacement: Str) -> Bool {
+  units(settings, chosen, replacement) < units(settings, chosen, character)
+}
+
+// Returns the text with the approved characters that are wanted replaced, or none if two would
+// join.
+fn reworded(approved: Map<Text, Text>, text: Str, is_wanted: fn(Str, Str) -> Bool) -> Text? {
+  var wanted = Map<Text, Text>()
+  for character in unicode.graphemes(text) {
+    if approved.get(character) is some(replacement) and is_wanted(character, replacement) {
+      wanted[character] = replacement
+    }
+  }
+
+  if wanted.is_empty() { return copy text }
+  if stays_apart(wanted, text) { substituted(wanted, text) } else { none }
+}
+
 // Returns the text to send, or none if the original can't be split.
 pub fn cheapest(settings: Settings, approved: Map<Text, Text>, text: Str) -> Text? {
-  before = try segments(settings, text)
-  rewritten = substituted(approved, text)
-  is_cheaper = segments(settings, rewritten) is some(after) and after.size < before.size
-  if is_cheaper and stays_apart(approved, text) { rewritten } else { copy text }
+  var best: Text = text, fewest = (try segments(settings, text)).size
+
+  a = reworded(approved, text, (character, _) => not fits_narrow(settings, character))
+  b = reworded(approved, text, (character, replacement) => {
+    not fits_narrow(settings, character)
+      or (fits_narrow(settings, replacement)
+        and is_shorter(settings, :narrow, character, replacement))
+  })
+
+  c = reworded(
+    approved,
+    text,
+    (character, replacement) => is_shorter(settings, :wide, character, replacement),
+  )
+
+  var counted = List<Text>()
+  if a is some(wording) and fits_narrow(settings, wording) { counted.push(wording) }
+  if b is some(wording) and fits_narrow(settings, wording) { counted.push(wording) }
+  if c is some(wording) and not fits_narrow(settings, text) { counted.push(wording) }
+
+  for wording in counted {
+    if segments(settings, wording) is some(split) and split.size < fewest {
+      best = wording
+      fewest = split.size
+    }
+  }
+
+  best
 }

@@ -16,8 +16,10 @@ fn some_of(code_points: Str) -> Text {
   Text.from_chars(code_points.char_list().filter(_ => Sim.below(2) == 0))
 }
 
-fn any_capacity() -> Capacity {
-  multipart = 1 + Sim.below(sim.one_of([8, 70, 200]))
+fn any_capacity() -> Capacity { capacity_up_to(sim.one_of([8, 70, 200])) }
+
+fn capacity_up_to(most: Int) -> Capacity {
+  multipart = 1 + Sim.below(most)
   Capacity { single: multipart + Sim.below(8), multipart }
 }
 
@@ -142,6 +144,48 @@ pub fn any_crowded_approvals() -> Map<Text, Text> {
   }
 
   approved
+}
+
+// Narrow and wide characters of each length, and some that join once what's between them is gone.
+const contested: List<Text> = [
+  "a",
+  "é",
+  "€",
+  "[",
+  "\r\n",
+  "ʻ",
+  "ā",
+  "…",
+  "a\u{304}",
+  "😀",
+  "\u{200b}",
+  "\u{304}",
+]
+
+pub data Contest { settings: Settings, approved: Map<Text, Text>, texts: List<Text> }
+
+// Short messages in small segments, so that the wordings often tie, and each one often wins.
+pub fn any_contest() -> Contest {
+  settings = Settings {
+    alphabet: "aé\r\n" + sim.one_of(["", "", "\u{304}"]),
+    double_cost: "€[",
+    narrow: capacity_up_to(12),
+    wide: capacity_up_to(12),
+  }
+
+  var approved = Map<Text, Text>()
+  for character in contested {
+    if Sim.below(6) < (if character == "a" { 1 } else { 5 }) {
+      approved[character] = sim.one_of(["", "a", "aa", "aaa", sim.one_of(contested)])
+    }
+  }
+
+  texts = List.filled_by(10, _ => {
+    palette = List.filled_by(1 + Sim.below(4), _ => sim.one_of(contested)) + ["a"]
+    List.filled_by(Sim.below(30), _ => sim.one_of(palette)).join("")
+  })
+
+  Contest { settings, approved, texts }
 }
 
 pub fn planner_with(settings: Settings, approved: Map<Text, Text>) -> Planner {

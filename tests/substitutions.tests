@@ -1,4 +1,4 @@
-import smsplan { BadSubstitution, Capacity, Cost, Load, Planner, Settings, Wording }
+import smsplan { BadSubstitution, Capacity, Cost, Encoding, Load, Planner, Settings, Wording }
 import unicode
 import ../bench/wordings
 import ../demo/carrier
@@ -123,6 +123,11 @@ test "so is that of an everyday notice" (_run: u64) {
   expect_plain_wording(samples.any_settings(), samples.any_notice_approvals(), [text])
 }
 
+test "so is that of a message whose wordings come close" (_run: u64) {
+  contest = samples.any_contest()
+  expect_plain_wording(contest.settings, contest.approved, contest.texts)
+}
+
 test "so is that of a message with more approved characters than find a slot" (_run: u64) {
   approved = samples.any_crowded_approvals()
   expect_plain_wording(carrier.gsm(), approved, [approved.keys().join("") + filler])
@@ -173,6 +178,34 @@ test "every short message, repeated, has the plain version's wording in tiny seg
   settings = samples.tiny_settings(each(3..=5), each("", "\r\n"))
   texts = samples.every_message(["aa", "ā", "\r", "\n"], 4).map(text => text.repeat(3))
   expect_plain_wording(settings, approved, texts)
+}
+
+test "approving a narrow character's replacement does nothing unless it's shorter" (_run: u64) {
+  samples.Contest { settings, approved, texts } = samples.any_contest()
+  var useful = copy approved
+  useful.retain((character, replacement) => {
+    not plain.fits_narrow(settings, character) or Encoding.all.any(chosen => {
+      plain.units(settings, chosen, replacement) < plain.units(settings, chosen, character)
+    })
+  })
+
+  (fewer, all) = (samples.planner_with(settings, useful), samples.planner_with(settings, approved))
+  for text in texts {
+    expected = fewer.cheapest(text) catch _ { continue }
+    expect all.cheapest(text) == expected
+  }
+}
+
+test "approvals of narrow characters never lose what making a message narrow saved" (_run: u64) {
+  samples.Contest { settings, approved, texts } = samples.any_contest()
+  var wide = copy approved
+  wide.retain((character, _) => not plain.fits_narrow(settings, character))
+
+  (fewer, all) = (samples.planner_with(settings, wide), samples.planner_with(settings, approved))
+  for text in texts {
+    before = fewer.cheapest(text).cost catch _ { continue }
+    if before.encoding is :narrow { expect all.cheapest(text).cost.segments <= before.segments }
+  }
 }
 
 // A CR and an LF may meet, so line ends are left out.
