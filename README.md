@@ -40,12 +40,25 @@ Sione's notice gets apostrophes and drops to one segment. Sālote's ā keeps her
 | `planner.plan(text)` | The encoding and the segments of the text as it's written |
 | `planner.cost(text)` | The encoding, and the number of units and segments |
 | `planner.wide_characters(text)` | Each character that forces the wide encoding, with its byte offset |
-| `planner.cheapest(text)` | The text with all of the approved substitutions if together they save a segment and change no other character, or else unchanged, with its cost and saving |
+| `planner.cheapest(text)` | The cheapest wording, as below, with its cost and saving |
 | `Load.new(planner)`, `load.add(text)` | Running totals: `as_written`, `with_substitutions`, `rewritten_messages`, `saved()` and `culprits()`. A load has its own copy of the planner, so approve substitutions first. |
 
 A character is what a person sees, so a vowel and its combining macron stay together. A call that has to split a message fails with `CharacterTooLong` if one character wouldn't fit in a segment. Each code point in `alphabet` or `double_cost` is a symbol, so list an accented letter as one code point. Narrow capacities count one unit for each symbol, or two for a double-cost one, and wide capacities count UTF-16 code units. Packing the segments' bytes and headers is left to your gateway.
 
 demo/main.stet totals 10,000 notices, with the GSM 03.38 alphabet from demo/carrier.stet. Build and run it with `stet build demo/main.stet -o tmp/demo && tmp/demo`.
+
+## The cheapest wording
+An approval is only a permission. `cheapest` and a load choose among the message as written and three wordings, each made from the message as written by replacing only approved characters:
+
+| Wording | What's replaced | When it counts |
+|-|-|-|
+| A, made narrow | Each wide character | The result is narrow. |
+| B, made narrow and short | Each wide character, and each narrow one whose replacement is narrow and takes fewer narrow units | The result is narrow. The message may have been narrow already. |
+| C, made short | Each character whose replacement takes fewer wide units | The message is wide as written. The result may have either encoding. |
+
+Each costs what its own text costs. One that can't be split is passed over, and so is one that would join two characters, as dropping a zero-width space from between an "a" and a macron would. The others still count. The fewest segments win, and a tie goes to the message as written, then A, then B, then C. So with ʻ → ', é → e and [ → ( approved, "René" keeps its é, and a bracket changes only if that saves a further segment.
+
+No other mix is tried, though one might save more. In particular, a replacement that helps only by moving a cut isn't made: 152 letters, a € and 152 more take three segments even with € → EU approved, though they'd then fit in two.
 
 ## Speed
 Vector lookups classify 64 bytes at a time, and make the usual substitutions in the same pass. On one core with AVX-512, adding a personalized notice to a load, finding its cheapest wording and splitting it take about 230 ns in all, or 580 ns with AVX2. A planner holds roughly 10 KB and a load 15 KB, and adding a usual notice only allocates for a new culprit. bench/sends.stet times that on sends of 100,000 notices, and bench/main.stet times single calls, unusual notices and very long messages.

@@ -34,6 +34,8 @@ pub type Load {
   // How many messages that changes.
   pub readonly rewritten_messages: Size = 0,
   tally: Tally,
+  // Space to compare wordings in.
+  rewritten: Text = "",
   scratch: Text = "",
 }
   // Both totals are of the same messages, and each message that's changed saves a segment.
@@ -69,7 +71,7 @@ pub fn Load.add(edit self, text: Str) fails CharacterTooLong {
   if @quick_add(text) { return }
 
   as_written = @planner.cost(text)
-  @add_costs(as_written, @planner.rewrite(text, as_written, edit @scratch) else as_written)
+  @add_costs(as_written, @planner.rewrite(text, as_written, edit @rewritten, edit @scratch))
   if as_written.encoding is :wide {
     @tally.start_message()
     characters.each_unusual(text, @planner.alphabet.ascii_outside, (start, end) => {
@@ -128,24 +130,15 @@ inline fn Load.add_survey(edit self, text: Str, found: Survey) -> Bool {
   claim if result { @adds(old self, text) } else { identical(self, old self) }
   claim never panics except [counts.add]
 
-  as_written = @planner.quick_cost(found.as_written) else return false
-  swapped = @planner.quick_cost(found.swapped) else return false
-  proof sure_cost_is_right(@planner, text, found.as_written, as_written)
-  proof sure_cost_is_right(@planner, @planner.substituted(text), found.swapped, swapped)
-  @add_costs(as_written, swapped)
+  (as_written, sent) = @planner.surveyed_costs(text, found) else return false
+  @add_costs(as_written, sent)
   true
 }
 
-// It's hard to predict which wording is sent, so this doesn't branch on it.
-inline fn Load.add_costs(edit self, as_written: Cost, substituted: Cost) {
-  saves = substituted.segments < as_written.segments
-  is_wide = as_written.encoding is :wide
-  @as_written.add(is_wide, as_written.segments)
-  @with_substitutions.add(
-    (saves & (substituted.encoding is :wide)) | ((not saves) & is_wide),
-    min(as_written.segments, substituted.segments),
-  )
-  counts.add(edit @rewritten_messages, Int(saves))
+inline fn Load.add_costs(edit self, as_written: Cost, sent: Cost) {
+  @as_written.add(as_written.encoding is :wide, as_written.segments)
+  @with_substitutions.add(sent.encoding is :wide, sent.segments)
+  counts.add(edit @rewritten_messages, Int(sent.segments < as_written.segments))
 }
 
 // How many segments the approved substitutions save.

@@ -75,7 +75,7 @@ pub type Planner {
   approved: Substitutions,
 } where is_usable(narrow) and is_usable(wide)
   claim @alphabet.is_made_of(@given.alphabet, @given.double_cost)
-  claim identical(@approved.alphabet, @alphabet)
+  claim identical(@approved.alphabet, @alphabet) and @approved.given == @given
   claim @narrow == @given.narrow and @wide == @given.wide
   claim @rates[0].capacity == @narrow and @rates[1].capacity == @wide
 
@@ -116,7 +116,7 @@ pub fn Planner.new(given: Settings) -> Planner fails BadCapacity {
     narrow: given.narrow,
     wide: given.wide,
     rates: [Rate.of(given.narrow), Rate.of(given.wide)],
-    approved: Substitutions.new(alphabet),
+    approved: Substitutions.new(given, alphabet),
   }
 }
 
@@ -250,8 +250,8 @@ pub fn Planner.cost(self, text: Str) -> Cost fails CharacterTooLong {
   @each_segment(text, (_, _) => {})
 }
 
-// Returns `text` with all of the approved substitutions made, if that saves a segment and changes
-// no other character, and otherwise just as it's written.
+// Returns whichever takes the fewest segments, of `text` as it's written, made narrow, made narrow
+// and short, or made short. A tie goes to the first of those. README.md has the rule for each.
 pub fn Planner.cheapest(self, text: Str) -> Wording fails CharacterTooLong {
   // Only approved characters change, and only if that saves a segment.
   claim if succeeds and result.saved == 0 { result.text == text }
@@ -270,25 +270,20 @@ pub fn Planner.cheapest(self, text: Str) -> Wording fails CharacterTooLong {
 
   claim if @cost(text) fails { fails }
 
-  // If making them all saves a segment and joins nothing, they're made. Making fewer isn't tried.
+  // No rewording that counts saves more, and no earlier one saves as much. No other mix is tried.
   claim if succeeds { @is_cheapest(text, result) } else { @segment_count(text) is none }
   claim never panics
   claim terminates
 
-  if @approved.is_empty() {
-    proof substitutions.nothing_is_substituted(@approvals(), text, 0)
-    prove @substituted(text) == text.bytes
-    return Wording { text, cost: @cost(text), saved: 0 }
-  }
+  if @approved.is_empty() { return Wording { text, cost: @cost(text), saved: 0 } }
 
   if @quick_cheapest(text) is some(wording) { return wording }
 
   as_written = @cost(text)
-  var rewritten = ""
-  match @rewrite(text, as_written, edit rewritten) {
-    some(cost) => Wording { text: rewritten, cost, saved: as_written.segments - cost.segments }
-    none => Wording { text, cost: as_written, saved: 0 }
-  }
+  var rewritten = "", scratch = ""
+  cost = @rewrite(text, as_written, edit rewritten, edit scratch)
+  saved = as_written.segments - cost.segments
+  if saved > 0 { Wording { text: rewritten, cost, saved } } else { Wording { text, cost, saved } }
 }
 
 // Returns none if a survey can't settle it.
@@ -328,15 +323,39 @@ inline fn Planner.choose(self, text: Str, found: Survey, draft: Draft) -> Wordin
   claim never panics
   claim terminates
 
+  (as_written, cost) = try @surveyed_costs(text, found)
+  saved = as_written.segments - cost.segments
+  if saved > 0 {
+    Wording { text: draft.text(), cost, saved }
+  } else {
+    Wording { text, cost, saved }
+  }
+}
+
+// Returns the cost as written and that of the cheapest wording, or none if a survey can't settle
+// them.
+inline fn Planner.surveyed_costs(self, text: Str, found: Survey) -> (Cost, Cost)? {
+  proved require found.is_of(text, @approved)
+  claim if result is some((as_written, sent)) {
+    @is_cost_of(text, as_written)
+      and @is_cost_of(@text_to_send(text), sent)
+      and (@saving(text) == 0 or @text_to_send(text) == @substituted(text))
+  }
+
+  claim never panics
+
   as_written = try @quick_cost(found.as_written)
   swapped = try @quick_cost(found.swapped)
   proof sure_cost_is_right(self, text, found.as_written, as_written)
   proof sure_cost_is_right(self, @substituted(text), found.swapped, swapped)
-  if swapped.segments < as_written.segments {
-    Wording { text: draft.text(), cost: swapped, saved: as_written.segments - swapped.segments }
-  } else {
-    Wording { text, cost: as_written, saved: 0 }
-  }
+
+  // Each approved character here is a swap, and so is wide. Both narrow rewordings make them all.
+  saves = (swapped.encoding is :narrow) & (swapped.segments < as_written.segments)
+  sent = if saves { swapped } else { as_written }
+
+  // Making just the shorter swaps may save more.
+  if @approved.has_shorter_swap and sent.segments > 1 { return none }
+  (as_written, sent)
 }
 
 inline fn Planner.quick_cost(self, extent: Extent) -> Cost? {
@@ -347,22 +366,52 @@ inline fn Planner.quick_cost(self, extent: Extent) -> Cost? {
   Cost { encoding: extent.encoding, units: extent.units, segments }
 }
 
-// If the approved substitutions save a segment, leaves the new text in `out` and returns its cost.
-fn Planner.rewrite(self, text: Str, as_written: Cost, edit out: Text) -> Cost? {
+// Returns the cheapest wording's cost. If that saves a segment, its text is left in `out`.
+fn Planner.rewrite(self, text: Str, as_written: Cost, edit out: Text, edit scratch: Text) -> Cost {
   proved require @is_cost_of(text, as_written)
-  claim (result is none) == (@saving(text) == 0)
-  claim if result is some(cost) {
-    out == @substituted(text) and @is_cost_of(@substituted(text), cost)
+  claim @is_cost_of(@text_to_send(text), result)
+  claim if @saving(text) > 0 { out == @text_to_send(text) }
+  claim never panics
+  claim terminates
+
+  var best = as_written
+  for rewording in Rewording.all {
+    if best.segments > 1
+        and @reword(rewording, text, as_written, edit scratch) is some(cost)
+        and cost.segments < best.segments
+        and @approved.stay_apart(rewording, text, scratch) {
+      best = cost
+      swap(edit out, edit scratch)
+    }
+  }
+
+  best
+}
+
+// Leaves a rewording's text in `out`, and returns its cost. Returns none if it changes nothing, has
+// the wrong encoding or can't be split. Whether it joins two characters is left to the caller.
+inline fn Planner.reword(
+  self,
+  rewording: Rewording,
+  text: Str,
+  as_written: Cost,
+  edit out: Text,
+) -> Cost? {
+  proved require @is_cost_of(text, as_written)
+  claim match result {
+    some(cost) =>
+      out == @reworded(rewording, text) and @is_cost_of(out, cost) and @suits(rewording, text)
+    none => @saving_by(rewording, text) == 0
   }
 
   claim never panics
   claim terminates
 
-  if as_written.segments == 1 or not @approved.apply(text, edit out) { return none }
+  if as_written.encoding is :narrow and rewording is not :made_narrow_and_short { return none }
+  if not @approved.apply(rewording, text, edit out) { return none }
 
-  // A replacement that fits in no segment saves nothing, and the original can still be sent.
   cost = @cost(out) catch CharacterTooLong(_) { return none }
-  if cost.segments < as_written.segments and @approved.stay_apart(text, out) { cost } else { none }
+  if cost.encoding is :narrow or rewording is :made_short { cost } else { none }
 }
 
 // Calls `visit` with the offsets at which each segment starts and ends.

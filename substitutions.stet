@@ -7,7 +7,8 @@ import ./blocks { ByteSet }
 import ./character_map { CharacterMap }
 import ./characters
 import ./alphabet { Alphabet }
-import ./rules { Approvals, substituted }
+import ./rules { Approvals, Rewording, substituted }
+import ./settings { Settings }
 import ./swaps { Swap, Swaps, slot_count }
 import ./units
 import ./utf8
@@ -26,10 +27,18 @@ BadSubstitution is Shown {
   }
 }
 
+// A flag for each rewording.
+type Rewordings = [Bool; 3]
+
+type Replacement { text: Text, is_made_by: Rewordings }
+
 pub type Substitutions {
+  pub readonly given: ProofOnly<Settings>,
   pub readonly approvals: ProofOnly<Approvals>,
   pub readonly alphabet: ProofOnly<Alphabet>,
-  replacements: CharacterMap<Text>,
+  replacements: CharacterMap<Replacement>,
+  // Which rewordings have a substitution to make. The others needn't read a message.
+  has_any: Rewordings = [false; 3],
   // The first byte of each approved character that's all ASCII. The search stops at all the others.
   pub readonly ascii: ByteSet,
   // Those bytes, and the alphabet's notable ones.
@@ -37,9 +46,27 @@ pub type Substitutions {
   // The first substitutions that can be swaps, and the table of those that found a slot.
   candidates: List<Swap> = [],
   pub readonly swaps: Swaps = Swaps.new([]),
+  // Whether one of those saves wide units.
+  pub readonly has_shorter_swap: Bool = false,
 }
+  claim @alphabet.is_made_of(@given.alphabet, @given.double_cost)
   claim every character: Text {
-    @replacements.value_of(character) == @approvals.get(character)
+    match @replacements.value_of(character) {
+      some(replacement) => @approvals.get(character) == replacement.text
+      none => not @approvals.has(character)
+    }
+  }
+  claim every character: Text {
+    if @replacements.value_of(character) is some(replacement) {
+      every rewording: Rewording {
+        is_made = replacement.is_made_by[Int(rewording)]
+        is_made == rules.makes(@given, rewording, character, replacement.text)
+          and (not is_made or @has_any[Int(rewording)])
+      }
+    }
+  }
+  claim @has_shorter_swap or every swap in @candidates {
+    not rules.makes(@given, :made_short, swap.character, swap.replacement)
   }
   claim @replacements.values.size == @approvals.size()
   claim stops_at_all(@ascii, @approvals)
@@ -82,10 +109,13 @@ spec fn stops_at_all(ascii: ByteSet, approvals: Approvals) -> Bool {
   }
 }
 
-pub fn Substitutions.new(alphabet: Alphabet) -> Substitutions {
+pub fn Substitutions.new(given: Settings, alphabet: Alphabet) -> Substitutions {
+  proved require alphabet.is_made_of(given.alphabet, given.double_cost)
   claim result.approvals.is_empty() and identical(result.alphabet, alphabet)
+  claim result.given == given
 
   Substitutions {
+    given: proof_only(given),
     approvals: proof_only(SpecMap<Text, Text>()),
     alphabet: proof_only(alphabet),
     replacements: CharacterMap.new(),
@@ -114,10 +144,29 @@ pub inline fn Substitutions.has(self, character: Str) -> Bool {
   @replacements.get(character) is not none
 }
 
+// The approvals that a rewording uses.
+pub spec fn Substitutions.used_by(self, rewording: Rewording) -> Approvals {
+  rules.used_by(@given, rewording, @approvals)
+}
+
+inline fn Substitutions.replacement(self, rewording: Rewording, character: Str) -> Str? {
+  from self
+
+  claim match @used_by(rewording).get(character) {
+    some(replacement) => result == replacement
+    none => result is none
+  }
+
+  claim never panics
+
+  replacement = try @replacements.get(character)
+  if replacement.is_made_by[Int(rewording)] { replacement.text } else { none }
+}
+
 pub fn Substitutions.approve(edit self, character: Str, replacement: Str, alphabet: Alphabet)
     fails BadSubstitution {
   proved require identical(@alphabet, alphabet)
-  claim identical(@alphabet, alphabet)
+  claim identical(@alphabet, alphabet) and @given == old @given
   claim succeeds
     == (unicode.grapheme_count(character) == 1
       and (not (old @approvals).has(character) or (old @approvals).get(character) == replacement))
@@ -130,11 +179,13 @@ pub fn Substitutions.approve(edit self, character: Str, replacement: Str, alphab
 
   if unicode.grapheme_count(character) != 1 { fail :not_one_character(character) }
   if @replacements.get(character) is some(earlier) {
-    if earlier != replacement { fail :has_another_replacement(character) }
+    if earlier.text != replacement { fail :has_another_replacement(character) }
     return
   }
 
-  @replacements.add(character, replacement)
+  is_made_by = rewordings_that_make(character, replacement, alphabet, @given)
+  @replacements.add(character, Replacement { text: replacement, is_made_by })
+  for i, is_made in is_made_by { @has_any[i] |= is_made }
   @approvals = proof_only(@approvals.with_entry(character, replacement))
   if character.bytes.is_ascii() {
     @ascii.add(character[0])
@@ -142,7 +193,31 @@ pub fn Substitutions.approve(edit self, character: Str, replacement: Str, alphab
   } else if @candidates.size < slot_count and can_swap(character, replacement, alphabet) {
     @candidates.push(Swap { character, replacement })
     @swaps = Swaps.new(@candidates)
+    @has_shorter_swap |= is_made_by[Int(Rewording.made_short)]
   }
+}
+
+fn rewordings_that_make(
+  character: Str,
+  replacement: Str,
+  alphabet: Alphabet,
+  given: ProofOnly<Settings>,
+) -> Rewordings {
+  proved require alphabet.is_made_of(given.alphabet, given.double_cost)
+  claim every rewording: Rewording {
+    result[Int(rewording)] == rules.makes(given, rewording, character, replacement)
+  }
+
+  claim never panics
+
+  (before, after) = (units.measure(character, alphabet), units.measure(replacement, alphabet))
+  is_wide = before.encoding is :wide
+  saves_narrow_units = after.encoding is :narrow and after.units < before.units
+  [is_wide, is_wide or saves_narrow_units, wide_units(replacement) < wide_units(character)]
+}
+
+fn wide_units(text: Str) -> Int {
+  text.char_list().sum(c => if Int(c) > 0xffff { 2 } else { 1 })
 }
 
 fn can_swap(character: Str, replacement: Str, alphabet: Alphabet) -> Bool {
@@ -168,15 +243,16 @@ fn can_swap(character: Str, replacement: Str, alphabet: Alphabet) -> Bool {
       .all(c => c != '\r' and characters.is_solitary(Int(c)) and alphabet.fit(Int(c)) is :single)
 }
 
-// Sets `out` to `text` with every approved substitution made. If there's none to make, it returns
+// Sets `out` to `text` with a rewording's substitutions made. If there's none to make, it returns
 // false and copies nothing.
-pub fn Substitutions.apply(self, text: Str, edit out: Text) -> Bool {
-  claim substituted(@approvals, text, 0) == if result { out.bytes } else { text.bytes }
+pub fn Substitutions.apply(self, rewording: Rewording, text: Str, edit out: Text) -> Bool {
+  spec used = @used_by(rewording)
+  claim substituted(used, text, 0) == if result { out.bytes } else { text.bytes }
   claim never panics
   claim terminates
 
-  if @is_empty() {
-    proof nothing_is_substituted(@approvals, text, 0)
+  if not @has_any[Int(rewording)] {
+    proof nothing_is_substituted(used, text, 0)
     return false
   }
 
@@ -184,23 +260,18 @@ pub fn Substitutions.apply(self, text: Str, edit out: Text) -> Bool {
   var copied: Size = 0
   spec var visited = 0
   characters.each_unusual(text, @ascii, (start, end) => {
-    invariant is_partly_applied(@approvals, text, out, copied, visited)
+    invariant is_partly_applied(used, text, out, copied, visited)
 
-    proof usual_run_is_kept(@approvals, @ascii, text, out, copied, visited, start)
-    proof character_is_applied(@approvals, text, out, copied, start)
+    proof usual_run_is_kept(used, @ascii, text, out, copied, visited, start)
+    proof character_is_applied(used, text, out, copied, start)
     spec visited = end
-    replacement = @replacements.get(text[start..end]) else {
-      prove @replacements.value_of(text[start..end]) is none
-      return
-    }
-
-    prove @replacements.value_of(text[start..end]) == replacement
+    replacement = @replacement(rewording, text[start..end]) else return
     out.add(text[copied..start])
     out.add(replacement)
     copied = end
   })
 
-  proof usual_run_is_kept(@approvals, @ascii, text, out, copied, visited, text.size)
+  proof usual_run_is_kept(used, @ascii, text, out, copied, visited, text.size)
   if copied == 0 { return false }
   out.add(text[copied..])
   true
@@ -208,9 +279,10 @@ pub fn Substitutions.apply(self, text: Str, edit out: Text) -> Bool {
 
 // Given what `apply` made of `text`, returns false if a replacement has joined a character beside
 // it, or has let two join by being empty. That would change a character that wasn't approved.
-pub fn Substitutions.stay_apart(self, text: Str, rewritten: Str) -> Bool {
-  proved require rewritten == substituted(@approvals, text, 0)
-  claim result == rules.stays_apart(@approvals, text, 0, 0, 0)
+pub fn Substitutions.stay_apart(self, rewording: Rewording, text: Str, rewritten: Str) -> Bool {
+  spec used = @used_by(rewording)
+  proved require rewritten == substituted(used, text, 0)
+  claim result == rules.stays_apart(used, text, 0, 0, 0)
   claim never panics
   claim terminates
 
@@ -221,24 +293,19 @@ pub fn Substitutions.stay_apart(self, text: Str, rewritten: Str) -> Bool {
   proof utf8.starts_on_a_boundary(rewritten)
   characters.each_unusual(text, @ascii, (start, end) => {
     invariant rewritten.is_boundary(edge)
-    invariant is_partly_applied(@approvals, text, rewritten.bytes[..edge], passed, visited)
-    invariant rules.stays_apart(@approvals, text, 0, 0, 0)
-      == (is_apart and rules.stays_apart(@approvals, text, visited, edge, edge + visited - passed))
+    invariant is_partly_applied(used, text, rewritten.bytes[..edge], passed, visited)
+    invariant rules.stays_apart(used, text, 0, 0, 0)
+      == (is_apart and rules.stays_apart(used, text, visited, edge, edge + visited - passed))
 
     spec before = rewritten.bytes[..edge]
-    proof usual_run_is_kept(@approvals, @ascii, text, before, passed, visited, start)
-    proof usual_run_joins_nothing(@approvals, @ascii, text, edge, passed, visited, start)
-    proof character_is_applied(@approvals, text, before, passed, start)
-    proof piece_starts_on_a_boundary(@approvals, text, before, passed, start)
+    proof usual_run_is_kept(used, @ascii, text, before, passed, visited, start)
+    proof usual_run_joins_nothing(used, @ascii, text, edge, passed, visited, start)
+    proof character_is_applied(used, text, before, passed, start)
+    proof piece_starts_on_a_boundary(used, text, before, passed, start)
     spec visited = end
-    replacement = @replacements.get(text[start..end]) else {
-      prove @replacements.value_of(text[start..end]) is none
-      return
-    }
-
-    prove @replacements.value_of(text[start..end]) == replacement
+    replacement = @replacement(rewording, text[start..end]) else return
     spec written = before + text[passed..start] + replacement
-    proof piece_starts_on_a_boundary(@approvals, text, written, end, end)
+    proof piece_starts_on_a_boundary(used, text, written, end, end)
     prove rewritten.bytes[..written.size] == written
     at = edge + start - passed
     is_apart = is_apart
@@ -248,6 +315,6 @@ pub fn Substitutions.stay_apart(self, text: Str, rewritten: Str) -> Bool {
     passed = end
   })
 
-  proof usual_run_joins_nothing(@approvals, @ascii, text, edge, passed, visited, text.size)
+  proof usual_run_joins_nothing(used, @ascii, text, edge, passed, visited, text.size)
   is_apart
 }

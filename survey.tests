@@ -1,6 +1,10 @@
+import ./settings { Capacity, Settings }
+
 fn surveyed(text: Str) -> Survey? {
-  alphabet = Alphabet.new("Malo \r\né", "[€")
-  var approved = Substitutions.new(alphabet), scan = Scan.new(text), draft = Draft.new()
+  capacity = Capacity { single: 70, multipart: 67 }
+  given = Settings { alphabet: "Malo \r\né", double_cost: "[€", narrow: capacity, wide: capacity }
+  alphabet = Alphabet.new(given.alphabet, given.double_cost)
+  var approved = Substitutions.new(given, alphabet), scan = Scan.new(text), draft = Draft.new()
   approvals = [("ā", "aa"), ("o\u{304}", "o"), ("ʻ", ""), ("ē", "é"), ("ī", "aaa")]
   for (character, replacement) in approvals { approved.approve(character, replacement, alphabet) }
 

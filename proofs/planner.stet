@@ -17,23 +17,23 @@ spec fn Planner.is_cost_of(self, text: [u8], cost: Cost) -> Bool {
     and cost.segments == count
 }
 
-// The approvals that a rewording uses.
-spec fn Planner.used_by(self, rewording: Rewording) -> rules.Approvals {
-  rules.used_by(@given, rewording, @approvals())
-}
-
-// The text with just those substitutions made.
+// The text with just a rewording's substitutions made.
 spec fn Planner.reworded(self, rewording: Rewording, text: Str) -> [u8] {
-  rules.substituted(@used_by(rewording), text, 0)
+  rules.substituted(@approved.used_by(rewording), text, 0)
 }
 
-// The rewording is one that this text may have, and it joins no two characters.
-spec fn Planner.counts(self, rewording: Rewording, text: Str) -> Bool {
-  rules.stays_apart(@used_by(rewording), text, 0, 0, 0) and match rewording {
+// The text, or what the rewording makes of it, has the encoding that the rewording is for.
+spec fn Planner.suits(self, rewording: Rewording, text: Str) -> Bool {
+  match rewording {
     :made_narrow | :made_narrow_and_short =>
       units.encoding_of(@reworded(rewording, text), @alphabet) is :narrow
     :made_short => units.encoding_of(text, @alphabet) is :wide
   }
+}
+
+// The rewording suits the text, and joins no two characters.
+spec fn Planner.counts(self, rewording: Rewording, text: Str) -> Bool {
+  @suits(rewording, text) and rules.stays_apart(@approved.used_by(rewording), text, 0, 0, 0)
 }
 
 // How many segments a rewording saves, or else 0.

@@ -98,7 +98,7 @@ proof fn piece_starts_on_a_boundary(
 }
 
 pub proof fn nothing_is_substituted(approvals: Approvals, text: Str, start: Int) {
-  require approvals.is_empty(), text.is_boundary(start)
+  require text.is_boundary(start), every character: Text { not approvals.has(character) }
   decreases text.size - start
   claim substituted(approvals, text, start) == text[start..]
 

@@ -40,9 +40,9 @@ test "planning a message never substitutes" {
 }
 
 test "an approval covers only the character that it spells" {
-  planner = approving([("ā", "a"), ("a", ""), (".", "")])
+  planner = approving([("ā", ""), ("a", ""), (".", "")])
   other = each("Ā", "a\u{304}", "ā\u{301}")
-  expect planner.cheapest("ā{other}a{filler}").text == "a{other}"
+  expect planner.cheapest("ā{other}a{filler}").text == other
 }
 
 test "a letter with a combining mark can be approved" {
@@ -50,13 +50,14 @@ test "a letter with a combining mark can be approved" {
 }
 
 test "a replacement isn't replaced in its turn" {
-  expect approving([("ʻ", "'"), ("'", "")]).cheapest("ʻa'{filler}").text == "'a{filler}"
+  rest = ".".repeat(158)  // So it takes both substitutions to fit one segment.
+  expect approving([("ʻ", "'"), ("'", "")]).cheapest("ʻa'{rest}").text == "'a{rest}"
 }
 
 test "a substitution isn't made if it would change a character beside it" {
   (character, replacement, start) = each(
     ("\u{200b}", "", "Ma\u{200b}\u{304}lo"),  // The stray macron would make the a long.
-    ("¯", "\u{304}", "Ma¯lo"),
+    ("😀", "\u{304}", "Ma😀lo"),
     ("ʻ", "", "🇦ʻ🇹🇴"),  // Tonga's flag would become Austria's.
   )
 

@@ -1,0 +1,86 @@
+// Which wording is chosen: the message as written, A (made narrow), B (made narrow and short) or C
+// (made short).
+
+import smsplan { Cost, Culprit, Encoding, Load, Planner, Settings, Totals, Wording }
+import ../demo/carrier
+import ./samples
+
+fn approving(pairs: [(Text, Text)]) -> Planner {
+  samples.planner_with(carrier.gsm(), Map.of_pairs(pairs))
+}
+
+fn approving_symbols() -> Planner {
+  approving([("ʻ", "'"), ("€", "EUR"), ("é", "e"), ("[", "("), ("]", ")")])
+}
+
+fn approving_wide() -> Planner { approving([("\u{200b}", ""), ("ā", "aa"), ("ʻ", "'")]) }
+
+fn x(count: Size) -> Text { "x".repeat(count) }
+
+fn one_segment(text: Str, encoding: Encoding, units: Size, saved: Size) -> Wording {
+  Wording { text, cost: Cost { encoding, units, segments: 1 }, saved }
+}
+
+test "A keeps a narrow symbol whose replacement is longer" {
+  expect approving_symbols().cheapest("ʻ€{x(157)}") == one_segment("'€{x(157)}", :narrow, 160, 2)
+}
+
+test "A wins a tie with B" {
+  expect approving_symbols().cheapest("René ʻ[1]{x(70)}")
+    == one_segment("René '[1]{x(70)}", :narrow, 81, 1)
+}
+
+test "B wins if it saves more than A, and makes only the shorter narrow replacements" {
+  expect approving_symbols().cheapest("René ʻ[1]{x(150)}")
+    == one_segment("René '(1){x(150)}", :narrow, 159, 2)
+}
+
+test "B can shorten a message that's already narrow" {
+  expect approving_symbols().cheapest("[€]{x(156)}") == one_segment("(€){x(156)}", :narrow, 160, 1)
+}
+
+test "a load totals the wordings that are chosen" {
+  var load = Load.new(approving_symbols())
+  for text in ["ʻ€{x(157)}", "René ʻ[1]{x(70)}", "René ʻ[1]{x(150)}", "[€]{x(156)}"] {
+    load.add(text)
+  }
+
+  expect load.as_written == Totals { narrow_messages: 1, wide_messages: 3, segments: 10 }
+  expect load.with_substitutions == Totals { narrow_messages: 4, wide_messages: 0, segments: 4 }
+  expect load.rewritten_messages == 4 and load.saved() == 6
+  expect load.culprits() == [Culprit { character: "ʻ", messages: 3, occurrences: 3 }]
+}
+
+test "C shortens a message that has to stay wide, and makes only the shorter replacements" {
+  expect approving_wide().cheapest("😀ʻā\u{200b}{x(66)}")
+    == one_segment("😀ʻā{x(66)}", :wide, 70, 1)
+}
+
+test "A wins a tie with C" {
+  expect approving_wide().cheapest("ʻā\u{200b}{x(68)}") == one_segment("'aa{x(68)}", :narrow, 71, 1)
+}
+
+test "C wins if it saves more than A" {
+  planner = approving([("…", "..."), ("ʻ", "")])
+  expect planner.cheapest("…ʻ".repeat(70)) == one_segment("…".repeat(70), :wide, 70, 2)
+}
+
+test "a replacement that would only move a cut isn't made" {
+  text = "{x(152)}€{x(152)}"
+  cost = Cost { encoding: :narrow, units: 306, segments: 3 }
+  expect approving([("€", "EU")]).cheapest(text) == Wording { text, cost, saved: 0 }
+}
+
+test "C still counts if A and B join two characters or can't be split" {
+  settings = Settings { ..carrier.gsm(), alphabet: "Malox!" + each("", "\u{304}") }
+  replacement = each("\u{304}", "a" + "\u{304}".repeat(160))
+  planner = samples.planner_with(settings, Map.of_pairs([("¯", replacement), ("!", "")]))
+  expect planner.cheapest("Ma¯lo{x(65)}!") == one_segment("Ma¯lo{x(65)}", :wide, 70, 1)
+}
+
+test "A still counts if B would save more but joins two characters" {
+  settings = Settings { ..carrier.gsm(), alphabet: "ax'\n\u{304}" }
+  planner = samples.planner_with(settings, Map.of_pairs([("ʻ", "'"), ("\n", "")]))
+  wording = planner.cheapest("ʻa\n\u{304}{x(157)}")
+  expect wording.text == "'a\n\u{304}{x(157)}" and wording.saved == 1
+}
