@@ -353,8 +353,13 @@ inline fn Planner.surveyed_costs(self, text: Str, found: Survey) -> (Cost, Cost)
   saves = (swapped.encoding is :narrow) & (swapped.segments < as_written.segments)
   sent = if saves { swapped } else { as_written }
 
-  // Making just the shorter swaps may save more.
-  if @approved.has_shorter_swap and sent.segments > 1 { return none }
+  // Making just the shorter ones gives that text too, or else one that's still wide.
+  if found.wide_saving > 0 {
+    fewest_units = max(found.as_written.units - found.wide_saving, 0)
+    at_best = try @quick_cost(Extent { encoding: :wide, units: fewest_units, overhang: 0 })
+    if at_best.segments < sent.segments { return none }
+  }
+
   (as_written, sent)
 }
 

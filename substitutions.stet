@@ -46,8 +46,9 @@ pub type Substitutions {
   // The first substitutions that can be swaps, and the table of those that found a slot.
   candidates: List<Swap> = [],
   pub readonly swaps: Swaps = Swaps.new([]),
-  // Whether one of those saves wide units.
+  // Whether one of those saves wide units, and whether one removes its character.
   pub readonly has_shorter_swap: Bool = false,
+  pub readonly has_empty_swap: Bool = false,
 }
   claim @alphabet.is_made_of(@given.alphabet, @given.double_cost)
   claim every character: Text {
@@ -68,6 +69,7 @@ pub type Substitutions {
   claim @has_shorter_swap or every swap in @candidates {
     not rules.makes(@given, :made_short, swap.character, swap.replacement)
   }
+  claim @has_empty_swap or every swap in @candidates { not swap.replacement.is_empty() }
   claim @replacements.values.size == @approvals.size()
   claim stops_at_all(@ascii, @approvals)
   claim every byte: Ascii {
@@ -194,6 +196,7 @@ pub fn Substitutions.approve(edit self, character: Str, replacement: Str, alphab
     @candidates.push(Swap { character, replacement })
     @swaps = Swaps.new(@candidates)
     @has_shorter_swap |= is_made_by[Int(Rewording.made_short)]
+    @has_empty_swap |= replacement.is_empty()
   }
 }
 

@@ -46,7 +46,8 @@ pub inline fn Extent.of_plain(size: Count) -> Extent {
   Extent { encoding: :narrow, units: size, overhang: 0 }
 }
 
-pub data Survey { as_written: Extent, swapped: Extent }
+// Making any of the message's swaps saves at most `wide_saving` wide units.
+pub data Survey { as_written: Extent, swapped: Extent, wide_saving: Count }
 
 // The extents are those of the text and of its draft, which has just the approved changes.
 pub spec fn Survey.is_of(self, text: Str, approved: Substitutions) -> Bool {
@@ -296,6 +297,7 @@ pub inline fn Scan.simple_survey(self, approved: Substitutions) -> Survey {
   Survey {
     as_written: Extent { encoding: :wide, units: @code_points, overhang: Int(@has_mark) },
     swapped: Extent.of_plain(@swapped_size),
+    wide_saving: @wide_saving(approved),
   }
 }
 
@@ -315,7 +317,17 @@ pub inline fn Scan.survey(self, alphabet: Alphabet, approved: Substitutions) -> 
   Survey {
     as_written: others.extent(@code_points, has_swaps, @has_mark),
     swapped: others.extent(@swapped_size - others.continuations, false, false),
+    wide_saving: @wide_saving(approved),
   }
+}
+
+// A swap only saves wide units by removing its character, or by replacing a letter and its mark.
+// Then it saves at most 1 for a surplus of 2, or 2 for a surplus of 3.
+inline fn Scan.wide_saving(self, approved: Substitutions) -> Count {
+  proved require @is_done(approved)
+
+  may_save = approved.has_shorter_swap and (approved.has_empty_swap | @has_mark)
+  if may_save { 2 * (@text.size - @swapped_size) / 3 } else { 0 }
 }
 
 inline fn Scan.total_others(self, alphabet: Alphabet, approved: Substitutions) -> Others? {

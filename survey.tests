@@ -16,6 +16,7 @@ test "a survey measures a message with and without its swaps" {
   expect surveyed("ʻMālo\u{304} é€[") == Survey {
     as_written: Extent { encoding: :wide, units: 10, overhang: 1 },
     swapped: Extent { encoding: :narrow, units: 11, overhang: 1 },
+    wide_saving: 2,
   }
 }
 

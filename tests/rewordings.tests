@@ -65,6 +65,16 @@ test "C wins if it saves more than A" {
   expect planner.cheapest("…ʻ".repeat(70)) == one_segment("…".repeat(70), :wide, 70, 2)
 }
 
+test "C is found when it only just saves a segment, for each kind of swap that's shorter" {
+  (character, replacement) = each(("ʻ", ""), ("’", ""), ("a\u{304}", "a"), ("a\u{304}", ""))
+  count = each(1, 2, 20)
+  rest = "ū" + x(69 - count * replacement.size)
+  planner = approving([(character, replacement)])
+  expect planner.cheapest(character.repeat(count) + rest)
+    == one_segment(replacement.repeat(count) + rest, :wide, 70, 1)
+  expect planner.cheapest(character.repeat(count) + rest + "x").saved == 0
+}
+
 test "a replacement that would only move a cut isn't made" {
   text = "{x(152)}€{x(152)}"
   cost = Cost { encoding: :narrow, units: 306, segments: 3 }
