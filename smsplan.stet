@@ -393,8 +393,8 @@ fn Planner.rewrite(self, text: Str, as_written: Cost, edit out: Text, edit scrat
   best
 }
 
-// Leaves a rewording's text in `out`, and returns its cost. Returns none if it changes nothing, has
-// the wrong encoding or can't be split. Whether it joins two characters is left to the caller.
+// Leaves a rewording's text in `out`, and returns its cost. Returns none if it has nothing new to
+// try, has the wrong encoding or can't be split. The caller has to check that it joins nothing.
 inline fn Planner.reword(
   self,
   rewording: Rewording,
@@ -407,13 +407,20 @@ inline fn Planner.reword(
     some(cost) =>
       out == @reworded(rewording, text) and @is_cost_of(out, cost) and @suits(rewording, text)
     none => @saving_by(rewording, text) == 0
+      or (rewording is :made_narrow_and_short
+        and @saving_by(rewording, text) == @saving_by(:made_narrow, text))
   }
 
   claim never panics
   claim terminates
 
-  if as_written.encoding is :narrow and rewording is not :made_narrow_and_short { return none }
-  if not @approved.apply(rewording, text, edit out) { return none }
+  may_help = match rewording {
+    :made_narrow => as_written.encoding is :wide
+    :made_narrow_and_short => @approved.saves_narrow_units
+    :made_short => as_written.encoding is :wide and @approved.saves_wide_units
+  }
+
+  if not may_help or not @approved.apply(rewording, text, edit out) { return none }
 
   cost = @cost(out) catch CharacterTooLong(_) { return none }
   if cost.encoding is :narrow or rewording is :made_short { cost } else { none }

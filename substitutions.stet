@@ -27,18 +27,53 @@ BadSubstitution is Shown {
   }
 }
 
-// A flag for each rewording.
-type Rewordings = [Bool; 3]
+// An approved replacement, and how it compares with its character.
+type Replacement { text: Text, is_for_wide: Bool, saves_narrow_units: Bool, saves_wide_units: Bool }
 
-type Replacement { text: Text, is_made_by: Rewordings }
+fn Replacement.new(
+  character: Str,
+  text: Str,
+  alphabet: Alphabet,
+  given: ProofOnly<Settings>,
+) -> Replacement {
+  proved require alphabet.is_made_of(given.alphabet, given.double_cost)
+  claim result.text == text
+  claim every rewording: Rewording {
+    result.is_made_by(rewording) == rules.makes(given, rewording, character, text)
+  }
+
+  claim never panics
+
+  (before, after) = (units.measure(character, alphabet), units.measure(text, alphabet))
+  are_narrow = before.encoding is :narrow and after.encoding is :narrow
+  Replacement {
+    text,
+    is_for_wide: before.encoding is :wide,
+    saves_narrow_units: are_narrow and after.units < before.units,
+    saves_wide_units: wide_units(text) < wide_units(character),
+  }
+}
+
+fn wide_units(text: Str) -> Int {
+  text.char_list().sum(c => if Int(c) > 0xffff { 2 } else { 1 })
+}
+
+inline fn Replacement.is_made_by(self, rewording: Rewording) -> Bool {
+  match rewording {
+    :made_narrow => @is_for_wide
+    :made_narrow_and_short => @is_for_wide or @saves_narrow_units
+    :made_short => @saves_wide_units
+  }
+}
 
 pub type Substitutions {
   pub readonly given: ProofOnly<Settings>,
   pub readonly approvals: ProofOnly<Approvals>,
   pub readonly alphabet: ProofOnly<Alphabet>,
   replacements: CharacterMap<Replacement>,
-  // Which rewordings have a substitution to make. The others needn't read a message.
-  has_any: Rewordings = [false; 3],
+  // Whether a narrow character's replacement saves narrow units, and whether any saves wide ones.
+  pub readonly saves_narrow_units: Bool = false,
+  pub readonly saves_wide_units: Bool = false,
   // The first byte of each approved character that's all ASCII. The search stops at all the others.
   pub readonly ascii: ByteSet,
   // Those bytes, and the alphabet's notable ones.
@@ -60,10 +95,15 @@ pub type Substitutions {
   claim every character: Text {
     if @replacements.value_of(character) is some(replacement) {
       every rewording: Rewording {
-        is_made = replacement.is_made_by[Int(rewording)]
-        is_made == rules.makes(@given, rewording, character, replacement.text)
-          and (not is_made or @has_any[Int(rewording)])
+        replacement.is_made_by(rewording)
+          == rules.makes(@given, rewording, character, replacement.text)
       }
+    }
+  }
+  claim every character: Text {
+    if @replacements.value_of(character) is some(replacement) {
+      (@saves_narrow_units or not replacement.saves_narrow_units)
+        and (@saves_wide_units or not replacement.saves_wide_units)
     }
   }
   claim @has_shorter_swap or every swap in @candidates {
@@ -162,7 +202,7 @@ inline fn Substitutions.replacement(self, rewording: Rewording, character: Str) 
   claim never panics
 
   replacement = try @replacements.get(character)
-  if replacement.is_made_by[Int(rewording)] { replacement.text } else { none }
+  if replacement.is_made_by(rewording) { replacement.text } else { none }
 }
 
 pub fn Substitutions.approve(edit self, character: Str, replacement: Str, alphabet: Alphabet)
@@ -185,9 +225,11 @@ pub fn Substitutions.approve(edit self, character: Str, replacement: Str, alphab
     return
   }
 
-  is_made_by = rewordings_that_make(character, replacement, alphabet, @given)
-  @replacements.add(character, Replacement { text: replacement, is_made_by })
-  for i, is_made in is_made_by { @has_any[i] |= is_made }
+  entry = Replacement.new(character, replacement, alphabet, @given)
+  is_shorter = entry.saves_wide_units
+  @saves_narrow_units |= entry.saves_narrow_units
+  @saves_wide_units |= is_shorter
+  @replacements.add(character, entry)
   @approvals = proof_only(@approvals.with_entry(character, replacement))
   if character.bytes.is_ascii() {
     @ascii.add(character[0])
@@ -195,32 +237,9 @@ pub fn Substitutions.approve(edit self, character: Str, replacement: Str, alphab
   } else if @candidates.size < slot_count and can_swap(character, replacement, alphabet) {
     @candidates.push(Swap { character, replacement })
     @swaps = Swaps.new(@candidates)
-    @has_shorter_swap |= is_made_by[Int(Rewording.made_short)]
+    @has_shorter_swap |= is_shorter
     @has_empty_swap |= replacement.is_empty()
   }
-}
-
-fn rewordings_that_make(
-  character: Str,
-  replacement: Str,
-  alphabet: Alphabet,
-  given: ProofOnly<Settings>,
-) -> Rewordings {
-  proved require alphabet.is_made_of(given.alphabet, given.double_cost)
-  claim every rewording: Rewording {
-    result[Int(rewording)] == rules.makes(given, rewording, character, replacement)
-  }
-
-  claim never panics
-
-  (before, after) = (units.measure(character, alphabet), units.measure(replacement, alphabet))
-  is_wide = before.encoding is :wide
-  saves_narrow_units = after.encoding is :narrow and after.units < before.units
-  [is_wide, is_wide or saves_narrow_units, wide_units(replacement) < wide_units(character)]
-}
-
-fn wide_units(text: Str) -> Int {
-  text.char_list().sum(c => if Int(c) > 0xffff { 2 } else { 1 })
 }
 
 fn can_swap(character: Str, replacement: Str, alphabet: Alphabet) -> Bool {
@@ -254,7 +273,7 @@ pub fn Substitutions.apply(self, rewording: Rewording, text: Str, edit out: Text
   claim never panics
   claim terminates
 
-  if not @has_any[Int(rewording)] {
+  if @is_empty() {
     proof nothing_is_substituted(used, text, 0)
     return false
   }
