@@ -136,6 +136,8 @@ inline fn Load.add_survey(edit self, text: Str, found: Survey) -> Bool {
 }
 
 inline fn Load.add_costs(edit self, as_written: Cost, sent: Cost) {
+  proved require sent.segments <= as_written.segments
+
   @as_written.add(as_written.encoding is :wide, as_written.segments)
   @with_substitutions.add(sent.encoding is :wide, sent.segments)
   counts.add(edit @rewritten_messages, Int(sent.segments < as_written.segments))

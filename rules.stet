@@ -73,6 +73,12 @@ pub spec fn makes(
 ) -> Bool {
   opaque
 
+  // A narrow character is only ever replaced by something shorter.
+  claim if result and encoding(given, character) is :narrow {
+    measure: Encoding = if rewording is :made_short { :wide } else { :narrow }
+    length(given, measure, replacement) < length(given, measure, character)
+  }
+
   is_wide = encoding(given, character) is :wide
   match rewording {
     :made_narrow => is_wide

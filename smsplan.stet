@@ -133,9 +133,19 @@ pub fn Planner.approve(edit self, character: Str, replacement: Str) fails BadSub
     other == character or @approvals().get(other) == (old self).approvals().get(other)
   }
 
+  // Approving a narrow character never loses what making a message narrow saved.
+  claim if rules.encoding(@given, character) is :narrow {
+    every text: Text { @saving(text) >= (old self).saving_by(:made_narrow, text) }
+  }
+
   claim never panics
 
   @approved.approve(character, replacement, @alphabet)
+  proof if rules.encoding(@given, character) is :narrow {
+    prove every text: Text { @saving(text) >= (old self).saving_by(:made_narrow, text) } by {
+      narrow_approval_keeps_saving(old self, self, character, text)
+    }
+  }
 }
 
 // Returns :narrow if every character of `text` is in the narrow alphabet.
@@ -270,12 +280,25 @@ pub fn Planner.cheapest(self, text: Str) -> Wording fails CharacterTooLong {
 
   claim if @cost(text) fails { fails }
 
-  // No rewording that counts saves more, and no earlier one saves as much. No other mix is tried.
+  // No rewording that counts takes fewer segments. No other mix of substitutions is tried.
+  claim every rewording: Rewording {
+    if succeeds
+        and @counts(rewording, text)
+        and @segment_count(@reworded(rewording, text)) is some(segments) {
+      result.cost.segments <= segments
+    }
+  }
+
   claim if succeeds { @is_cheapest(text, result) } else { @segment_count(text) is none }
   claim never panics
   claim terminates
 
-  if @approved.is_empty() { return Wording { text, cost: @cost(text), saved: 0 } }
+  if @approved.is_empty() {
+    proof utf8.starts_on_a_boundary(text)  // So the first character starts at 0.
+    proof substitutions.nothing_is_substituted(@approved.used_by(@choice(text)), text, 0)
+    prove @reworded(@choice(text), text) == text.bytes
+    return Wording { text, cost: @cost(text), saved: 0 }
+  }
 
   if @quick_cheapest(text) is some(wording) { return wording }
 
@@ -348,6 +371,7 @@ inline fn Planner.surveyed_costs(self, text: Str, found: Survey) -> (Cost, Cost)
   swapped = try @quick_cost(found.swapped)
   proof sure_cost_is_right(self, text, found.as_written, as_written)
   proof sure_cost_is_right(self, @substituted(text), found.swapped, swapped)
+  proof survey_gives_savings(self, text, found, as_written, swapped)
 
   // Each approved character here is a swap, and so is wide. Both narrow rewordings make them all.
   saves = (swapped.encoding is :narrow) & (swapped.segments < as_written.segments)
@@ -356,7 +380,9 @@ inline fn Planner.surveyed_costs(self, text: Str, found: Survey) -> (Cost, Cost)
   // Making just the shorter ones gives that text too, or else one that's still wide.
   if found.wide_saving > 0 {
     fewest_units = max(found.as_written.units - found.wide_saving, 0)
-    at_best = try @quick_cost(Extent { encoding: :wide, units: fewest_units, overhang: 0 })
+    shortest = Extent { encoding: :wide, units: fewest_units, overhang: 0 }
+    at_best = try @quick_cost(shortest)
+    proof saving_is_limited(self, :made_short, text, shortest, at_best)
     if at_best.segments < sent.segments { return none }
   }
 
@@ -380,7 +406,13 @@ fn Planner.rewrite(self, text: Str, as_written: Cost, edit out: Text, edit scrat
   claim terminates
 
   var best = as_written
-  for rewording in Rewording.all {
+  for tried, rewording in Rewording.all {
+    invariant if tried > 0 and @saving_by(@choice_among(tried, text), text) > 0 {
+      out == @reworded(@choice_among(tried, text), text) and @is_cost_of(out, best)
+    } else {
+      best == as_written
+    }
+
     if best.segments > 1
         and @reword(rewording, text, as_written, edit scratch) is some(cost)
         and cost.segments < best.segments
@@ -414,6 +446,7 @@ inline fn Planner.reword(
   claim never panics
   claim terminates
 
+  proof skips_lose_nothing(self, text)
   may_help = match rewording {
     :made_narrow => as_written.encoding is :wide
     :made_narrow_and_short => @approved.saves_narrow_units

@@ -44,6 +44,13 @@ fn Replacement.new(
 
   claim never panics
 
+  proof {
+    rules.same_encoding(given, alphabet, character)
+    rules.same_encoding(given, alphabet, text)
+    rules.same_length(given, alphabet, :narrow, character, 0, character.size)
+    rules.same_length(given, alphabet, :narrow, text, 0, text.size)
+  }
+
   (before, after) = (units.measure(character, alphabet), units.measure(text, alphabet))
   are_narrow = before.encoding is :narrow and after.encoding is :narrow
   Replacement {
@@ -281,6 +288,7 @@ pub fn Substitutions.apply(self, rewording: Rewording, text: Str, edit out: Text
   out.clear()
   var copied: Size = 0
   spec var visited = 0
+  proof search_stops_at_all(self, rewording)
   characters.each_unusual(text, @ascii, (start, end) => {
     invariant is_partly_applied(used, text, out, copied, visited)
 
@@ -311,6 +319,7 @@ pub fn Substitutions.stay_apart(self, rewording: Rewording, text: Str, rewritten
   // The latest replacement ends at `edge`, and what it replaced ends at `passed`.
   var is_apart = true, edge: Size = 0, passed: Size = 0
   spec var visited = 0
+  proof search_stops_at_all(self, rewording)
   proof utf8.starts_on_a_boundary(text)
   proof utf8.starts_on_a_boundary(rewritten)
   characters.each_unusual(text, @ascii, (start, end) => {

@@ -4,7 +4,7 @@
 // are. Those are then taken one at a time. A survey gives up on a message with anything that could
 // join its neighbor in an unforeseen way, or with an approved character that isn't a swap.
 
-part proofs/draft, proofs/extents, proofs/others, proofs/scan, proofs/surveyed
+part proofs/draft, proofs/extents, proofs/others, proofs/rewordings, proofs/scan, proofs/surveyed
 
 import masks
 import ./alphabet { Alphabet }
@@ -56,6 +56,25 @@ pub spec fn Survey.is_of(self, text: Str, approved: Substitutions) -> Bool {
     and rules.stays_apart(approved.approvals, text, 0, 0, 0)
     and @as_written.is_of(text, approved.alphabet)
     and @swapped.is_of(swapped, approved.alphabet)
+    and stands_for_rewordings(approved, text, @wide_saving)
+}
+
+// Both narrow rewordings make all of the text's substitutions. Making it short saves no more than
+// `wide_saving` wide units, and leaves it wide unless that makes them all too.
+pub spec fn stands_for_rewordings(approved: Substitutions, text: Str, wide_saving: Int) -> Bool {
+  opaque
+
+  (all, alphabet) = (approved.approvals, approved.alphabet)
+  short = substituted(approved.used_by(:made_short), text, 0)
+  rules.reword_alike(all, approved.used_by(:made_narrow), text)
+    and rules.reword_alike(all, approved.used_by(:made_narrow_and_short), text)
+    and (short == text.bytes or wide_saving > 0)
+    and wide_units(short, alphabet) >= wide_units(text, alphabet) - wide_saving
+    and (short == substituted(all, text, 0) or units.encoding_of(short, alphabet) is :wide)
+}
+
+spec fn wide_units(text: [u8], alphabet: Alphabet) -> Int {
+  units.units_before(text, text.size, :wide, alphabet)
 }
 
 // What the vector pass finds in a text.
@@ -324,8 +343,11 @@ pub inline fn Scan.survey(self, alphabet: Alphabet, approved: Substitutions) -> 
 // A swap only saves wide units by removing its character, or by replacing a letter and its mark.
 // Then it saves at most 1 for a surplus of 2, or 2 for a surplus of 3.
 inline fn Scan.wide_saving(self, approved: Substitutions) -> Count {
-  proved require @is_done(approved)
+  proved require @is_done(approved) and is_surveyable(approved, @text)
+  claim stands_for_rewordings(approved, @text, result)
+  claim never panics
 
+  proof rewordings_are_surveyed(approved, @text, @has_mark)
   may_save = approved.has_shorter_swap and (approved.has_empty_swap | @has_mark)
   if may_save { 2 * (@text.size - @swapped_size) / 3 } else { 0 }
 }

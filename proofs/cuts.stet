@@ -103,9 +103,7 @@ pub proof fn measures_add_up(
   claim is_measured(a + b, encoding, overhang, alphabet, length, has_wide)
 
   both = a + b
-  units.part_has_same_units(both, a, 0, a.size, encoding, alphabet)
-  units.part_has_same_units(both, b, a.size, b.size, encoding, alphabet)
-  units.wide_part_makes_wide(both, a, 0, alphabet)
+  units.parts_add_up(a, b, encoding, alphabet)
   prove every at in 0..both.size { is_tame_at(both, at, encoding, overhang, alphabet) } by {
     if at < a.size {
       part_is_as_tame(both, a, 0, at, encoding, overhang, alphabet)
@@ -113,4 +111,37 @@ pub proof fn measures_add_up(
       part_is_as_tame(both, b, a.size, at - a.size, encoding, overhang, alphabet)
     }
   }
+}
+
+// No text fits in less room than its units take.
+proof fn count_has_room(text: [u8], start: Int, room: Int, alphabet: Alphabet) {
+  require 0 <= start <= text.size, room >= 0
+  decreases text.size - start
+  claim if segments_from(text, start, room, alphabet) is some(count) {
+    units_from(text, start, alphabet) <= count * room
+  }
+
+  encoding = units.encoding_of(text, alphabet)
+  end = segment_end(text, start, room, alphabet)
+  if start < end <= text.size {
+    limit = units.reach(text, start, room, encoding, alphabet)
+    prove end <= limit
+    units.units_grow(text, end, limit, encoding, alphabet)
+    count_has_room(text, end, room, alphabet)
+  }
+}
+
+// A text of at least `length` units takes at least as many segments as those would fill.
+pub proof fn sure_count_is_least(
+  text: [u8],
+  count: Int,
+  length: Int,
+  capacity: Capacity,
+  alphabet: Alphabet,
+) {
+  require 1 <= capacity.multipart <= capacity.single
+  require length <= units.total(text, alphabet), is_sure_count(count, length, 0, capacity)
+  claim if segment_count(text, capacity, alphabet) is some(actual) { actual >= count }
+
+  count_has_room(text, 0, capacity.multipart, alphabet)
 }

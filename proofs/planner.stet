@@ -49,11 +49,11 @@ spec fn Planner.saving_by(self, rewording: Rewording, text: Str) -> Int {
   max(as_written - reworded, 0)
 }
 
-// The first of the rewordings that save the most.
-spec fn Planner.choice(self, text: Str) -> Rewording {
+// Of the first `count` rewordings, the earliest of those that save the most.
+spec fn Planner.choice_among(self, count: Int, text: Str) -> Rewording {
   a = @saving_by(:made_narrow, text)
-  b = @saving_by(:made_narrow_and_short, text)
-  c = @saving_by(:made_short, text)
+  b = if count > 1 { @saving_by(:made_narrow_and_short, text) } else { 0 }
+  c = if count > 2 { @saving_by(:made_short, text) } else { 0 }
   if a >= b and a >= c {
     :made_narrow
   } else if b >= c {
@@ -62,6 +62,8 @@ spec fn Planner.choice(self, text: Str) -> Rewording {
     :made_short
   }
 }
+
+spec fn Planner.choice(self, text: Str) -> Rewording { @choice_among(3, text) }
 
 spec fn Planner.saving(self, text: Str) -> Int { @saving_by(@choice(text), text) }
 
@@ -111,8 +113,104 @@ proof fn plain_cost_is_right(planner: Planner, text: Str, cost: Cost) {
   claim planner.is_cost_of(text, cost) and planner.saving(text) == 0
 
   units.plain_units(text, planner.alphabet)
-  substitutions.plain_text_is_kept(planner.approved, text)
+  substitutions.plain_text_is_kept(planner.approved, planner.choice(text), text)
   sure_cost_is_right(planner, text, Extent.of_plain(text.size), cost)
+}
+
+// What each rewording saves, given what a surveyed text costs as it's written and with its swaps
+// made.
+proof fn survey_gives_savings(
+  planner: Planner,
+  text: Str,
+  found: Survey,
+  as_written: Cost,
+  swapped: Cost,
+) {
+  require found.is_of(text, planner.approved)
+  require planner.is_cost_of(text, as_written),
+    planner.is_cost_of(planner.substituted(text), swapped)
+
+  spec saving = if swapped.encoding is :narrow {
+    max(as_written.segments - swapped.segments, 0)
+  } else {
+    0
+  }
+
+  spec short = planner.reworded(:made_short, text)
+  claim planner.saving_by(:made_narrow, text) == saving
+  claim planner.saving_by(:made_narrow_and_short, text) == saving
+  claim planner.reworded(:made_narrow, text) == planner.substituted(text)
+  claim planner.saving_by(:made_short, text) <= saving
+    or (found.wide_saving > 0
+      and units.encoding_of(short, planner.alphabet) is :wide
+      and units.total(short, planner.alphabet) >= as_written.units - found.wide_saving)
+
+  unfold survey.stands_for_rewordings(planner.approved, text, found.wide_saving)
+  if planner.saving_by(:made_short, text) > saving {
+    prove as_written.encoding is :wide
+    prove short != text.bytes
+    prove units.encoding_of(short, planner.alphabet) is :wide
+  }
+}
+
+// A rewording with at least the extent's units costs at least what the extent does.
+proof fn saving_is_limited(
+  planner: Planner,
+  rewording: Rewording,
+  text: Str,
+  extent: Extent,
+  cost: Cost,
+) {
+  require planner.is_sure_cost(extent, cost), extent.overhang == 0
+
+  spec reworded = planner.reworded(rewording, text)
+  claim if units.encoding_of(reworded, planner.alphabet) == extent.encoding
+      and units.total(reworded, planner.alphabet) >= extent.units
+      and planner.segment_count(text) is some(as_written) {
+    planner.saving_by(rewording, text) <= max(as_written - cost.segments, 0)
+  }
+
+  if units.total(reworded, planner.alphabet) >= extent.units {
+    capacity = rules.capacity(planner.given, extent.encoding)
+    cuts.sure_count_is_least(reworded, cost.segments, extent.units, capacity, planner.alphabet)
+  }
+}
+
+// The rewordings that the slow path skips have nothing to add.
+proof fn skips_lose_nothing(planner: Planner, text: Str) {
+  spec is_narrow = units.encoding_of(text, planner.alphabet) is :narrow
+  claim if is_narrow { planner.saving_by(:made_narrow, text) == 0 }
+  claim planner.approved.saves_narrow_units
+    or planner.saving_by(:made_narrow_and_short, text) == planner.saving_by(:made_narrow, text)
+  claim if is_narrow or not planner.approved.saves_wide_units {
+    planner.saving_by(:made_short, text) == 0
+  }
+
+  utf8.starts_on_a_boundary(text)  // So the first character starts at 0.
+  if is_narrow { substitutions.narrow_text_is_kept(planner.approved, text, 0) }
+  prove text[0..] == text
+  if not planner.approved.saves_narrow_units {
+    substitutions.narrow_rewordings_are_alike(planner.approved, text)
+  }
+
+  if not planner.approved.saves_wide_units {
+    substitutions.nothing_is_shortened(planner.approved, text)
+  }
+}
+
+proof fn narrow_approval_keeps_saving(before: Planner, after: Planner, character: Str, text: Str) {
+  require after.given == before.given, identical(after.alphabet, before.alphabet)
+  require rules.encoding(after.given, character) is :narrow
+  require every other: Text {
+    other == character or after.approvals().get(other) == before.approvals().get(other)
+  }
+
+  claim after.saving(text) >= before.saving_by(:made_narrow, text)
+
+  (a, b) = (before.approved.used_by(:made_narrow), after.approved.used_by(:made_narrow))
+  rules.equal_approvals_agree(a, b, text, 0)
+  rules.agreement_rewords_alike(a, b, text)
+  prove after.saving_by(:made_narrow, text) == before.saving_by(:made_narrow, text)
 }
 
 proof fn one_more_cut(text: Str, segments: [Str], next: Str) {

@@ -55,3 +55,68 @@ pub proof fn usual_run_is_narrow(
     usual_run_is_narrow(given, alphabet, text, next, end)
   }
 }
+
+// Both sets of approvals do the same to each character from `start` on.
+pub spec fn agree_on(a: Approvals, b: Approvals, text: Str, start: Int) -> Bool {
+  decreases text.size - start
+
+  if not utf8.starts_at(text, start) { return true }
+
+  end = character_end(text, start)
+  a.get(text[start..end]) == b.get(text[start..end]) and agree_on(a, b, text, end)
+}
+
+pub spec fn reword_alike(a: Approvals, b: Approvals, text: Str) -> Bool {
+  substituted(a, text, 0) == substituted(b, text, 0)
+    and stays_apart(a, text, 0, 0, 0) == stays_apart(b, text, 0, 0, 0)
+}
+
+pub proof fn equal_approvals_agree(a: Approvals, b: Approvals, text: Str, start: Int) {
+  require every character: Text { a.get(character) == b.get(character) }
+  decreases text.size - start
+  claim agree_on(a, b, text, start)
+
+  if utf8.starts_at(text, start) {
+    equal_approvals_agree(a, b, text, character_end(text, start))
+  }
+}
+
+pub proof fn agreement_rewords_alike(a: Approvals, b: Approvals, text: Str) {
+  require agree_on(a, b, text, 0)
+  claim reword_alike(a, b, text)
+
+  agreement_substitutes_alike(a, b, text, 0)
+  agreement_joins_alike(a, b, text, 0, 0, 0)
+}
+
+proof fn agreement_substitutes_alike(a: Approvals, b: Approvals, text: Str, start: Int) {
+  require agree_on(a, b, text, start)
+  decreases text.size - start
+  claim substituted(a, text, start) == substituted(b, text, start)
+
+  if utf8.starts_at(text, start) {
+    agreement_substitutes_alike(a, b, text, character_end(text, start))
+  }
+}
+
+proof fn agreement_joins_alike(
+  a: Approvals,
+  b: Approvals,
+  text: Str,
+  start: Int,
+  edge: Int,
+  at: Int,
+) {
+  require agree_on(a, b, text, start), substituted(a, text, 0) == substituted(b, text, 0)
+  decreases text.size - start
+  claim stays_apart(a, text, start, edge, at) == stays_apart(b, text, start, edge, at)
+
+  if utf8.starts_at(text, start) {
+    end = character_end(text, start)
+    if a.get(text[start..end]) is some(replacement) {
+      agreement_joins_alike(a, b, text, end, at + replacement.size, at + replacement.size)
+    } else {
+      agreement_joins_alike(a, b, text, end, edge, at + end - start)
+    }
+  }
+}

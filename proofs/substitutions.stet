@@ -142,9 +142,59 @@ pub proof fn found_swap_is_approved(approved: Substitutions, text: Str, at: Int)
   }
 }
 
-pub proof fn plain_text_is_kept(approved: Substitutions, text: Str) {
+pub proof fn plain_text_is_kept(approved: Substitutions, rewording: Rewording, text: Str) {
   require units.is_all_plain(text, approved.notable)
-  claim substituted(approved.approvals, text, 0) == text.bytes
+  claim substituted(approved.used_by(rewording), text, 0) == text.bytes
 
-  usual_run_is_kept(approved.approvals, approved.ascii, text, [], 0, 0, text.size)
+  search_stops_at_all(approved, rewording)
+  usual_run_is_kept(approved.used_by(rewording), approved.ascii, text, [], 0, 0, text.size)
+}
+
+proof fn search_stops_at_all(approved: Substitutions, rewording: Rewording) {
+  claim stops_at_all(approved.ascii, approved.used_by(rewording))
+}
+
+pub proof fn narrow_text_is_kept(approved: Substitutions, text: Str, start: Int) {
+  require units.encoding_of(text, approved.alphabet) is :narrow, text.is_boundary(start)
+  decreases text.size - start
+  claim substituted(approved.used_by(:made_narrow), text, start) == text[start..]
+
+  if start < text.size {
+    end = characters.character_end(text, start)
+    narrow_text_is_kept(approved, text, end)
+    utf8_part(text, start, end)
+    units.wide_part_makes_wide(text, text[start..end], start, approved.alphabet)
+    rules.same_encoding(approved.given, approved.alphabet, text[start..end])
+    prove approved.used_by(:made_narrow).get(text[start..end]) is none
+  }
+}
+
+pub proof fn narrow_rewordings_are_alike(approved: Substitutions, text: Str) {
+  require not approved.saves_narrow_units
+
+  spec a = approved.used_by(:made_narrow)
+  spec b = approved.used_by(:made_narrow_and_short)
+  claim rules.reword_alike(a, b, text)
+
+  rules.equal_approvals_agree(a, b, text, 0)
+  rules.agreement_rewords_alike(a, b, text)
+}
+
+pub proof fn nothing_is_shortened(approved: Substitutions, text: Str) {
+  require not approved.saves_wide_units
+  claim substituted(approved.used_by(:made_short), text, 0) == text.bytes
+
+  utf8.starts_on_a_boundary(text)  // So the first character starts at 0.
+  nothing_is_substituted(approved.used_by(:made_short), text, 0)
+}
+
+pub proof fn found_swap_is_flagged(approved: Substitutions, text: Str, at: Int) {
+  claim if approved.swaps.swap_at(text, at) is some(swap) {
+    (approved.has_empty_swap or not swap.replacement.is_empty())
+      and (approved.has_shorter_swap
+        or not rules.makes(approved.given, :made_short, swap.character, swap.replacement))
+  }
+
+  swaps.found_swap_is_there(approved.swaps, text, at)
+  if approved.swaps.swap_at(text, at) is some(swap) { prove approved.candidates.has(swap) }
 }

@@ -130,3 +130,17 @@ pub proof fn wide_part_makes_wide(text: [u8], part: [u8], offset: Int, alphabet:
   require is_utf8(part), appears_at(text, part, offset)
   claim if encoding_of(part, alphabet) is :wide { encoding_of(text, alphabet) is :wide }
 }
+
+pub proof fn parts_add_up(a: [u8], b: [u8], encoding: Encoding, alphabet: Alphabet) {
+  require is_utf8(a), is_utf8(b)
+  claim units_before(a + b, a.size + b.size, encoding, alphabet)
+    == units_before(a, a.size, encoding, alphabet) + units_before(b, b.size, encoding, alphabet)
+  claim if encoding_of(a, alphabet) is :wide or encoding_of(b, alphabet) is :wide {
+    encoding_of(a + b, alphabet) is :wide
+  }
+
+  part_has_same_units(a + b, a, 0, a.size, encoding, alphabet)
+  part_has_same_units(a + b, b, a.size, b.size, encoding, alphabet)
+  wide_part_makes_wide(a + b, a, 0, alphabet)
+  wide_part_makes_wide(a + b, b, a.size, alphabet)
+}
