@@ -296,7 +296,6 @@ pub fn Planner.cheapest(self, text: Str) -> Wording fails CharacterTooLong {
   if @approved.is_empty() {
     proof utf8.starts_on_a_boundary(text)  // So the first character starts at 0.
     proof substitutions.nothing_is_substituted(@approved.used_by(@choice(text)), text, 0)
-    prove @reworded(@choice(text), text) == text.bytes
     return Wording { text, cost: @cost(text), saved: 0 }
   }
 

@@ -319,7 +319,6 @@ pub fn Substitutions.stay_apart(self, rewording: Rewording, text: Str, rewritten
   // The latest replacement ends at `edge`, and what it replaced ends at `passed`.
   var is_apart = true, edge: Size = 0, passed: Size = 0
   spec var visited = 0
-  proof search_stops_at_all(self, rewording)
   proof utf8.starts_on_a_boundary(text)
   proof utf8.starts_on_a_boundary(rewritten)
   characters.each_unusual(text, @ascii, (start, end) => {

@@ -121,14 +121,8 @@ proof fn count_has_room(text: [u8], start: Int, room: Int, alphabet: Alphabet) {
     units_from(text, start, alphabet) <= count * room
   }
 
-  encoding = units.encoding_of(text, alphabet)
   end = segment_end(text, start, room, alphabet)
-  if start < end <= text.size {
-    limit = units.reach(text, start, room, encoding, alphabet)
-    prove end <= limit
-    units.units_grow(text, end, limit, encoding, alphabet)
-    count_has_room(text, end, room, alphabet)
-  }
+  if start < end <= text.size { count_has_room(text, end, room, alphabet) }
 }
 
 // A text of at least `length` units takes at least as many segments as those would fill.

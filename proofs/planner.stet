@@ -144,13 +144,6 @@ proof fn survey_gives_savings(
     or (found.wide_saving > 0
       and units.encoding_of(short, planner.alphabet) is :wide
       and units.total(short, planner.alphabet) >= as_written.units - found.wide_saving)
-
-  unfold survey.stands_for_rewordings(planner.approved, text, found.wide_saving)
-  if planner.saving_by(:made_short, text) > saving {
-    prove as_written.encoding is :wide
-    prove short != text.bytes
-    prove units.encoding_of(short, planner.alphabet) is :wide
-  }
 }
 
 // A rewording with at least the extent's units costs at least what the extent does.
@@ -188,7 +181,6 @@ proof fn skips_lose_nothing(planner: Planner, text: Str) {
 
   utf8.starts_on_a_boundary(text)  // So the first character starts at 0.
   if is_narrow { substitutions.narrow_text_is_kept(planner.approved, text, 0) }
-  prove text[0..] == text
   if not planner.approved.saves_narrow_units {
     substitutions.narrow_rewordings_are_alike(planner.approved, text)
   }
@@ -210,7 +202,6 @@ proof fn narrow_approval_keeps_saving(before: Planner, after: Planner, character
   (a, b) = (before.approved.used_by(:made_narrow), after.approved.used_by(:made_narrow))
   rules.equal_approvals_agree(a, b, text, 0)
   rules.agreement_rewords_alike(a, b, text)
-  prove after.saving_by(:made_narrow, text) == before.saving_by(:made_narrow, text)
 }
 
 proof fn one_more_cut(text: Str, segments: [Str], next: Str) {

@@ -54,12 +54,10 @@ proof fn shorter_swap_saves_little(approved: Substitutions, swap: swaps.Swap) {
     0,
     swap.replacement.size,
   )
-  replacement_is_measured(swap, :wide, 0, approved.alphabet, swap.replacement.size)
   utf8.is_whole(swap.character, 0)
   if swap.character[1] == first_mark_byte { utf8.is_whole(swap.character, 1) }
   prove wide_units(swap.character, approved.alphabet)
     == 1 + Int(swap.character[1] == first_mark_byte)
-  units.units_grow(swap.replacement, 1, swap.replacement.size, :wide, approved.alphabet)
 }
 
 spec fn may_save(approved: Substitutions, has_mark: Bool) -> Bool {
@@ -119,18 +117,14 @@ proof fn character_is_shortened(approved: Substitutions, text: Str, has_mark: Bo
 
   utf8_part(text, start, end)
   if approved.swaps.swap_at(text, start) is some(swap) {
-    swaps.found_swap_is_there(approved.swaps, text, start)
     substitutions.found_swap_is_approved(approved, text, start)
     substitutions.found_swap_is_flagged(approved, text, start)
     prove text[start..end] == swap.character
     if rules.makes(approved.given, :made_short, swap.character, swap.replacement) {
       shorter_swap_saves_little(approved, swap)
-      prove byte_at(text, start + 1) == swap.character[1]
-      prove may_save(approved, has_mark)
       prove shortened_at(approved, text, start) == swap.replacement.bytes
     } else {
       prove shortened_at(approved, text, start) == swap.character.bytes
-      prove units.encoding_of(swap.character, approved.alphabet) is :wide
     }
   } else {
     only_swaps_are_approved(approved, text, start)
@@ -178,11 +172,12 @@ proof fn rewordings_are_surveyed(approved: Substitutions, text: Str, has_mark: B
     if may_save(approved, has_mark) { 2 * surplus / 3 } else { 0 },
   )
 
-  utf8.starts_on_a_boundary(text)  // So the first character starts at 0.
-  swaps_make_narrow(approved, :made_narrow, text, 0)
+  utf8.starts_on_a_boundary(text)                     // So the first character starts at 0.
+  swaps_make_narrow(approved, :made_narrow, text, 0)  // A makes every swap, and so does B.
   swaps_make_narrow(approved, :made_narrow_and_short, text, 0)
   rules.agreement_rewords_alike(approved.approvals, approved.used_by(:made_narrow), text)
+
+  // So B gives the same text as A.
   rules.agreement_rewords_alike(approved.approvals, approved.used_by(:made_narrow_and_short), text)
   rest_is_shortened(approved, text, has_mark, 0)
-  prove text.bytes[0..] == text.bytes
 }

@@ -146,7 +146,6 @@ pub proof fn plain_text_is_kept(approved: Substitutions, rewording: Rewording, t
   require units.is_all_plain(text, approved.notable)
   claim substituted(approved.used_by(rewording), text, 0) == text.bytes
 
-  search_stops_at_all(approved, rewording)
   usual_run_is_kept(approved.used_by(rewording), approved.ascii, text, [], 0, 0, text.size)
 }
 
@@ -162,7 +161,6 @@ pub proof fn narrow_text_is_kept(approved: Substitutions, text: Str, start: Int)
   if start < text.size {
     end = characters.character_end(text, start)
     narrow_text_is_kept(approved, text, end)
-    utf8_part(text, start, end)
     units.wide_part_makes_wide(text, text[start..end], start, approved.alphabet)
     rules.same_encoding(approved.given, approved.alphabet, text[start..end])
     prove approved.used_by(:made_narrow).get(text[start..end]) is none
@@ -194,7 +192,4 @@ pub proof fn found_swap_is_flagged(approved: Substitutions, text: Str, at: Int) 
       and (approved.has_shorter_swap
         or not rules.makes(approved.given, :made_short, swap.character, swap.replacement))
   }
-
-  swaps.found_swap_is_there(approved.swaps, text, at)
-  if approved.swaps.swap_at(text, at) is some(swap) { prove approved.candidates.has(swap) }
 }

@@ -142,5 +142,4 @@ pub proof fn parts_add_up(a: [u8], b: [u8], encoding: Encoding, alphabet: Alphab
   part_has_same_units(a + b, a, 0, a.size, encoding, alphabet)
   part_has_same_units(a + b, b, a.size, b.size, encoding, alphabet)
   wide_part_makes_wide(a + b, a, 0, alphabet)
-  wide_part_makes_wide(a + b, b, a.size, alphabet)
 }
