@@ -68,6 +68,7 @@ Some messages get the same answers in a slower way, which takes about a microsec
 - Those with a character that's neither a lone Latin, Greek or Cyrillic letter, symbol or emoji, nor an ASCII letter with one mark. A flag is one example.
 - Those with ASCII that's outside the alphabet.
 - Those with an approved character that can't be replaced in place. To be replaced in place, it has to be wide and have two or three bytes, and its replacement has to be single-cost and no longer in bytes. There's room for up to 64 of them.
+- Those for which wording C wins, or comes close. If the benchmark's ʻ is removed rather than made an apostrophe, that about doubles the time of a send.
 
 ## What's proved
 These hold for any settings, approvals and message, on the vector code and the quick paths as well as the slow one. The claims are in smsplan.stet and load.stet, and the plain definitions that they use are in rules.stet, cuts.stet and proofs/planner.stet.
@@ -83,7 +84,9 @@ Encoding and splitting:
 
 Substitutions:
 - An approval is accepted exactly when it names one character and contradicts no earlier one. It changes no other approval.
-- `cheapest` returns the message with each approved character replaced and every other one kept, if that saves a segment and each replacement starts and ends at the edge of a character, or inside a CR LF. Otherwise it returns the message as it is. Making only some of the substitutions might save more.
+- `cheapest` returns the wording that "The cheapest wording" chooses, ties included, and none of the others that count takes fewer segments. A wording is taken to join nothing if each replacement starts and ends at the edge of a character, or inside a CR LF.
+- So only approved characters are replaced, a narrow one only by something shorter, and a message is changed only if that saves a segment.
+- Approving a narrow character never loses what wording A saved. A further approval can still lose what B or C saved, as by making it join two characters.
 - The cost and the saving that it reports are what `cost` gives for the two texts.
 
 Loads:

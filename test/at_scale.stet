@@ -55,6 +55,14 @@ fn check_jumbles() {
   })
 
   check_send(approved, texts)
+
+  // With these too, wording B differs from A.
+  var more = copy approved
+  for (character, replacement) in [("[", "("), ("€", "EUR"), ("\r\n", "\n")] {
+    more[character] = replacement
+  }
+
+  check_send(more, texts[..2_000])
 }
 
 fn check_send(approved: Map<Text, Text>, texts: [Text]) {

@@ -88,6 +88,12 @@ test "C still counts if A and B join two characters or can't be split" {
   expect planner.cheapest("Ma¯lo{x(65)}!") == one_segment("Ma¯lo{x(65)}", :wide, 70, 1)
 }
 
+test "C is passed over as a whole if a further approval makes it join two characters" {
+  text = "a\u{200b}\u{304}!{x(67)}"
+  expect approving([("!", "")]).cheapest(text).saved == 1
+  expect approving([("!", ""), ("\u{200b}", "")]).cheapest(text).saved == 0
+}
+
 test "A still counts if B would save more but joins two characters" {
   settings = Settings { ..carrier.gsm(), alphabet: "ax'\n\u{304}" }
   planner = samples.planner_with(settings, Map.of_pairs([("ʻ", "'"), ("\n", "")]))
