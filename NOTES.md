@@ -1,7 +1,7 @@
 # Notes
 
 ## Open questions for the owner
-1. **May a further approval still lose a saving, where it spoils the one wording that saved?** It can, since no mix is tried but README.md's three. With "!" → nothing approved, a wide message of 71 units that has a "!" takes one segment. If it also has a zero-width space between an "a" and a macron, approving that space's removal makes wording C join the two, so the message takes two again. The alternative is to leave out just the replacement that spoils a wording.
+None.
 
 ## Rules that must always hold
 1. No letter or mark is changed unless its substitution was approved, and no message is changed unless that saves a segment.
@@ -13,11 +13,19 @@
 7. Every character that forces a message into the wide encoding is reported, and no other.
 8. A character that fits the narrow alphabet is replaced only by something shorter, in narrow units for wording B and wide units for C.
 9. The wording that's sent takes no more segments than any of the others that count, and a load totals exactly those wordings.
+10. A kept character is sent exactly as it was written, whatever is approved.
+11. Making a wording's listed changes to the message gives exactly that wording, and each of them was approved.
+12. A load's saving plus the sum of its prices is what the same messages would save with nothing kept.
 
 ## Other rules
 - An empty message takes one narrow segment.
 - There's no limit on a message's segments, though a network may have one.
 - A message is refused if it has to be split, and one of its characters is too long for a segment, even if that character has an approved replacement.
 - A replacement isn't replaced in its turn. It may be empty, and needn't be narrow.
-- A CR and an LF that meet in a wording don't count as joined, since neither is a letter or a mark.
+- A CR and an LF that meet in a wording don't count as joined, since neither is a letter or a mark. That goes for kept ones too.
 - Approving a second, different replacement for a character is refused.
+- A wording that would join two characters is passed over as a whole, even if a further approval then loses a saving.
+- A character is kept, whole, if any of its bytes is in a part. Parts may come in any order, touch or overlap, and an empty one keeps nothing.
+- A call is refused for the first part that doesn't have 0 ≤ start ≤ end ≤ the message's size, before any refusal for a character that's too long.
+- The price of keeping is a wording's segments, less those of the cheapest wording with nothing kept. It can be negative.
+- Kept parts don't affect where segments are cut, or a load's totals as written and its culprits.
