@@ -6,6 +6,7 @@ part proofs/rules
 import unicode
 import ./alphabet { Alphabet }
 import ./characters { character_end }
+import ./keeping { Part }
 import ./settings { Capacity, Settings }
 import ./units { Encoding }
 import ./utf8
@@ -103,36 +104,47 @@ pub spec fn used_by(given: Settings, rewording: Rewording, approvals: Approvals)
   approvals.filter((character, replacement) => makes(given, rewording, character, replacement))
 }
 
-// The text from `start` on, with each approved character replaced and every other one kept.
-pub spec fn substituted(approvals: Approvals, text: Str, start: Int) -> [u8] {
+// Leave to make these substitutions in a message, apart from in the parts that are kept.
+pub spec data Permission { approvals: Approvals, parts: List<Part> }
+
+// What replaces the character that starts at `start`, if it's approved and isn't kept.
+pub spec fn Permission.replacement_at(self, text: Str, start: Int) -> Text? {
+  require utf8.starts_at(text, start)
+
+  end = character_end(text, start)
+  if keeping.is_kept(@parts, start, end) { none } else { @approvals.get(text[start..end]) }
+}
+
+// The text from `start` on, with each of those replaced and every other character as it was.
+pub spec fn substituted(allowed: Permission, text: Str, start: Int) -> [u8] {
   decreases text.size - start
 
   if not utf8.starts_at(text, start) { return [] }
 
   end = character_end(text, start)
-  written = if approvals.get(text[start..end]) is some(replacement) {
+  written = if allowed.replacement_at(text, start) is some(replacement) {
     replacement.bytes
   } else {
     text.bytes[start..end]
   }
 
-  written + substituted(approvals, text, end)
+  written + substituted(allowed, text, end)
 }
 
 // No replacement from `start` on joins what's beside it. In the new text, the character at `start`
 // is written at `at`, and the last replacement before it ends at `edge`.
-pub spec fn stays_apart(approvals: Approvals, text: Str, start: Int, edge: Int, at: Int) -> Bool {
+pub spec fn stays_apart(allowed: Permission, text: Str, start: Int, edge: Int, at: Int) -> Bool {
   decreases text.size - start
 
   if not utf8.starts_at(text, start) { return true }
 
   end = character_end(text, start)
-  replacement = approvals.get(text[start..end])
-    else return stays_apart(approvals, text, end, edge, at + end - start)
+  replacement = allowed.replacement_at(text, start)
+    else return stays_apart(allowed, text, end, edge, at + end - start)
 
-  rewritten = substituted(approvals, text, 0)
+  rewritten = substituted(allowed, text, 0)
   after = at + replacement.size
   characters.is_parted(rewritten, edge, at)
     and characters.is_parted(rewritten, at, after)
-    and stays_apart(approvals, text, end, after, after)
+    and stays_apart(allowed, text, end, after, after)
 }

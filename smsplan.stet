@@ -3,7 +3,7 @@
 
 pub module
 
-part load, proofs/planner
+part kept_parts, load, proofs/planner
 
 import unicode
 import ./alphabet { Alphabet }
@@ -11,6 +11,7 @@ import ./characters
 import ./counts
 import ./culprits { Tally }
 import ./cuts
+import ./keeping { Kept }
 import ./rates { Rate }
 import ./rules { Rewording }
 import ./settings
@@ -84,12 +85,12 @@ pub spec fn Planner.approvals(self) -> rules.Approvals { @approved.approvals }
 
 // The text with each approved character replaced, and every other one kept.
 pub spec fn Planner.substituted(self, text: Str) -> [u8] {
-  rules.substituted(@approvals(), text, 0)
+  rules.substituted(@approved.all(), text, 0)
 }
 
 // No substitution joins two characters of that text into one, apart from a CR and an LF.
 pub spec fn Planner.stays_apart(self, text: Str) -> Bool {
-  rules.stays_apart(@approvals(), text, 0, 0, 0)
+  rules.stays_apart(@approved.all(), text, 0, 0, 0)
 }
 
 // A header can only take room away, so a larger `multipart` means that the two were swapped.
@@ -135,14 +136,18 @@ pub fn Planner.approve(edit self, character: Str, replacement: Str) fails BadSub
 
   // Approving a narrow character never loses what making a message narrow saved.
   claim if rules.encoding(@given, character) is :narrow {
-    every text: Text { @saving(text) >= (old self).saving_by(:made_narrow, text) }
+    every text: Text {
+      @saving(text, []) >= (old self).saving_by(:made_narrow, text, [])
+    }
   }
 
   claim never panics
 
   @approved.approve(character, replacement, @alphabet)
   proof if rules.encoding(@given, character) is :narrow {
-    prove every text: Text { @saving(text) >= (old self).saving_by(:made_narrow, text) } by {
+    prove every text: Text {
+      @saving(text, []) >= (old self).saving_by(:made_narrow, text, [])
+    } by {
       narrow_approval_keeps_saving(old self, self, character, text)
     }
   }
@@ -266,7 +271,7 @@ pub fn Planner.cheapest(self, text: Str) -> Wording fails CharacterTooLong {
   // Only approved characters change, and only if that saves a segment.
   claim if succeeds and result.saved == 0 { result.text == text }
   claim if succeeds and result.saved > 0 {
-    result.text == @reworded(@choice(text), text) and @counts(@choice(text), text)
+    result.text == @reworded(@choice(text, []), text, []) and @counts(@choice(text, []), text, [])
   }
 
   claim if succeeds and @approvals().is_empty() { result.text == text }
@@ -283,8 +288,8 @@ pub fn Planner.cheapest(self, text: Str) -> Wording fails CharacterTooLong {
   // No rewording that counts takes fewer segments. No other mix of substitutions is tried.
   claim every rewording: Rewording {
     if succeeds
-        and @counts(rewording, text)
-        and @segment_count(@reworded(rewording, text)) is some(segments) {
+        and @counts(rewording, text, [])
+        and @segment_count(@reworded(rewording, text, [])) is some(segments) {
       result.cost.segments <= segments
     }
   }
@@ -295,7 +300,7 @@ pub fn Planner.cheapest(self, text: Str) -> Wording fails CharacterTooLong {
 
   if @approved.is_empty() {
     proof utf8.starts_on_a_boundary(text)  // So the first character starts at 0.
-    proof substitutions.nothing_is_substituted(@approved.used_by(@choice(text)), text, 0)
+    proof substitutions.nothing_is_substituted(@approved.used_by(@choice(text, []), []), text, 0)
     return Wording { text, cost: @cost(text), saved: 0 }
   }
 
@@ -303,7 +308,7 @@ pub fn Planner.cheapest(self, text: Str) -> Wording fails CharacterTooLong {
 
   as_written = @cost(text)
   var rewritten = "", scratch = ""
-  cost = @rewrite(text, as_written, edit rewritten, edit scratch)
+  cost = @rewrite(text, Kept.nothing(), as_written, edit rewritten, edit scratch)
   saved = as_written.segments - cost.segments
   if saved > 0 { Wording { text: rewritten, cost, saved } } else { Wording { text, cost, saved } }
 }
@@ -360,8 +365,8 @@ inline fn Planner.surveyed_costs(self, text: Str, found: Survey) -> (Cost, Cost)
   proved require found.is_of(text, @approved)
   claim if result is some((as_written, sent)) {
     @is_cost_of(text, as_written)
-      and @is_cost_of(@text_to_send(text), sent)
-      and (@saving(text) == 0 or @text_to_send(text) == @substituted(text))
+      and @is_cost_of(@text_to_send(text, []), sent)
+      and (@saving(text, []) == 0 or @text_to_send(text, []) == @substituted(text))
   }
 
   claim never panics
@@ -397,25 +402,34 @@ inline fn Planner.quick_cost(self, extent: Extent) -> Cost? {
 }
 
 // Returns the cheapest wording's cost. If that saves a segment, its text is left in `out`.
-fn Planner.rewrite(self, text: Str, as_written: Cost, edit out: Text, edit scratch: Text) -> Cost {
+fn Planner.rewrite(
+  self,
+  text: Str,
+  kept: Kept,
+  as_written: Cost,
+  edit out: Text,
+  edit scratch: Text,
+) -> Cost {
   proved require @is_cost_of(text, as_written)
-  claim @is_cost_of(@text_to_send(text), result)
-  claim if @saving(text) > 0 { out == @text_to_send(text) }
+  claim @is_cost_of(@text_to_send(text, kept.parts), result)
+  claim if @saving(text, kept.parts) > 0 { out == @text_to_send(text, kept.parts) }
   claim never panics
   claim terminates
 
   var best = as_written
   for tried, rewording in Rewording.all {
-    invariant if tried > 0 and @saving_by(@choice_among(tried, text), text) > 0 {
-      out == @reworded(@choice_among(tried, text), text) and @is_cost_of(out, best)
+    invariant if tried > 0
+        and @saving_by(@choice_among(tried, text, kept.parts), text, kept.parts) > 0 {
+      out == @reworded(@choice_among(tried, text, kept.parts), text, kept.parts)
+        and @is_cost_of(out, best)
     } else {
       best == as_written
     }
 
     if best.segments > 1
-        and @reword(rewording, text, as_written, edit scratch) is some(cost)
+        and @reword(rewording, text, kept, as_written, edit scratch) is some(cost)
         and cost.segments < best.segments
-        and @approved.stay_apart(rewording, text, scratch) {
+        and @approved.stay_apart(rewording, text, kept, scratch) {
       best = cost
       swap(edit out, edit scratch)
     }
@@ -430,29 +444,31 @@ inline fn Planner.reword(
   self,
   rewording: Rewording,
   text: Str,
+  kept: Kept,
   as_written: Cost,
   edit out: Text,
 ) -> Cost? {
   proved require @is_cost_of(text, as_written)
   claim match result {
-    some(cost) =>
-      out == @reworded(rewording, text) and @is_cost_of(out, cost) and @suits(rewording, text)
-    none => @saving_by(rewording, text) == 0
+    some(cost) => out == @reworded(rewording, text, kept.parts)
+      and @is_cost_of(out, cost)
+      and @suits(rewording, text, kept.parts)
+    none => @saving_by(rewording, text, kept.parts) == 0
       or (rewording is :made_narrow_and_short
-        and @saving_by(rewording, text) == @saving_by(:made_narrow, text))
+        and @saving_by(rewording, text, kept.parts) == @saving_by(:made_narrow, text, kept.parts))
   }
 
   claim never panics
   claim terminates
 
-  proof skips_lose_nothing(self, text)
+  proof skips_lose_nothing(self, text, kept.parts)
   may_help = match rewording {
     :made_narrow => as_written.encoding is :wide
     :made_narrow_and_short => @approved.saves_narrow_units
     :made_short => as_written.encoding is :wide and @approved.saves_wide_units
   }
 
-  if not may_help or not @approved.apply(rewording, text, edit out) { return none }
+  if not may_help or not @approved.apply(rewording, text, kept, edit out) { return none }
 
   cost = @cost(out) catch CharacterTooLong(_) { return none }
   if cost.encoding is :narrow or rewording is :made_short { cost } else { none }

@@ -7,7 +7,8 @@ import ./blocks { ByteSet }
 import ./character_map { CharacterMap }
 import ./characters
 import ./alphabet { Alphabet }
-import ./rules { Approvals, Rewording, substituted }
+import ./keeping { Kept, Part }
+import ./rules { Approvals, Permission, Rewording, substituted }
 import ./settings { Settings }
 import ./swaps { Swap, Swaps, slot_count }
 import ./units
@@ -193,23 +194,41 @@ pub inline fn Substitutions.has(self, character: Str) -> Bool {
   @replacements.get(character) is not none
 }
 
-// The approvals that a rewording uses.
-pub spec fn Substitutions.used_by(self, rewording: Rewording) -> Approvals {
-  rules.used_by(@given, rewording, @approvals)
+// Every approval, with nothing kept.
+pub spec fn Substitutions.all(self) -> Permission {
+  Permission { approvals: @approvals, parts: [] }
 }
 
-inline fn Substitutions.replacement(self, rewording: Rewording, character: Str) -> Str? {
+// The approvals that a rewording uses, outside these parts.
+pub spec fn Substitutions.used_by(self, rewording: Rewording, parts: [Part]) -> Permission {
+  Permission { approvals: rules.used_by(@given, rewording, @approvals), parts }
+}
+
+// What a rewording puts in place of the character from `start` up to `end`.
+inline fn Substitutions.replacement(
+  self,
+  rewording: Rewording,
+  text: Str,
+  kept: Kept,
+  start: Size,
+  end: Size,
+) -> Str? {
   from self
 
-  claim match @used_by(rewording).get(character) {
+  proved require utf8.starts_at(text, start) and end == characters.character_end(text, start)
+  claim match @used_by(rewording, kept.parts).replacement_at(text, start) {
     some(replacement) => result == replacement
     none => result is none
   }
 
   claim never panics
 
-  replacement = try @replacements.get(character)
-  if replacement.is_made_by(rewording) { replacement.text } else { none }
+  replacement = try @replacements.get(text[start..end])
+  if replacement.is_made_by(rewording) and not kept.has(start, end) {
+    replacement.text
+  } else {
+    none
+  }
 }
 
 pub fn Substitutions.approve(edit self, character: Str, replacement: Str, alphabet: Alphabet)
@@ -274,8 +293,14 @@ fn can_swap(character: Str, replacement: Str, alphabet: Alphabet) -> Bool {
 
 // Sets `out` to `text` with a rewording's substitutions made. If there's none to make, it returns
 // false and copies nothing.
-pub fn Substitutions.apply(self, rewording: Rewording, text: Str, edit out: Text) -> Bool {
-  spec used = @used_by(rewording)
+pub fn Substitutions.apply(
+  self,
+  rewording: Rewording,
+  text: Str,
+  kept: Kept,
+  edit out: Text,
+) -> Bool {
+  spec used = @used_by(rewording, kept.parts)
   claim substituted(used, text, 0) == if result { out.bytes } else { text.bytes }
   claim never panics
   claim terminates
@@ -288,14 +313,14 @@ pub fn Substitutions.apply(self, rewording: Rewording, text: Str, edit out: Text
   out.clear()
   var copied: Size = 0
   spec var visited = 0
-  proof search_stops_at_all(self, rewording)
+  proof search_stops_at_all(self, rewording, kept.parts)
   characters.each_unusual(text, @ascii, (start, end) => {
     invariant is_partly_applied(used, text, out, copied, visited)
 
     proof usual_run_is_kept(used, @ascii, text, out, copied, visited, start)
     proof character_is_applied(used, text, out, copied, start)
     spec visited = end
-    replacement = @replacement(rewording, text[start..end]) else return
+    replacement = @replacement(rewording, text, kept, start, end) else return
     out.add(text[copied..start])
     out.add(replacement)
     copied = end
@@ -309,8 +334,14 @@ pub fn Substitutions.apply(self, rewording: Rewording, text: Str, edit out: Text
 
 // Given what `apply` made of `text`, returns false if a replacement has joined a character beside
 // it, or has let two join by being empty. That would change a character that wasn't approved.
-pub fn Substitutions.stay_apart(self, rewording: Rewording, text: Str, rewritten: Str) -> Bool {
-  spec used = @used_by(rewording)
+pub fn Substitutions.stay_apart(
+  self,
+  rewording: Rewording,
+  text: Str,
+  kept: Kept,
+  rewritten: Str,
+) -> Bool {
+  spec used = @used_by(rewording, kept.parts)
   proved require rewritten == substituted(used, text, 0)
   claim result == rules.stays_apart(used, text, 0, 0, 0)
   claim never panics
@@ -333,7 +364,7 @@ pub fn Substitutions.stay_apart(self, rewording: Rewording, text: Str, rewritten
     proof character_is_applied(used, text, before, passed, start)
     proof piece_starts_on_a_boundary(used, text, before, passed, start)
     spec visited = end
-    replacement = @replacement(rewording, text[start..end]) else return
+    replacement = @replacement(rewording, text, kept, start, end) else return
     spec written = before + text[passed..start] + replacement
     proof piece_starts_on_a_boundary(used, text, written, end, end)
     prove rewritten.bytes[..written.size] == written

@@ -51,9 +51,9 @@ pub data Survey { as_written: Extent, swapped: Extent, wide_saving: Count }
 
 // The extents are those of the text and of its draft, which has just the approved changes.
 pub spec fn Survey.is_of(self, text: Str, approved: Substitutions) -> Bool {
-  swapped = substituted(approved.approvals, text, 0)
+  swapped = substituted(approved.all(), text, 0)
   drafted(approved, text, text.size) == swapped
-    and rules.stays_apart(approved.approvals, text, 0, 0, 0)
+    and rules.stays_apart(approved.all(), text, 0, 0, 0)
     and @as_written.is_of(text, approved.alphabet)
     and @swapped.is_of(swapped, approved.alphabet)
     and stands_for_rewordings(approved, text, @wide_saving)
@@ -64,10 +64,10 @@ pub spec fn Survey.is_of(self, text: Str, approved: Substitutions) -> Bool {
 pub spec fn stands_for_rewordings(approved: Substitutions, text: Str, wide_saving: Int) -> Bool {
   opaque
 
-  (all, alphabet) = (approved.approvals, approved.alphabet)
-  short = substituted(approved.used_by(:made_short), text, 0)
-  rules.reword_alike(all, approved.used_by(:made_narrow), text)
-    and rules.reword_alike(all, approved.used_by(:made_narrow_and_short), text)
+  (all, alphabet) = (approved.all(), approved.alphabet)
+  short = substituted(approved.used_by(:made_short, []), text, 0)
+  rules.reword_alike(all, approved.used_by(:made_narrow, []), text)
+    and rules.reword_alike(all, approved.used_by(:made_narrow_and_short, []), text)
     and (short == text.bytes or wide_saving > 0)
     and wide_units(short, alphabet) >= wide_units(text, alphabet) - wide_saving
     and (short == substituted(all, text, 0) or units.encoding_of(short, alphabet) is :wide)

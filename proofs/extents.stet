@@ -207,7 +207,7 @@ proof fn rest_is_measured(
   spec length = swapped_units(approved, text, start, text.size, encoding)
   spec has_wide = amount_in(:wide, approved, text, start, text.size) > 0
   claim cuts.is_measured(
-    substituted(approved.approvals, text, start),
+    substituted(approved.all(), text, start),
     encoding,
     overhang,
     approved.alphabet,
@@ -220,7 +220,7 @@ proof fn rest_is_measured(
     character_is_substituted(approved, text, start)
     character_is_measured(approved, text, start, encoding, overhang)
     rest_is_measured(approved, text, end, encoding, overhang)
-    rest = substituted(approved.approvals, text, end)
+    rest = substituted(approved.all(), text, end)
     cuts.measures_add_up(
       written_for(approved, text, start),
       rest,
@@ -236,8 +236,8 @@ proof fn swapped_is_measured(others: Others, approved: Substitutions, text: Str)
 
   spec swapped = drafted(approved, text, text.size)
   spec encoding = units.encoding_of(swapped, approved.alphabet)
-  claim is_utf8(swapped) and swapped == substituted(approved.approvals, text, 0)
-  claim rules.stays_apart(approved.approvals, text, 0, 0, 0)
+  claim is_utf8(swapped) and swapped == substituted(approved.all(), text, 0)
+  claim rules.stays_apart(approved.all(), text, 0, 0, 0)
   claim (encoding is :wide) == others.is_wide
   claim units.total(swapped, approved.alphabet)
     == swapped_units(approved, text, 0, text.size, encoding)

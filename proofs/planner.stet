@@ -18,42 +18,43 @@ spec fn Planner.is_cost_of(self, text: [u8], cost: Cost) -> Bool {
 }
 
 // The text with just a rewording's substitutions made.
-spec fn Planner.reworded(self, rewording: Rewording, text: Str) -> [u8] {
-  rules.substituted(@approved.used_by(rewording), text, 0)
+spec fn Planner.reworded(self, rewording: Rewording, text: Str, parts: [Part]) -> [u8] {
+  rules.substituted(@approved.used_by(rewording, parts), text, 0)
 }
 
 // The text, or what the rewording makes of it, has the encoding that the rewording is for.
-spec fn Planner.suits(self, rewording: Rewording, text: Str) -> Bool {
+spec fn Planner.suits(self, rewording: Rewording, text: Str, parts: [Part]) -> Bool {
   match rewording {
     :made_narrow | :made_narrow_and_short =>
-      units.encoding_of(@reworded(rewording, text), @alphabet) is :narrow
+      units.encoding_of(@reworded(rewording, text, parts), @alphabet) is :narrow
     :made_short => units.encoding_of(text, @alphabet) is :wide
   }
 }
 
 // The rewording suits the text, and joins no two characters.
-spec fn Planner.counts(self, rewording: Rewording, text: Str) -> Bool {
-  @suits(rewording, text) and rules.stays_apart(@approved.used_by(rewording), text, 0, 0, 0)
+spec fn Planner.counts(self, rewording: Rewording, text: Str, parts: [Part]) -> Bool {
+  @suits(rewording, text, parts)
+    and rules.stays_apart(@approved.used_by(rewording, parts), text, 0, 0, 0)
 }
 
 // How many segments a rewording saves, or else 0.
-spec fn Planner.saving_by(self, rewording: Rewording, text: Str) -> Int {
+spec fn Planner.saving_by(self, rewording: Rewording, text: Str, parts: [Part]) -> Int {
   opaque
 
   claim result >= 0
 
-  if not @counts(rewording, text) { return 0 }
+  if not @counts(rewording, text, parts) { return 0 }
 
   as_written = @segment_count(text) else return 0
-  reworded = @segment_count(@reworded(rewording, text)) else return 0
+  reworded = @segment_count(@reworded(rewording, text, parts)) else return 0
   max(as_written - reworded, 0)
 }
 
 // Of the first `count` rewordings, the earliest of those that save the most.
-spec fn Planner.choice_among(self, count: Int, text: Str) -> Rewording {
-  a = @saving_by(:made_narrow, text)
-  b = if count > 1 { @saving_by(:made_narrow_and_short, text) } else { 0 }
-  c = if count > 2 { @saving_by(:made_short, text) } else { 0 }
+spec fn Planner.choice_among(self, count: Int, text: Str, parts: [Part]) -> Rewording {
+  a = @saving_by(:made_narrow, text, parts)
+  b = if count > 1 { @saving_by(:made_narrow_and_short, text, parts) } else { 0 }
+  c = if count > 2 { @saving_by(:made_short, text, parts) } else { 0 }
   if a >= b and a >= c {
     :made_narrow
   } else if b >= c {
@@ -63,33 +64,37 @@ spec fn Planner.choice_among(self, count: Int, text: Str) -> Rewording {
   }
 }
 
-spec fn Planner.choice(self, text: Str) -> Rewording { @choice_among(3, text) }
+spec fn Planner.choice(self, text: Str, parts: [Part]) -> Rewording {
+  @choice_among(3, text, parts)
+}
 
-spec fn Planner.saving(self, text: Str) -> Int { @saving_by(@choice(text), text) }
+spec fn Planner.saving(self, text: Str, parts: [Part]) -> Int {
+  @saving_by(@choice(text, parts), text, parts)
+}
 
-spec fn Planner.text_to_send(self, text: Str) -> [u8] {
-  if @saving(text) > 0 { @reworded(@choice(text), text) } else { text.bytes }
+spec fn Planner.text_to_send(self, text: Str, parts: [Part]) -> [u8] {
+  if @saving(text, parts) > 0 { @reworded(@choice(text, parts), text, parts) } else { text.bytes }
 }
 
 spec fn Planner.is_cheapest(self, text: Str, wording: Wording) -> Bool {
-  wording.saved == @saving(text)
-    and wording.text == @text_to_send(text)
-    and @is_cost_of(@text_to_send(text), wording.cost)
+  wording.saved == @saving(text, [])
+    and wording.text == @text_to_send(text, [])
+    and @is_cost_of(@text_to_send(text, []), wording.cost)
 }
 
 // This load's totals are the `earlier` one's, with the text added.
 spec fn Load.adds(self, earlier: Load, text: Str) -> Bool {
   planner = earlier.planner
   segments = planner.segment_count(text) else return false
-  sent_encoding = units.encoding_of(planner.text_to_send(text), planner.alphabet)
+  sent_encoding = units.encoding_of(planner.text_to_send(text, []), planner.alphabet)
   identical(@planner, planner)
     and @as_written.adds(earlier.as_written, units.encoding_of(text, planner.alphabet), segments)
     and @with_substitutions.adds(
       earlier.with_substitutions,
       sent_encoding,
-      segments - planner.saving(text),
+      segments - planner.saving(text, []),
     )
-    and @rewritten_messages == earlier.rewritten_messages + Int(planner.saving(text) > 0)
+    and @rewritten_messages == earlier.rewritten_messages + Int(planner.saving(text, []) > 0)
 }
 
 spec fn Planner.is_sure_cost(self, extent: Extent, cost: Cost) -> Bool {
@@ -110,10 +115,10 @@ proof fn sure_cost_is_right(planner: Planner, text: [u8], extent: Extent, cost: 
 proof fn plain_cost_is_right(planner: Planner, text: Str, cost: Cost) {
   require text.size <= survey.max_size, units.is_all_plain(text, planner.approved.notable)
   require planner.is_sure_cost(Extent.of_plain(text.size), cost)
-  claim planner.is_cost_of(text, cost) and planner.saving(text) == 0
+  claim planner.is_cost_of(text, cost) and planner.saving(text, []) == 0
 
   units.plain_units(text, planner.alphabet)
-  substitutions.plain_text_is_kept(planner.approved, planner.choice(text), text)
+  substitutions.plain_text_is_kept(planner.approved, planner.choice(text, []), text, [])
   sure_cost_is_right(planner, text, Extent.of_plain(text.size), cost)
 }
 
@@ -136,11 +141,11 @@ proof fn survey_gives_savings(
     0
   }
 
-  spec short = planner.reworded(:made_short, text)
-  claim planner.saving_by(:made_narrow, text) == saving
-  claim planner.saving_by(:made_narrow_and_short, text) == saving
-  claim planner.reworded(:made_narrow, text) == planner.substituted(text)
-  claim planner.saving_by(:made_short, text) <= saving
+  spec short = planner.reworded(:made_short, text, [])
+  claim planner.saving_by(:made_narrow, text, []) == saving
+  claim planner.saving_by(:made_narrow_and_short, text, []) == saving
+  claim planner.reworded(:made_narrow, text, []) == planner.substituted(text)
+  claim planner.saving_by(:made_short, text, []) <= saving
     or (found.wide_saving > 0
       and units.encoding_of(short, planner.alphabet) is :wide
       and units.total(short, planner.alphabet) >= as_written.units - found.wide_saving)
@@ -156,11 +161,11 @@ proof fn saving_is_limited(
 ) {
   require planner.is_sure_cost(extent, cost), extent.overhang == 0
 
-  spec reworded = planner.reworded(rewording, text)
+  spec reworded = planner.reworded(rewording, text, [])
   claim if units.encoding_of(reworded, planner.alphabet) == extent.encoding
       and units.total(reworded, planner.alphabet) >= extent.units
       and planner.segment_count(text) is some(as_written) {
-    planner.saving_by(rewording, text) <= max(as_written - cost.segments, 0)
+    planner.saving_by(rewording, text, []) <= max(as_written - cost.segments, 0)
   }
 
   if units.total(reworded, planner.alphabet) >= extent.units {
@@ -170,23 +175,27 @@ proof fn saving_is_limited(
 }
 
 // The rewordings that the slow path skips have nothing to add.
-proof fn skips_lose_nothing(planner: Planner, text: Str) {
+proof fn skips_lose_nothing(planner: Planner, text: Str, parts: [Part]) {
   spec is_narrow = units.encoding_of(text, planner.alphabet) is :narrow
-  claim if is_narrow { planner.saving_by(:made_narrow, text) == 0 }
+  claim if is_narrow { planner.saving_by(:made_narrow, text, parts) == 0 }
   claim planner.approved.saves_narrow_units
-    or planner.saving_by(:made_narrow_and_short, text) == planner.saving_by(:made_narrow, text)
+    or planner.saving_by(:made_narrow_and_short, text, parts)
+      == planner.saving_by(:made_narrow, text, parts)
   claim if is_narrow or not planner.approved.saves_wide_units {
-    planner.saving_by(:made_short, text) == 0
+    planner.saving_by(:made_short, text, parts) == 0
   }
 
   utf8.starts_on_a_boundary(text)  // So the first character starts at 0.
-  if is_narrow { substitutions.narrow_text_is_kept(planner.approved, text, 0) }
+  if is_narrow {
+    substitutions.narrow_text_is_kept(planner.approved, text, parts, 0)
+  }
+
   if not planner.approved.saves_narrow_units {
-    substitutions.narrow_rewordings_are_alike(planner.approved, text)
+    substitutions.narrow_rewordings_are_alike(planner.approved, text, parts)
   }
 
   if not planner.approved.saves_wide_units {
-    substitutions.nothing_is_shortened(planner.approved, text)
+    substitutions.nothing_is_shortened(planner.approved, text, parts)
   }
 }
 
@@ -197,9 +206,9 @@ proof fn narrow_approval_keeps_saving(before: Planner, after: Planner, character
     other == character or after.approvals().get(other) == before.approvals().get(other)
   }
 
-  claim after.saving(text) >= before.saving_by(:made_narrow, text)
+  claim after.saving(text, []) >= before.saving_by(:made_narrow, text, [])
 
-  (a, b) = (before.approved.used_by(:made_narrow), after.approved.used_by(:made_narrow))
+  (a, b) = (before.approved.used_by(:made_narrow, []), after.approved.used_by(:made_narrow, []))
   rules.equal_approvals_agree(a, b, text, 0)
   rules.agreement_rewords_alike(a, b, text)
 }

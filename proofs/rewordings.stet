@@ -11,7 +11,7 @@ proof fn swaps_make_narrow(
   require is_surveyable(approved, text), characters.is_simple_edge(text, start)
   require rewording is not :made_short
   decreases text.size - start
-  claim rules.agree_on(approved.approvals, approved.used_by(rewording), text, start)
+  claim rules.agree_on(approved.all(), approved.used_by(rewording, []), text, start)
 
   if start < text.size {
     end = characters.character_end(text, start)
@@ -89,7 +89,7 @@ spec fn shortened_at(approved: Substitutions, text: Str, start: Int) -> [u8] {
   require starts_at(text, start)
 
   end = characters.character_end(text, start)
-  if approved.used_by(:made_short).get(text[start..end]) is some(replacement) {
+  if approved.used_by(:made_short, []).approvals.get(text[start..end]) is some(replacement) {
     return replacement.bytes
   }
 
@@ -137,12 +137,12 @@ proof fn rest_is_shortened(approved: Substitutions, text: Str, has_mark: Bool, s
   require has_mark or has_no_mark(text, text.size)
   decreases text.size - start
 
-  spec used = approved.used_by(:made_short)
+  spec used = approved.used_by(:made_short, [])
   claim is_shortened(
     approved,
     has_mark,
     text.bytes[start..],
-    substituted(approved.approvals, text, start),
+    substituted(approved.all(), text, start),
     substituted(used, text, start),
     amount_in(:surplus, approved, text, start, text.size),
   )
@@ -175,9 +175,9 @@ proof fn rewordings_are_surveyed(approved: Substitutions, text: Str, has_mark: B
   utf8.starts_on_a_boundary(text)                     // So the first character starts at 0.
   swaps_make_narrow(approved, :made_narrow, text, 0)  // A makes every swap, and so does B.
   swaps_make_narrow(approved, :made_narrow_and_short, text, 0)
-  rules.agreement_rewords_alike(approved.approvals, approved.used_by(:made_narrow), text)
+  rules.agreement_rewords_alike(approved.all(), approved.used_by(:made_narrow, []), text)
 
   // So B gives the same text as A.
-  rules.agreement_rewords_alike(approved.approvals, approved.used_by(:made_narrow_and_short), text)
+  rules.agreement_rewords_alike(approved.all(), approved.used_by(:made_narrow_and_short, []), text)
   rest_is_shortened(approved, text, has_mark, 0)
 }

@@ -56,23 +56,24 @@ pub proof fn usual_run_is_narrow(
   }
 }
 
-// Both sets of approvals do the same to each character from `start` on.
-pub spec fn agree_on(a: Approvals, b: Approvals, text: Str, start: Int) -> Bool {
+// Both permissions do the same to each character from `start` on.
+pub spec fn agree_on(a: Permission, b: Permission, text: Str, start: Int) -> Bool {
   decreases text.size - start
 
   if not utf8.starts_at(text, start) { return true }
 
   end = character_end(text, start)
-  a.get(text[start..end]) == b.get(text[start..end]) and agree_on(a, b, text, end)
+  a.replacement_at(text, start) == b.replacement_at(text, start) and agree_on(a, b, text, end)
 }
 
-pub spec fn reword_alike(a: Approvals, b: Approvals, text: Str) -> Bool {
+pub spec fn reword_alike(a: Permission, b: Permission, text: Str) -> Bool {
   substituted(a, text, 0) == substituted(b, text, 0)
     and stays_apart(a, text, 0, 0, 0) == stays_apart(b, text, 0, 0, 0)
 }
 
-pub proof fn equal_approvals_agree(a: Approvals, b: Approvals, text: Str, start: Int) {
-  require every character: Text { a.get(character) == b.get(character) }
+pub proof fn equal_approvals_agree(a: Permission, b: Permission, text: Str, start: Int) {
+  require every character: Text { a.approvals.get(character) == b.approvals.get(character) }
+  require a.parts == b.parts
   decreases text.size - start
   claim agree_on(a, b, text, start)
 
@@ -81,7 +82,7 @@ pub proof fn equal_approvals_agree(a: Approvals, b: Approvals, text: Str, start:
   }
 }
 
-pub proof fn agreement_rewords_alike(a: Approvals, b: Approvals, text: Str) {
+pub proof fn agreement_rewords_alike(a: Permission, b: Permission, text: Str) {
   require agree_on(a, b, text, 0)
   claim reword_alike(a, b, text)
 
@@ -89,7 +90,7 @@ pub proof fn agreement_rewords_alike(a: Approvals, b: Approvals, text: Str) {
   agreement_joins_alike(a, b, text, 0, 0, 0)
 }
 
-proof fn agreement_substitutes_alike(a: Approvals, b: Approvals, text: Str, start: Int) {
+proof fn agreement_substitutes_alike(a: Permission, b: Permission, text: Str, start: Int) {
   require agree_on(a, b, text, start)
   decreases text.size - start
   claim substituted(a, text, start) == substituted(b, text, start)
@@ -100,8 +101,8 @@ proof fn agreement_substitutes_alike(a: Approvals, b: Approvals, text: Str, star
 }
 
 proof fn agreement_joins_alike(
-  a: Approvals,
-  b: Approvals,
+  a: Permission,
+  b: Permission,
   text: Str,
   start: Int,
   edge: Int,
@@ -113,7 +114,7 @@ proof fn agreement_joins_alike(
 
   if utf8.starts_at(text, start) {
     end = character_end(text, start)
-    if a.get(text[start..end]) is some(replacement) {
+    if a.replacement_at(text, start) is some(replacement) {
       agreement_joins_alike(a, b, text, end, at + replacement.size, at + replacement.size)
     } else {
       agreement_joins_alike(a, b, text, end, edge, at + end - start)

@@ -2,7 +2,7 @@ part of substitutions
 
 // The characters before `visited` are dealt with, and those from `copied` on have yet to be copied.
 spec fn is_partly_applied(
-  approvals: Approvals,
+  allowed: Permission,
   text: Str,
   out: [u8],
   copied: Int,
@@ -11,25 +11,25 @@ spec fn is_partly_applied(
   0 <= copied <= visited <= text.size
     and text.is_boundary(copied)
     and (copied > 0 or out.size == 0)
-    and substituted(approvals, text, 0)
-      == out + text[copied..visited] + substituted(approvals, text, visited)
+    and substituted(allowed, text, 0)
+      == out + text[copied..visited] + substituted(allowed, text, visited)
 }
 
-proof fn character_is_applied(approvals: Approvals, text: Str, out: [u8], copied: Int, start: Int) {
-  require is_partly_applied(approvals, text, out, copied, start),
+proof fn character_is_applied(allowed: Permission, text: Str, out: [u8], copied: Int, start: Int) {
+  require is_partly_applied(allowed, text, out, copied, start),
     start < text.size,
     text.is_boundary(start)
 
   spec end = characters.character_end(text, start)
-  claim match approvals.get(text[start..end]) {
+  claim match allowed.replacement_at(text, start) {
     some(replacement) =>
-      is_partly_applied(approvals, text, out + text[copied..start] + replacement, end, end)
-    none => is_partly_applied(approvals, text, out, copied, end)
+      is_partly_applied(allowed, text, out + text[copied..start] + replacement, end, end)
+    none => is_partly_applied(allowed, text, out, copied, end)
   }
 }
 
 proof fn usual_run_is_kept(
-  approvals: Approvals,
+  allowed: Permission,
   ascii: ByteSet,
   text: Str,
   out: [u8],
@@ -37,19 +37,19 @@ proof fn usual_run_is_kept(
   first: Int,
   end: Int,
 ) {
-  require stops_at_all(ascii, approvals), characters.is_usual_run(text, ascii, first, end)
-  require is_partly_applied(approvals, text, out, copied, first)
+  require stops_at_all(ascii, allowed.approvals), characters.is_usual_run(text, ascii, first, end)
+  require is_partly_applied(allowed, text, out, copied, first)
   decreases end - first
-  claim is_partly_applied(approvals, text, out, copied, end)
+  claim is_partly_applied(allowed, text, out, copied, end)
 
   if first < end {
     next = characters.character_end(text, first)
-    usual_run_is_kept(approvals, ascii, text, out, copied, next, end)
+    usual_run_is_kept(allowed, ascii, text, out, copied, next, end)
   }
 }
 
 proof fn usual_run_joins_nothing(
-  approvals: Approvals,
+  allowed: Permission,
   ascii: ByteSet,
   text: Str,
   edge: Int,
@@ -57,53 +57,53 @@ proof fn usual_run_joins_nothing(
   first: Int,
   end: Int,
 ) {
-  require stops_at_all(ascii, approvals), characters.is_usual_run(text, ascii, first, end)
+  require stops_at_all(ascii, allowed.approvals), characters.is_usual_run(text, ascii, first, end)
   decreases end - first
-  claim rules.stays_apart(approvals, text, first, edge, edge + first - passed)
-    == rules.stays_apart(approvals, text, end, edge, edge + end - passed)
+  claim rules.stays_apart(allowed, text, first, edge, edge + first - passed)
+    == rules.stays_apart(allowed, text, end, edge, edge + end - passed)
 
   if first < end {
     next = characters.character_end(text, first)
-    usual_run_joins_nothing(approvals, ascii, text, edge, passed, next, end)
+    usual_run_joins_nothing(allowed, ascii, text, edge, passed, next, end)
   }
 }
 
-proof fn substituted_is_utf8(approvals: Approvals, text: Str, start: Int) {
+proof fn substituted_is_utf8(allowed: Permission, text: Str, start: Int) {
   decreases text.size - start
-  claim is_utf8(substituted(approvals, text, start))
+  claim is_utf8(substituted(allowed, text, start))
 
   if utf8.starts_at(text, start) {
     end = characters.character_end(text, start)
-    substituted_is_utf8(approvals, text, end)
+    substituted_is_utf8(allowed, text, end)
 
     // The first piece is the character or its replacement.
-    utf8_join(text[start..end], substituted(approvals, text, end))
-    if approvals.get(text[start..end]) is some(replacement) {
-      utf8_join(replacement, substituted(approvals, text, end))
+    utf8_join(text[start..end], substituted(allowed, text, end))
+    if allowed.replacement_at(text, start) is some(replacement) {
+      utf8_join(replacement, substituted(allowed, text, end))
     }
   }
 }
 
 proof fn piece_starts_on_a_boundary(
-  approvals: Approvals,
+  allowed: Permission,
   text: Str,
   out: [u8],
   copied: Int,
   start: Int,
 ) {
-  require is_partly_applied(approvals, text, out, copied, start)
-  claim substituted(approvals, text, 0).is_boundary(out.size + start - copied)
+  require is_partly_applied(allowed, text, out, copied, start)
+  claim substituted(allowed, text, 0).is_boundary(out.size + start - copied)
 
-  substituted_is_utf8(approvals, text, start)
+  substituted_is_utf8(allowed, text, start)
 }
 
-pub proof fn nothing_is_substituted(approvals: Approvals, text: Str, start: Int) {
-  require text.is_boundary(start), every character: Text { not approvals.has(character) }
+pub proof fn nothing_is_substituted(allowed: Permission, text: Str, start: Int) {
+  require text.is_boundary(start), every character: Text { not allowed.approvals.has(character) }
   decreases text.size - start
-  claim substituted(approvals, text, start) == text[start..]
+  claim substituted(allowed, text, start) == text[start..]
 
   if start < text.size {
-    nothing_is_substituted(approvals, text, characters.character_end(text, start))
+    nothing_is_substituted(allowed, text, characters.character_end(text, start))
   }
 }
 
@@ -142,48 +142,53 @@ pub proof fn found_swap_is_approved(approved: Substitutions, text: Str, at: Int)
   }
 }
 
-pub proof fn plain_text_is_kept(approved: Substitutions, rewording: Rewording, text: Str) {
+pub proof fn plain_text_is_kept(
+  approved: Substitutions,
+  rewording: Rewording,
+  text: Str,
+  parts: [Part],
+) {
   require units.is_all_plain(text, approved.notable)
-  claim substituted(approved.used_by(rewording), text, 0) == text.bytes
+  claim substituted(approved.used_by(rewording, parts), text, 0) == text.bytes
 
-  usual_run_is_kept(approved.used_by(rewording), approved.ascii, text, [], 0, 0, text.size)
+  usual_run_is_kept(approved.used_by(rewording, parts), approved.ascii, text, [], 0, 0, text.size)
 }
 
-proof fn search_stops_at_all(approved: Substitutions, rewording: Rewording) {
-  claim stops_at_all(approved.ascii, approved.used_by(rewording))
+proof fn search_stops_at_all(approved: Substitutions, rewording: Rewording, parts: [Part]) {
+  claim stops_at_all(approved.ascii, approved.used_by(rewording, parts).approvals)
 }
 
-pub proof fn narrow_text_is_kept(approved: Substitutions, text: Str, start: Int) {
+pub proof fn narrow_text_is_kept(approved: Substitutions, text: Str, parts: [Part], start: Int) {
   require units.encoding_of(text, approved.alphabet) is :narrow, text.is_boundary(start)
   decreases text.size - start
-  claim substituted(approved.used_by(:made_narrow), text, start) == text[start..]
+  claim substituted(approved.used_by(:made_narrow, parts), text, start) == text[start..]
 
   if start < text.size {
     end = characters.character_end(text, start)
-    narrow_text_is_kept(approved, text, end)
+    narrow_text_is_kept(approved, text, parts, end)
     units.wide_part_makes_wide(text, text[start..end], start, approved.alphabet)
     rules.same_encoding(approved.given, approved.alphabet, text[start..end])
-    prove approved.used_by(:made_narrow).get(text[start..end]) is none
+    prove approved.used_by(:made_narrow, parts).approvals.get(text[start..end]) is none
   }
 }
 
-pub proof fn narrow_rewordings_are_alike(approved: Substitutions, text: Str) {
+pub proof fn narrow_rewordings_are_alike(approved: Substitutions, text: Str, parts: [Part]) {
   require not approved.saves_narrow_units
 
-  spec a = approved.used_by(:made_narrow)
-  spec b = approved.used_by(:made_narrow_and_short)
+  spec a = approved.used_by(:made_narrow, parts)
+  spec b = approved.used_by(:made_narrow_and_short, parts)
   claim rules.reword_alike(a, b, text)
 
   rules.equal_approvals_agree(a, b, text, 0)
   rules.agreement_rewords_alike(a, b, text)
 }
 
-pub proof fn nothing_is_shortened(approved: Substitutions, text: Str) {
+pub proof fn nothing_is_shortened(approved: Substitutions, text: Str, parts: [Part]) {
   require not approved.saves_wide_units
-  claim substituted(approved.used_by(:made_short), text, 0) == text.bytes
+  claim substituted(approved.used_by(:made_short, parts), text, 0) == text.bytes
 
   utf8.starts_on_a_boundary(text)  // So the first character starts at 0.
-  nothing_is_substituted(approved.used_by(:made_short), text, 0)
+  nothing_is_substituted(approved.used_by(:made_short, parts), text, 0)
 }
 
 pub proof fn found_swap_is_flagged(approved: Substitutions, text: Str, at: Int) {

@@ -112,8 +112,7 @@ proof fn character_is_substituted(approved: Substitutions, text: Str, start: Int
   spec end = characters.character_end(text, start)
   spec written = written_for(approved, text, start)
   claim is_utf8(written) and characters.is_simple_edge(text, end)
-  claim substituted(approved.approvals, text, start)
-    == written + substituted(approved.approvals, text, end)
+  claim substituted(approved.all(), text, start) == written + substituted(approved.all(), text, end)
   claim drafted(approved, text, end) == drafted(approved, text, start) + written
 
   swap_is_a_character(approved, text, start)
@@ -126,7 +125,7 @@ proof fn draft_is_substituted(approved: Substitutions, text: Str, start: Int) {
   require is_surveyable(approved, text), characters.is_simple_edge(text, start)
   decreases text.size - start
 
-  spec rest = substituted(approved.approvals, text, start)
+  spec rest = substituted(approved.all(), text, start)
   claim is_utf8(rest)
     and drafted(approved, text, text.size) == drafted(approved, text, start) + rest
 
@@ -134,7 +133,7 @@ proof fn draft_is_substituted(approved: Substitutions, text: Str, start: Int) {
     end = characters.character_end(text, start)
     character_is_substituted(approved, text, start)
     draft_is_substituted(approved, text, end)
-    utf8_join(written_for(approved, text, start), substituted(approved.approvals, text, end))
+    utf8_join(written_for(approved, text, start), substituted(approved.all(), text, end))
   }
 }
 
@@ -142,7 +141,7 @@ proof fn draft_is_substituted(approved: Substitutions, text: Str, start: Int) {
 proof fn no_piece_starts_with_a_mark(approved: Substitutions, text: Str, start: Int) {
   require is_surveyable(approved, text), characters.is_simple_edge(text, start)
   decreases text.size - start
-  claim byte_at(substituted(approved.approvals, text, start), 0) != first_mark_byte
+  claim byte_at(substituted(approved.all(), text, start), 0) != first_mark_byte
 
   if start < text.size {
     character_is_substituted(approved, text, start)
@@ -156,7 +155,7 @@ proof fn no_piece_starts_with_a_mark(approved: Substitutions, text: Str, start: 
 }
 
 proof fn draft_is_parted(approved: Substitutions, text: Str, start: Int, edge: Int) {
-  spec whole = substituted(approved.approvals, text, 0)
+  spec whole = substituted(approved.all(), text, 0)
   spec at = drafted(approved, text, start).size
 
   require is_surveyable(approved, text), characters.is_simple_edge(text, start)
@@ -174,10 +173,10 @@ proof fn swaps_stay_apart(approved: Substitutions, text: Str, start: Int, edge: 
   spec at = drafted(approved, text, start).size
 
   require is_surveyable(approved, text), characters.is_simple_edge(text, start)
-  require characters.is_simple(substituted(approved.approvals, text, 0)), 0 <= edge <= at
+  require characters.is_simple(substituted(approved.all(), text, 0)), 0 <= edge <= at
   decreases text.size - start
 
-  claim rules.stays_apart(approved.approvals, text, start, edge, at)
+  claim rules.stays_apart(approved.all(), text, start, edge, at)
 
   if start < text.size {
     end = characters.character_end(text, start)

@@ -1,7 +1,7 @@
 // The plain version that the package is compared with. It works on one character at a time,
 // straight from the settings, and calls none of the package's code.
 
-import smsplan { Capacity, CharacterTooLong, Encoding, Settings }
+import smsplan { Capacity, CharacterTooLong, Encoding, Part, Settings }
 import unicode
 
 fn is_listed(list: Str, c: Char) -> Bool { list.contains("{c}") }
@@ -77,12 +77,6 @@ pub fn wide_characters(settings: Settings, text: Str) -> List<(Int, Text)> {
   found
 }
 
-pub fn substituted(approved: Map<Text, Text>, text: Str) -> Text {
-  var out = ""
-  for character in unicode.graphemes(text) { out.add(approved.get(character) else character) }
-  out
-}
-
 // A text's characters, with a CR LF taken as two.
 fn characters_in(text: Str) -> List<Text> {
   unicode.graphemes(text).list().flat_map(character => {
@@ -91,36 +85,53 @@ fn characters_in(text: Str) -> List<Text> {
   })
 }
 
-// Whether the substituted text reads as the same characters as its pieces do by themselves.
-fn stays_apart(approved: Map<Text, Text>, text: Str) -> Bool {
-  pieces = unicode.graphemes(text).map(character => substituted(approved, character))
-  characters_in(pieces.join("")) == pieces.flat_map(piece => characters_in(piece))
-}
-
 fn is_shorter(settings: Settings, chosen: Encoding, character: Str, replacement: Str) -> Bool {
   units(settings, chosen, replacement) < units(settings, chosen, character)
 }
 
-// Returns the text with the approved characters that are wanted replaced, or none if two would
-// join.
-fn reworded(approved: Map<Text, Text>, text: Str, is_wanted: fn(Str, Str) -> Bool) -> Text? {
-  var wanted = Map<Text, Text>()
+// Returns the text with the approved characters that are wanted and aren't kept replaced, or none
+// if two would join.
+fn reworded(
+  approved: Map<Text, Text>,
+  text: Str,
+  parts: [Part],
+  is_wanted: fn(Str, Str) -> Bool,
+) -> Text? {
+  is_in_a_part = List.filled_by(text.size, at => parts.any(part => part.start <= at < part.end))
+  var pieces = List<Text>(), offset = 0
   for character in unicode.graphemes(text) {
-    if approved.get(character) is some(replacement) and is_wanted(character, replacement) {
-      wanted[character] = replacement
+    is_kept = is_in_a_part[offset..offset + character.size].has(true)
+    if approved.get(character) is some(replacement)
+        and is_wanted(character, replacement)
+        and not is_kept {
+      pieces.push(replacement)
+    } else {
+      pieces.push(character)
     }
+
+    offset += character.size
   }
 
-  if wanted.is_empty() { return copy text }
-  if stays_apart(wanted, text) { substituted(wanted, text) } else { none }
+  // It has to read as the same characters as its pieces do by themselves.
+  whole = pieces.join("")
+  if whole == text or characters_in(whole) == pieces.flat_map(piece => characters_in(piece)) {
+    whole
+  } else {
+    none
+  }
 }
 
 // Returns the text to send, or none if the original can't be split.
-pub fn cheapest(settings: Settings, approved: Map<Text, Text>, text: Str) -> Text? {
+pub fn cheapest(
+  settings: Settings,
+  approved: Map<Text, Text>,
+  text: Str,
+  parts: [Part] = [],
+) -> Text? {
   var best: Text = text, fewest = (try segments(settings, text)).size
 
-  a = reworded(approved, text, (character, _) => not fits_narrow(settings, character))
-  b = reworded(approved, text, (character, replacement) => {
+  a = reworded(approved, text, parts, (character, _) => not fits_narrow(settings, character))
+  b = reworded(approved, text, parts, (character, replacement) => {
     not fits_narrow(settings, character)
       or (fits_narrow(settings, replacement)
         and is_shorter(settings, :narrow, character, replacement))
@@ -129,6 +140,7 @@ pub fn cheapest(settings: Settings, approved: Map<Text, Text>, text: Str) -> Tex
   c = reworded(
     approved,
     text,
+    parts,
     (character, replacement) => is_shorter(settings, :wide, character, replacement),
   )
 

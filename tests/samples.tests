@@ -1,7 +1,7 @@
 // Generates settings and messages that are likely to find a mistake.
 
 import sim
-import smsplan { Capacity, Planner, Settings }
+import smsplan { Capacity, Part, Planner, Settings }
 import unicode
 import ../demo/carrier
 
@@ -186,6 +186,22 @@ pub fn any_contest() -> Contest {
   })
 
   Contest { settings, approved, texts }
+}
+
+// A few parts in any order. They're often short or empty, and half the time they're cut anywhere,
+// even inside a code point.
+pub fn any_parts(text: Str) -> List<Part> {
+  var edges = List.filled_by(text.size + 1, at => at)
+  if Sim.below(2) == 0 {
+    edges = [0]
+    for character in unicode.graphemes(text) { edges.push(edges[edges.size - 1] + character.size) }
+  }
+
+  List.filled_by(Sim.below(4), _ => {
+    first = Sim.below(edges.size)
+    last = min(first + Sim.below(sim.one_of([2, 8, 200])), edges.size - 1)
+    Part { start: edges[first], end: edges[last] }
+  })
 }
 
 pub fn planner_with(settings: Settings, approved: Map<Text, Text>) -> Planner {
