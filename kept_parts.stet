@@ -18,7 +18,7 @@ pub fn Planner.cheapest_keeping(self, text: Str, parts: [Part]) -> KeptWording
 
   as_written = @cost(text)
   var rewritten = "", scratch = ""
-  cost = @rewrite(text, kept, as_written, edit rewritten, edit scratch)
+  (cost, _) = @rewrite(text, kept, as_written, edit rewritten, edit scratch)
   saved = as_written.segments - cost.segments
   price = cost.segments - unkept.cost.segments
   KeptWording { text: if saved > 0 { rewritten } else { text }, cost, saved, price }

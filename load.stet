@@ -71,10 +71,8 @@ pub fn Load.add(edit self, text: Str) fails CharacterTooLong {
   if @quick_add(text) { return }
 
   as_written = @planner.cost(text)
-  @add_costs(
-    as_written,
-    @planner.rewrite(text, Kept.nothing(), as_written, edit @rewritten, edit @scratch),
-  )
+  (sent, _) = @planner.rewrite(text, Kept.nothing(), as_written, edit @rewritten, edit @scratch)
+  @add_costs(as_written, sent)
   if as_written.encoding is :wide {
     @tally.start_message()
     characters.each_unusual(text, @planner.alphabet.ascii_outside, (start, end) => {

@@ -23,6 +23,7 @@ import ./utf8
 pub type Settings = settings.Settings
 pub type Capacity = settings.Capacity
 pub type Encoding = units.Encoding
+pub type Change = substitutions.Change
 pub type BadSubstitution = substitutions.BadSubstitution
 
 pub data BadCapacity { encoding: Encoding, capacity: Capacity }
@@ -308,9 +309,21 @@ pub fn Planner.cheapest(self, text: Str) -> Wording fails CharacterTooLong {
 
   as_written = @cost(text)
   var rewritten = "", scratch = ""
-  cost = @rewrite(text, Kept.nothing(), as_written, edit rewritten, edit scratch)
+  (cost, _) = @rewrite(text, Kept.nothing(), as_written, edit rewritten, edit scratch)
   saved = as_written.segments - cost.segments
   if saved > 0 { Wording { text: rewritten, cost, saved } } else { Wording { text, cost, saved } }
+}
+
+// Lists what `cheapest` changes in `text`, in order, or what `cheapest_keeping` does if it's given
+// these parts. The list borrows from the text and the planner.
+pub fn Planner.changes(self, text: Str, parts: [Part] = []) -> List<Change>
+    fails BadPart | CharacterTooLong {
+  from self, text
+
+  kept = Kept.of(text, parts)
+  var rewritten = "", scratch = ""
+  (_, chosen) = @rewrite(text, kept, @cost(text), edit rewritten, edit scratch)
+  @approved.changes(chosen else return [], text, kept)
 }
 
 // Returns none if a survey can't settle it.
@@ -401,7 +414,8 @@ inline fn Planner.quick_cost(self, extent: Extent) -> Cost? {
   Cost { encoding: extent.encoding, units: extent.units, segments }
 }
 
-// Returns the cheapest wording's cost. If that saves a segment, its text is left in `out`.
+// Returns the cheapest wording's cost. If that saves a segment, it also returns which rewording it
+// is, and leaves its text in `out`.
 fn Planner.rewrite(
   self,
   text: Str,
@@ -409,14 +423,14 @@ fn Planner.rewrite(
   as_written: Cost,
   edit out: Text,
   edit scratch: Text,
-) -> Cost {
+) -> (Cost, Rewording?) {
   proved require @is_cost_of(text, as_written)
-  claim @is_cost_of(@text_to_send(text, kept.parts), result)
+  claim @is_cost_of(@text_to_send(text, kept.parts), result.0)
   claim if @saving(text, kept.parts) > 0 { out == @text_to_send(text, kept.parts) }
   claim never panics
   claim terminates
 
-  var best = as_written
+  var best = as_written, chosen: Rewording? = none
   for tried, rewording in Rewording.all {
     invariant if tried > 0
         and @saving_by(@choice_among(tried, text, kept.parts), text, kept.parts) > 0 {
@@ -431,11 +445,12 @@ fn Planner.rewrite(
         and cost.segments < best.segments
         and @approved.stay_apart(rewording, text, kept, scratch) {
       best = cost
+      chosen = rewording
       swap(edit out, edit scratch)
     }
   }
 
-  best
+  (best, chosen)
 }
 
 // Leaves a rewording's text in `out`, and returns its cost. Returns none if it has nothing new to

@@ -28,6 +28,10 @@ BadSubstitution is Shown {
   }
 }
 
+// The character that starts at this byte offset of the message as written, and what's sent in its
+// place.
+pub data Change { offset: Size, character: Str, replacement: Str }
+
 // An approved replacement, and how it compares with its character.
 type Replacement { text: Text, is_for_wide: Bool, saves_narrow_units: Bool, saves_wide_units: Bool }
 
@@ -330,6 +334,19 @@ pub fn Substitutions.apply(
   if copied == 0 { return false }
   out.add(text[copied..])
   true
+}
+
+// Lists the substitutions that `apply` makes.
+pub fn Substitutions.changes(self, rewording: Rewording, text: Str, kept: Kept) -> List<Change> {
+  from self, text
+
+  var changes = List<Change>()
+  characters.each_unusual(text, @ascii, (start, end) => {
+    replacement = @replacement(rewording, text, kept, start, end) else return
+    changes.push(Change { offset: start, character: text[start..end], replacement })
+  })
+
+  changes
 }
 
 // Given what `apply` made of `text`, returns false if a replacement has joined a character beside

@@ -1,7 +1,11 @@
-// Wordings that keep parts of a message. The numbered cases are the ticket's.
+// Wordings that keep parts of a message, and the lists of their changes. The numbered cases are the
+// ticket's.
 
 import sim
-import smsplan { BadPart, CharacterTooLong, Cost, Encoding, KeptWording, Part, Planner, Settings }
+import smsplan {
+  BadPart, Change, CharacterTooLong, Cost, Encoding, KeptWording, Part, Planner, Settings,
+}
+import unicode
 import ../demo/carrier
 import ./plain
 import ./samples
@@ -93,6 +97,59 @@ test "a kept character is still replaced elsewhere in the message" {
   expect planner().cheapest_keeping("~~~{x(156)}", [part(1, 2)]).text == "-~-{x(156)}"
 }
 
+fn change(offset: Size, character: Str, replacement: Str) -> Change {
+  Change { offset, character, replacement }
+}
+
+test "a wording's changes are listed in order, at their offsets in the message as written" {
+  planner = planner()
+  expect planner.changes("Sālote ʻoku {x(130)}") == [change(1, "ā", "aa"), change(8, "ʻ", "'")]
+  expect planner.changes("Sione ʻoku mālie {x(130)}", [part(0, 5)])
+    == [change(6, "ʻ", "'"), change(13, "ā", "aa")]
+  expect planner.changes("ʻ[1] t.to/~a {x(146)}", [part(6, 13)])
+    == [change(0, "ʻ", "'"), change(2, "[", "("), change(4, "]", ")")]
+  expect planner.changes("Sālote\u{200b}ʻ{x(63)}", [part(0, 7)]) == [change(7, "\u{200b}", "")]
+  expect planner.changes("Sa\u{304}lote {x(70)}", [part(2, 2), part(4, 8), part(5, 9), part(0, 1)])
+    == [change(1, "a\u{304}", "aa")]
+  expect planner.changes("a\u{200b}\u{304}\u{200b}{x(67)}", [part(1, 4)])
+    == [change(6, "\u{200b}", "")]
+}
+
+test "a message that goes as written has no changes" {
+  expect planner().changes("Sālote ʻoku {x(130)}", [part(0, 7)]).is_empty()
+  expect planner().changes(each("", "Sālote ʻoku", "a\u{200b}\u{304}\u{200b}{x(67)}")).is_empty()
+}
+
+test "a message that's refused has no list of changes" {
+  text = "a" + "\u{304}".repeat(80)
+  expect planner().changes(text, [part(0, 0), part(1, 0)]) fails BadPart { place: 1 }
+  expect planner().changes(text) fails CharacterTooLong { offset: 0, capacity: 67 }
+}
+
+// Returns what the changes make of the text. Each has to be of a whole character that's approved
+// and isn't kept, and they have to be in order.
+fn changed(approved: Map<Text, Text>, text: Str, parts: [Part], changes: [Change]) -> Text {
+  var out = "", offset = 0, made = 0
+  for character in unicode.graphemes(text) {
+    if changes.get(made) is some(change) and change.offset == offset {
+      expect change.character == character and approved.get(character) == change.replacement
+      for at in offset..offset + character.size {
+        expect not parts.any(part => part.start <= at < part.end)
+      }
+
+      out.add(change.replacement)
+      made += 1
+    } else {
+      out.add(character)
+    }
+
+    offset += character.size
+  }
+
+  expect made == changes.size
+  out
+}
+
 fn plain_count(settings: Settings, text: Str) -> Size {
   (plain.segments(settings, text) else panic("it was accepted")).size
 }
@@ -119,6 +176,9 @@ fn expect_plain_wording(
     price: segments - plain_count(settings, unkept),
   }
 
+  expect changed(approved, text, parts, planner.changes(text, parts)) == expected
+  expect changed(approved, text, [], planner.changes(text)) == unkept
+  expect planner.changes(text, parts).is_empty() == (expected == text)
   for kept in parts {
     expect wording.text.bytes.contains(text.bytes[kept.start..kept.end])
   }
@@ -131,7 +191,9 @@ fn expect_plain_wordings(settings: Settings, approved: Map<Text, Text>, texts: [
   }
 }
 
-test "the wording that keeps some parts is the plain version's" (_run: u64) {
+test "the wording that keeps some parts is the plain version's, and its changes give it" (
+  _run: u64,
+) {
   text = samples.any_message()
   expect_plain_wordings(samples.any_settings(), samples.any_approvals(text), [text])
 }
