@@ -29,10 +29,14 @@ pub type Culprit = culprits.Culprit
 pub type Load {
   planner: Planner,
   pub readonly as_written: Totals = Totals {},
-  // What's sent if each message is given its `cheapest` wording.
+  // What's sent if each message is given its `cheapest` wording, or its `cheapest_keeping` one.
   pub readonly with_substitutions: Totals = Totals {},
   // How many messages that changes.
   pub readonly rewritten_messages: Size = 0,
+  // How many messages take more segments for keeping their parts.
+  pub readonly priced_messages: Size = 0,
+  // What would be sent if nothing were kept.
+  unkept_segments: Size = 0,
   tally: Tally,
   // Space to compare wordings in.
   rewritten: Text = "",
@@ -68,80 +72,104 @@ pub fn Load.add(edit self, text: Str) fails CharacterTooLong {
 
   claim never panics except [counts.add]
 
-  if @quick_add(text) { return }
+  (as_written, sent) = @examine(text)
+  @add_costs(as_written, sent, sent)
+}
+
+// Adds a message that's to be sent in its `cheapest_keeping` wording.
+pub fn Load.add_keeping(edit self, text: Str, parts: [Part]) fails BadPart | CharacterTooLong {
+  kept = Kept.of(text, parts)
+  (as_written, unkept) = @examine(text)
+  (sent, _) = @planner.rewrite(text, kept, as_written, edit @rewritten, edit @scratch)
+  @add_costs(as_written, sent, unkept)
+}
+
+// Counts a message's culprits. Returns its cost as written, and that of its cheapest wording with
+// nothing kept.
+inline fn Load.examine(edit self, text: Str) -> (Cost, Cost) fails CharacterTooLong {
+  claim if succeeds {
+    @examines(old self, text, result)
+  } else {
+    identical(self, old self) and @planner.segment_count(text) is none
+  }
+
+  claim never panics except [counts.add]
+
+  if @quick_examine(text) is some(costs) { return costs }
 
   as_written = @planner.cost(text)
   (sent, _) = @planner.rewrite(text, Kept.nothing(), as_written, edit @rewritten, edit @scratch)
-  @add_costs(as_written, sent)
   if as_written.encoding is :wide {
     @tally.start_message()
     characters.each_unusual(text, @planner.alphabet.ascii_outside, (start, end) => {
       if not @planner.alphabet.has_all(text[start..end]) { @tally.add(text[start..end]) }
     })
   }
+
+  (as_written, sent)
 }
 
-// Returns false, and changes nothing, if a survey can't settle it.
-simd fn Load.quick_add(edit self, text: Str) -> Bool {
-  claim if result { @adds(old self, text) } else { identical(self, old self) }
+// Returns none, and changes nothing, if a survey can't settle it.
+simd fn Load.quick_examine(edit self, text: Str) -> (Cost, Cost)? {
+  claim if result is some(costs) {
+    @examines(old self, text, costs)
+  } else {
+    identical(self, old self)
+  }
+
   claim never panics except [counts.add]
 
-  if text.size > survey.max_size { return false }
+  if text.size > survey.max_size { return none }
 
   // This is usually the first look at a message, so have its next lines fetched with the first.
   for line in 1..4 { text.bytes.prefetch(line * 64) }
   if units.is_plain(text, @planner.approved.notable) {
-    cost = @planner.quick_cost(Extent.of_plain(text.size)) else return false
+    cost = try @planner.quick_cost(Extent.of_plain(text.size))
     proof plain_cost_is_right(@planner, text, cost)
-    @add_costs(cost, cost)
-    return true
+    return (cost, cost)
   }
 
   var scan = Scan.new(text)
-  seen = scan.count(@planner.approved, @tally.favorite) else return false
-  is_added = if scan.has_others {
-    @add_with_others(scan)
+  seen = try scan.count(@planner.approved, @tally.favorite)
+  costs = if scan.has_others {
+    try @examine_with_others(scan)
   } else {
-    @add_survey(text, scan.simple_survey(@planner.approved))
+    try @planner.surveyed_costs(text, scan.simple_survey(@planner.approved))
   }
 
-  if is_added { @tally.add_swaps(seen, @planner.approved.swaps) }
-  is_added
+  @tally.add_swaps(seen, @planner.approved.swaps)
+  costs
 }
 
 // This is a function of its own, so that it takes no registers from the vector loop.
-simd fn Load.add_with_others(edit self, scan: Scan) -> Bool {
+simd fn Load.examine_with_others(edit self, scan: Scan) -> (Cost, Cost)? {
   proved require scan.is_done(@planner.approved)
-  claim if result { @adds(old self, scan.text) } else { identical(self, old self) }
+  claim if result is some(costs) {
+    @examines(old self, scan.text, costs)
+  } else {
+    identical(self, old self)
+  }
+
   claim never panics except [counts.add]
 
-  found = scan.survey(@planner.alphabet, @planner.approved) else return false
-  if not @add_survey(scan.text, found) { return false }
-
+  found = try scan.survey(@planner.alphabet, @planner.approved)
+  costs = try @planner.surveyed_costs(scan.text, found)
   if found.swapped.encoding is :wide {
     @tally.start_message()
     scan.each_wide_other(@planner.alphabet, @planner.approved, character => @tally.add(character))
   }
 
-  true
+  costs
 }
 
-inline fn Load.add_survey(edit self, text: Str, found: Survey) -> Bool {
-  proved require found.is_of(text, @planner.approved)
-  claim if result { @adds(old self, text) } else { identical(self, old self) }
-  claim never panics except [counts.add]
-
-  (as_written, sent) = @planner.surveyed_costs(text, found) else return false
-  @add_costs(as_written, sent)
-  true
-}
-
-inline fn Load.add_costs(edit self, as_written: Cost, sent: Cost) {
+inline fn Load.add_costs(edit self, as_written: Cost, sent: Cost, unkept: Cost) {
   proved require sent.segments <= as_written.segments
 
   @as_written.add(as_written.encoding is :wide, as_written.segments)
   @with_substitutions.add(sent.encoding is :wide, sent.segments)
   counts.add(edit @rewritten_messages, Int(sent.segments < as_written.segments))
+  counts.add(edit @priced_messages, Int(sent.segments > unkept.segments))
+  counts.add(edit @unkept_segments, unkept.segments)
 }
 
 // How many segments the approved substitutions save.
@@ -151,6 +179,14 @@ pub fn Load.saved(self) -> Int {
   claim never panics
 
   @as_written.segments - @with_substitutions.segments
+}
+
+// The sum of the messages' prices, which is how many more segments would be saved with nothing
+// kept.
+pub fn Load.price(self) -> Int {
+  claim never panics
+
+  @with_substitutions.segments - @unkept_segments
 }
 
 // Lists the characters that forced the wide encoding, with those in the most messages first. Ties

@@ -82,19 +82,16 @@ spec fn Planner.is_cheapest(self, text: Str, wording: Wording) -> Bool {
     and @is_cost_of(@text_to_send(text, []), wording.cost)
 }
 
-// This load's totals are the `earlier` one's, with the text added.
-spec fn Load.adds(self, earlier: Load, text: Str) -> Bool {
-  planner = earlier.planner
-  segments = planner.segment_count(text) else return false
-  sent_encoding = units.encoding_of(planner.text_to_send(text, []), planner.alphabet)
-  identical(@planner, planner)
-    and @as_written.adds(earlier.as_written, units.encoding_of(text, planner.alphabet), segments)
-    and @with_substitutions.adds(
-      earlier.with_substitutions,
-      sent_encoding,
-      segments - planner.saving(text, []),
-    )
-    and @rewritten_messages == earlier.rewritten_messages + Int(planner.saving(text, []) > 0)
+// These are the text's costs, as written and with nothing kept, and no total has changed yet.
+spec fn Load.examines(self, earlier: Load, text: Str, costs: (Cost, Cost)) -> Bool {
+  identical(@planner, earlier.planner)
+    and @as_written == earlier.as_written
+    and @with_substitutions == earlier.with_substitutions
+    and @rewritten_messages == earlier.rewritten_messages
+    and @priced_messages == earlier.priced_messages
+    and @unkept_segments == earlier.unkept_segments
+    and @planner.is_cost_of(text, costs.0)
+    and @planner.is_cost_of(@planner.text_to_send(text, []), costs.1)
 }
 
 spec fn Planner.is_sure_cost(self, extent: Extent, cost: Cost) -> Bool {

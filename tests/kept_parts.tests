@@ -3,7 +3,8 @@
 
 import sim
 import smsplan {
-  BadPart, Change, CharacterTooLong, Cost, Encoding, KeptWording, Part, Planner, Settings,
+  BadPart, Change, CharacterTooLong, Cost, Culprit, Encoding, KeptWording, Load, Part, Planner,
+  Settings, Totals,
 }
 import unicode
 import ../demo/carrier
@@ -61,6 +62,21 @@ test "4: C may still save a segment when a wide character is kept" {
     == one_segment("Sāloteʻ{x(63)}", :wide, 70, 1, 0)
 }
 
+test "5: a load totals the wordings that would be sent, and their prices" {
+  var load = Load.new(planner())
+  load.add_keeping("Sālote ʻoku {x(130)}", [part(0, 7)])
+  load.add_keeping("Sione ʻoku mālie {x(130)}", [part(0, 5)])
+  load.add_keeping("ʻ[1] t.to/~a {x(146)}", [part(6, 13)])
+  load.add_keeping("Sālote\u{200b}ʻ{x(63)}", [part(0, 7)])
+
+  expect load.as_written == Totals { narrow_messages: 0, wide_messages: 4, segments: 11 }
+  expect load.with_substitutions == Totals { narrow_messages: 2, wide_messages: 2, segments: 6 }
+  expect load.rewritten_messages == 3 and load.saved() == 5
+  expect load.price() == 2 and load.priced_messages == 1
+  expect load.culprits().map(culprit => (culprit.character, culprit.messages))
+    == [("ʻ", 4), ("ā", 3), ("\u{200b}", 1)]
+}
+
 test "6: a character is kept whole if any of its bytes is in a part" {
   text = "Sa\u{304}lote {x(70)}"
   expect planner().cheapest_keeping(text, [each(part(0, 2), part(3, 4))])
@@ -77,16 +93,34 @@ test "7: a part has to lie in its message" {
   }
 }
 
+test "7: a load that refuses a part is left as it was" {
+  text = "Sa\u{304}lote {x(70)}"
+  var load = Load.new(planner())
+  load.add_keeping(text, [part(0, 79)])
+  expect load.add_keeping(text, [part(0, 1), part(5, 80), part(3, 2)]) fails BadPart { place: 1 }
+
+  totals = Totals { narrow_messages: 0, wide_messages: 1, segments: 2 }
+  expect load.as_written == totals and load.with_substitutions == totals
+  expect load.rewritten_messages == 0 and load.price() == 1 and load.priced_messages == 1
+  expect load.culprits() == [Culprit { character: "a\u{304}", messages: 1, occurrences: 1 }]
+}
+
 test "8: the price is negative where keeping helps" {
   text = "a\u{200b}\u{304}\u{200b}{x(67)}"
   expect planner().cheapest_keeping(text, [part(1, 4)])
     == one_segment("a\u{200b}\u{304}{x(67)}", :wide, 70, 1, -1)
   expect planner().cheapest_keeping(text, []) == still_wide(text, 71, 2, 0)
+
+  var load = Load.new(planner())
+  load.add_keeping(text, [part(1, 4)])
+  expect load.saved() == 1 and load.price() == -1 and load.priced_messages == 0
 }
 
 test "a bad part is refused before a character that's too long" {
   text = "a" + "\u{304}".repeat(80)
   expect planner().cheapest_keeping(text, [part(-1, 0)]) fails BadPart { place: 0 }
+  var load = Load.new(planner())
+  expect load.add_keeping(text, [part(-1, 0)]) fails BadPart { place: 0 }
   expect planner().cheapest_keeping(text, [part(0, 1)]) fails CharacterTooLong {
     offset: 0,
     capacity: 67,

@@ -108,6 +108,55 @@ test "so does a load of the benchmark's notices" {
   expect_plain_load(carrier.gsm(), Map.of_pairs(wordings.approvals()), wordings.notices(300, 3))
 }
 
+// Most of the messages have parts to keep.
+fn expect_plain_prices(settings: Settings, approved: Map<Text, Text>, texts: [Text]) {
+  var load = Load.new(samples.planner_with(settings, approved)), unkept = copy load
+  var sent = List<Text>(), prices = List<Int>(), changed = 0
+  for text in texts {
+    parts = samples.any_parts(text)
+    cheapest = plain.cheapest(settings, approved, text, parts) else {
+      expect load.add_keeping(text, parts) fails CharacterTooLong { .. }
+      continue
+    }
+
+    if parts.is_empty() and Sim.below(2) == 0 {
+      load.add(text)
+    } else {
+      load.add_keeping(text, parts)
+    }
+
+    before = unkept.with_substitutions.segments
+    unkept.add(text)
+    prices.push(
+      plain_totals(settings, [cheapest]).segments - (unkept.with_substitutions.segments - before)
+    )
+    changed += Int(cheapest != text)
+    sent.push(cheapest)
+  }
+
+  expect load.with_substitutions == plain_totals(settings, sent)
+    and load.rewritten_messages == changed
+  expect load.price() == prices.sum() and load.priced_messages == prices.count(price => price > 0)
+  expect load.saved() + load.price() == unkept.saved()
+  expect load.as_written == unkept.as_written and load.culprits() == unkept.culprits()
+  expect unkept.price() == 0 and unkept.priced_messages == 0
+}
+
+test "a load that keeps parts of some messages agrees with the plain version" (_run: u64) {
+  texts = List.filled_by(Sim.below(6), _ => samples.any_message())
+  expect_plain_prices(samples.any_settings(), samples.any_approvals(texts.join("\u{0}")), texts)
+}
+
+test "so does one that keeps parts of everyday notices" (_run: u64) {
+  texts = List.filled_by(Sim.below(6), _ => samples.any_notice())
+  expect_plain_prices(samples.any_settings(), samples.any_notice_approvals(), texts)
+}
+
+test "so does one that keeps parts of messages whose wordings come close" (_run: u64) {
+  contest = samples.any_contest()
+  expect_plain_prices(contest.settings, contest.approved, contest.texts)
+}
+
 test "culprits are counted however often they appear, and can be listed at any time" {
   (common, repeats) = (each("ā", "ʻ"), each(1, 254, 255, 256, 370))
   var load = Load.new(samples.planner_with(carrier.gsm(), Map.of_pairs(wordings.approvals())))
