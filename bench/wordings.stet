@@ -1,6 +1,7 @@
 // A bulk send's notices, from a dozen wordings in mixed order. Three in four are Tongan.
 
 import random
+import smsplan { Part }
 import unicode
 
 const tongan_names: List<Text> = [
@@ -33,6 +34,25 @@ pub fn approvals() -> List<(Text, Text)> {
 pub fn notices(count: Size, seed: Int) -> List<Text> {
   var rng = random.new(seed)
   List.filled_by(count, _ => if rng.below(4) == 0 { english(edit rng) } else { tongan(edit rng) })
+}
+
+// Where one of those notices has its subscriber's name, however it was typed.
+pub fn name_in(notice: Str) -> Part {
+  for name in tongan_names + english_names {
+    spellings: List<Text> = [
+      name,
+      unicode.nfd(name),
+      name.replace("ʻ", "‘"),
+      name.replace("ʻ", "’"),
+    ]
+    for spelling in spellings {
+      if notice.find_bytes(spelling) is some(start) {
+        return Part { start, end: start + spelling.size }
+      }
+    }
+  }
+
+  panic("every notice has a name")
 }
 
 // One in ten is typed with combining macrons, and one in ten with curly quotes for the glottal

@@ -1,0 +1,74 @@
+// Times the bulk send of sends.stet with each subscriber's name kept, and with nothing kept.
+
+import smsplan { BadPart, CharacterTooLong, Load, Part, Planner }
+import ../demo/carrier
+import ./wordings
+
+const sends = 20
+
+fn main() {
+  notices = wordings.notices(100_000, 1)
+  usual = wordings.approvals()
+  compare("the usual approvals", usual, notices)
+  compare("English only", usual, notices.filter(notice => notice.is_ascii()))
+
+  wide_names = notices.filter(notice => {
+    name = wordings.name_in(notice)
+    not notice[name.start..name.end].is_ascii()
+  })
+
+  compare("wide names only", usual, wide_names)
+
+  // With a replacement that's shorter, wording C has to be considered.
+  more: List<(Text, Text)> = [("\u{200b}", ""), ("~", "-"), ("[", "("), ("]", ")")]
+  compare("more approvals", usual + more, notices)
+  compare("more approvals, wide names only", usual + more, wide_names)
+  compare("ʻ removed", usual[1..] + [("ʻ", "")], notices)
+  compare("nothing approved", [], notices)
+}
+
+fn compare(title: Str, approvals: [(Text, Text)], notices: [Text]) {
+  var planner = Planner.new(carrier.gsm())
+  for (character, replacement) in approvals { planner.approve(character, replacement) }
+  names = notices.map(notice => wordings.name_in(notice))
+
+  (unkept, unkept_segments) = time(notices.size, () => send(planner, notices))
+  (kept, kept_segments) = time(notices.size, () => send_keeping(planner, notices, names))
+  Console.print(
+    "{title}: {kept} ns for each notice, against {unkept} with nothing kept, at a price of {kept_segments - unkept_segments}"
+  )
+}
+
+// Returns the time for each notice in the fastest send, and the send's segments.
+fn time(notices: Size, send_all: fn() -> Int fails CharacterTooLong | BadPart) -> (Int, Int) {
+  var fastest = Int.max_value(), segments = 0
+  for _ in 0..sends {
+    start = Clock.monotonic()
+    segments = send_all()
+    fastest = min(fastest, (Clock.monotonic() - start).micros() * 1000 / notices)
+  }
+
+  (fastest, segments)
+}
+
+fn send(planner: Planner, notices: [Text]) -> Int {
+  var load = Load.new(planner), segments = 0
+  for notice in notices {
+    load.add(notice)
+    segments += planner.plan(planner.cheapest(notice).text).segments.size
+  }
+
+  if segments != load.with_substitutions.segments { panic("the total isn't what was sent") }
+  segments
+}
+
+fn send_keeping(planner: Planner, notices: [Text], names: [Part]) -> Int {
+  var load = Load.new(planner), segments = 0
+  for i, notice in notices {
+    load.add_keeping(notice, [names[i]])
+    segments += planner.plan(planner.cheapest_keeping(notice, [names[i]]).text).segments.size
+  }
+
+  if segments != load.with_substitutions.segments { panic("the total isn't what was sent") }
+  segments
+}
