@@ -1,5 +1,9 @@
 // The parts of a message that have to be sent as they're written.
 
+import ./alphabet { Alphabet }
+import ./characters { first_mark_byte }
+import ./utf8
+
 // Byte offsets in the message as written. The byte at `end` isn't in the part.
 pub data Part { start: Int, end: Int }
 
@@ -52,4 +56,26 @@ pub inline fn Kept.has(self, start: Size, end: Size) -> Bool {
 
   next = @spans.partition_point(span => span.end <= start)
   next < @spans.size and @spans[next].start < end
+}
+
+// Whether a code point that's outside the alphabet starts in a part.
+pub inline fn Kept.has_wide(self, text: Str, alphabet: Alphabet) -> Bool {
+  for span in @spans {
+    for at in span.start..span.end {
+      if text.is_boundary(at) and alphabet.fit(utf8.code_point_at(text, at)) is :outside {
+        return true
+      }
+    }
+  }
+
+  false
+}
+
+// Whether no part starts or ends inside a code point, or between a letter and its mark.
+pub inline fn Kept.has_clean_edges(self, text: Str) -> Bool {
+  @spans.all(span => is_clean_edge(text, span.start) and is_clean_edge(text, span.end))
+}
+
+inline fn is_clean_edge(text: Str, at: Int) -> Bool {
+  text.is_boundary(at) and text.get(at) != first_mark_byte
 }

@@ -80,7 +80,12 @@ pub fn Load.add(edit self, text: Str) fails CharacterTooLong {
 pub fn Load.add_keeping(edit self, text: Str, parts: [Part]) fails BadPart | CharacterTooLong {
   kept = Kept.of(text, parts)
   (as_written, unkept) = @examine(text)
-  (sent, _) = @planner.rewrite(text, kept, as_written, edit @rewritten, edit @scratch)
+  sent = match @planner.quick_keeping(text, kept) {
+    some(:makes_no_difference) => unkept
+    some(:leaves_as_written(_)) => as_written
+    none => @planner.rewrite(text, kept, as_written, edit @rewritten, edit @scratch).0
+  }
+
   @add_costs(as_written, sent, unkept)
 }
 

@@ -396,10 +396,8 @@ inline fn Planner.surveyed_costs(self, text: Str, found: Survey) -> (Cost, Cost)
 
   // Making just the shorter ones gives that text too, or else one that's still wide.
   if found.wide_saving > 0 {
-    fewest_units = max(found.as_written.units - found.wide_saving, 0)
-    shortest = Extent { encoding: :wide, units: fewest_units, overhang: 0 }
-    at_best = try @quick_cost(shortest)
-    proof saving_is_limited(self, :made_short, text, shortest, at_best)
+    at_best = try @quick_cost(found.shortest())
+    proof saving_is_limited(self, :made_short, text, [], found.shortest(), at_best)
     if at_best.segments < sent.segments { return none }
   }
 
@@ -478,8 +476,8 @@ inline fn Planner.reword(
 
   proof skips_lose_nothing(self, text, kept.parts)
   may_help = match rewording {
-    :made_narrow => as_written.encoding is :wide
-    :made_narrow_and_short => @approved.saves_narrow_units
+    :made_narrow => as_written.encoding is :wide and not kept.has_wide(text, @alphabet)
+    :made_narrow_and_short => @approved.saves_narrow_units and not kept.has_wide(text, @alphabet)
     :made_short => as_written.encoding is :wide and @approved.saves_wide_units
   }
 

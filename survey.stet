@@ -49,6 +49,11 @@ pub inline fn Extent.of_plain(size: Count) -> Extent {
 // Making any of the message's swaps saves at most `wide_saving` wide units.
 pub data Survey { as_written: Extent, swapped: Extent, wide_saving: Count }
 
+// No wording that's made short and is still wide has fewer units than this.
+pub inline fn Survey.shortest(self) -> Extent {
+  Extent { encoding: :wide, units: max(@as_written.units - @wide_saving, 0), overhang: 0 }
+}
+
 // The extents are those of the text and of its draft, which has just the approved changes.
 pub spec fn Survey.is_of(self, text: Str, approved: Substitutions) -> Bool {
   swapped = substituted(approved.all(), text, 0)
@@ -338,6 +343,15 @@ pub inline fn Scan.survey(self, alphabet: Alphabet, approved: Substitutions) -> 
     swapped: others.extent(@swapped_size - others.continuations, false, false),
     wide_saving: @wide_saving(approved),
   }
+}
+
+// Surveys a message, without making its swaps or counting them.
+pub inline fn of(text: Str, alphabet: Alphabet, approved: Substitutions) -> Survey? {
+  if text.size > max_size { return none }
+
+  var scan = Scan.new(text)
+  scan.run(approved, (_, _) => {})
+  scan.survey(alphabet, approved)
 }
 
 // A swap only saves wide units by removing its character, or by replacing a letter and its mark.

@@ -19,11 +19,17 @@ fn main() {
 
   compare("wide names only", usual, wide_names)
 
-  // With a replacement that's shorter, wording C has to be considered.
   more: List<(Text, Text)> = [("\u{200b}", ""), ("~", "-"), ("[", "("), ("]", ")")]
   compare("more approvals", usual + more, notices)
-  compare("more approvals, wide names only", usual + more, wide_names)
-  compare("ʻ removed", usual[1..] + [("ʻ", "")], notices)
+
+  // Wording C often wins with this, and more often still if a name rules out the others.
+  removing = usual[1..] + [("ʻ", "")]
+  compare("ʻ removed", removing, notices)
+  compare(
+    "ʻ removed, ū approved, wide names only",
+    removing + [("ū", "uu"), ("u\u{304}", "uu")],
+    wide_names,
+  )
   compare("nothing approved", [], notices)
 }
 

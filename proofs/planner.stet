@@ -153,16 +153,17 @@ proof fn saving_is_limited(
   planner: Planner,
   rewording: Rewording,
   text: Str,
+  parts: [Part],
   extent: Extent,
   cost: Cost,
 ) {
   require planner.is_sure_cost(extent, cost), extent.overhang == 0
 
-  spec reworded = planner.reworded(rewording, text, [])
+  spec reworded = planner.reworded(rewording, text, parts)
   claim if units.encoding_of(reworded, planner.alphabet) == extent.encoding
       and units.total(reworded, planner.alphabet) >= extent.units
       and planner.segment_count(text) is some(as_written) {
-    planner.saving_by(rewording, text, []) <= max(as_written - cost.segments, 0)
+    planner.saving_by(rewording, text, parts) <= max(as_written - cost.segments, 0)
   }
 
   if units.total(reworded, planner.alphabet) >= extent.units {

@@ -3,10 +3,11 @@
 
 import sim
 import smsplan {
-  BadPart, Change, CharacterTooLong, Cost, Culprit, Encoding, KeptWording, Load, Part, Planner,
-  Settings, Totals,
+  BadPart, Capacity, Change, CharacterTooLong, Cost, Culprit, Encoding, KeptWording, Load, Part,
+  Planner, Settings, Totals,
 }
 import unicode
+import ../bench/wordings
 import ../demo/carrier
 import ./plain
 import ./samples
@@ -241,4 +242,25 @@ test "so is that of an everyday notice" (_run: u64) {
 test "so is that of a message whose wordings come close" (_run: u64) {
   contest = samples.any_contest()
   expect_plain_wordings(contest.settings, contest.approved, contest.texts)
+}
+
+test "so are those of the benchmark's notices, with their names kept" {
+  approved = Map<Text, Text>.of_pairs(wordings.approvals() + [(each("\u{200b}", "ū"), "")])
+  planner = samples.planner_with(carrier.gsm(), approved)
+  for text in wordings.notices(60, 5) {
+    expect_plain_wording(carrier.gsm(), approved, planner, text, [wordings.name_in(text)])
+  }
+}
+
+test "so is that of any one part of a notice, wherever it starts and ends" {
+  approved =
+    Map<Text, Text>.of_pairs([("ā", "aa"), ("’", each("'", "")), ("o\u{304}", each("oo", "o"))])
+  settings = Settings { ..carrier.gsm(), wide: Capacity { single: each(8, 9), multipart: 8 } }
+  planner = samples.planner_with(settings, approved)
+  text = "aā’é€o\u{304}\r\no"
+  for start in 0..=text.size {
+    for end in start..=text.size {
+      expect_plain_wording(settings, approved, planner, text, [part(start, end)])
+    }
+  }
 }
