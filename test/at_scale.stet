@@ -1,7 +1,7 @@
 // Runs a built program on a notice to everyone in Tonga, and on very long messages.
 
 import random
-import smsplan { Culprit, Load, Planner }
+import smsplan { Culprit, Load, Part, Planner }
 import unicode
 import ../bench/wordings
 import ../demo/carrier
@@ -14,6 +14,8 @@ fn main() {
   check_bulk_notice()
   check_send(Map.of_pairs(wordings.approvals()), wordings.notices(20_000, 4))
   check_jumbles()
+  check_names_kept()
+  check_many_parts()
 
   // Finding where one of these starts can mean reading back over all those before it.
   for (character, per_segment) in [("🇹🇴", 16), ("a\u{304}", 33), ("क\u{94d}षि", 16)] {
@@ -65,10 +67,57 @@ fn check_jumbles() {
   check_send(more, texts[..2_000])
 }
 
+fn approving(approved: Map<Text, Text>) -> Planner {
+  var planner = Planner.new(carrier.gsm())
+  for character, replacement in approved { planner.approve(character, replacement) }
+  planner
+}
+
+// With ū removed, wording C sometimes wins.
+fn check_names_kept() {
+  approved = Map<Text, Text>.of_pairs(wordings.approvals() + [("ū", "")])
+  planner = approving(approved)
+  var load = Load.new(planner), unkept = Load.new(planner), price = 0
+  for text in wordings.notices(5_000, 6) {
+    name = wordings.name_in(text)
+    wording = planner.cheapest_keeping(text, [name])
+    if plain.cheapest(carrier.gsm(), approved, text, [name]) != wording.text {
+      panic("a wording isn't the plain version's")
+    }
+
+    if not wording.text.contains(text[name.start..name.end]) { panic("a name was respelled") }
+
+    load.add_keeping(text, [name])
+    unkept.add(text)
+    price += wording.price
+  }
+
+  if load.price() != price or load.saved() + price != unkept.saved() { panic("wrong price") }
+}
+
+// Keeps the first ~ of each pair, with the parts out of order, and then nearly everything, with
+// each part over most of the others.
+fn check_many_parts() {
+  count = 100_000
+  planner = approving(Map.of_pairs([("~", "-"), ("ʻ", "'")]))
+  text = "~ʻ~ ".repeat(count)
+  var apart = List.filled_by(count, i => Part { start: 5 * i, end: 5 * i + 1 }), rng = random.new(7)
+  rng.shuffle(edit apart)
+  overlapping = List.filled_by(count, i => Part { start: count - i, end: text.size - i })
+
+  if planner.cheapest_keeping(text, apart).text != "~'- ".repeat(count) { panic("wrong wording") }
+  if planner.changes(text, apart).size != 2 * count { panic("wrong changes") }
+  if planner.cheapest_keeping(text, overlapping).text != text { panic("a kept part was changed") }
+
+  var load = Load.new(planner)
+  load.add_keeping(text, apart)
+  price = planner.cost("~'- ".repeat(count)).segments - planner.cost("-'- ".repeat(count)).segments
+  if load.price() != price { panic("wrong price") }
+}
+
 fn check_send(approved: Map<Text, Text>, texts: [Text]) {
   settings = carrier.gsm()
-  var planner = Planner.new(settings)
-  for character, replacement in approved { planner.approve(character, replacement) }
+  planner = approving(approved)
 
   var load = Load.new(planner)
   var sent = 0
