@@ -2,6 +2,7 @@
 
 import ./alphabet { Alphabet }
 import ./characters { first_mark_byte }
+import ./units
 import ./utf8
 
 // Byte offsets in the message as written. The byte at `end` isn't in the part.
@@ -18,11 +19,19 @@ BadPart is Shown {
   }
 }
 
-pub fn Part.lies_in(self, text: Str) -> Bool { 0 <= @start <= @end <= text.size }
+// The place in the list of the first part that's bad.
+pub spec fn first_bad(parts: [Part], text: Str) -> Int? {
+  parts.find_where(part => not (0 <= part.start <= part.end <= text.size))
+}
 
-// One of the bytes from `start` up to `end` is in a part.
+// The byte at `at` is in a part.
+pub spec fn covers(parts: [Part], at: Int) -> Bool {
+  any part in parts { part.start <= at < part.end }
+}
+
+// So is one of the bytes from `start` up to `end`.
 pub spec fn is_kept(parts: [Part], start: Int, end: Int) -> Bool {
-  any part in parts { max(part.start, start) < min(part.end, end) }
+  any at in start..end { covers(parts, at) }
 }
 
 // A message's parts, ready to search.
@@ -31,14 +40,47 @@ pub type Kept {
   // The same bytes, in order. No span is empty or touches the next.
   spans: List<Part>,
 }
+  claim are_in_order(@spans)
+  claim every at: Int { covers(@spans, at) == covers(@parts, at) }
 
-pub inline fn Kept.nothing() -> Kept { Kept { parts: proof_only([]), spans: [] } }
+spec fn are_in_order(spans: [Part]) -> Bool {
+  (every span in spans { 0 <= span.start < span.end }) and every i in 0..spans.size {
+    every j in i + 1..spans.size { spans[i].end < spans[j].start }
+  }
+}
+
+pub spec fn Kept.lies_in(self, text: Str) -> Bool {
+  every span in @spans { span.end <= text.size }
+}
+
+pub inline fn Kept.nothing() -> Kept {
+  claim result.parts == [] and every text: Text { result.lies_in(text) }
+
+  Kept { parts: proof_only([]), spans: [] }
+}
 
 pub fn Kept.of(text: Str, parts: [Part]) -> Kept fails BadPart {
-  if parts.find_where(part => not part.lies_in(text)) is some(place) { fail BadPart { place } }
+  claim if first_bad(parts, text) is some(first) {
+    fails BadPart { place: first }
+  } else {
+    succeeds
+  }
 
+  claim if succeeds { result.parts == parts and result.lies_in(text) }
+  claim never panics
+  claim terminates
+
+  for place, part in parts {
+    if not (0 <= part.start <= part.end <= text.size) { fail BadPart { place } }
+  }
+
+  sorted = parts.sorted_by(part => part.start)
   var spans = List<Part>()
-  for part in parts.sorted_by(part => part.start) {
+  for done, part in sorted {
+    invariant are_in_order(spans) and every span in spans { span.end <= text.size }
+    invariant every span in spans { done > 0 and span.start <= sorted[done - 1].start }
+    invariant every at: Int { covers(spans, at) == covers(sorted[..done], at) }
+
     if edit spans.last() is some(last) and part.start <= last.end {
       last.end = max(last.end, part.end)
     } else if part.start < part.end {
@@ -49,19 +91,38 @@ pub fn Kept.of(text: Str, parts: [Part]) -> Kept fails BadPart {
   Kept { parts: proof_only(parts), spans }
 }
 
-// Whether the character from `start` up to `end` is kept.
+// Whether a character that runs from `start` up to `end` is kept.
 pub inline fn Kept.has(self, start: Size, end: Size) -> Bool {
-  proved require start < end
   claim result == is_kept(@parts, start, end)
 
   next = @spans.partition_point(span => span.end <= start)
-  next < @spans.size and @spans[next].start < end
+  if next == @spans.size or max(start, @spans[next].start) >= end { return false }
+
+  prove covers(@spans, max(start, @spans[next].start))
+  true
 }
 
-// Whether a code point that's outside the alphabet starts in a part.
+// A code point that's outside the alphabet starts in a part.
+pub spec fn keeps_wide(parts: [Part], text: Str, alphabet: Alphabet) -> Bool {
+  any at in 0..text.size { covers(parts, at) and units.is_wide_at(text, at, alphabet) }
+}
+
 pub inline fn Kept.has_wide(self, text: Str, alphabet: Alphabet) -> Bool {
-  for span in @spans {
+  proved require @lies_in(text)
+  claim result == keeps_wide(@parts, text, alphabet)
+  claim never panics
+  claim terminates
+
+  for done, span in @spans {
+    invariant every earlier in @spans[..done] {
+      every at in earlier.start..earlier.end { not units.is_wide_at(text, at, alphabet) }
+    }
+
     for at in span.start..span.end {
+      invariant every earlier in span.start..at { not units.is_wide_at(text, earlier, alphabet) }
+
+      proof if utf8.starts_at(text, at) { utf8.is_decoded(text, at) }
+      prove covers(@spans, at)
       if text.is_boundary(at) and alphabet.fit(utf8.code_point_at(text, at)) is :outside {
         return true
       }
@@ -71,8 +132,18 @@ pub inline fn Kept.has_wide(self, text: Str, alphabet: Alphabet) -> Bool {
   false
 }
 
-// Whether no part starts or ends inside a code point, or between a letter and its mark.
+// What's kept doesn't start or end inside a code point, or between a letter and its mark.
+pub spec fn are_cut_cleanly(parts: [Part], text: Str) -> Bool {
+  every at in 1..text.size {
+    is_clean_edge(text, at) or covers(parts, at - 1) == covers(parts, at)
+  }
+}
+
 pub inline fn Kept.has_clean_edges(self, text: Str) -> Bool {
+  claim if result { are_cut_cleanly(@parts, text) }
+  claim never panics
+  claim terminates
+
   @spans.all(span => is_clean_edge(text, span.start) and is_clean_edge(text, span.end))
 }
 

@@ -13,6 +13,37 @@ pub data KeptWording { text: Text, cost: Cost, saved: Size, price: Int }
 // come in any order, and may touch or overlap.
 pub fn Planner.cheapest_keeping(self, text: Str, parts: [Part]) -> KeptWording
     fails BadPart | CharacterTooLong {
+  // The first bad part is refused, and otherwise just the messages that `cost` refuses.
+  claim if keeping.first_bad(parts, text) is some(first) { fails BadPart { place: first } }
+  claim if @cost(text) fails { fails }
+  claim if keeping.first_bad(parts, text) is none and @cost(text) returns cost {
+    succeeds and result.saved == cost.segments - result.cost.segments
+  }
+
+  claim if succeeds { result.text == @text_to_send(text, parts) }
+  claim if succeeds and result.saved == 0 { result.text == text }
+  claim if succeeds { @cost(result.text) never fails }
+  claim if succeeds and @cost(result.text) returns cost { result.cost == cost }
+  claim if succeeds and @cheapest(text) returns unkept {
+    result.price == result.cost.segments - unkept.cost.segments
+  }
+
+  // No rewording that counts takes fewer segments.
+  claim every rewording: Rewording {
+    if succeeds
+        and @counts(rewording, text, parts)
+        and @segment_count(@reworded(rewording, text, parts)) is some(segments) {
+      result.cost.segments <= segments
+    }
+  }
+
+  claim if succeeds {
+    result.saved == @saving(text, parts) and @is_cost_of(@text_to_send(text, parts), result.cost)
+  }
+
+  claim never panics
+  claim terminates
+
   kept = Kept.of(text, parts)
   unkept = @cheapest(text)
 
@@ -39,15 +70,39 @@ type Keeping = makes_no_difference | leaves_as_written(Cost)
 // In a message that a survey accepts, each approved character is wide. So either none of them is
 // kept, or the message has to stay wide. Returns none if a survey can't settle it.
 simd fn Planner.quick_keeping(self, text: Str, kept: Kept) -> Keeping? {
-  if @approved.is_empty() or units.is_plain(text, @approved.notable) { return :makes_no_difference }
+  proved require kept.lies_in(text)
+  claim match result {
+    some(:makes_no_difference) => @saving(text, kept.parts) == @saving(text, [])
+      and @text_to_send(text, kept.parts) == @text_to_send(text, [])
+    some(:leaves_as_written(cost)) => @saving(text, kept.parts) == 0 and @is_cost_of(text, cost)
+    none => true
+  }
+
+  claim never panics
+  claim terminates
+
+  if @approved.is_empty() or units.is_plain(text, @approved.notable) {
+    proof nothing_approved_saves_nothing(self, text, kept.parts)
+    proof nothing_approved_saves_nothing(self, text, [])
+    return :makes_no_difference
+  }
 
   found = try survey.of(text, @alphabet, @approved)
   if not kept.has_wide(text, @alphabet) {
-    return if kept.has_clean_edges(text) { :makes_no_difference } else { none }
+    if not kept.has_clean_edges(text) { return none }
+    proof {
+      narrow_parts_change_nothing(self, :made_narrow, text, kept.parts)
+      narrow_parts_change_nothing(self, :made_narrow_and_short, text, kept.parts)
+      narrow_parts_change_nothing(self, :made_short, text, kept.parts)
+    }
+
+    return :makes_no_difference
   }
 
   // That leaves only making it short.
   as_written = try @quick_cost(found.as_written)
   at_best = try @quick_cost(found.shortest())
+  proof sure_cost_is_right(self, text, found.as_written, as_written)
+  proof wide_part_limits_saving(self, text, kept.parts, found, as_written, at_best)
   if at_best.segments < as_written.segments { none } else { :leaves_as_written(as_written) }
 }

@@ -50,6 +50,7 @@ pub type Load {
 // The load keeps its own copy of the planner, so approve substitutions first.
 pub fn Load.new(take planner: Planner) -> Load {
   claim identical(result.planner, planner) and result.rewritten_messages == 0
+  claim result.price() == 0 and result.priced_messages == 0
   claim result.as_written == Totals {} and result.with_substitutions == Totals {}
   claim never panics
 
@@ -70,6 +71,7 @@ pub fn Load.add(edit self, text: Str) fails CharacterTooLong {
       and @rewritten_messages == old @rewritten_messages + Int(wording.saved > 0)
   }
 
+  claim @price() == (old self).price() and @priced_messages == old @priced_messages
   claim never panics except [counts.add]
 
   (as_written, sent) = @examine(text)
@@ -78,6 +80,28 @@ pub fn Load.add(edit self, text: Str) fails CharacterTooLong {
 
 // Adds a message that's to be sent in its `cheapest_keeping` wording.
 pub fn Load.add_keeping(edit self, text: Str, parts: [Part]) fails BadPart | CharacterTooLong {
+  claim if fails { identical(self, old self) }
+  claim identical(@planner, old @planner)
+  claim if keeping.first_bad(parts, text) is some(first) { fails BadPart { place: first } }
+  claim if @planner.cost(text) fails { fails }
+  claim if keeping.first_bad(parts, text) is none and @planner.cost(text) returns cost {
+    succeeds and @as_written.adds(old @as_written, cost.encoding, cost.segments)
+  }
+
+  claim if @planner.cheapest_keeping(text, parts) returns wording {
+    @with_substitutions.adds(old @with_substitutions, wording.cost.encoding, wording.cost.segments)
+      and @rewritten_messages == old @rewritten_messages + Int(wording.saved > 0)
+      and @price() == (old self).price() + wording.price
+      and @priced_messages == old @priced_messages + Int(wording.price > 0)
+  }
+
+  // The saving and the price add up to what would be saved with nothing kept.
+  claim if succeeds and @planner.cheapest(text) returns unkept {
+    @saved() + @price() == (old self).saved() + (old self).price() + unkept.saved
+  }
+
+  claim never panics except [counts.add]
+
   kept = Kept.of(text, parts)
   (as_written, unkept) = @examine(text)
   sent = match @planner.quick_keeping(text, kept) {

@@ -8,6 +8,7 @@ import ./alphabet { Alphabet }
 import ./characters { character_end }
 import ./keeping { Part }
 import ./settings { Capacity, Settings }
+import ./substitutions
 import ./units { Encoding }
 import ./utf8
 

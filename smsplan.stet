@@ -3,7 +3,7 @@
 
 pub module
 
-part kept_parts, load, proofs/planner
+part kept_parts, load, proofs/kept_parts, proofs/planner
 
 import unicode
 import ./alphabet { Alphabet }
@@ -422,7 +422,9 @@ fn Planner.rewrite(
   edit out: Text,
   edit scratch: Text,
 ) -> (Cost, Rewording?) {
-  proved require @is_cost_of(text, as_written)
+  proved require @is_cost_of(text, as_written) and kept.lies_in(text)
+  claim result.1
+    == if @saving(text, kept.parts) > 0 { some(@choice(text, kept.parts)) } else { none }
   claim @is_cost_of(@text_to_send(text, kept.parts), result.0)
   claim if @saving(text, kept.parts) > 0 { out == @text_to_send(text, kept.parts) }
   claim never panics
@@ -434,8 +436,9 @@ fn Planner.rewrite(
         and @saving_by(@choice_among(tried, text, kept.parts), text, kept.parts) > 0 {
       out == @reworded(@choice_among(tried, text, kept.parts), text, kept.parts)
         and @is_cost_of(out, best)
+        and chosen == @choice_among(tried, text, kept.parts)
     } else {
-      best == as_written
+      best == as_written and chosen is none
     }
 
     if best.segments > 1
@@ -461,7 +464,7 @@ inline fn Planner.reword(
   as_written: Cost,
   edit out: Text,
 ) -> Cost? {
-  proved require @is_cost_of(text, as_written)
+  proved require @is_cost_of(text, as_written) and kept.lies_in(text)
   claim match result {
     some(cost) => out == @reworded(rewording, text, kept.parts)
       and @is_cost_of(out, cost)
@@ -475,6 +478,10 @@ inline fn Planner.reword(
   claim terminates
 
   proof skips_lose_nothing(self, text, kept.parts)
+  proof if keeping.keeps_wide(kept.parts, text, @alphabet) {
+    kept_wide_stays_wide(self, rewording, text, kept.parts)
+  }
+
   may_help = match rewording {
     :made_narrow => as_written.encoding is :wide and not kept.has_wide(text, @alphabet)
     :made_narrow_and_short => @approved.saves_narrow_units and not kept.has_wide(text, @alphabet)

@@ -208,26 +208,25 @@ pub spec fn Substitutions.used_by(self, rewording: Rewording, parts: [Part]) -> 
   Permission { approvals: rules.used_by(@given, rewording, @approvals), parts }
 }
 
-// What a rewording puts in place of the character from `start` up to `end`.
+// What a rewording puts in place of a character that runs from `start` up to `end` in its message.
 inline fn Substitutions.replacement(
   self,
   rewording: Rewording,
-  text: Str,
+  character: Str,
   kept: Kept,
   start: Size,
   end: Size,
 ) -> Str? {
   from self
 
-  proved require utf8.starts_at(text, start) and end == characters.character_end(text, start)
-  claim match @used_by(rewording, kept.parts).replacement_at(text, start) {
-    some(replacement) => result == replacement
-    none => result is none
+  claim match @used_by(rewording, kept.parts).approvals.get(character) {
+    some(replacement) if not keeping.is_kept(kept.parts, start, end) => result == replacement
+    else => result is none
   }
 
   claim never panics
 
-  replacement = try @replacements.get(text[start..end])
+  replacement = try @replacements.get(character)
   if replacement.is_made_by(rewording) and not kept.has(start, end) {
     replacement.text
   } else {
@@ -324,7 +323,7 @@ pub fn Substitutions.apply(
     proof usual_run_is_kept(used, @ascii, text, out, copied, visited, start)
     proof character_is_applied(used, text, out, copied, start)
     spec visited = end
-    replacement = @replacement(rewording, text, kept, start, end) else return
+    replacement = @replacement(rewording, text[start..end], kept, start, end) else return
     out.add(text[copied..start])
     out.add(replacement)
     copied = end
@@ -342,7 +341,7 @@ pub fn Substitutions.changes(self, rewording: Rewording, text: Str, kept: Kept) 
 
   var changes = List<Change>()
   characters.each_unusual(text, @ascii, (start, end) => {
-    replacement = @replacement(rewording, text, kept, start, end) else return
+    replacement = @replacement(rewording, text[start..end], kept, start, end) else return
     changes.push(Change { offset: start, character: text[start..end], replacement })
   })
 
@@ -381,7 +380,7 @@ pub fn Substitutions.stay_apart(
     proof character_is_applied(used, text, before, passed, start)
     proof piece_starts_on_a_boundary(used, text, before, passed, start)
     spec visited = end
-    replacement = @replacement(rewording, text, kept, start, end) else return
+    replacement = @replacement(rewording, text[start..end], kept, start, end) else return
     spec written = before + text[passed..start] + replacement
     proof piece_starts_on_a_boundary(used, text, written, end, end)
     prove rewritten.bytes[..written.size] == written

@@ -11,6 +11,7 @@ import ./alphabet { Alphabet }
 import ./blocks { Block, Row, block_size }
 import ./characters { first_mark_byte }
 import ./cuts
+import ./keeping { Part }
 import ./packing
 import ./rules { substituted }
 import ./slot_counter { SlotCounter }
@@ -328,7 +329,10 @@ pub inline fn Scan.simple_survey(self, approved: Substitutions) -> Survey {
 // Returns none if the message has to be taken a character at a time.
 pub inline fn Scan.survey(self, alphabet: Alphabet, approved: Substitutions) -> Survey? {
   proved require @is_done(approved) and identical(approved.alphabet, alphabet)
-  claim if result is some(found) { found.is_of(@text, approved) }
+  claim if result is some(found) {
+    found.is_of(@text, approved) and is_surveyable(approved, @text)
+  }
+
   claim never panics
   claim terminates
 
@@ -347,6 +351,14 @@ pub inline fn Scan.survey(self, alphabet: Alphabet, approved: Substitutions) -> 
 
 // Surveys a message, without making its swaps or counting them.
 pub inline fn of(text: Str, alphabet: Alphabet, approved: Substitutions) -> Survey? {
+  proved require identical(approved.alphabet, alphabet)
+  claim if result is some(found) {
+    found.is_of(text, approved) and is_surveyable(approved, text)
+  }
+
+  claim never panics
+  claim terminates
+
   if text.size > max_size { return none }
 
   var scan = Scan.new(text)

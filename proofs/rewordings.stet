@@ -181,3 +181,105 @@ proof fn rewordings_are_surveyed(approved: Substitutions, text: Str, has_mark: B
   rules.agreement_rewords_alike(approved.all(), approved.used_by(:made_narrow_and_short, []), text)
   rest_is_shortened(approved, text, has_mark, 0)
 }
+
+// Each swap has a wide code point, so clean parts that have none keep no swap.
+pub proof fn no_swap_is_kept(
+  approved: Substitutions,
+  rewording: rules.Rewording,
+  text: Str,
+  parts: [Part],
+  start: Int,
+) {
+  require is_surveyable(approved, text), characters.is_simple_edge(text, start)
+  require keeping.are_cut_cleanly(parts, text),
+    not keeping.keeps_wide(parts, text, approved.alphabet)
+  decreases text.size - start
+  claim rules.agree_on(
+    approved.used_by(rewording, parts),
+    approved.used_by(rewording, []),
+    text,
+    start,
+  )
+
+  if start < text.size {
+    end = characters.character_end(text, start)
+    swap_is_a_character(approved, text, start)
+    no_swap_is_kept(approved, rewording, text, parts, end)
+    if approved.swaps.swap_at(text, start) is some(swap) {
+      substitutions.found_swap_is_approved(approved, text, start)
+      swap_is_not_kept(approved, text, parts, start, swap)
+    } else {
+      only_swaps_are_approved(approved, text, start)
+    }
+  }
+}
+
+proof fn swap_is_not_kept(
+  approved: Substitutions,
+  text: Str,
+  parts: [Part],
+  start: Int,
+  swap: swaps.Swap,
+) {
+  require approved.swaps.swap_at(text, start) == swap
+  require keeping.are_cut_cleanly(parts, text),
+    not keeping.keeps_wide(parts, text, approved.alphabet)
+  claim not keeping.is_kept(parts, start, start + swap.character.size)
+
+  substitutions.found_swap_is_approved(approved, text, start)
+  swaps.found_swap_has_bytes(approved.swaps, text, start)
+
+  // Its bytes are kept all together or not at all.
+  prove keeping.covers(parts, start) == keeping.covers(parts, start + 1)
+  prove swap.character.size == 2
+    or keeping.covers(parts, start + 1) == keeping.covers(parts, start + 2)
+  prove units.encoding_of(swap.character, approved.alphabet) is :wide
+  prove every i in 0..swap.character.size {
+    if units.is_wide_at(swap.character, i, approved.alphabet) { not keeping.covers(parts, start) }
+  } by {
+    utf8.part_has_same_point(text, swap.character, start, i)
+    prove units.is_wide_at(text, start + i, approved.alphabet)
+  }
+}
+
+// Making a text short only makes shorter replacements, so keeping some can't make it shorter still.
+proof fn rest_is_no_shorter(approved: Substitutions, text: Str, parts: [Part], start: Int) {
+  decreases text.size - start
+
+  spec kept = approved.used_by(:made_short, parts)
+  spec unkept = approved.used_by(:made_short, [])
+  claim wide_units(substituted(kept, text, start), approved.alphabet)
+    >= wide_units(substituted(unkept, text, start), approved.alphabet)
+
+  if starts_at(text, start) {
+    (end, alphabet) = (characters.character_end(text, start), approved.alphabet)
+    rest_is_no_shorter(approved, text, parts, end)
+    rules.first_piece_is_text(kept, text, start)
+    rules.first_piece_is_text(unkept, text, start)
+    (first, shorter) = (rules.piece_at(kept, text, start), rules.piece_at(unkept, text, start))
+    prove wide_units(first, alphabet) >= wide_units(shorter, alphabet) by {
+      if first != shorter {
+        prove rules.makes(approved.given, :made_short, first, shorter)
+        rules.same_length(approved.given, alphabet, :wide, first, 0, first.size)
+        rules.same_length(approved.given, alphabet, :wide, shorter, 0, shorter.size)
+      }
+    }
+
+    units.parts_add_up(first, substituted(kept, text, end), :wide, alphabet)
+    units.parts_add_up(shorter, substituted(unkept, text, end), :wide, alphabet)
+  }
+}
+
+pub proof fn keeping_is_no_shorter(
+  approved: Substitutions,
+  text: Str,
+  parts: [Part],
+  found: Survey,
+) {
+  require found.is_of(text, approved), found.as_written.encoding is :wide
+
+  spec short = substituted(approved.used_by(:made_short, parts), text, 0)
+  claim units.units_before(short, short.size, :wide, approved.alphabet) >= found.shortest().units
+
+  rest_is_no_shorter(approved, text, parts, 0)
+}

@@ -121,3 +121,52 @@ proof fn agreement_joins_alike(
     }
   }
 }
+
+// What the character that starts at `start` becomes.
+pub spec fn piece_at(allowed: Permission, text: Str, start: Int) -> [u8] {
+  require utf8.starts_at(text, start)
+
+  if allowed.replacement_at(text, start) is some(replacement) { return replacement.bytes }
+  text.bytes[start..character_end(text, start)]
+}
+
+pub proof fn first_piece_is_text(allowed: Permission, text: Str, start: Int) {
+  require utf8.starts_at(text, start)
+
+  spec rest = substituted(allowed, text, character_end(text, start))
+  claim substituted(allowed, text, start) == piece_at(allowed, text, start) + rest
+  claim is_utf8(piece_at(allowed, text, start)) and is_utf8(rest)
+
+  utf8_part(text, start, character_end(text, start))
+  substitutions.substituted_is_utf8(allowed, text, character_end(text, start))
+}
+
+pub proof fn kept_code_point_is_sent(
+  allowed: Permission,
+  text: Str,
+  alphabet: Alphabet,
+  start: Int,
+  at: Int,
+) {
+  require text.is_boundary(start), start <= at
+  require keeping.covers(allowed.parts, at), units.is_wide_at(text, at, alphabet)
+  decreases text.size - start
+  claim units.encoding_of(substituted(allowed, text, start), alphabet) is :wide
+
+  end = character_end(text, start)
+  first_piece_is_text(allowed, text, start)
+  if at < end {
+    prove piece_at(allowed, text, start) == text.bytes[start..end]
+    utf8.part_has_same_point(text, text.bytes[start..end], start, at - start)
+    prove units.is_wide_at(text.bytes[start..end], at - start, alphabet)
+  } else {
+    kept_code_point_is_sent(allowed, text, alphabet, end, at)
+  }
+
+  units.parts_add_up(
+    piece_at(allowed, text, start),
+    substituted(allowed, text, end),
+    :wide,
+    alphabet,
+  )
+}

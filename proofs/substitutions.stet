@@ -68,7 +68,7 @@ proof fn usual_run_joins_nothing(
   }
 }
 
-proof fn substituted_is_utf8(allowed: Permission, text: Str, start: Int) {
+pub proof fn substituted_is_utf8(allowed: Permission, text: Str, start: Int) {
   decreases text.size - start
   claim is_utf8(substituted(allowed, text, start))
 

@@ -2,7 +2,7 @@
 
 part of survey
 
-spec fn is_surveyable(approved: Substitutions, text: Str) -> Bool {
+pub spec fn is_surveyable(approved: Substitutions, text: Str) -> Bool {
   every at in 0..text.size { is_accepted(approved, text, at) }
 }
 
@@ -165,6 +165,7 @@ proof fn draft_is_parted(approved: Substitutions, text: Str, start: Int, edge: I
 
   utf8.starts_on_a_boundary(text)
   draft_is_substituted(approved, text, 0)
+  draft_is_substituted(approved, text, start)
   no_piece_starts_with_a_mark(approved, text, start)
   characters.simple_text_is_parted(whole, edge, at)
 }
