@@ -28,6 +28,15 @@ pub fn Planner.cheapest_keeping(self, text: Str, parts: [Part]) -> KeptWording
     result.price == result.cost.segments - unkept.cost.segments
   }
 
+  // Each part's bytes go out together, as they were written.
+  claim if succeeds {
+    every part in parts {
+      any at in 0..result.text.size + 1 {
+        appears_at(result.text, text.bytes[part.start..part.end], at)
+      }
+    }
+  }
+
   // No rewording that counts takes fewer segments.
   claim every rewording: Rewording {
     if succeeds
@@ -46,6 +55,12 @@ pub fn Planner.cheapest_keeping(self, text: Str, parts: [Part]) -> KeptWording
 
   kept = Kept.of(text, parts)
   unkept = @cheapest(text)
+  spec sent = @text_to_send(text, parts)
+  prove every part in parts {
+    any at in 0..sent.size + 1 { appears_at(sent, text.bytes[part.start..part.end], at) }
+  } by {
+    part_is_sent(self, text, parts, part)
+  }
 
   var rewritten = "", scratch = ""
   cost = match @quick_keeping(text, kept) {

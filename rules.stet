@@ -132,6 +132,16 @@ pub spec fn substituted(allowed: Permission, text: Str, start: Int) -> [u8] {
   written + substituted(allowed, text, end)
 }
 
+// Where each character from `start` on that's replaced starts.
+pub spec fn replaced_offsets(allowed: Permission, text: Str, start: Int) -> [Int] {
+  decreases text.size - start
+
+  if not utf8.starts_at(text, start) { return [] }
+
+  later = replaced_offsets(allowed, text, character_end(text, start))
+  if allowed.replacement_at(text, start) is none { later } else { [start] + later }
+}
+
 // No replacement from `start` on joins what's beside it. In the new text, the character at `start`
 // is written at `at`, and the last replacement before it ends at `edge`.
 pub spec fn stays_apart(allowed: Permission, text: Str, start: Int, edge: Int, at: Int) -> Bool {

@@ -3,7 +3,7 @@
 
 pub module
 
-part kept_parts, load, proofs/kept_parts, proofs/planner
+part changes, kept_parts, load, proofs/kept_parts, proofs/planner
 
 import unicode
 import ./alphabet { Alphabet }
@@ -23,7 +23,6 @@ import ./utf8
 pub type Settings = settings.Settings
 pub type Capacity = settings.Capacity
 pub type Encoding = units.Encoding
-pub type Change = substitutions.Change
 pub type BadSubstitution = substitutions.BadSubstitution
 
 pub data BadCapacity { encoding: Encoding, capacity: Capacity }
@@ -270,6 +269,7 @@ pub fn Planner.cost(self, text: Str) -> Cost fails CharacterTooLong {
 // and short, or made short. A tie goes to the first of those. README.md has the rule for each.
 pub fn Planner.cheapest(self, text: Str) -> Wording fails CharacterTooLong {
   // Only approved characters change, and only if that saves a segment.
+  claim if succeeds { result.text == @text_to_send(text, []) }
   claim if succeeds and result.saved == 0 { result.text == text }
   claim if succeeds and result.saved > 0 {
     result.text == @reworded(@choice(text, []), text, []) and @counts(@choice(text, []), text, [])
@@ -312,18 +312,6 @@ pub fn Planner.cheapest(self, text: Str) -> Wording fails CharacterTooLong {
   (cost, _) = @rewrite(text, Kept.nothing(), as_written, edit rewritten, edit scratch)
   saved = as_written.segments - cost.segments
   if saved > 0 { Wording { text: rewritten, cost, saved } } else { Wording { text, cost, saved } }
-}
-
-// Lists what `cheapest` changes in `text`, in order, or what `cheapest_keeping` does if it's given
-// these parts. The list borrows from the text and the planner.
-pub fn Planner.changes(self, text: Str, parts: [Part] = []) -> List<Change>
-    fails BadPart | CharacterTooLong {
-  from self, text
-
-  kept = Kept.of(text, parts)
-  var rewritten = "", scratch = ""
-  (_, chosen) = @rewrite(text, kept, @cost(text), edit rewritten, edit scratch)
-  @approved.changes(chosen else return [], text, kept)
 }
 
 // Returns none if a survey can't settle it.

@@ -32,6 +32,27 @@ BadSubstitution is Shown {
 // place.
 pub data Change { offset: Size, character: Str, replacement: Str }
 
+pub spec fn Change.end(self) -> Int { @offset + @character.size }
+
+// The last change is made first, so that it moves none of the others.
+pub spec fn with_changes(text: [u8], changes: [Change]) -> [u8] {
+  decreases changes.size
+
+  last = changes.last() else return text
+  if last.end() > text.size { return [] }
+  with_changes(text[..last.offset], changes[..changes.size - 1])
+    + last.replacement
+    + text[last.end()..]
+}
+
+// The change is of a whole character that's in the text, is approved and isn't kept.
+pub spec fn is_allowed(change: Change, allowed: Permission, text: Str) -> Bool {
+  appears_at(text, change.character, change.offset)
+    and change.end() == characters.character_end(text, change.offset)
+    and allowed.approvals.get(change.character) == change.replacement
+    and not keeping.is_kept(allowed.parts, change.offset, change.end())
+}
+
 // An approved replacement, and how it compares with its character.
 type Replacement { text: Text, is_for_wide: Bool, saves_narrow_units: Bool, saves_wide_units: Bool }
 
@@ -339,12 +360,51 @@ pub fn Substitutions.apply(
 pub fn Substitutions.changes(self, rewording: Rewording, text: Str, kept: Kept) -> List<Change> {
   from self, text
 
+  spec used = @used_by(rewording, kept.parts)
+  claim with_changes(text, result) == substituted(used, text, 0)
+  claim result.map(change => Int(change.offset)) == rules.replaced_offsets(used, text, 0)
+  claim every change in result { is_allowed(change, used, text) }
+  claim every i in 1..result.size { result[i - 1].end() <= result[i].offset }
+  claim never panics
+  claim terminates
+
+  // The latest change ends at `passed`.
   var changes = List<Change>()
+  spec var passed = 0
+  spec var visited = 0
+  proof utf8.starts_on_a_boundary(text)
+  proof search_stops_at_all(self, rewording, kept.parts)
   characters.each_unusual(text, @ascii, (start, end) => {
+    invariant 0 <= passed <= text.size
+      and is_partly_applied(
+        used,
+        text,
+        with_changes(text.bytes[..passed], changes),
+        passed,
+        visited,
+      )
+    invariant changes.map(change => Int(change.offset))
+        + rules.replaced_offsets(used, text, visited)
+      == rules.replaced_offsets(used, text, 0)
+    invariant every change in changes { change.end() <= passed and is_allowed(change, used, text) }
+    invariant every i in 1..changes.size { changes[i - 1].end() <= changes[i].offset }
+
+    spec before = with_changes(text.bytes[..passed], changes)
+    proof usual_run_is_kept(used, @ascii, text, before, passed, visited, start)
+    proof character_is_applied(used, text, before, passed, start)
+    proof usual_run_has_no_change(used, @ascii, text, visited, start)
+    spec visited = end
     replacement = @replacement(rewording, text[start..end], kept, start, end) else return
-    changes.push(Change { offset: start, character: text[start..end], replacement })
+    change = Change { offset: start, character: text[start..end], replacement }
+    proof change_is_made(text, changes, passed, change)
+    changes.push(change)
+    spec passed = end
   })
 
+  spec before = with_changes(text.bytes[..passed], changes)
+  proof usual_run_is_kept(used, @ascii, text, before, passed, visited, text.size)
+  proof usual_run_has_no_change(used, @ascii, text, visited, text.size)
+  proof rest_is_unchanged(text, changes, passed)
   changes
 }
 

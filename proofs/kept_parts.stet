@@ -76,3 +76,20 @@ proof fn wide_part_limits_saving(
   survey.keeping_is_no_shorter(planner.approved, text, parts, found)
   saving_is_limited(planner, :made_short, text, parts, found.shortest(), at_best)
 }
+
+proof fn part_is_sent(planner: Planner, text: Str, parts: [Part], part: Part) {
+  require parts.has(part), 0 <= part.start <= part.end <= text.size
+
+  spec sent = planner.text_to_send(text, parts)
+  claim any at in 0..sent.size + 1 { appears_at(sent, text.bytes[part.start..part.end], at) }
+
+  if part.start == part.end {
+    prove appears_at(sent, text.bytes[part.start..part.end], 0)
+  } else if planner.saving(text, parts) == 0 {
+    prove appears_at(sent, text.bytes[part.start..part.end], part.start)
+  } else {
+    utf8.starts_on_a_boundary(text)
+    allowed = planner.approved.used_by(planner.choice(text, parts), parts)
+    rules.kept_bytes_are_sent(allowed, text, 0, part.start, part.end)
+  }
+}

@@ -72,10 +72,6 @@ spec fn Planner.saving(self, text: Str, parts: [Part]) -> Int {
   @saving_by(@choice(text, parts), text, parts)
 }
 
-spec fn Planner.text_to_send(self, text: Str, parts: [Part]) -> [u8] {
-  if @saving(text, parts) > 0 { @reworded(@choice(text, parts), text, parts) } else { text.bytes }
-}
-
 spec fn Planner.is_cheapest(self, text: Str, wording: Wording) -> Bool {
   wording.saved == @saving(text, [])
     and wording.text == @text_to_send(text, [])

@@ -170,3 +170,39 @@ pub proof fn kept_code_point_is_sent(
     alphabet,
   )
 }
+
+// Where the byte at `at` goes in the text that's substituted from `start` on, if it's kept.
+pub spec fn new_offset(allowed: Permission, text: Str, start: Int, at: Int) -> Int {
+  decreases text.size - start
+
+  if not utf8.starts_at(text, start) or at < character_end(text, start) {
+    return max(at - start, 0)
+  }
+
+  piece_at(allowed, text, start).size + new_offset(allowed, text, character_end(text, start), at)
+}
+
+// The bytes from `first` up to `end` are all kept, so they stay together.
+pub proof fn kept_bytes_are_sent(allowed: Permission, text: Str, start: Int, first: Int, end: Int) {
+  require text.is_boundary(start), start <= first < end <= text.size
+  require every at in first..end { keeping.covers(allowed.parts, at) }
+  decreases text.size - start
+  claim appears_at(
+    substituted(allowed, text, start),
+    text.bytes[first..end],
+    new_offset(allowed, text, start, first),
+  )
+
+  next = character_end(text, start)
+  first_piece_is_text(allowed, text, start)
+  if first >= next {
+    kept_bytes_are_sent(allowed, text, next, first, end)
+  } else {
+    prove keeping.covers(allowed.parts, first)
+    prove piece_at(allowed, text, start) == text.bytes[start..next]
+    if next < end {
+      kept_bytes_are_sent(allowed, text, next, next, end)
+      prove new_offset(allowed, text, next, next) == 0
+    }
+  }
+}

@@ -198,3 +198,38 @@ pub proof fn found_swap_is_flagged(approved: Substitutions, text: Str, at: Int) 
         or not rules.makes(approved.given, :made_short, swap.character, swap.replacement))
   }
 }
+
+proof fn change_is_made(text: [u8], changes: [Change], copied: Int, change: Change) {
+  require 0 <= copied <= change.offset, change.end() <= text.size
+  require every earlier in changes { earlier.end() <= copied }
+  claim with_changes(text[..change.end()], changes + [change])
+    == with_changes(text[..copied], changes) + text[copied..change.offset] + change.replacement
+
+  rest_is_unchanged(text[..change.offset], changes, copied)
+  prove (changes + [change])[..changes.size] == changes
+  prove text[..change.end()][..change.offset] == text[..change.offset]
+  prove text[..change.offset][..copied] == text[..copied]
+}
+
+proof fn rest_is_unchanged(text: [u8], changes: [Change], copied: Int) {
+  require 0 <= copied <= text.size, every change in changes { change.end() <= copied }
+  claim with_changes(text, changes) == with_changes(text[..copied], changes) + text[copied..]
+
+  if changes.last() is some(last) { prove text[..copied][..last.offset] == text[..last.offset] }
+}
+
+proof fn usual_run_has_no_change(
+  allowed: Permission,
+  ascii: ByteSet,
+  text: Str,
+  first: Int,
+  end: Int,
+) {
+  require stops_at_all(ascii, allowed.approvals), characters.is_usual_run(text, ascii, first, end)
+  decreases end - first
+  claim rules.replaced_offsets(allowed, text, first) == rules.replaced_offsets(allowed, text, end)
+
+  if first < end {
+    usual_run_has_no_change(allowed, ascii, text, characters.character_end(text, first), end)
+  }
+}
