@@ -24,8 +24,3 @@ None.
 - A replacement isn't replaced in its turn. It may be empty, and needn't be narrow.
 - A CR and an LF that meet in a wording don't count as joined, since neither is a letter or a mark. That goes for kept ones too.
 - Approving a second, different replacement for a character is refused.
-- A wording that would join two characters is passed over as a whole, even if a further approval then loses a saving.
-- A character is kept, whole, if any of its bytes is in a part. Parts may come in any order, touch or overlap, and an empty one keeps nothing.
-- A call is refused for the first part that doesn't have 0 ≤ start ≤ end ≤ the message's size, before any refusal for a character that's too long.
-- The price of keeping is a wording's segments, less those of the cheapest wording with nothing kept. It can be negative.
-- Kept parts don't affect where segments are cut, or a load's totals as written and its culprits.

@@ -41,7 +41,9 @@ Sione's notice gets apostrophes and drops to one segment. Sālote's ā keeps her
 | `planner.cost(text)` | The encoding, and the number of units and segments |
 | `planner.wide_characters(text)` | Each character that forces the wide encoding, with its byte offset |
 | `planner.cheapest(text)` | The cheapest wording, as below, with its cost and saving |
-| `Load.new(planner)`, `load.add(text)` | Running totals: `as_written`, `with_substitutions`, `rewritten_messages`, `saved()` and `culprits()`. A load has its own copy of the planner, so approve substitutions first. |
+| `planner.cheapest_keeping(text, parts)` | The cheapest wording that keeps those parts as written, with its cost, saving and price. It fails with `BadPart`. |
+| `planner.changes(text)`, `planner.changes(text, parts)` | Each character that the one wording or the other changes, with its byte offset and its replacement |
+| `Load.new(planner)`, `load.add(text)`, `load.add_keeping(text, parts)` | Running totals: `as_written`, `with_substitutions`, `rewritten_messages`, `saved()`, `price()`, `priced_messages` and `culprits()`. A load has its own copy of the planner, so approve substitutions first. |
 
 A character is what a person sees, so a vowel and its combining macron stay together. A call that has to split a message fails with `CharacterTooLong` if one character wouldn't fit in a segment. Each code point in `alphabet` or `double_cost` is a symbol, so list an accented letter as one code point. Narrow capacities count one unit for each symbol, or two for a double-cost one, and wide capacities count UTF-16 code units. Packing the segments' bytes and headers is left to your gateway.
 
@@ -56,9 +58,39 @@ An approval is only a permission. `cheapest` and a load choose among the message
 | B, made narrow and short | Each wide character, and each narrow one whose replacement is narrow and takes fewer narrow units | The result is narrow. The message may have been narrow already. |
 | C, made short | Each character whose replacement takes fewer wide units | The message is wide as written. The result may have either encoding. |
 
-Each costs what its own text costs. One that can't be split is passed over, and so is one that would join two characters, as dropping a zero-width space from between an "a" and a macron would. The others still count. The fewest segments win, and a tie goes to the message as written, then A, then B, then C. So with ʻ → ', é → e and [ → ( approved, "René" keeps its é, and a bracket changes only if that saves a further segment.
+Each costs what its own text costs. One that can't be split is passed over, and so is one that would join two characters, as dropping a zero-width space from between an "a" and a macron would. It's passed over as a whole, even if that means that a further approval loses a saving, and the others still count. The fewest segments win, and a tie goes to the message as written, then A, then B, then C. So with ʻ → ', é → e and [ → ( approved, "René" keeps its é, and a bracket changes only if that saves a further segment.
 
 No other mix is tried, though one might save more. In particular, a replacement that helps only by moving a cut isn't made: 152 letters, a € and 152 more take three segments even with € → EU approved, though they'd then fit in two.
+
+## Keeping a name or a link
+An approval applies everywhere in a message, so it can respell a name or break a link. To keep one as written, note where it goes as you fill in the notice:
+
+```stet
+import carrier/smsplan { Load, Part, Planner }
+
+fn notify(planner: Planner, edit load: Load, name: Str) {
+  var text = "Mālō e lelei "
+  parts = [Part { start: text.size, end: text.size + name.size }]
+  text.add(name)
+  text.add(", ʻoku ʻosi hoʻo paʻanga telefoni ʻapongipongi. Fakafonu he ʻaho ni.")
+
+  load.add_keeping(text, parts)
+  wording = planner.cheapest_keeping(text, parts)
+  Console.print("{wording.text} (price {wording.price})")
+  for change in planner.changes(text, parts) {
+    Console.print("  {change.character} → {change.replacement} at byte {change.offset}")
+  }
+}
+```
+
+With ʻ → ', ā → aa and ō → oo approved, Sione's notice has eight changes and drops to one segment. Sālote's goes out as written, at a price of 1.
+
+- **A part** is a start and an end, as byte offsets in the message as written, with the end left out. Parts may come in any order, and may touch or overlap. A character is kept, whole, if any of its bytes is in a part, so an empty part keeps nothing.
+- **A part is bad** unless 0 ≤ start ≤ end ≤ the message's size. The call then fails with a `BadPart`, whose `place` is that of the first bad one in the list, counting from 0. That comes before `CharacterTooLong`.
+- **The choice** is as above, except that a kept character is never replaced. The same character elsewhere still can be. So a kept wide character rules out A and B, and C may still save a segment. Parts don't affect where segments are cut, so a link may still be split between two.
+- **The price** is the wording's segments, less those of the cheapest wording with nothing kept. It's negative in the rare case where keeping helps, as by stopping C from joining two characters.
+- **The changes** are in the message's order, and a message that goes as written has none. They borrow from the message and the planner.
+- **A load** may mix `add` and `add_keeping`. Its `with_substitutions`, `rewritten_messages` and `saved()` are those of the wordings that would be sent. `price()` is the sum of their prices, and `priced_messages` counts those with a price above zero. Its `as_written` and `culprits()` take no notice of parts.
 
 ## Speed
 Vector lookups classify 64 bytes at a time, and make the usual substitutions in the same pass. On one core with AVX-512, adding a personalized notice to a load, finding its cheapest wording and splitting it take about 230 ns in all, or 580 ns with AVX2. A planner holds roughly 10 KB and a load 15 KB, and adding a usual notice only allocates for a new culprit. bench/sends.stet times that on sends of 100,000 notices, and bench/main.stet times single calls, unusual notices and very long messages.
@@ -70,8 +102,10 @@ Some messages get the same answers in a slower way, which takes about a microsec
 - Those with an approved character that can't be replaced in place. To be replaced in place, it has to be wide and have two or three bytes, and its replacement has to be single-cost and no longer in bytes. There's room for up to 64 of them.
 - Those for which wording C wins, or comes close. If the benchmark's ʻ is removed rather than made an apostrophe, that about doubles the time of a send.
 
+Keeping each notice's name takes that send from about 190 ns a notice to 300, or to 350 if every name is wide, and bench/keeping.stet times it. A notice goes the slower way if a part cuts through a code point or parts a letter from its mark, or if its name is wide and C wins or comes close. The worst that was found is about four times as long as keeping nothing, where ʻ is removed, every vowel is approved and every name is wide. `changes` always goes the slower way. A message of 500 KB with 100,000 parts takes about 50 ms.
+
 ## What's proved
-These hold for any settings, approvals and message, on the vector code and the quick paths as well as the slow one. The claims are in smsplan.stet and load.stet, and the plain definitions that they use are in rules.stet, cuts.stet and proofs/planner.stet.
+These hold for any settings, approvals and message, on the vector code and the quick paths as well as the slow one. The claims are in smsplan.stet, kept_parts.stet, changes.stet and load.stet, and most of the plain definitions that they use are in rules.stet, keeping.stet, cuts.stet and proofs/planner.stet.
 
 Encoding and splitting:
 - Capacities are accepted exactly when 1 ≤ multipart ≤ single.
@@ -89,13 +123,23 @@ Substitutions:
 - Approving a narrow character never loses what wording A saved. A further approval can still lose what B or C saved, as by making it join two characters.
 - The cost and the saving that it reports are what `cost` gives for the two texts.
 
+Kept parts and changes:
+- `cheapest_keeping` makes the same choice with the kept characters left alone, and reports its cost and saving as `cost` counts them. Its price is its segments, less those of `cheapest`.
+- The bytes of each part are in the wording, together and as they were written.
+- A call with a bad part is refused, with the first one's place. Otherwise it's refused just if `cost` refuses the message.
+- `changes` lists just the characters that the wording replaces, whole and in order, and none if the message goes as written. Each was approved with that replacement, and has no byte in a part.
+- Making those changes to the message gives exactly the wording.
+
 Loads:
-- The totals start at 0. Adding a message adds its encoding and segments, as `cost` counts them to one total and as `cheapest` counts them to the other.
-- Both totals count the same number of messages, and a message counts as rewritten exactly when `cheapest` saves a segment.
+- The totals start at 0. Adding a message adds its encoding and segments, as `cost` counts them to one total and as `cheapest` or `cheapest_keeping` counts them to the other.
+- Both totals count the same number of messages, and a message counts as rewritten exactly when its wording saves a segment.
 - `saved()` is the difference between the two totals' segments.
-- `plan`, `cost`, `cheapest` and a load all refuse the same messages, and one that a load refuses changes nothing in it.
+- `price()` is the sum of the prices, and `priced_messages` counts those above zero. `saved()` plus `price()` is what `cheapest` saves on the same messages.
+- Bad parts aside, `plan`, `cost`, `cheapest` and a load all refuse the same messages. A call that a load refuses changes nothing in it.
 
 No call panics, unless one of a load's running counts passes 2^56. That doesn't cover running out of memory.
+
+A program that imports the package can make its own claims about a wording. `planner.text_to_send(text, parts)` is the wording's text, with `[]` for no parts, and `smsplan.with_changes(text, changes)` is a message with some changes made. tests/importer.stet uses them to prove that only approved characters were changed, and that no kept one was. The older `planner.substituted(text)` makes every approved substitution, so it needn't be the text that's sent.
 
 `stet prove` in a program that imports the package goes over some of these proofs again, which takes about a minute the first time.
 
@@ -103,11 +147,11 @@ No call panics, unless one of a load's running counts passes 2^56. That doesn't 
 They take Stet's `unicode` package at its word on where a character starts and ends. They also take a few shortcuts in characters.stet as given, such as that two Latin letters never join, and that CR LF is one character. So what's proved of a cut is that it's between two code points, where either a shortcut or that package puts an edge. The characters that are replaced or listed, and the edges of each replacement, are found in the same two ways.
 
 ## What's only tested
-The shortcuts are tested against the `unicode` package, for each code point that they cover beside a few chosen neighbors. The rest are tested against a plain version that goes a character at a time (tests/plain.stet), on generated alphabets, capacities, approvals and messages, and on the benchmark's notices:
+The shortcuts are tested against the `unicode` package, for each code point that they cover beside a few chosen neighbors. The rest are tested against a plain version that goes a character at a time (tests/plain.stet), on generated alphabets, capacities, approvals, messages and parts, and on the benchmark's notices:
 - The edges that are found backward from a cut are those that reading forward gives, so each segment shows the same characters alone as it does in the message.
 - A rewritten message still shows each character that wasn't approved, apart from a CR and an LF that meet.
 - A split message's segments are as few as they can be.
 - A message that has to be split is only refused for a character that's too long, and the refusal gives the first one's offset.
-- A load's culprits are complete, rightly counted and in order, and `messages()` is the sum of a total's two counts.
+- A load's culprits are complete, rightly counted and in order, whatever is kept, and `messages()` is the sum of a total's two counts.
 
 Those tests cover the proved rules too, and test/at_scale.stet compares the two versions in a built program, on the real vector instructions.
