@@ -77,6 +77,7 @@ pub fn Kept.of(text: Str, parts: [Part]) -> Kept fails BadPart {
   sorted = parts.sorted_by(part => part.start)
   var spans = List<Part>()
   for done, part in sorted {
+    // A part can only meet the last span, since the spans are in order and none starts after it.
     invariant are_in_order(spans) and every span in spans { span.end <= text.size }
     invariant every span in spans { done > 0 and span.start <= sorted[done - 1].start }
     invariant every at: Int { covers(spans, at) == covers(sorted[..done], at) }
@@ -122,7 +123,6 @@ pub inline fn Kept.has_wide(self, text: Str, alphabet: Alphabet) -> Bool {
       invariant every earlier in span.start..at { not units.is_wide_at(text, earlier, alphabet) }
 
       proof if utf8.starts_at(text, at) { utf8.is_decoded(text, at) }
-      prove covers(@spans, at)
       if text.is_boundary(at) and alphabet.fit(utf8.code_point_at(text, at)) is :outside {
         return true
       }

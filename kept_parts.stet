@@ -97,6 +97,7 @@ simd fn Planner.quick_keeping(self, text: Str, kept: Kept) -> Keeping? {
   claim terminates
 
   if @approved.is_empty() or units.is_plain(text, @approved.notable) {
+    // Nothing is saved, with the parts or without them.
     proof nothing_approved_saves_nothing(self, text, kept.parts)
     proof nothing_approved_saves_nothing(self, text, [])
     return :makes_no_difference

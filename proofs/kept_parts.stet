@@ -69,7 +69,7 @@ proof fn wide_part_limits_saving(
   require planner.is_cost_of(text, as_written), planner.is_sure_cost(found.shortest(), at_best)
   claim planner.saving(text, parts) <= max(as_written.segments - at_best.segments, 0)
 
-  utf8.starts_on_a_boundary(text)
+  // A and B are ruled out, and C is wide and no shorter than with nothing kept.
   kept_wide_stays_wide(planner, :made_narrow, text, parts)
   kept_wide_stays_wide(planner, :made_narrow_and_short, text, parts)
   kept_wide_stays_wide(planner, :made_short, text, parts)

@@ -206,7 +206,6 @@ pub proof fn no_swap_is_kept(
     swap_is_a_character(approved, text, start)
     no_swap_is_kept(approved, rewording, text, parts, end)
     if approved.swaps.swap_at(text, start) is some(swap) {
-      substitutions.found_swap_is_approved(approved, text, start)
       swap_is_not_kept(approved, text, parts, start, swap)
     } else {
       only_swaps_are_approved(approved, text, start)
@@ -233,12 +232,10 @@ proof fn swap_is_not_kept(
   prove keeping.covers(parts, start) == keeping.covers(parts, start + 1)
   prove swap.character.size == 2
     or keeping.covers(parts, start + 1) == keeping.covers(parts, start + 2)
-  prove units.encoding_of(swap.character, approved.alphabet) is :wide
   prove every i in 0..swap.character.size {
     if units.is_wide_at(swap.character, i, approved.alphabet) { not keeping.covers(parts, start) }
   } by {
     utf8.part_has_same_point(text, swap.character, start, i)
-    prove units.is_wide_at(text, start + i, approved.alphabet)
   }
 }
 
@@ -254,7 +251,6 @@ proof fn rest_is_no_shorter(approved: Substitutions, text: Str, parts: [Part], s
   if starts_at(text, start) {
     (end, alphabet) = (characters.character_end(text, start), approved.alphabet)
     rest_is_no_shorter(approved, text, parts, end)
-    rules.first_piece_is_text(kept, text, start)
     rules.first_piece_is_text(unkept, text, start)
     (first, shorter) = (rules.piece_at(kept, text, start), rules.piece_at(unkept, text, start))
     prove wide_units(first, alphabet) >= wide_units(shorter, alphabet) by {

@@ -137,7 +137,6 @@ pub proof fn first_piece_is_text(allowed: Permission, text: Str, start: Int) {
   claim substituted(allowed, text, start) == piece_at(allowed, text, start) + rest
   claim is_utf8(piece_at(allowed, text, start)) and is_utf8(rest)
 
-  utf8_part(text, start, character_end(text, start))
   substitutions.substituted_is_utf8(allowed, text, character_end(text, start))
 }
 
@@ -156,9 +155,7 @@ pub proof fn kept_code_point_is_sent(
   end = character_end(text, start)
   first_piece_is_text(allowed, text, start)
   if at < end {
-    prove piece_at(allowed, text, start) == text.bytes[start..end]
     utf8.part_has_same_point(text, text.bytes[start..end], start, at - start)
-    prove units.is_wide_at(text.bytes[start..end], at - start, alphabet)
   } else {
     kept_code_point_is_sent(allowed, text, alphabet, end, at)
   }
@@ -194,15 +191,9 @@ pub proof fn kept_bytes_are_sent(allowed: Permission, text: Str, start: Int, fir
   )
 
   next = character_end(text, start)
-  first_piece_is_text(allowed, text, start)
   if first >= next {
     kept_bytes_are_sent(allowed, text, next, first, end)
   } else {
-    prove keeping.covers(allowed.parts, first)
-    prove piece_at(allowed, text, start) == text.bytes[start..next]
-    if next < end {
-      kept_bytes_are_sent(allowed, text, next, next, end)
-      prove new_offset(allowed, text, next, next) == 0
-    }
+    if next < end { kept_bytes_are_sent(allowed, text, next, next, end) }
   }
 }

@@ -204,18 +204,11 @@ proof fn change_is_made(text: [u8], changes: [Change], copied: Int, change: Chan
   require every earlier in changes { earlier.end() <= copied }
   claim with_changes(text[..change.end()], changes + [change])
     == with_changes(text[..copied], changes) + text[copied..change.offset] + change.replacement
-
-  rest_is_unchanged(text[..change.offset], changes, copied)
-  prove (changes + [change])[..changes.size] == changes
-  prove text[..change.end()][..change.offset] == text[..change.offset]
-  prove text[..change.offset][..copied] == text[..copied]
 }
 
 proof fn rest_is_unchanged(text: [u8], changes: [Change], copied: Int) {
   require 0 <= copied <= text.size, every change in changes { change.end() <= copied }
   claim with_changes(text, changes) == with_changes(text[..copied], changes) + text[copied..]
-
-  if changes.last() is some(last) { prove text[..copied][..last.offset] == text[..last.offset] }
 }
 
 proof fn usual_run_has_no_change(
