@@ -102,7 +102,7 @@ Some messages get the same answers in a slower way, which takes about a microsec
 - Those with an approved character that can't be replaced in place. To be replaced in place, it has to be wide and have two or three bytes, and its replacement has to be single-cost and no longer in bytes. There's room for up to 64 of them.
 - Those for which wording C wins, or comes close. If the benchmark's ʻ is removed rather than made an apostrophe, that about doubles the time of a send.
 
-Keeping each notice's name takes that send from about 190 ns a notice to 300, or to 350 if every name is wide, and bench/keeping.stet times it. A notice goes the slower way if a part cuts through a code point or parts a letter from its mark, or if its name is wide and C wins or comes close. The worst that was found is about four times as long as keeping nothing, where ʻ is removed, every vowel is approved and every name is wide. `changes` always goes the slower way. A message of 500 KB with 100,000 parts takes about 50 ms.
+Keeping each notice's name takes that send from about 190 ns a notice to 300, or to 350 if every name is wide, and bench/keeping.stet times it. Each call with parts allocates a sorted copy of them. A notice goes the slower way if a part cuts through a code point or parts a letter from its mark, or if its name is wide and C wins or comes close. The worst that was found is about four times as long as keeping nothing, where ʻ is removed, every vowel is approved and every name is wide. `changes` always goes the slower way. A message of 500 KB with 100,000 parts takes about 50 ms.
 
 ## What's proved
 These hold for any settings, approvals and message, on the vector code and the quick paths as well as the slow one. The claims are in smsplan.stet, kept_parts.stet, changes.stet and load.stet, and most of the plain definitions that they use are in rules.stet, keeping.stet, cuts.stet and proofs/planner.stet.
