@@ -1,7 +1,7 @@
 # Notes
 
 ## Open questions for the owner
-None.
+- May a split between words take an extra segment? The ticket doesn't say so, and none of its cases does, so rule 6 stands, and a word is cut where keeping it whole would cost one. 150 x + " malo " + 150 x is still cut inside "malo", since it would otherwise take three segments and not two. That can happen to a link too. Allowing it would mean that `cost`, the savings and a load's totals no longer count what's sent.
 
 ## Rules that must always hold
 1. No letter or mark is changed unless its substitution was approved, and no message is changed unless that saves a segment.
@@ -16,6 +16,8 @@ None.
 10. A kept character is sent exactly as it was written, whatever is approved.
 11. Making a wording's listed changes to the message gives exactly that wording, and each of them was approved.
 12. A load's saving plus the sum of its prices is what the same messages would save with nothing kept.
+13. Splitting between words drops no space and adds nothing. Rules 2 to 6 hold for it too.
+14. A caller who doesn't ask for a split between words gets segments that are each as full as they can be.
 
 ## Other rules
 - An empty message takes one narrow segment.
@@ -24,3 +26,6 @@ None.
 - A replacement isn't replaced in its turn. It may be empty, and needn't be narrow.
 - A CR and an LF that meet in a wording don't count as joined, since neither is a letter or a mark. That goes for kept ones too.
 - Approving a second, different replacement for a character is refused.
+- A word break is a place with a space or a line feed just before it or just after it. One that's inside a character, as between a CR and its LF or a space and its mark, doesn't count (rule 4).
+- In a split between words, each segment but the last ends at the last word break that fits. If it has none, or if ending there would cost the message an extra segment (rule 6), it's filled as usual.
+- So a run of spaces may be shared between two segments, and a segment may hold nothing but spaces.
