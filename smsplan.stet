@@ -3,7 +3,7 @@
 
 pub module
 
-part changes, kept_parts, load, proofs/kept_parts, proofs/planner
+part between_words, changes, kept_parts, load, proofs/kept_parts, proofs/planner
 
 import unicode
 import ./alphabet { Alphabet }
@@ -19,6 +19,7 @@ import ./substitutions { Substitutions }
 import ./survey { Draft, Extent, Scan, Survey }
 import ./units { Length }
 import ./utf8
+import ./word_breaks
 
 pub type Settings = settings.Settings
 pub type Capacity = settings.Capacity

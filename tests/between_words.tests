@@ -1,0 +1,95 @@
+import smsplan { CharacterTooLong, Encoding, Planner }
+import unicode
+import ../demo/carrier
+import ./plain
+import ./samples
+
+// Splits a text between words with the usual settings, and puts a slash at each cut.
+fn split(text: Str) -> Text {
+  Planner.new(carrier.gsm()).plan_between_words(text).segments.join("/")
+}
+
+fn encoding(text: Str) -> Encoding { Planner.new(carrier.gsm()).plan_between_words(text).encoding }
+
+fn x(count: Int) -> Text { "x".repeat(count) }
+
+test "a wide notice is split between words" {
+  first = "Sālote, ʻoku ʻosi hoʻo paʻanga telefoni ʻapongipongi. Fakafonu he "
+  second = "ʻaho ni ʻi ha falekoloa."
+  expect encoding(first + second) is :wide and split(first + second) == "{first}/{second}"
+}
+
+test "a word moves whole to the next segment, but only for a caller who asks" {
+  text = "{x(150)} malo {x(20)}"
+  expect encoding(text) is :narrow and split(text) == "{x(150)} /malo {x(20)}"
+  expect Planner.new(carrier.gsm()).plan(text).segments.join("/") == "{x(150)} ma/lo {x(20)}"
+}
+
+test "spaces stay with the last word if they fit" {
+  expect split("{x(147)} malo {x(20)}") == "{x(147)} malo /{x(20)}"
+  expect split("{x(148)} malo {x(20)}") == "{x(148)} malo/ {x(20)}"
+  expect split("{x(146)} malo   {x(20)}") == "{x(146)} malo  / {x(20)}"
+}
+
+test "a link moves whole if its double-cost symbol doesn't leave it room" {
+  text = "{x(145)}\nt.to/~a {x(10)}"
+  expect encoding(text) is :narrow
+  expect Planner.new(carrier.gsm()).plan_between_words(text).segments
+    == ["{x(145)}\n", "t.to/~a {x(10)}"]
+}
+
+test "a no-break space holds an amount together" {
+  text = "{x(60)} T$1\u{a0}000.50 {x(10)}"
+  expect encoding(text) is :wide and split(text) == "{x(60)} /T$1\u{a0}000.50 {x(10)}"
+}
+
+test "a segment with no word break is filled" {
+  expect split(x(200)) == "{x(153)}/{x(47)}"
+  expect split("{x(100)} {"y".repeat(220)}") == "{x(100)} /{"y".repeat(153)}/{"y".repeat(67)}"
+  expect split(" {x(306)}") == " /{x(153)}/{x(153)}"
+}
+
+test "a message that fits in one segment isn't split" {
+  text = each("{x(155)} malo", "")
+  plan = Planner.new(carrier.gsm()).plan_between_words(text)
+  expect plan.encoding is :narrow and plan.segments == [text]
+}
+
+test "a character that no segment can hold is still refused" {
+  expect split("hi a" + "\u{304}".repeat(70)) fails CharacterTooLong { offset: 3, capacity: 67 }
+}
+
+test "no character is split for the sake of a word break" {
+  expect split("{x(140)} {x(11)}\r\n{x(20)}") == "{x(140)} /{x(11)}\r\n{x(20)}"
+  expect split("{x(60)} \u{304}{x(20)}") == "{x(60)}/ \u{304}{x(20)}"
+  expect split("{x(60)} {x(5)}\u{600} {x(20)}") == "{x(60)} /{x(5)}\u{600} {x(20)}"
+}
+
+test "a word is cut if keeping it whole would cost a segment" {
+  expect split("{x(150)} malo {x(148)}") == "{x(150)} /malo {x(148)}"
+  expect split("{x(150)} malo {x(149)}") == "{x(150)} ma/lo {x(149)}"
+}
+
+test "a split between words shows the same message in as many segments, or is refused alike" (
+  _run: u64,
+) {
+  settings = samples.any_settings()
+  planner = Planner.new(settings)
+  text = samples.any_message()
+  cost = planner.cost(text) catch refusal {
+    var refusals = List<CharacterTooLong>()
+    _ = planner.plan_between_words(text) catch e { refusals.push(e) }
+    expect refusals == [refusal]
+    return
+  }
+
+  plan = planner.plan_between_words(text)
+  expect plan.encoding == cost.encoding and plan.segments.size == cost.segments
+
+  shown = plan.segments.flat_map(segment => unicode.graphemes(segment).list())
+  expect shown == unicode.graphemes(text).list()
+
+  capacity = plain.capacity(settings, plan.encoding)
+  room = if plan.segments.size == 1 { capacity.single } else { capacity.multipart }
+  for segment in plan.segments { expect plain.units(settings, plan.encoding, segment) <= room }
+}
