@@ -193,7 +193,7 @@ inline fn character_at(text: Str, earliest: Size, at: Size) -> (Size, Size) {
 }
 
 // Returns the end of the character that starts at `start`.
-inline fn end_of(text: Str, start: Size) -> Size {
+pub inline fn end_of(text: Str, start: Size) -> Size {
   proved require starts_at(text, start)
   claim result == character_end(text, start)
   claim never panics

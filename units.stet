@@ -242,6 +242,38 @@ pub simd fn furthest_end(
   text.size
 }
 
+// Going back from `end` to `first`, returns the offset of the code point that takes the units over
+// `capacity`, if one does. The encoding has to be the one that `measure` chose.
+pub simd fn last_left_out(
+  text: Str,
+  first: Size,
+  end: Size,
+  capacity: Size,
+  encoding: Encoding,
+  alphabet: Alphabet,
+) -> Size? {
+  var room = capacity, counted_from = end
+  while counted_from > first {
+    at = max(counted_from - block_size, first)
+    block = Block.load(text.bytes[..counted_from], at)
+    starts = block.starts()
+    doubles = match encoding {
+      :narrow => double_cost_starts(block, text, alphabet) else panic("the text isn't narrow")
+      :wide => block.four_byte_starts()
+    }
+
+    needed = starts.count_ones() + doubles.count_ones()
+    if needed > room {
+      return block.start + first_lane_over(starts, doubles, needed - room - 1)
+    }
+
+    room -= needed
+    counted_from = at
+  }
+
+  none
+}
+
 // Returns the lane of the first code point that doesn't fit in `room` units. Where that is can't be
 // predicted, so this narrows it down to a quarter three times, with no branches.
 inline fn first_lane_over(starts: u64, doubles: u64, room: Size) -> Size {

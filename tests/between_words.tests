@@ -1,4 +1,5 @@
-import smsplan { CharacterTooLong, Encoding, Planner }
+import sim
+import smsplan { Capacity, CharacterTooLong, Encoding, Planner, Settings }
 import unicode
 import ../demo/carrier
 import ./plain
@@ -70,12 +71,58 @@ test "a word is cut if keeping it whole would cost a segment" {
   expect split("{x(150)} malo {x(149)}") == "{x(150)} ma/lo {x(149)}"
 }
 
+test "the other word breaks are still used, the earliest first" {
+  // Each has room to spare for only one of its two word breaks.
+  expect split("{x(150)} malo {x(141)} fakafetai {x(147)}")
+    == "{x(150)} /malo {x(141)} fakafe/tai {x(147)}"
+  expect split("{x(145)} fakafetai {x(147)} malo {x(146)}")
+    == "{x(145)} fakafet/ai {x(147)} /malo {x(146)}"
+  expect split("{x(149)} malo {x(144)} malo {x(149)}") == "{x(149)} /malo {x(144)} mal/o {x(149)}"
+}
+
+test "the room to spare allows for characters that can't be cut" {
+  // Both leave no more than two segments' units after the space, but 67 only hold 33 emoji.
+  expect split("{x(63)} xx{"😀".repeat(65)}x") == "{x(63)} /xx{"😀".repeat(32)}/{"😀".repeat(33)}x"
+  expect split("{x(63)} xx{"😀".repeat(66)}") == "{x(63)} xx/{"😀".repeat(33)}/{"😀".repeat(33)}"
+}
+
+fn expect_plain_split(settings: Settings, planner: Planner, text: Str) {
+  expected = plain.segments_between_words(settings, text) else {
+    expect planner.plan_between_words(text) fails CharacterTooLong { .. }
+    return
+  }
+
+  expect planner.plan_between_words(text).segments.map(segment => copy segment) == expected
+}
+
+test "a split between words is the plain version's" (_run: u64) {
+  settings = samples.any_settings()
+  expect_plain_split(settings, Planner.new(settings), samples.any_words())
+}
+
+test "so is that of every short message in tiny segments" {
+  settings = Settings { ..samples.tiny_settings(each(3, 4), "€"), alphabet: "a \r\n" }
+  planner = Planner.new(settings)
+  for text in samples.every_message(["a", "aa", " ", "\r\n", each("€", "\u{304}", "🇹")], 5) {
+    expect_plain_split(settings, planner, text)
+  }
+}
+
+test "so is one whose cuts fall in any lane" {
+  text = each("malo e ", "[é€ aa\r\n", "aā’😀 🇹🇴").repeat(35)
+  for multipart in 4..=130 {
+    capacity = Capacity { single: multipart, multipart }
+    settings = Settings { ..carrier.gsm(), narrow: capacity, wide: capacity }
+    expect_plain_split(settings, Planner.new(settings), text)
+  }
+}
+
 test "a split between words shows the same message in as many segments, or is refused alike" (
   _run: u64,
 ) {
   settings = samples.any_settings()
   planner = Planner.new(settings)
-  text = samples.any_message()
+  text = if Sim.below(2) == 0 { samples.any_message() } else { samples.any_words() }
   cost = planner.cost(text) catch refusal {
     var refusals = List<CharacterTooLong>()
     _ = planner.plan_between_words(text) catch e { refusals.push(e) }

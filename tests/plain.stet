@@ -50,6 +50,66 @@ pub fn segments(settings: Settings, text: Str) -> List<Text>? {
   full + [current]
 }
 
+// How many of the characters from `first` on fit in a segment, given the units of each.
+fn fitting(sizes: [Int], first: Int, room: Int) -> Int {
+  var count = 0, used = 0
+  for size in sizes[first..] {
+    used += size
+    if used > room { break }
+    count += 1
+  }
+
+  count
+}
+
+// How many full segments the characters from `first` on take. Each of them has to fit in one.
+fn needed_from(sizes: [Int], first: Int, room: Int) -> Int {
+  var count = 0, at = first
+  while at < sizes.size {
+    at += fitting(sizes, at, room)
+    count += 1
+  }
+
+  count
+}
+
+fn is_word_break(before: Str, after: Str) -> Bool {
+  before.ends_with(" ")
+    or before.ends_with("\n")
+    or after.starts_with(" ")
+    or after.starts_with("\n")
+}
+
+// Returns none if a character fits in no segment.
+pub fn segments_between_words(settings: Settings, text: Str) -> List<Text>? {
+  fewest = (try segments(settings, text)).size
+  if fewest == 1 { return [text] }
+
+  chosen = encoding(settings, text)
+  room = capacity(settings, chosen).multipart
+  characters = unicode.graphemes(text).list()
+  sizes = characters.map(character => units(settings, chosen, character))
+  var split = List<Text>(), first = 0
+  while first < characters.size {
+    full = first + fitting(sizes, first, room)
+    var end = full
+    if full < characters.size {
+      for at in reverse first + 1..=full {
+        if is_word_break(characters[at - 1], characters[at])
+            and split.size + 1 + needed_from(sizes, at, room) <= fewest {
+          end = at
+          break
+        }
+      }
+    }
+
+    split.push(characters[first..end].join(""))
+    first = end
+  }
+
+  split
+}
+
 // Returns the refusal for the first character that fits in no segment of a split message.
 pub fn refusal(settings: Settings, text: Str) -> CharacterTooLong? {
   chosen = encoding(settings, text)

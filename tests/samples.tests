@@ -67,6 +67,24 @@ pub fn any_message() -> Text {
   text
 }
 
+// Words of any length, with unusual code points in them and beside the gaps between them.
+pub fn any_words() -> Text {
+  palette = List.filled_by(1 + Sim.below(3), _ => any_of(unusual))
+  rarity = sim.one_of([2, 8, 1000])
+  longest = sim.one_of([3, 12, 40, 200])
+  size = Sim.below(sim.one_of([40, 200, 800]))
+  var text = ""
+  while text.size < size {
+    for _ in 0..Sim.below(longest) {
+      text.add(if Sim.below(rarity) == 0 { sim.one_of(palette) } else { any_of("aeT") })
+    }
+
+    text.add(sim.one_of([" ", " ", " ", "\n", "\r\n"]))
+  }
+
+  text
+}
+
 // Approves a replacement for some or all of the characters in `text`.
 pub fn any_approvals(text: Str) -> Map<Text, Text> {
   rarity = sim.one_of([1, 2])
