@@ -1,0 +1,52 @@
+// Times splitting a bulk send between words, and splitting it as usual.
+
+import smsplan { CharacterTooLong, Planner }
+import ../demo/carrier
+import ./wordings
+
+const sends = 20
+
+fn main() {
+  var planner = Planner.new(carrier.gsm())
+  for (character, replacement) in wordings.approvals() { planner.approve(character, replacement) }
+
+  notices = wordings.notices(100_000, 1)
+  cheapest = notices.map(notice => planner.cheapest(notice).text)
+  compare("as written", planner, notices)
+  compare("cheapest wordings", planner, cheapest)
+
+  link = " Details: https://example.to/notices/2027/01/account?subscriber=0123456789"
+  long = cheapest.map(notice => notice + link).filter(notice => planner.cost(notice).segments > 1)
+  compare("long, with a link", planner, long)
+  long_and_plain = long.filter(notice => notice.is_ascii())
+  compare("long and plain", planner, long_and_plain)
+  compare("no word breaks", planner, long.map(notice => notice.replace(" ", "_")))
+
+  // These have too little room to spare, so most are split a second time.
+  for (opening, size) in [("a", 303), ("a", 765), ("ā", 135), ("ā", 460)] {
+    full = long_and_plain.map(notice => copy (opening + notice.repeat(5)).first_bytes(size))
+    cost = planner.cost(full[0])
+    compare("{cost.segments} full {cost.encoding} segments", planner, full)
+  }
+}
+
+fn compare(title: Str, planner: Planner, notices: [Text]) {
+  (usual, usual_segments) = time(notices, notice => planner.plan(notice).segments.size)
+  (between, segments) = time(notices, notice => planner.plan_between_words(notice).segments.size)
+  if segments != usual_segments { panic("splitting between words cost a segment") }
+
+  Console.print("{title}: {between} ns for each notice, against {usual} as usual")
+}
+
+// Returns the time for each notice in the fastest send, and the send's segments.
+fn time(notices: [Text], split: fn(Str) -> Int fails CharacterTooLong) -> (Int, Int) {
+  var fastest = Int.max_value(), segments = 0
+  for _ in 0..sends {
+    start = Clock.monotonic()
+    segments = 0
+    for notice in notices { segments += split(notice) }
+    fastest = min(fastest, (Clock.monotonic() - start).micros() * 1000 / notices.size)
+  }
+
+  (fastest, segments)
+}
