@@ -16,6 +16,7 @@ fn main() {
   check_jumbles()
   check_names_kept()
   check_many_parts()
+  check_long_splits()
 
   // Finding where one of these starts can mean reading back over all those before it.
   for (character, per_segment) in [("🇹🇴", 16), ("a\u{304}", 33), ("क\u{94d}षि", 16)] {
@@ -57,6 +58,7 @@ fn check_jumbles() {
   })
 
   check_send(approved, texts)
+  check_send(approved, texts[..5_000].map(text => text.replace("oooo", "oo o")))
 
   // With these too, wording B differs from A.
   var more = copy approved
@@ -115,6 +117,19 @@ fn check_many_parts() {
   if load.price() != price { panic("wrong price") }
 }
 
+// None of these has room to spare for all its word breaks, so counting the rest afresh at each one
+// would take hours. So would reading back over a run of flags for each cut.
+fn check_long_splits() {
+  planner = Planner.new(carrier.gsm())
+  for piece in ["fakafetai ", "[€] malo ", "ma\u{304}lo\u{304} ", "🇹🇴", "\u{600} \u{304}"] {
+    text = "malo ".repeat(1_000) + piece.repeat(1_000_000)
+    segments = planner.plan_between_words(text).segments
+    if segments.join("") != text { panic("the segments don't rejoin") }
+    if segments.size != planner.cost(text).segments { panic("a word break cost a segment") }
+    if not segments[0].ends_with(" ") { panic("the first word break wasn't used") }
+  }
+}
+
 fn check_send(approved: Map<Text, Text>, texts: [Text]) {
   settings = carrier.gsm()
   planner = approving(approved)
@@ -127,6 +142,11 @@ fn check_send(approved: Map<Text, Text>, texts: [Text]) {
     expected = plain.cheapest(settings, approved, text) else panic("every notice can be split")
     segments = planner.plan(planner.cheapest(text).text).segments.map(segment => copy segment)
     if plain.segments(settings, expected) != segments { panic("a plan isn't the plain version's") }
+
+    between_words = planner.plan_between_words(expected).segments.map(segment => copy segment)
+    if plain.segments_between_words(settings, expected) != between_words {
+      panic("a split between words isn't the plain version's")
+    }
 
     load.add(text)
     sent += segments.size
