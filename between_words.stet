@@ -7,8 +7,43 @@ part of smsplan
 pub fn Planner.plan_between_words(self, text: Str) -> Plan fails CharacterTooLong {
   from text
 
+  // No space is dropped, and nothing is added.
+  claim if succeeds {
+    result.segments.flat_map(segment => segment.bytes) == text.bytes
+  }
+
+  claim if succeeds and not text.is_empty() {
+    every segment in result.segments { not segment.is_empty() }
+  }
+
+  claim if succeeds { result.encoding == rules.encoding(@given, text) }
+  claim if succeeds {
+    every segment in result.segments {
+      rules.length(@given, result.encoding, segment)
+        <= rules.room(@given, result.encoding, result.segments.size)
+    }
+  }
+
+  claim if succeeds { are_cut_at_edges(text, result.segments) }
+
+  // Each cut is at the last word break if that costs nothing. Otherwise some segments are filled.
+  claim if succeeds and result.segments.size > 1 {
+    @is_ideal_if_it_can_be(text, result.segments.size, result.segments)
+      and @are_full_or_end_at_words(text, result.segments)
+  }
+
+  // Asking for it costs no segment, and stops no message.
+  claim if succeeds { @cost(text).segments == result.segments.size }
+  claim fails == (@plan(text) fails)
+  claim never panics
+  claim terminates
+
   filled = @plan(text)
   if filled.segments.size == 1 { return filled }
+
+  proof rules.same_encoding(@given, @alphabet, text)
+  proof rules.same_length(@given, @alphabet, filled.encoding, text, 0, text.size)
+  proof full_will_do(self, text, filled.segments)
 
   // No input is known to give none. But a proof of that would need Unicode's tables to give the
   // same edges from anywhere in the text, and the unicode package doesn't claim so.
@@ -16,9 +51,31 @@ pub fn Planner.plan_between_words(self, text: Str) -> Plan fails CharacterTooLon
   Plan { encoding: filled.encoding, segments }
 }
 
+// Each segment takes as many characters as fit, or ends at the last word break among them.
+spec fn Planner.are_full_or_end_at_words(self, text: Str, segments: [Str]) -> Bool {
+  last = segments.last() else return true
+  earlier = segments[..segments.size - 1]
+  start = earlier.sum(segment => segment.size)
+  @are_full_or_end_at_words(text, earlier)
+    and (start + last.size == cuts.segment_end(text, start, @room_in(text), @alphabet)
+      or start + last.size == cuts.word_end(text, start, @room_in(text), @alphabet))
+}
+
 // Splits the text between words, into as many segments as `filled` has.
 simd fn Planner.move_cuts(self, text: Str, filled: Plan) -> List<Str>? {
   from text
+
+  proved require filled.encoding == units.encoding_of(text, @alphabet)
+  proved require @room_in(text) < units.total(text, @alphabet)
+  proved require @is_split_up_to(text, filled.segments, text.size)
+  spec count = filled.segments.size
+  claim if result is some(segments) {
+    segments.size == count and @is_split_up_to(text, segments, text.size)
+  }
+
+  claim @is_ideal_if_it_can_be(text, count, (result else filled.segments))
+  claim never panics
+  claim terminates
 
   encoding = filled.encoding
   room = match encoding {
@@ -49,8 +106,29 @@ inline fn Planner.split_at_words(
 ) -> Bool {
   from text
 
+  proved require @is_split_by(text, room, encoding, is_plain) and not segments.is_empty()
+  spec ideal = cuts.sizes_between_words(text, 0, room, @alphabet)
+  claim segments.size == (old segments).size
+  claim if result { @is_split_up_to(text, segments, text.size) }
+  claim if earliest_ends.is_empty() and ideal.size == segments.size and ideal.sum() == text.size {
+    result and segments.map(segment => Int(segment.size)) == ideal
+  }
+
+  claim never panics
+  claim terminates
+
+  proof utf8.starts_on_a_boundary(text)
   var start: Size = 0
   for i in 0..segments.size {
+    invariant text.is_boundary(start) and (start == text.size) == (i == segments.size)
+    invariant @is_split_up_to(text, segments[..i], start)
+    invariant if earliest_ends.is_empty() {
+      segments[..i].map(segment => Int(segment.size))
+          + cuts.sizes_between_words(text, start, room, @alphabet)
+        == ideal
+    }
+
+    spec full = cuts.segment_end(text, start, room, @alphabet)
     var end = @segment_end(text, start, room, encoding, is_plain)
     is_last = i == segments.size - 1
     if end <= start or is_last != (end == text.size) { return false }
@@ -63,7 +141,13 @@ inline fn Planner.split_at_words(
       end = at
     }
 
+    proof units.units_grow(text, end, full, encoding, @alphabet)
+    proof rules.same_length(@given, @alphabet, encoding, text, start, end)
+    proof one_more_cut(text, segments[..i], text[start..end])
+    proof one_more_end(self, text, segments[..i], text[start..end])
+    spec earlier = segments[..i]
     segments[i] = text[start..end]
+    prove segments[..i + 1] == earlier + [text[start..end]]
     start = end
   }
 
@@ -79,9 +163,18 @@ inline fn Planner.earliest_ends(
   is_plain: Bool,
   filled: Plan,
 ) -> List<Size> {
+  proved require @is_split_by(text, room, filled.encoding, is_plain)
+  proved require @is_split_up_to(text, filled.segments, text.size)
+  claim never panics
+  claim terminates
+
   var ends = List<Size>.filled(filled.segments.size, text.size)
   var start = text.size - filled.segments[ends.size - 1].size
   for i in reverse 0..ends.size - 1 {
+    invariant ends.size == filled.segments.size and start <= ends[i] <= text.size
+    invariant start == filled.segments[..i].sum(segment => segment.size)
+    invariant are_cut_at_edges(text, filled.segments[..i])
+
     // The cut can't move back past this segment's start, or the text would fit in fewer.
     start -= filled.segments[i].size
     ends[i] = @segment_start(text, start, ends[i + 1], room, filled.encoding, is_plain)
@@ -101,6 +194,12 @@ inline fn Planner.segment_start(
   encoding: Encoding,
   is_plain: Bool,
 ) -> Size {
+  proved require @is_split_by(text, room, encoding, is_plain)
+  proved require text.is_boundary(first) and first <= end <= text.size
+  claim first <= result <= text.size
+  claim never panics
+  claim terminates
+
   if is_plain { return end - min(room, end - first) }
 
   left_out = units.last_left_out(text, first, end, room, encoding, @alphabet) else return first

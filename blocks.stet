@@ -105,6 +105,14 @@ pub inline fn lanes_below(lane: masks.Lane64) -> u64 {
   (u64(1) << lane) - 1
 }
 
+pub inline fn last_lane(mask: u64) -> masks.Lane64 {
+  require mask != 0
+  claim has_bit(mask, result)
+    and every k in 0..block_size { k <= result or not has_bit(mask, k) } by bits
+
+  63 - mask.leading_zeros()
+}
+
 // How many of a mask's bits are set below `lane`.
 pub spec fn ones_below(mask: u64, lane: Int) -> Int {
   decreases lane

@@ -7,11 +7,28 @@ import ./characters
 import ./settings { Capacity }
 import ./units
 import ./utf8
+import ./word_breaks
 
 // Where the segment that starts at `start` ends, if it has room for so many units.
 pub spec fn segment_end(text: [u8], start: Int, room: Int, alphabet: Alphabet) -> Int {
   limit = units.reach(text, start, room, units.encoding_of(text, alphabet), alphabet)
   characters.character_start(text, start, limit)
+}
+
+// Where that segment ends if it stops at its last word break. It's filled if it has none, or if the
+// rest of the text fits.
+pub spec fn word_end(text: [u8], start: Int, room: Int, alphabet: Alphabet) -> Int {
+  end = segment_end(text, start, room, alphabet)
+  if end == text.size { end } else { word_breaks.latest_break(text, start, end) else end }
+}
+
+// The size of each segment from `start` on, if they all end like that.
+pub spec fn sizes_between_words(text: [u8], start: Int, room: Int, alphabet: Alphabet) -> [Int] {
+  decreases text.size - start
+
+  end = word_end(text, start, room, alphabet)
+  if not (start < end <= text.size) { return [] }
+  [end - start] + sizes_between_words(text, end, room, alphabet)
 }
 
 // How many segments the text takes from `start` on, or none if a character fits in no segment.

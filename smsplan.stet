@@ -3,7 +3,13 @@
 
 pub module
 
-part between_words, changes, kept_parts, load, proofs/kept_parts, proofs/planner
+part between_words
+part changes
+part kept_parts
+part load
+part proofs/between_words
+part proofs/kept_parts
+part proofs/planner
 
 import unicode
 import ./alphabet { Alphabet }
@@ -213,6 +219,7 @@ pub fn Planner.plan(self, text: Str) -> Plan fails CharacterTooLong {
   }
 
   claim if succeeds { are_cut_at_edges(text, result.segments) }
+  claim if succeeds and result.segments.size > 1 { @are_full(text, result.segments) }
   claim if succeeds { @cost(text).segments == result.segments.size }
   claim if fails { @cost(text) fails }
   claim never panics
@@ -232,12 +239,14 @@ pub fn Planner.plan(self, text: Str) -> Plan fails CharacterTooLong {
   found = @each_segment(text, (start, end) => {
     invariant every segment in segments { rules.length(@given, chosen, segment) <= room }
     invariant are_cut_at_edges(text, segments)
+    invariant if units.total(text, @alphabet) > capacity.single { @are_full(text, segments) }
 
     proof rules.same_length(@given, @alphabet, chosen, text, start, end)
 
     // Each segment starts where those before it end.
     prove start == segments.sum(segment => segment.size)
     proof one_more_cut(text, segments, text[start..end])
+    proof one_more_end(self, text, segments, text[start..end])
     segments.push(text[start..end])
   })
 
@@ -250,6 +259,15 @@ pub spec fn are_cut_at_edges(text: Str, segments: [Str]) -> Bool {
   earlier = segments[..segments.size - 1]
   start = earlier.sum(segment => segment.size)
   are_cut_at_edges(text, earlier) and characters.is_edge(text, start, start + last.size)
+}
+
+// Each segment takes as many characters as fit.
+spec fn Planner.are_full(self, text: Str, segments: [Str]) -> Bool {
+  last = segments.last() else return true
+  earlier = segments[..segments.size - 1]
+  start = earlier.sum(segment => segment.size)
+  @are_full(text, earlier)
+    and start + last.size == cuts.segment_end(text, start, @room_in(text), @alphabet)
 }
 
 // Counts the segments that `plan` would return, without allocating.

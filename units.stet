@@ -252,8 +252,15 @@ pub simd fn last_left_out(
   encoding: Encoding,
   alphabet: Alphabet,
 ) -> Size? {
+  proved require first <= end <= text.size and encoding == encoding_of(text, alphabet)
+  claim if result is some(at) { first <= at < end and utf8.starts_at(text, at) }
+  claim never panics
+  claim terminates
+
   var room = capacity, counted_from = end
   while counted_from > first {
+    invariant counted_from <= end
+
     at = max(counted_from - block_size, first)
     block = Block.load(text.bytes[..counted_from], at)
     starts = block.starts()

@@ -2,14 +2,41 @@
 
 import ./blocks { Block, block_size }
 import ./characters
+import ./utf8 { byte_at }
+
+spec fn is_gap(byte: u8) -> Bool { byte == ' ' or byte == '\n' }
+
+// There's a word break at `at`, and it isn't inside a character. One has to start at `start`.
+pub spec fn is_break(text: [u8], start: Int, at: Int) -> Bool {
+  (is_gap(byte_at(text, at - 1)) or is_gap(byte_at(text, at)))
+    and characters.character_start(text, start, at) == at
+}
+
+// The last of those after `start`, up to and including `end`.
+pub spec fn latest_break(text: [u8], start: Int, end: Int) -> Int? {
+  decreases end - start
+  claim if result is some(at) { start < at <= end and is_break(text, start, at) }
+  claim every later in (result else start) + 1..end + 1 { not is_break(text, start, later) }
+
+  if end <= start { return none }
+  if is_break(text, start, end) { end } else { latest_break(text, start, end - 1) }
+}
 
 // Returns the last word break after `start`, up to and including `end`. One that's inside a
 // character, such as a CR LF, doesn't count. A character has to start at `start`.
 pub inline fn last_break(text: Str, start: Size, end: Size) -> Size? {
   require end < text.size
+  proved require text.is_boundary(start)
+  claim result == latest_break(text, start, end)
+  claim if result is some(at) { characters.is_edge(text, start, at) }
+  claim never panics
+  claim terminates
 
   var latest = end
   while latest > start {
+    invariant latest <= end
+      and every later in latest + 1..end + 1 { not is_break(text, start, later) }
+
     gap = try last_gap(text.bytes[..latest + 1], start)
     at = min(gap + 1, latest)
     if characters.start_at(text, start, at) == at { return at }
@@ -21,12 +48,19 @@ pub inline fn last_break(text: Str, start: Size, end: Size) -> Size? {
 
 // Returns the offset of the last space or line feed from `first` on.
 inline fn last_gap(bytes: [u8], first: Size) -> Size? {
+  claim if result is some(at) { first <= at < bytes.size and is_gap(bytes[at]) }
+  claim every later in (result else first - 1) + 1..bytes.size { not is_gap(bytes[later]) }
+  claim never panics
+  claim terminates
+
   var end: Size = bytes.size
   while end > first {
+    invariant end <= bytes.size and every later in end..bytes.size { not is_gap(bytes[later]) }
+
     at = max(end - block_size, first)
     block = Block.load(bytes[..end], at)
     gaps = block.equal_to(' ') | block.equal_to('\n')
-    if gaps != 0 { return block.start + 63 - gaps.leading_zeros() }
+    if gaps != 0 { return block.start + blocks.last_lane(gaps) }
     end = at
   }
 

@@ -10,6 +10,11 @@ spec fn Planner.segment_count(self, text: [u8]) -> Int? {
   cuts.segment_count(text, rules.capacity(@given, units.encoding_of(text, @alphabet)), @alphabet)
 }
 
+// The units that each segment may have, if the text has to be split.
+spec fn Planner.room_in(self, text: [u8]) -> Int {
+  rules.capacity(@given, units.encoding_of(text, @alphabet)).multipart
+}
+
 spec fn Planner.is_cost_of(self, text: [u8], cost: Cost) -> Bool {
   cost.encoding == units.encoding_of(text, @alphabet)
     and cost.units == units.total(text, @alphabet)
