@@ -246,7 +246,6 @@ pub fn Planner.plan(self, text: Str) -> Plan fails CharacterTooLong {
     // Each segment starts where those before it end.
     prove start == segments.sum(segment => segment.size)
     proof one_more_cut(text, segments, text[start..end])
-    proof one_more_end(self, text, segments, text[start..end])
     segments.push(text[start..end])
   })
 

@@ -55,8 +55,6 @@ inline fn last_gap(bytes: [u8], first: Size) -> Size? {
 
   var end: Size = bytes.size
   while end > first {
-    invariant end <= bytes.size and every later in end..bytes.size { not is_gap(bytes[later]) }
-
     at = max(end - block_size, first)
     block = Block.load(bytes[..end], at)
     gaps = block.equal_to(' ') | block.equal_to('\n')

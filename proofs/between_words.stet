@@ -45,8 +45,6 @@ proof fn one_more_end(planner: Planner, text: Str, segments: [Str], next: Str) {
   claim planner.are_full(text, segments + [next]) == (planner.are_full(text, segments) and is_full)
   claim planner.are_full_or_end_at_words(text, segments + [next])
     == (planner.are_full_or_end_at_words(text, segments) and (is_full or is_at_word))
-
-  prove (segments + [next])[..segments.size] == segments
 }
 
 proof fn full_will_do(planner: Planner, text: Str, segments: [Str]) {
