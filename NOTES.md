@@ -16,7 +16,7 @@
 10. A kept character is sent exactly as it was written, whatever is approved.
 11. Making a wording's listed changes to the message gives exactly that wording, and each of them was approved.
 12. A load's saving plus the sum of its prices is what the same messages would save with nothing kept.
-13. Splitting between words drops no space and adds nothing. Rules 2 to 6 hold for it too.
+13. Splitting between words drops no space and adds nothing. Rules 2 to 6 hold for it too, so it passes over a word break that's inside a character or would cost a segment.
 14. A caller who doesn't ask for a split between words gets segments that are each as full as they can be.
 
 ## Other rules
@@ -26,6 +26,4 @@
 - A replacement isn't replaced in its turn. It may be empty, and needn't be narrow.
 - A CR and an LF that meet in a wording don't count as joined, since neither is a letter or a mark. That goes for kept ones too.
 - Approving a second, different replacement for a character is refused.
-- A word break is a place with a space or a line feed just before it or just after it. One that's inside a character, as between a CR and its LF or a space and its mark, doesn't count (rule 4).
-- In a split between words, each segment but the last ends at the last word break that fits. If it has none, or if ending there would cost the message an extra segment (rule 6), it's filled as usual.
-- So a run of spaces may be shared between two segments, and a segment may hold nothing but spaces.
+- In a split between words, a segment may hold nothing but spaces, as when one comes before a very long word.

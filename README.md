@@ -38,6 +38,7 @@ Sione's notice gets apostrophes and drops to one segment. Sālote's ā keeps her
 | `planner.approve(character, replacement)` | Permission to replace that one character, as it's spelled. Approve ā, Ā, and a with a combining macron separately. It fails with `BadSubstitution`. |
 | `planner.encoding(text)` | `:narrow` or `:wide` |
 | `planner.plan(text)` | The encoding and the segments of the text as it's written |
+| `planner.plan_between_words(text)` | The same, with the cuts moved back to word breaks, as below |
 | `planner.cost(text)` | The encoding, and the number of units and segments |
 | `planner.wide_characters(text)` | Each character that forces the wide encoding, with its byte offset |
 | `planner.cheapest(text)` | The cheapest wording, as below, with its cost and saving |
@@ -87,10 +88,29 @@ With ʻ → ', ā → aa and ō → oo approved, Sione's notice has eight change
 
 - **A part** is a start and an end, as byte offsets in the message as written, with the end left out. Parts may come in any order, and may touch or overlap. A character is kept, whole, if any of its bytes is in a part, so an empty part keeps nothing.
 - **A part is bad** unless 0 ≤ start ≤ end ≤ the message's size. The call then fails with a `BadPart`, whose `place` is that of the first bad one in the list, counting from 0. That comes before `CharacterTooLong`.
-- **The choice** is as above, except that a kept character is never replaced. The same character elsewhere still can be. So a kept wide character rules out A and B, and C may still save a segment. Parts don't affect where segments are cut, so a link may still be split between two.
+- **The choice** is as above, except that a kept character is never replaced. The same character elsewhere still can be. So a kept wide character rules out A and B, and C may still save a segment. Parts don't affect where segments are cut, so a link may still be split between two. `plan_between_words` avoids that where it can.
 - **The price** is the wording's segments, less those of the cheapest wording with nothing kept. It's negative in the rare case where keeping helps, as by stopping C from joining two characters.
 - **The changes** are in the message's order, and a message that goes as written has none. They borrow from the message and the planner.
 - **A load** may mix `add` and `add_keeping`. Its `with_substitutions`, `rewritten_messages` and `saved()` are those of the wordings that would be sent. `price()` is the sum of their prices, and `priced_messages` counts those with a price above zero. Its `as_written` and `culprits()` take no notice of parts.
+
+## Splitting between words
+`plan` fills each segment, so it may cut a word or a link in two. For phones that show the segments one at a time, call `plan_between_words` in its place. It takes any text, such as a cheapest wording:
+
+```stet
+import carrier/smsplan { Planner }
+
+fn send(planner: Planner, text: Str) {
+  wording = planner.cheapest(text)
+  for segment in planner.plan_between_words(wording.text).segments { Console.print(segment) }
+}
+```
+
+Sālote's notice from the first example then ends its first segment with "Fakafonu he ", and starts its second with "ʻaho".
+
+- **A word break** is a place with a space (U+0020) or a line feed just before it or just after it. A hyphen, a full stop, a tab or a no-break space doesn't make one. One that's inside a character, as between a CR and its LF or a space and its mark, doesn't count.
+- **Each segment but the last** ends at the last word break that fits. So it keeps as many of the spaces after its last word as fit, and the rest start the next. With no word break, it's filled as `plan` fills it.
+- **It never takes an extra segment,** so `cost`, the savings and a load's totals hold for either split. Going from the first segment to the last, one is filled if ending at its word break would make the message take more. So **a word or a link can still be cut if the message nearly fills its segments.** 150 letters, " malo " and 148 more are cut before "malo", but with 149 they're cut inside it.
+- **As with `plan`,** a message that fits in one segment isn't split, and the same messages are refused, for the same reason.
 
 ## Speed
 Vector lookups classify 64 bytes at a time, and make the usual substitutions in the same pass. On one core with AVX-512, adding a personalized notice to a load, finding its cheapest wording and splitting it take about 230 ns in all, or 580 ns with AVX2. A planner holds roughly 10 KB and a load 15 KB, and adding a usual notice only allocates for a new culprit. bench/sends.stet times that on sends of 100,000 notices, and bench/main.stet times single calls, unusual notices and very long messages.
@@ -104,8 +124,10 @@ Some messages get the same answers in a slower way, which takes about a microsec
 
 Keeping each notice's name takes that send from about 190 ns a notice to 300, or to 350 if every name is wide, and bench/keeping.stet times it. Each call with parts allocates a sorted copy of them. A notice goes the slower way if a part cuts through a code point or parts a letter from its mark, or if its name is wide and C wins or comes close. The worst that was found is about four times as long as keeping nothing, where ʻ is removed, every vowel is approved and every name is wide. `changes` always goes the slower way. A message of 500 KB with 100,000 parts takes about 50 ms.
 
+Splitting a bulk send between words takes about twice as long as `plan`, or 125 ns a notice against 65, and bench/between_words.stet times it. A notice with too little room to spare takes about three times as long, and nearly four if it has seven wide segments. The time grows in step with a message's size, and 100 MB takes from 0.1 to 2 s.
+
 ## What's proved
-These hold for any settings, approvals and message, on the vector code and the quick paths as well as the slow one. The claims are in smsplan.stet, kept_parts.stet, changes.stet and load.stet, and most of the plain definitions that they use are in rules.stet, keeping.stet, cuts.stet and proofs/planner.stet.
+These hold for any settings, approvals and message, on the vector code and the quick paths as well as the slow one. The claims are in smsplan.stet, between_words.stet, kept_parts.stet, changes.stet and load.stet, and most of the plain definitions that they use are in rules.stet, keeping.stet, cuts.stet, word_breaks.stet, proofs/planner.stet and proofs/between_words.stet.
 
 Encoding and splitting:
 - Capacities are accepted exactly when 1 ≤ multipart ≤ single.
@@ -114,7 +136,14 @@ Encoding and splitting:
 - A plan's segments rejoin to the exact message, and none is empty unless the message is.
 - No segment is over its capacity, and a message takes one segment exactly when it fits the single capacity.
 - Every cut is at the edge of a character, as far as "Where the proofs stop" says.
+- `plan` fills each segment of a split message with as many characters as fit.
 - `cost` counts the message's units, and the segments that `plan` returns.
+
+Splitting between words:
+- The segments rejoin to the exact message, so no space is dropped and nothing is added. The encoding is `plan`'s, and what's said above of empty segments, capacities and the edges of characters holds too.
+- If ending each segment at its last word break takes as many segments as `plan` does, those are the cuts. Otherwise each segment either ends there or is filled, and which of the two is only tested.
+- It refuses just the messages that `plan` does.
+- It takes as many segments as `plan`. That's checked on every call, and `plan`'s cuts would be returned if the check failed, which no test has seen.
 
 Substitutions:
 - An approval is accepted exactly when it names one character and contradicts no earlier one. It changes no other approval.
@@ -151,6 +180,7 @@ The shortcuts are tested against the `unicode` package, for each code point that
 - The edges that are found backward from a cut are those that reading forward gives, so each segment shows the same characters alone as it does in the message.
 - A rewritten message still shows each character that wasn't approved, apart from a CR and an LF that meet.
 - A split message's segments are as few as they can be.
+- A split between words passes over a segment's last word break only if that would cost a segment, and its refusals give the same offset and capacity as `plan`'s.
 - A message that has to be split is only refused for a character that's too long, and the refusal gives the first one's offset.
 - A load's culprits are complete, rightly counted and in order, whatever is kept, and `messages()` is the sum of a total's two counts.
 
