@@ -88,7 +88,7 @@ With ʻ → ', ā → aa and ō → oo approved, Sione's notice has eight change
 
 - **A part** is a start and an end, as byte offsets in the message as written, with the end left out. Parts may come in any order, and may touch or overlap. A character is kept, whole, if any of its bytes is in a part, so an empty part keeps nothing.
 - **A part is bad** unless 0 ≤ start ≤ end ≤ the message's size. The call then fails with a `BadPart`, whose `place` is that of the first bad one in the list, counting from 0. That comes before `CharacterTooLong`.
-- **The choice** is as above, except that a kept character is never replaced. The same character elsewhere still can be. So a kept wide character rules out A and B, and C may still save a segment. Parts don't affect where segments are cut, so a link may still be split between two. `plan_between_words` avoids that where it can.
+- **The choice** is as above, except that a kept character is never replaced. The same character elsewhere still can be. So a kept wide character rules out A and B, and C may still save a segment. Parts don't affect where segments are cut, so a link may still be split between two. `plan_between_words` makes that rarer, but doesn't rule it out.
 - **The price** is the wording's segments, less those of the cheapest wording with nothing kept. It's negative in the rare case where keeping helps, as by stopping C from joining two characters.
 - **The changes** are in the message's order, and a message that goes as written has none. They borrow from the message and the planner.
 - **A load** may mix `add` and `add_keeping`. Its `with_substitutions`, `rewritten_messages` and `saved()` are those of the wordings that would be sent. `price()` is the sum of their prices, and `priced_messages` counts those with a price above zero. Its `as_written` and `culprits()` take no notice of parts.
@@ -109,7 +109,7 @@ Sālote's notice from the first example then ends its first segment with "Fakafo
 
 - **A word break** is a place with a space (U+0020) or a line feed just before it or just after it. A hyphen, a full stop, a tab or a no-break space doesn't make one. One that's inside a character, as between a CR and its LF or a space and its mark, doesn't count.
 - **Each segment but the last** ends at the last word break that fits. So it keeps as many of the spaces after its last word as fit, and the rest start the next. With no word break, it's filled as `plan` fills it.
-- **It never takes an extra segment,** so `cost`, the savings and a load's totals hold for either split. Going from the first segment to the last, one is filled if ending at its word break would make the message take more. So **a word or a link can still be cut if the message nearly fills its segments.** 150 letters, " malo " and 148 more are cut before "malo", but with 149 they're cut inside it.
+- **It never takes an extra segment,** so `cost`, the savings and a load's totals hold for either split. Going from the first segment to the last, one is filled if ending at its word break would make the message take more. So **a word or a link can still be cut if the message nearly fills its segments.** 150 letters, " malo " and 148 more are cut before "malo", but with 149 they're cut inside it. Moving one cut moves the later ones, so it may even cut a link that `plan` leaves whole.
 - **As with `plan`,** a message that fits in one segment isn't split, and the same messages are refused, for the same reason.
 
 ## Speed
@@ -135,32 +135,35 @@ Encoding and splitting:
 - `wide_characters` lists each character that has any other code point, whole and in order, and nothing else.
 - A plan's segments rejoin to the exact message, and none is empty unless the message is.
 - No segment is over its capacity, and a message takes one segment exactly when it fits the single capacity.
-- Every cut is at the edge of a character, as far as "Where the proofs stop" says.
+- Every cut is at the edge of a character. "Where the proofs stop" says what's assumed about those edges.
 - `plan` fills each segment of a split message with as many characters as fit.
 - `cost` counts the message's units, and the segments that `plan` returns.
 
 Splitting between words:
-- The segments rejoin to the exact message, so no space is dropped and nothing is added. The encoding is `plan`'s, and what's said above of empty segments, capacities and the edges of characters holds too.
-- If ending each segment at its last word break takes as many segments as `plan` does, those are the cuts. Otherwise each segment either ends there or is filled, and which of the two is only tested.
+- The segments rejoin to the exact message, so no space is dropped and nothing is added.
+- The encoding is `plan`'s. As with `plan`, each segment fits its capacity and ends at the edge of a character, and none is empty unless the message is.
+- Every cut is at the last word break that fits, provided that cutting the whole message that way takes as many segments as `plan` does. A segment with no word break is filled.
+- In any other message, each segment either ends at its last word break or is filled, which may cut a word or a link. The choice between the two is only tested.
 - It refuses just the messages that `plan` does.
 - It takes as many segments as `plan`. That's checked on every call, and `plan`'s cuts would be returned if the check failed, which no test has seen.
 
 Substitutions:
 - An approval is accepted exactly when it names one character and contradicts no earlier one. It changes no other approval.
-- `cheapest` returns the wording that "The cheapest wording" chooses, ties included, and none of the others that count takes fewer segments. A wording is taken to join nothing if each replacement starts and ends at the edge of a character, or inside a CR LF.
-- So only approved characters are replaced, a narrow one only by something shorter, and a message is changed only if that saves a segment.
+- `cheapest` chooses as "The cheapest wording" describes, ties included. Of wordings A, B and C, none that counts takes fewer segments than its choice.
+- Only approved characters are replaced, a narrow one only by something shorter, and a message is changed only if that saves a segment.
+- In the chosen wording, each replacement starts and ends at the edge of a character, or between a CR and an LF. That's what the proofs mean by joining no characters.
 - Approving a narrow character never loses what wording A saved. A further approval can still lose what B or C saved, as by making it join two characters.
-- The cost and the saving that it reports are what `cost` gives for the two texts.
+- The cost that `cheapest` reports is what `cost` gives for the wording. Its saving is the message's segments as written, less the wording's.
 
 Kept parts and changes:
 - `cheapest_keeping` makes the same choice with the kept characters left alone, and reports its cost and saving as `cost` counts them. Its price is its segments, less those of `cheapest`.
 - The bytes of each part are in the wording, together and as they were written.
-- A call with a bad part is refused, with the first one's place. Otherwise it's refused just if `cost` refuses the message.
+- A call with a bad part is refused, with the first one's place. Otherwise it's refused exactly when `cost` refuses the message.
 - `changes` lists just the characters that the wording replaces, whole and in order, and none if the message goes as written. Each was approved with that replacement, and has no byte in a part.
 - Making those changes to the message gives exactly the wording.
 
 Loads:
-- The totals start at 0. Adding a message adds its encoding and segments, as `cost` counts them to one total and as `cheapest` or `cheapest_keeping` counts them to the other.
+- The totals start at 0. `as_written` counts each message's encoding and segments as `cost` gives them, and `with_substitutions` as `cheapest` or `cheapest_keeping` does.
 - Both totals count the same number of messages, and a message counts as rewritten exactly when its wording saves a segment.
 - `saved()` is the difference between the two totals' segments.
 - `price()` is the sum of the prices, and `priced_messages` counts those above zero. `saved()` plus `price()` is what `cheapest` saves on the same messages.
@@ -173,7 +176,7 @@ A program that imports the package can make its own claims about a wording. `pla
 `stet prove` in a program that imports the package goes over some of these proofs again, which takes about a minute the first time.
 
 ### Where the proofs stop
-They take Stet's `unicode` package at its word on where a character starts and ends. They also take a few shortcuts in characters.stet as given, such as that two Latin letters never join, and that CR LF is one character. So what's proved of a cut is that it's between two code points, where either a shortcut or that package puts an edge. The characters that are replaced or listed, and the edges of each replacement, are found in the same two ways.
+The proofs take Stet's `unicode` package at its word on where a character starts and ends. They also take a few shortcuts in characters.stet as given, such as that two Latin letters never join, and that CR LF is one character. So what's proved of a cut is that it's between two code points, where either a shortcut or that package puts an edge. The characters that are replaced or listed, and the edges of each replacement, are found in the same two ways.
 
 ## What's only tested
 The shortcuts are tested against the `unicode` package, for each code point that they cover beside a few chosen neighbors. The rest are tested against a plain version that goes a character at a time (tests/plain.stet), on generated alphabets, capacities, approvals, messages and parts, and on the benchmark's notices:
