@@ -19,3 +19,23 @@ These follow README.md and NOTES.md, but could hurt a user. All use the GSM sett
 5. **Two unusual sends miss their tickets' "about three times".** In the best of five runs on a noisy machine, splitting notices of seven full wide segments between words took 3.5 times as long as `plan`. The worst send in bench/keeping.stet took 4.9 times as long as keeping nothing, where README.md says about four. Both are under a microsecond a notice.
 
 The other named gaps behave as described: € → EU isn't used just to move a cut, a further approval can lose a saving, a replacement isn't replaced again, and a character that's too long is refused even if it has a replacement.
+
+## 2027-01-08, a second review, at 7115e2c
+No bug was found.
+
+### What was tried
+This one looked where the first didn't, again from a separate project that added the package.
+- **Every short text.** Both splits, their refusals and `wide_characters` were compared with a search of all possible cuts, which read characters forward by the `unicode` package. That took in all 50 million texts of up to six code points from 19 kinds, with two alphabets and capacities of 2 to 5, and all 22 million of 7 to 12 pieces from a, space, ~ and CR LF. Every code point was also put in 57 contexts. No split took more segments than it needed, or passed over a word break that cost nothing.
+- **Sequences of calls.** 400 sessions of 156,000 messages in all agreed with a new Python model, down to the words of a message's refusal. They had late and refused approvals, planners that were saved and restored, loads that were copied and then both added to, and culprits read partway. Each message was a slice of a longer text, often between code points that would have joined it. Sizes were near a capacity, the end of a vector or the quick path's 744 bytes.
+- **Other builds.** Those sessions gave the same answers in plain, development, `--min --no-avx512` and release builds. `stet release` passes on the package, and `stet prove deps --fresh` in the importer. The demo runs. Builds for JavaScript, Wasm and ARM Linux compile, but **weren't run**.
+- **Sharing and long runs.** 32 loads made from one planner gave the same totals on threads, in tasks and one after another. Memory stayed at 0.5 MB over 20 million messages, of which 690,000 were refused.
+- **Capacity against time.** On 17 patterns of 4 MB, such as flags and spaces inside characters, raising the capacity from 67 to 600,000 didn't slow a split between words or a load. No call took over 0.3 s.
+
+### For the owner to decide
+These follow README.md and NOTES.md, and add to the first review's list. All use the GSM settings.
+
+1. **A wording can be empty.** With 😀 → nothing approved, `cheapest` turns 36 😀 into the empty message, with one segment saved, so the subscriber would get a blank text.
+2. **A segment in the middle of a message can be a single space.** Split between words, 148 x + " malo " + 153 y gives 148 x + " malo" / " " / 153 y. A phone that shows segments one at a time would show a blank one, and a gateway that trims them would have an empty one. It takes a word that fills a segment.
+3. **A list of symbols that's typed with spaces between them makes the space cost double.** With `double_cost: "[ ] €"`, "malo " 30 times is counted as 180 units and two segments, where it would be 150 and one, and there's no warning.
+
+Three more named gaps behave as described. A CR and an LF may meet in a wording. A word that ends its segment exactly stays there before an LF, but moves to the next before a CR LF. And ā and "a" + U+0304 need separate approvals, and are listed as two culprits that look the same.
