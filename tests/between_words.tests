@@ -86,6 +86,28 @@ test "the room to spare allows for characters that can't be cut" {
   expect split("{x(63)} xx{"😀".repeat(66)}") == "{x(63)} xx/{"😀".repeat(33)}/{"😀".repeat(33)}"
 }
 
+test "a link isn't cut to spare a shorter word" {
+  segments: List<Text> = [
+    "Kātaki Lūseane, ko hoʻo moʻua ki he māhina ni ko e T$122.50. Totong",
+    "i ʻi homau ʻōfisi ʻi Muʻa kimuʻa he ʻaho 20, https://t.to/a1B2c3 ke",
+    " ʻoua naʻa motuhi hoʻo laine. Mālō hoʻo ngāue mo kimautolu.",
+  ]
+  expect split(segments.join("")) == segments.join("/")
+}
+
+test "nor are two" {
+  expect split("{x(150)} malo {x(141)} t.to/pay {x(143)} t.to/pay {x(150)}")
+    == "{x(150)} ma/lo {x(141)} t.to/pay/ {x(143)} t.to/pay/ {x(150)}"
+}
+
+test "a tie in cut length goes to the split between words" {
+  expect split("{x(150)} malo {x(145)} koau {x(149)}") == "{x(150)} /malo {x(145)} ko/au {x(149)}"
+}
+
+test "a cut word's double-cost symbol counts twice" {
+  expect split("{x(150)} malo {x(144)} ko~u {x(149)}") == "{x(150)} ma/lo {x(144)} ko~u/ {x(149)}"
+}
+
 fn expect_plain_split(settings: Settings, planner: Planner, text: Str) {
   expected = plain.segments_between_words(settings, text) else {
     expect planner.plan_between_words(text) fails CharacterTooLong { .. }
