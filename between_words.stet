@@ -32,6 +32,13 @@ pub fn Planner.plan_between_words(self, text: Str) -> Plan fails CharacterTooLon
       and @are_full_or_end_at_words(text, result.segments)
   }
 
+  // Unless every cut is at the last word break, its cut length is no greater than that of `plan`.
+  claim if succeeds and @plan(text) returns ordinary {
+    @is_ideal(text, result.segments)
+      or cut_words.cut_length(text, result.segments, @alphabet)
+        <= cut_words.cut_length(text, ordinary.segments, @alphabet)
+  }
+
   // Asking for it costs no segment, and stops no message.
   claim if succeeds { @cost(text).segments == result.segments.size }
   claim fails == (@plan(text) fails)

@@ -16,6 +16,7 @@ import ./alphabet { Alphabet }
 import ./characters
 import ./counts
 import ./culprits { Tally }
+import ./cut_words
 import ./cuts
 import ./keeping { Kept }
 import ./rates { Rate }

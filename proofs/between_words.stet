@@ -29,12 +29,16 @@ spec fn Planner.is_split_up_to(self, text: Str, segments: [Str], end: Int) -> Bo
     and @are_full_or_end_at_words(text, segments)
 }
 
+// Each segment ends at its last word break, or is filled if it has none.
+spec fn Planner.is_ideal(self, text: Str, segments: [Str]) -> Bool {
+  segments.map(segment => Int(segment.size))
+    == cuts.sizes_between_words(text, 0, @room_in(text), @alphabet)
+}
+
 // If ending each segment at its last word break takes `count` segments, these are they.
 spec fn Planner.is_ideal_if_it_can_be(self, text: Str, count: Int, segments: [Str]) -> Bool {
   ideal = cuts.sizes_between_words(text, 0, @room_in(text), @alphabet)
-  ideal.size != count
-    or ideal.sum() != text.size
-    or segments.map(segment => Int(segment.size)) == ideal
+  ideal.size != count or ideal.sum() != text.size or @is_ideal(text, segments)
 }
 
 proof fn one_more_end(planner: Planner, text: Str, segments: [Str], next: Str) {

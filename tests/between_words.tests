@@ -114,12 +114,21 @@ fn expect_plain_split(settings: Settings, planner: Planner, text: Str) {
     return
   }
 
-  expect planner.plan_between_words(text).segments.map(segment => copy segment) == expected
+  segments = planner.plan_between_words(text).segments.map(segment => copy segment)
+  ordinary = planner.plan(text).segments.map(segment => copy segment)
+  expect plain.cut_length(settings, segments) <= plain.cut_length(settings, ordinary)
+  expect segments == expected
 }
 
 test "a split between words is the plain version's" (_run: u64) {
   settings = samples.any_settings()
   expect_plain_split(settings, Planner.new(settings), samples.any_words())
+}
+
+test "so is that of a message with little room to spare" (_run: u64) {
+  (settings, texts) = samples.any_tight_messages()
+  planner = Planner.new(settings)
+  for text in texts { expect_plain_split(settings, planner, text) }
 }
 
 test "so is that of every short message in tiny segments" {

@@ -80,9 +80,42 @@ fn is_word_break(before: Str, after: Str) -> Bool {
     or after.starts_with("\n")
 }
 
+fn words(text: Str) -> List<Text> {
+  var found = List<Text>()
+  for character in unicode.graphemes(text) {
+    if edit found.last() is some(word) and not is_word_break(word, character) {
+      word.add(character)
+    } else {
+      found.push(character)
+    }
+  }
+
+  found
+}
+
+// The total units of the words that a segment ends inside.
+pub fn cut_length(settings: Settings, split: [Text]) -> Int {
+  text = split.join("")
+  var is_cut_at = List.filled(text.size + 1, false), end = 0
+  for segment in split {
+    end += segment.size
+    is_cut_at[end] = true
+  }
+
+  chosen = encoding(settings, text)
+  var length = 0, start = 0
+  for word in words(text) {
+    if is_cut_at[start + 1..start + word.size].has(true) { length += units(settings, chosen, word) }
+    start += word.size
+  }
+
+  length
+}
+
 // Returns none if a character fits in no segment.
 pub fn segments_between_words(settings: Settings, text: Str) -> List<Text>? {
-  fewest = (try segments(settings, text)).size
+  ordinary = try segments(settings, text)
+  fewest = ordinary.size
   if fewest == 1 { return [text] }
 
   chosen = encoding(settings, text)
@@ -107,7 +140,7 @@ pub fn segments_between_words(settings: Settings, text: Str) -> List<Text>? {
     first = end
   }
 
-  split
+  if cut_length(settings, split) > cut_length(settings, ordinary) { ordinary } else { split }
 }
 
 // Returns the refusal for the first character that fits in no segment of a split message.

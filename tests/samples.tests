@@ -85,6 +85,24 @@ pub fn any_words() -> Text {
   text
 }
 
+// Messages of a few words to a segment, with settings that leave them little room to spare. Some
+// words have a space or a line feed inside one of their characters.
+pub fn any_tight_messages() -> (Settings, List<Text>) {
+  room = 4 + Sim.below(sim.one_of([12, 150]))
+  capacity = Capacity { single: room, multipart: room }
+  pieces: List<Text> = ["a", "é", "~", "€", "ā", "😀", "🇹", "\u{304}", "\u{600}", "\r"]
+  texts = List.filled_by(5, _ => {
+    palette = ["a", "a", sim.one_of(pieces), sim.one_of(pieces)]
+    List
+      .filled_by(room * (2 + Sim.below(4)) - Sim.below(room / 2), _ => {
+        if Sim.below(room) < 2 { any_of("  \n") } else { sim.one_of(palette) }
+      })
+      .join("")
+  })
+
+  (Settings { ..carrier.gsm(), narrow: capacity, wide: capacity }, texts)
+}
+
 // Approves a replacement for some or all of the characters in `text`.
 pub fn any_approvals(text: Str) -> Map<Text, Text> {
   rarity = sim.one_of([1, 2])
