@@ -1,7 +1,7 @@
 # Notes
 
 ## Open questions for the owner
-- May a split between words take an extra segment? The ticket doesn't say so, and none of its cases does, so rule 6 stands, and a word is cut where keeping it whole would cost one. 150 x + " malo " + 150 x is still cut inside "malo", since it would otherwise take three segments and not two. That can happen to a link too. Allowing it would mean that `cost`, the savings and a load's totals no longer count what's sent.
+None.
 
 ## Rules that must always hold
 1. No letter or mark is changed unless its substitution was approved, and no message is changed unless that saves a segment.
@@ -18,6 +18,7 @@
 12. A load's saving plus the sum of its prices is what the same messages would save with nothing kept.
 13. Splitting between words drops no space and adds nothing. Rules 2 to 6 hold for it too, so it passes over a word break that's inside a character or would cost a segment.
 14. A caller who doesn't ask for a split between words gets segments that are each as full as they can be.
+15. A split between words never has a greater cut length than the ordinary split, and takes just as many segments.
 
 ## Other rules
 - An empty message takes one narrow segment.
@@ -26,4 +27,4 @@
 - A replacement isn't replaced in its turn. It may be empty, and needn't be narrow.
 - A CR and an LF that meet in a wording don't count as joined, since neither is a letter or a mark. That goes for kept ones too.
 - Approving a second, different replacement for a character is refused.
-- In a split between words, a segment may hold nothing but spaces, as when one comes before a very long word.
+- A segment of a split message may hold nothing but spaces, as when one comes before a very long word in a split between words.

@@ -109,7 +109,9 @@ Sālote's notice from the first example then ends its first segment with "Fakafo
 
 - **A word break** is a place with a space (U+0020) or a line feed just before it or just after it. A hyphen, a full stop, a tab or a no-break space doesn't make one. One that's inside a character, as between a CR and its LF or a space and its mark, doesn't count.
 - **Each segment but the last** ends at the last word break that fits. So it keeps as many of the spaces after its last word as fit, and the rest start the next. With no word break, it's filled as `plan` fills it.
-- **It never takes an extra segment,** so `cost`, the savings and a load's totals hold for either split. Going from the first segment to the last, one is filled if ending at its word break would make the message take more. So **a word or a link can still be cut if the message nearly fills its segments.** 150 letters, " malo " and 148 more are cut before "malo", but with 149 they're cut inside it. Moving one cut moves the later ones, so it may even cut a link that `plan` leaves whole.
+- **It never takes an extra segment,** so `cost`, the savings and a load's totals hold for either split. Going from the first segment to the last, one is filled if ending at its word break would make the message take more. So **a word or a link can still be cut if the message nearly fills its segments.** 150 letters, " malo " and 148 more are cut before "malo", but with 149 they're cut inside it.
+- **It never has a greater cut length than `plan`.** A word is the text between two neighboring word breaks or ends of the message. A split's cut length is the total length of the words that a segment ends inside, each counted once, in the units of the message's encoding. If the cuts above would have a greater cut length than `plan`'s, you get `plan`'s. A tie keeps the cuts above.
+- **It may even cut a link that `plan` leaves whole,** to spare words that are at least as long in all. The package can't know which words are links.
 - **As with `plan`,** a message that fits in one segment isn't split, and the same messages are refused, for the same reason.
 
 ## Speed
@@ -143,7 +145,7 @@ Splitting between words:
 - The segments rejoin to the exact message, so no space is dropped and nothing is added.
 - The encoding is `plan`'s. As with `plan`, each segment fits its capacity and ends at the edge of a character, and none is empty unless the message is.
 - Every cut is at the last word break that fits, provided that cutting the whole message that way takes as many segments as `plan` does. A segment with no word break is filled.
-- In any other message, each segment either ends at its last word break or is filled, which may cut a word or a link. The choice between the two is only tested.
+- In any other message, each segment either ends at its last word break or is filled, which may cut a word or a link. Its cut length is no greater than `plan`'s. That's checked on each such call, by a count that's proved right. Which segments are filled is only tested.
 - It refuses just the messages that `plan` does.
 - It takes as many segments as `plan`. That's checked on every call, and `plan`'s cuts would be returned if the check failed, which no test has seen.
 
@@ -183,7 +185,8 @@ The shortcuts are tested against the `unicode` package, for each code point that
 - The edges that are found backward from a cut are those that reading forward gives, so each segment shows the same characters alone as it does in the message.
 - A rewritten message still shows each character that wasn't approved, apart from a CR and an LF that meet.
 - A split message's segments are as few as they can be.
-- A split between words passes over a segment's last word break only if that would cost a segment, and its refusals give the same offset and capacity as `plan`'s.
+- A split between words passes over a segment's last word break only if that would cost a segment, or if `plan` has the smaller cut length. Its refusals give the same offset and capacity as `plan`'s.
+- One with room for all its word breaks has no greater a cut length than `plan`'s.
 - A message that has to be split is only refused for a character that's too long, and the refusal gives the first one's offset.
 - A load's culprits are complete, rightly counted and in order, whatever is kept, and `messages()` is the sum of a total's two counts.
 

@@ -4,6 +4,7 @@ part of smsplan
 
 // Like `plan`, but each segment ends at the last word break that fits, unless that would cost the
 // message an extra segment. A word break is a place with a space or a line feed on either side.
+// If the words that this still cuts are longer in all than those that `plan` cuts, it's `plan`.
 pub fn Planner.plan_between_words(self, text: Str) -> Plan fails CharacterTooLong {
   from text
 
@@ -52,8 +53,6 @@ pub fn Planner.plan_between_words(self, text: Str) -> Plan fails CharacterTooLon
   proof rules.same_length(@given, @alphabet, filled.encoding, text, 0, text.size)
   proof full_will_do(self, text, filled.segments)
 
-  // No input is known to give none. But a proof of that would need Unicode's tables to give the
-  // same edges from anywhere in the text, and the unicode package doesn't claim so.
   segments = @move_cuts(text, filled) else return filled
   Plan { encoding: filled.encoding, segments }
 }
@@ -68,7 +67,8 @@ spec fn Planner.are_full_or_end_at_words(self, text: Str, segments: [Str]) -> Bo
       or start + last.size == cuts.word_end(text, start, @room_in(text), @alphabet))
 }
 
-// Splits the text between words, into as many segments as `filled` has.
+// Splits the text between words, into as many segments as `filled` has. Returns none if `filled`
+// has the smaller cut length.
 simd fn Planner.move_cuts(self, text: Str, filled: Plan) -> List<Str>? {
   from text
 
@@ -78,6 +78,11 @@ simd fn Planner.move_cuts(self, text: Str, filled: Plan) -> List<Str>? {
   spec count = filled.segments.size
   claim if result is some(segments) {
     segments.size == count and @is_split_up_to(text, segments, text.size)
+  }
+
+  claim if result is some(segments) and not @is_ideal(text, segments) {
+    cut_words.cut_length(text, segments, @alphabet)
+      <= cut_words.cut_length(text, filled.segments, @alphabet)
   }
 
   claim @is_ideal_if_it_can_be(text, count, (result else filled.segments))
@@ -93,11 +98,18 @@ simd fn Planner.move_cuts(self, text: Str, filled: Plan) -> List<Str>? {
   is_plain = units.is_plain(text, @alphabet.notable)
   var segments = List<Str>.filled(filled.segments.size, "")
 
-  // Most messages have room to spare for every word break.
+  // Most messages have room to spare for every word break. Then a word is only cut if it's too long
+  // for a segment, so `filled` cuts it too.
   if @split_at_words(text, room, encoding, is_plain, [], edit segments) { return segments }
 
+  // No input is known to make this try fail. But a proof of that would need Unicode's tables to
+  // give the same edges from anywhere in the text, and the unicode package doesn't claim so.
   ends = @earliest_ends(text, room, is_plain, filled)
-  if @split_at_words(text, room, encoding, is_plain, ends, edit segments) { segments } else { none }
+  if not @split_at_words(text, room, encoding, is_plain, ends, edit segments) { return none }
+
+  moved = cut_words.measure(text, segments, encoding, @alphabet)
+  ordinary = cut_words.measure(text, filled.segments, encoding, @alphabet)
+  if moved > ordinary { none } else { segments }
 }
 
 // Returns false unless the text takes just that many segments. If a segment is given an earliest
@@ -117,8 +129,9 @@ inline fn Planner.split_at_words(
   spec ideal = cuts.sizes_between_words(text, 0, room, @alphabet)
   claim segments.size == (old segments).size
   claim if result { @is_split_up_to(text, segments, text.size) }
+  claim if earliest_ends.is_empty() and result { @is_ideal(text, segments) }
   claim if earliest_ends.is_empty() and ideal.size == segments.size and ideal.sum() == text.size {
-    result and segments.map(segment => Int(segment.size)) == ideal
+    result
   }
 
   claim never panics

@@ -1,8 +1,11 @@
 // Measures the words that a split cuts. A word runs from one word break, or end of the text, to the
 // next.
 
+part proofs/cut_words
+
 import ./alphabet { Alphabet }
-import ./units
+import ./units { Encoding }
+import ./utf8
 import ./word_breaks
 
 spec fn is_word_edge(text: [u8], at: Int) -> Bool {
@@ -21,6 +24,7 @@ spec fn is_in_cut_word(text: [u8], segments: [Str], at: Int) -> Bool {
 // The units of the code points that start before `end` and are in such a word.
 spec fn cut_units_before(text: [u8], segments: [Str], end: Int, alphabet: Alphabet) -> Int {
   decreases end
+  claim 0 <= result <= 2 * max(end, 0)
 
   if end <= 0 { return 0 }
 
@@ -31,4 +35,52 @@ spec fn cut_units_before(text: [u8], segments: [Str], end: Int, alphabet: Alphab
 
 pub spec fn cut_length(text: [u8], segments: [Str], alphabet: Alphabet) -> Int {
   cut_units_before(text, segments, text.size, alphabet)
+}
+
+// Returns the total units of the words that a segment ends inside, with each word counted once.
+pub simd fn measure(text: Str, segments: [Str], encoding: Encoding, alphabet: Alphabet) -> Int {
+  proved require segments.sum(segment => segment.size) == text.size
+  proved require encoding == units.encoding_of(text, alphabet)
+  claim result == cut_length(text, segments, alphabet)
+  claim never panics
+  claim terminates
+
+  proof utf8.starts_on_a_boundary(text)
+
+  // The last word that was counted ends at `counted`.
+  var length = 0, cut: Size = 0, counted: Size = 0
+  for i, segment in segments {
+    invariant cut == segments[..i].sum(each => each.size) and cut <= text.size
+    invariant length == cut_length(text, segments[..i], alphabet)
+    invariant is_word_edge(text, counted)
+      and every at in counted..text.size { not is_in_cut_word(text, segments[..i], at) }
+
+    invariant every at in cut..counted { not is_word_edge(text, at) }
+
+    spec fewer = segments[..i]
+    spec more = segments[..i + 1]
+    cut += segment.size
+    if cut <= counted or cut == text.size {
+      proof word_is_added(text, fewer, more, 0, 0, text.size, alphabet)
+      continue
+    }
+
+    start = word_breaks.last_break(text, 0, cut) else 0
+    if start == cut {
+      proof word_is_added(text, fewer, more, 0, 0, text.size, alphabet)
+      continue
+    }
+
+    counted = word_breaks.next_break(text, cut)
+    word = text[start..counted]
+    proof {
+      word_is_added(text, fewer, more, start, counted, text.size, alphabet)
+      units.wide_part_makes_wide(text, word, start, alphabet)
+      units.part_has_same_units(text, word, start, word.size, encoding, alphabet)
+    }
+
+    length += units.count(word, encoding, alphabet)
+  }
+
+  length
 }

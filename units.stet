@@ -149,6 +149,30 @@ pub simd fn measure(text: Str, alphabet: Alphabet) -> Length {
   }
 }
 
+// Counts the units of a piece of a message, given the encoding that `measure` chose for the whole.
+pub inline fn count(text: Str, encoding: Encoding, alphabet: Alphabet) -> Size {
+  proved require encoding is :wide or encoding_of(text, alphabet) is :narrow
+  claim result == units_before(text, text.size, encoding, alphabet)
+  claim never panics
+  claim terminates
+
+  var counted: Size = 0
+  for at in 0..text.size by block_size {
+    invariant counted == units_before(text, min(at, text.size), encoding, alphabet)
+
+    block = Block.load(text.bytes, at)
+    doubles = match encoding {
+      :narrow => double_cost_starts(block, text, alphabet) else panic("the text isn't narrow")
+      :wide => block.four_byte_starts()
+    }
+
+    proof block_is_counted(block, block.starts(), doubles, text, at, encoding, alphabet)
+    counted += block.starts().count_ones() + doubles.count_ones()
+  }
+
+  counted
+}
+
 // Returns the first bytes of the block's double-cost symbols, or none if the block has a code point
 // that's outside the alphabet.
 inline fn double_cost_starts(block: Block, text: Str, alphabet: Alphabet) -> u64? {

@@ -1,5 +1,6 @@
 // Finds word breaks, which are the places with a space or a line feed on either side.
 
+import masks
 import ./blocks { Block, block_size }
 import ./characters
 import ./utf8 { byte_at }
@@ -46,6 +47,48 @@ pub inline fn last_break(text: Str, start: Size, end: Size) -> Size? {
   none
 }
 
+// Returns the first word break after `after`, or else the end of the text.
+pub inline fn next_break(text: Str, after: Size) -> Size {
+  require after < text.size
+  claim after < result <= text.size and (result == text.size or is_break(text, 0, result))
+  claim text.is_boundary(result)
+  claim every earlier in after + 1..result { not is_break(text, 0, earlier) }
+  claim never panics
+  claim terminates
+
+  proof utf8.starts_on_a_boundary(text)
+  var passed = after
+  while passed < text.size {
+    invariant after <= passed <= text.size
+      and every earlier in after + 1..passed + 1 { not is_break(text, 0, earlier) }
+
+    gap = first_gap(text, passed) else return text.size
+    at = max(gap, passed + 1)
+    if characters.start_at(text, 0, at) == at { return at }
+    passed = at
+  }
+
+  text.size
+}
+
+// Returns the offset of the first space or line feed from `first` on.
+inline fn first_gap(bytes: [u8], first: Size) -> Size? {
+  claim if result is some(at) { first <= at < bytes.size and is_gap(bytes[at]) }
+  claim every earlier in first..(result else bytes.size) { not is_gap(bytes[earlier]) }
+  claim never panics
+  claim terminates
+
+  for at in first..bytes.size by block_size {
+    invariant every earlier in first..min(at, bytes.size) { not is_gap(bytes[earlier]) }
+
+    block = Block.load(bytes, at)
+    gaps = gaps_in(block)
+    if gaps != 0 { return block.start + masks.first_set_bit(gaps) }
+  }
+
+  none
+}
+
 // Returns the offset of the last space or line feed from `first` on.
 inline fn last_gap(bytes: [u8], first: Size) -> Size? {
   claim if result is some(at) { first <= at < bytes.size and is_gap(bytes[at]) }
@@ -57,10 +100,12 @@ inline fn last_gap(bytes: [u8], first: Size) -> Size? {
   while end > first {
     at = max(end - block_size, first)
     block = Block.load(bytes[..end], at)
-    gaps = block.equal_to(' ') | block.equal_to('\n')
+    gaps = gaps_in(block)
     if gaps != 0 { return block.start + blocks.last_lane(gaps) }
     end = at
   }
 
   none
 }
+
+inline fn gaps_in(block: Block) -> u64 { block.equal_to(' ') | block.equal_to('\n') }

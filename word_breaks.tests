@@ -26,3 +26,11 @@ test "one is found in any lane, but not before the start" {
     }
   }
 }
+
+test "the next one is found in any lane, or else the end of the text" {
+  for size in 1..=200 {
+    word = "x".repeat(size)
+    expect next_break(" {word} x", 1) == size + 1 and next_break(" {word} x", size + 1) == size + 2
+    expect next_break(word, 0) == size
+  }
+}
