@@ -1,0 +1,56 @@
+// A wording that's empty, or holds only spaces, line feeds and carriage returns, is passed over.
+
+import smsplan { Cost, KeptWording, Load, Part, Planner, Totals, Wording }
+import ../demo/carrier
+import ./samples
+
+fn removing(characters: [Text]) -> Planner {
+  samples.planner_with(carrier.gsm(), Map.of(characters, character => (character, "")))
+}
+
+const smiles: Text = "😀".repeat(36)
+
+test "a message whose wordings are all blank goes as written" {
+  planner = removing(["😀"])
+  text = each(smiles, "😀 ".repeat(24))
+  cost = Cost { encoding: :wide, units: 72, segments: 2 }
+  expect planner.cheapest(text) == Wording { text, cost, saved: 0 }
+  expect planner.changes(text).is_empty()
+}
+
+test "a load counts no saving for it" {
+  var load = Load.new(removing(["😀"]))
+  load.add(smiles)
+  load.add("😀 ".repeat(24))
+
+  totals = Totals { wide_messages: 2, segments: 4 }
+  expect load.as_written == totals and load.with_substitutions == totals
+  expect load.rewritten_messages == 0
+}
+
+test "one other character is enough" {
+  cost = Cost { encoding: :narrow, units: 1, segments: 1 }
+  expect removing(["😀"]).cheapest(smiles + "!") == Wording { text: "!", cost, saved: 1 }
+}
+
+test "A still counts if B and C are blank" {
+  text = "~".repeat(81)
+  cost = Cost { encoding: :narrow, units: 162, segments: 2 }
+  expect removing(["😀", "~"]).cheapest(smiles + text) == Wording { text, cost, saved: 1 }
+}
+
+test "a kept part that stops a wording from being blank has a negative price" {
+  cost = Cost { encoding: :wide, units: 2, segments: 1 }
+  expect removing(["😀"]).cheapest_keeping(smiles, [Part { start: 0, end: 4 }])
+    == KeptWording { text: "😀", cost, saved: 1, price: -1 }
+}
+
+test "replacements that are made in place don't leave a message blank either" {
+  planner = samples.planner_with(carrier.gsm(), Map.of_pairs([("ʻ", each("", " ", "\n"))]))
+  text = "ʻ".repeat(71) + each("", " ", "\r\n")
+  expect planner.cheapest(text).text == text
+
+  var load = Load.new(planner)
+  load.add(text)
+  expect load.saved() == 0
+}
