@@ -28,6 +28,9 @@ pub fn Planner.cheapest_keeping(self, text: Str, parts: [Part]) -> KeptWording
     result.price == result.cost.segments - unkept.cost.segments
   }
 
+  // No message is changed into a blank one.
+  claim if succeeds and rules.is_blank(result.text) { result.text == text }
+
   // Each part's bytes go out together, as they were written.
   claim if succeeds {
     every part in parts {

@@ -60,6 +60,10 @@ pub spec fn wide_offsets(given: Settings, text: Str, start: Int) -> [Int] {
   if encoding(given, text[start..end]) is :wide { [start] + later } else { later }
 }
 
+pub spec fn is_blank(text: [u8]) -> Bool {
+  every byte in text { byte == ' ' or byte == '\n' or byte == '\r' }
+}
+
 // Each approved character's replacement.
 pub type Approvals = SpecMap<Text, Text>
 

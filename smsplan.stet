@@ -296,6 +296,9 @@ pub fn Planner.cheapest(self, text: Str) -> Wording fails CharacterTooLong {
 
   claim if succeeds and @approvals().is_empty() { result.text == text }
 
+  // No message is changed into a blank one.
+  claim if succeeds and rules.is_blank(result.text) { result.text == text }
+
   // The cost and the saving are what `cost` gives, and it refuses the same messages.
   claim if succeeds { @cost(result.text) never fails }
   claim if succeeds and @cost(result.text) returns cost { result.cost == cost }

@@ -244,6 +244,11 @@ test "so is that of a message whose wordings come close" (_run: u64) {
   expect_plain_wordings(contest.settings, contest.approved, contest.texts)
 }
 
+test "so is that of a message whose wordings may be blank" (_run: u64) {
+  contest = samples.any_blank_contest()
+  expect_plain_wordings(contest.settings, contest.approved, contest.texts)
+}
+
 test "so are those of the benchmark's notices, with their names kept" {
   approved = Map<Text, Text>.of_pairs(wordings.approvals() + [(each("\u{200b}", "ū"), "")])
   planner = samples.planner_with(carrier.gsm(), approved)

@@ -97,6 +97,11 @@ test "so does a load of messages whose wordings come close" (_run: u64) {
   expect_plain_load(contest.settings, contest.approved, contest.texts)
 }
 
+test "so does a load of messages whose wordings may be blank" (_run: u64) {
+  contest = samples.any_blank_contest()
+  expect_plain_load(contest.settings, contest.approved, contest.texts)
+}
+
 test "so does a load with more approvals than find a slot" (_run: u64) {
   approved = samples.any_crowded_approvals()
   characters = approved.keys()
@@ -154,6 +159,11 @@ test "so does one that keeps parts of everyday notices" (_run: u64) {
 
 test "so does one that keeps parts of messages whose wordings come close" (_run: u64) {
   contest = samples.any_contest()
+  expect_plain_prices(contest.settings, contest.approved, contest.texts)
+}
+
+test "so does one that keeps parts of messages whose wordings may be blank" (_run: u64) {
+  contest = samples.any_blank_contest()
   expect_plain_prices(contest.settings, contest.approved, contest.texts)
 }
 

@@ -214,6 +214,8 @@ fn reworded(
   }
 }
 
+fn is_blank(text: Str) -> Bool { text.char_list().all(c => is_listed(" \n\r", c)) }
+
 // Returns the text to send, or none if the original can't be split.
 pub fn cheapest(
   settings: Settings,
@@ -242,6 +244,7 @@ pub fn cheapest(
   if b is some(wording) and fits_narrow(settings, wording) { counted.push(wording) }
   if c is some(wording) and not fits_narrow(settings, text) { counted.push(wording) }
 
+  counted.retain(wording => not is_blank(wording))
   for wording in counted {
     if segments(settings, wording) is some(split) and split.size < fewest {
       best = wording

@@ -224,6 +224,39 @@ pub fn any_contest() -> Contest {
   Contest { settings, approved, texts }
 }
 
+// Messages that are blank or nearly so, as they're written or once they're reworded. A tab, a
+// no-break space and a space with a mark only look blank.
+pub fn any_blank_contest() -> Contest {
+  settings = Settings {
+    alphabet: "aé \t\r\n",
+    double_cost: "~",
+    narrow: capacity_up_to(40),
+    wide: capacity_up_to(20),
+  }
+
+  // The first list's replacements can be made in place.
+  usual: List<Text> = ["ʻ", "…", "\u{a0}", "a\u{304}", " \u{304}"]
+  characters = usual + ["😀", "~", "a", "é", "\t", " ", "\r", "\n", "\r\n"]
+  var approved = Map<Text, Text>()
+  for character in characters {
+    if Sim.below(6) < (if usual.has(character) { 5 } else { 2 }) {
+      approved[character] = sim.one_of(["", "", " ", " \n", "\r", sim.one_of([" a", "\t", "é"])])
+    }
+  }
+
+  texts = List.filled_by(10, _ => {
+    palette = List.filled_by(1 + Sim.below(3), _ => sim.one_of(characters)) + [" "]
+    var pieces = List.filled_by(Sim.below(sim.one_of([20, 100])), _ => sim.one_of(palette))
+    if Sim.below(2) == 0 {
+      pieces.insert(Sim.below(pieces.size + 1), sim.one_of(characters))
+    }
+
+    pieces.join("")
+  })
+
+  Contest { settings, approved, texts }
+}
+
 // A few parts in any order. They're often short or empty, and half the time they're cut anywhere,
 // even inside a code point.
 pub fn any_parts(text: Str) -> List<Part> {

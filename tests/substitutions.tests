@@ -129,6 +129,11 @@ test "so is that of a message whose wordings come close" (_run: u64) {
   expect_plain_wording(contest.settings, contest.approved, contest.texts)
 }
 
+test "so is that of a message whose wordings may be blank" (_run: u64) {
+  contest = samples.any_blank_contest()
+  expect_plain_wording(contest.settings, contest.approved, contest.texts)
+}
+
 test "so is that of a message with more approved characters than find a slot" (_run: u64) {
   approved = samples.any_crowded_approvals()
   expect_plain_wording(carrier.gsm(), approved, [approved.keys().join("") + filler])
