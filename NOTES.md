@@ -19,6 +19,7 @@ None.
 13. Splitting between words drops no space and adds nothing. Rules 2 to 6 hold for it too, so it passes over a word break that's inside a character or would cost a segment.
 14. A caller who doesn't ask for a split between words gets segments that are each as full as they can be.
 15. A split between words never has a greater cut length than the ordinary split, and takes just as many segments.
+16. No message is ever changed into a blank one.
 
 ## Other rules
 - An empty message takes one narrow segment.

@@ -59,7 +59,7 @@ An approval is only a permission. `cheapest` and a load choose among the message
 | B, made narrow and short | Each wide character, and each narrow one whose replacement is narrow and takes fewer narrow units | The result is narrow. The message may have been narrow already. |
 | C, made short | Each character whose replacement takes fewer wide units | The message is wide as written. The result may have either encoding. |
 
-Each costs what its own text costs. One that can't be split is passed over, and so is one that would join two characters, as dropping a zero-width space from between an "a" and a macron would. It's passed over as a whole, even if that means that a further approval loses a saving, and the others still count. The fewest segments win, and a tie goes to the message as written, then A, then B, then C. So with ʻ → ', é → e and [ → ( approved, "René" keeps its é, and a bracket changes only if that saves a further segment.
+Each costs what its own text costs. One that can't be split is passed over. So is a blank one, which is empty or holds only spaces (U+0020), line feeds and carriage returns, though a message that's blank as written is accepted. And so is one that would join two characters, as dropping a zero-width space from between an "a" and a macron would. It's passed over as a whole, even if that means that a further approval loses a saving, and the others still count. The fewest segments win, and a tie goes to the message as written, then A, then B, then C. So with ʻ → ', é → e and [ → ( approved, "René" keeps its é, and a bracket changes only if that saves a further segment.
 
 No other mix is tried, though one might save more. In particular, a replacement that helps only by moving a cut isn't made: 152 letters, a € and 152 more take three segments even with € → EU approved, though they'd then fit in two.
 
@@ -89,7 +89,7 @@ With ʻ → ', ā → aa and ō → oo approved, Sione's notice has eight change
 - **A part** is a start and an end, as byte offsets in the message as written, with the end left out. Parts may come in any order, and may touch or overlap. A character is kept, whole, if any of its bytes is in a part, so an empty part keeps nothing.
 - **A part is bad** unless 0 ≤ start ≤ end ≤ the message's size. The call then fails with a `BadPart`, whose `place` is that of the first bad one in the list, counting from 0. That comes before `CharacterTooLong`.
 - **The choice** is as above, except that a kept character is never replaced. The same character elsewhere still can be. So a kept wide character rules out A and B, and C may still save a segment. Parts don't affect where segments are cut, so a link may still be split between two. `plan_between_words` makes that rarer, but doesn't rule it out.
-- **The price** is the wording's segments, less those of the cheapest wording with nothing kept. It's negative in the rare case where keeping helps, as by stopping C from joining two characters.
+- **The price** is the wording's segments, less those of the cheapest wording with nothing kept. It's negative in the rare case where keeping helps, as by stopping C from joining two characters or being blank.
 - **The changes** are in the message's order, and a message that goes as written has none. They borrow from the message and the planner.
 - **A load** may mix `add` and `add_keeping`. Its `with_substitutions`, `rewritten_messages` and `saved()` are those of the wordings that would be sent. `price()` is the sum of their prices, and `priced_messages` counts those with a price above zero. Its `as_written` and `culprits()` take no notice of parts.
 
@@ -153,8 +153,9 @@ Substitutions:
 - An approval is accepted exactly when it names one character and contradicts no earlier one. It changes no other approval.
 - `cheapest` chooses as "The cheapest wording" describes, ties included. Of wordings A, B and C, none that counts takes fewer segments than its choice.
 - Only approved characters are replaced, a narrow one only by something shorter, and a message is changed only if that saves a segment.
+- No message is changed into a blank one, whether or not parts are kept.
 - In the chosen wording, each replacement starts and ends at the edge of a character, or between a CR and an LF. That's what the proofs mean by joining no characters.
-- Approving a narrow character never loses what wording A saved. A further approval can still lose what B or C saved, as by making it join two characters.
+- Approving a narrow character never loses what wording A saved. A further approval can still lose what B or C saved, as by making it blank or making it join two characters.
 - The cost that `cheapest` reports is what `cost` gives for the wording. Its saving is the message's segments as written, less the wording's.
 
 Kept parts and changes:

@@ -393,6 +393,7 @@ inline fn Planner.surveyed_costs(self, text: Str, found: Survey) -> (Cost, Cost)
   }
 
   claim never panics
+  claim terminates
 
   as_written = try @quick_cost(found.as_written)
   swapped = try @quick_cost(found.swapped)
@@ -401,7 +402,9 @@ inline fn Planner.surveyed_costs(self, text: Str, found: Survey) -> (Cost, Cost)
   proof survey_gives_savings(self, text, found, as_written, swapped)
 
   // Each approved character here is a swap, and so is wide. Both narrow rewordings make them all.
-  saves = (swapped.encoding is :narrow) & (swapped.segments < as_written.segments)
+  saves = (swapped.encoding is :narrow)
+    & (swapped.segments < as_written.segments)
+    & (not @approved.leave_blank(text))
   sent = if saves { swapped } else { as_written }
 
   // Making just the shorter ones gives that text too, or else one that's still wide.
@@ -454,6 +457,7 @@ fn Planner.rewrite(
     if best.segments > 1
         and @reword(rewording, text, kept, as_written, edit scratch) is some(cost)
         and cost.segments < best.segments
+        and not substitutions.is_blank(scratch)
         and @approved.stay_apart(rewording, text, kept, scratch) {
       best = cost
       chosen = rewording
@@ -465,7 +469,8 @@ fn Planner.rewrite(
 }
 
 // Leaves a rewording's text in `out`, and returns its cost. Returns none if it has nothing new to
-// try, has the wrong encoding or can't be split. The caller has to check that it joins nothing.
+// try, has the wrong encoding or can't be split. The caller has to check that it isn't blank and
+// joins nothing.
 inline fn Planner.reword(
   self,
   rewording: Rewording,

@@ -455,3 +455,50 @@ pub fn Substitutions.stay_apart(
   proof usual_run_joins_nothing(used, @ascii, text, edge, passed, visited, text.size)
   is_apart
 }
+
+const blanks = ascii_set(" \n\r")
+
+// Unlike `Str.is_blank`, this is false of a tab or a no-break space.
+pub inline fn is_blank(text: Str) -> Bool {
+  claim result == rules.is_blank(text)
+
+  text.bytes.skip(0, blanks) == text.size
+}
+
+// Whether `text` would be blank with every approved substitution made.
+pub inline fn Substitutions.leave_blank(self, text: Str) -> Bool {
+  claim result == rules.is_blank(substituted(@all(), text, 0))
+  claim never panics
+  claim terminates
+
+  // Most messages start with an ASCII letter that has no mark and no replacement.
+  starts_plainly = text.size > 1
+    and ' ' < text[0] < 0x80
+    and text[1] < characters.first_mark_byte
+    and not @ascii.has(text[0])
+  not starts_plainly and @leave_each_blank(text)
+}
+
+// Goes a character at a time, and stops at the first that isn't left blank.
+fn Substitutions.leave_each_blank(self, text: Str) -> Bool {
+  claim result == rules.is_blank(substituted(@all(), text, 0))
+  claim never panics
+  claim terminates
+
+  proof utf8.starts_on_a_boundary(text)
+  var start: Size = 0
+  while start < text.size {
+    decreases text.size - start
+    invariant text.is_boundary(start)
+    invariant rules.is_blank(substituted(@all(), text, 0))
+      == rules.is_blank(substituted(@all(), text, start))
+
+    end = characters.end_of(text, start)
+    character = text[start..end]
+    written = if @replacements.get(character) is some(found) { found.text[..] } else { character }
+    if not is_blank(written) { return false }
+    start = end
+  }
+
+  true
+}

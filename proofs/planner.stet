@@ -36,9 +36,10 @@ spec fn Planner.suits(self, rewording: Rewording, text: Str, parts: [Part]) -> B
   }
 }
 
-// The rewording suits the text, and joins no two characters.
+// The rewording suits the text, isn't blank, and joins no two characters.
 spec fn Planner.counts(self, rewording: Rewording, text: Str, parts: [Part]) -> Bool {
   @suits(rewording, text, parts)
+    and not rules.is_blank(@reworded(rewording, text, parts))
     and rules.stays_apart(@approved.used_by(rewording, parts), text, 0, 0, 0)
 }
 
@@ -133,7 +134,7 @@ proof fn survey_gives_savings(
   require planner.is_cost_of(text, as_written),
     planner.is_cost_of(planner.substituted(text), swapped)
 
-  spec saving = if swapped.encoding is :narrow {
+  spec saving = if swapped.encoding is :narrow and not rules.is_blank(planner.substituted(text)) {
     max(as_written.segments - swapped.segments, 0)
   } else {
     0

@@ -54,3 +54,14 @@ test "replacements that are made in place don't leave a message blank either" {
   load.add(text)
   expect load.saved() == 0
 }
+
+test "only spaces, line feeds and carriage returns are blank" {
+  rest = each("\t", "\u{a0}", "\u{200b}", "\u{c}", " \u{304}")
+  expect removing(["😀", "ʻ"]).cheapest(each(smiles, "ʻ".repeat(71)) + rest).text == rest
+}
+
+test "a message that's blank as written is accepted, and isn't made a shorter blank one" {
+  planner = removing([" ", "\r\n"])
+  text = each("", " ".repeat(200), "\r\n\n".repeat(60))
+  expect planner.cheapest(text) == Wording { text, cost: planner.cost(text), saved: 0 }
+}
