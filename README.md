@@ -126,7 +126,7 @@ Some messages get the same answers in a slower way, which takes about a microsec
 
 Keeping each notice's name takes that send from about 190 ns a notice to 300, or to 350 if every name is wide, and bench/keeping.stet times it. Each call with parts allocates a sorted copy of them. A notice goes the slower way if a part cuts through a code point or parts a letter from its mark, or if its name is wide and C wins or comes close. The worst that was found is about four times as long as keeping nothing, where ʻ is removed, every vowel is approved and every name is wide. `changes` always goes the slower way. A message of 500 KB with 100,000 parts takes about 50 ms.
 
-Splitting a bulk send between words takes about twice as long as `plan`, or 125 ns a notice against 65, and bench/between_words.stet times it. A notice with too little room to spare takes about three times as long, and nearly four if it has seven wide segments. The time grows in step with a message's size, and 100 MB takes from 0.1 to 2 s.
+Splitting a bulk send between words takes about twice as long as `plan`, or 125 ns a notice against 65, and bench/between_words.stet times it. A notice with too little room to spare takes three to five times as long, since it's split again and the cut lengths are compared. The time grows in step with a message's size, and 100 MB takes from 0.1 to 2 s, or about 5 s if every character has a space inside it.
 
 ## What's proved
 These hold for any settings, approvals and message, on the vector code and the quick paths as well as the slow one. The claims are in smsplan.stet, between_words.stet, kept_parts.stet, changes.stet and load.stet, and most of the plain definitions that they use are in rules.stet, keeping.stet, cuts.stet, word_breaks.stet, proofs/planner.stet and proofs/between_words.stet.

@@ -17,6 +17,8 @@ fn main() {
   check_names_kept()
   check_many_parts()
   check_long_splits()
+  check_long_cut_lengths()
+  check_long_blanks()
 
   // Finding where one of these starts can mean reading back over all those before it.
   for (character, per_segment) in [("🇹🇴", 16), ("a\u{304}", 33), ("क\u{94d}षि", 16)] {
@@ -127,6 +129,24 @@ fn check_long_splits() {
     if segments.join("") != text { panic("the segments don't rejoin") }
     if segments.size != planner.cost(text).segments { panic("a word break cost a segment") }
     if not segments[0].ends_with(" ") { panic("the first word break wasn't used") }
+  }
+}
+
+// Sparing "malo" would cut every link. Both splits cut the last word 100,000 times, so measuring it
+// afresh for each cut would take minutes.
+fn check_long_cut_lengths() {
+  planner = Planner.new(carrier.gsm())
+  links = "t.to/pay {"x".repeat(143)} ".repeat(100_000)
+  text = "{"x".repeat(150)} malo {"x".repeat(141)} {links}{"x".repeat(153 * 100_000 + 6)}"
+  if planner.plan_between_words(text) != planner.plan(text) { panic("the links were cut") }
+}
+
+fn check_long_blanks() {
+  planner = approving(Map.of_pairs([("😀", ""), ("ʻ", " ")]))
+  for piece in ["😀 ", "ʻ\r\n"] {
+    text = piece.repeat(1_000_000)
+    if planner.cheapest(text).text != text { panic("a message was made blank") }
+    if planner.cheapest(text + "!").saved == 0 { panic("a saving was lost") }
   }
 }
 
