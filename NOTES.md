@@ -23,7 +23,6 @@ None.
 
 ## Other rules
 - An empty message takes one narrow segment.
-- There's no limit on a message's segments, though a network may have one.
 - A message is refused if it has to be split, and one of its characters is too long for a segment, even if that character has an approved replacement.
 - A replacement isn't replaced in its turn. It may be empty, and needn't be narrow.
 - A CR and an LF that meet in a wording don't count as joined, since neither is a letter or a mark. That goes for kept ones too.

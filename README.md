@@ -48,6 +48,9 @@ Sione's notice gets apostrophes and drops to one segment. Sālote's ā keeps her
 
 A character is what a person sees, so a vowel and its combining macron stay together. A call that has to split a message fails with `CharacterTooLong` if one character wouldn't fit in a segment. Each code point in `alphabet` or `double_cost` is a symbol, so list an accented letter as one code point. Narrow capacities count one unit for each symbol, or two for a double-cost one, and wide capacities count UTF-16 code units. Packing the segments' bytes and headers is left to your gateway.
 
+- **Neither `alphabet` nor `double_cost` has separators.** A space or a comma in one is a symbol. So `double_cost: "[ ] €"` makes every space cost double, and "malo " 30 times then counts as 180 units and not 150.
+- **The package sets no limit on a message's segments,** so check the count against your network's limit. 39,016 letters are planned as 256 segments, though the standard multipart header counts only to 255.
+
 demo/main.stet totals 10,000 notices, with the GSM 03.38 alphabet from demo/carrier.stet. Build and run it with `stet build demo/main.stet -o tmp/demo && tmp/demo`.
 
 ## The cheapest wording
@@ -124,7 +127,7 @@ Some messages get the same answers in a slower way, which takes about a microsec
 - Those with an approved character that can't be replaced in place. To be replaced in place, it has to be wide and have two or three bytes, and its replacement has to be single-cost and no longer in bytes. There's room for up to 64 of them.
 - Those for which wording C wins, or comes close. If the benchmark's ʻ is removed rather than made an apostrophe, that about doubles the time of a send.
 
-Keeping each notice's name takes that send from about 190 ns a notice to 300, or to 350 if every name is wide, and bench/keeping.stet times it. Each call with parts allocates a sorted copy of them. A notice goes the slower way if a part cuts through a code point or parts a letter from its mark, or if its name is wide and C wins or comes close. The worst that was found is about four times as long as keeping nothing, where ʻ is removed, every vowel is approved and every name is wide. `changes` always goes the slower way. A message of 500 KB with 100,000 parts takes about 50 ms.
+Keeping each notice's name takes that send from about 190 ns a notice to 300, or to 350 if every name is wide, and bench/keeping.stet times it. Each call with parts allocates a sorted copy of them. A notice goes the slower way if a part cuts through a code point or parts a letter from its mark, or if its name is wide and C wins or comes close. The worst that was found is five to six times as long as keeping nothing (it has measured from 4.9 to 6.1), where ʻ is removed, every vowel is approved and every name is wide. `changes` always goes the slower way. A message of 500 KB with 100,000 parts takes about 50 ms.
 
 Splitting a bulk send between words takes about twice as long as `plan`, or 125 ns a notice against 65, and bench/between_words.stet times it. A notice with too little room to spare takes three to five times as long, since it's split again and the cut lengths are compared. The time grows in step with a message's size, and 100 MB takes from 0.1 to 2 s, or about 5 s if every character has a space inside it.
 

@@ -128,3 +128,12 @@ test "a phone that shows each segment alone shows the whole message" (_run: u64)
     expect plan.encoding is :wide or plain.fits_narrow(settings, segment)
   }
 }
+
+test "there's no limit on a message's segments" {
+  expect Planner.new(carrier.gsm()).plan("x".repeat(39_016)).segments.size == 256
+}
+
+test "a space in a list of symbols is a symbol too" {
+  planner = Planner.new(Settings { ..carrier.gsm(), double_cost: "[ ] €" })
+  expect planner.cost("malo ".repeat(30)).units == 180
+}
