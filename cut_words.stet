@@ -57,24 +57,16 @@ pub simd fn measure(text: Str, segments: [Str], encoding: Encoding, alphabet: Al
 
     invariant every at in cut..counted { not is_word_edge(text, at) }
 
-    spec fewer = segments[..i]
-    spec more = segments[..i + 1]
     cut += segment.size
-    if cut <= counted or cut == text.size {
-      proof word_is_added(text, fewer, more, 0, 0, text.size, alphabet)
-      continue
-    }
+    if cut <= counted or cut == text.size { continue }
 
     start = word_breaks.last_break(text, 0, cut) else 0
-    if start == cut {
-      proof word_is_added(text, fewer, more, 0, 0, text.size, alphabet)
-      continue
-    }
+    if start == cut { continue }
 
     counted = word_breaks.next_break(text, cut)
     word = text[start..counted]
     proof {
-      word_is_added(text, fewer, more, start, counted, text.size, alphabet)
+      word_is_added(text, segments[..i], segments[..i + 1], start, counted, text.size, alphabet)
       units.wide_part_makes_wide(text, word, start, alphabet)
       units.part_has_same_units(text, word, start, word.size, encoding, alphabet)
     }

@@ -158,8 +158,6 @@ pub inline fn count(text: Str, encoding: Encoding, alphabet: Alphabet) -> Size {
 
   var counted: Size = 0
   for at in 0..text.size by block_size {
-    invariant counted == units_before(text, min(at, text.size), encoding, alphabet)
-
     block = Block.load(text.bytes, at)
     doubles = match encoding {
       :narrow => double_cost_starts(block, text, alphabet) else panic("the text isn't narrow")

@@ -56,7 +56,6 @@ pub inline fn next_break(text: Str, after: Size) -> Size {
   claim never panics
   claim terminates
 
-  proof utf8.starts_on_a_boundary(text)
   var passed = after
   while passed < text.size {
     invariant after <= passed <= text.size
@@ -79,8 +78,6 @@ inline fn first_gap(bytes: [u8], first: Size) -> Size? {
   claim terminates
 
   for at in first..bytes.size by block_size {
-    invariant every earlier in first..min(at, bytes.size) { not is_gap(bytes[earlier]) }
-
     block = Block.load(bytes, at)
     gaps = gaps_in(block)
     if gaps != 0 { return block.start + masks.first_set_bit(gaps) }

@@ -2,7 +2,7 @@
 
 part of cut_words
 
-// `more` cuts the words that `fewer` does, and the one from `start` up to `end`, if any.
+// `more` cuts the words that `fewer` does, and the one from `start` up to `end`.
 spec fn cuts_one_more(text: [u8], fewer: [Str], more: [Str], start: Int, end: Int) -> Bool {
   0 <= start <= end and every at in 0..text.size {
     if start <= at < end {
