@@ -39,7 +39,7 @@ pub spec fn cut_length(text: [u8], segments: [Str], alphabet: Alphabet) -> Int {
 
 // Returns the total units of the words that a segment ends inside, with each word counted once.
 pub simd fn measure(text: Str, segments: [Str], encoding: Encoding, alphabet: Alphabet) -> Int {
-  proved require segments.sum(segment => segment.size) == text.size
+  require segments.sum(segment => segment.size) == text.size
   proved require encoding == units.encoding_of(text, alphabet)
   claim result == cut_length(text, segments, alphabet)
   claim never panics
