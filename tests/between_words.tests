@@ -32,6 +32,16 @@ test "spaces stay with the last word if they fit" {
   expect split("{x(146)} malo   {x(20)}") == "{x(146)} malo  / {x(20)}"
 }
 
+test "a space before a word that fills a segment is a segment by itself" {
+  word = "y".repeat(153)
+  expect split("{x(148)} malo {word}") == "{x(148)} malo/ /{word}"
+}
+
+test "a word that just fits stays in its segment before an LF, but moves before a CR LF" {
+  expect split("{x(148)} malo\n{x(20)}") == "{x(148)} malo/\n{x(20)}"
+  expect split("{x(148)} malo\r\n{x(20)}") == "{x(148)} /malo\r\n{x(20)}"
+}
+
 test "a link moves whole if its double-cost symbol doesn't leave it room" {
   text = "{x(145)}\nt.to/~a {x(10)}"
   expect encoding(text) is :narrow

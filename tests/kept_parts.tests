@@ -161,6 +161,25 @@ test "a message that's refused has no list of changes" {
   expect planner().changes(text) fails CharacterTooLong { offset: 0, capacity: 67 }
 }
 
+test "a kept CR and a kept LF may meet" {
+  planner = samples.planner_with(carrier.gsm(), Map.of_pairs([("\u{200b}", "")]))
+  text = "ā\r\u{200b}\n{x(67)}"
+  parts = [part(2, 3), part(6, 7)]
+  expect planner.cheapest_keeping(text, parts) == one_segment("ā\r\n{x(67)}", :wide, 70, 1, 0)
+  expect planner.changes(text, parts) == [change(3, "\u{200b}", "")]
+}
+
+test "a kept link goes out unchanged, and whole if its wording is split between words" {
+  planner = samples.planner_with(carrier.gsm(), Map.of_pairs([("ʻ", "'"), ("~", "-")]))
+  text = "ʻ{x(147)} t.to/~a {x(20)}"
+  link = part(150, 157)
+  wording = planner.cheapest_keeping(text, [link])
+  cost = Cost { encoding: :narrow, units: 178, segments: 2 }
+  expect wording == KeptWording { text: "'{x(147)} t.to/~a {x(20)}", cost, saved: 1, price: 0 }
+  expect planner.changes(text, [link]) == [change(0, "ʻ", "'")]
+  expect planner.plan_between_words(wording.text).segments == ["'{x(147)} ", "t.to/~a {x(20)}"]
+}
+
 // Returns what the changes make of the text. Each has to be of a whole character that's approved
 // and isn't kept, and they have to be in order.
 fn changed(approved: Map<Text, Text>, text: Str, parts: [Part], changes: [Change]) -> Text {

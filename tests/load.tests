@@ -32,6 +32,19 @@ test "a message that's refused isn't counted" {
   expect load.saved() == 0 and load.culprits().is_empty()
 }
 
+test "a load doesn't see an approval that comes after it was made" {
+  var planner = Planner.new(carrier.gsm())
+  var earlier = Load.new(planner)
+  planner.approve("ʻ", "'")
+  var later = Load.new(planner)
+
+  text = "ʻ" + "x".repeat(70)
+  earlier.add(text)
+  later.add(text)
+  expect earlier.as_written.segments == 2 and earlier.saved() == 0
+  expect later.as_written.segments == 2 and later.saved() == 1
+}
+
 fn plain_totals(settings: Settings, texts: [Text]) -> Totals {
   Totals {
     narrow_messages: texts.count(text => plain.fits_narrow(settings, text)),

@@ -1,7 +1,9 @@
 // Which wording is chosen: the message as written, A (made narrow), B (made narrow and short) or C
 // (made short).
 
-import smsplan { Cost, Culprit, Encoding, Load, Planner, Settings, Totals, Wording }
+import smsplan {
+  CharacterTooLong, Cost, Culprit, Encoding, Load, Planner, Settings, Totals, Wording,
+}
 import ../demo/carrier
 import ./samples
 
@@ -63,6 +65,43 @@ test "A wins a tie with C" {
 test "C wins if it saves more than A" {
   planner = approving([("…", "..."), ("ʻ", "")])
   expect planner.cheapest("…ʻ".repeat(70)) == one_segment("…".repeat(70), :wide, 70, 2)
+}
+
+test "C can replace a letter and its mark with one wide code point" {
+  planner = approving([("a\u{304}", "\u{101}")])
+  text = "Ma\u{304}lo{x(66)}"
+  expect planner.cheapest(text) == one_segment("M\u{101}lo{x(66)}", :wide, 70, 1)
+
+  var load = Load.new(planner)
+  load.add(text)
+  expect load.culprits() == [Culprit { character: "a\u{304}", messages: 1, occurrences: 1 }]
+}
+
+test "two spellings of a letter are approved separately, and are separate culprits" {
+  planner = approving([("\u{101}", "aa")])
+  text = "M\u{101}lo Ma\u{304}lo {x(70)}"
+  cost = Cost { encoding: :wide, units: 81, segments: 2 }
+  expect planner.cheapest(text) == Wording { text, cost, saved: 0 }
+
+  var load = Load.new(planner)
+  load.add(text)
+  expect load.culprits() == [
+    Culprit { character: "a\u{304}", messages: 1, occurrences: 1 },
+    Culprit { character: "\u{101}", messages: 1, occurrences: 1 },
+  ]
+}
+
+test "a character that's too long is refused even if it has a replacement" {
+  character = "a" + "\u{304}".repeat(70)
+  planner = approving([(character, "aa")])
+  text = "Malo {character}"
+  expect planner.cheapest(text) fails CharacterTooLong { offset: 5, capacity: 67 }
+  expect planner.changes(text) fails CharacterTooLong { offset: 5, capacity: 67 }
+
+  var load = Load.new(planner)
+  expect load.add(text) fails CharacterTooLong { offset: 5, capacity: 67 }
+  expect load.as_written == Totals {} and load.with_substitutions == Totals {}
+  expect load.rewritten_messages == 0 and load.culprits().is_empty()
 }
 
 test "C is found when it only just saves a segment, for each kind of swap that's shorter" {
