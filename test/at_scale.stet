@@ -7,6 +7,7 @@ import ../bench/wordings
 import ../demo/carrier
 import ../demo/notices
 import ../tests/plain
+import ../tests/shorthand { approving, planner_with, x }
 
 const subscribers = 100_000
 
@@ -71,16 +72,10 @@ fn check_jumbles() {
   check_send(more, texts[..2_000])
 }
 
-fn approving(approved: Map<Text, Text>) -> Planner {
-  var planner = Planner.new(carrier.gsm())
-  for character, replacement in approved { planner.approve(character, replacement) }
-  planner
-}
-
 // With ū removed, wording C sometimes wins.
 fn check_names_kept() {
   approved = Map<Text, Text>.of_pairs(wordings.approvals() + [("ū", "")])
-  planner = approving(approved)
+  planner = planner_with(carrier.gsm(), approved)
   var load = Load.new(planner), unkept = Load.new(planner), price = 0
   for text in wordings.notices(5_000, 6) {
     name = wordings.name_in(text)
@@ -103,7 +98,7 @@ fn check_names_kept() {
 // each part over most of the others.
 fn check_many_parts() {
   count = 100_000
-  planner = approving(Map.of_pairs([("~", "-"), ("ʻ", "'")]))
+  planner = approving([("~", "-"), ("ʻ", "'")])
   text = "~ʻ~ ".repeat(count)
   var apart = List.filled_by(count, i => Part { start: 5 * i, end: 5 * i + 1 }), rng = random.new(7)
   rng.shuffle(edit apart)
@@ -136,13 +131,13 @@ fn check_long_splits() {
 // afresh for each cut would take minutes.
 fn check_long_cut_lengths() {
   planner = Planner.new(carrier.gsm())
-  links = "t.to/pay {"x".repeat(143)} ".repeat(100_000)
-  text = "{"x".repeat(150)} malo {"x".repeat(141)} {links}{"x".repeat(153 * 100_000 + 6)}"
+  links = "t.to/pay {x(143)} ".repeat(100_000)
+  text = "{x(150)} malo {x(141)} {links}{x(153 * 100_000 + 6)}"
   if planner.plan_between_words(text) != planner.plan(text) { panic("the links were cut") }
 }
 
 fn check_long_blanks() {
-  planner = approving(Map.of_pairs([("😀", ""), ("ʻ", " ")]))
+  planner = approving([("😀", ""), ("ʻ", " ")])
   for piece in ["😀 ", "ʻ\r\n"] {
     text = piece.repeat(1_000_000)
     if planner.cheapest(text).text != text { panic("a message was made blank") }
@@ -152,7 +147,7 @@ fn check_long_blanks() {
 
 fn check_send(approved: Map<Text, Text>, texts: [Text]) {
   settings = carrier.gsm()
-  planner = approving(approved)
+  planner = planner_with(settings, approved)
 
   var load = Load.new(planner)
   var sent = 0

@@ -4,6 +4,7 @@ import unicode
 import ../demo/carrier
 import ./plain
 import ./samples
+import ./shorthand { x }
 
 // Splits a text between words with the usual settings, and puts a slash at each cut.
 fn split(text: Str) -> Text {
@@ -11,8 +12,6 @@ fn split(text: Str) -> Text {
 }
 
 fn encoding(text: Str) -> Encoding { Planner.new(carrier.gsm()).plan_between_words(text).encoding }
-
-fn x(count: Int) -> Text { "x".repeat(count) }
 
 test "a wide notice is split between words" {
   first = "Sālote, ʻoku ʻosi hoʻo paʻanga telefoni ʻapongipongi. Fakafonu he "

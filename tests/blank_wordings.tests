@@ -2,10 +2,10 @@
 
 import smsplan { Cost, KeptWording, Load, Part, Planner, Totals, Wording }
 import ../demo/carrier
-import ./samples
+import ./shorthand { approving, planner_with }
 
 fn removing(characters: [Text]) -> Planner {
-  samples.planner_with(carrier.gsm(), Map.of(characters, character => (character, "")))
+  planner_with(carrier.gsm(), Map.of(characters, character => (character, "")))
 }
 
 const smiles: Text = "😀".repeat(36)
@@ -46,7 +46,7 @@ test "a kept part that stops a wording from being blank has a negative price" {
 }
 
 test "replacements that are made in place don't leave a message blank either" {
-  planner = samples.planner_with(carrier.gsm(), Map.of_pairs([("ʻ", each("", " ", "\n"))]))
+  planner = approving([("ʻ", each("", " ", "\n"))])
   text = "ʻ".repeat(71) + each("", " ", "\r\n")
   expect planner.cheapest(text).text == text
 

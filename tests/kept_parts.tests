@@ -1,39 +1,30 @@
 // Wordings that keep parts of a message, and the lists of their changes. The numbered cases are the
 // ticket's.
 
-import sim
 import smsplan {
-  BadPart, Capacity, Change, CharacterTooLong, Cost, Culprit, Encoding, KeptWording, Load, Part,
-  Planner, Settings, Totals,
+  BadPart, Capacity, Change, CharacterTooLong, Cost, Culprit, KeptWording, Load, Part, Planner,
+  Settings, Totals,
 }
 import unicode
 import ../bench/wordings
 import ../demo/carrier
 import ./plain
 import ./samples
+import ./shorthand { approving, one_segment, planner_with, x }
 
 fn planner() -> Planner {
-  samples.planner_with(
-    carrier.gsm(),
-    Map.of_pairs([
-      ("ʻ", "'"),
-      ("ā", "aa"),
-      ("a\u{304}", "aa"),
-      ("~", "-"),
-      ("[", "("),
-      ("]", ")"),
-      ("\u{200b}", ""),
-    ]),
-  )
+  approving([
+    ("ʻ", "'"),
+    ("ā", "aa"),
+    ("a\u{304}", "aa"),
+    ("~", "-"),
+    ("[", "("),
+    ("]", ")"),
+    ("\u{200b}", ""),
+  ])
 }
-
-fn x(count: Size) -> Text { "x".repeat(count) }
 
 fn part(start: Int, end: Int) -> Part { Part { start, end } }
-
-fn one_segment(text: Str, encoding: Encoding, units: Size, saved: Size, price: Int) -> KeptWording {
-  KeptWording { text, cost: Cost { encoding, units, segments: 1 }, saved, price }
-}
 
 fn still_wide(text: Str, units: Size, segments: Size, price: Int) -> KeptWording {
   KeptWording { text, cost: Cost { encoding: :wide, units, segments }, saved: 0, price }
@@ -42,25 +33,38 @@ fn still_wide(text: Str, units: Size, segments: Size, price: Int) -> KeptWording
 test "1: a kept wide name leaves its message as written, at a price" {
   text = "Sālote ʻoku {x(130)}"
   expect planner().cheapest_keeping(text, [part(0, 7)]) == still_wide(text, 142, 3, 2)
-  expect planner().cheapest_keeping(text, [])
-    == one_segment("Saalote 'oku {x(130)}", :narrow, 143, 2, 0)
+  expect planner().cheapest_keeping(text, []) == KeptWording {
+    text: "Saalote 'oku {x(130)}",
+    cost: one_segment(:narrow, 143),
+    saved: 2,
+    price: 0,
+  }
 }
 
 test "2: a kept narrow name costs nothing" {
-  expect planner().cheapest_keeping("Sione ʻoku mālie {x(130)}", [part(0, 5)])
-    == one_segment("Sione 'oku maalie {x(130)}", :narrow, 148, 2, 0)
+  expect planner().cheapest_keeping("Sione ʻoku mālie {x(130)}", [part(0, 5)]) == KeptWording {
+    text: "Sione 'oku maalie {x(130)}",
+    cost: one_segment(:narrow, 148),
+    saved: 2,
+    price: 0,
+  }
 }
 
 test "3: a kept link keeps its double-cost symbol" {
   text = "ʻ[1] t.to/~a {x(146)}"
-  expect planner().cheapest_keeping(text, [part(6, 13)])
-    == one_segment("'(1) t.to/~a {x(146)}", :narrow, 160, 2, 0)
+  expect planner().cheapest_keeping(text, [part(6, 13)]) == KeptWording {
+    text: "'(1) t.to/~a {x(146)}",
+    cost: one_segment(:narrow, 160),
+    saved: 2,
+    price: 0,
+  }
+
   expect planner().cheapest_keeping(text, []).text == "'(1) t.to/-a {x(146)}"
 }
 
 test "4: C may still save a segment when a wide character is kept" {
   expect planner().cheapest_keeping("Sālote\u{200b}ʻ{x(63)}", [part(0, 7)])
-    == one_segment("Sāloteʻ{x(63)}", :wide, 70, 1, 0)
+    == KeptWording { text: "Sāloteʻ{x(63)}", cost: one_segment(:wide, 70), saved: 1, price: 0 }
 }
 
 test "5: a load totals the wordings that would be sent, and their prices" {
@@ -83,7 +87,7 @@ test "6: a character is kept whole if any of its bytes is in a part" {
   expect planner().cheapest_keeping(text, [each(part(0, 2), part(3, 4))])
     == still_wide(text, 78, 2, 1)
   expect planner().cheapest_keeping(text, [part(2, 2), part(4, 8), part(5, 9), part(0, 1)])
-    == one_segment("Saalote {x(70)}", :narrow, 78, 1, 0)
+    == KeptWording { text: "Saalote {x(70)}", cost: one_segment(:narrow, 78), saved: 1, price: 0 }
 }
 
 test "7: a part has to lie in its message" {
@@ -108,8 +112,13 @@ test "7: a load that refuses a part is left as it was" {
 
 test "8: the price is negative where keeping helps" {
   text = "a\u{200b}\u{304}\u{200b}{x(67)}"
-  expect planner().cheapest_keeping(text, [part(1, 4)])
-    == one_segment("a\u{200b}\u{304}{x(67)}", :wide, 70, 1, -1)
+  expect planner().cheapest_keeping(text, [part(1, 4)]) == KeptWording {
+    text: "a\u{200b}\u{304}{x(67)}",
+    cost: one_segment(:wide, 70),
+    saved: 1,
+    price: -1,
+  }
+
   expect planner().cheapest_keeping(text, []) == still_wide(text, 71, 2, 0)
 
   var load = Load.new(planner())
@@ -162,15 +171,16 @@ test "a message that's refused has no list of changes" {
 }
 
 test "a kept CR and a kept LF may meet" {
-  planner = samples.planner_with(carrier.gsm(), Map.of_pairs([("\u{200b}", "")]))
+  planner = approving([("\u{200b}", "")])
   text = "ā\r\u{200b}\n{x(67)}"
   parts = [part(2, 3), part(6, 7)]
-  expect planner.cheapest_keeping(text, parts) == one_segment("ā\r\n{x(67)}", :wide, 70, 1, 0)
+  expect planner.cheapest_keeping(text, parts)
+    == KeptWording { text: "ā\r\n{x(67)}", cost: one_segment(:wide, 70), saved: 1, price: 0 }
   expect planner.changes(text, parts) == [change(3, "\u{200b}", "")]
 }
 
 test "a kept link goes out unchanged, and whole if its wording is split between words" {
-  planner = samples.planner_with(carrier.gsm(), Map.of_pairs([("ʻ", "'"), ("~", "-")]))
+  planner = approving([("ʻ", "'"), ("~", "-")])
   text = "ʻ{x(147)} t.to/~a {x(20)}"
   link = part(150, 157)
   wording = planner.cheapest_keeping(text, [link])
@@ -204,10 +214,6 @@ fn changed(approved: Map<Text, Text>, text: Str, parts: [Part], changes: [Change
   out
 }
 
-fn plain_count(settings: Settings, text: Str) -> Size {
-  (plain.segments(settings, text) else panic("it was accepted")).size
-}
-
 fn expect_plain_wording(
   settings: Settings,
   approved: Map<Text, Text>,
@@ -221,13 +227,13 @@ fn expect_plain_wording(
   }
 
   expected = plain.cheapest(settings, approved, text, parts) else panic("it was accepted")
-  segments = plain_count(settings, expected)
+  segments = plain.segment_count(settings, expected)
   wording = planner.cheapest_keeping(text, parts)
   expect wording == KeptWording {
     text: expected,
     cost: planner.cost(expected),
-    saved: plain_count(settings, text) - segments,
-    price: segments - plain_count(settings, unkept),
+    saved: plain.segment_count(settings, text) - segments,
+    price: segments - plain.segment_count(settings, unkept),
   }
 
   expect changed(approved, text, parts, planner.changes(text, parts)) == expected
@@ -239,7 +245,7 @@ fn expect_plain_wording(
 }
 
 fn expect_plain_wordings(settings: Settings, approved: Map<Text, Text>, texts: [Text]) {
-  planner = samples.planner_with(settings, approved)
+  planner = planner_with(settings, approved)
   for text in texts {
     expect_plain_wording(settings, approved, planner, text, samples.any_parts(text))
   }
@@ -270,7 +276,7 @@ test "so is that of a message whose wordings may be blank" (_run: u64) {
 
 test "so are those of the benchmark's notices, with their names kept" {
   approved = Map<Text, Text>.of_pairs(wordings.approvals() + [(each("\u{200b}", "ū"), "")])
-  planner = samples.planner_with(carrier.gsm(), approved)
+  planner = planner_with(carrier.gsm(), approved)
   for text in wordings.notices(60, 5) {
     expect_plain_wording(carrier.gsm(), approved, planner, text, [wordings.name_in(text)])
   }
@@ -280,7 +286,7 @@ test "so is that of any one part of a notice, wherever it starts and ends" {
   approved =
     Map<Text, Text>.of_pairs([("ā", "aa"), ("’", each("'", "")), ("o\u{304}", each("oo", "o"))])
   settings = Settings { ..carrier.gsm(), wide: Capacity { single: each(8, 9), multipart: 8 } }
-  planner = samples.planner_with(settings, approved)
+  planner = planner_with(settings, approved)
   text = "aā’é€o\u{304}\r\no"
   for start in 0..=text.size {
     for end in start..=text.size {

@@ -4,6 +4,7 @@ import ../bench/wordings
 import ../demo/carrier
 import ./plain
 import ./samples
+import ./shorthand { approving, planner_with, x }
 
 test "a load shows its totals, its savings and its culprits" {
   var planner = Planner.new(carrier.gsm())
@@ -38,7 +39,7 @@ test "a load doesn't see an approval that comes after it was made" {
   planner.approve("ʻ", "'")
   var later = Load.new(planner)
 
-  text = "ʻ" + "x".repeat(70)
+  text = "ʻ" + x(70)
   earlier.add(text)
   later.add(text)
   expect earlier.as_written.segments == 2 and earlier.saved() == 0
@@ -49,9 +50,7 @@ fn plain_totals(settings: Settings, texts: [Text]) -> Totals {
   Totals {
     narrow_messages: texts.count(text => plain.fits_narrow(settings, text)),
     wide_messages: texts.count(text => not plain.fits_narrow(settings, text)),
-    segments: texts.sum(
-      text => (plain.segments(settings, text) else panic("it was accepted")).size
-    ),
+    segments: texts.sum(text => plain.segment_count(settings, text)),
   }
 }
 
@@ -70,7 +69,7 @@ fn plain_culprits(settings: Settings, texts: [Text]) -> List<Culprit> {
 }
 
 fn expect_plain_load(settings: Settings, approved: Map<Text, Text>, texts: [Text]) {
-  planner = samples.planner_with(settings, approved)
+  planner = planner_with(settings, approved)
   var load = Load.new(planner), written = List<Text>(), sent = List<Text>(), changed = 0
   for text in texts {
     cheapest = plain.cheapest(settings, approved, text) else {
@@ -128,7 +127,7 @@ test "so does a load of the benchmark's notices" {
 
 // Most of the messages have parts to keep.
 fn expect_plain_prices(settings: Settings, approved: Map<Text, Text>, texts: [Text]) {
-  var load = Load.new(samples.planner_with(settings, approved)), unkept = copy load
+  var load = Load.new(planner_with(settings, approved)), unkept = copy load
   var sent = List<Text>(), prices = List<Int>(), changed = 0
   for text in texts {
     parts = samples.any_parts(text)
@@ -182,7 +181,7 @@ test "so does one that keeps parts of messages whose wordings may be blank" (_ru
 
 test "culprits are counted however often they appear, and can be listed at any time" {
   (common, repeats) = (each("ā", "ʻ"), each(1, 254, 255, 256, 370))
-  var load = Load.new(samples.planner_with(carrier.gsm(), Map.of_pairs(wordings.approvals())))
+  var load = Load.new(approving(wordings.approvals()))
   for messages in 1..=520 {
     load.add(common.repeat(repeats))
     if messages % 128 <= 1 {
@@ -198,7 +197,7 @@ test "a culprit is counted once in each message, as a long load goes from quick 
 }
 
 test "of two approved characters that want the same slot, only the one that appears is blamed" {
-  var load = Load.new(samples.planner_with(carrier.gsm(), Map.of_pairs([("→", ">"), ("−", "-")])))
+  var load = Load.new(approving([("→", ">"), ("−", "-")]))
   character = each("→", "−")
   load.add(character + ".".repeat(80))
   expect load.culprits() == [Culprit { character, messages: 1, occurrences: 1 }]

@@ -50,6 +50,11 @@ pub fn segments(settings: Settings, text: Str) -> List<Text>? {
   full + [current]
 }
 
+// The text has to be one that isn't refused.
+pub fn segment_count(settings: Settings, text: Str) -> Size {
+  (segments(settings, text) else panic("it was accepted")).size
+}
+
 // How many of the characters from `first` on fit in a segment, given the units of each.
 fn fitting(sizes: [Int], first: Int, room: Int) -> Int {
   var count = 0, used = 0

@@ -1,15 +1,9 @@
 // Which wording is chosen: the message as written, A (made narrow), B (made narrow and short) or C
 // (made short).
 
-import smsplan {
-  CharacterTooLong, Cost, Culprit, Encoding, Load, Planner, Settings, Totals, Wording,
-}
+import smsplan { CharacterTooLong, Cost, Culprit, Load, Planner, Settings, Totals, Wording }
 import ../demo/carrier
-import ./samples
-
-fn approving(pairs: [(Text, Text)]) -> Planner {
-  samples.planner_with(carrier.gsm(), Map.of_pairs(pairs))
-}
+import ./shorthand { approving, one_segment, planner_with, x }
 
 fn approving_symbols() -> Planner {
   approving([("ʻ", "'"), ("€", "EUR"), ("é", "e"), ("[", "("), ("]", ")")])
@@ -17,28 +11,24 @@ fn approving_symbols() -> Planner {
 
 fn approving_wide() -> Planner { approving([("\u{200b}", ""), ("ā", "aa"), ("ʻ", "'")]) }
 
-fn x(count: Size) -> Text { "x".repeat(count) }
-
-fn one_segment(text: Str, encoding: Encoding, units: Size, saved: Size) -> Wording {
-  Wording { text, cost: Cost { encoding, units, segments: 1 }, saved }
-}
-
 test "A keeps a narrow symbol whose replacement is longer" {
-  expect approving_symbols().cheapest("ʻ€{x(157)}") == one_segment("'€{x(157)}", :narrow, 160, 2)
+  expect approving_symbols().cheapest("ʻ€{x(157)}")
+    == Wording { text: "'€{x(157)}", cost: one_segment(:narrow, 160), saved: 2 }
 }
 
 test "A wins a tie with B" {
   expect approving_symbols().cheapest("René ʻ[1]{x(70)}")
-    == one_segment("René '[1]{x(70)}", :narrow, 81, 1)
+    == Wording { text: "René '[1]{x(70)}", cost: one_segment(:narrow, 81), saved: 1 }
 }
 
 test "B wins if it saves more than A, and makes only the shorter narrow replacements" {
   expect approving_symbols().cheapest("René ʻ[1]{x(150)}")
-    == one_segment("René '(1){x(150)}", :narrow, 159, 2)
+    == Wording { text: "René '(1){x(150)}", cost: one_segment(:narrow, 159), saved: 2 }
 }
 
 test "B can shorten a message that's already narrow" {
-  expect approving_symbols().cheapest("[€]{x(156)}") == one_segment("(€){x(156)}", :narrow, 160, 1)
+  expect approving_symbols().cheapest("[€]{x(156)}")
+    == Wording { text: "(€){x(156)}", cost: one_segment(:narrow, 160), saved: 1 }
 }
 
 test "a load totals the wordings that are chosen" {
@@ -55,22 +45,25 @@ test "a load totals the wordings that are chosen" {
 
 test "C shortens a message that has to stay wide, and makes only the shorter replacements" {
   expect approving_wide().cheapest("😀ʻā\u{200b}{x(66)}")
-    == one_segment("😀ʻā{x(66)}", :wide, 70, 1)
+    == Wording { text: "😀ʻā{x(66)}", cost: one_segment(:wide, 70), saved: 1 }
 }
 
 test "A wins a tie with C" {
-  expect approving_wide().cheapest("ʻā\u{200b}{x(68)}") == one_segment("'aa{x(68)}", :narrow, 71, 1)
+  expect approving_wide().cheapest("ʻā\u{200b}{x(68)}")
+    == Wording { text: "'aa{x(68)}", cost: one_segment(:narrow, 71), saved: 1 }
 }
 
 test "C wins if it saves more than A" {
   planner = approving([("…", "..."), ("ʻ", "")])
-  expect planner.cheapest("…ʻ".repeat(70)) == one_segment("…".repeat(70), :wide, 70, 2)
+  expect planner.cheapest("…ʻ".repeat(70))
+    == Wording { text: "…".repeat(70), cost: one_segment(:wide, 70), saved: 2 }
 }
 
 test "C can replace a letter and its mark with one wide code point" {
   planner = approving([("a\u{304}", "\u{101}")])
   text = "Ma\u{304}lo{x(66)}"
-  expect planner.cheapest(text) == one_segment("M\u{101}lo{x(66)}", :wide, 70, 1)
+  expect planner.cheapest(text)
+    == Wording { text: "M\u{101}lo{x(66)}", cost: one_segment(:wide, 70), saved: 1 }
 
   var load = Load.new(planner)
   load.add(text)
@@ -110,7 +103,7 @@ test "C is found when it only just saves a segment, for each kind of swap that's
   rest = "ū" + x(69 - count * replacement.size)
   planner = approving([(character, replacement)])
   expect planner.cheapest(character.repeat(count) + rest)
-    == one_segment(replacement.repeat(count) + rest, :wide, 70, 1)
+    == Wording { text: replacement.repeat(count) + rest, cost: one_segment(:wide, 70), saved: 1 }
   expect planner.cheapest(character.repeat(count) + rest + "x").saved == 0
 }
 
@@ -123,8 +116,9 @@ test "a replacement that would only move a cut isn't made" {
 test "C still counts if A and B join two characters or can't be split" {
   settings = Settings { ..carrier.gsm(), alphabet: "Malox!" + each("", "\u{304}") }
   replacement = each("\u{304}", "a" + "\u{304}".repeat(160))
-  planner = samples.planner_with(settings, Map.of_pairs([("¯", replacement), ("!", "")]))
-  expect planner.cheapest("Ma¯lo{x(65)}!") == one_segment("Ma¯lo{x(65)}", :wide, 70, 1)
+  planner = planner_with(settings, Map.of_pairs([("¯", replacement), ("!", "")]))
+  expect planner.cheapest("Ma¯lo{x(65)}!")
+    == Wording { text: "Ma¯lo{x(65)}", cost: one_segment(:wide, 70), saved: 1 }
 }
 
 test "C is passed over as a whole if a further approval makes it join two characters" {
@@ -135,7 +129,7 @@ test "C is passed over as a whole if a further approval makes it join two charac
 
 test "A still counts if B would save more but joins two characters" {
   settings = Settings { ..carrier.gsm(), alphabet: "ax'\n\u{304}" }
-  planner = samples.planner_with(settings, Map.of_pairs([("ʻ", "'"), ("\n", "")]))
+  planner = planner_with(settings, Map.of_pairs([("ʻ", "'"), ("\n", "")]))
   wording = planner.cheapest("ʻa\n\u{304}{x(157)}")
   expect wording.text == "'a\n\u{304}{x(157)}" and wording.saved == 1
 }

@@ -1,7 +1,7 @@
 // Generates settings and messages that are likely to find a mistake.
 
 import sim
-import smsplan { Capacity, Part, Planner, Settings }
+import smsplan { Capacity, Part, Settings }
 import unicode
 import ../demo/carrier
 
@@ -271,10 +271,4 @@ pub fn any_parts(text: Str) -> List<Part> {
     last = min(first + Sim.below(sim.one_of([2, 8, 200])), edges.size - 1)
     Part { start: edges[first], end: edges[last] }
   })
-}
-
-pub fn planner_with(settings: Settings, approved: Map<Text, Text>) -> Planner {
-  var planner = Planner.new(settings)
-  for character, replacement in approved { planner.approve(character, replacement) }
-  planner
 }

@@ -3,6 +3,7 @@ import unicode
 import ../demo/carrier
 import ./plain
 import ./samples
+import ./shorthand { planner_with, x }
 
 // Returns how many characters each segment has, with the usual settings.
 fn lengths(text: Str) -> List<Int> {
@@ -60,7 +61,7 @@ test "a refusal gives the first long character's byte offset, and its encoding's
   settings = samples.any_settings()
   text = samples.any_message() + "a" + "\u{304}".repeat(210)
   refusal = try plain.refusal(settings, text)
-  planner = samples.planner_with(settings, samples.any_approvals(text))
+  planner = planner_with(settings, samples.any_approvals(text))
   var load = Load.new(planner), refusals = List<CharacterTooLong>()
   _ = planner.plan(text) catch e { refusals.push(e) }
   _ = planner.cost(text) catch e { refusals.push(e) }
@@ -130,7 +131,7 @@ test "a phone that shows each segment alone shows the whole message" (_run: u64)
 }
 
 test "there's no limit on a message's segments" {
-  expect Planner.new(carrier.gsm()).plan("x".repeat(39_016)).segments.size == 256
+  expect Planner.new(carrier.gsm()).plan(x(39_016)).segments.size == 256
 }
 
 test "a space in a list of symbols is a symbol too" {

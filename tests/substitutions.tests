@@ -1,13 +1,10 @@
-import smsplan { BadSubstitution, Capacity, Cost, Encoding, Load, Planner, Settings, Wording }
+import smsplan { BadSubstitution, Capacity, Cost, Encoding, Load, Settings, Wording }
 import unicode
 import ../bench/wordings
 import ../demo/carrier
 import ./plain
 import ./samples
-
-fn approving(pairs: [(Text, Text)]) -> Planner {
-  samples.planner_with(carrier.gsm(), Map.of_pairs(pairs))
-}
+import ./shorthand { approving, planner_with }
 
 // Enough to take a wide message past one segment.
 const filler: Text = ".".repeat(80)
@@ -96,22 +93,18 @@ test "a refused approval says why" {
 }
 
 fn expect_plain_wording(settings: Settings, approved: Map<Text, Text>, texts: [Text]) {
-  planner = samples.planner_with(settings, approved)
+  planner = planner_with(settings, approved)
   for text in texts {
     expected = plain.cheapest(settings, approved, text) else {
       expect planner.cheapest(text) fails _
       continue
     }
 
-    saved = plain_count(settings, text) - plain_count(settings, expected)
+    saved = plain.segment_count(settings, text) - plain.segment_count(settings, expected)
     wording = planner.cheapest(text)
     expect wording == Wording { text: expected, cost: planner.cost(expected), saved }
     expect wording.saved == planner.cost(text).segments - wording.cost.segments
   }
-}
-
-fn plain_count(settings: Settings, text: Str) -> Size {
-  (plain.segments(settings, text) else panic("it was accepted")).size
 }
 
 test "the cheapest wording is the plain version's" (_run: u64) {
@@ -173,7 +166,7 @@ test "a replacement that makes a CR LF is counted as part of that character" {
     wide: Capacity { single: 2, multipart: 2 },
   }
 
-  planner = samples.planner_with(settings, Map.of_pairs([("ā", "\r")]))
+  planner = planner_with(settings, Map.of_pairs([("ā", "\r")]))
   cost = Cost { encoding: :narrow, units: 18, segments: 7 }
   expect planner.cheapest("aaā\naa".repeat(3))
     == Wording { text: "aa\r\naa".repeat(3), cost, saved: 2 }
@@ -195,7 +188,7 @@ test "approving a narrow character's replacement does nothing unless it's shorte
     })
   })
 
-  (fewer, all) = (samples.planner_with(settings, useful), samples.planner_with(settings, approved))
+  (fewer, all) = (planner_with(settings, useful), planner_with(settings, approved))
   for text in texts {
     expected = fewer.cheapest(text) catch _ { continue }
     expect all.cheapest(text) == expected
@@ -207,7 +200,7 @@ test "approvals of narrow characters never lose what making a message narrow sav
   var wide = copy approved
   wide.retain((character, _) => not plain.fits_narrow(settings, character))
 
-  (fewer, all) = (samples.planner_with(settings, wide), samples.planner_with(settings, approved))
+  (fewer, all) = (planner_with(settings, wide), planner_with(settings, approved))
   for text in texts {
     before = fewer.cheapest(text).cost catch _ { continue }
     if before.encoding is :narrow { expect all.cheapest(text).cost.segments <= before.segments }
@@ -232,7 +225,7 @@ fn expect_unapproved_characters_shown(approved: Map<Text, Text>, text: Str, sent
 test "a phone still shows each character that wasn't approved, in order" (_run: u64) {
   text = samples.any_message()
   approved = samples.any_approvals(text)
-  wording = samples.planner_with(samples.any_settings(), approved).cheapest(text) catch _ { return }
+  wording = planner_with(samples.any_settings(), approved).cheapest(text) catch _ { return }
   expect_unapproved_characters_shown(approved, text, wording.text)
 }
 
@@ -255,7 +248,7 @@ test "a replacement between any two kinds of character is made just when it join
   ]
   texts = sides.flat_map(left => sides.map(right => "{left}\u{200b}{right}{filler}"))
 
-  planner = samples.planner_with(carrier.gsm(), approved)
+  planner = planner_with(carrier.gsm(), approved)
   for text in texts {
     expect_unapproved_characters_shown(approved, text, planner.cheapest(text).text)
   }
