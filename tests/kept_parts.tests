@@ -9,7 +9,7 @@ import unicode
 import ../bench/wordings
 import ../demo/carrier
 import ./plain
-import ./samples
+import ./samples { Batch, Kind }
 import ./shorthand { approving, one_segment, planner_with, x }
 
 fn planner() -> Planner {
@@ -214,7 +214,7 @@ fn changed(approved: Map<Text, Text>, text: Str, parts: [Part], changes: [Change
   out
 }
 
-fn expect_plain_wording(
+fn expect_plain_keeping(
   settings: Settings,
   approved: Map<Text, Text>,
   planner: Planner,
@@ -244,41 +244,22 @@ fn expect_plain_wording(
   }
 }
 
-fn expect_plain_wordings(settings: Settings, approved: Map<Text, Text>, texts: [Text]) {
-  planner = planner_with(settings, approved)
-  for text in texts {
-    expect_plain_wording(settings, approved, planner, text, samples.any_parts(text))
-  }
-}
-
 test "the wording that keeps some parts is the plain version's, and its changes give it" (
   _run: u64,
 ) {
-  text = samples.any_message()
-  expect_plain_wordings(samples.any_settings(), samples.any_approvals(text), [text])
-}
-
-test "so is that of an everyday notice" (_run: u64) {
-  expect_plain_wordings(samples.any_settings(), samples.any_notice_approvals(), [
-    samples.any_notice(),
-  ])
-}
-
-test "so is that of a message whose wordings come close" (_run: u64) {
-  contest = samples.any_contest()
-  expect_plain_wordings(contest.settings, contest.approved, contest.texts)
-}
-
-test "so is that of a message whose wordings may be blank" (_run: u64) {
-  contest = samples.any_blank_contest()
-  expect_plain_wordings(contest.settings, contest.approved, contest.texts)
+  kind = each(Kind.all)
+  Batch { settings, approved, texts } = samples.any_batch(kind, long_messages: 1)
+  planner = planner_with(settings, approved)
+  for text in texts {
+    expect_plain_keeping(settings, approved, planner, text, samples.any_parts(text))
+  }
 }
 
 test "so are those of the benchmark's notices, with their names kept" {
   approved = Map<Text, Text>.of_pairs(wordings.approvals() + [(each("\u{200b}", "ū"), "")])
   planner = planner_with(carrier.gsm(), approved)
   for text in wordings.notices(60, 5) {
-    expect_plain_wording(carrier.gsm(), approved, planner, text, [wordings.name_in(text)])
+    expect_plain_keeping(carrier.gsm(), approved, planner, text, [wordings.name_in(text)])
   }
 }
 
@@ -290,7 +271,7 @@ test "so is that of any one part of a notice, wherever it starts and ends" {
   text = "aā’é€o\u{304}\r\no"
   for start in 0..=text.size {
     for end in start..=text.size {
-      expect_plain_wording(settings, approved, planner, text, [part(start, end)])
+      expect_plain_keeping(settings, approved, planner, text, [part(start, end)])
     }
   }
 }

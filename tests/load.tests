@@ -3,7 +3,7 @@ import smsplan { Capacity, CharacterTooLong, Culprit, Load, Planner, Settings, T
 import ../bench/wordings
 import ../demo/carrier
 import ./plain
-import ./samples
+import ./samples { Batch, Kind }
 import ./shorthand { approving, planner_with, x }
 
 test "a load shows its totals, its savings and its culprits" {
@@ -95,23 +95,9 @@ fn expect_plain_load(settings: Settings, approved: Map<Text, Text>, texts: [Text
 }
 
 test "a load agrees with planning each message plainly" (_run: u64) {
-  texts = List.filled_by(Sim.below(6), _ => samples.any_message())
-  expect_plain_load(samples.any_settings(), samples.any_approvals(texts.join("\u{0}")), texts)
-}
-
-test "so does a load of everyday notices" (_run: u64) {
-  texts = List.filled_by(Sim.below(6), _ => samples.any_notice())
-  expect_plain_load(samples.any_settings(), samples.any_notice_approvals(), texts)
-}
-
-test "so does a load of messages whose wordings come close" (_run: u64) {
-  contest = samples.any_contest()
-  expect_plain_load(contest.settings, contest.approved, contest.texts)
-}
-
-test "so does a load of messages whose wordings may be blank" (_run: u64) {
-  contest = samples.any_blank_contest()
-  expect_plain_load(contest.settings, contest.approved, contest.texts)
+  kind = each(Kind.all)
+  Batch { settings, approved, texts } = samples.any_batch(kind, long_messages: Sim.below(6))
+  expect_plain_load(settings, approved, texts)
 }
 
 test "so does a load with more approvals than find a slot" (_run: u64) {
@@ -160,23 +146,9 @@ fn expect_plain_prices(settings: Settings, approved: Map<Text, Text>, texts: [Te
 }
 
 test "a load that keeps parts of some messages agrees with the plain version" (_run: u64) {
-  texts = List.filled_by(Sim.below(6), _ => samples.any_message())
-  expect_plain_prices(samples.any_settings(), samples.any_approvals(texts.join("\u{0}")), texts)
-}
-
-test "so does one that keeps parts of everyday notices" (_run: u64) {
-  texts = List.filled_by(Sim.below(6), _ => samples.any_notice())
-  expect_plain_prices(samples.any_settings(), samples.any_notice_approvals(), texts)
-}
-
-test "so does one that keeps parts of messages whose wordings come close" (_run: u64) {
-  contest = samples.any_contest()
-  expect_plain_prices(contest.settings, contest.approved, contest.texts)
-}
-
-test "so does one that keeps parts of messages whose wordings may be blank" (_run: u64) {
-  contest = samples.any_blank_contest()
-  expect_plain_prices(contest.settings, contest.approved, contest.texts)
+  kind = each(Kind.all)
+  Batch { settings, approved, texts } = samples.any_batch(kind, long_messages: Sim.below(6))
+  expect_plain_prices(settings, approved, texts)
 }
 
 test "culprits are counted however often they appear, and can be listed at any time" {

@@ -5,6 +5,29 @@ import smsplan { Capacity, Part, Settings }
 import unicode
 import ../demo/carrier
 
+// Some messages, with settings and approvals that suit them.
+pub data Batch { settings: Settings, approved: Map<Text, Text>, texts: List<Text> }
+
+// The tests that compare a wording or a load with the plain version try each of these.
+pub type Kind = unusual_text | everyday_notices | close_wordings | nearly_blank
+
+// The first two kinds' messages can be long, so the caller says how many it wants. The others are
+// short, and come ten at a time.
+pub fn any_batch(kind: Kind, long_messages: Size) -> Batch {
+  match kind {
+    :unusual_text => {
+      texts = List.filled_by(long_messages, _ => any_message())
+      Batch { settings: any_settings(), approved: any_approvals(texts.join("\u{0}")), texts }
+    }
+    :everyday_notices => {
+      texts = List.filled_by(long_messages, _ => any_notice())
+      Batch { settings: any_settings(), approved: any_notice_approvals(), texts }
+    }
+    :close_wordings => any_close_batch()
+    :nearly_blank => any_nearly_blank_batch()
+  }
+}
+
 // Code points of every size, including those that join their neighbors: a macron, an acute, a
 // joiner, a skin tone, half a flag, Hangul letters, an Arabic prefix and an Indic conjunct.
 const unusual =
@@ -140,7 +163,7 @@ const everyday: List<Text> = [
 ]
 
 // Like `any_message`, but seldom with anything that joins its neighbor unexpectedly.
-pub fn any_notice() -> Text {
+fn any_notice() -> Text {
   palette = List.filled_by(1 + Sim.below(6), _ => {
     if Sim.below(20) == 0 { any_of(unusual) } else { sim.one_of(everyday) }
   })
@@ -155,7 +178,7 @@ pub fn any_notice() -> Text {
 }
 
 // Approves a short replacement for most of the everyday characters that aren't ASCII.
-pub fn any_notice_approvals() -> Map<Text, Text> {
+fn any_notice_approvals() -> Map<Text, Text> {
   var approved = Map<Text, Text>()
   for character in everyday {
     is_usual = character.size <= 3 and not "éΔ€[\r\n".contains(character)
@@ -198,10 +221,8 @@ const contested: List<Text> = [
   "\u{304}",
 ]
 
-pub data Contest { settings: Settings, approved: Map<Text, Text>, texts: List<Text> }
-
 // Short messages in small segments, so that the wordings often tie, and each one often wins.
-pub fn any_contest() -> Contest {
+pub fn any_close_batch() -> Batch {
   settings = Settings {
     alphabet: "aé\r\n" + sim.one_of(["", "", "\u{304}"]),
     double_cost: "€[",
@@ -221,12 +242,12 @@ pub fn any_contest() -> Contest {
     List.filled_by(Sim.below(30), _ => sim.one_of(palette)).join("")
   })
 
-  Contest { settings, approved, texts }
+  Batch { settings, approved, texts }
 }
 
 // Messages that are blank or nearly so, as they're written or once they're reworded. A tab, a
 // no-break space and a space with a mark only look blank.
-pub fn any_blank_contest() -> Contest {
+fn any_nearly_blank_batch() -> Batch {
   settings = Settings {
     alphabet: "aé \t\r\n",
     double_cost: "~",
@@ -254,7 +275,7 @@ pub fn any_blank_contest() -> Contest {
     pieces.join("")
   })
 
-  Contest { settings, approved, texts }
+  Batch { settings, approved, texts }
 }
 
 // A few parts in any order. They're often short or empty, and half the time they're cut anywhere,

@@ -3,7 +3,7 @@ import unicode
 import ../bench/wordings
 import ../demo/carrier
 import ./plain
-import ./samples
+import ./samples { Batch, Kind }
 import ./shorthand { approving, planner_with }
 
 // Enough to take a wide message past one segment.
@@ -92,7 +92,7 @@ test "a refused approval says why" {
   expect "{BadSubstitution.has_another_replacement("ā")}" == `"ā" already has another replacement`
 }
 
-fn expect_plain_wording(settings: Settings, approved: Map<Text, Text>, texts: [Text]) {
+fn expect_plain_cheapest(settings: Settings, approved: Map<Text, Text>, texts: [Text]) {
   planner = planner_with(settings, approved)
   for text in texts {
     expected = plain.cheapest(settings, approved, text) else {
@@ -108,32 +108,18 @@ fn expect_plain_wording(settings: Settings, approved: Map<Text, Text>, texts: [T
 }
 
 test "the cheapest wording is the plain version's" (_run: u64) {
-  text = samples.any_message()
-  expect_plain_wording(samples.any_settings(), samples.any_approvals(text), [text])
-}
-
-test "so is that of an everyday notice" (_run: u64) {
-  text = samples.any_notice()
-  expect_plain_wording(samples.any_settings(), samples.any_notice_approvals(), [text])
-}
-
-test "so is that of a message whose wordings come close" (_run: u64) {
-  contest = samples.any_contest()
-  expect_plain_wording(contest.settings, contest.approved, contest.texts)
-}
-
-test "so is that of a message whose wordings may be blank" (_run: u64) {
-  contest = samples.any_blank_contest()
-  expect_plain_wording(contest.settings, contest.approved, contest.texts)
+  kind = each(Kind.all)
+  Batch { settings, approved, texts } = samples.any_batch(kind, long_messages: 1)
+  expect_plain_cheapest(settings, approved, texts)
 }
 
 test "so is that of a message with more approved characters than find a slot" (_run: u64) {
   approved = samples.any_crowded_approvals()
-  expect_plain_wording(carrier.gsm(), approved, [approved.keys().join("") + filler])
+  expect_plain_cheapest(carrier.gsm(), approved, [approved.keys().join("") + filler])
 }
 
 test "so are those of the benchmark's notices" {
-  expect_plain_wording(carrier.gsm(), Map.of_pairs(wordings.approvals()), wordings.notices(200, 2))
+  expect_plain_cheapest(carrier.gsm(), Map.of_pairs(wordings.approvals()), wordings.notices(200, 2))
 }
 
 test "a character is replaced or kept wherever it is, in a message of any size" {
@@ -143,13 +129,13 @@ test "a character is replaced or kept wherever it is, in a message of any size" 
     List.filled_by(12, more => ".".repeat(least + more) + piece + ".".repeat(80 * (more % 2)))
   })
 
-  expect_plain_wording(carrier.gsm(), approved, texts + texts.map(text => text + "."))
+  expect_plain_cheapest(carrier.gsm(), approved, texts + texts.map(text => text + "."))
 }
 
 test "hundreds of substitutions can be approved" {
   letters = List.filled_by(300, i => "{Char.of(u32(0x100 + i)) else panic("it's a Latin letter")}")
   approved = Map.of(letters, letter => (letter, "{letter[1] % 10}"))
-  expect_plain_wording(carrier.gsm(), approved, letters.map(letter => letter + filler))
+  expect_plain_cheapest(carrier.gsm(), approved, letters.map(letter => letter + filler))
 }
 
 test "approved characters that want the same slot are all replaced" {
@@ -176,11 +162,11 @@ test "every short message, repeated, has the plain version's wording in tiny seg
   approved = Map<Text, Text>.of_pairs([("ā", each("", "\r", "\n"))])
   settings = samples.tiny_settings(each(3..=5), each("", "\r\n"))
   texts = samples.every_message(["aa", "ā", "\r", "\n"], 4).map(text => text.repeat(3))
-  expect_plain_wording(settings, approved, texts)
+  expect_plain_cheapest(settings, approved, texts)
 }
 
 test "approving a narrow character's replacement does nothing unless it's shorter" (_run: u64) {
-  samples.Contest { settings, approved, texts } = samples.any_contest()
+  Batch { settings, approved, texts } = samples.any_close_batch()
   var useful = copy approved
   useful.retain((character, replacement) => {
     not plain.fits_narrow(settings, character) or Encoding.all.any(chosen => {
@@ -196,7 +182,7 @@ test "approving a narrow character's replacement does nothing unless it's shorte
 }
 
 test "approvals of narrow characters never lose what making a message narrow saved" (_run: u64) {
-  samples.Contest { settings, approved, texts } = samples.any_contest()
+  Batch { settings, approved, texts } = samples.any_close_batch()
   var wide = copy approved
   wide.retain((character, _) => not plain.fits_narrow(settings, character))
 
@@ -253,5 +239,5 @@ test "a replacement between any two kinds of character is made just when it join
     expect_unapproved_characters_shown(approved, text, planner.cheapest(text).text)
   }
 
-  expect_plain_wording(carrier.gsm(), approved, texts)
+  expect_plain_cheapest(carrier.gsm(), approved, texts)
 }
