@@ -2,15 +2,15 @@
 
 import smsplan { CharacterTooLong, Planner }
 import ../demo/carrier
-import ./wordings
+import ./workload
 
 const sends = 20
 
 fn main() {
   var planner = Planner.new(carrier.gsm())
-  for (character, replacement) in wordings.approvals() { planner.approve(character, replacement) }
+  for (character, replacement) in workload.approvals() { planner.approve(character, replacement) }
 
-  notices = wordings.notices(100_000, 1)
+  notices = workload.notices(100_000, 1)
   cheapest = notices.map(notice => planner.cheapest(notice).text)
   compare("as written", planner, notices)
   compare("cheapest wordings", planner, cheapest)

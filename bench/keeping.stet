@@ -2,18 +2,18 @@
 
 import smsplan { BadPart, CharacterTooLong, Load, Part, Planner }
 import ../demo/carrier
-import ./wordings
+import ./workload
 
 const sends = 20
 
 fn main() {
-  notices = wordings.notices(100_000, 1)
-  usual = wordings.approvals()
+  notices = workload.notices(100_000, 1)
+  usual = workload.approvals()
   compare("the usual approvals", usual, notices)
   compare("English only", usual, notices.filter(notice => notice.is_ascii()))
 
   wide_names = notices.filter(notice => {
-    name = wordings.name_in(notice)
+    name = workload.name_in(notice)
     not notice[name.start..name.end].is_ascii()
   })
 
@@ -36,7 +36,7 @@ fn main() {
 fn compare(title: Str, approvals: [(Text, Text)], notices: [Text]) {
   var planner = Planner.new(carrier.gsm())
   for (character, replacement) in approvals { planner.approve(character, replacement) }
-  names = notices.map(notice => wordings.name_in(notice))
+  names = notices.map(notice => workload.name_in(notice))
 
   (unkept, unkept_segments) = time(notices.size, () => send(planner, notices))
   (kept, kept_segments) = time(notices.size, () => send_keeping(planner, notices, names))

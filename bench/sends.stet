@@ -3,13 +3,13 @@
 
 import smsplan { Load, Planner }
 import ../demo/carrier
-import ./wordings
+import ./workload
 
 fn main() {
   sends = Env.args().first()?.to_int() else 100
   var planner = Planner.new(carrier.gsm())
-  for (character, replacement) in wordings.approvals() { planner.approve(character, replacement) }
-  notices = wordings.notices(100_000, 1)
+  for (character, replacement) in workload.approvals() { planner.approve(character, replacement) }
+  notices = workload.notices(100_000, 1)
 
   start = Clock.monotonic()
   var report = ""

@@ -3,7 +3,7 @@
 import random
 import smsplan { Culprit, Load, Part, Planner }
 import unicode
-import ../bench/wordings
+import ../bench/workload
 import ../demo/carrier
 import ../demo/notices
 import ../tests/plain
@@ -13,7 +13,7 @@ const subscribers = 100_000
 
 fn main() {
   check_bulk_notice()
-  check_send(Map.of_pairs(wordings.approvals()), wordings.notices(20_000, 4))
+  check_send(Map.of_pairs(workload.approvals()), workload.notices(20_000, 4))
   check_jumbles()
   check_names_kept()
   check_many_parts()
@@ -74,11 +74,11 @@ fn check_jumbles() {
 
 // With ū removed, wording C sometimes wins.
 fn check_names_kept() {
-  approved = Map<Text, Text>.of_pairs(wordings.approvals() + [("ū", "")])
+  approved = Map<Text, Text>.of_pairs(workload.approvals() + [("ū", "")])
   planner = planner_with(carrier.gsm(), approved)
   var load = Load.new(planner), unkept = Load.new(planner), price = 0
-  for text in wordings.notices(5_000, 6) {
-    name = wordings.name_in(text)
+  for text in workload.notices(5_000, 6) {
+    name = workload.name_in(text)
     wording = planner.cheapest_keeping(text, [name])
     if plain.cheapest(carrier.gsm(), approved, text, [name]) != wording.text {
       panic("a wording isn't the plain version's")

@@ -6,7 +6,7 @@ import smsplan {
   Settings, Totals,
 }
 import unicode
-import ../bench/wordings
+import ../bench/workload
 import ../demo/carrier
 import ./plain
 import ./samples { Batch, Kind }
@@ -256,10 +256,10 @@ test "the wording that keeps some parts is the plain version's, and its changes 
 }
 
 test "so are those of the benchmark's notices, with their names kept" {
-  approved = Map<Text, Text>.of_pairs(wordings.approvals() + [(each("\u{200b}", "ū"), "")])
+  approved = Map<Text, Text>.of_pairs(workload.approvals() + [(each("\u{200b}", "ū"), "")])
   planner = planner_with(carrier.gsm(), approved)
-  for text in wordings.notices(60, 5) {
-    expect_plain_keeping(carrier.gsm(), approved, planner, text, [wordings.name_in(text)])
+  for text in workload.notices(60, 5) {
+    expect_plain_keeping(carrier.gsm(), approved, planner, text, [workload.name_in(text)])
   }
 }
 

@@ -1,6 +1,6 @@
 import sim
 import smsplan { Capacity, CharacterTooLong, Culprit, Load, Planner, Settings, Totals }
-import ../bench/wordings
+import ../bench/workload
 import ../demo/carrier
 import ./plain
 import ./samples { Batch, Kind }
@@ -108,7 +108,7 @@ test "so does a load with more approvals than find a slot" (_run: u64) {
 }
 
 test "so does a load of the benchmark's notices" {
-  expect_plain_load(carrier.gsm(), Map.of_pairs(wordings.approvals()), wordings.notices(300, 3))
+  expect_plain_load(carrier.gsm(), Map.of_pairs(workload.approvals()), workload.notices(300, 3))
 }
 
 // Most of the messages have parts to keep.
@@ -153,7 +153,7 @@ test "a load that keeps parts of some messages agrees with the plain version" (_
 
 test "culprits are counted however often they appear, and can be listed at any time" {
   (common, repeats) = (each("ā", "ʻ"), each(1, 254, 255, 256, 370))
-  var load = Load.new(approving(wordings.approvals()))
+  var load = Load.new(approving(workload.approvals()))
   for messages in 1..=520 {
     load.add(common.repeat(repeats))
     if messages % 128 <= 1 {

@@ -1,6 +1,6 @@
 import smsplan { BadSubstitution, Capacity, Cost, Encoding, Load, Settings, Wording }
 import unicode
-import ../bench/wordings
+import ../bench/workload
 import ../demo/carrier
 import ./plain
 import ./samples { Batch, Kind }
@@ -119,7 +119,7 @@ test "so is that of a message with more approved characters than find a slot" (_
 }
 
 test "so are those of the benchmark's notices" {
-  expect_plain_cheapest(carrier.gsm(), Map.of_pairs(wordings.approvals()), wordings.notices(200, 2))
+  expect_plain_cheapest(carrier.gsm(), Map.of_pairs(workload.approvals()), workload.notices(200, 2))
 }
 
 test "a character is replaced or kept wherever it is, in a message of any size" {

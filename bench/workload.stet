@@ -1,4 +1,5 @@
-// A bulk send's notices, from a dozen wordings in mixed order. Three in four are Tongan.
+// The bulk send that the benchmarks time, and its approvals. Its notices come from a dozen
+// templates in mixed order, and three in four are Tongan.
 
 import random
 import smsplan { Part }
