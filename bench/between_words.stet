@@ -1,10 +1,9 @@
 // Times splitting a bulk send between words, and splitting it as usual.
 
-import smsplan { CharacterTooLong, Planner }
+import smsplan { Planner }
 import ../demo/carrier
+import ./stopwatch { time }
 import ./workload
-
-const sends = 20
 
 fn main() {
   var planner = Planner.new(carrier.gsm())
@@ -31,22 +30,13 @@ fn main() {
 }
 
 fn compare(title: Str, planner: Planner, notices: [Text]) {
-  (usual, usual_segments) = time(notices, notice => planner.plan(notice).segments.size)
-  (between, segments) = time(notices, notice => planner.plan_between_words(notice).segments.size)
+  (usual, usual_segments) =
+    time(notices.size, () => notices.sum(notice => planner.plan(notice).segments.size))
+  (between, segments) = time(
+    notices.size,
+    () => notices.sum(notice => planner.plan_between_words(notice).segments.size),
+  )
   if segments != usual_segments { panic("splitting between words cost a segment") }
 
   Console.print("{title}: {between} ns for each notice, against {usual} as usual")
-}
-
-// Returns the time for each notice in the fastest send, and the send's segments.
-fn time(notices: [Text], split: fn(Str) -> Int fails CharacterTooLong) -> (Int, Int) {
-  var fastest = Int.max_value(), segments = 0
-  for _ in 0..sends {
-    start = Clock.monotonic()
-    segments = 0
-    for notice in notices { segments += split(notice) }
-    fastest = min(fastest, (Clock.monotonic() - start).micros() * 1000 / notices.size)
-  }
-
-  (fastest, segments)
 }

@@ -1,10 +1,9 @@
 // Times the bulk send of sends.stet with each subscriber's name kept, and with nothing kept.
 
-import smsplan { BadPart, CharacterTooLong, Load, Part, Planner }
+import smsplan { Load, Part, Planner }
 import ../demo/carrier
+import ./stopwatch { time }
 import ./workload
-
-const sends = 20
 
 fn main() {
   notices = workload.notices(100_000, 1)
@@ -43,18 +42,6 @@ fn compare(title: Str, approvals: [(Text, Text)], notices: [Text]) {
   Console.print(
     "{title}: {kept} ns for each notice, against {unkept} with nothing kept, at a price of {kept_segments - unkept_segments}"
   )
-}
-
-// Returns the time for each notice in the fastest send, and the send's segments.
-fn time(notices: Size, send_all: fn() -> Int fails CharacterTooLong | BadPart) -> (Int, Int) {
-  var fastest = Int.max_value(), segments = 0
-  for _ in 0..sends {
-    start = Clock.monotonic()
-    segments = send_all()
-    fastest = min(fastest, (Clock.monotonic() - start).micros() * 1000 / notices)
-  }
-
-  (fastest, segments)
 }
 
 fn send(planner: Planner, notices: [Text]) -> Int {
