@@ -18,7 +18,7 @@ test "Tongan letters and curly quotes don't need Unicode's tables" {
   expect is_plain_edge("€5", 3) and is_plain_edge(" 😀", 1)
 }
 
-test "so is an edge after a line feed or a mark" {
+test "a sure edge after a line feed or a mark is one that Unicode's tables give too" {
   before = each("\n", "a\u{304}", "©\u{200d}\u{300}", "क\u{94d}\u{33f}")
   for code in 0..0x2_0000 {
     if code >= 0x2100 and not is_solitary(code) { continue }
@@ -41,6 +41,7 @@ test "ASCII is joined to ASCII or to a mark just when Unicode's tables join them
   }
 }
 
-test "nothing past the code points that those try is taken to stand alone" {
+// The tests above stop there.
+test "no code point from U+20000 on is taken to stand alone" {
   for code in 0x2_0000..0x11_0000 { expect not is_solitary(code) }
 }

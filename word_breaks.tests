@@ -4,12 +4,12 @@ test "a word break is on either side of a space or a line feed" {
   expect last_break(text, 2, 4) == 3 and last_break(text, 3, 4) is none
 }
 
-test "nothing else makes one" {
+test "a hyphen, a full stop, a CR or another kind of space makes no word break" {
   text = "ab" + each("-", ".", "\t", "\r", "\u{a0}", "\u{200b}", "\u{2003}", "\u{2028}") + "cd"
   expect last_break(text, 0, text.size - 1) is none
 }
 
-test "one that's inside a character doesn't count" {
+test "a word break that's inside a character doesn't count" {
   expect last_break("a b\r\nc", 0, 4) == 2 and last_break("a b\r\nc", 0, 5) == 5
   expect last_break("ab \u{304}cd", 0, 6) == 2
 
@@ -17,7 +17,7 @@ test "one that's inside a character doesn't count" {
   expect last_break("a \u{600} \u{304}cd", 0, 8) == 2
 }
 
-test "one is found in any lane, but not before the start" {
+test "the last word break is found in any lane, but not before the start" {
   for before in [0, 1, 63, 64, 130] {
     for after in 1..=200 {
       text = "x".repeat(before) + " " + "x".repeat(after) + "x x"
@@ -27,7 +27,7 @@ test "one is found in any lane, but not before the start" {
   }
 }
 
-test "the next one is found in any lane, or else the end of the text" {
+test "the next word break is found in any lane, or else the end of the text" {
   for size in 1..=200 {
     word = "x".repeat(size)
     expect next_break(" {word} x", 1) == size + 1 and next_break(" {word} x", size + 1) == size + 2

@@ -65,7 +65,7 @@ test "a message that fits in one segment isn't split" {
   expect plan.encoding is :narrow and plan.segments == [text]
 }
 
-test "a character that no segment can hold is still refused" {
+test "a split between words refuses a character that no segment can hold" {
   expect split("hi a" + "\u{304}".repeat(70)) fails CharacterTooLong { offset: 3, capacity: 67 }
 }
 
@@ -80,7 +80,7 @@ test "a word is cut if keeping it whole would cost a segment" {
   expect split("{x(150)} malo {x(149)}") == "{x(150)} ma/lo {x(149)}"
 }
 
-test "the other word breaks are still used, the earliest first" {
+test "the word breaks that cost no segment are used, the earliest first" {
   // Each has room to spare for only one of its two word breaks.
   expect split("{x(150)} malo {x(141)} fakafetai {x(147)}")
     == "{x(150)} /malo {x(141)} fakafe/tai {x(147)}"
@@ -104,7 +104,7 @@ test "a link isn't cut to spare a shorter word" {
   expect split(segments.join("")) == segments.join("/")
 }
 
-test "nor are two" {
+test "two links aren't cut to spare one word" {
   expect split("{x(150)} malo {x(141)} t.to/pay {x(143)} t.to/pay {x(150)}")
     == "{x(150)} ma/lo {x(141)} t.to/pay/ {x(143)} t.to/pay/ {x(150)}"
 }
@@ -134,13 +134,13 @@ test "a split between words is the plain version's" (_run: u64) {
   expect_plain_split(settings, Planner.new(settings), samples.any_words())
 }
 
-test "so is that of a message with little room to spare" (_run: u64) {
+test "a split between words is the plain version's when there's little room to spare" (_run: u64) {
   (settings, texts) = samples.any_tight_messages()
   planner = Planner.new(settings)
   for text in texts { expect_plain_split(settings, planner, text) }
 }
 
-test "so is that of every short message in tiny segments" {
+test "a split between words is the plain version's for every short message in tiny segments" {
   settings = Settings { ..samples.tiny_settings(each(3, 4), "€"), alphabet: "a \r\n" }
   planner = Planner.new(settings)
   for text in samples.every_message(["a", "aa", " ", "\r\n", each("€", "\u{304}", "🇹")], 5) {
@@ -148,7 +148,7 @@ test "so is that of every short message in tiny segments" {
   }
 }
 
-test "so is one whose cuts fall in any lane" {
+test "a split between words is the plain version's whichever lanes its cuts fall in" {
   text = each("malo e ", "[é€ aa\r\n", "aā’😀 🇹🇴").repeat(35)
   for multipart in 4..=130 {
     capacity = Capacity { single: multipart, multipart }

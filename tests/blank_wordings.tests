@@ -18,7 +18,7 @@ test "a message whose wordings are all blank goes as written" {
   expect planner.changes(text).is_empty()
 }
 
-test "a load counts no saving for it" {
+test "a load counts no saving for a blank wording" {
   var load = Load.new(removing(["😀"]))
   load.add(smiles)
   load.add("😀 ".repeat(24))
@@ -28,7 +28,7 @@ test "a load counts no saving for it" {
   expect load.rewritten_messages == 0
 }
 
-test "one other character is enough" {
+test "a wording with just one visible character isn't blank" {
   cost = Cost { encoding: :narrow, units: 1, segments: 1 }
   expect removing(["😀"]).cheapest(smiles + "!") == Wording { text: "!", cost, saved: 1 }
 }
@@ -45,7 +45,7 @@ test "a kept part that stops a wording from being blank has a negative price" {
     == KeptWording { text: "😀", cost, saved: 1, price: -1 }
 }
 
-test "replacements that are made in place don't leave a message blank either" {
+test "replacements that are made in place don't leave a message blank" {
   planner = approving([("ʻ", each("", " ", "\n"))])
   text = "ʻ".repeat(71) + each("", " ", "\r\n")
   expect planner.cheapest(text).text == text

@@ -1,5 +1,4 @@
-// Wordings that keep parts of a message, and the lists of their changes. The numbered cases are the
-// ticket's.
+// Wordings that keep parts of a message, and the lists of their changes.
 
 import smsplan {
   BadPart, Capacity, Change, CharacterTooLong, Cost, Culprit, KeptWording, Load, Part, Planner,
@@ -30,7 +29,7 @@ fn still_wide(text: Str, units: Size, segments: Size, price: Int) -> KeptWording
   KeptWording { text, cost: Cost { encoding: :wide, units, segments }, saved: 0, price }
 }
 
-test "1: a kept wide name leaves its message as written, at a price" {
+test "a kept wide name leaves its message as written, at a price" {
   text = "Sālote ʻoku {x(130)}"
   expect planner().cheapest_keeping(text, [part(0, 7)]) == still_wide(text, 142, 3, 2)
   expect planner().cheapest_keeping(text, []) == KeptWording {
@@ -41,7 +40,7 @@ test "1: a kept wide name leaves its message as written, at a price" {
   }
 }
 
-test "2: a kept narrow name costs nothing" {
+test "a kept narrow name costs nothing" {
   expect planner().cheapest_keeping("Sione ʻoku mālie {x(130)}", [part(0, 5)]) == KeptWording {
     text: "Sione 'oku maalie {x(130)}",
     cost: one_segment(:narrow, 148),
@@ -50,7 +49,7 @@ test "2: a kept narrow name costs nothing" {
   }
 }
 
-test "3: a kept link keeps its double-cost symbol" {
+test "a kept link keeps its double-cost symbol" {
   text = "ʻ[1] t.to/~a {x(146)}"
   expect planner().cheapest_keeping(text, [part(6, 13)]) == KeptWording {
     text: "'(1) t.to/~a {x(146)}",
@@ -62,12 +61,12 @@ test "3: a kept link keeps its double-cost symbol" {
   expect planner().cheapest_keeping(text, []).text == "'(1) t.to/-a {x(146)}"
 }
 
-test "4: C may still save a segment when a wide character is kept" {
+test "C may still save a segment when a wide character is kept" {
   expect planner().cheapest_keeping("Sālote\u{200b}ʻ{x(63)}", [part(0, 7)])
     == KeptWording { text: "Sāloteʻ{x(63)}", cost: one_segment(:wide, 70), saved: 1, price: 0 }
 }
 
-test "5: a load totals the wordings that would be sent, and their prices" {
+test "a load totals the wordings that would be sent, and their prices" {
   var load = Load.new(planner())
   load.add_keeping("Sālote ʻoku {x(130)}", [part(0, 7)])
   load.add_keeping("Sione ʻoku mālie {x(130)}", [part(0, 5)])
@@ -82,7 +81,7 @@ test "5: a load totals the wordings that would be sent, and their prices" {
     == [("ʻ", 4), ("ā", 3), ("\u{200b}", 1)]
 }
 
-test "6: a character is kept whole if any of its bytes is in a part" {
+test "a character is kept whole if any of its bytes is in a part" {
   text = "Sa\u{304}lote {x(70)}"
   expect planner().cheapest_keeping(text, [each(part(0, 2), part(3, 4))])
     == still_wide(text, 78, 2, 1)
@@ -90,7 +89,7 @@ test "6: a character is kept whole if any of its bytes is in a part" {
     == KeptWording { text: "Saalote {x(70)}", cost: one_segment(:narrow, 78), saved: 1, price: 0 }
 }
 
-test "7: a part has to lie in its message" {
+test "a part has to lie in its message" {
   text = "Sa\u{304}lote {x(70)}"
   expect planner().cheapest_keeping(text, [part(0, 79)]).text == text
   expect planner().cheapest_keeping(text, [part(0, 1), part(5, 80), part(3, 2)]) fails BadPart {
@@ -98,7 +97,7 @@ test "7: a part has to lie in its message" {
   }
 }
 
-test "7: a load that refuses a part is left as it was" {
+test "a load that refuses a part is left as it was" {
   text = "Sa\u{304}lote {x(70)}"
   var load = Load.new(planner())
   load.add_keeping(text, [part(0, 79)])
@@ -110,7 +109,7 @@ test "7: a load that refuses a part is left as it was" {
   expect load.culprits() == [Culprit { character: "a\u{304}", messages: 1, occurrences: 1 }]
 }
 
-test "8: the price is negative where keeping helps" {
+test "the price is negative where keeping helps" {
   text = "a\u{200b}\u{304}\u{200b}{x(67)}"
   expect planner().cheapest_keeping(text, [part(1, 4)]) == KeptWording {
     text: "a\u{200b}\u{304}{x(67)}",
@@ -255,7 +254,7 @@ test "the wording that keeps some parts is the plain version's, and its changes 
   }
 }
 
-test "so are those of the benchmark's notices, with their names kept" {
+test "the benchmark's notices have the plain version's wordings when their names are kept" {
   approved = Map<Text, Text>.of_pairs(workload.approvals() + [(each("\u{200b}", "ū"), "")])
   planner = planner_with(carrier.gsm(), approved)
   for text in workload.notices(60, 5) {
@@ -263,7 +262,7 @@ test "so are those of the benchmark's notices, with their names kept" {
   }
 }
 
-test "so is that of any one part of a notice, wherever it starts and ends" {
+test "the wording that keeps one part is the plain version's, wherever the part starts and ends" {
   approved =
     Map<Text, Text>.of_pairs([("ā", "aa"), ("’", each("'", "")), ("o\u{304}", each("oo", "o"))])
   settings = Settings { ..carrier.gsm(), wide: Capacity { single: each(8, 9), multipart: 8 } }

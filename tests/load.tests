@@ -94,20 +94,20 @@ fn expect_plain_load(settings: Settings, approved: Map<Text, Text>, texts: [Text
   expect load.culprits() == plain_culprits(settings, written)
 }
 
-test "a load agrees with planning each message plainly" (_run: u64) {
+test "a load agrees with the plain version" (_run: u64) {
   kind = each(Kind.all)
   Batch { settings, approved, texts } = samples.any_batch(kind, long_messages: Sim.below(6))
   expect_plain_load(settings, approved, texts)
 }
 
-test "so does a load with more approvals than find a slot" (_run: u64) {
+test "a load with more approvals than find a slot agrees with the plain version" (_run: u64) {
   approved = samples.any_crowded_approvals()
   characters = approved.keys()
   texts = List.filled_by(8, _ => sim.one_of(characters) + sim.one_of(characters) + ".".repeat(70))
   expect_plain_load(carrier.gsm(), approved, texts)
 }
 
-test "so does a load of the benchmark's notices" {
+test "a load of the benchmark's notices agrees with the plain version" {
   expect_plain_load(carrier.gsm(), Map.of_pairs(workload.approvals()), workload.notices(300, 3))
 }
 

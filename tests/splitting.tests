@@ -95,7 +95,9 @@ test "one symbol that isn't plain ASCII is noticed wherever it is" {
   }
 }
 
-test "a narrow CR LF isn't split either" { expect lengths(a(152) + "\r\n" + a(10)) == [152, 11] }
+test "a CR LF in a narrow message isn't split" {
+  expect lengths(a(152) + "\r\n" + a(10)) == [152, 11]
+}
 
 test "a plan and its cost are those of the plain version" (_run: u64) {
   settings = samples.any_settings()

@@ -113,12 +113,12 @@ test "the cheapest wording is the plain version's" (_run: u64) {
   expect_plain_cheapest(settings, approved, texts)
 }
 
-test "so is that of a message with more approved characters than find a slot" (_run: u64) {
+test "the cheapest wording is the plain version's when some approvals find no slot" (_run: u64) {
   approved = samples.any_crowded_approvals()
   expect_plain_cheapest(carrier.gsm(), approved, [approved.keys().join("") + filler])
 }
 
-test "so are those of the benchmark's notices" {
+test "the benchmark's notices have the plain version's cheapest wordings" {
   expect_plain_cheapest(carrier.gsm(), Map.of_pairs(workload.approvals()), workload.notices(200, 2))
 }
 
