@@ -1,6 +1,6 @@
 // A wording that's empty, or holds only spaces, line feeds and carriage returns, is passed over.
 
-import smsplan { Cost, KeptWording, Load, Part, Planner, Totals, Wording }
+import smsplan { Cost, Load, Planner, Wording }
 import ../demo/carrier
 import ./shorthand { approving, planner_with }
 
@@ -18,16 +18,6 @@ test "a message whose wordings are all blank goes as written" {
   expect planner.changes(text).is_empty()
 }
 
-test "a load counts no saving for a blank wording" {
-  var load = Load.new(removing(["😀"]))
-  load.add(smiles)
-  load.add("😀 ".repeat(24))
-
-  totals = Totals { wide_messages: 2, segments: 4 }
-  expect load.as_written == totals and load.with_substitutions == totals
-  expect load.rewritten_messages == 0
-}
-
 test "a wording with just one visible character isn't blank" {
   cost = Cost { encoding: :narrow, units: 1, segments: 1 }
   expect removing(["😀"]).cheapest(smiles + "!") == Wording { text: "!", cost, saved: 1 }
@@ -37,12 +27,6 @@ test "A still counts if B and C are blank" {
   text = "~".repeat(81)
   cost = Cost { encoding: :narrow, units: 162, segments: 2 }
   expect removing(["😀", "~"]).cheapest(smiles + text) == Wording { text, cost, saved: 1 }
-}
-
-test "a kept part that stops a wording from being blank has a negative price" {
-  cost = Cost { encoding: :wide, units: 2, segments: 1 }
-  expect removing(["😀"]).cheapest_keeping(smiles, [Part { start: 0, end: 4 }])
-    == KeptWording { text: "😀", cost, saved: 1, price: -1 }
 }
 
 test "replacements that are made in place don't leave a message blank" {

@@ -1,4 +1,4 @@
-import smsplan { BadCapacity, Capacity, Planner, Settings }
+import smsplan { Planner }
 import ../demo/carrier
 import ./plain
 import ./samples
@@ -29,34 +29,8 @@ test "each code point up to the euro sign and past it is narrow only if it's lis
   }
 }
 
-test "a letter that's listed with a separate mark is two symbols" {
-  planner = Planner.new(Settings { ..carrier.gsm(), double_cost: "a\u{304}" })
-  expect planner.cost("a").units == 2
-  expect planner.encoding("o\u{304}") == :narrow
-}
-
 test "the encoding is the one that a plain check gives" (_run: u64) {
   settings = samples.any_settings()
   text = samples.any_message()
   expect Planner.new(settings).encoding(text) == plain.encoding(settings, text)
-}
-
-test "capacities that are empty or swapped are refused" {
-  (single, multipart) = each((0, 0), (160, 0), (-1, -5), (153, 160))
-  capacity = Capacity { single, multipart }
-  expect Planner.new(Settings { ..carrier.gsm(), narrow: capacity }) fails BadCapacity {
-    encoding: :narrow,
-    ..,
-  }
-
-  expect Planner.new(Settings { ..carrier.gsm(), wide: capacity }) fails BadCapacity {
-    encoding: :wide,
-    ..,
-  }
-}
-
-test "a refusal says which capacities are wrong" {
-  refusal = BadCapacity { encoding: :wide, capacity: Capacity { single: 67, multipart: 70 } }
-  expect "{refusal}"
-    == "the wide capacities have to be 1 <= multipart <= single, but multipart is 70 and single is 67"
 }

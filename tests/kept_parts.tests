@@ -125,6 +125,12 @@ test "the price is negative where keeping helps" {
   expect load.saved() == 1 and load.price() == -1 and load.priced_messages == 0
 }
 
+test "a kept part that stops a wording from being blank has a negative price" {
+  cost = Cost { encoding: :wide, units: 2, segments: 1 }
+  expect approving([("😀", "")]).cheapest_keeping("😀".repeat(36), [part(0, 4)])
+    == KeptWording { text: "😀", cost, saved: 1, price: -1 }
+}
+
 test "a bad part is refused before a character that's too long" {
   text = "a" + "\u{304}".repeat(80)
   expect planner().cheapest_keeping(text, [part(-1, 0)]) fails BadPart { place: 0 }

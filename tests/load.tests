@@ -26,6 +26,28 @@ test "a load shows its totals, its savings and its culprits" {
   ]
 }
 
+test "a load totals the wordings that are chosen" {
+  var load = Load.new(approving([("ʻ", "'"), ("€", "EUR"), ("é", "e"), ("[", "("), ("]", ")")]))
+  for text in ["ʻ€{x(157)}", "René ʻ[1]{x(70)}", "René ʻ[1]{x(150)}", "[€]{x(156)}"] {
+    load.add(text)
+  }
+
+  expect load.as_written == Totals { narrow_messages: 1, wide_messages: 3, segments: 10 }
+  expect load.with_substitutions == Totals { narrow_messages: 4, wide_messages: 0, segments: 4 }
+  expect load.rewritten_messages == 4 and load.saved() == 6
+  expect load.culprits() == [Culprit { character: "ʻ", messages: 3, occurrences: 3 }]
+}
+
+test "a load counts no saving for a blank wording" {
+  var load = Load.new(approving([("😀", "")]))
+  load.add("😀".repeat(36))
+  load.add("😀 ".repeat(24))
+
+  totals = Totals { wide_messages: 2, segments: 4 }
+  expect load.as_written == totals and load.with_substitutions == totals
+  expect load.rewritten_messages == 0
+}
+
 test "a message that's refused isn't counted" {
   var load = Load.new(Planner.new(carrier.gsm()))
   expect load.add("a" + "\u{304}".repeat(80)) fails CharacterTooLong { .. }

@@ -31,18 +31,6 @@ test "B can shorten a message that's already narrow" {
     == Wording { text: "(€){x(156)}", cost: one_segment(:narrow, 160), saved: 1 }
 }
 
-test "a load totals the wordings that are chosen" {
-  var load = Load.new(approving_symbols())
-  for text in ["ʻ€{x(157)}", "René ʻ[1]{x(70)}", "René ʻ[1]{x(150)}", "[€]{x(156)}"] {
-    load.add(text)
-  }
-
-  expect load.as_written == Totals { narrow_messages: 1, wide_messages: 3, segments: 10 }
-  expect load.with_substitutions == Totals { narrow_messages: 4, wide_messages: 0, segments: 4 }
-  expect load.rewritten_messages == 4 and load.saved() == 6
-  expect load.culprits() == [Culprit { character: "ʻ", messages: 3, occurrences: 3 }]
-}
-
 test "C shortens a message that has to stay wide, and makes only the shorter replacements" {
   expect approving_wide().cheapest("😀ʻā\u{200b}{x(66)}")
     == Wording { text: "😀ʻā{x(66)}", cost: one_segment(:wide, 70), saved: 1 }

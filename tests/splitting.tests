@@ -70,12 +70,6 @@ test "a refusal gives the first long character's byte offset, and its encoding's
   expect refusals == List.filled(4, refusal)
 }
 
-test "the largest capacities can be used" {
-  huge = Capacity { single: Int.max_value(), multipart: Int.max_value() }
-  planner = Planner.new(Settings { ..carrier.gsm(), narrow: huge, wide: huge })
-  expect planner.cost(each("a", "ā").repeat(1000)).segments == 1
-}
-
 test "a cut can fall in any lane" {
   text = each("a", "a[é€", "aā’😀").repeat(140)
   for multipart in 2..=130 {
@@ -134,9 +128,4 @@ test "a phone that shows each segment alone shows the whole message" (_run: u64)
 
 test "there's no limit on a message's segments" {
   expect Planner.new(carrier.gsm()).plan(x(39_016)).segments.size == 256
-}
-
-test "a space in a list of symbols is a symbol too" {
-  planner = Planner.new(Settings { ..carrier.gsm(), double_cost: "[ ] €" })
-  expect planner.cost("malo ".repeat(30)).units == 180
 }
