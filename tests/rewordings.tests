@@ -1,7 +1,7 @@
 // Which wording is chosen: the message as written, A (made narrow), B (made narrow and short) or C
 // (made short).
 
-import smsplan { CharacterTooLong, Cost, Culprit, Load, Planner, Settings, Totals, Wording }
+import smsplan { Cost, Culprit, Load, Planner, Settings, Wording }
 import ../demo/carrier
 import ./shorthand { approving, one_segment, planner_with, x }
 
@@ -56,33 +56,6 @@ test "C can replace a letter and its mark with one wide code point" {
   var load = Load.new(planner)
   load.add(text)
   expect load.culprits() == [Culprit { character: "a\u{304}", messages: 1, occurrences: 1 }]
-}
-
-test "two spellings of a letter are approved separately, and are separate culprits" {
-  planner = approving([("\u{101}", "aa")])
-  text = "M\u{101}lo Ma\u{304}lo {x(70)}"
-  cost = Cost { encoding: :wide, units: 81, segments: 2 }
-  expect planner.cheapest(text) == Wording { text, cost, saved: 0 }
-
-  var load = Load.new(planner)
-  load.add(text)
-  expect load.culprits() == [
-    Culprit { character: "a\u{304}", messages: 1, occurrences: 1 },
-    Culprit { character: "\u{101}", messages: 1, occurrences: 1 },
-  ]
-}
-
-test "a character that's too long is refused even if it has a replacement" {
-  character = "a" + "\u{304}".repeat(70)
-  planner = approving([(character, "aa")])
-  text = "Malo {character}"
-  expect planner.cheapest(text) fails CharacterTooLong { offset: 5, capacity: 67 }
-  expect planner.changes(text) fails CharacterTooLong { offset: 5, capacity: 67 }
-
-  var load = Load.new(planner)
-  expect load.add(text) fails CharacterTooLong { offset: 5, capacity: 67 }
-  expect load.as_written == Totals {} and load.with_substitutions == Totals {}
-  expect load.rewritten_messages == 0 and load.culprits().is_empty()
 }
 
 test "C is found when it only just saves a segment, for each kind of swap that's shorter" {

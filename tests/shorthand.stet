@@ -17,6 +17,9 @@ pub fn approving(pairs: [(Text, Text)]) -> Planner {
 
 pub fn x(count: Size) -> Text { "x".repeat(count) }
 
+// Enough to take a wide message past one segment.
+pub const filler: Text = ".".repeat(80)
+
 pub fn one_segment(encoding: Encoding, units: Size) -> Cost {
   Cost { encoding, units, segments: 1 }
 }

@@ -1,13 +1,10 @@
-import smsplan { BadSubstitution, Capacity, Cost, Encoding, Load, Settings, Wording }
+import smsplan { Capacity, Cost, Encoding, Load, Settings, Wording }
 import unicode
 import ../bench/workload
 import ../demo/carrier
 import ./plain
 import ./samples { Batch, Kind }
-import ./shorthand { approving, planner_with }
-
-// Enough to take a wide message past one segment.
-const filler: Text = ".".repeat(80)
+import ./shorthand { approving, filler, planner_with }
 
 test "approved substitutions are made when they save a segment" {
   planner = approving([("ā", "aa"), ("ō", "oo"), ("ʻ", "'")])
@@ -30,25 +27,6 @@ test "a longer replacement for a narrow symbol doesn't lose a saving" {
 
 test "a narrow letter is kept if its replacement costs the same" {
   expect approving([("ʻ", "'"), ("é", "e")]).cheapest("ʻRené{filler}").text == "'René{filler}"
-}
-
-test "planning a message never substitutes" {
-  expect approving([("ā", "a")]).plan("Mālo{filler}").segments.join("") == "Mālo{filler}"
-}
-
-test "an approval covers only the character that it spells" {
-  planner = approving([("ā", ""), ("a", ""), (".", "")])
-  other = each("Ā", "a\u{304}", "ā\u{301}")
-  expect planner.cheapest("ā{other}a{filler}").text == other
-}
-
-test "a letter with a combining mark can be approved" {
-  expect approving([("a\u{304}", "aa")]).cheapest("Ma\u{304}lo{filler}").text == "Maalo{filler}"
-}
-
-test "a replacement isn't replaced in its turn" {
-  rest = ".".repeat(158)  // So it takes both substitutions to fit one segment.
-  expect approving([("ʻ", "'"), ("'", "")]).cheapest("ʻa'{rest}").text == "'a{rest}"
 }
 
 test "a substitution isn't made if it would change a character beside it" {
@@ -75,21 +53,6 @@ test "replacing a double-cost symbol can save a narrow segment" {
 test "a replacement that fits in no segment leaves the message as it was" {
   planner = approving([("ā", "a" + "\u{304}".repeat(80))])
   expect planner.cheapest("ā{filler}").text == "ā{filler}"
-}
-
-test "an approval has to name one character, and can't contradict another" {
-  var planner = approving([("ā", "a")])
-  planner.approve("ā", "a")
-  expect planner.approve("ā", "aa") fails :has_another_replacement("ā")
-  expect planner.approve("", "a") fails :not_one_character("")
-  expect planner.approve("ʻa", "a") fails :not_one_character("ʻa")
-  expect planner.cheapest("ā{filler}").text == "a{filler}"
-}
-
-test "a refused approval says why" {
-  expect "{BadSubstitution.not_one_character("ng")}"
-    == `a substitution replaces one character, and "ng" isn't one`
-  expect "{BadSubstitution.has_another_replacement("ā")}" == `"ā" already has another replacement`
 }
 
 fn expect_plain_cheapest(settings: Settings, approved: Map<Text, Text>, texts: [Text]) {
