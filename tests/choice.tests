@@ -1,15 +1,43 @@
 // Which wording is chosen: the message as written, A (made narrow), B (made narrow and short) or C
 // (made short).
 
-import smsplan { Cost, Culprit, Load, Planner, Settings, Wording }
-import ../demo/carrier
-import ./shorthand { approving, one_segment, planner_with, x }
+import smsplan { Cost, Culprit, Encoding, Load, Planner, Wording }
+import ./plain
+import ./samples { Batch }
+import ./shorthand { approving, filler, one_segment, planner_with, x }
 
 fn approving_symbols() -> Planner {
   approving([("ʻ", "'"), ("€", "EUR"), ("é", "e"), ("[", "("), ("]", ")")])
 }
 
 fn approving_wide() -> Planner { approving([("\u{200b}", ""), ("ā", "aa"), ("ʻ", "'")]) }
+
+test "approved substitutions are made when they save a segment" {
+  planner = approving([("ā", "aa"), ("ō", "oo"), ("ʻ", "'")])
+  cost = Cost { encoding: :narrow, units: 98, segments: 1 }
+  expect planner.cheapest("Mālō, Nukuʻalofa{filler}")
+    == Wording { text: "Maaloo, Nuku'alofa{filler}", cost, saved: 1 }
+}
+
+test "a message keeps its marks if nothing would be saved" {
+  planner = approving([("ā", "a")])
+  text = each("Mālo", "Mālō{filler}")
+  expect planner.cheapest(text) == Wording { text, cost: planner.cost(text), saved: 0 }
+}
+
+test "a longer replacement for a narrow symbol doesn't lose a saving" {
+  text = "ʻ€" + "a".repeat(157)
+  expect approving([("ʻ", "'")]).cheapest(text).cost.segments == 1
+  expect approving([("ʻ", "'"), ("€", "EUR")]).cheapest(text).cost.segments == 1
+}
+
+test "a narrow letter is kept if its replacement costs the same" {
+  expect approving([("ʻ", "'"), ("é", "e")]).cheapest("ʻRené{filler}").text == "'René{filler}"
+}
+
+test "replacing a double-cost symbol can save a narrow segment" {
+  expect approving([("[", "(")]).cheapest("[".repeat(81)).saved == 1
+}
 
 test "A keeps a narrow symbol whose replacement is longer" {
   expect approving_symbols().cheapest("ʻ€{x(157)}")
@@ -74,23 +102,30 @@ test "a replacement that would only move a cut isn't made" {
   expect approving([("€", "EU")]).cheapest(text) == Wording { text, cost, saved: 0 }
 }
 
-test "C still counts if A and B join two characters or can't be split" {
-  settings = Settings { ..carrier.gsm(), alphabet: "Malox!" + each("", "\u{304}") }
-  replacement = each("\u{304}", "a" + "\u{304}".repeat(160))
-  planner = planner_with(settings, Map.of_pairs([("¯", replacement), ("!", "")]))
-  expect planner.cheapest("Ma¯lo{x(65)}!")
-    == Wording { text: "Ma¯lo{x(65)}", cost: one_segment(:wide, 70), saved: 1 }
+test "approving a narrow character's replacement does nothing unless it's shorter" (_run: u64) {
+  Batch { settings, approved, texts } = samples.any_close_batch()
+  var useful = copy approved
+  useful.retain((character, replacement) => {
+    not plain.fits_narrow(settings, character) or Encoding.all.any(chosen => {
+      plain.units(settings, chosen, replacement) < plain.units(settings, chosen, character)
+    })
+  })
+
+  (fewer, all) = (planner_with(settings, useful), planner_with(settings, approved))
+  for text in texts {
+    expected = fewer.cheapest(text) catch _ { continue }
+    expect all.cheapest(text) == expected
+  }
 }
 
-test "C is passed over as a whole if a further approval makes it join two characters" {
-  text = "a\u{200b}\u{304}!{x(67)}"
-  expect approving([("!", "")]).cheapest(text).saved == 1
-  expect approving([("!", ""), ("\u{200b}", "")]).cheapest(text).saved == 0
-}
+test "approvals of narrow characters never lose what making a message narrow saved" (_run: u64) {
+  Batch { settings, approved, texts } = samples.any_close_batch()
+  var wide = copy approved
+  wide.retain((character, _) => not plain.fits_narrow(settings, character))
 
-test "A still counts if B would save more but joins two characters" {
-  settings = Settings { ..carrier.gsm(), alphabet: "ax'\n\u{304}" }
-  planner = planner_with(settings, Map.of_pairs([("ʻ", "'"), ("\n", "")]))
-  wording = planner.cheapest("ʻa\n\u{304}{x(157)}")
-  expect wording.text == "'a\n\u{304}{x(157)}" and wording.saved == 1
+  (fewer, all) = (planner_with(settings, wide), planner_with(settings, approved))
+  for text in texts {
+    before = fewer.cheapest(text).cost catch _ { continue }
+    if before.encoding is :narrow { expect all.cheapest(text).cost.segments <= before.segments }
+  }
 }

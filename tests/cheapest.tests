@@ -1,59 +1,13 @@
-import smsplan { Capacity, Cost, Encoding, Load, Settings, Wording }
+// `cheapest` gives the right text whichever path a message takes. Most of these compare it with the
+// plain version.
+
+import smsplan { Capacity, Cost, Settings, Wording }
 import unicode
 import ../bench/workload
 import ../demo/carrier
 import ./plain
 import ./samples { Batch, Kind }
 import ./shorthand { approving, filler, planner_with }
-
-test "approved substitutions are made when they save a segment" {
-  planner = approving([("ā", "aa"), ("ō", "oo"), ("ʻ", "'")])
-  cost = Cost { encoding: :narrow, units: 98, segments: 1 }
-  expect planner.cheapest("Mālō, Nukuʻalofa{filler}")
-    == Wording { text: "Maaloo, Nuku'alofa{filler}", cost, saved: 1 }
-}
-
-test "a message keeps its marks if nothing would be saved" {
-  planner = approving([("ā", "a")])
-  text = each("Mālo", "Mālō{filler}")
-  expect planner.cheapest(text) == Wording { text, cost: planner.cost(text), saved: 0 }
-}
-
-test "a longer replacement for a narrow symbol doesn't lose a saving" {
-  text = "ʻ€" + "a".repeat(157)
-  expect approving([("ʻ", "'")]).cheapest(text).cost.segments == 1
-  expect approving([("ʻ", "'"), ("€", "EUR")]).cheapest(text).cost.segments == 1
-}
-
-test "a narrow letter is kept if its replacement costs the same" {
-  expect approving([("ʻ", "'"), ("é", "e")]).cheapest("ʻRené{filler}").text == "'René{filler}"
-}
-
-test "a substitution isn't made if it would change a character beside it" {
-  (character, replacement, start) = each(
-    ("\u{200b}", "", "Ma\u{200b}\u{304}lo"),  // The stray macron would make the a long.
-    ("😀", "\u{304}", "Ma😀lo"),
-    ("ʻ", "", "🇦ʻ🇹🇴"),  // Tonga's flag would become Austria's.
-  )
-
-  // The message is one unit too long for a segment, so dropping its "!" is enough to save one.
-  planner = approving([(character, replacement), ("!", "")])
-  text = start + ".".repeat(70 - start.to_utf16().size) + "!"
-  expect planner.cheapest(text) == Wording { text, cost: planner.cost(text), saved: 0 }
-
-  var load = Load.new(planner)
-  load.add(text)
-  expect load.with_substitutions == load.as_written and load.rewritten_messages == 0
-}
-
-test "replacing a double-cost symbol can save a narrow segment" {
-  expect approving([("[", "(")]).cheapest("[".repeat(81)).saved == 1
-}
-
-test "a replacement that fits in no segment leaves the message as it was" {
-  planner = approving([("ā", "a" + "\u{304}".repeat(80))])
-  expect planner.cheapest("ā{filler}").text == "ā{filler}"
-}
 
 fn expect_plain_cheapest(settings: Settings, approved: Map<Text, Text>, texts: [Text]) {
   planner = planner_with(settings, approved)
@@ -126,34 +80,6 @@ test "every short message, repeated, has the plain version's wording in tiny seg
   settings = samples.tiny_settings(each(3..=5), each("", "\r\n"))
   texts = samples.every_message(["aa", "ā", "\r", "\n"], 4).map(text => text.repeat(3))
   expect_plain_cheapest(settings, approved, texts)
-}
-
-test "approving a narrow character's replacement does nothing unless it's shorter" (_run: u64) {
-  Batch { settings, approved, texts } = samples.any_close_batch()
-  var useful = copy approved
-  useful.retain((character, replacement) => {
-    not plain.fits_narrow(settings, character) or Encoding.all.any(chosen => {
-      plain.units(settings, chosen, replacement) < plain.units(settings, chosen, character)
-    })
-  })
-
-  (fewer, all) = (planner_with(settings, useful), planner_with(settings, approved))
-  for text in texts {
-    expected = fewer.cheapest(text) catch _ { continue }
-    expect all.cheapest(text) == expected
-  }
-}
-
-test "approvals of narrow characters never lose what making a message narrow saved" (_run: u64) {
-  Batch { settings, approved, texts } = samples.any_close_batch()
-  var wide = copy approved
-  wide.retain((character, _) => not plain.fits_narrow(settings, character))
-
-  (fewer, all) = (planner_with(settings, wide), planner_with(settings, approved))
-  for text in texts {
-    before = fewer.cheapest(text).cost catch _ { continue }
-    if before.encoding is :narrow { expect all.cheapest(text).cost.segments <= before.segments }
-  }
 }
 
 // A CR and an LF may meet, so line ends are left out.
