@@ -4,11 +4,6 @@ part of smsplan
 
 pub type Change = substitutions.Change
 
-// The text that `cheapest_keeping` returns, or that `cheapest` does if there are no parts.
-pub spec fn Planner.text_to_send(self, text: Str, parts: [Part]) -> [u8] {
-  if @saving(text, parts) > 0 { @reworded(@choice(text, parts), text, parts) } else { text.bytes }
-}
-
 // The text with these changes made, and every other byte as it was.
 pub spec fn with_changes(text: Str, changes: [Change]) -> [u8] {
   substitutions.with_changes(text.bytes, changes)

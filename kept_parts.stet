@@ -40,10 +40,10 @@ pub fn Planner.cheapest_keeping(self, text: Str, parts: [Part]) -> KeptWording
     }
   }
 
-  // No rewording that counts takes fewer segments.
+  // No rewording that qualifies takes fewer segments.
   claim every rewording: Rewording {
     if succeeds
-        and @counts(rewording, text, parts)
+        and @qualifies(rewording, text, parts)
         and @segment_count(@reworded(rewording, text, parts)) is some(segments) {
       result.cost.segments <= segments
     }

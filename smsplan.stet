@@ -5,6 +5,7 @@ pub module
 
 part between_words
 part changes
+part choice
 part kept_parts
 part load
 part proofs/between_words
@@ -291,7 +292,8 @@ pub fn Planner.cheapest(self, text: Str) -> Wording fails CharacterTooLong {
   claim if succeeds { result.text == @text_to_send(text, []) }
   claim if succeeds and result.saved == 0 { result.text == text }
   claim if succeeds and result.saved > 0 {
-    result.text == @reworded(@choice(text, []), text, []) and @counts(@choice(text, []), text, [])
+    result.text == @reworded(@choice(text, []), text, [])
+      and @qualifies(@choice(text, []), text, [])
   }
 
   claim if succeeds and @approvals().is_empty() { result.text == text }
@@ -308,10 +310,10 @@ pub fn Planner.cheapest(self, text: Str) -> Wording fails CharacterTooLong {
 
   claim if @cost(text) fails { fails }
 
-  // No rewording that counts takes fewer segments. No other mix of substitutions is tried.
+  // No rewording that qualifies takes fewer segments. No other mix of substitutions is tried.
   claim every rewording: Rewording {
     if succeeds
-        and @counts(rewording, text, [])
+        and @qualifies(rewording, text, [])
         and @segment_count(@reworded(rewording, text, [])) is some(segments) {
       result.cost.segments <= segments
     }

@@ -23,7 +23,7 @@ test "a wording with just one visible character isn't blank" {
   expect removing(["😀"]).cheapest(smiles + "!") == Wording { text: "!", cost, saved: 1 }
 }
 
-test "A still counts if B and C are blank" {
+test "A still qualifies if B and C are blank" {
   text = "~".repeat(81)
   cost = Cost { encoding: :narrow, units: 162, segments: 2 }
   expect removing(["😀", "~"]).cheapest(smiles + text) == Wording { text, cost, saved: 1 }
@@ -72,7 +72,7 @@ test "a substitution isn't made if it would change a character beside it" {
   expect load.with_substitutions == load.as_written and load.rewritten_messages == 0
 }
 
-test "C still counts if A and B join two characters or can't be split" {
+test "C still qualifies if A and B join two characters or can't be split" {
   settings = Settings { ..carrier.gsm(), alphabet: "Malox!" + each("", "\u{304}") }
   replacement = each("\u{304}", "a" + "\u{304}".repeat(160))
   planner = planner_with(settings, Map.of_pairs([("¯", replacement), ("!", "")]))
@@ -86,7 +86,7 @@ test "C is passed over as a whole if a further approval makes it join two charac
   expect approving([("!", ""), ("\u{200b}", "")]).cheapest(text).saved == 0
 }
 
-test "A still counts if B would save more but joins two characters" {
+test "A still qualifies if B would save more but joins two characters" {
   settings = Settings { ..carrier.gsm(), alphabet: "ax'\n\u{304}" }
   planner = planner_with(settings, Map.of_pairs([("ʻ", "'"), ("\n", "")]))
   wording = planner.cheapest("ʻa\n\u{304}{x(157)}")

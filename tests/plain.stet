@@ -244,13 +244,13 @@ pub fn cheapest(
     (character, replacement) => is_shorter(settings, :wide, character, replacement),
   )
 
-  var counted = List<Text>()
-  if a is some(wording) and fits_narrow(settings, wording) { counted.push(wording) }
-  if b is some(wording) and fits_narrow(settings, wording) { counted.push(wording) }
-  if c is some(wording) and not fits_narrow(settings, text) { counted.push(wording) }
+  var qualified = List<Text>()
+  if a is some(wording) and fits_narrow(settings, wording) { qualified.push(wording) }
+  if b is some(wording) and fits_narrow(settings, wording) { qualified.push(wording) }
+  if c is some(wording) and not fits_narrow(settings, text) { qualified.push(wording) }
 
-  counted.retain(wording => not is_blank(wording))
-  for wording in counted {
+  qualified.retain(wording => not is_blank(wording))
+  for wording in qualified {
     if segments(settings, wording) is some(split) and split.size < fewest {
       best = wording
       fewest = split.size
