@@ -177,7 +177,7 @@ Loads:
 
 No call panics, unless one of a load's running counts passes 2^56. That doesn't cover running out of memory.
 
-A program that imports the package can make its own claims about a wording. `planner.text_to_send(text, parts)` is the wording's text, with `[]` for no parts, and `smsplan.with_changes(text, changes)` is a message with some changes made. tests/importer.stet uses them to prove that only approved characters were changed, and that no kept one was. The older `planner.substituted(text)` makes every approved substitution, so it needn't be the text that's sent.
+A program that imports the package can make its own claims about a wording. `planner.text_to_send(text, parts)` is the wording's text, with `[]` for no parts, and `smsplan.with_changes(text, changes)` is a message with some changes made. tests/importer.stet uses them to prove that only approved characters were changed, and that no kept one was.
 
 `stet prove` in a program that imports the package goes over some of these proofs again, which takes about a minute the first time.
 

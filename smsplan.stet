@@ -92,16 +92,6 @@ pub type Planner {
 // Each approved character's replacement.
 pub spec fn Planner.approvals(self) -> rules.Approvals { @approved.approvals }
 
-// The text with each approved character replaced, and every other one kept.
-pub spec fn Planner.substituted(self, text: Str) -> [u8] {
-  rules.substituted(@approved.all(), text, 0)
-}
-
-// No substitution joins two characters of that text into one, apart from a CR and an LF.
-pub spec fn Planner.stays_apart(self, text: Str) -> Bool {
-  rules.stays_apart(@approved.all(), text, 0, 0, 0)
-}
-
 // A header can only take room away, so a larger `multipart` means that the two were swapped.
 fn is_usable(capacity: Capacity) -> Bool { 1 <= capacity.multipart <= capacity.single }
 
@@ -391,7 +381,7 @@ inline fn Planner.surveyed_costs(self, text: Str, found: Survey) -> (Cost, Cost)
   claim if result is some((as_written, sent)) {
     @is_cost_of(text, as_written)
       and @is_cost_of(@text_to_send(text, []), sent)
-      and (@saving(text, []) == 0 or @text_to_send(text, []) == @substituted(text))
+      and (@saving(text, []) == 0 or @text_to_send(text, []) == @fully_substituted(text))
   }
 
   claim never panics
@@ -400,7 +390,7 @@ inline fn Planner.surveyed_costs(self, text: Str, found: Survey) -> (Cost, Cost)
   as_written = try @quick_cost(found.as_written)
   swapped = try @quick_cost(found.swapped)
   proof sure_cost_is_right(self, text, found.as_written, as_written)
-  proof sure_cost_is_right(self, @substituted(text), found.swapped, swapped)
+  proof sure_cost_is_right(self, @fully_substituted(text), found.swapped, swapped)
   proof survey_gives_savings(self, text, found, as_written, swapped)
 
   // Each approved character here is a swap, and so is wide. Both narrow rewordings make them all.

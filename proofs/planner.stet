@@ -41,6 +41,11 @@ spec fn Planner.is_sure_cost(self, extent: Extent, cost: Cost) -> Bool {
     and cuts.is_sure_count(cost.segments, extent.units, extent.overhang, capacity)
 }
 
+// The text with every approved substitution made, as in a survey's draft.
+spec fn Planner.fully_substituted(self, text: Str) -> [u8] {
+  rules.substituted(@approved.all(), text, 0)
+}
+
 proof fn sure_cost_is_right(planner: Planner, text: [u8], extent: Extent, cost: Cost) {
   require extent.is_of(text, planner.alphabet), planner.is_sure_cost(extent, cost)
   claim planner.is_cost_of(text, cost)
@@ -70,9 +75,10 @@ proof fn survey_gives_savings(
 ) {
   require found.is_of(text, planner.approved)
   require planner.is_cost_of(text, as_written),
-    planner.is_cost_of(planner.substituted(text), swapped)
+    planner.is_cost_of(planner.fully_substituted(text), swapped)
 
-  spec saving = if swapped.encoding is :narrow and not rules.is_blank(planner.substituted(text)) {
+  spec saving = if swapped.encoding is :narrow
+      and not rules.is_blank(planner.fully_substituted(text)) {
     max(as_written.segments - swapped.segments, 0)
   } else {
     0
@@ -81,7 +87,7 @@ proof fn survey_gives_savings(
   spec short = planner.reworded(:made_short, text, [])
   claim planner.saving_by(:made_narrow, text, []) == saving
   claim planner.saving_by(:made_narrow_and_short, text, []) == saving
-  claim planner.reworded(:made_narrow, text, []) == planner.substituted(text)
+  claim planner.reworded(:made_narrow, text, []) == planner.fully_substituted(text)
   claim planner.saving_by(:made_short, text, []) <= saving
     or (found.wide_saving > 0
       and units.encoding_of(short, planner.alphabet) is :wide
