@@ -1,26 +1,4 @@
-// The one model of a message's cost, which both the quick path and the slow one are proved to give.
-
 part of smsplan
-
-spec fn Planner.segment_count(self, text: [u8]) -> Int? {
-  opaque
-
-  claim if result is some(count) { count >= 1 }
-
-  cuts.segment_count(text, rules.capacity(@given, units.encoding_of(text, @alphabet)), @alphabet)
-}
-
-// The units that each segment may have, if the text has to be split.
-spec fn Planner.room_in(self, text: [u8]) -> Int {
-  rules.capacity(@given, units.encoding_of(text, @alphabet)).multipart
-}
-
-spec fn Planner.is_cost_of(self, text: [u8], cost: Cost) -> Bool {
-  cost.encoding == units.encoding_of(text, @alphabet)
-    and cost.units == units.total(text, @alphabet)
-    and @segment_count(text) is some(count)
-    and cost.segments == count
-}
 
 // These are the text's costs, as written and with nothing kept, and no total has changed yet.
 spec fn Load.examines(self, earlier: Load, text: Str, costs: (Cost, Cost)) -> Bool {
@@ -155,14 +133,4 @@ proof fn narrow_approval_keeps_saving(before: Planner, after: Planner, character
   (a, b) = (before.approved.used_by(:made_narrow, []), after.approved.used_by(:made_narrow, []))
   rules.equal_approvals_agree(a, b, text, 0)
   rules.agreement_rewords_alike(a, b, text)
-}
-
-proof fn one_more_cut(text: Str, segments: [Str], next: Str) {
-  spec start = segments.sum(segment => segment.size)
-
-  require are_cut_at_edges(text, segments), characters.is_edge(text, start, start + next.size)
-
-  claim are_cut_at_edges(text, segments + [next])
-
-  prove (segments + [next])[..segments.size] == segments
 }
