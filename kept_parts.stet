@@ -66,7 +66,7 @@ pub fn Planner.cheapest_keeping(self, text: Str, parts: [Part]) -> KeptWording
   }
 
   var rewritten = "", scratch = ""
-  cost = match @quick_keeping(text, kept) {
+  cost = match @quick_effect_of_parts(text, kept) {
     some(:makes_no_difference) => return KeptWording {
       text: take unkept.text,
       cost: unkept.cost,
@@ -80,48 +80,4 @@ pub fn Planner.cheapest_keeping(self, text: Str, parts: [Part]) -> KeptWording
   price = cost.segments - unkept.cost.segments
   saved = unkept.saved - price
   KeptWording { text: if saved > 0 { rewritten } else { text }, cost, saved, price }
-}
-
-// What keeping some parts does to a message's cheapest wording.
-type Keeping = makes_no_difference | leaves_as_written(Cost)
-
-// In a message that a survey accepts, each approved character is wide. So either none of them is
-// kept, or the message has to stay wide. Returns none if a survey can't settle it.
-simd fn Planner.quick_keeping(self, text: Str, kept: Kept) -> Keeping? {
-  proved require kept.lies_in(text)
-  claim match result {
-    some(:makes_no_difference) => @saving(text, kept.parts) == @saving(text, [])
-      and @text_to_send(text, kept.parts) == @text_to_send(text, [])
-    some(:leaves_as_written(cost)) => @saving(text, kept.parts) == 0 and @is_cost_of(text, cost)
-    none => true
-  }
-
-  claim never panics
-  claim terminates
-
-  if @approved.is_empty() or units.is_plain(text, @approved.notable) {
-    // Nothing is saved, with the parts or without them.
-    proof nothing_approved_saves_nothing(self, text, kept.parts)
-    proof nothing_approved_saves_nothing(self, text, [])
-    return :makes_no_difference
-  }
-
-  found = try survey.of(text, @alphabet, @approved)
-  if not kept.has_wide(text, @alphabet) {
-    if not kept.has_clean_edges(text) { return none }
-    proof {
-      narrow_parts_change_nothing(self, :made_narrow, text, kept.parts)
-      narrow_parts_change_nothing(self, :made_narrow_and_short, text, kept.parts)
-      narrow_parts_change_nothing(self, :made_short, text, kept.parts)
-    }
-
-    return :makes_no_difference
-  }
-
-  // That leaves only making it short.
-  as_written = try @quick_cost(found.as_written)
-  at_best = try @quick_cost(found.shortest())
-  proof sure_cost_is_right(self, text, found.as_written, as_written)
-  proof wide_part_limits_saving(self, text, kept.parts, found, as_written, at_best)
-  if at_best.segments < as_written.segments { none } else { :leaves_as_written(as_written) }
 }

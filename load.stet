@@ -104,7 +104,7 @@ pub fn Load.add_keeping(edit self, text: Str, parts: [Part]) fails BadPart | Cha
 
   kept = Kept.of(text, parts)
   (as_written, unkept) = @examine(text)
-  sent = match @planner.quick_keeping(text, kept) {
+  sent = match @planner.quick_effect_of_parts(text, kept) {
     some(:makes_no_difference) => unkept
     some(:leaves_as_written(_)) => as_written
     none => @planner.rewrite(text, kept, as_written, edit @rewritten, edit @scratch).0

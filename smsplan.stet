@@ -8,10 +8,12 @@ part changes
 part choice
 part kept_parts
 part load
+part quick_path
 part splitting
 part proofs/between_words
 part proofs/kept_parts
 part proofs/planner
+part proofs/quick_path
 part proofs/splitting
 
 import unicode
@@ -225,95 +227,6 @@ pub fn Planner.cheapest(self, text: Str) -> Wording fails CharacterTooLong {
   (cost, _) = @rewrite(text, Kept.nothing(), as_written, edit rewritten, edit scratch)
   saved = as_written.segments - cost.segments
   if saved > 0 { Wording { text: rewritten, cost, saved } } else { Wording { text, cost, saved } }
-}
-
-// Returns none if a survey can't settle it.
-simd fn Planner.quick_cheapest(self, text: Str) -> Wording? {
-  claim if result is some(wording) { @is_cheapest(text, wording) }
-  claim never panics
-  claim terminates
-
-  if text.size > survey.max_size { return none }
-  if units.is_plain(text, @approved.notable) {
-    cost = try @quick_cost(Extent.of_plain(text.size))
-    proof plain_cost_is_right(self, text, cost)
-    return Wording { text, cost, saved: 0 }
-  }
-
-  var scan = Scan.new(text), draft = Draft.new()
-  scan.draft(@approved, edit draft)
-  if scan.has_others { return @wording_with_others(text, scan, draft) }
-  @choose(text, scan.simple_survey(@approved), draft)
-}
-
-// This is a function of its own, so that it takes no registers from the vector loop.
-simd fn Planner.wording_with_others(self, text: Str, scan: Scan, draft: Draft) -> Wording? {
-  proved require scan.text == text and scan.is_done(@approved)
-  proved require draft.holds(survey.drafted(@approved, text, text.size))
-  claim if result is some(wording) { @is_cheapest(text, wording) }
-  claim never panics
-  claim terminates
-
-  @choose(text, try scan.survey(@alphabet, @approved), draft)
-}
-
-inline fn Planner.choose(self, text: Str, found: Survey, draft: Draft) -> Wording? {
-  proved require draft.holds(survey.drafted(@approved, text, text.size))
-  proved require found.is_of(text, @approved)
-  claim if result is some(wording) { @is_cheapest(text, wording) }
-  claim never panics
-  claim terminates
-
-  (as_written, cost) = try @surveyed_costs(text, found)
-  saved = as_written.segments - cost.segments
-  if saved > 0 {
-    Wording { text: draft.text(), cost, saved }
-  } else {
-    Wording { text, cost, saved }
-  }
-}
-
-// Returns the cost as written and that of the cheapest wording, or none if a survey can't settle
-// them.
-inline fn Planner.surveyed_costs(self, text: Str, found: Survey) -> (Cost, Cost)? {
-  proved require found.is_of(text, @approved)
-  claim if result is some((as_written, sent)) {
-    @is_cost_of(text, as_written)
-      and @is_cost_of(@text_to_send(text, []), sent)
-      and (@saving(text, []) == 0 or @text_to_send(text, []) == @fully_substituted(text))
-  }
-
-  claim never panics
-  claim terminates
-
-  as_written = try @quick_cost(found.as_written)
-  swapped = try @quick_cost(found.swapped)
-  proof sure_cost_is_right(self, text, found.as_written, as_written)
-  proof sure_cost_is_right(self, @fully_substituted(text), found.swapped, swapped)
-  proof survey_gives_savings(self, text, found, as_written, swapped)
-
-  // Each approved character here is a swap, and so is wide. Both narrow rewordings make them all.
-  saves = (swapped.encoding is :narrow)
-    & (swapped.segments < as_written.segments)
-    & (not @approved.leave_blank(text))
-  sent = if saves { swapped } else { as_written }
-
-  // Making just the shorter ones gives that text too, or else one that's still wide.
-  if found.wide_saving > 0 {
-    at_best = try @quick_cost(found.shortest())
-    proof saving_is_limited(self, :made_short, text, [], found.shortest(), at_best)
-    if at_best.segments < sent.segments { return none }
-  }
-
-  (as_written, sent)
-}
-
-inline fn Planner.quick_cost(self, extent: Extent) -> Cost? {
-  claim if result is some(cost) { @is_sure_cost(extent, cost) }
-  claim never panics
-
-  segments = try @rates[Int(extent.encoding is :wide)].segments(extent)
-  Cost { encoding: extent.encoding, units: extent.units, segments }
 }
 
 // Returns the cheapest wording's cost. If that saves a segment, it also returns which rewording it
