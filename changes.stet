@@ -56,6 +56,6 @@ pub fn Planner.changes(self, text: Str, parts: [Part] = []) -> List<Change>
 
   kept = Kept.of(text, parts)
   var rewritten = "", scratch = ""
-  (_, chosen) = @rewrite(text, kept, @cost(text), edit rewritten, edit scratch)
+  (_, chosen) = @slow_cheapest(text, kept, @cost(text), edit rewritten, edit scratch)
   @approved.changes(chosen else return [], text, kept)
 }

@@ -74,7 +74,7 @@ pub fn Planner.cheapest_keeping(self, text: Str, parts: [Part]) -> KeptWording
       price: 0,
     }
     some(:leaves_as_written(as_written)) => as_written
-    none => @rewrite(text, kept, @cost(text), edit rewritten, edit scratch).0
+    none => @slow_cheapest(text, kept, @cost(text), edit rewritten, edit scratch).0
   }
 
   price = cost.segments - unkept.cost.segments

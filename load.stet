@@ -107,7 +107,7 @@ pub fn Load.add_keeping(edit self, text: Str, parts: [Part]) fails BadPart | Cha
   sent = match @planner.quick_effect_of_parts(text, kept) {
     some(:makes_no_difference) => unkept
     some(:leaves_as_written(_)) => as_written
-    none => @planner.rewrite(text, kept, as_written, edit @rewritten, edit @scratch).0
+    none => @planner.slow_cheapest(text, kept, as_written, edit @rewritten, edit @scratch).0
   }
 
   @add_costs(as_written, sent, unkept)
@@ -127,7 +127,8 @@ inline fn Load.examine(edit self, text: Str) -> (Cost, Cost) fails CharacterTooL
   if @quick_examine(text) is some(costs) { return costs }
 
   as_written = @planner.cost(text)
-  (sent, _) = @planner.rewrite(text, Kept.nothing(), as_written, edit @rewritten, edit @scratch)
+  (sent, _) =
+    @planner.slow_cheapest(text, Kept.nothing(), as_written, edit @rewritten, edit @scratch)
   if as_written.encoding is :wide {
     @tally.start_message()
     characters.each_unusual(text, @planner.alphabet.ascii_outside, (start, end) => {
