@@ -113,6 +113,18 @@ pub fn Load.add_keeping(edit self, text: Str, parts: [Part]) fails BadPart | Cha
   @add_costs(as_written, sent, unkept)
 }
 
+// These are the text's costs, as written and with nothing kept, and no total has changed yet.
+spec fn Load.examines(self, earlier: Load, text: Str, costs: (Cost, Cost)) -> Bool {
+  identical(@planner, earlier.planner)
+    and @as_written == earlier.as_written
+    and @with_substitutions == earlier.with_substitutions
+    and @rewritten_messages == earlier.rewritten_messages
+    and @priced_messages == earlier.priced_messages
+    and @unkept_segments == earlier.unkept_segments
+    and @planner.is_cost_of(text, costs.0)
+    and @planner.is_cost_of(@planner.text_to_send(text, []), costs.1)
+}
+
 // Counts a message's culprits. Returns its cost as written, and that of its cheapest wording with
 // nothing kept.
 inline fn Load.examine(edit self, text: Str) -> (Cost, Cost) fails CharacterTooLong {

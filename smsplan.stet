@@ -1,19 +1,18 @@
 // Works out how many segments a text message needs, and which characters force it into the wide
-// encoding.
+// encoding. This file has the planner itself, and each of its larger jobs has a file of its own.
 
 pub module
 
 part between_words
 part changes
+part cheapest
 part choice
-part kept_parts
 part load
 part quick_path
 part slow_path
 part splitting
 part proofs/between_words
-part proofs/kept_parts
-part proofs/planner
+part proofs/choice
 part proofs/quick_path
 part proofs/slow_path
 part proofs/splitting
@@ -58,9 +57,6 @@ spec fn WideCharacter.is_whole_in(self, text: Str) -> Bool {
   utf8.starts_at(text, @offset)
     and @character == text[@offset..characters.character_end(text, @offset)]
 }
-
-// The text to send, what it takes, and how many segments fewer that is than the original.
-pub data Wording { text: Text, cost: Cost, saved: Size }
 
 // One carrier's settings, ready for use. Make it once, and use it for every message.
 pub type Planner {
@@ -176,57 +172,4 @@ pub fn Planner.wide_characters(self, text: Str) -> List<WideCharacter> {
 
   proof rules.usual_run_is_narrow(@given, @alphabet, text, visited, text.size)
   found
-}
-
-// Returns whichever takes the fewest segments, of `text` as it's written, made narrow, made narrow
-// and short, or made short. A tie goes to the first of those. README.md has the rule for each.
-pub fn Planner.cheapest(self, text: Str) -> Wording fails CharacterTooLong {
-  // Only approved characters change, and only if that saves a segment.
-  claim if succeeds { result.text == @text_to_send(text, []) }
-  claim if succeeds and result.saved == 0 { result.text == text }
-  claim if succeeds and result.saved > 0 {
-    result.text == @reworded(@choice(text, []), text, [])
-      and @qualifies(@choice(text, []), text, [])
-  }
-
-  claim if succeeds and @approvals().is_empty() { result.text == text }
-
-  // No message is changed into a blank one.
-  claim if succeeds and rules.is_blank(result.text) { result.text == text }
-
-  // The cost and the saving are what `cost` gives, and it refuses the same messages.
-  claim if succeeds { @cost(result.text) never fails }
-  claim if succeeds and @cost(result.text) returns cost { result.cost == cost }
-  claim if @cost(text) returns cost {
-    succeeds and result.saved == cost.segments - result.cost.segments
-  }
-
-  claim if @cost(text) fails { fails }
-
-  // No rewording that qualifies takes fewer segments. No other mix of substitutions is tried.
-  claim every rewording: Rewording {
-    if succeeds
-        and @qualifies(rewording, text, [])
-        and @segment_count(@reworded(rewording, text, [])) is some(segments) {
-      result.cost.segments <= segments
-    }
-  }
-
-  claim if succeeds { @is_cheapest(text, result) } else { @segment_count(text) is none }
-  claim never panics
-  claim terminates
-
-  if @approved.is_empty() {
-    proof utf8.starts_on_a_boundary(text)  // So the first character starts at 0.
-    proof substitutions.nothing_is_substituted(@approved.used_by(@choice(text, []), []), text, 0)
-    return Wording { text, cost: @cost(text), saved: 0 }
-  }
-
-  if @quick_cheapest(text) is some(wording) { return wording }
-
-  as_written = @cost(text)
-  var rewritten = "", scratch = ""
-  (cost, _) = @slow_cheapest(text, Kept.nothing(), as_written, edit rewritten, edit scratch)
-  saved = as_written.segments - cost.segments
-  if saved > 0 { Wording { text: rewritten, cost, saved } } else { Wording { text, cost, saved } }
 }

@@ -1,6 +1,20 @@
-// What keeping some parts does to a rewording.
+// What a further approval, or keeping some parts, does to the choice of a wording.
 
 part of smsplan
+
+proof fn narrow_approval_keeps_saving(before: Planner, after: Planner, character: Str, text: Str) {
+  require after.given == before.given, identical(after.alphabet, before.alphabet)
+  require rules.encoding(after.given, character) is :narrow
+  require every other: Text {
+    other == character or after.approvals().get(other) == before.approvals().get(other)
+  }
+
+  claim after.saving(text, []) >= before.saving_by(:made_narrow, text, [])
+
+  (a, b) = (before.approved.used_by(:made_narrow, []), after.approved.used_by(:made_narrow, []))
+  rules.equal_approvals_agree(a, b, text, 0)
+  rules.agreement_rewords_alike(a, b, text)
+}
 
 // A kept wide character rules out both narrow rewordings.
 proof fn kept_wide_stays_wide(planner: Planner, rewording: Rewording, text: Str, parts: [Part]) {
