@@ -16,7 +16,7 @@ pub fn Planner.changes(self, text: Str, parts: [Part] = []) -> List<Change>
   from self, text
 
   // It refuses what `cheapest_keeping` does.
-  claim if keeping.first_bad(parts, text) is some(first) {
+  claim if kept_parts.first_bad(parts, text) is some(first) {
     fails BadPart { place: first }
   } else {
     fails == (@cost(text) fails)
@@ -35,7 +35,7 @@ pub fn Planner.changes(self, text: Str, parts: [Part] = []) -> List<Change>
     every change in result {
       appears_at(text, change.character, change.offset)
         and @approvals().get(change.character) == change.replacement
-        and not keeping.is_kept(parts, change.offset, change.end())
+        and not kept_parts.is_kept(parts, change.offset, change.end())
     }
   }
 
@@ -54,7 +54,7 @@ pub fn Planner.changes(self, text: Str, parts: [Part] = []) -> List<Change>
   claim never panics
   claim terminates
 
-  kept = Kept.of(text, parts)
+  kept = KeptParts.of(text, parts)
   var rewritten = "", scratch = ""
   (_, chosen) = @slow_cheapest(text, kept, @cost(text), edit rewritten, edit scratch)
   @approved.changes(chosen else return [], text, kept)

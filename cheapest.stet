@@ -3,8 +3,8 @@
 
 part of smsplan
 
-pub type Part = keeping.Part
-pub type BadPart = keeping.BadPart
+pub type Part = kept_parts.Part
+pub type BadPart = kept_parts.BadPart
 
 // The text to send, what it takes, and how many segments fewer that is than the original.
 pub data Wording { text: Text, cost: Cost, saved: Size }
@@ -61,7 +61,7 @@ pub fn Planner.cheapest(self, text: Str) -> Wording fails CharacterTooLong {
 
   as_written = @cost(text)
   var rewritten = "", scratch = ""
-  (cost, _) = @slow_cheapest(text, Kept.nothing(), as_written, edit rewritten, edit scratch)
+  (cost, _) = @slow_cheapest(text, KeptParts.nothing(), as_written, edit rewritten, edit scratch)
   saved = as_written.segments - cost.segments
   if saved > 0 { Wording { text: rewritten, cost, saved } } else { Wording { text, cost, saved } }
 }
@@ -71,9 +71,9 @@ pub fn Planner.cheapest(self, text: Str) -> Wording fails CharacterTooLong {
 pub fn Planner.cheapest_keeping(self, text: Str, parts: [Part]) -> KeptWording
     fails BadPart | CharacterTooLong {
   // The first bad part is refused, and otherwise just the messages that `cost` refuses.
-  claim if keeping.first_bad(parts, text) is some(first) { fails BadPart { place: first } }
+  claim if kept_parts.first_bad(parts, text) is some(first) { fails BadPart { place: first } }
   claim if @cost(text) fails { fails }
-  claim if keeping.first_bad(parts, text) is none and @cost(text) returns cost {
+  claim if kept_parts.first_bad(parts, text) is none and @cost(text) returns cost {
     succeeds and result.saved == cost.segments - result.cost.segments
   }
 
@@ -113,7 +113,7 @@ pub fn Planner.cheapest_keeping(self, text: Str, parts: [Part]) -> KeptWording
   claim never panics
   claim terminates
 
-  kept = Kept.of(text, parts)
+  kept = KeptParts.of(text, parts)
   unkept = @cheapest(text)
   spec sent = @text_to_send(text, parts)
   prove every part in parts {

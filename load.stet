@@ -82,9 +82,9 @@ pub fn Load.add(edit self, text: Str) fails CharacterTooLong {
 pub fn Load.add_keeping(edit self, text: Str, parts: [Part]) fails BadPart | CharacterTooLong {
   claim if fails { identical(self, old self) }
   claim identical(@planner, old @planner)
-  claim if keeping.first_bad(parts, text) is some(first) { fails BadPart { place: first } }
+  claim if kept_parts.first_bad(parts, text) is some(first) { fails BadPart { place: first } }
   claim if @planner.cost(text) fails { fails }
-  claim if keeping.first_bad(parts, text) is none and @planner.cost(text) returns cost {
+  claim if kept_parts.first_bad(parts, text) is none and @planner.cost(text) returns cost {
     succeeds and @as_written.adds(old @as_written, cost.encoding, cost.segments)
   }
 
@@ -102,7 +102,7 @@ pub fn Load.add_keeping(edit self, text: Str, parts: [Part]) fails BadPart | Cha
 
   claim never panics except [counts.add]
 
-  kept = Kept.of(text, parts)
+  kept = KeptParts.of(text, parts)
   (as_written, unkept) = @examine(text)
   sent = match @planner.quick_effect_of_parts(text, kept) {
     some(:makes_no_difference) => unkept
@@ -140,7 +140,7 @@ inline fn Load.examine(edit self, text: Str) -> (Cost, Cost) fails CharacterTooL
 
   as_written = @planner.cost(text)
   (sent, _) =
-    @planner.slow_cheapest(text, Kept.nothing(), as_written, edit @rewritten, edit @scratch)
+    @planner.slow_cheapest(text, KeptParts.nothing(), as_written, edit @rewritten, edit @scratch)
   if as_written.encoding is :wide {
     @tally.start_message()
     characters.each_unusual(text, @planner.alphabet.ascii_outside, (start, end) => {

@@ -97,7 +97,7 @@ type EffectOfParts = makes_no_difference | leaves_as_written(Cost)
 
 // In a message that a survey accepts, each approved character is wide. So either none of them is
 // kept, or the message has to stay wide. Returns none if a survey can't settle it.
-simd fn Planner.quick_effect_of_parts(self, text: Str, kept: Kept) -> EffectOfParts? {
+simd fn Planner.quick_effect_of_parts(self, text: Str, kept: KeptParts) -> EffectOfParts? {
   proved require kept.lies_in(text)
   claim match result {
     some(:makes_no_difference) => @saving(text, kept.parts) == @saving(text, [])

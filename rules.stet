@@ -6,7 +6,7 @@ part proofs/rules
 import unicode
 import ./alphabet { Alphabet }
 import ./characters { character_end }
-import ./keeping { Part }
+import ./kept_parts { Part }
 import ./settings { Capacity, Settings }
 import ./substitutions
 import ./units { Encoding }
@@ -117,7 +117,7 @@ pub spec fn Permission.replacement_at(self, text: Str, start: Int) -> Text? {
   require utf8.starts_at(text, start)
 
   end = character_end(text, start)
-  if keeping.is_kept(@parts, start, end) { none } else { @approvals.get(text[start..end]) }
+  if kept_parts.is_kept(@parts, start, end) { none } else { @approvals.get(text[start..end]) }
 }
 
 // The text from `start` on, with each of those replaced and every other character as it was.

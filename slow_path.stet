@@ -8,7 +8,7 @@ part of smsplan
 fn Planner.slow_cheapest(
   self,
   text: Str,
-  kept: Kept,
+  kept: KeptParts,
   as_written: Cost,
   edit out: Text,
   edit scratch: Text,
@@ -53,7 +53,7 @@ inline fn Planner.try_rewording(
   self,
   rewording: Rewording,
   text: Str,
-  kept: Kept,
+  kept: KeptParts,
   as_written: Cost,
   edit out: Text,
 ) -> Cost? {
@@ -71,7 +71,7 @@ inline fn Planner.try_rewording(
   claim terminates
 
   proof skips_lose_nothing(self, text, kept.parts)
-  proof if keeping.keeps_wide(kept.parts, text, @alphabet) {
+  proof if kept_parts.keeps_wide(kept.parts, text, @alphabet) {
     kept_wide_stays_wide(self, rewording, text, kept.parts)
   }
 

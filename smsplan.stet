@@ -24,7 +24,7 @@ import ./counts
 import ./culprits { Tally }
 import ./cut_words
 import ./cuts
-import ./keeping { Kept }
+import ./kept_parts { KeptParts }
 import ./rates { Rate }
 import ./rules { Rewording }
 import ./settings

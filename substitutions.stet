@@ -7,7 +7,7 @@ import ./blocks { ByteSet }
 import ./character_map { CharacterMap }
 import ./characters
 import ./alphabet { Alphabet }
-import ./keeping { Kept, Part }
+import ./kept_parts { KeptParts, Part }
 import ./rules { Approvals, Permission, Rewording, substituted }
 import ./settings { Settings }
 import ./swaps { Swap, Swaps, slot_count }
@@ -50,7 +50,7 @@ pub spec fn is_allowed(change: Change, allowed: Permission, text: Str) -> Bool {
   appears_at(text, change.character, change.offset)
     and change.end() == characters.character_end(text, change.offset)
     and allowed.approvals.get(change.character) == change.replacement
-    and not keeping.is_kept(allowed.parts, change.offset, change.end())
+    and not kept_parts.is_kept(allowed.parts, change.offset, change.end())
 }
 
 // An approved replacement, and how it compares with its character.
@@ -234,14 +234,14 @@ inline fn Substitutions.replacement(
   self,
   rewording: Rewording,
   character: Str,
-  kept: Kept,
+  kept: KeptParts,
   start: Size,
   end: Size,
 ) -> Str? {
   from self
 
   claim match @used_by(rewording, kept.parts).approvals.get(character) {
-    some(replacement) if not keeping.is_kept(kept.parts, start, end) => result == replacement
+    some(replacement) if not kept_parts.is_kept(kept.parts, start, end) => result == replacement
     else => result is none
   }
 
@@ -321,7 +321,7 @@ pub fn Substitutions.apply(
   self,
   rewording: Rewording,
   text: Str,
-  kept: Kept,
+  kept: KeptParts,
   edit out: Text,
 ) -> Bool {
   spec used = @used_by(rewording, kept.parts)
@@ -357,7 +357,12 @@ pub fn Substitutions.apply(
 }
 
 // Lists the substitutions that `apply` makes.
-pub fn Substitutions.changes(self, rewording: Rewording, text: Str, kept: Kept) -> List<Change> {
+pub fn Substitutions.changes(
+  self,
+  rewording: Rewording,
+  text: Str,
+  kept: KeptParts,
+) -> List<Change> {
   from self, text
 
   spec used = @used_by(rewording, kept.parts)
@@ -414,7 +419,7 @@ pub fn Substitutions.stay_apart(
   self,
   rewording: Rewording,
   text: Str,
-  kept: Kept,
+  kept: KeptParts,
   rewritten: Str,
 ) -> Bool {
   spec used = @used_by(rewording, kept.parts)

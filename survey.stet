@@ -11,7 +11,7 @@ import ./alphabet { Alphabet }
 import ./blocks { Block, Row, block_size }
 import ./characters { first_mark_byte }
 import ./cuts
-import ./keeping { Part }
+import ./kept_parts { Part }
 import ./packing
 import ./rules { substituted }
 import ./slot_counter { SlotCounter }

@@ -18,13 +18,13 @@ proof fn narrow_approval_keeps_saving(before: Planner, after: Planner, character
 
 // A kept wide character rules out both narrow rewordings.
 proof fn kept_wide_stays_wide(planner: Planner, rewording: Rewording, text: Str, parts: [Part]) {
-  require keeping.keeps_wide(parts, text, planner.alphabet)
+  require kept_parts.keeps_wide(parts, text, planner.alphabet)
   claim units.encoding_of(planner.reworded(rewording, text, parts), planner.alphabet) is :wide
   claim rewording is :made_short or planner.saving_by(rewording, text, parts) == 0
 
   utf8.starts_on_a_boundary(text)
   prove every at in 0..text.size {
-    if keeping.covers(parts, at) and units.is_wide_at(text, at, planner.alphabet) {
+    if kept_parts.covers(parts, at) and units.is_wide_at(text, at, planner.alphabet) {
       units.encoding_of(planner.reworded(rewording, text, parts), planner.alphabet) is :wide
     }
   } by {

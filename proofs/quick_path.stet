@@ -105,8 +105,8 @@ proof fn narrow_parts_change_nothing(
   text: Str,
   parts: [Part],
 ) {
-  require survey.is_surveyable(planner.approved, text), keeping.are_cut_cleanly(parts, text)
-  require not keeping.keeps_wide(parts, text, planner.alphabet)
+  require survey.is_surveyable(planner.approved, text), kept_parts.are_cut_cleanly(parts, text)
+  require not kept_parts.keeps_wide(parts, text, planner.alphabet)
   claim planner.reworded(rewording, text, parts) == planner.reworded(rewording, text, [])
   claim planner.saving_by(rewording, text, parts) == planner.saving_by(rewording, text, [])
 
@@ -127,7 +127,7 @@ proof fn wide_part_limits_saving(
   as_written: Cost,
   at_best: Cost,
 ) {
-  require found.is_of(text, planner.approved), keeping.keeps_wide(parts, text, planner.alphabet)
+  require found.is_of(text, planner.approved), kept_parts.keeps_wide(parts, text, planner.alphabet)
   require planner.is_cost_of(text, as_written), planner.is_sure_cost(found.shortest(), at_best)
   claim planner.saving(text, parts) <= max(as_written.segments - at_best.segments, 0)
 

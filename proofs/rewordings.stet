@@ -191,8 +191,8 @@ pub proof fn no_swap_is_kept(
   start: Int,
 ) {
   require is_surveyable(approved, text), characters.is_simple_edge(text, start)
-  require keeping.are_cut_cleanly(parts, text),
-    not keeping.keeps_wide(parts, text, approved.alphabet)
+  require kept_parts.are_cut_cleanly(parts, text),
+    not kept_parts.keeps_wide(parts, text, approved.alphabet)
   decreases text.size - start
   claim rules.agree_on(
     approved.used_by(rewording, parts),
@@ -221,19 +221,21 @@ proof fn swap_is_not_kept(
   swap: swaps.Swap,
 ) {
   require approved.swaps.swap_at(text, start) == swap
-  require keeping.are_cut_cleanly(parts, text),
-    not keeping.keeps_wide(parts, text, approved.alphabet)
-  claim not keeping.is_kept(parts, start, start + swap.character.size)
+  require kept_parts.are_cut_cleanly(parts, text),
+    not kept_parts.keeps_wide(parts, text, approved.alphabet)
+  claim not kept_parts.is_kept(parts, start, start + swap.character.size)
 
   substitutions.found_swap_is_approved(approved, text, start)
   swaps.found_swap_has_bytes(approved.swaps, text, start)
 
   // Its bytes are kept all together or not at all.
-  prove keeping.covers(parts, start) == keeping.covers(parts, start + 1)
+  prove kept_parts.covers(parts, start) == kept_parts.covers(parts, start + 1)
   prove swap.character.size == 2
-    or keeping.covers(parts, start + 1) == keeping.covers(parts, start + 2)
+    or kept_parts.covers(parts, start + 1) == kept_parts.covers(parts, start + 2)
   prove every i in 0..swap.character.size {
-    if units.is_wide_at(swap.character, i, approved.alphabet) { not keeping.covers(parts, start) }
+    if units.is_wide_at(swap.character, i, approved.alphabet) {
+      not kept_parts.covers(parts, start)
+    }
   } by {
     utf8.part_has_same_point(text, swap.character, start, i)
   }

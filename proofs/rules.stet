@@ -148,7 +148,7 @@ pub proof fn kept_code_point_is_sent(
   at: Int,
 ) {
   require text.is_boundary(start), start <= at
-  require keeping.covers(allowed.parts, at), units.is_wide_at(text, at, alphabet)
+  require kept_parts.covers(allowed.parts, at), units.is_wide_at(text, at, alphabet)
   decreases text.size - start
   claim units.encoding_of(substituted(allowed, text, start), alphabet) is :wide
 
@@ -182,7 +182,7 @@ pub spec fn new_offset(allowed: Permission, text: Str, start: Int, at: Int) -> I
 // The bytes from `first` up to `end` are all kept, so they stay together.
 pub proof fn kept_bytes_are_sent(allowed: Permission, text: Str, start: Int, first: Int, end: Int) {
   require text.is_boundary(start), start <= first < end <= text.size
-  require every at in first..end { keeping.covers(allowed.parts, at) }
+  require every at in first..end { kept_parts.covers(allowed.parts, at) }
   decreases text.size - start
   claim appears_at(
     substituted(allowed, text, start),

@@ -12,7 +12,7 @@ test "a stretch is kept just if one of its bytes is in a part" (_run: u64) {
     Part { start, end: min(start + Sim.below(sim.one_of([2, 4, 11])), text.size) }
   })
 
-  kept = Kept.of(text, parts)
+  kept = KeptParts.of(text, parts)
   is_in_a_part = List.filled_by(text.size, at => parts.any(part => part.start <= at < part.end))
   for start in 0..text.size {
     for end in start + 1..=text.size {
@@ -22,13 +22,13 @@ test "a stretch is kept just if one of its bytes is in a part" (_run: u64) {
 }
 
 test "an empty part keeps nothing, even inside a character" {
-  expect not Kept.of("ā", parts_of([(0, 0), (1, 1), (2, 2)])).has(0, 2)
-  expect not Kept.nothing().has(0, 2)
+  expect not KeptParts.of("ā", parts_of([(0, 0), (1, 1), (2, 2)])).has(0, 2)
+  expect not KeptParts.nothing().has(0, 2)
 }
 
 test "the first bad part is refused, by its place in the list" {
   bad = each((-1, 0), (-1, -1), (3, 2), (5, 11), (11, 11), (Int.min_value(), Int.max_value()))
-  expect Kept.of(text, parts_of([(0, 10), (10, 10), bad, (-2, 0)])) fails BadPart { place: 2 }
+  expect KeptParts.of(text, parts_of([(0, 10), (10, 10), bad, (-2, 0)])) fails BadPart { place: 2 }
 }
 
 test "a refused part says why" {

@@ -35,7 +35,7 @@ pub spec fn is_kept(parts: [Part], start: Int, end: Int) -> Bool {
 }
 
 // A message's parts, ready to search.
-pub type Kept {
+pub type KeptParts {
   pub readonly parts: ProofOnly<List<Part>>,
   // The same bytes, in order. No span is empty or touches the next.
   spans: List<Part>,
@@ -49,17 +49,17 @@ spec fn are_in_order(spans: [Part]) -> Bool {
   }
 }
 
-pub spec fn Kept.lies_in(self, text: Str) -> Bool {
+pub spec fn KeptParts.lies_in(self, text: Str) -> Bool {
   every span in @spans { span.end <= text.size }
 }
 
-pub inline fn Kept.nothing() -> Kept {
+pub inline fn KeptParts.nothing() -> KeptParts {
   claim result.parts == [] and every text: Text { result.lies_in(text) }
 
-  Kept { parts: proof_only([]), spans: [] }
+  KeptParts { parts: proof_only([]), spans: [] }
 }
 
-pub fn Kept.of(text: Str, parts: [Part]) -> Kept fails BadPart {
+pub fn KeptParts.of(text: Str, parts: [Part]) -> KeptParts fails BadPart {
   claim if first_bad(parts, text) is some(first) {
     fails BadPart { place: first }
   } else {
@@ -89,11 +89,11 @@ pub fn Kept.of(text: Str, parts: [Part]) -> Kept fails BadPart {
     }
   }
 
-  Kept { parts: proof_only(parts), spans }
+  KeptParts { parts: proof_only(parts), spans }
 }
 
 // Whether a character that runs from `start` up to `end` is kept.
-pub inline fn Kept.has(self, start: Size, end: Size) -> Bool {
+pub inline fn KeptParts.has(self, start: Size, end: Size) -> Bool {
   claim result == is_kept(@parts, start, end)
 
   next = @spans.partition_point(span => span.end <= start)
@@ -108,7 +108,7 @@ pub spec fn keeps_wide(parts: [Part], text: Str, alphabet: Alphabet) -> Bool {
   any at in 0..text.size { covers(parts, at) and units.is_wide_at(text, at, alphabet) }
 }
 
-pub inline fn Kept.has_wide(self, text: Str, alphabet: Alphabet) -> Bool {
+pub inline fn KeptParts.has_wide(self, text: Str, alphabet: Alphabet) -> Bool {
   proved require @lies_in(text)
   claim result == keeps_wide(@parts, text, alphabet)
   claim never panics
@@ -139,7 +139,7 @@ pub spec fn are_cut_cleanly(parts: [Part], text: Str) -> Bool {
   }
 }
 
-pub inline fn Kept.has_clean_edges(self, text: Str) -> Bool {
+pub inline fn KeptParts.has_clean_edges(self, text: Str) -> Bool {
   claim if result { are_cut_cleanly(@parts, text) }
   claim never panics
   claim terminates
