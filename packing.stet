@@ -1,4 +1,4 @@
-// Closes up the lanes of a row that are to be kept, eight at a time.
+// Closes up the lanes of a row that a mask selects, eight at a time.
 
 part proofs/packing
 
@@ -8,16 +8,16 @@ import ./blocks { ones_below }
 // The smallest vector has 16 bytes, so `pack` reads and writes 8 more than a block's 64.
 pub const reach = 72
 
-// For each choice among eight lanes, eight bytes that list those that are kept.
+// For each choice among eight lanes, eight bytes that list those that are selected.
 const orders: [u8; 257 * 8] = list_orders()
 
 fn list_orders() -> [u8; 257 * 8] {
   var all = [u8(0); 257 * 8]
-  for kept in 0..256 {
+  for selected in 0..256 {
     var size = 0
     for lane in 0..8 {
-      if ((kept >> lane) & 1) == 1 {
-        all[kept * 8 + size] = u8(lane)
+      if ((selected >> lane) & 1) == 1 {
+        all[selected * 8 + size] = u8(lane)
         size += 1
       }
     }
@@ -26,15 +26,19 @@ fn list_orders() -> [u8; 257 * 8] {
   all
 }
 
-// Of the `count` lanes from `first` on, those that `kept` has a bit for.
-pub spec fn kept_lanes(lanes: [u8], first: Int, kept: u64, count: Int) -> [u8] {
+// Of the `count` lanes from `first` on, those that `selected` has a bit for.
+pub spec fn selected_lanes(lanes: [u8], first: Int, selected: u64, count: Int) -> [u8] {
   decreases count
-  claim result.size == ones_below(kept, count)
+  claim result.size == ones_below(selected, count)
 
   if count <= 0 { return [] }
 
-  earlier = kept_lanes(lanes, first, kept, count - 1)
-  if has_bit(kept, count - 1) { earlier + [lanes.get(first + count - 1) else 0] } else { earlier }
+  earlier = selected_lanes(lanes, first, selected, count - 1)
+  if has_bit(selected, count - 1) {
+    earlier + [lanes.get(first + count - 1) else 0]
+  } else {
+    earlier
+  }
 }
 
 pub spec fn mask_at(bytes: [u8], at: Int) -> u64 {
@@ -46,18 +50,19 @@ pub spec fn mask_at(bytes: [u8], at: Int) -> u64 {
   bytes.le64(at) else 0
 }
 
-// Writes the lanes that `kept` has a bit for at the start of `out`, and returns how many there are.
-pub inline fn pack(lanes: [u8], kept: [u8], edit out: [u8]) -> Size {
-  require lanes.size == reach, kept.size == 8, out.size == reach
-  spec mask = mask_at(kept, 0)
-  claim result <= 64 and out[..result] == kept_lanes(lanes, 0, mask, 64)
+// Writes the lanes that `selected` has a bit for at the start of `out`, and returns how many there
+// are.
+pub inline fn pack(lanes: [u8], selected: [u8], edit out: [u8]) -> Size {
+  require lanes.size == reach, selected.size == 8, out.size == reach
+  spec mask = mask_at(selected, 0)
+  claim result <= 64 and out[..result] == selected_lanes(lanes, 0, mask, 64)
   claim never panics
 
   var size: Size = 0
   for group in 0..8 {
-    invariant out[..size] == kept_lanes(lanes, 0, mask, 8 * group)
+    invariant out[..size] == selected_lanes(lanes, 0, mask, 8 * group)
 
-    bits = kept[group]
+    bits = selected[group]
     pack_group(lanes, group, bits, edit out, size)
     proof group_is_packed(lanes, mask, group, out)
     size += bits.count_ones()
@@ -66,7 +71,7 @@ pub inline fn pack(lanes: [u8], kept: [u8], edit out: [u8]) -> Size {
   size
 }
 
-// Writes 16 bytes at `at`, which start with the group's lanes that are kept.
+// Writes 16 bytes at `at`, which start with the group's lanes that are selected.
 inline fn pack_group(lanes: [u8], group: Size, bits: u8, edit out: [u8], at: Size) {
   require lanes.size == reach, group < 8, at + 16 <= out.size
   claim out[..at] == (old out)[..at]
@@ -80,24 +85,24 @@ inline fn pack_group(lanes: [u8], group: Size, bits: u8, edit out: [u8], at: Siz
   for k in 0..16 { out[at + k] = packed[k] }
 }
 
-// Returns the lane that `pack` would move to place `n`. More than `n` have to be kept.
-pub inline fn nth_lane(kept: u64, n: masks.Lane64) -> Size {
-  proved require n < kept.count_ones()
-  claim has_bit(kept, result) and ones_below(kept, result) == n
+// Returns the lane that `pack` would move to place `n`. More than `n` have to be selected.
+pub inline fn nth_lane(selected: u64, n: masks.Lane64) -> Size {
+  proved require n < selected.count_ones()
+  claim has_bit(selected, result) and ones_below(selected, result) == n
   claim never panics
   claim terminates
 
-  totals = running_totals(kept)
-  proof totals_count_ones(kept)
+  totals = running_totals(selected)
+  proof totals_count_ones(selected)
   skipped = 8 * bytes_at_most(totals, n)
-  prove skipped < 64 and ones_below(kept, skipped) <= n < ones_below(kept, skipped + 8)
+  prove skipped < 64 and ones_below(selected, skipped) <= n < ones_below(selected, skipped + 8)
   prove u8.wrap((totals <<% 8) >> skipped)
     == if skipped == 0 { 0 } else { byte_of(totals, skipped / 8 - 1) }
 
   place = n - Int(u8.wrap((totals <<% 8) >> skipped))
-  prove place == n - ones_below(kept, skipped)
-  proof order_finds_lane(kept, skipped / 8, place)
-  skipped + orders[Int(u8.wrap(kept >> skipped)) * 8 + place]
+  prove place == n - ones_below(selected, skipped)
+  proof order_finds_lane(selected, skipped / 8, place)
+  skipped + orders[Int(u8.wrap(selected >> skipped)) * 8 + place]
 }
 
 const ones: u64 = 0x0101_0101_0101_0101
@@ -106,14 +111,16 @@ pub spec fn byte_of(word: u64, group: Int) -> u8 {
   if 0 <= group < 8 { u8.wrap(word >> (8 * group)) } else { 0 }
 }
 
-// Each byte counts the lanes that are kept in its group and in those before it.
-inline fn running_totals(kept: u64) -> u64 { group_sizes(kept) *% ones }
+// Each byte counts the lanes that are selected in its group and in those before it.
+inline fn running_totals(selected: u64) -> u64 { group_sizes(selected) *% ones }
 
-// Each byte counts the lanes that are kept in its group.
-inline fn group_sizes(kept: u64) -> u64 {
-  claim every group in 0..8 { byte_of(result, group) == byte_of(kept, group).count_ones() } by bits
+// Each byte counts the lanes that are selected in its group.
+inline fn group_sizes(selected: u64) -> u64 {
+  claim every group in 0..8 {
+    byte_of(result, group) == byte_of(selected, group).count_ones()
+  } by bits
 
-  pairs = kept - ((kept >> 1) & (ones * 0x55))
+  pairs = selected - ((selected >> 1) & (ones * 0x55))
   fours = (pairs & (ones * 0x33)) + ((pairs >> 2) & (ones * 0x33))
   (fours + (fours >> 4)) & (ones * 0x0f)
 }
@@ -124,6 +131,6 @@ inline fn bytes_at_most(totals: u64, n: masks.Lane64) -> Size {
   claim result <= 8
     and every group in 0..8 { (byte_of(totals, group) <= n) == (group < result) } by bits
 
-  // A byte keeps its top bit if its total is at most n.
+  // A byte's top bit stays set if its total is at most n.
   ((ones * u64(n + 0x80) - totals) & (ones * 0x80)).count_ones()
 }

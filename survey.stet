@@ -210,7 +210,7 @@ type DraftBits = [u8; max_windows * 8]
 pub type Draft {
   lanes: DraftLanes = [0; draft_lanes],
   // A bit for each lane.
-  kept: DraftBits = [0; max_windows * 8],
+  selected: DraftBits = [0; max_windows * 8],
   windows: Size = 0,
   size: Count = 0,
 }
@@ -241,11 +241,19 @@ pub inline fn Scan.draft(edit self, approved: Substitutions, edit draft: Draft) 
       live: owned_lanes(window, carried),
     }
 
-    kept = block.other_than(swaps.gap)
-    proof window_is_drafted(window, carried, block.lanes, kept, approved, text, windows * stride)
+    selected = block.other_than(swaps.gap)
+    proof window_is_drafted(
+      window,
+      carried,
+      block.lanes,
+      selected,
+      approved,
+      text,
+      windows * stride,
+    )
     carried = window.tails >> stride
-    draft.put(i, block.lanes, kept)
-    size += kept.count_ones()
+    draft.put(i, block.lanes, selected)
+    size += selected.count_ones()
     windows = i + 1
   })
 
@@ -259,16 +267,16 @@ inline fn owned_lanes(window: Window, carried: u64) -> u64 {
   (window.block.live | window.tails) & ~carried
 }
 
-inline fn Draft.put(edit self, window: Size, lanes: Row, kept: u64) {
+inline fn Draft.put(edit self, window: Size, lanes: Row, selected: u64) {
   require window < max_windows
   claim @bytes_before(window + 1)
-    == (old self).bytes_before(window) + packing.kept_lanes(lanes, 0, kept, block_size)
+    == (old self).bytes_before(window) + packing.selected_lanes(lanes, 0, selected, block_size)
 
   for k in 0..block_size { @lanes[window * block_size + k] = lanes[k] }
-  @kept.store_le64(window * 8, kept)
+  @selected.store_le64(window * 8, selected)
   proof {
-    earlier_windows_stay(@lanes, @kept, old @lanes, old @kept, window)
-    packing.same_lanes_are_kept(@lanes, window * block_size, lanes, 0, kept, block_size)
+    earlier_windows_stay(@lanes, @selected, old @lanes, old @selected, window)
+    packing.same_lanes_are_selected(@lanes, window * block_size, lanes, 0, selected, block_size)
   }
 }
 
@@ -282,10 +290,10 @@ pub inline fn Draft.text(self) -> Text {
   for i in 0..@windows {
     invariant bytes[..size] == @bytes_before(i)
 
-    proof window_is_packed(@lanes, @kept, i)
-    proof windows_add_bytes(@lanes, @kept, i + 1, @windows)
+    proof window_is_packed(@lanes, @selected, i)
+    proof windows_add_bytes(@lanes, @selected, i + 1, @windows)
     lanes = @lanes[i * block_size..i * block_size + packing.reach]
-    size += packing.pack(lanes, @kept[i * 8..i * 8 + 8], edit bytes[size..size + packing.reach])
+    size += packing.pack(lanes, @selected[i * 8..i * 8 + 8], edit bytes[size..size + packing.reach])
   }
 
   bytes.truncate(@size)

@@ -22,17 +22,21 @@ pub spec fn drafted(approved: Substitutions, text: Str, end: Int) -> [u8] {
   if end <= text.size and byte != swaps.gap { earlier + [byte] } else { earlier }
 }
 
-spec fn packed_windows(lanes: DraftLanes, kept: DraftBits, windows: Int) -> [u8] {
+spec fn packed_windows(lanes: DraftLanes, selected: DraftBits, windows: Int) -> [u8] {
   decreases windows
 
   if not 0 < windows <= max_windows { return [] }
 
   last = windows - 1
-  packed_windows(lanes, kept, last)
-    + packing.kept_lanes(lanes, last * block_size, packing.mask_at(kept, last * 8), block_size)
+  packed_windows(lanes, selected, last) + packing.selected_lanes(
+    lanes,
+    last * block_size,
+    packing.mask_at(selected, last * 8),
+    block_size,
+  )
 }
 
-spec fn Draft.bytes_before(self, window: Int) -> [u8] { packed_windows(@lanes, @kept, window) }
+spec fn Draft.bytes_before(self, window: Int) -> [u8] { packed_windows(@lanes, @selected, window) }
 
 pub spec fn Draft.bytes(self) -> [u8] { @bytes_before(@windows) }
 
@@ -92,7 +96,7 @@ proof fn lane_is_drafted(
 
 spec fn is_drafted_lane(
   lanes: Row,
-  kept: u64,
+  selected: u64,
   approved: Substitutions,
   text: Str,
   start: Int,
@@ -100,31 +104,31 @@ spec fn is_drafted_lane(
 ) -> Bool {
   byte = written_at(approved, text, start + k)
   if is_owned(approved, text, start, start + k) {
-    lanes.get(k) == byte and has_bit(kept, k) == (byte != swaps.gap)
+    lanes.get(k) == byte and has_bit(selected, k) == (byte != swaps.gap)
   } else {
-    not has_bit(kept, k)
+    not has_bit(selected, k)
   }
 }
 
 proof fn lanes_are_drafted(
   lanes: Row,
-  kept: u64,
+  selected: u64,
   approved: Substitutions,
   text: Str,
   start: Size,
   count: Int,
 ) {
   require 0 <= count <= block_size,
-    every k in 0..block_size { is_drafted_lane(lanes, kept, approved, text, start, k) }
+    every k in 0..block_size { is_drafted_lane(lanes, selected, approved, text, start, k) }
   decreases count
 
   spec first = owned_from(approved, text, start)
   spec end = max(first, min(start + count, owned_from(approved, text, start + stride)))
   claim drafted(approved, text, end)
-    == drafted(approved, text, first) + packing.kept_lanes(lanes, 0, kept, count)
+    == drafted(approved, text, first) + packing.selected_lanes(lanes, 0, selected, count)
 
   if count > 0 {
-    lanes_are_drafted(lanes, kept, approved, text, start, count - 1)
+    lanes_are_drafted(lanes, selected, approved, text, start, count - 1)
   }
 }
 
@@ -132,7 +136,7 @@ proof fn window_is_drafted(
   window: Window,
   carried: u64,
   lanes: Row,
-  kept: u64,
+  selected: u64,
   approved: Substitutions,
   text: Str,
   start: Size,
@@ -140,21 +144,22 @@ proof fn window_is_drafted(
   require window.is_at(approved.swaps, text, start), is_carry(carried, approved, text, start)
   require every k in 0..block_size {
     lanes[k] == approved.swaps.swapped_lane(window, k)
-      and has_bit(kept, k) == (has_bit(owned_lanes(window, carried), k) and lanes[k] != swaps.gap)
+      and has_bit(selected, k)
+        == (has_bit(owned_lanes(window, carried), k) and lanes[k] != swaps.gap)
   }
 
   claim drafted(approved, text, owned_from(approved, text, start + stride))
     == drafted(approved, text, owned_from(approved, text, start))
-      + packing.kept_lanes(lanes, 0, kept, block_size)
-  claim packing.kept_lanes(lanes, 0, kept, block_size).size == kept.count_ones()
+      + packing.selected_lanes(lanes, 0, selected, block_size)
+  claim packing.selected_lanes(lanes, 0, selected, block_size).size == selected.count_ones()
   claim is_carry(window.tails >> stride, approved, text, start + stride)
 
-  prove every k in 0..block_size { is_drafted_lane(lanes, kept, approved, text, start, k) } by {
+  prove every k in 0..block_size { is_drafted_lane(lanes, selected, approved, text, start, k) } by {
     lane_is_drafted(window, carried, approved, text, start, k)
   }
 
-  lanes_are_drafted(lanes, kept, approved, text, start, block_size)
-  blocks.ones_are_counted(kept)
+  lanes_are_drafted(lanes, selected, approved, text, start, block_size)
+  blocks.ones_are_counted(selected)
 }
 
 proof fn draft_ends(approved: Substitutions, text: Str, end: Int) {
@@ -167,38 +172,39 @@ proof fn draft_ends(approved: Substitutions, text: Str, end: Int) {
 
 proof fn earlier_windows_stay(
   lanes: DraftLanes,
-  kept: DraftBits,
+  selected: DraftBits,
   old_lanes: DraftLanes,
-  old_kept: DraftBits,
+  old_selected: DraftBits,
   windows: Int,
 ) {
   require 0 <= windows <= max_windows
   require every i in 0..windows * block_size { lanes[i] == old_lanes[i] }
-  require every i in 0..windows * 8 { kept[i] == old_kept[i] }
+  require every i in 0..windows * 8 { selected[i] == old_selected[i] }
   decreases windows
-  claim packed_windows(lanes, kept, windows) == packed_windows(old_lanes, old_kept, windows)
+  claim packed_windows(lanes, selected, windows) == packed_windows(old_lanes, old_selected, windows)
 
   if windows > 0 {
     last = windows - 1
-    earlier_windows_stay(lanes, kept, old_lanes, old_kept, last)
+    earlier_windows_stay(lanes, selected, old_lanes, old_selected, last)
   }
 }
 
-proof fn window_is_packed(lanes: DraftLanes, kept: DraftBits, window: Int) {
+proof fn window_is_packed(lanes: DraftLanes, selected: DraftBits, window: Int) {
   require 0 <= window < max_windows
 
   spec its_lanes = lanes[window * block_size..window * block_size + packing.reach]
-  spec mask = packing.mask_at(kept[window * 8..window * 8 + 8], 0)
-  claim packed_windows(lanes, kept, window + 1)
-    == packed_windows(lanes, kept, window) + packing.kept_lanes(its_lanes, 0, mask, block_size)
+  spec mask = packing.mask_at(selected[window * 8..window * 8 + 8], 0)
+  claim packed_windows(lanes, selected, window + 1)
+    == packed_windows(lanes, selected, window)
+      + packing.selected_lanes(its_lanes, 0, mask, block_size)
 
-  packing.same_lanes_are_kept(lanes, window * block_size, its_lanes, 0, mask, block_size)
+  packing.same_lanes_are_selected(lanes, window * block_size, its_lanes, 0, mask, block_size)
 }
 
-proof fn windows_add_bytes(lanes: DraftLanes, kept: DraftBits, fewer: Int, windows: Int) {
+proof fn windows_add_bytes(lanes: DraftLanes, selected: DraftBits, fewer: Int, windows: Int) {
   require 0 <= fewer <= windows <= max_windows
   decreases windows
-  claim packed_windows(lanes, kept, fewer).size <= packed_windows(lanes, kept, windows).size
+  claim packed_windows(lanes, selected, fewer).size <= packed_windows(lanes, selected, windows).size
 
-  if fewer < windows { windows_add_bytes(lanes, kept, fewer, windows - 1) }
+  if fewer < windows { windows_add_bytes(lanes, selected, fewer, windows - 1) }
 }

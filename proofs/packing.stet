@@ -36,92 +36,108 @@ proof fn order_is_right(bits: u8, place: Int) {
   blocks.low_ones_are_counted(bits, lane)
 }
 
-proof fn group_is_counted(kept: u64, group: Int, lane: Int) {
+proof fn group_is_counted(selected: u64, group: Int, lane: Int) {
   require 0 <= group < 8, 0 <= lane <= 8
   decreases lane
-  claim ones_below(kept, 8 * group + lane)
-    == ones_below(kept, 8 * group) + ones_below(byte_of(kept, group), lane)
+  claim ones_below(selected, 8 * group + lane)
+    == ones_below(selected, 8 * group) + ones_below(byte_of(selected, group), lane)
 
   if lane > 0 {
-    group_is_counted(kept, group, lane - 1)
-    group_has_bit(kept, group, lane - 1)
+    group_is_counted(selected, group, lane - 1)
+    group_has_bit(selected, group, lane - 1)
   }
 }
 
-proof fn group_has_bit(kept: u64, group: Int, lane: Int) {
+proof fn group_has_bit(selected: u64, group: Int, lane: Int) {
   require 0 <= group < 8, 0 <= lane < 8
-  claim has_bit(byte_of(kept, group), lane) == has_bit(kept, 8 * group + lane)
+  claim has_bit(byte_of(selected, group), lane) == has_bit(selected, 8 * group + lane)
 }
 
 proof fn byte_is_counted(bits: u8) { claim bits.count_ones() == ones_below(bits, 8) }
 
-proof fn totals_count_ones(kept: u64) {
-  spec totals = running_totals(kept)
+proof fn totals_count_ones(selected: u64) {
+  spec totals = running_totals(selected)
   claim every group in 0..8 {
     byte_of(totals, group - 1) <= byte_of(totals, group)
-      and byte_of(totals, group) == ones_below(kept, 8 * group + 8)
+      and byte_of(totals, group) == ones_below(selected, 8 * group + 8)
   }
 
-  claim byte_of(totals, 7) == kept.count_ones()
+  claim byte_of(totals, 7) == selected.count_ones()
 }
 
-proof fn order_finds_lane(kept: u64, group: Int, place: Int) {
-  require 0 <= group < 8, 0 <= place < ones_below(kept, 8 * group + 8) - ones_below(kept, 8 * group)
+proof fn order_finds_lane(selected: u64, group: Int, place: Int) {
+  require 0 <= group < 8,
+    0 <= place < ones_below(selected, 8 * group + 8) - ones_below(selected, 8 * group)
 
-  spec lane = orders[Int(byte_of(kept, group)) * 8 + place]
+  spec lane = orders[Int(byte_of(selected, group)) * 8 + place]
   claim place < 8
-    and has_bit(kept, 8 * group + lane)
-    and ones_below(kept, 8 * group + lane) == ones_below(kept, 8 * group) + place
+    and has_bit(selected, 8 * group + lane)
+    and ones_below(selected, 8 * group + lane) == ones_below(selected, 8 * group) + place
 
-  group_is_counted(kept, group, 8)
-  order_is_right(byte_of(kept, group), place)
-  group_is_counted(kept, group, lane)
+  group_is_counted(selected, group, 8)
+  order_is_right(byte_of(selected, group), place)
+  group_is_counted(selected, group, lane)
 }
 
-proof fn kept_lane_has_place(lanes: [u8], kept: u64, count: Int, lane: Int) {
-  require 0 <= lane < count <= lanes.size, has_bit(kept, lane)
+proof fn selected_lane_has_place(lanes: [u8], selected: u64, count: Int, lane: Int) {
+  require 0 <= lane < count <= lanes.size, has_bit(selected, lane)
   decreases count
-  claim kept_lanes(lanes, 0, kept, count).get(ones_below(kept, lane)) == lanes[lane]
+  claim selected_lanes(lanes, 0, selected, count).get(ones_below(selected, lane)) == lanes[lane]
 
-  if lane < count - 1 { kept_lane_has_place(lanes, kept, count - 1, lane) }
+  if lane < count - 1 { selected_lane_has_place(lanes, selected, count - 1, lane) }
 }
 
-proof fn kept_lanes_grow(lanes: [u8], kept: u64, fewer: Int, count: Int) {
+proof fn selected_lanes_grow(lanes: [u8], selected: u64, fewer: Int, count: Int) {
   require 0 <= fewer <= count
   decreases count
-  claim kept_lanes(lanes, 0, kept, fewer).is_prefix_of(kept_lanes(lanes, 0, kept, count))
+  claim selected_lanes(lanes, 0, selected, fewer)
+    .is_prefix_of(selected_lanes(lanes, 0, selected, count))
 
-  if fewer < count { kept_lanes_grow(lanes, kept, fewer, count - 1) }
+  if fewer < count { selected_lanes_grow(lanes, selected, fewer, count - 1) }
 }
 
-proof fn group_is_packed(lanes: [u8], kept: u64, group: Int, out: [u8]) {
-  spec bits = byte_of(kept, group)
-  spec size = ones_below(kept, 8 * group)
+proof fn group_is_packed(lanes: [u8], selected: u64, group: Int, out: [u8]) {
+  spec bits = byte_of(selected, group)
+  spec size = ones_below(selected, 8 * group)
 
   require lanes.size == reach, out.size == reach, 0 <= group < 8
-  require out[..size] == kept_lanes(lanes, 0, kept, 8 * group)
+  require out[..size] == selected_lanes(lanes, 0, selected, 8 * group)
   require every k in 0..8 {
     out[size + k] == lanes[group * 8 + (orders[Int(bits) * 8 + k] & 15)]
   }
 
   claim bits.count_ones() <= 8
-    and out[..size + bits.count_ones()] == kept_lanes(lanes, 0, kept, 8 * group + 8)
+    and out[..size + bits.count_ones()] == selected_lanes(lanes, 0, selected, 8 * group + 8)
 
-  group_is_counted(kept, group, 8)
+  group_is_counted(selected, group, 8)
   byte_is_counted(bits)
-  kept_lanes_grow(lanes, kept, 8 * group, 8 * group + 8)
+  selected_lanes_grow(lanes, selected, 8 * group, 8 * group + 8)
   prove every i in size..size + bits.count_ones() {
-    out[i] == kept_lanes(lanes, 0, kept, 8 * group + 8)[i]
+    out[i] == selected_lanes(lanes, 0, selected, 8 * group + 8)[i]
   } by {
-    order_finds_lane(kept, group, i - size)
-    kept_lane_has_place(lanes, kept, 8 * group + 8, 8 * group + orders[Int(bits) * 8 + i - size])
+    order_finds_lane(selected, group, i - size)
+    selected_lane_has_place(
+      lanes,
+      selected,
+      8 * group + 8,
+      8 * group + orders[Int(bits) * 8 + i - size],
+    )
   }
 }
 
-pub proof fn same_lanes_are_kept(a: [u8], in_a: Int, b: [u8], in_b: Int, kept: u64, count: Int) {
+pub proof fn same_lanes_are_selected(
+  a: [u8],
+  in_a: Int,
+  b: [u8],
+  in_b: Int,
+  selected: u64,
+  count: Int,
+) {
   require every k in 0..count { a.get(in_a + k) == b.get(in_b + k) }
   decreases count
-  claim kept_lanes(a, in_a, kept, count) == kept_lanes(b, in_b, kept, count)
+  claim selected_lanes(a, in_a, selected, count) == selected_lanes(b, in_b, selected, count)
 
-  if count > 0 { same_lanes_are_kept(a, in_a, b, in_b, kept, count - 1) }
+  if count > 0 {
+    same_lanes_are_selected(a, in_a, b, in_b, selected, count - 1)
+  }
 }
