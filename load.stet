@@ -25,7 +25,7 @@ inline fn Totals.add(edit self, is_wide: Bool, segments: Size) {
 
 pub type Culprit = culprits.Culprit
 
-// Add each personalized message in turn. None is kept, so a load can be of any size.
+// Add each personalized message in turn. None is stored, so a load can be of any size.
 pub type Load {
   planner: Planner,
   pub readonly as_written: Totals = Totals {},
@@ -47,7 +47,7 @@ pub type Load {
     == @as_written.narrow_messages + @as_written.wide_messages
   claim @with_substitutions.segments + @rewritten_messages <= @as_written.segments
 
-// The load keeps its own copy of the planner, so approve substitutions first.
+// The load has its own copy of the planner, so approve substitutions first.
 pub fn Load.new(take planner: Planner) -> Load {
   claim identical(result.planner, planner) and result.rewritten_messages == 0
   claim result.price() == 0 and result.priced_messages == 0

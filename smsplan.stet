@@ -131,7 +131,7 @@ pub fn Planner.approve(edit self, character: Str, replacement: Str) fails BadSub
     prove every text: Text {
       @saving(text, []) >= (old self).saving_by(:made_narrow, text, [])
     } by {
-      narrow_approval_keeps_saving(old self, self, character, text)
+      narrow_approval_loses_no_saving(old self, self, character, text)
     }
   }
 }

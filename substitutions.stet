@@ -341,7 +341,7 @@ pub fn Substitutions.apply(
   characters.each_unusual(text, @ascii, (start, end) => {
     invariant is_partly_applied(used, text, out, copied, visited)
 
-    proof usual_run_is_kept(used, @ascii, text, out, copied, visited, start)
+    proof usual_run_is_unchanged(used, @ascii, text, out, copied, visited, start)
     proof character_is_applied(used, text, out, copied, start)
     spec visited = end
     replacement = @replacement(rewording, text[start..end], kept, start, end) else return
@@ -350,7 +350,7 @@ pub fn Substitutions.apply(
     copied = end
   })
 
-  proof usual_run_is_kept(used, @ascii, text, out, copied, visited, text.size)
+  proof usual_run_is_unchanged(used, @ascii, text, out, copied, visited, text.size)
   if copied == 0 { return false }
   out.add(text[copied..])
   true
@@ -395,7 +395,7 @@ pub fn Substitutions.changes(
     invariant every i in 1..changes.size { changes[i - 1].end() <= changes[i].offset }
 
     spec before = with_changes(text.bytes[..passed], changes)
-    proof usual_run_is_kept(used, @ascii, text, before, passed, visited, start)
+    proof usual_run_is_unchanged(used, @ascii, text, before, passed, visited, start)
     proof character_is_applied(used, text, before, passed, start)
     proof usual_run_has_no_change(used, @ascii, text, visited, start)
     spec visited = end
@@ -407,7 +407,7 @@ pub fn Substitutions.changes(
   })
 
   spec before = with_changes(text.bytes[..passed], changes)
-  proof usual_run_is_kept(used, @ascii, text, before, passed, visited, text.size)
+  proof usual_run_is_unchanged(used, @ascii, text, before, passed, visited, text.size)
   proof usual_run_has_no_change(used, @ascii, text, visited, text.size)
   proof rest_is_unchanged(text, changes, passed)
   changes
@@ -440,7 +440,7 @@ pub fn Substitutions.stay_apart(
       == (is_apart and rules.stays_apart(used, text, visited, edge, edge + visited - passed))
 
     spec before = rewritten.bytes[..edge]
-    proof usual_run_is_kept(used, @ascii, text, before, passed, visited, start)
+    proof usual_run_is_unchanged(used, @ascii, text, before, passed, visited, start)
     proof usual_run_joins_nothing(used, @ascii, text, edge, passed, visited, start)
     proof character_is_applied(used, text, before, passed, start)
     proof piece_starts_on_a_boundary(used, text, before, passed, start)

@@ -2,7 +2,12 @@
 
 part of smsplan
 
-proof fn narrow_approval_keeps_saving(before: Planner, after: Planner, character: Str, text: Str) {
+proof fn narrow_approval_loses_no_saving(
+  before: Planner,
+  after: Planner,
+  character: Str,
+  text: Str,
+) {
   require after.given == before.given, identical(after.alphabet, before.alphabet)
   require rules.encoding(after.given, character) is :narrow
   require every other: Text {

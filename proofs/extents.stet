@@ -137,7 +137,7 @@ proof fn replacement_is_measured(
   }
 }
 
-proof fn kept_character_is_counted(
+proof fn unchanged_character_is_counted(
   approved: Substitutions,
   text: Str,
   start: Int,
@@ -179,7 +179,7 @@ proof fn character_is_measured(
   if approved.swaps.swap_at(text, start) is some(swap) {
     replacement_is_measured(swap, encoding, overhang, approved.alphabet, written.size)
   } else {
-    kept_character_is_counted(approved, text, start, encoding)
+    unchanged_character_is_counted(approved, text, start, encoding)
     utf8_part(text, start, end)
     units.part_has_same_units(text, written, start, written.size, encoding, approved.alphabet)
     prove every at in 0..written.size {

@@ -28,7 +28,7 @@ proof fn plain_cost_is_right(planner: Planner, text: Str, cost: Cost) {
   claim planner.is_cost_of(text, cost) and planner.saving(text, []) == 0
 
   units.plain_units(text, planner.alphabet)
-  substitutions.plain_text_is_kept(planner.approved, planner.choice(text, []), text, [])
+  substitutions.plain_text_is_unchanged(planner.approved, planner.choice(text, []), text, [])
   sure_cost_is_right(planner, text, Extent.of_plain(text.size), cost)
 }
 
@@ -95,7 +95,7 @@ proof fn nothing_approved_saves_nothing(planner: Planner, text: Str, parts: [Par
   if planner.approvals().is_empty() {
     substitutions.nothing_is_substituted(planner.approved.used_by(rewording, parts), text, 0)
   } else {
-    substitutions.plain_text_is_kept(planner.approved, rewording, text, parts)
+    substitutions.plain_text_is_unchanged(planner.approved, rewording, text, parts)
   }
 }
 

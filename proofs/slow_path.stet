@@ -13,7 +13,7 @@ proof fn skips_lose_nothing(planner: Planner, text: Str, parts: [Part]) {
 
   utf8.starts_on_a_boundary(text)  // So the first character starts at 0.
   if is_narrow {
-    substitutions.narrow_text_is_kept(planner.approved, text, parts, 0)
+    substitutions.narrow_text_is_unchanged(planner.approved, text, parts, 0)
   }
 
   if not planner.approved.saves_narrow_units {

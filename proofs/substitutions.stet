@@ -28,7 +28,7 @@ proof fn character_is_applied(allowed: Permission, text: Str, out: [u8], copied:
   }
 }
 
-proof fn usual_run_is_kept(
+proof fn usual_run_is_unchanged(
   allowed: Permission,
   ascii: ByteSet,
   text: Str,
@@ -44,7 +44,7 @@ proof fn usual_run_is_kept(
 
   if first < end {
     next = characters.character_end(text, first)
-    usual_run_is_kept(allowed, ascii, text, out, copied, next, end)
+    usual_run_is_unchanged(allowed, ascii, text, out, copied, next, end)
   }
 }
 
@@ -142,7 +142,7 @@ pub proof fn found_swap_is_approved(approved: Substitutions, text: Str, at: Int)
   }
 }
 
-pub proof fn plain_text_is_kept(
+pub proof fn plain_text_is_unchanged(
   approved: Substitutions,
   rewording: Rewording,
   text: Str,
@@ -151,21 +151,34 @@ pub proof fn plain_text_is_kept(
   require units.is_all_plain(text, approved.notable)
   claim substituted(approved.used_by(rewording, parts), text, 0) == text.bytes
 
-  usual_run_is_kept(approved.used_by(rewording, parts), approved.ascii, text, [], 0, 0, text.size)
+  usual_run_is_unchanged(
+    approved.used_by(rewording, parts),
+    approved.ascii,
+    text,
+    [],
+    0,
+    0,
+    text.size,
+  )
 }
 
 proof fn search_stops_at_all(approved: Substitutions, rewording: Rewording, parts: [Part]) {
   claim stops_at_all(approved.ascii, approved.used_by(rewording, parts).approvals)
 }
 
-pub proof fn narrow_text_is_kept(approved: Substitutions, text: Str, parts: [Part], start: Int) {
+pub proof fn narrow_text_is_unchanged(
+  approved: Substitutions,
+  text: Str,
+  parts: [Part],
+  start: Int,
+) {
   require units.encoding_of(text, approved.alphabet) is :narrow, text.is_boundary(start)
   decreases text.size - start
   claim substituted(approved.used_by(:made_narrow, parts), text, start) == text[start..]
 
   if start < text.size {
     end = characters.character_end(text, start)
-    narrow_text_is_kept(approved, text, parts, end)
+    narrow_text_is_unchanged(approved, text, parts, end)
     units.wide_part_makes_wide(text, text[start..end], start, approved.alphabet)
     rules.same_encoding(approved.given, approved.alphabet, text[start..end])
     prove approved.used_by(:made_narrow, parts).approvals.get(text[start..end]) is none

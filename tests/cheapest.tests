@@ -39,7 +39,7 @@ test "the benchmark's notices have the plain version's cheapest wordings" {
   expect_plain_cheapest(carrier.gsm(), Map.of_pairs(workload.approvals()), workload.notices(200, 2))
 }
 
-test "a character is replaced or kept wherever it is, in a message of any size" {
+test "a character is replaced or left alone wherever it is, in a message of any size" {
   approved = Map<Text, Text>.of_pairs([("ā", "aa"), ("ʻ", ""), ("’", "'"), ("o\u{304}", "oo")])
   piece = each("ā", "ʻ’", "o\u{304}o\u{304}", "u\u{304}ʻ", "😀ʻ", "€ā", "ʻ\u{301}", "’\u{301}")
   texts = [0, 55, 117, 735].flat_map(least => {

@@ -19,7 +19,7 @@ test "approved substitutions are made when they save a segment" {
     == Wording { text: "Maaloo, Nuku'alofa{filler}", cost, saved: 1 }
 }
 
-test "a message keeps its marks if nothing would be saved" {
+test "a message goes as written if nothing would be saved" {
   planner = approving([("ā", "a")])
   text = each("Mālo", "Mālō{filler}")
   expect planner.cheapest(text) == Wording { text, cost: planner.cost(text), saved: 0 }
@@ -31,7 +31,7 @@ test "a longer replacement for a narrow symbol doesn't lose a saving" {
   expect approving([("ʻ", "'"), ("€", "EUR")]).cheapest(text).cost.segments == 1
 }
 
-test "a narrow letter is kept if its replacement costs the same" {
+test "a narrow letter is left alone if its replacement costs the same" {
   expect approving([("ʻ", "'"), ("é", "e")]).cheapest("ʻRené{filler}").text == "'René{filler}"
 }
 
@@ -39,7 +39,7 @@ test "replacing a double-cost symbol can save a narrow segment" {
   expect approving([("[", "(")]).cheapest("[".repeat(81)).saved == 1
 }
 
-test "A keeps a narrow symbol whose replacement is longer" {
+test "A doesn't change a narrow symbol whose replacement is longer" {
   expect approving_symbols().cheapest("ʻ€{x(157)}")
     == Wording { text: "'€{x(157)}", cost: one_segment(:narrow, 160), saved: 2 }
 }
