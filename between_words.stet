@@ -95,17 +95,17 @@ simd fn Planner.move_cuts(self, text: Str, filled: Plan) -> List<Str>? {
     :wide => @wide.multipart
   }
 
-  is_plain = units.is_plain(text, @alphabet.notable)
+  is_basic = units.is_basic_ascii(text, @alphabet.notable)
   var segments = List<Str>.filled(filled.segments.size, "")
 
   // Most messages have room to spare for every word break. Then a word is only cut if it's too long
   // for a segment, so `filled` cuts it too.
-  if @split_at_words(text, room, encoding, is_plain, [], edit segments) { return segments }
+  if @split_at_words(text, room, encoding, is_basic, [], edit segments) { return segments }
 
   // No input is known to make this try fail. But a proof of that would need Unicode's tables to
   // give the same edges from anywhere in the text, and the unicode package doesn't claim so.
-  ends = @earliest_ends(text, room, is_plain, filled)
-  if not @split_at_words(text, room, encoding, is_plain, ends, edit segments) { return none }
+  ends = @earliest_ends(text, room, is_basic, filled)
+  if not @split_at_words(text, room, encoding, is_basic, ends, edit segments) { return none }
 
   moved = cut_words.measure(text, segments, encoding, @alphabet)
   ordinary = cut_words.measure(text, filled.segments, encoding, @alphabet)
@@ -119,13 +119,13 @@ inline fn Planner.split_at_words(
   text: Str,
   room: Int,
   encoding: Encoding,
-  is_plain: Bool,
+  is_basic: Bool,
   earliest_ends: [Size],
   edit segments: [Str],
 ) -> Bool {
   from text
 
-  proved require @is_split_by(text, room, encoding, is_plain) and not segments.is_empty()
+  proved require @is_split_by(text, room, encoding, is_basic) and not segments.is_empty()
   spec ideal = cuts.sizes_between_words(text, 0, room, @alphabet)
   claim segments.size == (old segments).size
   claim if result { @is_split_up_to(text, segments, text.size) }
@@ -149,7 +149,7 @@ inline fn Planner.split_at_words(
     }
 
     spec full = cuts.segment_end(text, start, room, @alphabet)
-    var end = @segment_end(text, start, room, encoding, is_plain)
+    var end = @segment_end(text, start, room, encoding, is_basic)
     is_last = i == segments.size - 1
     if end <= start or is_last != (end == text.size) { return false }
 
@@ -180,10 +180,10 @@ inline fn Planner.earliest_ends(
   self,
   text: Str,
   room: Int,
-  is_plain: Bool,
+  is_basic: Bool,
   filled: Plan,
 ) -> List<Size> {
-  proved require @is_split_by(text, room, filled.encoding, is_plain)
+  proved require @is_split_by(text, room, filled.encoding, is_basic)
   proved require @is_split_up_to(text, filled.segments, text.size)
   claim never panics
   claim terminates
@@ -197,7 +197,7 @@ inline fn Planner.earliest_ends(
 
     // The cut can't move back past this segment's start, or the text would fit in fewer.
     start -= filled.segments[i].size
-    ends[i] = @segment_start(text, start, ends[i + 1], room, filled.encoding, is_plain)
+    ends[i] = @segment_start(text, start, ends[i + 1], room, filled.encoding, is_basic)
   }
 
   ends
@@ -212,15 +212,15 @@ inline fn Planner.segment_start(
   end: Size,
   room: Int,
   encoding: Encoding,
-  is_plain: Bool,
+  is_basic: Bool,
 ) -> Size {
-  proved require @is_split_by(text, room, encoding, is_plain)
+  proved require @is_split_by(text, room, encoding, is_basic)
   proved require text.is_boundary(first) and first <= end <= text.size
   claim first <= result <= text.size
   claim never panics
   claim terminates
 
-  if is_plain { return end - min(room, end - first) }
+  if is_basic { return end - min(room, end - first) }
 
   left_out = units.last_left_out(text, first, end, room, encoding, @alphabet) else return first
   characters.end_of(text, characters.start_at(text, first, left_out))

@@ -113,8 +113,8 @@ pub inline fn start_at(text: Str, earliest: Size, at: Size) -> Size {
   claim never panics
   claim terminates
 
-  if at == earliest or at == text.size or is_plain_edge(text, at) { return at }
-  if is_plain_join(text, at) and (at - 1 == earliest or is_plain_edge(text, at - 1)) {
+  if at == earliest or at == text.size or has_sure_edge(text, at) { return at }
+  if has_sure_join(text, at) and (at - 1 == earliest or has_sure_edge(text, at - 1)) {
     return at - 1
   }
 
@@ -203,14 +203,14 @@ pub inline fn end_of(text: Str, start: Size) -> Size {
   proof utf8_chars_cut(text, start)
   var next = start + utf8.size_at(text, start)
   proof if next < text.size { utf8.is_whole(text, next) }
-  if next < text.size and is_plain_join(text, next) { next += utf8.size_at(text, next) }
-  if next == text.size or is_plain_edge(text, next) { return next }
+  if next < text.size and has_sure_join(text, next) { next += utf8.size_at(text, next) }
+  if next == text.size or has_sure_edge(text, next) { return next }
 
   start + unicode.first_graphemes(text[start..], 1).size
 }
 
 // Returns true if the code point at `at` is surely in the same character as the byte before it.
-inline fn is_plain_join(text: Str, at: Size) -> Bool {
+inline fn has_sure_join(text: Str, at: Size) -> Bool {
   require 0 < at < text.size
   claim result == is_sure_join(text, at)
 
@@ -220,7 +220,7 @@ inline fn is_plain_join(text: Str, at: Size) -> Bool {
 
 // Returns true if a character surely ends at `at`, going by the code point on each side. That
 // settles nearly every edge in Tongan or English without Unicode's tables.
-inline fn is_plain_edge(text: Str, at: Size) -> Bool {
+inline fn has_sure_edge(text: Str, at: Size) -> Bool {
   require 0 < at < text.size
   claim if starts_at(text, at) { result == is_sure_edge(text, at) }
 

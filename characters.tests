@@ -8,14 +8,14 @@ test "an edge that's settled without Unicode's tables is one that they give too"
     for (left, right) in [(c, c), (c, 'a'), ('a', c), ('\r', c), (c, '\n'), (c, '©'), ('©', c)] {
       text = "{context}{left}{right}"
       at = text.size - right.utf8_size()
-      if is_plain_edge(text, at) { expect unicode.graphemes(text).last() == "{right}" }
+      if has_sure_edge(text, at) { expect unicode.graphemes(text).last() == "{right}" }
     }
   }
 }
 
 test "Tongan letters and curly quotes don't need Unicode's tables" {
-  expect is_plain_edge("aʻ", 1) and is_plain_edge("ʻā", 2) and is_plain_edge("’a", 3)
-  expect is_plain_edge("€5", 3) and is_plain_edge(" 😀", 1)
+  expect has_sure_edge("aʻ", 1) and has_sure_edge("ʻā", 2) and has_sure_edge("’a", 3)
+  expect has_sure_edge("€5", 3) and has_sure_edge(" 😀", 1)
 }
 
 test "a sure edge after a line feed or a mark is one that Unicode's tables give too" {
@@ -25,8 +25,8 @@ test "a sure edge after a line feed or a mark is one that Unicode's tables give 
 
     c = try Char.of(u32(code))
     text = "{before}{c}"
-    expect is_plain_edge(text, before.size) == (before == "\n" or is_solitary(code))
-    if is_plain_edge(text, before.size) { expect unicode.graphemes(text).last() == "{c}" }
+    expect has_sure_edge(text, before.size) == (before == "\n" or is_solitary(code))
+    if has_sure_edge(text, before.size) { expect unicode.graphemes(text).last() == "{c}" }
   }
 }
 
@@ -36,7 +36,7 @@ test "ASCII is joined to ASCII or to a mark just when Unicode's tables join them
       if 0x80 <= right < 0x300 { continue }
 
       text = "{Char(u8(left))}{try Char.of(u32(right))}a"
-      expect unicode.grapheme_count(text) == (if is_plain_join(text, 1) { 2 } else { 3 })
+      expect unicode.grapheme_count(text) == (if has_sure_join(text, 1) { 2 } else { 3 })
     }
   }
 }

@@ -165,9 +165,9 @@ simd fn Load.quick_examine(edit self, text: Str) -> (Cost, Cost)? {
 
   // This is usually the first look at a message, so have its next lines fetched with the first.
   for line in 1..4 { text.bytes.prefetch(line * 64) }
-  if units.is_plain(text, @planner.approved.notable) {
-    cost = try @planner.quick_cost(Extent.of_plain(text.size))
-    proof plain_cost_is_right(@planner, text, cost)
+  if units.is_basic_ascii(text, @planner.approved.notable) {
+    cost = try @planner.quick_cost(Extent.of_basic(text.size))
+    proof basic_cost_is_right(@planner, text, cost)
     return (cost, cost)
   }
 

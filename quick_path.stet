@@ -10,9 +10,9 @@ simd fn Planner.quick_cheapest(self, text: Str) -> Wording? {
   claim terminates
 
   if text.size > survey.max_size { return none }
-  if units.is_plain(text, @approved.notable) {
-    cost = try @quick_cost(Extent.of_plain(text.size))
-    proof plain_cost_is_right(self, text, cost)
+  if units.is_basic_ascii(text, @approved.notable) {
+    cost = try @quick_cost(Extent.of_basic(text.size))
+    proof basic_cost_is_right(self, text, cost)
     return Wording { text, cost, saved: 0 }
   }
 
@@ -109,7 +109,7 @@ simd fn Planner.quick_effect_of_parts(self, text: Str, kept: KeptParts) -> Effec
   claim never panics
   claim terminates
 
-  if @approved.is_empty() or units.is_plain(text, @approved.notable) {
+  if @approved.is_empty() or units.is_basic_ascii(text, @approved.notable) {
     // Nothing is saved, with the parts or without them.
     proof nothing_approved_saves_nothing(self, text, kept.parts)
     proof nothing_approved_saves_nothing(self, text, [])

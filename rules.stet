@@ -1,4 +1,4 @@
-// The plain definitions that the package's claims are written in. They go a code point at a time,
+// The definitions that the package's claims are written in. They go a code point at a time,
 // straight from the carrier's settings, and only proofs use them.
 
 part proofs/rules

@@ -135,10 +135,10 @@ simd fn Planner.each_segment(self, text: Str, visit: fn(Size, Size)) -> Cost
     result.units <= rules.capacity(@given, result.encoding).single
   }
 
-  // Each byte of a plain text is a character of one unit.
-  is_plain = units.is_plain(text, @alphabet.notable)
-  proof if is_plain { units.plain_units(text, @alphabet) }
-  length = if is_plain {
+  // Each byte of a basic text is a character of one unit.
+  is_basic = units.is_basic_ascii(text, @alphabet.notable)
+  proof if is_basic { units.basic_units(text, @alphabet) }
+  length = if is_basic {
     Length { encoding: :narrow, units: text.size }
   } else {
     units.measure(text, @alphabet)
@@ -164,7 +164,7 @@ simd fn Planner.each_segment(self, text: Str, visit: fn(Size, Size)) -> Cost
       none => @segment_count(text) is none
     }
 
-    end = @segment_end(text, start, capacity.multipart, length.encoding, is_plain)
+    end = @segment_end(text, start, capacity.multipart, length.encoding, is_basic)
     if end <= start {
       fail CharacterTooLong { offset: start, capacity: capacity.multipart }
     }
@@ -184,11 +184,11 @@ inline fn Planner.segment_end(
   start: Size,
   room: Int,
   encoding: Encoding,
-  is_plain: Bool,
+  is_basic: Bool,
 ) -> Size {
   proved require utf8.starts_at(text, start) and 1 <= room < units.total(text, @alphabet)
   proved require encoding == units.encoding_of(text, @alphabet)
-  proved require if is_plain { units.is_all_plain(text, @alphabet.notable) }
+  proved require if is_basic { units.is_all_basic(text, @alphabet.notable) }
   claim result == cuts.segment_end(text, start, room, @alphabet)
   claim start <= result <= text.size
     and (result == start or characters.is_edge(text, start, result))
@@ -197,9 +197,9 @@ inline fn Planner.segment_end(
   claim never panics
   claim terminates
 
-  if is_plain {
+  if is_basic {
     end = start + min(room, text.size - start)
-    proof units.plain_units(text, @alphabet)
+    proof units.basic_units(text, @alphabet)
     proof units.reach_is_unique(text, start, room, encoding, @alphabet, end)
     return end
   }

@@ -477,11 +477,11 @@ pub inline fn Substitutions.leave_blank(self, text: Str) -> Bool {
   claim terminates
 
   // Most messages start with an ASCII letter that has no mark and no replacement.
-  starts_plainly = text.size > 1
+  starts_visibly = text.size > 1
     and ' ' < text[0] < 0x80
     and text[1] < characters.first_mark_byte
     and not @ascii.has(text[0])
-  not starts_plainly and @leave_each_blank(text)
+  not starts_visibly and @leave_each_blank(text)
 }
 
 // Goes a character at a time, and stops at the first that isn't left blank.

@@ -1,6 +1,6 @@
 // The quick way to measure a message, both as it's written and with its substitutions made.
 //
-// One pass of vector code deals with the plain ASCII and the swaps, and notes where the *others*
+// One pass of vector code deals with the basic ASCII and the swaps, and notes where the *others*
 // are. Those are then taken one at a time. A survey gives up on a message with anything that could
 // join its neighbor in an unforeseen way, or with an approved character that isn't a swap.
 
@@ -43,7 +43,7 @@ pub spec fn Extent.is_of(self, text: [u8], alphabet: Alphabet) -> Bool {
 pub type Units = Int where 0 <= it <= 2 * max_size
 pub type Overhang = Int where 0 <= it <= 3
 
-pub inline fn Extent.of_plain(size: Count) -> Extent {
+pub inline fn Extent.of_basic(size: Count) -> Extent {
   Extent { encoding: :narrow, units: size, overhang: 0 }
 }
 
@@ -91,7 +91,7 @@ pub type Scan {
   // The size once the swaps are made, with each code point of a replacement counted as one byte.
   swapped_size: Count = 0,
   pub readonly has_others: Bool = false,
-  // For each window, the first byte of each code point that's neither plain ASCII nor in a swap.
+  // For each window, the first byte of each code point that's neither basic ASCII nor in a swap.
   others: [u64; max_windows] = [0; max_windows],
 } where text.size <= max_size
   claim every w in 0..max_windows {
@@ -313,10 +313,10 @@ pub inline fn Scan.count(edit self, approved: Substitutions, favorite: Slot) -> 
   if @text.size - @code_points <= 255 { counter.finish() } else { none }
 }
 
-// The survey of a message that has swaps, and otherwise only plain ASCII.
+// The survey of a message that has swaps, and otherwise only basic ASCII.
 pub inline fn Scan.simple_survey(self, approved: Substitutions) -> Survey {
   proved require @is_done(approved) and not @has_others
-  proved require not units.is_all_plain(@text, approved.notable)
+  proved require not units.is_all_basic(@text, approved.notable)
   claim result.is_of(@text, approved)
   claim never panics
 
@@ -329,7 +329,7 @@ pub inline fn Scan.simple_survey(self, approved: Substitutions) -> Survey {
 
   Survey {
     as_written: Extent { encoding: :wide, units: @code_points, overhang: Int(@has_mark) },
-    swapped: Extent.of_plain(@swapped_size),
+    swapped: Extent.of_basic(@swapped_size),
     wide_saving: @wide_saving(approved),
   }
 }

@@ -80,13 +80,14 @@ pub spec fn is_reach(
     and (end == text.size or units_before(text, end + 1, encoding, alphabet) > limit)
 }
 
-pub spec fn is_all_plain(text: [u8], notable: ByteSet) -> Bool {
+// A *basic* byte is ASCII that isn't `notable`. With the alphabet's notable bytes, each byte of a
+// basic text is a character of one narrow unit. With the substitutions', none is approved either.
+pub spec fn is_all_basic(text: [u8], notable: ByteSet) -> Bool {
   every i in 0..text.size { text[i] < 0x80 and not notable.has(text[i]) }
 }
 
-// Whether `text` is all ASCII, and has no byte of `notable`.
-pub inline fn is_plain(text: Str, notable: ByteSet) -> Bool {
-  claim result == is_all_plain(text, notable)
+pub inline fn is_basic_ascii(text: Str, notable: ByteSet) -> Bool {
+  claim result == is_all_basic(text, notable)
   claim never panics
   claim terminates
 

@@ -17,13 +17,13 @@ fn main() {
   link = " Details: https://example.to/notices/2027/01/account?subscriber=0123456789"
   long = cheapest.map(notice => notice + link).filter(notice => planner.cost(notice).segments > 1)
   compare("long, with a link", planner, long)
-  long_and_plain = long.filter(notice => notice.is_ascii())
-  compare("long and plain", planner, long_and_plain)
+  long_ascii = long.filter(notice => notice.is_ascii())
+  compare("long, all ASCII", planner, long_ascii)
   compare("no word breaks", planner, long.map(notice => notice.replace(" ", "_")))
 
   // These have too little room to spare, so most are split a second time.
   for (opening, size) in [("a", 303), ("a", 765), ("ā", 135), ("ā", 460)] {
-    full = long_and_plain.map(notice => copy (opening + notice.repeat(5)).first_bytes(size))
+    full = long_ascii.map(notice => copy (opening + notice.repeat(5)).first_bytes(size))
     cost = planner.cost(full[0])
     compare("{cost.segments} full {cost.encoding} segments", planner, full)
   }

@@ -8,12 +8,12 @@ spec fn Planner.is_split_by(
   text: Str,
   room: Int,
   encoding: Encoding,
-  is_plain: Bool,
+  is_basic: Bool,
 ) -> Bool {
   room == @room_in(text)
     and room < units.total(text, @alphabet)
     and encoding == units.encoding_of(text, @alphabet)
-    and is_plain == units.is_all_plain(text, @alphabet.notable)
+    and is_basic == units.is_all_basic(text, @alphabet.notable)
 }
 
 // The segments are a sound split of the text, up to `end`.

@@ -348,11 +348,11 @@ proof fn wide_other_makes_wide(approved: Substitutions, text: Str, end: Int) {
   if end > 0 { wide_other_makes_wide(approved, text, end - 1) }
 }
 
-// A text with no others is plain unless it has a swap.
+// A text with no others is basic unless it has a swap.
 proof fn simple_text_has_swaps(scan: Scan, approved: Substitutions) {
   require scan.is_done(approved),
     not scan.has_others,
-    not units.is_all_plain(scan.text, approved.notable)
+    not units.is_all_basic(scan.text, approved.notable)
 
   spec text = scan.text
   claim spare_bytes(approved, text, 0, text.size) > 0

@@ -22,14 +22,14 @@ proof fn sure_cost_is_right(planner: Planner, text: [u8], extent: Extent, cost: 
   cuts.sure_count_is_right(text, cost.segments, extent.overhang, capacity, planner.alphabet)
 }
 
-proof fn plain_cost_is_right(planner: Planner, text: Str, cost: Cost) {
-  require text.size <= survey.max_size, units.is_all_plain(text, planner.approved.notable)
-  require planner.is_sure_cost(Extent.of_plain(text.size), cost)
+proof fn basic_cost_is_right(planner: Planner, text: Str, cost: Cost) {
+  require text.size <= survey.max_size, units.is_all_basic(text, planner.approved.notable)
+  require planner.is_sure_cost(Extent.of_basic(text.size), cost)
   claim planner.is_cost_of(text, cost) and planner.saving(text, []) == 0
 
-  units.plain_units(text, planner.alphabet)
-  substitutions.plain_text_is_unchanged(planner.approved, planner.choice(text, []), text, [])
-  sure_cost_is_right(planner, text, Extent.of_plain(text.size), cost)
+  units.basic_units(text, planner.alphabet)
+  substitutions.basic_text_is_unchanged(planner.approved, planner.choice(text, []), text, [])
+  sure_cost_is_right(planner, text, Extent.of_basic(text.size), cost)
 }
 
 // What each rewording saves, given what a surveyed text costs as it's written and with its swaps
@@ -87,7 +87,7 @@ proof fn saving_is_limited(
 }
 
 proof fn nothing_approved_saves_nothing(planner: Planner, text: Str, parts: [Part]) {
-  require planner.approvals().is_empty() or units.is_all_plain(text, planner.approved.notable)
+  require planner.approvals().is_empty() or units.is_all_basic(text, planner.approved.notable)
   claim planner.saving(text, parts) == 0
 
   utf8.starts_on_a_boundary(text)
@@ -95,7 +95,7 @@ proof fn nothing_approved_saves_nothing(planner: Planner, text: Str, parts: [Par
   if planner.approvals().is_empty() {
     substitutions.nothing_is_substituted(planner.approved.used_by(rewording, parts), text, 0)
   } else {
-    substitutions.plain_text_is_unchanged(planner.approved, rewording, text, parts)
+    substitutions.basic_text_is_unchanged(planner.approved, rewording, text, parts)
   }
 }
 

@@ -1,4 +1,4 @@
-// The code's own measures, which go by byte offsets and tables, agree with the plain ones.
+// The code's own measures, which go by byte offsets and tables, agree with those in rules.stet.
 
 part of rules
 

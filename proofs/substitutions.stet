@@ -142,13 +142,13 @@ pub proof fn found_swap_is_approved(approved: Substitutions, text: Str, at: Int)
   }
 }
 
-pub proof fn plain_text_is_unchanged(
+pub proof fn basic_text_is_unchanged(
   approved: Substitutions,
   rewording: Rewording,
   text: Str,
   parts: [Part],
 ) {
-  require units.is_all_plain(text, approved.notable)
+  require units.is_all_basic(text, approved.notable)
   claim substituted(approved.used_by(rewording, parts), text, 0) == text.bytes
 
   usual_run_is_unchanged(

@@ -92,9 +92,9 @@ pub proof fn reach_is_unique(
   claim end == reach(text, start, room, encoding, alphabet)
 }
 
-// Each byte of a plain text is one narrow unit.
-pub proof fn plain_units(text: [u8], alphabet: Alphabet) {
-  require is_all_plain(text, alphabet.notable)
+// Each byte of a basic text is one narrow unit.
+pub proof fn basic_units(text: [u8], alphabet: Alphabet) {
+  require is_all_basic(text, alphabet.notable)
   claim encoding_of(text, alphabet) is :narrow
   claim every end in 0..text.size + 1 { units_before(text, end, :narrow, alphabet) == end }
 }

@@ -80,7 +80,7 @@ test "a cut can fall in any lane" {
   }
 }
 
-test "one symbol that isn't plain ASCII is noticed wherever it is" {
+test "one symbol that isn't basic ASCII is noticed wherever it is" {
   planner = Planner.new(carrier.gsm())
   for before in 0..=130 {
     for after in [0, 1, 63, 64] {
