@@ -160,16 +160,22 @@ pub inline fn count(text: Str, encoding: Encoding, alphabet: Alphabet) -> Size {
   var counted: Size = 0
   for at in 0..text.size by block_size {
     block = Block.load(text.bytes, at)
-    doubles = match encoding {
-      :narrow => double_cost_starts(block, text, alphabet) else panic("the text isn't narrow")
-      :wide => block.four_byte_starts()
-    }
+    doubles = two_unit_starts(block, text, encoding, alphabet)
 
     proof block_is_counted(block, block.starts(), doubles, text, at, encoding, alphabet)
     counted += block.starts().count_ones() + doubles.count_ones()
   }
 
   counted
+}
+
+// Returns the first bytes of the block's code points that take two units. The text has to fit the
+// encoding.
+inline fn two_unit_starts(block: Block, text: Str, encoding: Encoding, alphabet: Alphabet) -> u64 {
+  match encoding {
+    :narrow => double_cost_starts(block, text, alphabet) else panic("the text isn't narrow")
+    :wide => block.four_byte_starts()
+  }
 }
 
 // Returns the first bytes of the block's double-cost symbols, or none if the block has a code point
@@ -245,10 +251,7 @@ pub simd fn furthest_end(
 
     block = Block.load(text.bytes, at)
     starts = block.starts()
-    doubles = match encoding {
-      :narrow => double_cost_starts(block, text, alphabet) else panic("the text isn't narrow")
-      :wide => block.four_byte_starts()
-    }
+    doubles = two_unit_starts(block, text, encoding, alphabet)
 
     needed = starts.count_ones() + doubles.count_ones()
     proof block_is_counted(block, starts, doubles, text, at, encoding, alphabet)
@@ -287,10 +290,7 @@ pub simd fn last_left_out(
     at = max(counted_from - block_size, first)
     block = Block.load(text.bytes[..counted_from], at)
     starts = block.starts()
-    doubles = match encoding {
-      :narrow => double_cost_starts(block, text, alphabet) else panic("the text isn't narrow")
-      :wide => block.four_byte_starts()
-    }
+    doubles = two_unit_starts(block, text, encoding, alphabet)
 
     needed = starts.count_ones() + doubles.count_ones()
     if needed > room {
