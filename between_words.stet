@@ -5,7 +5,7 @@ part of smsplan
 // Like `plan`, but each segment ends at the last word break that fits, unless that would cost the
 // message an extra segment. A word break is a place with a space or a line feed on either side.
 // If the words that this still cuts are longer in all than those that `plan` cuts, it's `plan`.
-pub fn Planner.plan_between_words(self, text: Str) -> Plan fails CharacterTooLong {
+pub simd fn Planner.plan_between_words(self, text: Str) -> Plan fails CharacterTooLong {
   from text
 
   // No space is dropped, and nothing is added.
@@ -46,14 +46,15 @@ pub fn Planner.plan_between_words(self, text: Str) -> Plan fails CharacterTooLon
   claim never panics
   claim terminates
 
-  filled = @plan(text)
+  ruler = @ruler_for(text)
+  filled = @fill(text, ruler)
   if filled.segments.size == 1 { return filled }
 
   proof rules.same_encoding(@given, @alphabet, text)
   proof rules.same_length(@given, @alphabet, filled.encoding, text, 0, text.size)
   proof full_will_do(self, text, filled.segments)
 
-  segments = @move_cuts(text, filled) else return filled
+  segments = @move_cuts(text, ruler, filled) else return filled
   Plan { encoding: filled.encoding, segments }
 }
 
@@ -69,11 +70,10 @@ spec fn Planner.are_full_or_end_at_words(self, text: Str, segments: [Str]) -> Bo
 
 // Splits the text between words, into as many segments as `filled` has. Returns none if `filled`
 // has the smaller cut length.
-simd fn Planner.move_cuts(self, text: Str, filled: Plan) -> List<Str>? {
+simd fn Planner.move_cuts(self, text: Str, ruler: Ruler, filled: Plan) -> List<Str>? {
   from text
 
-  proved require filled.encoding == units.encoding_of(text, @alphabet)
-  proved require @room_in(text) < units.total(text, @alphabet)
+  proved require @is_split_by(text, ruler)
   proved require @is_split_up_to(text, filled.segments, text.size)
   spec count = filled.segments.size
   claim if result is some(segments) {
@@ -89,26 +89,19 @@ simd fn Planner.move_cuts(self, text: Str, filled: Plan) -> List<Str>? {
   claim never panics
   claim terminates
 
-  encoding = filled.encoding
-  room = match encoding {
-    :narrow => @narrow.multipart
-    :wide => @wide.multipart
-  }
-
-  is_basic = units.is_basic_ascii(text, @alphabet.notable)
   var segments = List<Str>.filled(filled.segments.size, "")
 
   // Most messages have room to spare for every word break. Then a word is only cut if it's too long
   // for a segment, so `filled` cuts it too.
-  if @split_at_words(text, room, encoding, is_basic, [], edit segments) { return segments }
+  if @split_at_words(text, ruler, [], edit segments) { return segments }
 
   // No input is known to make this try fail. But a proof of that would need Unicode's tables to
   // give the same edges from anywhere in the text, and the unicode package doesn't claim so.
-  ends = @earliest_ends(text, room, is_basic, filled)
-  if not @split_at_words(text, room, encoding, is_basic, ends, edit segments) { return none }
+  ends = @earliest_ends(text, ruler, filled)
+  if not @split_at_words(text, ruler, ends, edit segments) { return none }
 
-  moved = cut_words.measure(text, segments, encoding, @alphabet)
-  ordinary = cut_words.measure(text, filled.segments, encoding, @alphabet)
+  moved = cut_words.measure(text, segments, ruler.encoding, @alphabet)
+  ordinary = cut_words.measure(text, filled.segments, ruler.encoding, @alphabet)
   if moved > ordinary { none } else { segments }
 }
 
@@ -117,16 +110,14 @@ simd fn Planner.move_cuts(self, text: Str, filled: Plan) -> List<Str>? {
 inline fn Planner.split_at_words(
   self,
   text: Str,
-  room: Int,
-  encoding: Encoding,
-  is_basic: Bool,
+  ruler: Ruler,
   earliest_ends: [Size],
   edit segments: [Str],
 ) -> Bool {
   from text
 
-  proved require @is_split_by(text, room, encoding, is_basic) and not segments.is_empty()
-  spec ideal = cuts.sizes_between_words(text, 0, room, @alphabet)
+  proved require @is_split_by(text, ruler) and not segments.is_empty()
+  spec ideal = cuts.sizes_between_words(text, 0, ruler.room, @alphabet)
   claim segments.size == (old segments).size
   claim if result { @is_split_up_to(text, segments, text.size) }
   claim if earliest_ends.is_empty() and result { @is_ideal(text, segments) }
@@ -144,12 +135,12 @@ inline fn Planner.split_at_words(
     invariant @is_split_up_to(text, segments[..i], start)
     invariant if earliest_ends.is_empty() {
       segments[..i].map(segment => Int(segment.size))
-          + cuts.sizes_between_words(text, start, room, @alphabet)
+          + cuts.sizes_between_words(text, start, ruler.room, @alphabet)
         == ideal
     }
 
-    spec full = cuts.segment_end(text, start, room, @alphabet)
-    var end = @segment_end(text, start, room, encoding, is_basic)
+    spec full = cuts.segment_end(text, start, ruler.room, @alphabet)
+    var end = @segment_end(text, start, ruler)
     is_last = i == segments.size - 1
     if end <= start or is_last != (end == text.size) { return false }
 
@@ -161,8 +152,8 @@ inline fn Planner.split_at_words(
       end = at
     }
 
-    proof units.units_grow(text, end, full, encoding, @alphabet)
-    proof rules.same_length(@given, @alphabet, encoding, text, start, end)
+    proof units.units_grow(text, end, full, ruler.encoding, @alphabet)
+    proof rules.same_length(@given, @alphabet, ruler.encoding, text, start, end)
     proof one_more_cut(text, segments[..i], text[start..end])
     proof one_more_end(self, text, segments[..i], text[start..end])
     spec earlier = segments[..i]
@@ -176,14 +167,8 @@ inline fn Planner.split_at_words(
 
 // Returns how early each segment can end, if the rest of the text is to fit in those after it.
 // That's where the cuts fall when the segments are filled from the last to the first.
-inline fn Planner.earliest_ends(
-  self,
-  text: Str,
-  room: Int,
-  is_basic: Bool,
-  filled: Plan,
-) -> List<Size> {
-  proved require @is_split_by(text, room, filled.encoding, is_basic)
+inline fn Planner.earliest_ends(self, text: Str, ruler: Ruler, filled: Plan) -> List<Size> {
+  proved require @is_split_by(text, ruler)
   proved require @is_split_up_to(text, filled.segments, text.size)
   claim never panics
   claim terminates
@@ -197,7 +182,7 @@ inline fn Planner.earliest_ends(
 
     // The cut can't move back past this segment's start, or the text would fit in fewer.
     start -= filled.segments[i].size
-    ends[i] = @segment_start(text, start, ends[i + 1], room, filled.encoding, is_basic)
+    ends[i] = @segment_start(text, start, ends[i + 1], ruler)
   }
 
   ends
@@ -205,23 +190,16 @@ inline fn Planner.earliest_ends(
 
 // Returns where the fullest segment that ends at `end` starts, looking no further back than
 // `first`.
-inline fn Planner.segment_start(
-  self,
-  text: Str,
-  first: Size,
-  end: Size,
-  room: Int,
-  encoding: Encoding,
-  is_basic: Bool,
-) -> Size {
-  proved require @is_split_by(text, room, encoding, is_basic)
+inline fn Planner.segment_start(self, text: Str, first: Size, end: Size, ruler: Ruler) -> Size {
+  proved require @is_split_by(text, ruler)
   proved require text.is_boundary(first) and first <= end <= text.size
   claim first <= result <= text.size
   claim never panics
   claim terminates
 
-  if is_basic { return end - min(room, end - first) }
+  if ruler.is_basic { return end - min(ruler.room, end - first) }
 
-  left_out = units.last_left_out(text, first, end, room, encoding, @alphabet) else return first
+  left_out =
+    units.last_left_out(text, first, end, ruler.room, ruler.encoding, @alphabet) else return first
   characters.end_of(text, characters.start_at(text, first, left_out))
 }

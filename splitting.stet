@@ -43,7 +43,7 @@ spec fn Planner.is_cost_of(self, text: [u8], cost: Cost) -> Bool {
 }
 
 // Splits `text`, just as it's written, into as few segments as will hold it.
-pub fn Planner.plan(self, text: Str) -> Plan fails CharacterTooLong {
+pub simd fn Planner.plan(self, text: Str) -> Plan fails CharacterTooLong {
   from text
 
   claim if succeeds {
@@ -69,23 +69,31 @@ pub fn Planner.plan(self, text: Str) -> Plan fails CharacterTooLong {
   claim never panics
   claim terminates
 
-  spec chosen = units.encoding_of(text, @alphabet)
-  spec capacity = rules.capacity(@given, chosen)
-  spec room = if units.total(text, @alphabet) <= capacity.single {
-    capacity.single
+  @fill(text, @ruler_for(text))
+}
+
+// The ordinary split, which a split between words starts from too.
+inline fn Planner.fill(self, text: Str, ruler: Ruler) -> Plan fails CharacterTooLong {
+  from text
+
+  proved require @is_ruler_of(text, ruler)
+
+  spec room = if ruler.is_split {
+    ruler.room
   } else {
-    capacity.multipart
+    rules.capacity(@given, ruler.encoding).single
   }
 
   proof rules.same_encoding(@given, @alphabet, text)
 
   var segments = List<Str>()
-  found = @each_segment(text, (start, end) => {
-    invariant every segment in segments { rules.length(@given, chosen, segment) <= room }
-    invariant are_cut_at_edges(text, segments)
-    invariant if units.total(text, @alphabet) > capacity.single { @are_full(text, segments) }
+  _ = @each_segment(text, ruler, (start, end) => {
+    invariant every segment in segments { rules.length(@given, ruler.encoding, segment) <= room }
 
-    proof rules.same_length(@given, @alphabet, chosen, text, start, end)
+    invariant are_cut_at_edges(text, segments)
+    invariant if ruler.is_split { @are_full(text, segments) }
+
+    proof rules.same_length(@given, @alphabet, ruler.encoding, text, start, end)
 
     // Each segment starts where those before it end.
     prove start == segments.sum(segment => segment.size)
@@ -93,7 +101,7 @@ pub fn Planner.plan(self, text: Str) -> Plan fails CharacterTooLong {
     segments.push(text[start..end])
   })
 
-  Plan { encoding: found.encoding, segments }
+  Plan { encoding: ruler.encoding, segments }
 }
 
 // Each segment ends where a character of the text does.
@@ -114,7 +122,7 @@ spec fn Planner.are_full(self, text: Str, segments: [Str]) -> Bool {
 }
 
 // Counts the segments that `plan` would return, without allocating.
-pub fn Planner.cost(self, text: Str) -> Cost fails CharacterTooLong {
+pub simd fn Planner.cost(self, text: Str) -> Cost fails CharacterTooLong {
   claim if succeeds { result.encoding == rules.encoding(@given, text) }
   claim if succeeds { result.units == rules.length(@given, result.encoding, text) }
   claim rules.fits_one_segment(@given, text) == (succeeds and result.segments == 1)
@@ -124,18 +132,42 @@ pub fn Planner.cost(self, text: Str) -> Cost fails CharacterTooLong {
 
   proof rules.same_encoding(@given, @alphabet, text)
   proof rules.same_length(@given, @alphabet, rules.encoding(@given, text), text, 0, text.size)
-  @each_segment(text, (_, _) => {})
+  ruler = @ruler_for(text)
+  segments = @each_segment(text, ruler, (_, _) => {})
+  Cost { encoding: ruler.encoding, units: ruler.units, segments }
 }
 
-// Calls `visit` with the offsets at which each segment starts and ends.
-simd fn Planner.each_segment(self, text: Str, visit: fn(Size, Size)) -> Cost
-    fails CharacterTooLong {
-  claim if succeeds { @is_cost_of(text, result) } else { @segment_count(text) is none }
-  claim if succeeds and result.segments == 1 {
-    result.units <= rules.capacity(@given, result.encoding).single
-  }
+// What it takes to find one message's cuts. It's worked out once for each call.
+type Ruler {
+  encoding: Encoding,
+  // The units of the whole message, and whether that's too many for one segment.
+  units: Size,
+  is_split: Bool,
+  // The units that each segment may have, if it is.
+  room: Int,
+  // Each byte is a character of one unit, so a cut can be found without reading the text.
+  is_basic: Bool,
+}
 
-  // Each byte of a basic text is a character of one unit.
+spec fn Planner.is_ruler_of(self, text: Str, ruler: Ruler) -> Bool {
+  capacity = rules.capacity(@given, ruler.encoding)
+  ruler.encoding == units.encoding_of(text, @alphabet)
+    and ruler.units == units.total(text, @alphabet)
+    and ruler.is_split == (ruler.units > capacity.single)
+    and ruler.room == capacity.multipart
+    and ruler.is_basic == units.is_all_basic(text, @alphabet.notable)
+}
+
+// The text has this ruler, and is too long for one segment.
+spec fn Planner.is_split_by(self, text: Str, ruler: Ruler) -> Bool {
+  @is_ruler_of(text, ruler) and ruler.is_split
+}
+
+inline fn Planner.ruler_for(self, text: Str) -> Ruler {
+  claim @is_ruler_of(text, result)
+  claim never panics
+  claim terminates
+
   is_basic = units.is_basic_ascii(text, @alphabet.notable)
   proof if is_basic { units.basic_units(text, @alphabet) }
   length = if is_basic {
@@ -149,24 +181,46 @@ simd fn Planner.each_segment(self, text: Str, visit: fn(Size, Size)) -> Cost
     :wide => @wide
   }
 
+  Ruler {
+    encoding: length.encoding,
+    units: length.units,
+    is_split: length.units > capacity.single,
+    room: capacity.multipart,
+    is_basic,
+  }
+}
+
+// Calls `visit` with the offsets at which each segment starts and ends, and returns how many there
+// are.
+inline fn Planner.each_segment(self, text: Str, ruler: Ruler, visit: fn(Size, Size)) -> Size
+    fails CharacterTooLong {
+  proved require @is_ruler_of(text, ruler)
+  claim if succeeds {
+    @segment_count(text) == some(Int(result))
+  } else {
+    @segment_count(text) is none
+  }
+
+  claim if succeeds and result == 1 { ruler.units <= rules.capacity(@given, ruler.encoding).single }
+
   proof utf8.starts_on_a_boundary(text)
-  if length.units <= capacity.single {
+  if not ruler.is_split {
     visit(0, text.size)
-    return Cost { encoding: length.encoding, units: length.units, segments: 1 }
+    return 1
   }
 
   var start: Size = 0, segments: Size = 0
   while start < text.size {
     invariant text.is_boundary(start) and segments <= start and (segments == 0) == (start == 0)
     invariant segments != 1 or start < text.size
-    invariant match cuts.segments_from(text, start, capacity.multipart, @alphabet) {
+    invariant match cuts.segments_from(text, start, ruler.room, @alphabet) {
       some(left) => @segment_count(text) == some(segments + left)
       none => @segment_count(text) is none
     }
 
-    end = @segment_end(text, start, capacity.multipart, length.encoding, is_basic)
+    end = @segment_end(text, start, ruler)
     if end <= start {
-      fail CharacterTooLong { offset: start, capacity: capacity.multipart }
+      fail CharacterTooLong { offset: start, capacity: ruler.room }
     }
 
     visit(start, end)
@@ -174,39 +228,30 @@ simd fn Planner.each_segment(self, text: Str, visit: fn(Size, Size)) -> Cost
     start = end
   }
 
-  Cost { encoding: length.encoding, units: length.units, segments }
+  segments
 }
 
-// Returns `start` if not even one character fits in `room` units.
-inline fn Planner.segment_end(
-  self,
-  text: Str,
-  start: Size,
-  room: Int,
-  encoding: Encoding,
-  is_basic: Bool,
-) -> Size {
-  proved require utf8.starts_at(text, start) and 1 <= room < units.total(text, @alphabet)
-  proved require encoding == units.encoding_of(text, @alphabet)
-  proved require if is_basic { units.is_all_basic(text, @alphabet.notable) }
-  claim result == cuts.segment_end(text, start, room, @alphabet)
+// Returns `start` if not even one character fits.
+inline fn Planner.segment_end(self, text: Str, start: Size, ruler: Ruler) -> Size {
+  proved require utf8.starts_at(text, start) and @is_split_by(text, ruler)
+  claim result == cuts.segment_end(text, start, ruler.room, @alphabet)
   claim start <= result <= text.size
     and (result == start or characters.is_edge(text, start, result))
-  claim units.units_before(text, result, encoding, @alphabet)
-    <= units.units_before(text, start, encoding, @alphabet) + room
+  claim units.units_before(text, result, ruler.encoding, @alphabet)
+    <= units.units_before(text, start, ruler.encoding, @alphabet) + ruler.room
   claim never panics
   claim terminates
 
-  if is_basic {
-    end = start + min(room, text.size - start)
+  if ruler.is_basic {
+    end = start + min(ruler.room, text.size - start)
     proof units.basic_units(text, @alphabet)
-    proof units.reach_is_unique(text, start, room, encoding, @alphabet, end)
+    proof units.reach_is_unique(text, start, ruler.room, ruler.encoding, @alphabet, end)
     return end
   }
 
-  limit = units.furthest_end(text, start, room, encoding, @alphabet)
+  limit = units.furthest_end(text, start, ruler.room, ruler.encoding, @alphabet)
   end = characters.start_at(text, start, limit)
-  proof units.reach_is_unique(text, start, room, encoding, @alphabet, limit)
-  proof units.units_grow(text, end, limit, encoding, @alphabet)
+  proof units.reach_is_unique(text, start, ruler.room, ruler.encoding, @alphabet, limit)
+  proof units.units_grow(text, end, limit, ruler.encoding, @alphabet)
   end
 }

@@ -2,20 +2,6 @@
 
 part of smsplan
 
-// The text is too long for one segment, and these say how to fill each.
-spec fn Planner.is_split_by(
-  self,
-  text: Str,
-  room: Int,
-  encoding: Encoding,
-  is_basic: Bool,
-) -> Bool {
-  room == @room_in(text)
-    and room < units.total(text, @alphabet)
-    and encoding == units.encoding_of(text, @alphabet)
-    and is_basic == units.is_all_basic(text, @alphabet.notable)
-}
-
 // The segments are a sound split of the text, up to `end`.
 spec fn Planner.is_split_up_to(self, text: Str, segments: [Str], end: Int) -> Bool {
   0 <= end <= text.size
