@@ -69,7 +69,7 @@ spec fn Planner.are_full_or_end_at_words(self, text: Str, segments: [Str]) -> Bo
 }
 
 // Splits the text between words, into as many segments as `filled` has. Returns none if `filled`
-// has the smaller cut length.
+// has the smaller cut length, or if neither try takes just that many segments.
 simd fn Planner.move_cuts(self, text: Str, ruler: Ruler, filled: Plan) -> List<Str>? {
   from text
 
@@ -93,37 +93,39 @@ simd fn Planner.move_cuts(self, text: Str, ruler: Ruler, filled: Plan) -> List<S
 
   // Most messages have room to spare for every word break. Then a word is only cut if it's too long
   // for a segment, so `filled` cuts it too.
-  if @split_at_words(text, ruler, [], edit segments) { return segments }
+  if @split_at_words(text, ruler, :all, edit segments) { return segments }
 
   // No input is known to make this try fail. But a proof of that would need Unicode's tables to
   // give the same edges from anywhere in the text, and the unicode package doesn't claim so.
   ends = @earliest_ends(text, ruler, filled)
-  if not @split_at_words(text, ruler, ends, edit segments) { return none }
+  if not @split_at_words(text, ruler, :no_earlier_than(ends), edit segments) { return none }
 
   moved = cut_words.measure(text, segments, ruler.encoding, @alphabet)
   ordinary = cut_words.measure(text, filled.segments, ruler.encoding, @alphabet)
   if moved > ordinary { none } else { segments }
 }
 
-// Returns false unless the text takes just that many segments. If a segment is given an earliest
-// end, and its last word break is before that, it's filled instead.
+// Which word breaks a try may use. The second case has an offset for each segment.
+type UsableBreaks = all | no_earlier_than([Size])
+
+// Ends each segment at its last word break, or fills it if that one isn't usable. Returns false
+// unless the text takes just that many segments.
 inline fn Planner.split_at_words(
   self,
   text: Str,
   ruler: Ruler,
-  earliest_ends: [Size],
+  usable: UsableBreaks,
   edit segments: [Str],
 ) -> Bool {
   from text
 
   proved require @is_split_by(text, ruler) and not segments.is_empty()
+  proved require if usable is :no_earlier_than(ends) { ends.size == segments.size }
   spec ideal = cuts.sizes_between_words(text, 0, ruler.room, @alphabet)
   claim segments.size == (old segments).size
   claim if result { @is_split_up_to(text, segments, text.size) }
-  claim if earliest_ends.is_empty() and result { @is_ideal(text, segments) }
-  claim if earliest_ends.is_empty() and ideal.size == segments.size and ideal.sum() == text.size {
-    result
-  }
+  claim if usable is :all and result { @is_ideal(text, segments) }
+  claim if usable is :all and ideal.size == segments.size and ideal.sum() == text.size { result }
 
   claim never panics
   claim terminates
@@ -133,7 +135,7 @@ inline fn Planner.split_at_words(
   for i in 0..segments.size {
     invariant text.is_boundary(start) and (start == text.size) == (i == segments.size)
     invariant @is_split_up_to(text, segments[..i], start)
-    invariant if earliest_ends.is_empty() {
+    invariant if usable is :all {
       segments[..i].map(segment => Int(segment.size))
           + cuts.sizes_between_words(text, start, ruler.room, @alphabet)
         == ideal
@@ -144,7 +146,11 @@ inline fn Planner.split_at_words(
     is_last = i == segments.size - 1
     if end <= start or is_last != (end == text.size) { return false }
 
-    earliest = earliest_ends.get(i) else start
+    earliest = match usable {
+      :all => start
+      :no_earlier_than(ends) => ends[i]
+    }
+
     if not is_last
         and earliest < end
         and word_breaks.last_break(text, start, end) is some(at)
@@ -170,6 +176,7 @@ inline fn Planner.split_at_words(
 inline fn Planner.earliest_ends(self, text: Str, ruler: Ruler, filled: Plan) -> List<Size> {
   proved require @is_split_by(text, ruler)
   proved require @is_split_up_to(text, filled.segments, text.size)
+  claim result.size == filled.segments.size
   claim never panics
   claim terminates
 
