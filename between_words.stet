@@ -126,7 +126,6 @@ inline fn Planner.split_at_words(
   claim if result { @is_split_up_to(text, segments, text.size) }
   claim if usable is :all and result { @is_ideal(text, segments) }
   claim if usable is :all and ideal.size == segments.size and ideal.sum() == text.size { result }
-
   claim never panics
   claim terminates
 

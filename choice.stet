@@ -56,6 +56,7 @@ spec fn Planner.choice_among(self, count: Int, text: Str, parts: [Part]) -> Rewo
   }
 }
 
+// The rewording that's sent, unless it saves nothing.
 spec fn Planner.choice(self, text: Str, parts: [Part]) -> Rewording {
   @choice_among(3, text, parts)
 }

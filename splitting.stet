@@ -89,7 +89,6 @@ inline fn Planner.fill(self, text: Str, ruler: Ruler) -> Plan fails CharacterToo
   var segments = List<Str>()
   _ = @each_segment(text, ruler, (start, end) => {
     invariant every segment in segments { rules.length(@given, ruler.encoding, segment) <= room }
-
     invariant are_cut_at_edges(text, segments)
     invariant if ruler.is_split { @are_full(text, segments) }
 
@@ -143,7 +142,7 @@ type Ruler {
   // The units of the whole message, and whether that's too many for one segment.
   units: Size,
   is_split: Bool,
-  // The units that each segment may have, if it is.
+  // The units that each segment may have, if the message is split.
   room: Int,
   // Each byte is a character of one unit, so a cut can be found without reading the text.
   is_basic: Bool,
