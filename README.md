@@ -1,10 +1,13 @@
 # smsplan
-A Stet package that works out how many segments a text message needs, and which characters force it into the wide encoding. One ā or ʻ can turn a one-segment notice into three. You supply the narrow alphabet, its double-cost symbols and the capacities. It chooses the encoding, splits the text, totals a bulk send, and shows what the substitutions that you approve would save.
+smsplan is a Stet package that works out how many segments a text message needs, and which characters force it into the more expensive wide encoding. It was written for a Tongan carrier's bulk notices, where a single ā or ʻ can turn one segment into three.
 
-Add it to your project with `stet add PATH/TO/smsplan carrier/smsplan`, and then:
+You supply the narrow alphabet, its double-cost symbols and the segment capacities, and you approve any substitutions, such as an apostrophe for ʻ. The package finds each message's cheapest wording, splits it and totals the send. Packing the segments' bytes and headers is left to your gateway.
+
+## Sending a bulk notice
+This program keeps each subscriber's name as it's written, takes the cheapest wording of the rest, splits it and reads the totals. In your own Stet project, run `stet add PATH/TO/smsplan carrier/smsplan`, and save it as src/main.stet.
 
 ```stet
-import carrier/smsplan { Capacity, Load, Planner, Settings }
+import carrier/smsplan { Capacity, Load, Part, Planner, Settings }
 
 fn main() {
   var planner = Planner.new(Settings {
@@ -13,185 +16,159 @@ fn main() {
     narrow: Capacity { single: 160, multipart: 153 },
     wide: Capacity { single: 70, multipart: 67 },
   })
-  planner.approve("ʻ", "'")
 
+  planner.approve("ʻ", "'")
+  planner.approve("ā", "aa")
+  planner.approve("ō", "oo")
+
+  // A load takes its own copy of the planner, so approve substitutions first.
   var load = Load.new(planner)
   for name in ["Sione", "Sālote"] {
-    text = "{name}, ʻoku ʻosi hoʻo paʻanga telefoni ʻapongipongi. Fakafonu he ʻaho ni ʻi ha falekoloa."
-    load.add(text)
+    var text = "Mālō "
+    parts = [Part { start: text.size, end: text.size + name.size }]
+    text.add("{name}, ʻoku ʻosi hoʻo paʻanga telefoni ʻapongipongi. Fakafonu he ʻaho ni.")
 
-    wording = planner.cheapest(text)
-    plan = planner.plan(wording.text)
-    for segment in plan.segments { Console.print("{plan.encoding}: {segment}") }
+    wording = planner.cheapest_keeping(text, parts)
+    plan = planner.plan_between_words(wording.text)
+    for segment in plan.segments { Console.print("{plan.encoding} |{segment}|") }
+
+    load.add_keeping(text, parts)
   }
 
-  Console.print("{load.as_written.segments} segments as written, {load.saved()} saved")
-  for culprit in load.culprits() { Console.print("{culprit.character} is in {culprit.messages}") }
+  Console.print("Segments as written: {load.as_written.segments}")
+  Console.print("Segments to send: {load.with_substitutions.segments}")
+  Console.print("Saved: {load.saved()}")
+  Console.print("Price of keeping the names: {load.price()}")
+  for culprit in load.culprits() {
+    Console.print("{culprit.character} is in {culprit.messages} notices")
+  }
 }
 ```
 
-Sione's notice gets apostrophes and drops to one segment. Sālote's ā keeps hers wide, so nothing would be saved, and it goes out as written.
+Then `stet run src/main.stet` prints this:
 
+```text
+narrow |Maaloo Sione, 'oku 'osi ho'o pa'anga telefoni 'apongipongi. Fakafonu he 'aho ni.|
+wide |Mālō Sālote, ʻoku ʻosi hoʻo paʻanga telefoni ʻapongipongi. Fakafonu|
+wide | he ʻaho ni.|
+Segments as written: 4
+Segments to send: 3
+Saved: 1
+Price of keeping the names: 1
+ā is in 2 notices
+ō is in 2 notices
+ʻ is in 2 notices
+```
+
+Sione's notice is reworded, and drops from two segments to one. Sālote's name has an ā, so her notice stays wide. Rewording the rest would save nothing, so it goes out as written. Respelling her name would have saved one segment, and that's the *price* of keeping it. The *culprits* are the characters that made the notices wide.
+
+If you have nothing to keep, call `cheapest` and `load.add`, which take no parts. For a larger example, run `stet run demo/main.stet` in this folder. It totals 10,000 notices, with the GSM 03.38 alphabet from demo/carrier.stet.
+
+## What's proved
+These hold for any settings, approvals and message, and `stet prove` checks them.
+
+- **The encoding is right.** It's narrow exactly when every code point is in your lists, and `wide_characters` lists just the characters that have any other.
+- **A split loses nothing.** With either split, the segments rejoin to the exact message, fit their capacity and end at the edge of a character. None is empty unless the message is. `plan` fills each one, and `cost` counts them rightly.
+- **Only approved characters change,** and only if that saves a segment. Each kept part goes out as it was written, and no message is changed into a blank one.
+- **The wording is the one that the rules below choose,** with the right cost, saving and price. `changes` lists just what was replaced, and making those changes gives exactly the wording.
+- **A split between words ends each segment at its last word break,** if cutting the whole message that way takes as many segments as `plan` does. Otherwise each segment either ends there or is filled.
+- **A load's totals, saving and price are the sums of its messages'.** A call that it refuses changes nothing in it.
+- **Capacities, approvals and parts are refused just as described below.** Apart from bad parts, every call that counts or cuts segments refuses the same messages.
+- **No call panics,** unless memory runs out or one of a load's counts passes 2^56.
+
+Two more rules hold because the code checks its own answer, and returns `plan`'s cuts if the check fails. That a split between words takes as many segments as `plan` is checked on every call. That its cut length is no greater is checked whenever it has to pass over a word break.
+
+The proofs don't define a character. They take Stet's `unicode` package at its word, along with a few shortcuts, such as that two Latin letters never join.
+
+Your own program can make claims about a wording with `planner.text_to_send(text, parts)` and `smsplan.with_changes(text, changes)`, as tests/importer.stet does. Its first `stet prove` may take a minute or so.
+
+## What's only tested
+The shortcuts are tested against the `unicode` package. The rules in this list are tested on generated settings and messages, mostly against a plain version that goes a character at a time (tests/plain.stet).
+
+- Each segment shows the same characters alone as it does in the message, and a wording still shows each character that wasn't approved.
+- A message's segments are as few as they can be.
+- A split between words passes over a word break only for the reasons given below. One that uses every word break has no greater a cut length than `plan`'s.
+- A message is only refused for a character that's too long, and the refusal gives the first one's offset and the capacity.
+- A load's culprits are complete, rightly counted and in order, and `messages()` is the sum of a total's two counts.
+
+`stet test --scripts` runs these tests, which cover the proved rules too. It also compares the two versions in a built program, on the real vector instructions.
+
+## The calls
 | Call | What it gives |
 |-|-|
-| `Planner.new(settings)` | A planner. It fails with `BadCapacity` unless 1 ≤ multipart ≤ single. |
-| `planner.approve(character, replacement)` | Permission to replace that one character, as it's spelled. Approve ā, Ā, and a with a combining macron separately. It fails with `BadSubstitution`. |
+| `Planner.new(settings)` | A planner |
+| `planner.approve(character, replacement)` | Permission to replace that character |
 | `planner.encoding(text)` | `:narrow` or `:wide` |
-| `planner.plan(text)` | The encoding and the segments of the text as it's written |
-| `planner.plan_between_words(text)` | The same, with the cuts moved back to word breaks, as below |
 | `planner.cost(text)` | The encoding, and the number of units and segments |
 | `planner.wide_characters(text)` | Each character that forces the wide encoding, with its byte offset |
-| `planner.cheapest(text)` | The cheapest wording, as below, with its cost and saving |
-| `planner.cheapest_keeping(text, parts)` | The cheapest wording that keeps those parts as written, with its cost, saving and price. It fails with `BadPart`. |
-| `planner.changes(text)`, `planner.changes(text, parts)` | Each character that the one wording or the other changes, with its byte offset and its replacement |
-| `Load.new(planner)`, `load.add(text)`, `load.add_keeping(text, parts)` | Running totals: `as_written`, `with_substitutions`, `rewritten_messages`, `saved()`, `price()`, `priced_messages` and `culprits()`. A load has its own copy of the planner, so approve substitutions first. |
+| `planner.cheapest(text)` | The cheapest wording, with its cost and saving |
+| `planner.cheapest_keeping(text, parts)` | The same with those parts kept, and its price |
+| `planner.changes(text)`, `planner.changes(text, parts)` | Each character that the wording replaces, in order, with its byte offset and its replacement |
+| `planner.plan(text)`, `planner.plan_between_words(text)` | The encoding and the segments of the text, just as it's given |
+| `Load.new(planner)`, `load.add(text)`, `load.add_keeping(text, parts)` | Running totals |
 
-A character is what a person sees, so a vowel and its combining macron stay together. A call that has to split a message fails with `CharacterTooLong` if one character wouldn't fit in a segment. Each code point in `alphabet` or `double_cost` is a symbol, so list an accented letter as one code point. Narrow capacities count one unit for each symbol, or two for a double-cost one, and wide capacities count UTF-16 code units. Packing the segments' bytes and headers is left to your gateway.
+## The finer rules
+### Characters and units
+A character is what a person sees, so a vowel and its combining macron are one, and so is CR LF. An approval covers one spelling, so approve ā, Ā, and a with a combining macron separately.
 
-- **Neither `alphabet` nor `double_cost` has separators.** A space or a comma in one is a symbol. So `double_cost: "[ ] €"` makes every space cost double, and "malo " 30 times then counts as 180 units and not 150.
-- **The package sets no limit on a message's segments,** so check the count against your network's limit. 39,016 letters are planned as 256 segments, though the standard multipart header counts only to 255.
+Narrow capacities count one unit for each symbol, or two for a double-cost one. Wide capacities count UTF-16 code units. A message that fits the `single` capacity isn't split, and each segment of a longer one has the `multipart` capacity.
 
-demo/main.stet totals 10,000 notices, with the GSM 03.38 alphabet from demo/carrier.stet. Build and run it with `stet build demo/main.stet -o tmp/demo && tmp/demo`.
+Each code point in `alphabet` or `double_cost` is a symbol, so list an accented letter as one code point. **Don't put separators in those lists.** With `double_cost: "[ ] €"`, every space costs double.
 
-## The cheapest wording
-An approval is only a permission. `cheapest` and a load choose among the message as written and three wordings, each made from the message as written by replacing only approved characters:
+### The cheapest wording
+An approval is only a permission. The package chooses among the message as written and three wordings, each made from it by replacing only approved characters.
 
-| Wording | What's replaced | When it counts |
+| Wording | What's replaced | When it qualifies |
 |-|-|-|
 | A, made narrow | Each wide character | The result is narrow. |
 | B, made narrow and short | Each wide character, and each narrow one whose replacement is narrow and takes fewer narrow units | The result is narrow. The message may have been narrow already. |
 | C, made short | Each character whose replacement takes fewer wide units | The message is wide as written. The result may have either encoding. |
 
-Each costs what its own text costs. One that can't be split is passed over. So is a blank one, which is empty or holds only spaces (U+0020), line feeds and carriage returns, though a message that's blank as written is accepted. And so is one that would join two characters, as dropping a zero-width space from between an "a" and a macron would. It's passed over as a whole, even if that means that a further approval loses a saving, and the others still count. The fewest segments win, and a tie goes to the message as written, then A, then B, then C. So with ʻ → ', é → e and [ → ( approved, "René" keeps its é, and a bracket changes only if that saves a further segment.
+The fewest segments win, and a tie goes to the message as written, then A, then B, then C. So with ʻ → ', é → e and [ → ( approved, the é in "René" stays, and a bracket changes only if that saves a further segment.
 
-No other mix is tried, though one might save more. In particular, a replacement that helps only by moving a cut isn't made: 152 letters, a € and 152 more take three segments even with € → EU approved, though they'd then fit in two.
+A wording is passed over as a whole in three cases, and the others still qualify:
+- It can't be split.
+- It's blank, which means that it's empty or holds only spaces (U+0020), line feeds and carriage returns. A message that's blank as written is accepted.
+- It would join two characters, as dropping a zero-width space from between an "a" and a macron would. A CR and an LF may meet, whether or not they're kept.
 
-## Keeping a name or a link
-An approval applies everywhere in a message, so it can respell a name or break a link. To keep one as written, note where it goes as you fill in the notice:
+### Kept parts
+A part is a start and an end, as byte offsets in the message as written, with the end left out. Parts may come in any order, and may touch or overlap. A character is kept whole if any of its bytes is in a part, so an empty part keeps nothing.
 
-```stet
-import carrier/smsplan { Load, Part, Planner }
+The same character elsewhere in the message can still be replaced. A kept wide character rules out A and B, but C may still save a segment. Parts don't affect where segments are cut.
 
-fn notify(planner: Planner, edit load: Load, name: Str) {
-  var text = "Mālō e lelei "
-  parts = [Part { start: text.size, end: text.size + name.size }]
-  text.add(name)
-  text.add(", ʻoku ʻosi hoʻo paʻanga telefoni ʻapongipongi. Fakafonu he ʻaho ni.")
+The price is the wording's segments, less those of the cheapest wording with nothing kept. It's negative in the rare case where keeping helps, as by stopping C from joining two characters or being blank.
 
-  load.add_keeping(text, parts)
-  wording = planner.cheapest_keeping(text, parts)
-  Console.print("{wording.text} (price {wording.price})")
-  for change in planner.changes(text, parts) {
-    Console.print("  {change.character} → {change.replacement} at byte {change.offset}")
-  }
-}
-```
+### Splitting between words
+`plan` fills each segment, so it may cut a word or a link in two. `plan_between_words` is for phones that show the segments one at a time. It takes just as many, so costs and totals hold for either split.
 
-With ʻ → ', ā → aa and ō → oo approved, Sione's notice has eight changes and drops to one segment. Sālote's goes out as written, at a price of 1.
+A *word break* is a place with a space (U+0020) or a line feed just before or just after it, unless that's inside a character. A hyphen, a full stop, a tab or a no-break space doesn't make one. Each segment but the last ends at the last word break that fits, so the spaces after its last word stay with it if there's room. There are two exceptions:
+- Going from the first segment to the last, one is filled if it has no word break, or if ending there would cost the message a segment. So 150 letters, " malo " and 148 more are cut before "malo", but with 149 they're cut inside it.
+- If those cuts would have a greater *cut length* than `plan`'s, you get `plan`'s. The cut length is the total units of the words that a segment ends inside, each counted once. A word runs from one word break, or end of the message, to the next.
 
-- **A part** is a start and an end, as byte offsets in the message as written, with the end left out. Parts may come in any order, and may touch or overlap. A character is kept, whole, if any of its bytes is in a part, so an empty part keeps nothing.
-- **A part is bad** unless 0 ≤ start ≤ end ≤ the message's size. The call then fails with a `BadPart`, whose `place` is that of the first bad one in the list, counting from 0. That comes before `CharacterTooLong`.
-- **The choice** is as above, except that a kept character is never replaced. The same character elsewhere still can be. So a kept wide character rules out A and B, and C may still save a segment. Parts don't affect where segments are cut, so a link may still be split between two. `plan_between_words` makes that rarer, but doesn't rule it out.
-- **The price** is the wording's segments, less those of the cheapest wording with nothing kept. It's negative in the rare case where keeping helps, as by stopping C from joining two characters or being blank.
-- **The changes** are in the message's order, and a message that goes as written has none. They borrow from the message and the planner.
-- **A load** may mix `add` and `add_keeping`. Its `with_substitutions`, `rewritten_messages` and `saved()` are those of the wordings that would be sent. `price()` is the sum of their prices, and `priced_messages` counts those with a price above zero. Its `as_written` and `culprits()` take no notice of parts.
+### Loads
+A load may mix `add` and `add_keeping`. Its `as_written` totals the messages as they were given, and `with_substitutions` totals the wordings that would be sent. `saved()` is the difference in segments, and `rewritten_messages` counts the messages that change. `price()` is the sum of the prices, and `priced_messages` counts those above zero. `culprits()` takes no notice of parts, and lists the characters in the most messages first, with ties in code point order.
 
-## Splitting between words
-`plan` fills each segment, so it may cut a word or a link in two. For phones that show the segments one at a time, call `plan_between_words` in its place. It takes any text, such as a cheapest wording:
+### What's refused
+| Failure | When it happens |
+|-|-|
+| `BadCapacity` | A capacity doesn't have 1 ≤ multipart ≤ single. |
+| `BadSubstitution` | An approval doesn't name exactly one character, or gives it a second, different replacement. |
+| `BadPart` | A part doesn't have 0 ≤ start ≤ end ≤ the message's size. Its `place` is that of the first bad one in the list, counting from 0. This comes before `CharacterTooLong`. |
+| `CharacterTooLong` | A message has to be split, and one of its characters doesn't fit in a segment. |
 
-```stet
-import carrier/smsplan { Planner }
-
-fn send(planner: Planner, text: Str) {
-  wording = planner.cheapest(text)
-  for segment in planner.plan_between_words(wording.text).segments { Console.print(segment) }
-}
-```
-
-Sālote's notice from the first example then ends its first segment with "Fakafonu he ", and starts its second with "ʻaho".
-
-- **A word break** is a place with a space (U+0020) or a line feed just before it or just after it. A hyphen, a full stop, a tab or a no-break space doesn't make one. One that's inside a character, as between a CR and its LF or a space and its mark, doesn't count.
-- **Each segment but the last** ends at the last word break that fits. So it keeps as many of the spaces after its last word as fit, and the rest start the next. With no word break, it's filled as `plan` fills it.
-- **It never takes an extra segment,** so `cost`, the savings and a load's totals hold for either split. Going from the first segment to the last, one is filled if ending at its word break would make the message take more. So **a word or a link can still be cut if the message nearly fills its segments.** 150 letters, " malo " and 148 more are cut before "malo", but with 149 they're cut inside it.
-- **It never has a greater cut length than `plan`.** A word is the text between two neighboring word breaks or ends of the message. A split's cut length is the total length of the words that a segment ends inside, each counted once, in the units of the message's encoding. If the cuts above would have a greater cut length than `plan`'s, you get `plan`'s. A tie keeps the cuts above.
-- **It may even cut a link that `plan` leaves whole,** to spare words that are at least as long in all. The package can't know which words are links.
-- **As with `plan`,** a message that fits in one segment isn't split, and the same messages are refused, for the same reason.
+## Limits
+- **The package sets no limit on a message's segments,** so check the count against your network's. With the example's capacities, 39,016 letters take 256 segments, though the standard multipart header counts only to 255.
+- **A split between words can still cut a link,** even one that `plan` leaves whole, since the package can't know which words are links.
+- **No other mix of substitutions is tried,** though one might save more. 152 letters, a € and 152 more take three segments even with € → EU approved, though they'd then fit in two.
+- **A further approval can lose a saving,** as by making B or C blank. It's proved that approving a narrow character never loses what A saved.
 
 ## Speed
-Vector lookups classify 64 bytes at a time, and make the usual substitutions in the same pass. On one core with AVX-512, adding a personalized notice to a load, finding its cheapest wording and splitting it take about 230 ns in all, or 580 ns with AVX2. A planner holds roughly 10 KB and a load 15 KB, and adding a usual notice only allocates for a new culprit. bench/sends.stet times that on sends of 100,000 notices, and bench/main.stet times single calls, unusual notices and very long messages.
+These are rough times for a usual notice, on one core with AVX-512. The programs in bench/ measure them.
 
-Some messages get the same answers in a slower way, which takes about a microsecond for a notice:
-- Those of more than 744 bytes.
-- Those with a character that's neither a lone Latin, Greek or Cyrillic letter, symbol or emoji, nor an ASCII letter with one mark. A flag is one example.
-- Those with ASCII that's outside the alphabet.
-- Those with an approved character that can't be replaced in place. To be replaced in place, it has to be wide and have two or three bytes, and its replacement has to be single-cost and no longer in bytes. There's room for up to 64 of them.
-- Those for which wording C wins, or comes close. If the benchmark's ʻ is removed rather than made an apostrophe, that about doubles the time of a send.
+| Job | Time |
+|-|-|
+| Adding it to a load, finding its cheapest wording and splitting it | 200 ns, or 580 ns with only AVX2 |
+| The same, with its name kept | 300 ns |
+| Splitting it between words | 125 ns, against 65 ns for `plan` |
 
-Keeping each notice's name takes that send from about 190 ns a notice to 300, or to 350 if every name is wide, and bench/keeping.stet times it. Each call with parts allocates a sorted copy of them. A notice goes the slower way if a part cuts through a code point or parts a letter from its mark, or if its name is wide and C wins or comes close. The worst that was found is five to six times as long as keeping nothing (it has measured from 4.9 to 6.1), where ʻ is removed, every vowel is approved and every name is wide. `changes` always goes the slower way. A message of 500 KB with 100,000 parts takes about 50 ms.
-
-Splitting a bulk send between words takes about twice as long as `plan`, or 125 ns a notice against 65, and bench/between_words.stet times it. A notice with too little room to spare takes three to five times as long, since it's split again and the cut lengths are compared. The time grows in step with a message's size, and 100 MB takes from 0.1 to 2 s, or about 5 s if every character has a space inside it.
-
-## What's proved
-These hold for any settings, approvals and message, on the vector code and the quick paths as well as the slow one. The claims are in smsplan.stet, between_words.stet, kept_parts.stet, changes.stet and load.stet, and most of the plain definitions that they use are in rules.stet, keeping.stet, cuts.stet, word_breaks.stet, proofs/planner.stet and proofs/between_words.stet.
-
-Encoding and splitting:
-- Capacities are accepted exactly when 1 ≤ multipart ≤ single.
-- The narrow encoding is chosen exactly when every code point is listed in `alphabet` or `double_cost`.
-- `wide_characters` lists each character that has any other code point, whole and in order, and nothing else.
-- A plan's segments rejoin to the exact message, and none is empty unless the message is.
-- No segment is over its capacity, and a message takes one segment exactly when it fits the single capacity.
-- Every cut is at the edge of a character. "Where the proofs stop" says what's assumed about those edges.
-- `plan` fills each segment of a split message with as many characters as fit.
-- `cost` counts the message's units, and the segments that `plan` returns.
-
-Splitting between words:
-- The segments rejoin to the exact message, so no space is dropped and nothing is added.
-- The encoding is `plan`'s. As with `plan`, each segment fits its capacity and ends at the edge of a character, and none is empty unless the message is.
-- Every cut is at the last word break that fits, provided that cutting the whole message that way takes as many segments as `plan` does. A segment with no word break is filled.
-- In any other message, each segment either ends at its last word break or is filled, which may cut a word or a link. Its cut length is no greater than `plan`'s. That's checked on each such call, by a count that's proved right. Which segments are filled is only tested.
-- It refuses just the messages that `plan` does.
-- It takes as many segments as `plan`. That's checked on every call, and `plan`'s cuts would be returned if the check failed, which no test has seen.
-
-Substitutions:
-- An approval is accepted exactly when it names one character and contradicts no earlier one. It changes no other approval.
-- `cheapest` chooses as "The cheapest wording" describes, ties included. Of wordings A, B and C, none that counts takes fewer segments than its choice.
-- Only approved characters are replaced, a narrow one only by something shorter, and a message is changed only if that saves a segment.
-- No message is changed into a blank one, whether or not parts are kept.
-- In the chosen wording, each replacement starts and ends at the edge of a character, or between a CR and an LF. That's what the proofs mean by joining no characters.
-- Approving a narrow character never loses what wording A saved. A further approval can still lose what B or C saved, as by making it blank or making it join two characters.
-- The cost that `cheapest` reports is what `cost` gives for the wording. Its saving is the message's segments as written, less the wording's.
-
-Kept parts and changes:
-- `cheapest_keeping` makes the same choice with the kept characters left alone, and reports its cost and saving as `cost` counts them. Its price is its segments, less those of `cheapest`.
-- The bytes of each part are in the wording, together and as they were written.
-- A call with a bad part is refused, with the first one's place. Otherwise it's refused exactly when `cost` refuses the message.
-- `changes` lists just the characters that the wording replaces, whole and in order, and none if the message goes as written. Each was approved with that replacement, and has no byte in a part.
-- Making those changes to the message gives exactly the wording.
-
-Loads:
-- The totals start at 0. `as_written` counts each message's encoding and segments as `cost` gives them, and `with_substitutions` as `cheapest` or `cheapest_keeping` does.
-- Both totals count the same number of messages, and a message counts as rewritten exactly when its wording saves a segment.
-- `saved()` is the difference between the two totals' segments.
-- `price()` is the sum of the prices, and `priced_messages` counts those above zero. `saved()` plus `price()` is what `cheapest` saves on the same messages.
-- Bad parts aside, `plan`, `cost`, `cheapest` and a load all refuse the same messages. A call that a load refuses changes nothing in it.
-
-No call panics, unless one of a load's running counts passes 2^56. That doesn't cover running out of memory.
-
-A program that imports the package can make its own claims about a wording. `planner.text_to_send(text, parts)` is the wording's text, with `[]` for no parts, and `smsplan.with_changes(text, changes)` is a message with some changes made. tests/importer.stet uses them to prove that only approved characters were changed, and that no kept one was.
-
-`stet prove` in a program that imports the package goes over some of these proofs again, which takes about a minute the first time.
-
-### Where the proofs stop
-The proofs take Stet's `unicode` package at its word on where a character starts and ends. They also take a few shortcuts in characters.stet as given, such as that two Latin letters never join, and that CR LF is one character. So what's proved of a cut is that it's between two code points, where either a shortcut or that package puts an edge. The characters that are replaced or listed, and the edges of each replacement, are found in the same two ways.
-
-## What's only tested
-The shortcuts are tested against the `unicode` package, for each code point that they cover beside a few chosen neighbors. The rest are tested against a plain version that goes a character at a time (tests/plain.stet), on generated alphabets, capacities, approvals, messages and parts, and on the benchmark's notices:
-- The edges that are found backward from a cut are those that reading forward gives, so each segment shows the same characters alone as it does in the message.
-- A rewritten message still shows each character that wasn't approved, apart from a CR and an LF that meet.
-- A split message's segments are as few as they can be.
-- A split between words passes over a segment's last word break only if that would cost a segment, or if `plan` has the smaller cut length. Its refusals give the same offset and capacity as `plan`'s.
-- One with room for all its word breaks has no greater a cut length than `plan`'s.
-- A message that has to be split is only refused for a character that's too long, and the refusal gives the first one's offset.
-- A load's culprits are complete, rightly counted and in order, whatever is kept, and `messages()` is the sum of a total's two counts.
-
-Those tests cover the proved rules too, and test/at_scale.stet compares the two versions in a built program, on the real vector instructions.
+A message of more than 744 bytes, or one with an unusual character or substitution, takes a slower path of about a microsecond for a notice. So does every call of `changes`. At the worst that was found, keeping names takes five to six times as long as keeping nothing, and splitting between words takes five times as long as `plan`. Time grows in step with a message's size, and 100 MB is split in 0.1 to 5 s. A planner holds roughly 10 KB, and a load 15 KB.
