@@ -167,8 +167,8 @@ These are rough times for a usual notice, on one core with AVX-512. The programs
 
 | Job | Time |
 |-|-|
-| Adding it to a load, finding its cheapest wording and splitting it | 200 ns, or 580 ns with only AVX2 |
+| Adding it to a load, finding its cheapest wording and splitting it | 200 ns, or 500 ns with only AVX2 |
 | The same, with its name kept | 300 ns |
 | Splitting it between words | 125 ns, against 65 ns for `plan` |
 
-A message of more than 744 bytes, or one with an unusual character or substitution, takes a slower path of about a microsecond for a notice. So does every call of `changes`. At the worst that was found, keeping names takes five to six times as long as keeping nothing, and splitting between words takes five times as long as `plan`. Time grows in step with a message's size, and 100 MB is split in 0.1 to 5 s. A planner holds roughly 10 KB, and a load 15 KB.
+A message of more than 744 bytes, or one with an unusual character or substitution, takes a slower path of about a microsecond for a notice. So does every call of `changes`. At the worst that was found, keeping names takes five to six times as long as keeping nothing, and splitting between words takes five times as long as `plan`. Time grows in step with a message's size, and 100 MB is split in 0.1 to 6 s. A planner holds roughly 10 KB, and a load 15 KB.
